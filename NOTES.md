@@ -1,0 +1,13 @@
+# Notes
+## Open questions about the spec
+- **A field is added on only some arms of a branch, and is required later. Is that a fault, or a required input?** Asking the input for it would make every run work, but would hide the very mistake that the spec warns of. So it's a fault, unless something else already requires that field of the input.
+- **Is a branch's condition known?** No. Any record may take any arm, whatever it did at other branches. So two branches on the same condition can get a fault for a route that no real record takes.
+- **May the input hold fields that its schema doesn't list?** Yes, of any type, since they have to pass through. So a field that only some arms add comes out as optional and of any type, unless a step or the request says what type it must have.
+
+## Rules that must always hold
+1. A field that the output schema guarantees is there, with the stated type, whichever branches my record takes. One that's produced on only some branches is never guaranteed.
+2. A field that no step mentions comes out as it went in.
+3. Dropping fields at the suggested points never alters the output that I requested, or what any step reads.
+4. If there are no faults, a record that fits the input schema never reaches a step, or the output, with a field missing or of the wrong type.
+5. The input schema asks for nothing needless, and each fault names a step where some record really goes wrong.
+6. Work that my requested output depends on is never called wasted.
