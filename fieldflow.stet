@@ -3,12 +3,24 @@
 
 pub module
 
+import ./src/pipeline
 import ./src/schema
 import ./src/types
+
+pub type Branch = pipeline.Branch
+
+pub type Step = pipeline.Step
 
 pub type Type = types.Type
 pub type Shape = schema.Shape
 pub type Schema = schema.Schema
+pub type Need = pipeline.Need
+pub type Action = pipeline.Action
+pub type Arm = pipeline.Arm
+pub type Stage = pipeline.Stage
+pub type Point = pipeline.Point
+pub type Pipeline = pipeline.Pipeline
+pub type InvalidPipeline = pipeline.InvalidPipeline
 
 // Some common types. Make others with `Type.named("money")`, and combine them with `union`.
 pub const anything: Type = Type.anything()
@@ -16,3 +28,51 @@ pub const bool: Type = Type.named("bool")
 pub const float: Type = Type.named("float")
 pub const int: Type = Type.named("int")
 pub const text: Type = Type.named("text")
+
+// A step, whose actions happen in order. No other step or branch may have its name.
+pub fn step(name: Str, take actions: List<Action>) -> Stage {
+  :step(pipeline.Step { name, actions })
+}
+
+// Reads the fields in `needs`, and then sends the record down exactly one of two or more arms.
+pub fn branch(name: Str, take needs: List<Need>, take arms: List<Arm>) -> Stage {
+  :branch(pipeline.Branch { name, needs, arms })
+}
+
+pub fn arm(name: Str, take stages: List<Stage>) -> Arm { Arm { name, stages } }
+
+// A field that has to be there, for a branch or for the output.
+pub fn required(field: Str, type: Type = anything) -> Need {
+  Need { field, type, is_required: true }
+}
+
+// A field that may be missing, but has to have this type if it's there.
+pub fn optional(field: Str, type: Type = anything) -> Need {
+  Need { field, type, is_required: false }
+}
+
+pub fn reads(field: Str, type: Type = anything) -> Action { :read(required(field, type)) }
+
+pub fn reads_if_present(field: Str, type: Type = anything) -> Action {
+  :read(optional(field, type))
+}
+
+// Sets a field, without reading any value that it had.
+pub fn adds(field: Str, type: Type) -> Action { :add(field, type) }
+
+// Reads a field as one type, and replaces it with a value of another, or of the same.
+pub fn changes(field: Str, from: Type, to: Type) -> Action { :change(required(field, from), to) }
+
+// Like `changes`, but a missing field stays missing.
+pub fn changes_if_present(field: Str, from: Type, to: Type) -> Action {
+  :change(optional(field, from), to)
+}
+
+// Moves a field to a new name, replacing whatever was there.
+pub fn renames(from: Str, to: Str) -> Action { :rename(required(from), to) }
+
+// Like `renames`, but if `from` is missing, then `to` is missing afterward too.
+pub fn renames_if_present(from: Str, to: Str) -> Action { :rename(optional(from), to) }
+
+// Removes a field if it's there.
+pub fn deletes(field: Str) -> Action { :delete(field) }

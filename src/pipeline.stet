@@ -1,0 +1,85 @@
+// What the user declares: the steps and branches, and what they want of the output.
+import ./types { Type }
+
+// A field that something reads. It must have the type if it's there, and be there if it's required.
+pub data Need { field: Text, type: Type, is_required: Bool }
+
+// A change leaves a missing field missing. A rename gives the new name exactly what the old one
+// had, even if that's nothing.
+pub type Action =
+  | read(Need)
+  | add(Text, Type)
+  | change(Need, Type)
+  | rename(Need, Text)
+  | delete(Text)
+
+pub fn Action.need(self) -> Need? {
+  match self {
+    :read(need) | :change(need, _) | :rename(need, _) => need
+    :add(_, _) | :delete(_) => none
+  }
+}
+
+// A step's actions happen in order.
+pub data Step { name: Text, actions: List<Action> }
+
+// A branch reads some fields, and then sends the record down exactly one of its arms.
+pub data Branch { name: Text, needs: List<Need>, arms: List<Arm> }
+pub data Arm { name: Text, stages: List<Stage> }
+
+pub type Stage = step(Step) | branch(Branch)
+
+// A place that a record passes: just after the step or branch of some name, or at the start of an
+// arm, which is given by its branch's name and its own.
+pub type Point = start | after(Text) | entering(Text, Text) | end
+
+pub Point is Shown {
+  fn text(self) -> Text {
+    match self {
+      :start => "at the start"
+      :after(stage) => "after '{stage}'"
+      :entering(branch, arm) => "on entering arm '{arm}' of '{branch}'"
+      :end => "at the end"
+    }
+  }
+}
+
+// Reports tell places apart by name, so names can't repeat. A branch with one arm is refused
+// because it looks like an `if` with no `else`, but its arm's fields would be guaranteed.
+pub type InvalidPipeline = repeated_name(Text) | repeated_arm(Text, Text) | too_few_arms(Text)
+
+pub InvalidPipeline is Shown {
+  fn text(self) -> Text {
+    match self {
+      :repeated_name(name) => "more than one step or branch is named '{name}'"
+      :repeated_arm(branch, arm) => "'{branch}' has more than one arm named '{arm}'"
+      :too_few_arms(branch) => "'{branch}' needs at least two arms, though one may be empty"
+    }
+  }
+}
+
+pub type Pipeline { pub readonly stages: List<Stage> }
+
+pub fn Pipeline.new(take stages: List<Stage>) -> Pipeline fails InvalidPipeline {
+  var seen = Set<Point>()
+  check_stages(stages, edit seen)
+  Pipeline { stages }
+}
+
+fn check_stages(stages: [Stage], edit seen: Set<Point>) fails InvalidPipeline {
+  for stage in stages {
+    match stage {
+      :step(step) => if not seen.add(:after(step.name)) { fail :repeated_name(step.name) }
+      :branch(branch) => check_branch(branch, edit seen)
+    }
+  }
+}
+
+fn check_branch(branch: Branch, edit seen: Set<Point>) fails InvalidPipeline {
+  if not seen.add(:after(branch.name)) { fail :repeated_name(branch.name) }
+  if branch.arms.size < 2 { fail :too_few_arms(branch.name) }
+  for arm in branch.arms {
+    if not seen.add(:entering(branch.name, arm.name)) { fail :repeated_arm(branch.name, arm.name) }
+    check_stages(arm.stages, edit seen)
+  }
+}

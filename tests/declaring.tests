@@ -1,0 +1,22 @@
+import fieldflow { Pipeline, Stage, arm, branch, step }
+
+fn yes_or_no(name: Str, stages: [Stage]) -> Stage {
+  branch(name, [], [arm("yes", stages), arm("no", [])])
+}
+
+test "an empty pipeline is valid, and different branches may share arm names" {
+  expect Pipeline([]).stages.is_empty()
+  expect Pipeline([yes_or_no("a", []), yes_or_no("b", [step("yes", [])])]).stages.size == 2
+}
+
+test "steps and branches can't share a name, at any depth" {
+  expect Pipeline([step("a", []), step("a", [])]) fails :repeated_name("a")
+  expect Pipeline([yes_or_no("a", [step("a", [])])]) fails :repeated_name("a")
+  expect Pipeline([yes_or_no("a", [step("b", [])]), yes_or_no("b", [])]) fails :repeated_name("b")
+}
+
+test "a branch needs two arms with different names" {
+  expect Pipeline([branch("a", [], [])]) fails :too_few_arms("a")
+  expect Pipeline([branch("a", [], [arm("x", [])])]) fails :too_few_arms("a")
+  expect Pipeline([branch("a", [], [arm("x", []), arm("x", [])])]) fails :repeated_arm("a", "x")
+}
