@@ -20,6 +20,14 @@ pub fn Action.need(self) -> Need? {
   }
 }
 
+pub fn Action.fields(self) -> List<Text> {
+  match self {
+    :read(need) | :change(need, _) => [need.field]
+    :add(field, _) | :delete(field) => [field]
+    :rename(need, to) => [need.field, to]
+  }
+}
+
 // A step's actions happen in order.
 pub data Step { name: Text, actions: List<Action> }
 
@@ -28,6 +36,33 @@ pub data Branch { name: Text, needs: List<Need>, arms: List<Arm> }
 pub data Arm { name: Text, stages: List<Stage> }
 
 pub type Stage = step(Step) | branch(Branch)
+
+// Adds every field that the stages mention, in order.
+pub fn collect_fields(stages: [Stage], edit fields: Set<Text>) {
+  for stage in stages {
+    match stage {
+      :step(step) => for action in step.actions { fields.extend(action.fields()) }
+      :branch(branch) => branch.collect_fields(edit fields)
+    }
+  }
+}
+
+pub fn Branch.collect_fields(self, edit fields: Set<Text>) {
+  for need in @needs { fields.add(need.field) }
+  for arm in @arms { collect_fields(arm.stages, edit fields) }
+}
+
+// Whatever has a need: the step or branch of some name, or the requested output.
+pub type Site = stage(Text) | output
+
+pub Site is Shown {
+  fn text(self) -> Text {
+    match self {
+      :stage(name) => "'{name}'"
+      :output => "the output"
+    }
+  }
+}
 
 // A place that a record passes: just after the step or branch of some name, or at the start of an
 // arm, which is given by its branch's name and its own.

@@ -1,0 +1,115 @@
+// What a field may hold at some point in a pipeline, in terms of where it came from. That's known
+// before the input's schema is, and lets a need be traced back through renames to the input.
+import ./types { Type }
+
+pub data Write { step: Text, type: Type }
+
+// Why a field isn't there.
+pub type Cause =
+  | deleted(Text, Text)        // The step, and the field.
+  | renamed(Text, Text, Text)  // The step, the old name and the new one.
+  | only_some_arms(Text)       // The branch.
+
+pub Cause is Shown {
+  fn text(self) -> Text {
+    match self {
+      :deleted(step, field) => "'{step}' deleted {field}"
+      :renamed(step, from, to) => "'{step}' renamed {from} to {to}"
+      :only_some_arms(branch) => "not every arm of '{branch}' is sure to produce it"
+    }
+  }
+}
+
+pub type Origin =
+  | input(Text)                 // Whatever the input had under this name, which may be nothing.
+  | changed_input(Text, Write)  // A new value if the input had this field, and otherwise nothing.
+  | written(Write)
+  | removed(Cause)
+
+// The field of the input that decides whether this one is there.
+pub fn Origin.input_field(self) -> Text? {
+  match self {
+    :input(field) | :changed_input(field, _) => field
+    :written(_) | :removed(_) => none
+  }
+}
+
+pub fn Origin.changed(self, write: Write) -> Origin {
+  match self {
+    :input(field) | :changed_input(field, _) => :changed_input(field, write)
+    :written(_) => :written(write)
+    :removed(_) => self
+  }
+}
+
+// Whether two origins differ only in which step they name.
+fn Origin.is_like(self, other: Origin) -> Bool {
+  match (self, other) {
+    (:input(a), :input(b)) => a == b
+    (:changed_input(a, first), :changed_input(b, second)) => a == b and first.type == second.type
+    (:written(first), :written(second)) => first.type == second.type
+    (:removed(_), :removed(_)) => true
+    else => false
+  }
+}
+
+// A branch that leaves a field up to this field of the input on some arms, but not on all.
+pub data Split { input_field: Text, branch: Text }
+
+pub data Slot {
+  // Of origins that are alike, only the first is kept. One is enough to explain a fault, and the
+  // list then doesn't grow with the length of the pipeline.
+  origins: List<Origin>,
+  splits: List<Split> = [],
+}
+
+pub fn Slot.of(take origin: Origin) -> Slot { Slot { origins: [origin] } }
+
+// The first branch that made this field of the input just one of the slot's sources, if any has.
+pub fn Slot.split_by(self, input_field: Str) -> Text? {
+  @splits.first_where(split => split.input_field == input_field)?.branch
+}
+
+pub fn Slot.changed(self, write: Write) -> Slot {
+  Slot { ..self, origins: @origins.map(origin => origin.changed(write)) }
+}
+
+// What a field holds after a branch, given what it holds at the end of each arm.
+pub fn Slot.joined(ends: [Slot], branch: Str) -> Slot {
+  origins = joined_origins(ends)
+  splits = joined_splits(ends, origins, branch)
+  Slot { origins, splits }
+}
+
+fn joined_origins(ends: [Slot]) -> List<Origin> {
+  var origins = List<Origin>()
+  for end in ends {
+    for origin in end.origins {
+      if not origins.any(kept => kept.is_like(origin)) { origins.push(origin) }
+    }
+  }
+
+  origins
+}
+
+fn joined_splits(ends: [Slot], origins: [Origin], branch: Str) -> List<Split> {
+  if has_one_source(origins) { return [] }
+
+  var first_splits = Map<Text, Split>()
+  for end in ends {
+    for split in end.splits { _ = first_splits.get_or_insert(split.input_field, split) }
+  }
+
+  for origin in origins {
+    input_field = origin.input_field() else continue
+    _ = first_splits.get_or_insert(input_field, Split { input_field, branch })
+  }
+
+  first_splits.values()
+}
+
+// Whether the origins that may be there all come from steps, or all from one field of the input.
+fn has_one_source(origins: [Origin]) -> Bool {
+  sources = origins.filter(origin => origin is not :removed(_)).map(origin => origin.input_field())
+  sources.all(source => source == sources[0])
+}
