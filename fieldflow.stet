@@ -3,7 +3,9 @@
 
 pub module
 
+import ./src/analysis
 import ./src/pipeline
+import ./src/report
 import ./src/schema
 import ./src/types
 
@@ -21,6 +23,8 @@ pub type Stage = pipeline.Stage
 pub type Point = pipeline.Point
 pub type Pipeline = pipeline.Pipeline
 pub type InvalidPipeline = pipeline.InvalidPipeline
+pub type Request = pipeline.Request
+pub type Report = report.Report
 
 // Some common types. Make others with `Type.named("money")`, and combine them with `union`.
 pub const anything: Type = Type.anything()
@@ -28,6 +32,11 @@ pub const bool: Type = Type.named("bool")
 pub const float: Type = Type.named("float")
 pub const int: Type = Type.named("int")
 pub const text: Type = Type.named("text")
+
+// Analyzes a pipeline for the output that's wanted of it, which by default is the whole record.
+pub fn analyze(declared: Pipeline, request: Request = :at_least([])) -> Report {
+  analysis.analyze(declared, request)
+}
 
 // A step, whose actions happen in order. No other step or branch may have its name.
 pub fn step(name: Str, take actions: List<Action>) -> Stage {

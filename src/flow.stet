@@ -1,5 +1,6 @@
 // The forward pass, which works out what each need may find in its field.
 import ./pipeline { Action, Branch, Need, Site, Stage, Step }
+import ./schema { Schema }
 import ./slot { Slot, Write }
 
 // A need, and what it finds.
@@ -13,6 +14,13 @@ pub fn Flow.new() -> Flow { Flow { slots: Map() } }
 pub fn Flow.slot(self, field: Str) -> Slot { @slots.get(field) else Slot.of(:input(field)) }
 
 pub fn Flow.use(self, site: Site, need: Need) -> Use { Use { site, need, slot: @slot(need.field) } }
+
+// The shapes that these fields have here, for an input that fits the given schema.
+pub fn Flow.to_schema(self, fields: Set<Text>, input: Schema) -> Schema {
+  var output = Schema {}
+  for field in fields { output.fields[field] = @slot(field).shape(input) }
+  output
+}
 
 // Moves past the stages, and adds their uses to the list.
 pub fn Flow.pass(edit self, stages: [Stage], edit uses: List<Use>) {

@@ -52,6 +52,15 @@ pub fn Branch.collect_fields(self, edit fields: Set<Text>) {
   for arm in @arms { collect_fields(arm.stages, edit fields) }
 }
 
+// What the user wants of the output: only these fields, or these and whatever else is left.
+pub type Request = only(List<Need>) | at_least(List<Need>)
+
+pub fn Request.needs(self) -> [Need] {
+  match self {
+    :only(needs) | :at_least(needs) => needs
+  }
+}
+
 // Whatever has a need: the step or branch of some name, or the requested output.
 pub type Site = stage(Text) | output
 

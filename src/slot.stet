@@ -1,5 +1,6 @@
 // What a field may hold at some point in a pipeline, in terms of where it came from. That's known
 // before the input's schema is, and lets a need be traced back through renames to the input.
+import ./schema { Schema, Shape }
 import ./types { Type }
 
 pub data Write { step: Text, type: Type }
@@ -42,6 +43,16 @@ pub fn Origin.changed(self, write: Write) -> Origin {
   }
 }
 
+pub fn Origin.shape(self, input: Schema) -> Shape {
+  match self {
+    :input(field) => input.shape(field)
+    :changed_input(field, write) if input.guarantees(field) => :present(write.type)
+    :changed_input(_, write) => :optional(write.type)
+    :written(write) => :present(write.type)
+    :removed(_) => :absent
+  }
+}
+
 // Whether two origins differ only in which step they name.
 fn Origin.is_like(self, other: Origin) -> Bool {
   match (self, other) {
@@ -72,6 +83,12 @@ pub fn Slot.split_by(self, input_field: Str) -> Text? {
 
 pub fn Slot.changed(self, write: Write) -> Slot {
   Slot { ..self, origins: @origins.map(origin => origin.changed(write)) }
+}
+
+pub fn Slot.shape(self, input: Schema) -> Shape {
+  var shape = @origins[0].shape(input)
+  for origin in @origins[1..] { shape = shape.union(origin.shape(input)) }
+  shape
 }
 
 // What a field holds after a branch, given what it holds at the end of each arm.

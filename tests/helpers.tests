@@ -1,0 +1,15 @@
+import fieldflow { Action, Pipeline, Report, Request, Stage, analyze, arm, branch, step }
+
+pub fn report_on(stages: [Stage], request: Request = :at_least([])) -> Report {
+  analyze(Pipeline(stages), request)
+}
+
+// A step that only some records take, on the arm "yes" of the branch "{name}?".
+pub fn sometimes(name: Str, actions: [Action]) -> Stage {
+  branch("{name}?", [], [arm("yes", [step(name, actions)]), arm("no", [])])
+}
+
+// The branch "either", whose arms "left" and "right" each have a step of the same name.
+pub fn either(left: [Action], right: [Action]) -> Stage {
+  branch("either", [], [arm("left", [step("left", left)]), arm("right", [step("right", right)])])
+}
