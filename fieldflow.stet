@@ -4,9 +4,11 @@
 pub module
 
 import ./src/analysis
+import ./src/faults
 import ./src/pipeline
 import ./src/report
 import ./src/schema
+import ./src/slot
 import ./src/types
 
 pub type Branch = pipeline.Branch
@@ -25,6 +27,12 @@ pub type Pipeline = pipeline.Pipeline
 pub type InvalidPipeline = pipeline.InvalidPipeline
 pub type Request = pipeline.Request
 pub type Report = report.Report
+pub type Fault = faults.Fault
+pub type Site = pipeline.Site
+pub type Problem = faults.Problem
+pub type Cause = slot.Cause
+pub type Write = slot.Write
+pub type Limit = faults.Limit
 
 // Some common types. Make others with `Type.named("money")`, and combine them with `union`.
 pub const anything: Type = Type.anything()

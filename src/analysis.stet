@@ -1,4 +1,5 @@
 // Runs the passes, and puts their findings together.
+import ./faults
 import ./flow { Flow, Use }
 import ./input as inputs
 import ./pipeline { Pipeline, Request, collect_fields }
@@ -15,5 +16,9 @@ pub fn analyze(declared: Pipeline, request: Request) -> Report {
 
   requirements = inputs.requirements(uses)
   input = inputs.to_schema(requirements)
-  Report { input, output: end.to_schema(fields, input) }
+  Report {
+    input,
+    output: end.to_schema(fields, input),
+    faults: faults.find(uses, input, requirements),
+  }
 }

@@ -1,4 +1,5 @@
 // What the analysis finds.
+import ./faults { Fault }
 import ./schema { Schema }
 
 pub data Report {
@@ -6,4 +7,6 @@ pub data Report {
   input: Schema,
   // What comes out for such an input, for each field that the pipeline or the request mentions.
   output: Schema,
+  // The needs that such an input may leave unmet, in the pipeline's order.
+  faults: List<Fault>,
 }

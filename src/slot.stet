@@ -76,6 +76,9 @@ pub data Slot {
 
 pub fn Slot.of(take origin: Origin) -> Slot { Slot { origins: [origin] } }
 
+// Whether the field has been removed on every route.
+pub fn Slot.is_gone(self) -> Bool { @origins.all(origin => origin is :removed(_)) }
+
 // The first branch that made this field of the input just one of the slot's sources, if any has.
 pub fn Slot.split_by(self, input_field: Str) -> Text? {
   @splits.first_where(split => split.input_field == input_field)?.branch

@@ -1,0 +1,83 @@
+// Finds the needs that may go unmet, even for an input that fits the inferred schema.
+import ./flow { Use }
+import ./input { Requirement }
+import ./pipeline { Site }
+import ./schema { Schema }
+import ./slot { Cause, Origin, Slot, Write }
+import ./types { Type }
+
+pub data Fault { site: Site, field: Text, problem: Problem }
+
+pub type Problem =
+  | missing(Cause)
+  | maybe_missing(Cause)
+  | wrong_type(Type, Write)  // The type that's needed, and a write that doesn't fit it.
+  | conflict(Type, Limit)    // The type that's needed, and a limit that rules all of it out.
+
+// The type that other sites need a field of the input to have, and the last one to narrow it.
+pub data Limit { input_field: Text, type: Type, site: Site }
+
+pub Fault is Shown {
+  fn text(self) -> Text {
+    "{@site} needs {@field}" + match @problem {
+      :missing(cause) => ", which is missing: {cause}"
+      :maybe_missing(cause) => ", which may be missing: {cause}"
+      :wrong_type(needed, write) => " as {needed}, but '{write.step}' wrote it as {write.type}"
+      :conflict(needed, limit) => {
+        " as {needed}, but {limit.site} limits the input's {limit.input_field} to {limit.type}"
+      }
+    }
+  }
+}
+
+pub fn find(uses: [Use], input: Schema, requirements: Map<Text, Requirement>) -> List<Fault> {
+  var faults = List<Fault>()
+  for use in uses {
+    for problem in problems(use, input, requirements) {
+      faults.push(Fault { site: use.site, field: use.need.field, problem })
+    }
+  }
+
+  faults
+}
+
+fn problems(use: Use, input: Schema, requirements: Map<Text, Requirement>) -> List<Problem> {
+  var found = List<Problem>()
+  for origin in use.slot.origins {
+    shape = origin.shape(input)
+    if use.need.is_required and shape is not :present(_) {
+      found.push_unique(absence(origin, use.slot))
+    }
+
+    if shape.type() is some(type) and not type.fits(use.need.type) {
+      found.push_unique(mismatch(origin, use.need.type, requirements))
+    }
+  }
+
+  found
+}
+
+// Explains why an origin of a required field may hold nothing.
+fn absence(origin: Origin, found: Slot) -> Problem {
+  match origin {
+    :removed(cause) if found.is_gone() => :missing(cause)
+    :removed(cause) => :maybe_missing(cause)
+    :input(field) | :changed_input(field, _) => {
+      branch = found.split_by(field) else panic("with no split, the input has to have the field")
+      :maybe_missing(:only_some_arms(branch))
+    }
+    :written(_) => panic("a field that was written is there")
+  }
+}
+
+// Explains why an origin's type doesn't fit the one that's needed.
+fn mismatch(origin: Origin, needed: Type, requirements: Map<Text, Requirement>) -> Problem {
+  match origin {
+    :written(write) | :changed_input(_, write) => :wrong_type(needed, write)
+    :input(input_field) => {
+      asked = requirements.get(input_field) else panic("every input that's used has a requirement")
+      :conflict(needed, Limit { input_field, type: asked.type, site: asked.narrowed_by })
+    }
+    :removed(_) => panic("a field that was removed has no type")
+  }
+}
