@@ -1,24 +1,72 @@
 // Runs the passes, and puts their findings together.
+import ./demand { Demands, Drop }
 import ./faults
-import ./flow { Flow, Use }
+import ./flow { Deletion, Flow, Trail }
 import ./input as inputs
-import ./pipeline { Pipeline, Request, collect_fields }
+import ./pipeline { Pipeline, Point, Request, collect_fields, position_of }
 import ./report { Report }
+import ./schema { Schema }
 
 pub fn analyze(declared: Pipeline, request: Request) -> Report {
+  var end = Flow(), trail = Trail {}
+  end.pass(declared.stages, edit trail)
+  for need in request.needs() { trail.uses.push(end.use(:output, need)) }
+
+  requirements = inputs.requirements(trail.uses)
+  input = inputs.to_schema(requirements)
+  output = end.to_schema(mentioned_fields(declared, request), input)
+
+  var start = Demands.at_end(request), drops = List<Drop>()
+  start.pass(declared.stages, edit drops)
+  unread = deleted_inputs(trail.deletions).filter(field => not start.is_needed(field))
+  drops.push(Drop { point: :start, fields: unread })
+  drops.sort_by_int(drop => position_of(drop.point, declared))
+
+  Report {
+    input,
+    output,
+    faults: faults.find(trail.uses, input, requirements),
+    drops: by_point(drops),
+    last_needed: last_points(drops, request, output),
+  }
+}
+
+fn mentioned_fields(declared: Pipeline, request: Request) -> Set<Text> {
   var fields = Set<Text>()
   collect_fields(declared.stages, edit fields)
   for need in request.needs() { fields.add(need.field) }
+  fields
+}
 
-  var end = Flow(), uses = List<Use>()
-  end.pass(declared.stages, edit uses)
-  for need in request.needs() { uses.push(end.use(:output, need)) }
-
-  requirements = inputs.requirements(uses)
-  input = inputs.to_schema(requirements)
-  Report {
-    input,
-    output: end.to_schema(fields, input),
-    faults: faults.find(uses, input, requirements),
+// The fields that a step deletes though none has produced them, so they're expected in the input.
+fn deleted_inputs(deletions: [Deletion]) -> List<Text> {
+  var fields = Set<Text>()
+  for Deletion { field, slot, .. } in deletions {
+    if slot.origins.has(:input(field)) and slot.splits.is_empty() { fields.add(field) }
   }
+
+  fields.into_list()
+}
+
+fn by_point(drops: [Drop]) -> Map<Point, List<Text>> {
+  var fields = Map<Point, List<Text>>()
+  for drop in drops {
+    if not drop.fields.is_empty() { fields[drop.point] = drop.fields }
+  }
+
+  fields
+}
+
+fn last_points(drops: [Drop], request: Request, output: Schema) -> Map<Text, List<Point>> {
+  var points = Map.of(output.fields.keys(), field => (field, List<Point>()))
+  for drop in drops {
+    for field in drop.fields + drop.removed { points[field].push(drop.point) }
+  }
+
+  requested = Demands.at_end(request)
+  for field, shape in output.fields {
+    if requested.is_needed(field) and shape is not :absent { points[field].push(:end) }
+  }
+
+  points
 }

@@ -6,6 +6,11 @@ import ./slot { Slot, Write }
 // A need, and what it finds.
 pub data Use { site: Site, need: Need, slot: Slot }
 
+// A field that a step deletes, and what it held.
+pub data Deletion { step: Text, field: Text, slot: Slot }
+
+pub data Trail { uses: List<Use> = [], deletions: List<Deletion> = [] }
+
 // What every field holds at one point. A field with no entry is still as it was in the input.
 pub type Flow { slots: Map<Text, Slot> }
 
@@ -22,19 +27,23 @@ pub fn Flow.to_schema(self, fields: Set<Text>, input: Schema) -> Schema {
   output
 }
 
-// Moves past the stages, and adds their uses to the list.
-pub fn Flow.pass(edit self, stages: [Stage], edit uses: List<Use>) {
+// Moves past the stages, and adds what they find to the trail.
+pub fn Flow.pass(edit self, stages: [Stage], edit trail: Trail) {
   for stage in stages {
     match stage {
-      :step(step) => @pass_step(step, edit uses)
-      :branch(branch) => @pass_branch(branch, edit uses)
+      :step(step) => @pass_step(step, edit trail)
+      :branch(branch) => @pass_branch(branch, edit trail)
     }
   }
 }
 
-fn Flow.pass_step(edit self, step: Step, edit uses: List<Use>) {
+fn Flow.pass_step(edit self, step: Step, edit trail: Trail) {
   for action in step.actions {
-    if action.need() is some(need) { uses.push(@use(:stage(step.name), need)) }
+    if action.need() is some(need) { trail.uses.push(@use(:stage(step.name), need)) }
+    if action is :delete(field) {
+      trail.deletions.push(Deletion { step: step.name, field, slot: @slot(field) })
+    }
+
     @apply(action, step.name)
   }
 }
@@ -53,8 +62,8 @@ fn Flow.apply(edit self, action: Action, step: Str) {
   }
 }
 
-fn Flow.pass_branch(edit self, branch: Branch, edit uses: List<Use>) {
-  for need in branch.needs { uses.push(@use(:stage(branch.name), need)) }
+fn Flow.pass_branch(edit self, branch: Branch, edit trail: Trail) {
+  for need in branch.needs { trail.uses.push(@use(:stage(branch.name), need)) }
 
   // The arms get only the fields that the branch mentions, so a wide record costs nothing here.
   var fields = Set<Text>()
@@ -63,7 +72,7 @@ fn Flow.pass_branch(edit self, branch: Branch, edit uses: List<Use>) {
   var ends = List<Flow>()
   for arm in branch.arms {
     var flow = @only(fields)
-    flow.pass(arm.stages, edit uses)
+    flow.pass(arm.stages, edit trail)
     ends.push(flow)
   }
 

@@ -1,8 +1,8 @@
 import ../fieldflow { adds, arm, branch, changes, deletes, int, reads, renames, step, text }
 
 fn after(stages: [Stage]) -> Flow {
-  var flow = Flow(), uses = List<Use>()
-  flow.pass(stages, edit uses)
+  var flow = Flow(), trail = Trail {}
+  flow.pass(stages, edit trail)
   flow
 }
 

@@ -102,12 +102,17 @@ pub InvalidPipeline is Shown {
   }
 }
 
-pub type Pipeline { pub readonly stages: List<Stage> }
+pub type Pipeline { pub readonly stages: List<Stage>, points: Set<Point> }
 
 pub fn Pipeline.new(take stages: List<Stage>) -> Pipeline fails InvalidPipeline {
-  var seen = Set<Point>()
-  check_stages(stages, edit seen)
-  Pipeline { stages }
+  var points = Set.of([Point.start])
+  check_stages(stages, edit points)
+  Pipeline { stages, points }
+}
+
+// Where a point comes in the order that the stages are written.
+pub fn position_of(point: Point, declared: Pipeline) -> Int {
+  declared.points.position(point) else panic("reports only name the pipeline's own points")
 }
 
 fn check_stages(stages: [Stage], edit seen: Set<Point>) fails InvalidPipeline {

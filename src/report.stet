@@ -1,5 +1,6 @@
 // What the analysis finds.
 import ./faults { Fault }
+import ./pipeline { Point }
 import ./schema { Schema }
 
 pub data Report {
@@ -9,4 +10,9 @@ pub data Report {
   output: Schema,
   // The needs that such an input may leave unmet, in the pipeline's order.
   faults: List<Fault>,
+  // The fields that can be dropped at each point that has any, in the pipeline's order.
+  drops: Map<Point, List<Text>>,
+  // The last points at which each field that's mentioned is needed, in order. There are several if
+  // it depends on the arm, or if the field is set again after its old value is done with.
+  last_needed: Map<Text, List<Point>>,
 }
