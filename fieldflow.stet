@@ -10,6 +10,7 @@ import ./src/report
 import ./src/schema
 import ./src/slot
 import ./src/types
+import ./src/waste
 
 pub type Branch = pipeline.Branch
 
@@ -33,6 +34,8 @@ pub type Problem = faults.Problem
 pub type Cause = slot.Cause
 pub type Write = slot.Write
 pub type Limit = faults.Limit
+pub type Waste = waste.Waste
+pub type Reason = waste.Reason
 
 // Some common types. Make others with `Type.named("money")`, and combine them with `union`.
 pub const anything: Type = Type.anything()
@@ -46,9 +49,10 @@ pub fn analyze(declared: Pipeline, request: Request = :at_least([])) -> Report {
   analysis.analyze(declared, request)
 }
 
-// A step, whose actions happen in order. No other step or branch may have its name.
-pub fn step(name: Str, take actions: List<Action>) -> Stage {
-  :step(pipeline.Step { name, actions })
+// A step, whose actions happen in order. No other step or branch may have its name. Say that it
+// has effects if it also saves, sends or filters records, so that its inputs aren't called wasted.
+pub fn step(name: Str, take actions: List<Action>, has_effects: Bool = false) -> Stage {
+  :step(pipeline.Step { name, actions, has_effects })
 }
 
 // Reads the fields in `needs`, and then sends the record down exactly one of two or more arms.

@@ -1,11 +1,12 @@
 // Runs the passes, and puts their findings together.
-import ./demand { Demands, Drop }
+import ./demand { Demands, Drop, Findings }
 import ./faults
 import ./flow { Deletion, Flow, Trail }
 import ./input as inputs
 import ./pipeline { Pipeline, Point, Request, collect_fields, position_of }
 import ./report { Report }
 import ./schema { Schema }
+import ./waste { futile_lookups }
 
 pub fn analyze(declared: Pipeline, request: Request) -> Report {
   var end = Flow(), trail = Trail {}
@@ -16,18 +17,22 @@ pub fn analyze(declared: Pipeline, request: Request) -> Report {
   input = inputs.to_schema(requirements)
   output = end.to_schema(mentioned_fields(declared, request), input)
 
-  var start = Demands.at_end(request), drops = List<Drop>()
-  start.pass(declared.stages, edit drops)
+  var start = Demands.at_end(request), found = Findings {}
+  start.pass(declared.stages, edit found)
   unread = deleted_inputs(trail.deletions).filter(field => not start.is_needed(field))
-  drops.push(Drop { point: :start, fields: unread })
-  drops.sort_by_int(drop => position_of(drop.point, declared))
+  found.drops.push(Drop { point: :start, fields: unread })
+  found.drops.sort_by_int(drop => position_of(drop.point, declared))
+
+  var waste = futile_lookups(trail) + found.waste.reversed()
+  waste.sort_by_int(item => position_of(:after(item.stage), declared))
 
   Report {
     input,
     output,
     faults: faults.find(trail.uses, input, requirements),
-    drops: by_point(drops),
-    last_needed: last_points(drops, request, output),
+    waste,
+    drops: by_point(found.drops),
+    last_needed: last_points(found.drops, request, output),
   }
 }
 

@@ -1,5 +1,7 @@
-// The backward pass, which works out where each field's value stops being needed.
+// The backward pass, which works out where each field's value stops being needed, and which values
+// make no difference.
 import ./pipeline { Action, Branch, Point, Request, Stage, Step }
+import ./waste { Reason, Waste }
 
 pub data Drop {
   point: Point,
@@ -9,32 +11,65 @@ pub data Drop {
   removed: List<Text> = [],
 }
 
-// Whether anything after one point may read each field's value, counting the requested output.
-pub type Demands { fields: Map<Text, Bool>, others: Bool }
+pub data Findings { drops: List<Drop> = [], waste: List<Waste> = [] }
+
+// How much a value matters, from least to most, and what that makes of the work of setting it. A
+// value that only wasted work reads is still needed, since that work is still in the pipeline.
+table Demand | waste: Reason? {
+  unneeded   | :unused
+  for_waste  | :feeds_only_waste
+  useful     | none
+}
+
+fn Demand.or_more(self, other: Demand) -> Demand {
+  if Int(other) > Int(self) { other } else { self }
+}
+
+// The demand on each field's value, from all that comes after one point.
+pub type Demands { fields: Map<Text, Demand>, others: Demand }
 
 pub fn Demands.at_end(request: Request) -> Demands {
-  var demands = Demands { fields: Map(), others: request is :at_least(_) }
-  for need in request.needs() { demands.fields[need.field] = true }
+  others: Demand = if request is :at_least(_) { :useful } else { :unneeded }
+  var demands = Demands { fields: Map(), others }
+  for need in request.needs() { demands.fields[need.field] = :useful }
   demands
 }
 
-pub fn Demands.is_needed(self, field: Str) -> Bool { @fields.get(field) else @others }
+fn Demands.on(self, field: Str) -> Demand { @fields.get(field) else @others }
 
-// Moves back to before the stages, and adds their drops to the list.
-pub fn Demands.pass(edit self, stages: [Stage], edit drops: List<Drop>) {
+pub fn Demands.is_needed(self, field: Str) -> Bool { @on(field) != :unneeded }
+
+// Moves back to before the stages, and adds their drops and waste to the findings.
+pub fn Demands.pass(edit self, stages: [Stage], edit found: Findings) {
   for stage in reverse stages {
     match stage {
-      :step(step) => @pass_step(step, edit drops)
-      :branch(branch) => @pass_branch(branch, edit drops)
+      :step(step) => @pass_step(step, edit found)
+      :branch(branch) => @pass_branch(branch, edit found)
     }
   }
 }
 
-fn Demands.pass_step(edit self, step: Step, edit drops: List<Drop>) {
+fn Demands.pass_step(edit self, step: Step, edit found: Findings) {
   (left, removed) = fields_used_by(step)
   spare = left.filter(field => not @is_needed(field))
-  drops.push(Drop { point: :after(step.name), fields: spare, removed })
-  for action in reverse step.actions { @undo(action) }
+  found.drops.push(Drop { point: :after(step.name), fields: spare, removed })
+
+  for_reading: Demand = if @has_use_for(step) { :useful } else { :for_waste }
+  for action in reverse step.actions {
+    if action.target() is some(field) and @on(field).waste is some(reason) {
+      found.waste.push(Waste { stage: step.name, field, reason })
+    }
+
+    @undo(action, for_reading)
+  }
+}
+
+// Whether what a step reads is put to use, given the demands just after it. A step that computes
+// no value must read for its own sake, as a check does.
+fn Demands.has_use_for(self, step: Step) -> Bool {
+  step.has_effects
+    or not step.actions.any(action => action is :add(_, _) | :change(_, _))
+    or step.actions.any(action => action.target() is some(field) and @on(field) == :useful)
 }
 
 // The fields that a step reads or sets: those that it leaves, and those that it ends up removing.
@@ -55,18 +90,21 @@ fn fields_used_by(step: Step) -> (List<Text>, List<Text>) {
   (is_left.filter((_, left) => left).keys(), is_left.filter((_, left) => not left).keys())
 }
 
-fn Demands.undo(edit self, action: Action) {
+// Moves back to before an action. `for_reading` is the demand on what its step reads there.
+fn Demands.undo(edit self, action: Action, for_reading: Demand) {
   match action {
-    :read(need) | :change(need, _) => @fields[need.field] = true
-    :add(field, _) | :delete(field) => @fields[field] = false
+    :read(need) => @fields[need.field] = @on(need.field).or_more(for_reading)
+    :change(need, _) => @fields[need.field] = for_reading
+    :add(field, _) | :delete(field) => @fields[field] = :unneeded
     :rename(need, to) => {
-      @fields[to] = false
-      @fields[need.field] = true
+      moved = @on(to).or_more(:for_waste)
+      @fields[to] = :unneeded
+      @fields[need.field] = moved
     }
   }
 }
 
-fn Demands.pass_branch(edit self, branch: Branch, edit drops: List<Drop>) {
+fn Demands.pass_branch(edit self, branch: Branch, edit found: Findings) {
   // The arms get only the fields that the branch mentions, so a wide record costs nothing here.
   var fields = Set<Text>()
   branch.collect_fields(edit fields)
@@ -74,19 +112,25 @@ fn Demands.pass_branch(edit self, branch: Branch, edit drops: List<Drop>) {
   var starts = List<Demands>()
   for arm in branch.arms {
     var demands = @only(fields)
-    demands.pass(arm.stages, edit drops)
+    demands.pass(arm.stages, edit found)
     starts.push(demands)
   }
 
-  for field in fields { @fields[field] = starts.any(start => start.is_needed(field)) }
-  for need in branch.needs { @fields[need.field] = true }
+  for field in fields { @fields[field] = greatest_demand(starts, field) }
+  for need in branch.needs { @fields[need.field] = :useful }
 
   // What only the branch or the other arms need can go as soon as an arm is chosen.
   needed = fields.keys().filter(field => @is_needed(field))
   for at, arm in branch.arms {
     spare = needed.filter(field => not starts[at].is_needed(field))
-    drops.push(Drop { point: :entering(branch.name, arm.name), fields: spare })
+    found.drops.push(Drop { point: :entering(branch.name, arm.name), fields: spare })
   }
+}
+
+fn greatest_demand(starts: [Demands], field: Str) -> Demand {
+  var greatest = Demand.unneeded
+  for start in starts { greatest = greatest.or_more(start.on(field)) }
+  greatest
 }
 
 fn Demands.only(self, fields: Set<Text>) -> Demands {

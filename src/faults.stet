@@ -60,7 +60,7 @@ fn problems(use: Use, input: Schema, requirements: Map<Text, Requirement>) -> Li
 // Explains why an origin of a required field may hold nothing.
 fn absence(origin: Origin, found: Slot) -> Problem {
   match origin {
-    :removed(cause) if found.is_gone() => :missing(cause)
+    :removed(cause) if found.gone_because() is not none => :missing(cause)
     :removed(cause) => :maybe_missing(cause)
     :input(field) | :changed_input(field, _) => {
       branch = found.split_by(field) else panic("with no split, the input has to have the field")

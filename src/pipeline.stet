@@ -20,6 +20,15 @@ pub fn Action.need(self) -> Need? {
   }
 }
 
+// The field that the action sets.
+pub fn Action.target(self) -> Text? {
+  match self {
+    :add(field, _) | :rename(_, field) => field
+    :change(need, _) => need.field
+    :read(_) | :delete(_) => none
+  }
+}
+
 pub fn Action.fields(self) -> List<Text> {
   match self {
     :read(need) | :change(need, _) => [need.field]
@@ -28,8 +37,9 @@ pub fn Action.fields(self) -> List<Text> {
   }
 }
 
-// A step's actions happen in order.
-pub data Step { name: Text, actions: List<Action> }
+// A step's actions happen in order. If it has effects, what it reads matters even when what it sets
+// doesn't.
+pub data Step { name: Text, actions: List<Action>, has_effects: Bool = false }
 
 // A branch reads some fields, and then sends the record down exactly one of its arms.
 pub data Branch { name: Text, needs: List<Need>, arms: List<Arm> }

@@ -2,6 +2,7 @@
 import ./faults { Fault }
 import ./pipeline { Point }
 import ./schema { Schema }
+import ./waste { Waste }
 
 pub data Report {
   // The fields of the input that something may read, in the order that they're first needed.
@@ -10,6 +11,8 @@ pub data Report {
   output: Schema,
   // The needs that such an input may leave unmet, in the pipeline's order.
   faults: List<Fault>,
+  // The work that makes no difference to the requested output, in the pipeline's order.
+  waste: List<Waste>,
   // The fields that can be dropped at each point that has any, in the pipeline's order.
   drops: Map<Point, List<Text>>,
   // The last points at which each field that's mentioned is needed, in order. There are several if

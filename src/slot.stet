@@ -76,8 +76,10 @@ pub data Slot {
 
 pub fn Slot.of(take origin: Origin) -> Slot { Slot { origins: [origin] } }
 
-// Whether the field has been removed on every route.
-pub fn Slot.is_gone(self) -> Bool { @origins.all(origin => origin is :removed(_)) }
+// What removed the field, if it has been removed on every route.
+pub fn Slot.gone_because(self) -> Cause? {
+  if @origins is [:removed(cause)] { cause } else { none }
+}
 
 // The first branch that made this field of the input just one of the slot's sources, if any has.
 pub fn Slot.split_by(self, input_field: Str) -> Text? {

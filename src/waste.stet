@@ -1,0 +1,42 @@
+// Work that makes no difference to the requested output.
+import ./flow { Trail }
+import ./slot { Cause }
+
+pub data Waste { stage: Text, field: Text, reason: Reason }
+
+pub type Reason =
+  // The field is added, changed or given this name, and then nothing reads that value.
+  | unused
+  // The value is read, but only to make others that are wasted.
+  | feeds_only_waste
+  // The field is deleted, or used if it's present, but it has been removed on every route.
+  | already_gone(Cause)
+
+pub Waste is Shown {
+  fn text(self) -> Text {
+    match @reason {
+      :unused => "'{@stage}' sets {@field}, which is never used"
+      :feeds_only_waste => "'{@stage}' sets {@field}, which is only used for other wasted work"
+      :already_gone(cause) => "'{@stage}' looks for {@field}, which is never there: {cause}"
+    }
+  }
+}
+
+// The part of the waste that the forward pass finds. The backward pass finds the rest.
+pub fn futile_lookups(trail: Trail) -> List<Waste> {
+  var found = Set<Waste>()
+  for use in trail.uses {
+    if use.need.is_required { continue }  // That's a fault instead.
+    if use.site is :stage(stage) and use.slot.gone_because() is some(cause) {
+      found.add(Waste { stage, field: use.need.field, reason: :already_gone(cause) })
+    }
+  }
+
+  for deletion in trail.deletions {
+    if deletion.slot.gone_because() is some(cause) {
+      found.add(Waste { stage: deletion.step, field: deletion.field, reason: :already_gone(cause) })
+    }
+  }
+
+  found.into_list()
+}

@@ -1,0 +1,64 @@
+import ./helpers { either, report_on, sometimes }
+import fieldflow {
+  Request, Stage, adds, arm, branch, changes, deletes, int, optional, reads, reads_if_present,
+  renames, required, step,
+}
+
+fn waste_in(stages: [Stage], request: Request = :only([])) -> List<Text> {
+  report_on(stages, request).waste.map(item => "{item}")
+}
+
+test "a value is wasted unless it's read or requested" {
+  stages = [step("s", [adds("a", int), changes("b", int, int)])]
+  expect waste_in(stages) == ["'s' sets a, which is never used", "'s' sets b, which is never used"]
+  expect waste_in(stages, :only([required("a"), optional("b")])).is_empty()
+  expect waste_in(stages, :at_least([])).is_empty()
+}
+
+test "a value is wasted if every arm replaces or deletes it, but not if only some do" {
+  first = step("s", [adds("a", int)])
+  expect waste_in([first, either([adds("a", int)], [deletes("a")])], :at_least([]))
+    == ["'s' sets a, which is never used"]
+
+  expect waste_in([first, sometimes("t", [adds("a", int)])], :at_least([])).is_empty()
+}
+
+test "waste is traced back through the work that feeds it" {
+  stages = [
+    step("first", [adds("a", int)]),
+    step("second", [renames("a", "b"), adds("wanted", int)]),
+    step("third", [reads("b"), adds("c", int)]),
+  ]
+
+  expect waste_in(stages, :only([required("wanted")])) == [
+    "'first' sets a, which is only used for other wasted work",
+    "'second' sets b, which is only used for other wasted work",
+    "'third' sets c, which is never used",
+  ]
+}
+
+test "one useful value makes all of a step's reads useful, in whatever order they're listed" {
+  stages = [
+    step("first", [adds("a", int)]),
+    step("second", [adds("wanted", int), reads("a"), adds("b", int)]),
+  ]
+
+  expect waste_in(stages, :only([required("wanted")])) == ["'second' sets b, which is never used"]
+}
+
+test "checks, branches and effects all make use of what they read" {
+  first = step("first", [adds("a", int)])
+  expect waste_in([first, step("check", [reads("a")])]).is_empty()
+  expect waste_in([first, branch("b", [required("a")], [arm("x", []), arm("y", [])])]).is_empty()
+  expect waste_in([first, step("save", [reads("a"), adds("row", int)], has_effects: true)])
+    == ["'save' sets row, which is never used"]
+}
+
+test "looking for a field that's always gone is waste, unless it's a fault" {
+  first = step("tidy", [renames("a", "b")])
+  expect waste_in([first, step("s", [each(deletes("a"), reads_if_present("a"))])], :at_least([]))
+    == ["'s' looks for a, which is never there: 'tidy' renamed a to b"]
+
+  expect waste_in([first, step("s", [reads("a")])], :at_least([])).is_empty()
+  expect waste_in([sometimes("tidy", [deletes("a")]), step("s", [deletes("a")])]).is_empty()
+}
