@@ -1,6 +1,6 @@
 // The backward pass, which works out where each field's value stops being needed, and which values
 // make no difference.
-import ./pipeline { Action, Branch, Point, Request, Stage, Step }
+import ./pipeline { Action, Branch, Need, Point, Request, Stage, Step }
 import ./waste { Reason, Waste }
 
 pub data Drop {
@@ -61,33 +61,27 @@ fn Demands.pass_step(edit self, step: Step, edit found: Findings) {
     }
 
     @undo(action, for_reading)
+    if step.has_effects and action.need() is some(need) { @fields[need.field] = :useful }
   }
 }
 
 // Whether what a step reads is put to use, given the demands just after it. A step that computes
 // no value must read for its own sake, as a check does.
 fn Demands.has_use_for(self, step: Step) -> Bool {
-  step.has_effects
-    or not step.actions.any(action => action is :add(_, _) | :change(_, _))
+  not step.actions.any(action => action is :add(_, _) | :change(_, _))
     or step.actions.any(action => action.target() is some(field) and @on(field) == :useful)
 }
 
 // The fields that a step reads or sets: those that it leaves, and those that it ends up removing.
 fn fields_used_by(step: Step) -> (List<Text>, List<Text>) {
-  var is_left = Map<Text, Bool>()
+  var used = Set<Text>(), gone = Set<Text>()
   for action in step.actions {
-    match action {
-      :read(need) | :change(need, _) => _ = is_left.get_or_insert(need.field, true)
-      :add(field, _) => is_left[field] = true
-      :rename(need, to) => {
-        is_left[need.field] = false
-        is_left[to] = true
-      }
-      :delete(field) => if is_left.has(field) { is_left[field] = false }
-    }
+    if action is not :delete(_) { used.extend(action.fields()) }
+    if action is :delete(field) | :rename(Need { field, .. }, _) { gone.add(field) }
+    if action is :add(field, _) | :rename(_, field) { gone.swap_remove(field) }
   }
 
-  (is_left.filter((_, left) => left).keys(), is_left.filter((_, left) => not left).keys())
+  (used.difference(gone).into_list(), used.intersection(gone).into_list())
 }
 
 // Moves back to before an action. `for_reading` is the demand on what its step reads there.
@@ -97,6 +91,7 @@ fn Demands.undo(edit self, action: Action, for_reading: Demand) {
     :change(need, _) => @fields[need.field] = for_reading
     :add(field, _) | :delete(field) => @fields[field] = :unneeded
     :rename(need, to) => {
+      // A rename only moves its value, so the step's other values don't depend on it.
       moved = @on(to).or_more(:for_waste)
       @fields[to] = :unneeded
       @fields[need.field] = moved

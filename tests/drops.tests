@@ -62,3 +62,8 @@ test "a field that its last reader removes needs no drop, but has a last point" 
   expect report.drops.is_empty()
   expect report.last_needed["a"] == [:after("s")]
 }
+
+test "reading a field that the step has just deleted doesn't leave anything to drop" {
+  report = report_on([step("s", [deletes("a"), reads_if_present("a")])], :only([]))
+  expect drops_in(report) == ["a at the start"]
+}

@@ -50,6 +50,9 @@ test "checks, branches and effects all make use of what they read" {
   first = step("first", [adds("a", int)])
   expect waste_in([first, step("check", [reads("a")])]).is_empty()
   expect waste_in([first, branch("b", [required("a")], [arm("x", []), arm("y", [])])]).is_empty()
+  expect waste_in([first, step("save", [renames("a", "b")], has_effects: true)])
+    == ["'save' sets b, which is never used"]
+
   expect waste_in([first, step("save", [reads("a"), adds("row", int)], has_effects: true)])
     == ["'save' sets row, which is never used"]
 }

@@ -1,0 +1,107 @@
+// A slow, plain model: it lists every route through a pipeline, and runs real records along each.
+// It reads the declarations, and calls none of the analysis.
+import fieldflow { Action, Need, Point, Request, Site, Stage, Step, Type }
+
+pub type Event = reach(Point) | act(Step, Action) | look(Site, Need)
+
+pub fn routes(stages: [Stage], request: Request) -> List<List<Event>> {
+  ending: List<Event> = match request {
+    :only(needs) | :at_least(needs) => needs.map(need => Event.look(:output, need))
+  }
+
+  extended([:reach(:start)], stages).map(route => route + ending)
+}
+
+fn extended(route: [Event], stages: [Stage]) -> List<List<Event>> {
+  [stage, ..] = stages else return [copy route]
+  match stage {
+    :step(step) => {
+      acts = step.actions.map(action => Event.act(step, action))
+      extended(route + acts + [:reach(:after(step.name))], stages[1..])
+    }
+    :branch(branch) => {
+      looks = branch.needs.map(need => Event.look(:stage(branch.name), need))
+      branch.arms.flat_map(arm => {
+        extended(
+          route + looks + [:reach(:entering(branch.name, arm.name))],
+          arm.stages + stages[1..],
+        )
+      })
+    }
+  }
+}
+
+// A value remembers all that went into it: the input's fields, and each (step, field) that was set.
+pub data Value { kind: Text, history: Set<(Text, Text)> }
+pub type Record = Map<Text, Value>
+
+// What a need found.
+pub data Sight { site: Site, need: Need, value: Value? }
+
+pub fn Sight.is_missing(self) -> Bool { @need.is_required and @value is none }
+
+pub fn Sight.is_mistyped(self) -> Bool {
+  @value is some(value) and not kinds_of(@need.type).has(value.kind)
+}
+
+pub data Outcome {
+  record: Record,
+  sights: List<Sight> = [],
+  // The history of all that the current step has read. A rename moves a value without reading it.
+  known: Set<(Text, Text)> = Set(),
+}
+
+// No sample names the kind "other", so only `anything` allows it.
+pub fn kinds_of(type: Type) -> List<Text> {
+  if type.kinds.is_empty() { ["other", "int", "text"] } else { type.kinds }
+}
+
+// Where a step's type allows several kinds, `pick` chooses among them.
+pub fn run(route: [Event], input: Record, pick: Size, drops: Map<Point, List<Text>>) -> Outcome {
+  var outcome = Outcome { record: input }
+  for event in route {
+    match event {
+      :reach(point) => {
+        outcome.known.clear()
+        for field in drops.get(point) else [] { outcome.record.swap_remove(field) }
+      }
+      :look(site, need) => outcome.look(site, need)
+      :act(step, action) => outcome.act(step.name, action, pick)
+    }
+  }
+
+  outcome
+}
+
+fn Outcome.look(edit self, site: Site, need: Need) {
+  @sights.push(Sight { site, need, value: @record.get(need.field) })
+}
+
+fn Outcome.act(edit self, step: Str, action: Action, pick: Size) {
+  if action is :read(need) | :change(need, _) | :rename(need, _) { @look(:stage(step), need) }
+  if action is :read(need) | :change(need, _) and @record.get(need.field) is some(value) {
+    @known.add_all(value.history)
+  }
+
+  match action {
+    :read(_) => {}
+    :add(field, type) => @compute(step, field, type, pick)
+    :change(need, type) => if @record.has(need.field) { @compute(step, need.field, type, pick) }
+    :rename(need, to) => {
+      moved = @record.swap_remove(need.field)
+      @record.swap_remove(to)
+      if moved is some(value) {
+        @record[to] = value
+        @record[to].history.put((step, to))
+      }
+    }
+    :delete(field) => _ = @record.swap_remove(field)
+  }
+}
+
+fn Outcome.compute(edit self, step: Str, field: Str, type: Type, pick: Size) {
+  var history = @known
+  history.put((step, field))
+  kinds = kinds_of(type)
+  @record[field] = Value { kind: kinds[pick % kinds.size], history }
+}

@@ -1,0 +1,182 @@
+// Checks reports on random pipelines against what really happens to records in the model.
+import fieldflow { Report, Request, Shape }
+import ./helpers { report_on }
+import ./model { Event, Outcome, Record, Sight, Value, kinds_of, run }
+import ./samples { fields, sample }
+
+data Trial { request: Request, report: Report, routes: List<List<Event>>, inputs: List<Record> }
+
+fn Trial.new(seed: u64) -> Trial {
+  drawn = sample(seed)
+  report = report_on(drawn.stages, drawn.request)
+
+  // Every input that fits the schema. Each also has a field that no step mentions.
+  var inputs: List<Record> = [with_field(Record(), "extra", "other")]
+  for field in fields {
+    states = states_of(report.input.shape(field))
+    inputs = inputs.flat_map(input => states.map(state => with_field(input, field, state)))
+  }
+
+  Trial {
+    request: drawn.request,
+    report,
+    routes: model.routes(drawn.stages, drawn.request),
+    inputs,
+  }
+}
+
+// A field's state is the kind of its value, or "missing".
+fn states_of(shape: Shape) -> List<Text> {
+  match shape {
+    :present(type) => kinds_of(type)
+    :optional(type) => kinds_of(type) + ["missing"]
+    :absent => ["missing"]
+  }
+}
+
+fn with_field(take record: Record, field: Str, state: Str) -> Record {
+  record[field] = Value { kind: state, history: Set.of([("input", field)]) }
+  if state == "missing" { record.swap_remove(field) }
+  record
+}
+
+fn Trial.outcomes(self, inputs: [Record]) -> List<Outcome> {
+  var found = List<Outcome>()
+  for route in @routes {
+    for input in inputs {
+      for pick in 0..3 { found.push(run(route, input, pick, Map())) }
+    }
+  }
+
+  found
+}
+
+fn Trial.sights(self, inputs: [Record]) -> List<Sight> {
+  @outcomes(inputs).flat_map(outcome => outcome.sights)
+}
+
+test "the output schema allows exactly what can come out" (seed: u64) {
+  trial = Trial(seed)
+  outcomes = trial.outcomes(trial.inputs)
+  for field in fields {
+    found: List<Text> = outcomes.map(outcome => outcome.record.get(field)?.kind else "missing")
+    expect Set.of(found) == Set.of(states_of(trial.report.output.shape(field)))
+  }
+
+  expect not trial.report.input.fields.has("extra") and not trial.report.output.fields.has("extra")
+}
+
+test "there's a fault exactly where some record goes wrong" (seed: u64) {
+  trial = Trial(seed)
+  var happened = Set<Text>()
+  for sight in trial.sights(trial.inputs) {
+    if sight.is_missing() { happened.add("{sight.site} lacks {sight.need.field}") }
+    if sight.is_mistyped() { happened.add("{sight.site} can't use {sight.need.field}") }
+  }
+
+  reported = trial.report.faults.map(fault => match fault.problem {
+    :missing(_) | :maybe_missing(_) => "{fault.site} lacks {fault.field}"
+    :wrong_type(_, _) | :conflict(_, _) => "{fault.site} can't use {fault.field}"
+  })
+
+  expect Set.of(reported) == happened
+}
+
+test "whatever the input schema rules out makes some need go unmet" (seed: u64) {
+  trial = Trial(seed)
+  fitting = trial.sights(trial.inputs[..1])
+  for field, shape in trial.report.input.fields {
+    for state in ["int", "text", "other", "missing"] {
+      if states_of(shape).has(state) { continue }
+      sights = trial.sights([with_field(trial.inputs[0], field, state)])
+      expect any at, sight in sights {
+        (sight.is_missing() and not fitting[at].is_missing())
+          or (sight.is_mistyped() and not fitting[at].is_mistyped())
+      }
+    }
+  }
+}
+
+test "making every suggested drop alters nothing that's read or requested" (seed: u64) {
+  trial = Trial(seed)
+  for route in trial.routes {
+    for input in trial.inputs {
+      plain = run(route, input, 0, Map())
+      trimmed = run(route, input, 0, trial.report.drops)
+      expect trimmed.sights == plain.sights
+      expect trimmed.record.get("extra") == input.get("extra")
+      if trial.request is :at_least(_) { expect trimmed.record == plain.record }
+    }
+  }
+}
+
+test "no suggested drop could be made one point sooner" (seed: u64) {
+  trial = Trial(seed)
+  for point, dropped in trial.report.drops {
+    if point == :start { continue }
+    route = trial.routes.first_where(route => route.has(:reach(point))) else panic("no such point")
+    at = route.find(:reach(point)) else panic("it's on this route")
+    before = route[..at].find_last_where(event => event is :reach(_)) else panic("no start")
+    for field in dropped {
+      is_set = route[before..at].any(event => {
+        event is :act(_, :add(target, _) | :rename(_, target)) and target == field
+      })
+
+      expect is_set or trial.routes.any(other => {
+        other.find(route[before]) is some(from) and is_read(field, other[from..], trial.request)
+      })
+    }
+  }
+}
+
+// Whether the field is read before it's replaced or removed.
+fn is_read(field: Str, route: [Event], request: Request) -> Bool {
+  for event in route {
+    if event is :look(_, need) | :act(_, :read(need) | :change(need, _) | :rename(need, _)) {
+      if need.field == field { return true }
+    }
+
+    if event is :act(_, :add(lost, _) | :rename(_, lost) | :delete(lost)) and lost == field {
+      return false
+    }
+  }
+
+  request is :at_least(_)
+}
+
+test "no wasted value goes into the output, a branch's choice or an effect" (seed: u64) {
+  trial = Trial(seed)
+  events = trial.routes.flat_map(route => route)
+  pure_steps = events.filter_map(event => {
+    if event is :act(step, _) and not step.has_effects { step } else { none }
+  })
+
+  var used = Set<(Text, Text)>()
+  for outcome in trial.outcomes(trial.inputs[..1]) {  // The first input has every field.
+    for sight in outcome.sights {
+      if pure_steps.any(step => sight.site == :stage(step.name)) { continue }
+      if sight.value is some(value) { used.add_all(value.history) }
+    }
+
+    if trial.request is :at_least(_) {
+      for _, value in outcome.record { used.add_all(value.history) }
+    }
+  }
+
+  // A step may set a field twice, and then at least one of those mustn't be called wasted.
+  for event in events {
+    :act(step, _) = event else continue
+    for field in fields {
+      if not used.has((step.name, field)) { continue }
+      wasted = trial.report.waste.count(item => {
+        item.stage == step.name and item.field == field and item.reason is not :already_gone(_)
+      })
+
+      expect wasted < step.actions.count(action => match action {
+        :add(target, _) | :rename(_, target) => target == field
+        :change(need, _) => need.field == field
+        :read(_) | :delete(_) => false
+      })
+    }
+  }
+}

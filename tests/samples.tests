@@ -1,0 +1,56 @@
+// Small random pipelines. They share three fields and four types, so that their steps interact.
+import fieldflow { Action, Need, Request, Stage, Type, anything, arm, branch, int, step, text }
+import random { Rng }
+
+pub const fields: List<Text> = ["a", "b", "c"]
+
+pub data Sample { stages: List<Stage>, request: Request }
+
+pub fn sample(seed: u64) -> Sample {
+  var rng = random.new(seed), branches_left = 3
+  stages = some_stages(edit rng, "s", 1 + rng.below(4), edit branches_left)
+  needs = some_needs(edit rng)
+  Sample { stages, request: if rng.below(3) == 0 { :at_least(needs) } else { :only(needs) } }
+}
+
+fn some_stages(edit rng: Rng, prefix: Str, count: Int, edit branches_left: Int) -> List<Stage> {
+  List.filled_by(count, at => {
+    name = "{prefix}{at}"
+    if branches_left == 0 or rng.below(3) > 0 {
+      actions = List.filled_by(1 + rng.below(3), _ => some_action(edit rng))
+      return step(name, actions, has_effects: rng.below(8) == 0)
+    }
+
+    branches_left -= 1
+    arms = List.filled_by(2 + rng.below(2), number => {
+      count_inside = rng.below(3)
+      arm("{number}", some_stages(edit rng, "{name}/{number}/", count_inside, edit branches_left))
+    })
+
+    branch(name, some_needs(edit rng), arms)
+  })
+}
+
+fn some_action(edit rng: Rng) -> Action {
+  match rng.below(9) {
+    0..=1 => :read(some_need(edit rng))
+    2..=4 => :add(some_field(edit rng), some_type(edit rng))
+    5 => :change(some_need(edit rng), some_type(edit rng))
+    6..=7 => :rename(some_need(edit rng), some_field(edit rng))
+    else => :delete(some_field(edit rng))
+  }
+}
+
+fn some_needs(edit rng: Rng) -> List<Need> {
+  List.filled_by(rng.below(3), _ => some_need(edit rng))
+}
+
+// Half of the needs take any type, or few samples would be free of faults.
+fn some_need(edit rng: Rng) -> Need {
+  type = if rng.below(2) == 0 { anything } else { some_type(edit rng) }
+  Need { field: some_field(edit rng), type, is_required: rng.below(2) == 0 }
+}
+
+fn some_field(edit rng: Rng) -> Text { fields[rng.below(fields.size)] }
+
+fn some_type(edit rng: Rng) -> Type { [int, text, int.union(text), anything][rng.below(4)] }
