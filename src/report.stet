@@ -19,3 +19,20 @@ pub data Report {
   // it depends on the arm, or if the field is set again after its old value is done with.
   last_needed: Map<Text, List<Point>>,
 }
+
+// A summary for people to read. It leaves out `last_needed`, which mostly repeats the drops.
+pub Report is Shown {
+  fn text(self) -> Text {
+    [
+      section("Input", @input.fields.map((field, shape) => "{field}: {shape}")),
+      section("Output", @output.fields.map((field, shape) => "{field}: {shape}")),
+      section("Faults", @faults.map(fault => "{fault}")),
+      section("Wasted work", @waste.map(item => "{item}")),
+      section("Can be dropped", @drops.map((point, fields) => "{point}: {fields.join(", ")}")),
+    ].join("\n")
+  }
+}
+
+fn section(title: Str, lines: [Text]) -> Text {
+  if lines.is_empty() { "{title}: none" } else { "{title}:\n  {lines.join("\n  ")}" }
+}

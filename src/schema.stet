@@ -30,7 +30,7 @@ pub fn Shape.allows(self, kind: Str) -> Bool {
 }
 
 // The shape of a field that may have either of these.
-pub fn Shape.union(self, other: Shape) -> Shape {
+pub fn Shape.union(take self, other: Shape) -> Shape {
   claim (result is :present(_)) == (self is :present(_) and other is :present(_))
   claim every kind: Text { result.allows(kind) == (@allows(kind) or other.allows(kind)) }
 

@@ -35,7 +35,7 @@ pub fn Type.fits(self, other: Type) -> Bool {
 }
 
 // The type that allows whatever either of these does.
-pub fn Type.union(self, other: Type) -> Type {
+pub fn Type.union(take self, other: Type) -> Type {
   claim every kind: Text { result.allows(kind) == (@allows(kind) or other.allows(kind)) }
 
   if @is_anything() or other.is_anything() { return Type.anything() }

@@ -1,4 +1,4 @@
-import fieldflow { Pipeline, Stage, arm, branch, step }
+import fieldflow { InvalidPipeline, Pipeline, Stage, arm, branch, step }
 
 fn yes_or_no(name: Str, stages: [Stage]) -> Stage {
   branch(name, [], [arm("yes", stages), arm("no", [])])
@@ -19,4 +19,11 @@ test "a branch needs two arms with different names" {
   expect Pipeline([branch("a", [], [])]) fails :too_few_arms("a")
   expect Pipeline([branch("a", [], [arm("x", [])])]) fails :too_few_arms("a")
   expect Pipeline([branch("a", [], [arm("x", []), arm("x", [])])]) fails :repeated_arm("a", "x")
+}
+
+test "a refusal says what to mend" {
+  expect "{InvalidPipeline.repeated_name("a")}" == "more than one step or branch is named 'a'"
+  expect "{InvalidPipeline.repeated_arm("a", "x")}" == "'a' has more than one arm named 'x'"
+  expect "{InvalidPipeline.too_few_arms("a")}"
+    == "'a' needs at least two arms, though one may be empty"
 }
