@@ -3,6 +3,7 @@ import ./demand { Demands, Drop, Findings }
 import ./faults
 import ./flow { Deletion, Flow, Trail }
 import ./input as inputs
+import ./meaning { mentions }
 import ./pipeline { Pipeline, Point, Request, collect_fields, position_of }
 import ./report { Report }
 import ./schema { Schema }
@@ -37,6 +38,11 @@ pub fn analyze(declared: Pipeline, request: Request) -> Report {
 }
 
 fn mentioned_fields(declared: Pipeline, request: Request) -> Set<Text> {
+  claim every field: Text {
+    result.has(field)
+      == (mentions(declared.stages, field) or any need in request.needs() { need.field == field })
+  }
+
   var fields = Set<Text>()
   collect_fields(declared.stages, edit fields)
   for need in request.needs() { fields.add(need.field) }

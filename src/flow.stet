@@ -22,6 +22,9 @@ pub fn Flow.use(self, site: Site, need: Need) -> Use { Use { site, need, slot: @
 
 // The shapes that these fields have here, for an input that fits the given schema.
 pub fn Flow.to_schema(self, fields: Set<Text>, input: Schema) -> Schema {
+  claim every field: Text { result.fields.has(field) == fields.has(field) }
+  claim every field in fields { result.shape(field) == @slot(field).shape(input) }
+
   var output = Schema {}
   for field in fields { output.fields[field] = @slot(field).shape(input) }
   output

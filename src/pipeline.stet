@@ -1,4 +1,5 @@
 // What the user declares: the steps and branches, and what they want of the output.
+import ./meaning { action_mentions, branch_mentions, mentions }
 import ./types { Type }
 
 // A field that something reads. It must have the type if it's there, and be there if it's required.
@@ -30,6 +31,8 @@ pub fn Action.target(self) -> Text? {
 }
 
 pub fn Action.fields(self) -> List<Text> {
+  claim every field: Text { result.has(field) == action_mentions(self, field) }
+
   match self {
     :read(need) | :change(need, _) => [need.field]
     :add(field, _) | :delete(field) => [field]
@@ -49,6 +52,10 @@ pub type Stage = step(Step) | branch(Branch)
 
 // Adds every field that the stages mention, in order.
 pub fn collect_fields(stages: [Stage], edit fields: Set<Text>) {
+  claim every field: Text {
+    fields.has(field) == ((old fields).has(field) or mentions(stages, field))
+  }
+
   for stage in stages {
     match stage {
       :step(step) => for action in step.actions { fields.extend(action.fields()) }
@@ -58,6 +65,10 @@ pub fn collect_fields(stages: [Stage], edit fields: Set<Text>) {
 }
 
 pub fn Branch.collect_fields(self, edit fields: Set<Text>) {
+  claim every field: Text {
+    fields.has(field) == ((old fields).has(field) or branch_mentions(self, field))
+  }
+
   for need in @needs { fields.add(need.field) }
   for arm in @arms { collect_fields(arm.stages, edit fields) }
 }
