@@ -3,20 +3,26 @@ import ./demand { Demands, Drop, Findings }
 import ./faults
 import ./flow { Deletion, Flow, Trail }
 import ./input as inputs
-import ./meaning { mentions }
+import ./meaning { delivers, mentions }
 import ./pipeline { Pipeline, Point, Request, collect_fields, position_of }
 import ./report { Report }
 import ./schema { Schema }
 import ./waste { futile_lookups }
 
 pub fn analyze(declared: Pipeline, request: Request) -> Report {
+  // Whatever the output schema says is true of every record that comes out, even if there are
+  // faults.
+  claim delivers(declared.stages, request, result.input, result.output)
+
   var end = Flow(), trail = Trail {}
   end.pass(declared.stages, edit trail)
-  for need in request.needs() { trail.uses.push(end.use(:output, need)) }
+  end.note_needs(:output, request.needs(), edit trail)
 
   requirements = inputs.requirements(trail.uses)
   input = inputs.to_schema(requirements)
-  output = end.to_schema(mentioned_fields(declared, request), input)
+  fields = mentioned_fields(declared, request)
+  output = end.to_schema(fields, input)
+  proof flow.output_is_sound(declared.stages, request, end, trail.uses, fields, input, output)
 
   var start = Demands.at_end(request), found = Findings {}
   start.pass(declared.stages, edit found)

@@ -1,5 +1,13 @@
 // The forward pass, which works out what each need may find in its field.
-import ./pipeline { Action, Branch, Need, Site, Stage, Step }
+
+part flow_proofs
+
+import ./meaning {
+  Choices, Record, State, Value, act, action_mentions, branch_has_arms, has_arms, Sight,
+  stage_leaves_alone, branch_mentions, chosen_arm, delivers, run, fits, has_shape, look, mentions,
+  run_actions, run_branch, run_stage, run_stages, stage_mentions,
+}
+import ./pipeline { Action, Branch, Need, Request, Site, Stage, Step }
 import ./schema { Schema }
 import ./slot { Slot, Write }
 
@@ -18,12 +26,20 @@ pub fn Flow.new() -> Flow { Flow { slots: Map() } }
 
 pub fn Flow.slot(self, field: Str) -> Slot { @slots.get(field) else Slot.of(:input(field)) }
 
-pub fn Flow.use(self, site: Site, need: Need) -> Use { Use { site, need, slot: @slot(need.field) } }
+fn Flow.use(self, site: Site, need: Need) -> Use { Use { site, need, slot: @slot(need.field) } }
+
+// Adds to the trail what each of these needs finds here.
+pub fn Flow.note_needs(self, site: Site, needs: [Need], edit trail: Trail) {
+  claim (old trail.uses).is_prefix_of(trail.uses)
+  claim @has_noted(needs, trail.uses)
+
+  for need in needs { trail.uses.push(@use(site, need)) }
+}
 
 // The shapes that these fields have here, for an input that fits the given schema.
 pub fn Flow.to_schema(self, fields: Set<Text>, input: Schema) -> Schema {
   claim every field: Text { result.fields.has(field) == fields.has(field) }
-  claim every field in fields { result.shape(field) == @slot(field).shape(input) }
+  claim every field in fields { @slot(field).is_within(result.shape(field), input) }
 
   var output = Schema {}
   for field in fields { output.fields[field] = @slot(field).shape(input) }
@@ -32,26 +48,48 @@ pub fn Flow.to_schema(self, fields: Set<Text>, input: Schema) -> Schema {
 
 // Moves past the stages, and adds what they find to the trail.
 pub fn Flow.pass(edit self, stages: [Stage], edit trail: Trail) {
-  for stage in stages {
+  proved require has_arms(stages)
+  claim (old trail.uses).is_prefix_of(trail.uses)
+  claim follows_stages(old self, stages, self, trail.uses)
+
+  for at, stage in stages {
+    invariant (old trail.uses).is_prefix_of(trail.uses)
+    invariant follows_stages(old self, stages[..at], self, trail.uses)
+
+    spec middle = self
+    spec earlier = trail.uses
     match stage {
       :step(step) => @pass_step(step, edit trail)
       :branch(branch) => @pass_branch(branch, edit trail)
     }
+
+    proof one_more_stage(old self, middle, self, stages[..at + 1], earlier, trail.uses)
   }
 }
 
 fn Flow.pass_step(edit self, step: Step, edit trail: Trail) {
-  for action in step.actions {
+  claim (old trail.uses).is_prefix_of(trail.uses)
+  claim follows_stage(old self, :step(step), self, trail.uses)
+
+  for at, action in step.actions {
+    invariant (old trail.uses).is_prefix_of(trail.uses)
+    invariant follows_actions(old self, step, at, self, trail.uses)
+
+    spec middle = self
+    spec earlier = trail.uses
     if action.need() is some(need) { trail.uses.push(@use(:stage(step.name), need)) }
     if action is :delete(field) {
       trail.deletions.push(Deletion { step: step.name, field, slot: @slot(field) })
     }
 
     @apply(action, step.name)
+    proof one_more_action(old self, middle, self, step, at, earlier, trail.uses)
   }
 }
 
 fn Flow.apply(edit self, action: Action, step: Str) {
+  claim follows_action(old self, action, self)
+
   match action {
     :read(_) => {}
     :add(field, type) => @slots[field] = Slot.of(:written(Write { step, type }))
@@ -66,29 +104,56 @@ fn Flow.apply(edit self, action: Action, step: Str) {
 }
 
 fn Flow.pass_branch(edit self, branch: Branch, edit trail: Trail) {
-  for need in branch.needs { trail.uses.push(@use(:stage(branch.name), need)) }
+  proved require branch_has_arms(branch)
+  claim (old trail.uses).is_prefix_of(trail.uses)
+  claim follows_stage(old self, :branch(branch), self, trail.uses)
+
+  @note_needs(:stage(branch.name), branch.needs, edit trail)
 
   // The arms get only the fields that the branch mentions, so a wide record costs nothing here.
   var fields = Set<Text>()
   branch.collect_fields(edit fields)
+  start = @only(fields)
 
   var ends = List<Flow>()
-  for arm in branch.arms {
-    var flow = @only(fields)
-    flow.pass(arm.stages, edit trail)
-    ends.push(flow)
+  for at, arm in branch.arms {
+    invariant ends.size == at and (old trail.uses).is_prefix_of(trail.uses)
+    invariant @has_noted(branch.needs, trail.uses)
+    invariant every i in 0..at {
+      follows_stages(start, branch.arms[i].stages, ends[i], trail.uses)
+    }
+
+    var end = start
+    end.pass(arm.stages, edit trail)
+    ends.push(end)
   }
 
-  for field in fields {
-    @slots[field] = Slot.joined(ends.map(end => end.slot(field)), branch.name)
-  }
+  @join(ends, fields, branch.name)
+  proof arms_are_joined(old self, start, ends, self, branch, fields, trail.uses)
 }
 
 fn Flow.only(self, fields: Set<Text>) -> Flow {
+  claim every field in fields { result.slot(field) == @slot(field) }
+
   var slots = Map<Text, Slot>()
   for field in fields {
     if @slots.get(field) is some(found) { slots[field] = found }
   }
 
   Flow { slots }
+}
+
+fn Flow.join(edit self, ends: [Flow], fields: Set<Text>, branch: Str) {
+  claim is_joined(old self, ends, fields, self)
+
+  for field in fields {
+    invariant every other: Text { fields.has(other) or @slot(other) == (old self).slot(other) }
+    invariant every done in fields {
+      _rest.has(done) or every end in ends { @slot(done).covers(end.slot(done)) }
+    }
+
+    joined = Slot.joined(ends.map(end => end.slot(field)), branch)
+    prove every end in ends { joined.covers(end.slot(field)) }
+    @slots[field] = joined
+  }
 }

@@ -1,6 +1,7 @@
 // What it means to run a pipeline on a record. The claims are stated in these terms. Nothing here
 // is compiled, or calls the analysis.
 import ./pipeline { Action, Branch, Need, Point, Request, Stage, Step }
+import ./schema { Schema, Shape }
 import ./types { Type }
 
 // The content stands for whatever tells two values of one kind apart.
@@ -106,6 +107,40 @@ pub spec fn of_type(value: Value, type: Type) -> Value {
   claim type.allows(result.kind)
 
   if type.allows(value.kind) { value } else { Value { kind: type.kinds[0], content: 0 } }
+}
+
+pub spec fn has_shape(value: Value?, shape: Shape) -> Bool {
+  match shape {
+    :present(type) => value is some(found) and type.allows(found.kind)
+    :optional(type) => if value is some(found) { type.allows(found.kind) } else { true }
+    :absent => value is none
+  }
+}
+
+pub spec fn fits(record: Record, schema: Schema) -> Bool {
+  every field: Text { has_shape(record.get(field), schema.shape(field)) }
+}
+
+// Whether every input that fits one schema comes out fitting the other, on every route.
+pub spec fn delivers(stages: [Stage], request: Request, input: Schema, output: Schema) -> Bool {
+  every record: Record {
+    every choices: Choices {
+      if choices.drops.is_empty() and fits(record, input) {
+        fits(run(stages, request, record, choices).record, output)
+      }
+    }
+  }
+}
+
+// Whether each branch, at any depth, has an arm to take.
+pub spec fn has_arms(stages: [Stage]) -> Bool {
+  every stage in stages {
+    if stage is :branch(branch) { branch_has_arms(branch) }
+  }
+}
+
+pub spec fn branch_has_arms(branch: Branch) -> Bool {
+  branch.arms.size > 0 and every arm in branch.arms { has_arms(arm.stages) }
 }
 
 pub spec fn mentions(stages: [Stage], field: Text) -> Bool {

@@ -1,5 +1,5 @@
 // What the user declares: the steps and branches, and what they want of the output.
-import ./meaning { action_mentions, branch_mentions, mentions }
+import ./meaning { action_mentions, branch_has_arms, branch_mentions, has_arms, mentions }
 import ./types { Type }
 
 // A field that something reads. It must have the type if it's there, and be there if it's required.
@@ -124,6 +124,7 @@ pub InvalidPipeline is Shown {
 }
 
 pub type Pipeline { pub readonly stages: List<Stage>, points: Set<Point> }
+  claim has_arms(@stages)
 
 pub fn Pipeline.new(take stages: List<Stage>) -> Pipeline fails InvalidPipeline {
   var points = Set.of([Point.start])
@@ -137,6 +138,8 @@ pub fn position_of(point: Point, declared: Pipeline) -> Int {
 }
 
 fn check_stages(stages: [Stage], edit seen: Set<Point>) fails InvalidPipeline {
+  claim if succeeds { has_arms(stages) }
+
   for stage in stages {
     match stage {
       :step(step) => if not seen.add(:after(step.name)) { fail :repeated_name(step.name) }
@@ -146,6 +149,8 @@ fn check_stages(stages: [Stage], edit seen: Set<Point>) fails InvalidPipeline {
 }
 
 fn check_branch(branch: Branch, edit seen: Set<Point>) fails InvalidPipeline {
+  claim if succeeds { branch_has_arms(branch) }
+
   if not seen.add(:after(branch.name)) { fail :repeated_name(branch.name) }
   if branch.arms.size < 2 { fail :too_few_arms(branch.name) }
   for arm in branch.arms {

@@ -1,5 +1,6 @@
 // What a field may hold at some point in a pipeline, in terms of where it came from. That's known
 // before the input's schema is, and lets a need be traced back through renames to the input.
+import ./meaning { Record, Value, fits, has_shape }
 import ./schema { Schema, Shape }
 import ./types { Type }
 
@@ -27,6 +28,16 @@ pub type Origin =
   | written(Write)
   | removed(Cause)
 
+// Whether a field with this origin could hold the value, in a run that began with `input`.
+pub spec fn Origin.explains(self, input: Record, value: Value?) -> Bool {
+  match self {
+    :input(field) => value == input.get(field)
+    :changed_input(field, _) if input.get(field) is none => value is none
+    :changed_input(_, write) | :written(write) => has_shape(value, :present(write.type))
+    :removed(_) => value is none
+  }
+}
+
 // The field of the input that decides whether this one is there.
 pub fn Origin.input_field(self) -> Text? {
   match self {
@@ -44,6 +55,12 @@ pub fn Origin.changed(self, write: Write) -> Origin {
 }
 
 pub fn Origin.shape(self, input: Schema) -> Shape {
+  claim every record: Record {
+    every value: Value? {
+      if fits(record, input) and @explains(record, value) { has_shape(value, result) }
+    }
+  }
+
   match self {
     :input(field) => input.shape(field)
     :changed_input(field, write) if input.guarantees(field) => :present(write.type)
@@ -74,7 +91,29 @@ pub data Slot {
   splits: List<Split> = [],
 }
 
+pub spec fn Slot.explains(self, input: Record, value: Value?) -> Bool {
+  any origin in @origins { origin.explains(input, value) }
+}
+
 pub fn Slot.of(take origin: Origin) -> Slot { Slot { origins: [origin] } }
+
+pub spec fn Slot.covers(self, other: Slot) -> Bool {
+  opaque
+  every input: Record {
+    every value: Value? {
+      if other.explains(input, value) { @explains(input, value) }
+    }
+  }
+}
+
+// Whether all that the slot may hold has this shape, if the input fits its schema.
+pub spec fn Slot.is_within(self, shape: Shape, input: Schema) -> Bool {
+  every record: Record {
+    every value: Value? {
+      if fits(record, input) and @explains(record, value) { has_shape(value, shape) }
+    }
+  }
+}
 
 // What removed the field, if it has been removed on every route.
 pub fn Slot.gone_because(self) -> Cause? {
@@ -87,10 +126,24 @@ pub fn Slot.split_by(self, input_field: Str) -> Text? {
 }
 
 pub fn Slot.changed(self, write: Write) -> Slot {
+  claim every input: Record {
+    if @explains(input, none) { result.explains(input, none) }
+  }
+
+  claim every input: Record {
+    every was: Value {
+      every now: Value {
+        if @explains(input, was) and write.type.allows(now.kind) { result.explains(input, now) }
+      }
+    }
+  }
+
   Slot { ..self, origins: @origins.map(origin => origin.changed(write)) }
 }
 
 pub fn Slot.shape(self, input: Schema) -> Shape {
+  claim @is_within(result, input)
+
   var shape = @origins[0].shape(input)
   for origin in @origins[1..] { shape = shape.union(origin.shape(input)) }
   shape
@@ -98,12 +151,20 @@ pub fn Slot.shape(self, input: Schema) -> Shape {
 
 // What a field holds after a branch, given what it holds at the end of each arm.
 pub fn Slot.joined(ends: [Slot], branch: Str) -> Slot {
+  claim every end in ends { result.covers(end) }
+
   origins = joined_origins(ends)
   splits = joined_splits(ends, origins, branch)
   Slot { origins, splits }
 }
 
 fn joined_origins(ends: [Slot]) -> List<Origin> {
+  claim every end in ends {
+    every origin in end.origins {
+      any kept in result { kept.is_like(origin) }
+    }
+  }
+
   var origins = List<Origin>()
   for end in ends {
     for origin in end.origins {
