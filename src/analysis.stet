@@ -3,7 +3,7 @@ import ./demand { Demands, Drop, Findings }
 import ./faults
 import ./flow { Deletion, Flow, Trail }
 import ./input as inputs
-import ./meaning { delivers, mentions }
+import ./meaning { delivers, meets_every_need, mentions }
 import ./pipeline { Pipeline, Point, Request, collect_fields, position_of }
 import ./report { Report }
 import ./schema { Schema }
@@ -14,6 +14,9 @@ pub fn analyze(declared: Pipeline, request: Request) -> Report {
   // faults.
   claim delivers(declared.stages, request, result.input, result.output)
 
+  // If there are no faults, no step, branch or request finds a field missing or of the wrong type.
+  claim if result.faults.is_empty() { meets_every_need(declared.stages, request, result.input) }
+
   var end = Flow(), trail = Trail {}
   end.pass(declared.stages, edit trail)
   end.note_needs(:output, request.needs(), edit trail)
@@ -23,6 +26,7 @@ pub fn analyze(declared: Pipeline, request: Request) -> Report {
   fields = mentioned_fields(declared, request)
   output = end.to_schema(fields, input)
   proof flow.output_is_sound(declared.stages, request, end, trail.uses, fields, input, output)
+  proof flow.met_uses_are_enough(declared.stages, request, end, trail.uses, fields, input)
 
   var start = Demands.at_end(request), found = Findings {}
   start.pass(declared.stages, edit found)

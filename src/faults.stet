@@ -31,6 +31,10 @@ pub Fault is Shown {
 }
 
 pub fn find(uses: [Use], input: Schema, requirements: Map<Text, Requirement>) -> List<Fault> {
+  claim if result.is_empty() {
+    every use in uses { use.is_met(input) }
+  }
+
   var faults = List<Fault>()
   for use in uses {
     for problem in problems(use, input, requirements) {
@@ -42,6 +46,8 @@ pub fn find(uses: [Use], input: Schema, requirements: Map<Text, Requirement>) ->
 }
 
 fn problems(use: Use, input: Schema, requirements: Map<Text, Requirement>) -> List<Problem> {
+  claim if result.is_empty() { use.is_met(input) }
+
   var found = List<Problem>()
   for origin in use.slot.origins {
     shape = origin.shape(input)

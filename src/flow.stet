@@ -4,8 +4,8 @@ part flow_proofs
 
 import ./meaning {
   Choices, Record, State, Value, act, action_mentions, branch_has_arms, has_arms, Sight,
-  stage_leaves_alone, branch_mentions, chosen_arm, delivers, run, fits, has_shape, look, mentions,
-  run_actions, run_branch, run_stage, run_stages, stage_mentions,
+  stage_leaves_alone, branch_mentions, chosen_arm, delivers, meets_every_need, wanted_shape, run,
+  fits, has_shape, look, mentions, run_actions, run_branch, run_stage, run_stages, stage_mentions,
 }
 import ./pipeline { Action, Branch, Need, Request, Site, Stage, Step }
 import ./schema { Schema }
@@ -13,6 +13,8 @@ import ./slot { Slot, Write }
 
 // A need, and what it finds.
 pub data Use { site: Site, need: Need, slot: Slot }
+
+pub spec fn Use.is_met(self, input: Schema) -> Bool { @slot.is_within(wanted_shape(@need), input) }
 
 // A field that a step deletes, and what it held.
 pub data Deletion { step: Text, field: Text, slot: Slot }

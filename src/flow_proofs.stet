@@ -270,3 +270,27 @@ pub proof fn output_is_sound(
     whole_run_is_followed(stages, request, end, uses, fields, record, choices)
   }
 }
+
+pub proof fn met_uses_are_enough(
+  stages: [Stage],
+  request: Request,
+  end: Flow,
+  uses: [Use],
+  fields: Set<Text>,
+  input: Schema,
+) {
+  require is_traced(stages, request, end, uses, fields)
+  claim if (every use in uses { use.is_met(input) }) { meets_every_need(stages, request, input) }
+
+  prove every record: Record {
+    every choices: Choices {
+      if choices.drops.is_empty() {
+        every sight in run(stages, request, record, choices).sights {
+          is_foreseen(sight, uses, record)
+        }
+      }
+    }
+  } by {
+    whole_run_is_followed(stages, request, end, uses, fields, record, choices)
+  }
+}

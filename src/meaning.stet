@@ -132,6 +132,23 @@ pub spec fn delivers(stages: [Stage], request: Request, input: Schema, output: S
   }
 }
 
+pub spec fn wanted_shape(need: Need) -> Shape {
+  if need.is_required { :present(need.type) } else { :optional(need.type) }
+}
+
+// Whether every need finds what it wants, for every input that fits the schema, on every route.
+pub spec fn meets_every_need(stages: [Stage], request: Request, input: Schema) -> Bool {
+  every record: Record {
+    every choices: Choices {
+      if choices.drops.is_empty() and fits(record, input) {
+        every sight in run(stages, request, record, choices).sights {
+          has_shape(sight.value, wanted_shape(sight.need))
+        }
+      }
+    }
+  }
+}
+
 // Whether each branch, at any depth, has an arm to take.
 pub spec fn has_arms(stages: [Stage]) -> Bool {
   every stage in stages {
