@@ -15,6 +15,16 @@ pub spec data Choices {
   drops: List<(Point, Text)>,           // The fields that the user drops along the way.
 }
 
+pub spec fn Choices.value(self, step: Step, at: Int) -> Value {
+  require 0 <= at < step.actions.size
+
+  @values.get((step.name, at)) else Value { kind: "", content: 0 }
+}
+
+pub spec fn Choices.with_drop(self, point: Point, field: Text) -> Choices {
+  Choices { ..self, drops: @drops + [(point, field)] }
+}
+
 // What a need found.
 pub data Sight { need: Need, value: Value? }
 
@@ -53,7 +63,7 @@ pub spec fn run_actions(step: Step, count: Int, choices: Choices, state: State) 
   require 0 <= count <= step.actions.size
 
   if count == 0 { return state }
-  chosen = choices.values.get((step.name, count - 1)) else Value { kind: "", content: 0 }
+  chosen = choices.value(step, count - 1)
   act(step.actions[count - 1], chosen, run_actions(step, count - 1, choices, state))
 }
 
@@ -145,6 +155,34 @@ pub spec fn meets_every_need(stages: [Stage], request: Request, input: Schema) -
           has_shape(sight.value, wanted_shape(sight.need))
         }
       }
+    }
+  }
+}
+
+pub spec fn is_requested(field: Text, request: Request) -> Bool {
+  match request {
+    :only(needs) => any need in needs { need.field == field }
+    :at_least(_) => true
+  }
+}
+
+// Whether two runs read the same values all the way through, and give the same requested output.
+pub spec fn serves_equally(request: Request, a: State, b: State) -> Bool {
+  a.sights == b.sights and every field: Text {
+    if is_requested(field, request) { a.record.get(field) == b.record.get(field) }
+  }
+}
+
+// Whether a drop makes no difference to any run, whatever the input and whatever else is dropped.
+// The two runs make the same choices, which is fair because their steps read the same values.
+pub spec fn is_harmless_drop(stages: [Stage], request: Request, point: Point, field: Text) -> Bool {
+  every input: Record {
+    every choices: Choices {
+      serves_equally(
+        request,
+        run(stages, request, input, choices),
+        run(stages, request, input, choices.with_drop(point, field)),
+      )
     }
   }
 }

@@ -1,4 +1,5 @@
 // What the user declares: the steps and branches, and what they want of the output.
+import ./liveness { arm_places, places, stage_places }
 import ./meaning { action_mentions, branch_has_arms, branch_mentions, has_arms, mentions }
 import ./types { Type }
 
@@ -125,6 +126,8 @@ pub InvalidPipeline is Shown {
 
 pub type Pipeline { pub readonly stages: List<Stage>, points: Set<Point> }
   claim has_arms(@stages)
+  // No point is ambiguous.
+  claim every point: Point { Int(point == :start) + places(@stages, point) <= 1 }
 
 pub fn Pipeline.new(take stages: List<Stage>) -> Pipeline fails InvalidPipeline {
   var points = Set.of([Point.start])
@@ -139,8 +142,13 @@ pub fn position_of(point: Point, declared: Pipeline) -> Int {
 
 fn check_stages(stages: [Stage], edit seen: Set<Point>) fails InvalidPipeline {
   claim if succeeds { has_arms(stages) }
+  claim if succeeds {
+    every point: Point { is_new(point, places(stages, point), old seen, seen) }
+  }
 
-  for stage in stages {
+  for at, stage in stages {
+    invariant every point: Point { is_new(point, places(stages[..at], point), old seen, seen) }
+
     match stage {
       :step(step) => if not seen.add(:after(step.name)) { fail :repeated_name(step.name) }
       :branch(branch) => check_branch(branch, edit seen)
@@ -150,11 +158,26 @@ fn check_stages(stages: [Stage], edit seen: Set<Point>) fails InvalidPipeline {
 
 fn check_branch(branch: Branch, edit seen: Set<Point>) fails InvalidPipeline {
   claim if succeeds { branch_has_arms(branch) }
+  claim if succeeds {
+    every point: Point {
+      is_new(point, stage_places(:branch(branch), point), old seen, seen)
+    }
+  }
 
   if not seen.add(:after(branch.name)) { fail :repeated_name(branch.name) }
   if branch.arms.size < 2 { fail :too_few_arms(branch.name) }
-  for arm in branch.arms {
+  for at, arm in branch.arms {
+    invariant every point: Point {
+      count = branch.arms[..at].sum(done => arm_places(branch.name, done, point))
+      is_new(point, count, old seen, seen)
+    }
+
     if not seen.add(:entering(branch.name, arm.name)) { fail :repeated_arm(branch.name, arm.name) }
     check_stages(arm.stages, edit seen)
   }
+}
+
+// Whether the set kept the point, and it was met either never, or once and for the first time.
+spec fn is_new(point: Point, times_met: Int, before: Set<Point>, after: Set<Point>) -> Bool {
+  Int(before.has(point)) + times_met <= Int(after.has(point))
 }

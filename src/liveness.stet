@@ -1,0 +1,233 @@
+// When a field's value may still be read, and why it's harmless to drop one that can't be. These
+// definitions take one field at a time, and `after` says if it's needed after the part in question.
+import ./meaning {
+  Choices, Record, State, Value, act, chosen_arm, is_harmless_drop, is_requested, look, reach, run,
+  run_actions, run_stage, run_stages, serves_equally,
+}
+import ./pipeline { Action, Arm, Branch, Need, Point, Request, Stage, Step }
+
+pub spec fn needed_by_stages(stages: [Stage], field: Text, after: Bool) -> Bool {
+  if stages.is_empty() { return after }
+  last = stages.size - 1
+  needed_by_stages(stages[..last], field, needed_by_stage(stages[last], field, after))
+}
+
+pub spec fn needed_by_stage(stage: Stage, field: Text, after: Bool) -> Bool {
+  match stage {
+    :step(step) => needed_by_actions(step, step.actions.size, field, after)
+    :branch(branch) => {
+      (any need in branch.needs { need.field == field })
+        or (branch.arms.is_empty() and after)
+        or any arm in branch.arms { needed_by_stages(arm.stages, field, after) }
+    }
+  }
+}
+
+pub spec fn needed_by_actions(step: Step, count: Int, field: Text, after: Bool) -> Bool {
+  require 0 <= count <= step.actions.size
+
+  if count == 0 { return after }
+  needed_by_actions(step, count - 1, field, needed_by_action(step.actions[count - 1], field, after))
+}
+
+pub spec fn needed_by_action(action: Action, field: Text, after: Bool) -> Bool {
+  match action {
+    :read(need) | :change(need, _) => field == need.field or after
+    :add(name, _) | :delete(name) => field != name and after
+    :rename(need, to) => field == need.field or (field != to and after)
+  }
+}
+
+// The number of places inside the stages that a point names.
+pub spec fn places(stages: [Stage], point: Point) -> Int {
+  claim result >= 0
+
+  if stages.is_empty() { return 0 }
+  places(stages[..stages.size - 1], point) + stage_places(stages[stages.size - 1], point)
+}
+
+pub spec fn stage_places(stage: Stage, point: Point) -> Int {
+  claim result >= 0
+
+  match stage {
+    :step(step) => Int(point == :after(step.name))
+    :branch(branch) => branch.arms.sum(arm => arm_places(branch.name, arm, point))
+  }
+}
+
+pub spec fn arm_places(branch: Text, arm: Arm, point: Point) -> Int {
+  claim result >= 0
+
+  Int(point == :entering(branch, arm.name)) + places(arm.stages, point)
+}
+
+// The number of those places where the field isn't needed.
+pub spec fn spare_places(stages: [Stage], point: Point, field: Text, after: Bool) -> Int {
+  claim 0 <= result <= places(stages, point)
+
+  if stages.is_empty() { return 0 }
+  last = stages.size - 1
+  spare_places(stages[..last], point, field, needed_by_stage(stages[last], field, after))
+    + stage_spare_places(stages[last], point, field, after)
+}
+
+pub spec fn stage_spare_places(stage: Stage, point: Point, field: Text, after: Bool) -> Int {
+  claim 0 <= result <= stage_places(stage, point)
+
+  match stage {
+    :step(step) => Int(point == :after(step.name) and not after)
+    :branch(branch) =>
+      branch.arms.sum(arm => arm_spare_places(branch.name, arm, point, field, after))
+  }
+}
+
+pub spec fn arm_spare_places(
+  branch: Text,
+  arm: Arm,
+  point: Point,
+  field: Text,
+  after: Bool,
+) -> Int {
+  claim 0 <= result <= arm_places(branch, arm, point)
+
+  Int(point == :entering(branch, arm.name) and not needed_by_stages(arm.stages, field, after))
+    + spare_places(arm.stages, point, field, after)
+}
+
+// Two runs that make the same choices, except that the second also drops a field at a point.
+spec data Twins { choices: Choices, point: Point, field: Text }
+
+spec fn Twins.second(self) -> Choices { @choices.with_drop(@point, @field) }
+
+// Whether they've read the same, and differ at most in that field, and then only if it's not
+// needed.
+spec fn Twins.agree(self, a: State, b: State, is_needed: Bool) -> Bool {
+  a.sights == b.sights and every field: Text {
+    (field == @field and not is_needed) or a.record.get(field) == b.record.get(field)
+  }
+}
+
+proof fn look_agrees(twins: Twins, needs: [Need], is_needed: Bool, a: State, b: State) {
+  require twins.agree(a, b, is_needed)
+  require is_needed or every need in needs { need.field != twins.field }
+  claim twins.agree(look(needs, a), look(needs, b), is_needed)
+}
+
+proof fn reach_agrees(twins: Twins, point: Point, is_needed: Bool, a: State, b: State) {
+  require twins.agree(a, b, is_needed), point != twins.point or not is_needed
+  claim twins.agree(reach(point, twins.choices, a), reach(point, twins.second(), b), is_needed)
+}
+
+proof fn action_agrees(
+  twins: Twins,
+  action: Action,
+  chosen: Value,
+  after: Bool,
+  a: State,
+  b: State,
+) {
+  require twins.agree(a, b, needed_by_action(action, twins.field, after))
+  claim twins.agree(act(action, chosen, a), act(action, chosen, b), after)
+}
+
+proof fn actions_agree(twins: Twins, step: Step, count: Int, after: Bool, a: State, b: State) {
+  require 0 <= count <= step.actions.size
+  require twins.agree(a, b, needed_by_actions(step, count, twins.field, after))
+  claim twins.agree(
+    run_actions(step, count, twins.choices, a),
+    run_actions(step, count, twins.second(), b),
+    after,
+  )
+
+  if count > 0 {
+    action = step.actions[count - 1]
+    actions_agree(twins, step, count - 1, needed_by_action(action, twins.field, after), a, b)
+    next_a = run_actions(step, count - 1, twins.choices, a)
+    next_b = run_actions(step, count - 1, twins.second(), b)
+    action_agrees(twins, action, twins.choices.value(step, count - 1), after, next_a, next_b)
+  }
+}
+
+proof fn stages_agree(twins: Twins, stages: [Stage], after: Bool, a: State, b: State) {
+  require spare_places(stages, twins.point, twins.field, after) == places(stages, twins.point)
+  require twins.agree(a, b, needed_by_stages(stages, twins.field, after))
+  claim twins.agree(
+    run_stages(stages, twins.choices, a),
+    run_stages(stages, twins.second(), b),
+    after,
+  )
+
+  if not stages.is_empty() {
+    earlier = stages[..stages.size - 1]
+    last = stages[stages.size - 1]
+    stages_agree(twins, earlier, needed_by_stage(last, twins.field, after), a, b)
+    next_a = run_stages(earlier, twins.choices, a)
+    next_b = run_stages(earlier, twins.second(), b)
+    stage_agrees(twins, last, after, next_a, next_b)
+  }
+}
+
+proof fn stage_agrees(twins: Twins, stage: Stage, after: Bool, a: State, b: State) {
+  require stage_spare_places(stage, twins.point, twins.field, after)
+    == stage_places(stage, twins.point)
+  require twins.agree(a, b, needed_by_stage(stage, twins.field, after))
+  claim twins.agree(run_stage(stage, twins.choices, a), run_stage(stage, twins.second(), b), after)
+
+  match stage {
+    :step(step) => {
+      actions_agree(twins, step, step.actions.size, after, a, b)
+      next_a = run_actions(step, step.actions.size, twins.choices, a)
+      next_b = run_actions(step, step.actions.size, twins.second(), b)
+      reach_agrees(twins, :after(step.name), after, next_a, next_b)
+    }
+    :branch(branch) => {
+      look_agrees(twins, branch.needs, needed_by_stage(stage, twins.field, after), a, b)
+      if not branch.arms.is_empty() {
+        arm = branch.arms[chosen_arm(branch, twins.choices)]
+        prove arm_spare_places(branch.name, arm, twins.point, twins.field, after)
+          == arm_places(branch.name, arm, twins.point)
+
+        point = Point.entering(branch.name, arm.name)
+        seen_a = look(branch.needs, a)
+        seen_b = look(branch.needs, b)
+        reach_agrees(twins, point, needed_by_stages(arm.stages, twins.field, after), seen_a, seen_b)
+        next_a = reach(point, twins.choices, seen_a)
+        next_b = reach(point, twins.second(), seen_b)
+        stages_agree(twins, arm.stages, after, next_a, next_b)
+      }
+    }
+  }
+}
+
+// Whether the field isn't needed at any place that the point names.
+pub spec fn is_spare(stages: [Stage], request: Request, point: Point, field: Text) -> Bool {
+  after = is_requested(field, request)
+  spare_places(stages, point, field, after) == places(stages, point)
+    and (point != :start or not needed_by_stages(stages, field, after))
+}
+
+pub proof fn spare_is_harmless(stages: [Stage], request: Request, point: Point, field: Text) {
+  require is_spare(stages, request, point, field)
+  claim is_harmless_drop(stages, request, point, field)
+
+  after = is_requested(field, request)
+  prove every input: Record {
+    every choices: Choices {
+      serves_equally(
+        request,
+        run(stages, request, input, choices),
+        run(stages, request, input, choices.with_drop(point, field)),
+      )
+    }
+  } by {
+    twins = Twins { choices, point, field }
+    state = State { record: input, sights: [] }
+    reach_agrees(twins, :start, needed_by_stages(stages, field, after), state, state)
+    a = reach(:start, choices, state)
+    b = reach(:start, twins.second(), state)
+    stages_agree(twins, stages, after, a, b)
+    end_a = run_stages(stages, choices, a)
+    end_b = run_stages(stages, twins.second(), b)
+    look_agrees(twins, request.needs(), after, end_a, end_b)
+  }
+}
