@@ -1,9 +1,9 @@
 // Runs the passes, and puts their findings together.
-import ./demand { Demands, Drop, Findings }
+import ./demand { Demands, Drop }
 import ./faults
 import ./flow { Deletion, Flow, Trail }
 import ./input as inputs
-import ./meaning { delivers, meets_every_need, mentions }
+import ./meaning { delivers, is_harmless_drop, meets_every_need, mentions }
 import ./pipeline { Pipeline, Point, Request, collect_fields, position_of }
 import ./report { Report }
 import ./schema { Schema }
@@ -17,6 +17,11 @@ pub fn analyze(declared: Pipeline, request: Request) -> Report {
   // If there are no faults, no step, branch or request finds a field missing or of the wrong type.
   claim if result.faults.is_empty() { meets_every_need(declared.stages, request, result.input) }
 
+  // No suggested drop alters the requested output, or anything that a step or a branch reads.
+  claim every point, dropped in result.drops {
+    every field in dropped { is_harmless_drop(declared.stages, request, point, field) }
+  }
+
   var end = Flow(), trail = Trail {}
   end.pass(declared.stages, edit trail)
   end.note_needs(:output, request.needs(), edit trail)
@@ -28,12 +33,7 @@ pub fn analyze(declared: Pipeline, request: Request) -> Report {
   proof flow.output_is_sound(declared.stages, request, end, trail.uses, fields, input, output)
   proof flow.met_uses_are_enough(declared.stages, request, end, trail.uses, fields, input)
 
-  var start = Demands.at_end(request), found = Findings {}
-  start.pass(declared.stages, edit found)
-  unread = deleted_inputs(trail.deletions).filter(field => not start.is_needed(field))
-  found.drops.push(Drop { point: :start, fields: unread })
-  found.drops.sort_by_int(drop => position_of(drop.point, declared))
-
+  found = demand.find(declared, request, deleted_inputs(trail.deletions))
   var waste = futile_lookups(trail) + found.waste.reversed()
   waste.sort_by_int(item => position_of(:after(item.stage), declared))
 
@@ -70,6 +70,10 @@ fn deleted_inputs(deletions: [Deletion]) -> List<Text> {
 }
 
 fn by_point(drops: [Drop]) -> Map<Point, List<Text>> {
+  claim every point, dropped in result {
+    any drop in drops { drop.point == point and drop.fields == dropped }
+  }
+
   var fields = Map<Point, List<Text>>()
   for drop in drops {
     if not drop.fields.is_empty() { fields[drop.point] = drop.fields }

@@ -1,6 +1,17 @@
 // The backward pass, which works out where each field's value stops being needed, and which values
 // make no difference.
-import ./pipeline { Action, Branch, Need, Point, Request, Stage, Step }
+
+part demand_proofs
+
+import ./liveness {
+  arm_spare_places, needed_by_action, needed_by_actions, needed_by_stage, needed_by_stages, places,
+  spare_is_harmless, spare_places, stage_ignores, stage_spare_places,
+}
+import ./meaning {
+  branch_has_arms, branch_mentions, has_arms, is_harmless_drop, is_requested, mentions,
+  stage_mentions,
+}
+import ./pipeline { Action, Pipeline, Branch, Need, Point, Request, Stage, Step, position_of }
 import ./waste { Reason, Waste }
 
 pub data Drop {
@@ -12,6 +23,24 @@ pub data Drop {
 }
 
 pub data Findings { drops: List<Drop> = [], waste: List<Waste> = [] }
+
+// Goes back through a whole pipeline. Of the fields that are unneeded from the start, only those
+// in `expected_inputs` are listed, since most are just fields that haven't been added yet.
+pub fn find(declared: Pipeline, request: Request, expected_inputs: [Text]) -> Findings {
+  claim every drop in result.drops { drop.is_harmless(declared.stages, request) }
+
+  var start = Demands.at_end(request), found = Findings {}
+  spec end = start
+  start.pass(declared.stages, edit found)
+  unread = expected_inputs.filter(field => not start.is_needed(field))
+  found.drops.push(Drop { point: :start, fields: unread })
+  prove every drop in found.drops { drop.is_harmless(declared.stages, request) } by {
+    safe_drop_is_harmless(declared, request, start, end, drop)
+  }
+
+  found.drops.sort_by_int(drop => position_of(drop.point, declared))
+  found
+}
 
 // How much a value matters, from least to most, and what that makes of the work of setting it. A
 // value that only wasted work reads is still needed, since that work is still in the pipeline.
@@ -29,6 +58,8 @@ fn Demand.or_more(self, other: Demand) -> Demand {
 pub type Demands { fields: Map<Text, Demand>, others: Demand }
 
 pub fn Demands.at_end(request: Request) -> Demands {
+  claim every field: Text { result.is_needed(field) == is_requested(field, request) }
+
   others: Demand = if request is :at_least(_) { :useful } else { :unneeded }
   var demands = Demands { fields: Map(), others }
   for need in request.needs() { demands.fields[need.field] = :useful }
@@ -40,22 +71,41 @@ fn Demands.on(self, field: Str) -> Demand { @fields.get(field) else @others }
 pub fn Demands.is_needed(self, field: Str) -> Bool { @on(field) != :unneeded }
 
 // Moves back to before the stages, and adds their drops and waste to the findings.
-pub fn Demands.pass(edit self, stages: [Stage], edit found: Findings) {
-  for stage in reverse stages {
+fn Demands.pass(edit self, stages: [Stage], edit found: Findings) {
+  proved require has_arms(stages)
+  claim @precedes(stages, old self)
+  claim adds_safe_drops(old found.drops, found.drops, stages, old self)
+
+  for at, stage in reverse stages {
+    invariant @is_partway(stages, at, old self)
+    invariant adds_safe_drops(old found.drops, found.drops, stages, old self)
+
+    spec middle = self
+    spec earlier = found.drops
     match stage {
       :step(step) => @pass_step(step, edit found)
       :branch(branch) => @pass_branch(branch, edit found)
     }
+
+    proof one_stage_back(self, middle, old self, stages, at, earlier, found.drops)
   }
 }
 
 fn Demands.pass_step(edit self, step: Step, edit found: Findings) {
+  claim @precedes_stage(:step(step), old self)
+  claim stage_adds_safe_drops(old found.drops, found.drops, :step(step), old self)
+
   (left, removed) = fields_used_by(step)
   spare = left.filter(field => not @is_needed(field))
   found.drops.push(Drop { point: :after(step.name), fields: spare, removed })
 
   for_reading: Demand = if @has_use_for(step) { :useful } else { :for_waste }
-  for action in reverse step.actions {
+  for at, action in reverse step.actions {
+    invariant every field: Text {
+      needed_by_actions(step, at, field, @is_needed(field))
+        == needed_by_actions(step, step.actions.size, field, (old self).is_needed(field))
+    }
+
     if action.target() is some(field) and @on(field).waste is some(reason) {
       found.waste.push(Waste { stage: step.name, field, reason })
     }
@@ -74,6 +124,8 @@ fn Demands.has_use_for(self, step: Step) -> Bool {
 
 // The fields that a step reads or sets: those that it leaves, and those that it ends up removing.
 fn fields_used_by(step: Step) -> (List<Text>, List<Text>) {
+  claim every field in result.0 { stage_mentions(:step(step), field) }
+
   var used = Set<Text>(), gone = Set<Text>()
   for action in step.actions {
     if action is not :delete(_) { used.extend(action.fields()) }
@@ -86,6 +138,11 @@ fn fields_used_by(step: Step) -> (List<Text>, List<Text>) {
 
 // Moves back to before an action. `for_reading` is the demand on what its step reads there.
 fn Demands.undo(edit self, action: Action, for_reading: Demand) {
+  require for_reading != :unneeded
+  claim every field: Text {
+    @is_needed(field) == needed_by_action(action, field, (old self).is_needed(field))
+  }
+
   match action {
     :read(need) => @fields[need.field] = @on(need.field).or_more(for_reading)
     :change(need, _) => @fields[need.field] = for_reading
@@ -100,35 +157,61 @@ fn Demands.undo(edit self, action: Action, for_reading: Demand) {
 }
 
 fn Demands.pass_branch(edit self, branch: Branch, edit found: Findings) {
+  proved require branch_has_arms(branch)
+  claim @precedes_stage(:branch(branch), old self)
+  claim stage_adds_safe_drops(old found.drops, found.drops, :branch(branch), old self)
+
   // The arms get only the fields that the branch mentions, so a wide record costs nothing here.
   var fields = Set<Text>()
   branch.collect_fields(edit fields)
+  end = @only(fields)
 
   var starts = List<Demands>()
-  for arm in branch.arms {
-    var demands = @only(fields)
-    demands.pass(arm.stages, edit found)
-    starts.push(demands)
+  for at, arm in branch.arms {
+    invariant starts.size == at
+    invariant every i in 0..at { starts[i].precedes(branch.arms[i].stages, end) }
+    invariant stage_adds_safe_drops(old found.drops, found.drops, :branch(branch), self)
+
+    spec earlier = found.drops
+    var start = end
+    start.pass(arm.stages, edit found)
+    starts.push(start)
+    proof arm_drops_are_safe(branch, at, end, self, earlier, found.drops)
   }
 
-  for field in fields { @fields[field] = greatest_demand(starts, field) }
-  for need in branch.needs { @fields[need.field] = :useful }
+  @join(starts, fields, branch.needs)
+  proof arms_are_joined(self, starts, end, old self, branch, fields)
 
   // What only the branch or the other arms need can go as soon as an arm is chosen.
   needed = fields.keys().filter(field => @is_needed(field))
   for at, arm in branch.arms {
+    invariant stage_adds_safe_drops(old found.drops, found.drops, :branch(branch), old self)
+
     spare = needed.filter(field => not starts[at].is_needed(field))
-    found.drops.push(Drop { point: :entering(branch.name, arm.name), fields: spare })
+    drop = Drop { point: :entering(branch.name, arm.name), fields: spare }
+    proof entry_drop_is_safe(branch, at, starts[at], end, old self, drop)
+    found.drops.push(drop)
   }
 }
 
+fn Demands.join(edit self, starts: [Demands], fields: Set<Text>, needs: [Need]) {
+  claim is_joined(self, starts, fields, needs, old self)
+
+  for field in fields { @fields[field] = greatest_demand(starts, field) }
+  for need in needs { @fields[need.field] = :useful }
+}
+
 fn greatest_demand(starts: [Demands], field: Str) -> Demand {
+  claim (result != :unneeded) == any start in starts { start.is_needed(field) }
+
   var greatest = Demand.unneeded
   for start in starts { greatest = greatest.or_more(start.on(field)) }
   greatest
 }
 
 fn Demands.only(self, fields: Set<Text>) -> Demands {
+  claim every field in fields { result.is_needed(field) == @is_needed(field) }
+
   var kept = Demands { fields: Map(), others: @others }
   for field in fields {
     if @fields.get(field) is some(demand) { kept.fields[field] = demand }

@@ -2,7 +2,7 @@
 // definitions take one field at a time, and `after` says if it's needed after the part in question.
 import ./meaning {
   Choices, Record, State, Value, act, chosen_arm, is_harmless_drop, is_requested, look, reach, run,
-  run_actions, run_stage, run_stages, serves_equally,
+  run_actions, run_stage, run_stages, serves_equally, mentions, stage_mentions,
 }
 import ./pipeline { Action, Arm, Branch, Need, Point, Request, Stage, Step }
 
@@ -229,5 +229,34 @@ pub proof fn spare_is_harmless(stages: [Stage], request: Request, point: Point, 
     end_a = run_stages(stages, choices, a)
     end_b = run_stages(stages, twins.second(), b)
     look_agrees(twins, request.needs(), after, end_a, end_b)
+  }
+}
+
+// Stages that don't mention a field make no difference to whether it's needed.
+proof fn stages_ignore(stages: [Stage], field: Text, after: Bool) {
+  require not mentions(stages, field)
+  claim needed_by_stages(stages, field, after) == after
+
+  if not stages.is_empty() {
+    stage_ignores(stages[stages.size - 1], field, after)
+    stages_ignore(stages[..stages.size - 1], field, after)
+  }
+}
+
+pub proof fn stage_ignores(stage: Stage, field: Text, after: Bool) {
+  require not stage_mentions(stage, field)
+  claim needed_by_stage(stage, field, after) == after
+
+  match stage {
+    :step(step) => {
+      prove every count in 0..=step.actions.size {
+        needed_by_actions(step, count, field, after) == after
+      }
+    }
+    :branch(branch) => {
+      prove every arm in branch.arms { needed_by_stages(arm.stages, field, after) == after } by {
+        stages_ignore(arm.stages, field, after)
+      }
+    }
   }
 }

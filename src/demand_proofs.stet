@@ -1,0 +1,199 @@
+// Why the backward pass only drops fields that liveness.stet says are unneeded.
+
+part of demand
+
+pub spec fn Drop.is_harmless(self, stages: [Stage], request: Request) -> Bool {
+  every field in @fields { is_harmless_drop(stages, request, @point, field) }
+}
+
+// Whether these are the demands before the stages, given those after them.
+spec fn Demands.precedes(self, stages: [Stage], after: Demands) -> Bool {
+  every field: Text {
+    @is_needed(field) == needed_by_stages(stages, field, after.is_needed(field))
+  }
+}
+
+spec fn Demands.precedes_stage(self, stage: Stage, after: Demands) -> Bool {
+  every field: Text {
+    @is_needed(field) == needed_by_stage(stage, field, after.is_needed(field))
+  }
+}
+
+// Whether the drop's point is a place inside the stages, where none of its fields is needed.
+spec fn Drop.is_safe(self, stages: [Stage], after: Demands) -> Bool {
+  every field in @fields {
+    mentions(stages, field) and spare_places(stages, @point, field, after.is_needed(field)) > 0
+  }
+}
+
+spec fn Drop.is_safe_in_stage(self, stage: Stage, after: Demands) -> Bool {
+  every field in @fields {
+    stage_mentions(stage, field)
+      and stage_spare_places(stage, @point, field, after.is_needed(field)) > 0
+  }
+}
+
+spec fn adds_safe_drops(earlier: [Drop], drops: [Drop], stages: [Stage], after: Demands) -> Bool {
+  every drop in drops { earlier.has(drop) or drop.is_safe(stages, after) }
+}
+
+spec fn stage_adds_safe_drops(
+  earlier: [Drop],
+  drops: [Drop],
+  stage: Stage,
+  after: Demands,
+) -> Bool {
+  every drop in drops { earlier.has(drop) or drop.is_safe_in_stage(stage, after) }
+}
+
+// Whether these demands sum up the stages from `at` on, so that only the earlier ones are left.
+spec fn Demands.is_partway(self, stages: [Stage], at: Int, after: Demands) -> Bool {
+  require 0 <= at <= stages.size
+
+  every field: Text {
+    needed_by_stages(stages[..at], field, @is_needed(field))
+        == needed_by_stages(stages, field, after.is_needed(field))
+      and every point: Point {
+        spare_places(stages[..at], point, field, @is_needed(field))
+          <= spare_places(stages, point, field, after.is_needed(field))
+      }
+  }
+}
+
+spec fn Demands.matches(self, other: Demands, branch: Branch) -> Bool {
+  every field: Text {
+    if branch_mentions(branch, field) { @is_needed(field) == other.is_needed(field) }
+  }
+}
+
+spec fn is_joined(
+  before: Demands,
+  starts: [Demands],
+  fields: Set<Text>,
+  needs: [Need],
+  after: Demands,
+) -> Bool {
+  every field: Text {
+    is_needed_later = if fields.has(field) {
+      any start in starts { start.is_needed(field) }
+    } else {
+      after.is_needed(field)
+    }
+
+    before.is_needed(field) == (is_needed_later or any need in needs { need.field == field })
+  }
+}
+
+proof fn one_stage_back(
+  before: Demands,
+  middle: Demands,
+  after: Demands,
+  stages: [Stage],
+  at: Int,
+  earlier: [Drop],
+  drops: [Drop],
+) {
+  require 0 <= at < stages.size
+  require middle.is_partway(stages, at + 1, after), before.precedes_stage(stages[at], middle)
+  require stage_adds_safe_drops(earlier, drops, stages[at], middle)
+  claim before.is_partway(stages, at, after)
+  claim adds_safe_drops(earlier, drops, stages, after)
+}
+
+proof fn arms_are_joined(
+  before: Demands,
+  starts: [Demands],
+  end: Demands,
+  after: Demands,
+  branch: Branch,
+  fields: Set<Text>,
+) {
+  require starts.size == branch.arms.size, starts.size > 0, end.matches(after, branch)
+  require every field: Text { fields.has(field) == branch_mentions(branch, field) }
+  require every i in 0..starts.size { starts[i].precedes(branch.arms[i].stages, end) }
+  require is_joined(before, starts, fields, branch.needs, after)
+  claim before.precedes_stage(:branch(branch), after)
+
+  prove every field: Text {
+    before.is_needed(field) == needed_by_stage(:branch(branch), field, after.is_needed(field))
+  } by {
+    if not fields.has(field) {
+      stage_ignores(:branch(branch), field, after.is_needed(field))
+    }
+  }
+}
+
+proof fn arm_drops_are_safe(
+  branch: Branch,
+  at: Int,
+  end: Demands,
+  after: Demands,
+  earlier: [Drop],
+  drops: [Drop],
+) {
+  require 0 <= at < branch.arms.size, end.matches(after, branch)
+  require adds_safe_drops(earlier, drops, branch.arms[at].stages, end)
+  claim stage_adds_safe_drops(earlier, drops, :branch(branch), after)
+
+  prove every drop in drops {
+    every field in drop.fields {
+      is_needed = after.is_needed(field)
+      spare_places(branch.arms[at].stages, drop.point, field, is_needed)
+        <= stage_spare_places(:branch(branch), drop.point, field, is_needed)
+    }
+  } by {
+    arm_is_counted(branch, at, drop.point, field, after.is_needed(field))
+  }
+}
+
+proof fn entry_drop_is_safe(
+  branch: Branch,
+  at: Int,
+  start: Demands,
+  end: Demands,
+  after: Demands,
+  drop: Drop,
+) {
+  require 0 <= at < branch.arms.size, end.matches(after, branch)
+  require start.precedes(branch.arms[at].stages, end)
+  require drop.point == :entering(branch.name, branch.arms[at].name)
+  require every field in drop.fields {
+    branch_mentions(branch, field) and not start.is_needed(field)
+  }
+
+  claim drop.is_safe_in_stage(:branch(branch), after)
+
+  prove every field in drop.fields {
+    stage_spare_places(:branch(branch), drop.point, field, after.is_needed(field)) > 0
+  } by {
+    arm_is_counted(branch, at, drop.point, field, after.is_needed(field))
+  }
+}
+
+proof fn arm_is_counted(branch: Branch, at: Int, point: Point, field: Text, after: Bool) {
+  require 0 <= at < branch.arms.size
+  claim arm_spare_places(branch.name, branch.arms[at], point, field, after)
+    <= stage_spare_places(:branch(branch), point, field, after)
+}
+
+// A pipeline's points are all different, so being unneeded at one place is enough.
+proof fn safe_drop_is_harmless(
+  declared: Pipeline,
+  request: Request,
+  start: Demands,
+  end: Demands,
+  drop: Drop,
+) {
+  require every field: Text { end.is_needed(field) == is_requested(field, request) }
+  require start.precedes(declared.stages, end)
+  require drop.is_safe(declared.stages, end)
+    or (drop.point == :start and every field in drop.fields { not start.is_needed(field) })
+  claim drop.is_harmless(declared.stages, request)
+
+  prove Int(drop.point == :start) + places(declared.stages, drop.point) <= 1
+  prove every field in drop.fields {
+    is_harmless_drop(declared.stages, request, drop.point, field)
+  } by {
+    spare_is_harmless(declared.stages, request, drop.point, field)
+  }
+}
