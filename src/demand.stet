@@ -4,8 +4,8 @@
 part demand_proofs
 
 import ./liveness {
-  arm_spare_places, needed_by_action, needed_by_actions, needed_by_stage, needed_by_stages, places,
-  spare_is_harmless, spare_places, stage_ignores, stage_spare_places,
+  needed_by_action, needed_by_actions, needed_by_stage, needed_by_stages, spare_is_harmless,
+  spare_places, stage_ignores, stage_spare_places,
 }
 import ./meaning {
   branch_has_arms, branch_mentions, has_arms, is_harmless_drop, is_requested, mentions,
@@ -77,8 +77,8 @@ fn Demands.pass(edit self, stages: [Stage], edit found: Findings) {
   claim adds_safe_drops(old found.drops, found.drops, stages, old self)
 
   for at, stage in reverse stages {
+    // The demands sum up the stages that come later.
     invariant @is_partway(stages, at, old self)
-    invariant adds_safe_drops(old found.drops, found.drops, stages, old self)
 
     spec middle = self
     spec earlier = found.drops
@@ -169,8 +169,9 @@ fn Demands.pass_branch(edit self, branch: Branch, edit found: Findings) {
   var starts = List<Demands>()
   for at, arm in branch.arms {
     invariant starts.size == at
+
+    // Each start is what a record needs if it takes that arm.
     invariant every i in 0..at { starts[i].precedes(branch.arms[i].stages, end) }
-    invariant stage_adds_safe_drops(old found.drops, found.drops, :branch(branch), self)
 
     spec earlier = found.drops
     var start = end
@@ -185,8 +186,6 @@ fn Demands.pass_branch(edit self, branch: Branch, edit found: Findings) {
   // What only the branch or the other arms need can go as soon as an arm is chosen.
   needed = fields.keys().filter(field => @is_needed(field))
   for at, arm in branch.arms {
-    invariant stage_adds_safe_drops(old found.drops, found.drops, :branch(branch), old self)
-
     spare = needed.filter(field => not starts[at].is_needed(field))
     drop = Drop { point: :entering(branch.name, arm.name), fields: spare }
     proof entry_drop_is_safe(branch, at, starts[at], end, old self, drop)

@@ -134,16 +134,6 @@ proof fn arm_drops_are_safe(
   require 0 <= at < branch.arms.size, end.matches(after, branch)
   require adds_safe_drops(earlier, drops, branch.arms[at].stages, end)
   claim stage_adds_safe_drops(earlier, drops, :branch(branch), after)
-
-  prove every drop in drops {
-    every field in drop.fields {
-      is_needed = after.is_needed(field)
-      spare_places(branch.arms[at].stages, drop.point, field, is_needed)
-        <= stage_spare_places(:branch(branch), drop.point, field, is_needed)
-    }
-  } by {
-    arm_is_counted(branch, at, drop.point, field, after.is_needed(field))
-  }
 }
 
 proof fn entry_drop_is_safe(
@@ -162,18 +152,6 @@ proof fn entry_drop_is_safe(
   }
 
   claim drop.is_safe_in_stage(:branch(branch), after)
-
-  prove every field in drop.fields {
-    stage_spare_places(:branch(branch), drop.point, field, after.is_needed(field)) > 0
-  } by {
-    arm_is_counted(branch, at, drop.point, field, after.is_needed(field))
-  }
-}
-
-proof fn arm_is_counted(branch: Branch, at: Int, point: Point, field: Text, after: Bool) {
-  require 0 <= at < branch.arms.size
-  claim arm_spare_places(branch.name, branch.arms[at], point, field, after)
-    <= stage_spare_places(:branch(branch), point, field, after)
 }
 
 // A pipeline's points are all different, so being unneeded at one place is enough.
@@ -190,7 +168,6 @@ proof fn safe_drop_is_harmless(
     or (drop.point == :start and every field in drop.fields { not start.is_needed(field) })
   claim drop.is_harmless(declared.stages, request)
 
-  prove Int(drop.point == :start) + places(declared.stages, drop.point) <= 1
   prove every field in drop.fields {
     is_harmless_drop(declared.stages, request, drop.point, field)
   } by {

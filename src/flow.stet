@@ -55,7 +55,7 @@ pub fn Flow.pass(edit self, stages: [Stage], edit trail: Trail) {
   claim follows_stages(old self, stages, self, trail.uses)
 
   for at, stage in stages {
-    invariant (old trail.uses).is_prefix_of(trail.uses)
+    // The flow describes every run of the stages so far.
     invariant follows_stages(old self, stages[..at], self, trail.uses)
 
     spec middle = self
@@ -74,7 +74,7 @@ fn Flow.pass_step(edit self, step: Step, edit trail: Trail) {
   claim follows_stage(old self, :step(step), self, trail.uses)
 
   for at, action in step.actions {
-    invariant (old trail.uses).is_prefix_of(trail.uses)
+    // The flow describes every run of the actions so far.
     invariant follows_actions(old self, step, at, self, trail.uses)
 
     spec middle = self
@@ -120,7 +120,8 @@ fn Flow.pass_branch(edit self, branch: Branch, edit trail: Trail) {
   var ends = List<Flow>()
   for at, arm in branch.arms {
     invariant ends.size == at and (old trail.uses).is_prefix_of(trail.uses)
-    invariant @has_noted(branch.needs, trail.uses)
+
+    // Each end describes the runs that take its arm.
     invariant every i in 0..at {
       follows_stages(start, branch.arms[i].stages, ends[i], trail.uses)
     }

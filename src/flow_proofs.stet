@@ -118,19 +118,6 @@ proof fn one_more_action(
   require follows_action(middle, step.actions[at], after)
   require if step.actions[at].need() is some(need) { middle.has_noted([need], uses) }
   claim follows_actions(before, step, at + 1, after, uses)
-
-  prove every scene: Scene {
-    every state: State {
-      if scene.spans_stage(:step(step)) and before.describes(scene, state.record) {
-        after.keeps_up(uses, scene, state, run_actions(step, at + 1, scene.choices, state))
-      }
-    }
-  } by {
-    prove middle.keeps_up(earlier, scene, state, run_actions(step, at, scene.choices, state))
-    prove middle.keeps_up(uses, scene, state, run_actions(step, at, scene.choices, state))
-    prove scene.spans_action(step.actions[at])
-    prove after.describes(scene, run_actions(step, at + 1, scene.choices, state).record)
-  }
 }
 
 proof fn one_more_stage(
@@ -156,7 +143,6 @@ proof fn one_more_stage(
   } by {
     reached = run_stages(first, scene.choices, state)
     prove scene.spans(first) and scene.spans_stage(stages[stages.size - 1])
-    prove middle.keeps_up(earlier, scene, state, reached)
     prove after.keeps_up(uses, scene, reached, run_stages(stages, scene.choices, state))
   }
 }
@@ -193,7 +179,6 @@ proof fn arms_are_joined(
       stage_mentions(:branch(branch), field) and scene.scope.has(field)
     }
 
-    prove every need in branch.needs { fields.has(need.field) }
     prove before.keeps_up(uses, scene, state, entered)
 
     // The arm that's taken accounts for the branch's fields, and the others don't change.
@@ -243,7 +228,6 @@ proof fn whole_run_is_followed(
   scene = Scene { input, choices, scope: SpecSet.of(fields.keys()) }
   state = State { record: input, sights: [] }
   prove scene.spans(stages) and Flow().describes(scene, state.record)
-  prove end.keeps_up(uses, scene, state, run_stages(stages, scene.choices, state))
 }
 
 pub proof fn output_is_sound(

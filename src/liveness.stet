@@ -107,29 +107,6 @@ spec fn Twins.agree(self, a: State, b: State, is_needed: Bool) -> Bool {
   }
 }
 
-proof fn look_agrees(twins: Twins, needs: [Need], is_needed: Bool, a: State, b: State) {
-  require twins.agree(a, b, is_needed)
-  require is_needed or every need in needs { need.field != twins.field }
-  claim twins.agree(look(needs, a), look(needs, b), is_needed)
-}
-
-proof fn reach_agrees(twins: Twins, point: Point, is_needed: Bool, a: State, b: State) {
-  require twins.agree(a, b, is_needed), point != twins.point or not is_needed
-  claim twins.agree(reach(point, twins.choices, a), reach(point, twins.second(), b), is_needed)
-}
-
-proof fn action_agrees(
-  twins: Twins,
-  action: Action,
-  chosen: Value,
-  after: Bool,
-  a: State,
-  b: State,
-) {
-  require twins.agree(a, b, needed_by_action(action, twins.field, after))
-  claim twins.agree(act(action, chosen, a), act(action, chosen, b), after)
-}
-
 proof fn actions_agree(twins: Twins, step: Step, count: Int, after: Bool, a: State, b: State) {
   require 0 <= count <= step.actions.size
   require twins.agree(a, b, needed_by_actions(step, count, twins.field, after))
@@ -142,9 +119,6 @@ proof fn actions_agree(twins: Twins, step: Step, count: Int, after: Bool, a: Sta
   if count > 0 {
     action = step.actions[count - 1]
     actions_agree(twins, step, count - 1, needed_by_action(action, twins.field, after), a, b)
-    next_a = run_actions(step, count - 1, twins.choices, a)
-    next_b = run_actions(step, count - 1, twins.second(), b)
-    action_agrees(twins, action, twins.choices.value(step, count - 1), after, next_a, next_b)
   }
 }
 
@@ -174,23 +148,14 @@ proof fn stage_agrees(twins: Twins, stage: Stage, after: Bool, a: State, b: Stat
   claim twins.agree(run_stage(stage, twins.choices, a), run_stage(stage, twins.second(), b), after)
 
   match stage {
-    :step(step) => {
-      actions_agree(twins, step, step.actions.size, after, a, b)
-      next_a = run_actions(step, step.actions.size, twins.choices, a)
-      next_b = run_actions(step, step.actions.size, twins.second(), b)
-      reach_agrees(twins, :after(step.name), after, next_a, next_b)
-    }
+    :step(step) => actions_agree(twins, step, step.actions.size, after, a, b)
     :branch(branch) => {
-      look_agrees(twins, branch.needs, needed_by_stage(stage, twins.field, after), a, b)
       if not branch.arms.is_empty() {
         arm = branch.arms[chosen_arm(branch, twins.choices)]
-        prove arm_spare_places(branch.name, arm, twins.point, twins.field, after)
-          == arm_places(branch.name, arm, twins.point)
 
         point = Point.entering(branch.name, arm.name)
         seen_a = look(branch.needs, a)
         seen_b = look(branch.needs, b)
-        reach_agrees(twins, point, needed_by_stages(arm.stages, twins.field, after), seen_a, seen_b)
         next_a = reach(point, twins.choices, seen_a)
         next_b = reach(point, twins.second(), seen_b)
         stages_agree(twins, arm.stages, after, next_a, next_b)
@@ -222,13 +187,9 @@ pub proof fn spare_is_harmless(stages: [Stage], request: Request, point: Point, 
   } by {
     twins = Twins { choices, point, field }
     state = State { record: input, sights: [] }
-    reach_agrees(twins, :start, needed_by_stages(stages, field, after), state, state)
     a = reach(:start, choices, state)
     b = reach(:start, twins.second(), state)
     stages_agree(twins, stages, after, a, b)
-    end_a = run_stages(stages, choices, a)
-    end_b = run_stages(stages, twins.second(), b)
-    look_agrees(twins, request.needs(), after, end_a, end_b)
   }
 }
 

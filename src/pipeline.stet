@@ -146,9 +146,7 @@ fn check_stages(stages: [Stage], edit seen: Set<Point>) fails InvalidPipeline {
     every point: Point { is_new(point, places(stages, point), old seen, seen) }
   }
 
-  for at, stage in stages {
-    invariant every point: Point { is_new(point, places(stages[..at], point), old seen, seen) }
-
+  for stage in stages {
     match stage {
       :step(step) => if not seen.add(:after(step.name)) { fail :repeated_name(step.name) }
       :branch(branch) => check_branch(branch, edit seen)
