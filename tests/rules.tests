@@ -1,5 +1,5 @@
 // Checks reports on random pipelines against what really happens to records in the model.
-import fieldflow { Report, Request, Shape }
+import fieldflow { Report, Request, Shape, Waste }
 import ./helpers { report_on }
 import ./model { Event, Outcome, Record, Sight, Value, kinds_of, run }
 import ./samples { fields, sample }
@@ -177,6 +177,27 @@ test "no wasted value goes into the output, a branch's choice or an effect" (see
         :change(need, _) => need.field == field
         :read(_) | :delete(_) => false
       })
+    }
+  }
+}
+
+test "every value that a step leaves and nothing reads is found" (seed: u64) {
+  trial = Trial(seed)
+  for route in trial.routes {
+    for at in 1..route.size {
+      // Only a step's last action is tried, so that no other can have removed its field.
+      (:act(step, action), :reach(point)) = (route[at - 1], route[at]) else continue
+      :add(field, _) | :rename(_, field) = action else continue
+      is_unread = trial.routes.all(other => {
+        from = other.find(route[at]) else return true
+        not is_read(field, other[from..], trial.request)
+      })
+
+      expect (trial.report.drops.get(point) is some(dropped) and dropped.has(field)) == is_unread
+      expect trial.report.last_needed[field].has(point) == is_unread
+      if is_unread {
+        expect trial.report.waste.has(Waste { stage: step.name, field, reason: :unused })
+      }
     }
   }
 }
