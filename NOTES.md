@@ -11,3 +11,14 @@
 4. If there are no faults, a record that fits the input schema never reaches a step, or the output, with a field missing or of the wrong type.
 5. The input schema asks for nothing needless, and each fault names a step where some record really goes wrong.
 6. Work that my requested output depends on is never called wasted.
+
+## Other rules
+- Fields are flat, and their names are compared exactly. "user.id" has nothing to do with "user".
+- Kinds are just names, so an int doesn't fit a float. A null is a kind like any other, and isn't a missing field.
+- When two needs ask a field of the input for types with nothing in common, the schema keeps the earlier type, and the later need is at fault. That's so even if both are optional, or on different arms.
+- When several steps could cause the same fault, it names one of them. A missing field is a fault at every site that requires it.
+- The schemas describe the pipeline as declared, before any drops.
+- Wasted work still needs its fields, so they stay in the input schema and aren't dropped until it has run. A rename needs its field too.
+- A step that adds and changes nothing is taken for a check, so its reads are useful. If any value that a step leaves is useful, all its reads are. What a rename moves is only as useful as its new name, unless the step has effects.
+- A drop is about a field's current value, so it may come just before a step that sets the field again. It may also name a field that isn't there, and then does nothing.
+- A field is only suggested for dropping at the start if a step deletes it and nothing reads it first. A field that no step or branch mentions is never suggested.
