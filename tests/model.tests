@@ -105,3 +105,18 @@ fn Outcome.compute(edit self, step: Str, field: Str, type: Type, pick: Size) {
   kinds = kinds_of(type)
   @record[field] = Value { kind: kinds[pick % kinds.size], history }
 }
+
+// Whether the field is read before it's replaced or removed.
+pub fn is_read(field: Str, route: [Event], request: Request) -> Bool {
+  for event in route {
+    if event is :look(_, need) | :act(_, :read(need) | :change(need, _) | :rename(need, _)) {
+      if need.field == field { return true }
+    }
+
+    if event is :act(_, :add(lost, _) | :rename(_, lost) | :delete(lost)) and lost == field {
+      return false
+    }
+  }
+
+  request is :at_least(_)
+}

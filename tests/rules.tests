@@ -1,59 +1,8 @@
 // Checks reports on random pipelines against what really happens to records in the model.
-import fieldflow { Report, Request, Shape, Waste }
-import ./helpers { report_on }
-import ./model { Event, Outcome, Record, Sight, Value, kinds_of, run }
-import ./samples { fields, sample }
-
-data Trial { request: Request, report: Report, routes: List<List<Event>>, inputs: List<Record> }
-
-fn Trial.new(seed: u64) -> Trial {
-  drawn = sample(seed)
-  report = report_on(drawn.stages, drawn.request)
-
-  // Every input that fits the schema. Each also has a field that no step mentions.
-  var inputs: List<Record> = [with_field(Record(), "extra", "other")]
-  for field in fields {
-    states = states_of(report.input.shape(field))
-    inputs = inputs.flat_map(input => states.map(state => with_field(input, field, state)))
-  }
-
-  Trial {
-    request: drawn.request,
-    report,
-    routes: model.routes(drawn.stages, drawn.request),
-    inputs,
-  }
-}
-
-// A field's state is the kind of its value, or "missing".
-fn states_of(shape: Shape) -> List<Text> {
-  match shape {
-    :present(type) => kinds_of(type)
-    :optional(type) => kinds_of(type) + ["missing"]
-    :absent => ["missing"]
-  }
-}
-
-fn with_field(take record: Record, field: Str, state: Str) -> Record {
-  record[field] = Value { kind: state, history: Set.of([("input", field)]) }
-  if state == "missing" { record.swap_remove(field) }
-  record
-}
-
-fn Trial.outcomes(self, inputs: [Record]) -> List<Outcome> {
-  var found = List<Outcome>()
-  for route in @routes {
-    for input in inputs {
-      for pick in 0..3 { found.push(run(route, input, pick, Map())) }
-    }
-  }
-
-  found
-}
-
-fn Trial.sights(self, inputs: [Record]) -> List<Sight> {
-  @outcomes(inputs).flat_map(outcome => outcome.sights)
-}
+import fieldflow { Waste }
+import ./model { is_read, run }
+import ./samples { fields }
+import ./trials { Trial, states_of, with_field }
 
 test "the output schema allows exactly what can come out" (seed: u64) {
   trial = Trial(seed)
@@ -127,21 +76,6 @@ test "no suggested drop could be made one point sooner" (seed: u64) {
       })
     }
   }
-}
-
-// Whether the field is read before it's replaced or removed.
-fn is_read(field: Str, route: [Event], request: Request) -> Bool {
-  for event in route {
-    if event is :look(_, need) | :act(_, :read(need) | :change(need, _) | :rename(need, _)) {
-      if need.field == field { return true }
-    }
-
-    if event is :act(_, :add(lost, _) | :rename(_, lost) | :delete(lost)) and lost == field {
-      return false
-    }
-  }
-
-  request is :at_least(_)
 }
 
 test "no wasted value goes into the output, a branch's choice or an effect" (seed: u64) {

@@ -1,0 +1,63 @@
+// A random pipeline, its report, and all that the model needs to judge that report.
+import fieldflow { Report, Request, Shape, Stage }
+import ./helpers { report_on }
+import ./model { Event, Outcome, Record, Sight, Value, kinds_of, run }
+import ./samples { fields, sample }
+
+pub data Trial {
+  stages: List<Stage>,
+  request: Request,
+  report: Report,
+  routes: List<List<Event>>,
+  inputs: List<Record>,
+}
+
+pub fn Trial.new(seed: u64) -> Trial {
+  drawn = sample(seed)
+  report = report_on(drawn.stages, drawn.request)
+
+  // Every input that fits the schema. Each also has a field that no step mentions.
+  var inputs: List<Record> = [with_field(Record(), "extra", "other")]
+  for field in fields {
+    states = states_of(report.input.shape(field))
+    inputs = inputs.flat_map(input => states.map(state => with_field(input, field, state)))
+  }
+
+  Trial {
+    stages: drawn.stages,
+    request: drawn.request,
+    report,
+    routes: model.routes(drawn.stages, drawn.request),
+    inputs,
+  }
+}
+
+// A field's state is the kind of its value, or "missing".
+pub fn states_of(shape: Shape) -> List<Text> {
+  match shape {
+    :present(type) => kinds_of(type)
+    :optional(type) => kinds_of(type) + ["missing"]
+    :absent => ["missing"]
+  }
+}
+
+pub fn with_field(take record: Record, field: Str, state: Str) -> Record {
+  record[field] = Value { kind: state, history: Set.of([("input", field)]) }
+  if state == "missing" { record.swap_remove(field) }
+  record
+}
+
+pub fn Trial.outcomes(self, inputs: [Record]) -> List<Outcome> {
+  var found = List<Outcome>()
+  for route in @routes {
+    for input in inputs {
+      for pick in 0..3 { found.push(run(route, input, pick, Map())) }
+    }
+  }
+
+  found
+}
+
+pub fn Trial.sights(self, inputs: [Record]) -> List<Sight> {
+  @outcomes(inputs).flat_map(outcome => outcome.sights)
+}
