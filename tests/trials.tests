@@ -3,6 +3,7 @@ import fieldflow { Report, Request, Shape, Stage }
 import ./helpers { report_on }
 import ./model { Event, Outcome, Record, Sight, Value, kinds_of, run }
 import ./samples { fields, sample }
+import ./spots { Spot, spots_in }
 
 pub data Trial {
   stages: List<Stage>,
@@ -61,3 +62,10 @@ pub fn Trial.outcomes(self, inputs: [Record]) -> List<Outcome> {
 pub fn Trial.sights(self, inputs: [Record]) -> List<Sight> {
   @outcomes(inputs).flat_map(outcome => outcome.sights)
 }
+
+// Some mistakes show in only one pipeline in hundreds, so a cheap test tries many for each seed.
+pub fn many_trials(seed: u64) -> List<Trial> {
+  List.filled_by(20, n => Trial(seed *% 20 +% u64(n)))
+}
+
+pub fn Trial.spots(self) -> List<Spot> { spots_in(@stages, @routes) }
