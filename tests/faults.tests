@@ -69,3 +69,25 @@ test "when two needs of the input conflict, the later one is at fault" {
   expect faults_in(stages) == ["'second' needs b as text, but 'first' limits the input's a to int"]
   expect report_on(stages).input.shape("a") == :present(int)
 }
+
+test "a conflict blames the last step that narrowed the type, and not one that merely agreed" {
+  stages = [
+    step("loose", [reads("a", int.union(float))]),
+    step("strict", [reads("a", int)]),
+    step("bystander", [reads("a", each(anything, int, int.union(text)))]),
+    step("use", [reads("a", text)]),
+  ]
+
+  expect faults_in(stages) == ["'use' needs a as text, but 'strict' limits the input's a to int"]
+}
+
+test "a branch that only reads a field isn't blamed for its absence" {
+  stages = [
+    sometimes("before", [reads_if_present("a")]),
+    sometimes("s", [adds("a", int)]),
+    sometimes("after", [reads_if_present("a")]),
+  ]
+
+  expect faults_in(stages, :only([required("a")]))
+    == ["the output needs a, which may be missing: not every arm of 's?' is sure to produce it"]
+}
