@@ -1,8 +1,8 @@
 // Checks reports on random pipelines against what really happens to records in the model.
 import fieldflow { Waste }
-import ./model { is_read, run }
+import ./model { Record, is_read, run }
 import ./samples { fields }
-import ./trials { Trial, states_of, with_field }
+import ./trials { Trial, many_trials, states_of, with_field }
 
 test "the output schema allows exactly what can come out" (seed: u64) {
   trial = Trial(seed)
@@ -43,6 +43,42 @@ test "whatever the input schema rules out makes some need go unmet" (seed: u64) 
           or (sight.is_mistyped() and not fitting[at].is_mistyped())
       }
     }
+  }
+}
+
+// The other tests take their inputs from the report, so they'd let it demand a field that only some
+// arms produce, and then guarantee it. This one works out for itself what the input has to have.
+test "a field is guaranteed exactly if it comes out of the least input on every route" (seed: u64) {
+  for trial in many_trials(seed) {
+    spots = trial.spots()
+    var least = Record()
+    for field in fields {
+      is_only_source = spots.any(spot => {
+        spot.need() is some(need) and need.is_required and spot.has_only_source(need.field, field)
+      })
+
+      expect trial.report.input.guarantees(field) == is_only_source
+      if is_only_source { least = with_field(least, field, "other") }
+    }
+
+    outputs = trial.routes.map(route => run(route, least, 0, Map()).record)
+    for field in fields {
+      expect trial.report.output.guarantees(field) == outputs.all(output => output.has(field))
+    }
+  }
+}
+
+test "the input schema lists just the fields that something may read" (seed: u64) {
+  for trial in many_trials(seed) {
+    var found = Set<Text>()
+    for spot in trial.spots() {
+      need = spot.need() else continue
+      for past in spot.pasts(need.field) {
+        if past.source is :input(field) { found.add(field) }
+      }
+    }
+
+    expect Set.of(trial.report.input.fields.keys()) == found
   }
 }
 
