@@ -119,7 +119,18 @@ fn Demands.pass_step(edit self, step: Step, edit found: Findings) {
 // no value must read for its own sake, as a check does.
 fn Demands.has_use_for(self, step: Step) -> Bool {
   not step.actions.any(action => action is :add(_, _) | :change(_, _))
-    or step.actions.any(action => action.target() is some(field) and @on(field) == :useful)
+    or values_left_by(step).any(field => @on(field) == :useful)
+}
+
+// The fields that a step sets, and doesn't go on to remove.
+fn values_left_by(step: Step) -> Set<Text> {
+  var fields = Set<Text>()
+  for action in step.actions {
+    if action is :delete(field) | :rename(Need { field, .. }, _) { fields.swap_remove(field) }
+    if action.target() is some(field) { fields.add(field) }
+  }
+
+  fields
 }
 
 // The fields that a step reads or sets: those that it leaves, and those that it ends up removing.

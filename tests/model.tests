@@ -120,3 +120,17 @@ pub fn is_read(field: Str, route: [Event], request: Request) -> Bool {
 
   request is :at_least(_)
 }
+
+pub fn target_of(action: Action) -> Text? {
+  match action {
+    :add(field, _) | :rename(_, field) => field
+    :change(need, _) => need.field
+    :read(_) | :delete(_) => none
+  }
+}
+
+// Whether what an action finds matters for its own sake: its step has effects, or is a check.
+pub fn is_noticed(step: Step, action: Action) -> Bool {
+  step.has_effects
+    or (action is :read(_) and not step.actions.any(other => other is :add(_, _) | :change(_, _)))
+}

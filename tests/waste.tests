@@ -37,6 +37,20 @@ test "waste is traced back through the work that feeds it" {
   ]
 }
 
+test "a value that a step sets and then removes doesn't make its reads useful" {
+  stages = [
+    step("first", [adds("a", int)]),
+    step("second", [reads("a"), adds("draft", int), renames("draft", "b")]),
+    step("third", [deletes("a"), deletes("b")]),
+  ]
+
+  expect waste_in(stages, each(Request.only([]), :only([optional("draft")]), :at_least([]))) == [
+    "'first' sets a, which is only used for other wasted work",
+    "'second' sets draft, which is only used for other wasted work",
+    "'second' sets b, which is never used",
+  ]
+}
+
 test "one useful value makes all of a step's reads useful, in whatever order they're listed" {
   stages = [
     step("first", [adds("a", int)]),

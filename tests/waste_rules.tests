@@ -1,0 +1,85 @@
+// Checks on random pipelines that the report lists just the work that makes no difference.
+import fieldflow { Action, Reason, Request, Step, Waste }
+import ./model { Event, is_noticed, is_read, target_of }
+import ./samples { fields }
+import ./spots { Spot }
+import ./trials { many_trials }
+
+test "the wasted values are exactly those that go into nothing that matters, in order" (seed: u64) {
+  for trial in many_trials(seed) {
+    expect trial.report.waste.filter(item => item.reason is not :already_gone(_))
+      == trial.spots().filter_map(spot => wasted_value(spot, trial.request))
+  }
+}
+
+fn wasted_value(spot: Spot, request: Request) -> Waste? {
+  :act(step, action) = spot.event else return none
+  field = try target_of(action)
+  if spot.visits.any(visit => matters(field, visit.after, request)) { return none }
+  has_reader = spot.visits.any(visit => is_read(field, visit.after, request))
+  Waste { stage: step.name, field, reason: if has_reader { :feeds_only_waste } else { :unused } }
+}
+
+// Marks a value and all that's made from it, to see if a mark is ever noticed.
+fn matters(field: Str, rest: [Event], request: Request) -> Bool {
+  var marked = Set<Text>(), reader: Step? = none
+  marked.add(field)
+  for event in rest {
+    match event {
+      :look(_, need) => if marked.has(need.field) { return true }
+      :reach(_) => if reader.take() is some(step) {
+        marked.extend(fields.filter(other => leaves_value(step, other)))
+      }
+      :act(_, :add(name, _) | :delete(name)) => _ = marked.swap_remove(name)
+      :act(step, action) => {
+        :read(need) | :change(need, _) | :rename(need, _) = action else continue
+        is_marked = marked.has(need.field)
+        if is_marked and is_noticed(step, action) { return true }
+        if action is not :read(_) { marked.swap_remove(need.field) }
+        if action is :rename(_, to) {
+          if is_marked { marked.add(to) } else { marked.swap_remove(to) }
+        } else if is_marked {
+          reader = step
+        }
+      }
+    }
+  }
+
+  request is :at_least(_) and not marked.is_empty()
+}
+
+fn leaves_value(step: Step, field: Str) -> Bool {
+  for action in reverse step.actions {
+    if target_of(action) == field { return true }
+    if action is :rename(need, _) and need.field == field { return false }
+    if action is :delete(name) and name == field { return false }
+  }
+
+  false
+}
+
+test "a lookup is called futile exactly if its field is gone on every route" (seed: u64) {
+  for trial in many_trials(seed) {
+    var possible = List<Waste>()
+    for spot in trial.spots() {
+      :stage(stage) = spot.site else continue
+      field = looked_for(spot) else continue
+      items = spot.pasts(field).filter_map(past => {
+        :removed(cause) = past.source else return none
+        Waste { stage, field, reason: :already_gone(cause) }
+      })
+
+      if items.size < spot.visits.size { continue }
+      expect items.any(item => trial.report.waste.has(item))
+      possible.extend(items)
+    }
+
+    expect trial.report.waste.all(item => item.reason is not :already_gone(_) or possible.has(item))
+  }
+}
+
+fn looked_for(spot: Spot) -> Text? {
+  if spot.event is :act(_, :delete(field)) { return field }
+  need = try spot.need()
+  if need.is_required { none } else { need.field }
+}
