@@ -26,7 +26,7 @@ test "dropping each field at its last points alters nothing that's read or reque
   }
 
   for route in trial.routes {
-    for input in trial.inputs {
+    for input in trial.inputs() {
       plain = run(route, input, 0, Map())
       trimmed = run(route, input, 0, drops)  // No route reaches :end, so nothing is dropped there.
       expect trimmed.sights == plain.sights

@@ -6,7 +6,7 @@ import ./trials { Trial, many_trials, states_of, with_field }
 
 test "the output schema allows exactly what can come out" (seed: u64) {
   trial = Trial(seed)
-  outcomes = trial.outcomes(trial.inputs)
+  outcomes = trial.outcomes(trial.inputs())
   for field in fields {
     found: List<Text> = outcomes.map(outcome => outcome.record.get(field)?.kind else "missing")
     expect Set.of(found) == Set.of(states_of(trial.report.output.shape(field)))
@@ -18,7 +18,7 @@ test "the output schema allows exactly what can come out" (seed: u64) {
 test "there's a fault exactly where some record goes wrong" (seed: u64) {
   trial = Trial(seed)
   var happened = Set<Text>()
-  for sight in trial.sights(trial.inputs) {
+  for sight in trial.sights(trial.inputs()) {
     if sight.is_missing() { happened.add("{sight.site} lacks {sight.need.field}") }
     if sight.is_mistyped() { happened.add("{sight.site} can't use {sight.need.field}") }
   }
@@ -33,11 +33,11 @@ test "there's a fault exactly where some record goes wrong" (seed: u64) {
 
 test "whatever the input schema rules out makes some need go unmet" (seed: u64) {
   trial = Trial(seed)
-  fitting = trial.sights(trial.inputs[..1])
+  fitting = trial.sights(trial.inputs()[..1])
   for field, shape in trial.report.input.fields {
     for state in ["int", "text", "other", "missing"] {
       if states_of(shape).has(state) { continue }
-      sights = trial.sights([with_field(trial.inputs[0], field, state)])
+      sights = trial.sights([with_field(trial.inputs()[0], field, state)])
       expect any at, sight in sights {
         (sight.is_missing() and not fitting[at].is_missing())
           or (sight.is_mistyped() and not fitting[at].is_mistyped())
@@ -85,7 +85,7 @@ test "the input schema lists just the fields that something may read" (seed: u64
 test "making every suggested drop alters nothing that's read or requested" (seed: u64) {
   trial = Trial(seed)
   for route in trial.routes {
-    for input in trial.inputs {
+    for input in trial.inputs() {
       plain = run(route, input, 0, Map())
       trimmed = run(route, input, 0, trial.report.drops)
       expect trimmed.sights == plain.sights
@@ -122,7 +122,7 @@ test "no wasted value goes into the output, a branch's choice or an effect" (see
   })
 
   var used = Set<(Text, Text)>()
-  for outcome in trial.outcomes(trial.inputs[..1]) {  // The first input has every field.
+  for outcome in trial.outcomes(trial.inputs()[..1]) {  // The first input has every field.
     for sight in outcome.sights {
       if pure_steps.any(step => sight.site == :stage(step.name)) { continue }
       if sight.value is some(value) { used.add_all(value.history) }

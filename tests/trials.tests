@@ -2,35 +2,26 @@
 import fieldflow { Report, Request, Shape, Stage }
 import ./helpers { report_on }
 import ./model { Event, Outcome, Record, Sight, Value, kinds_of, run }
-import ./samples { fields, sample }
+import ./samples { Sample, fields, sample }
 import ./spots { Spot, spots_in }
 
-pub data Trial {
-  stages: List<Stage>,
-  request: Request,
-  report: Report,
-  routes: List<List<Event>>,
-  inputs: List<Record>,
-}
+pub data Trial { stages: List<Stage>, request: Request, report: Report, routes: List<List<Event>> }
 
 pub fn Trial.new(seed: u64) -> Trial {
-  drawn = sample(seed)
-  report = report_on(drawn.stages, drawn.request)
+  Sample { stages, request } = sample(seed)
+  report = report_on(stages, request)
+  Trial { stages, request, report, routes: model.routes(stages, request) }
+}
 
-  // Every input that fits the schema. Each also has a field that no step mentions.
+// Every input that fits the schema. Each also has a field that no step mentions.
+pub fn Trial.inputs(self) -> List<Record> {
   var inputs: List<Record> = [with_field(Record(), "extra", "other")]
   for field in fields {
-    states = states_of(report.input.shape(field))
+    states = states_of(@report.input.shape(field))
     inputs = inputs.flat_map(input => states.map(state => with_field(input, field, state)))
   }
 
-  Trial {
-    stages: drawn.stages,
-    request: drawn.request,
-    report,
-    routes: model.routes(drawn.stages, drawn.request),
-    inputs,
-  }
+  inputs
 }
 
 // A field's state is the kind of its value, or "missing".
