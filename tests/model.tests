@@ -35,8 +35,8 @@ fn extended(route: [Event], stages: [Stage]) -> List<List<Event>> {
 pub data Value { kind: Text, history: Set<(Text, Text)> }
 pub type Record = Map<Text, Value>
 
-// What a need found.
-pub data Sight { site: Site, need: Need, value: Value? }
+// What a need found, and whether that matters for its own sake.
+pub data Sight { site: Site, need: Need, value: Value?, is_noticed: Bool }
 
 pub fn Sight.is_missing(self) -> Bool { @need.is_required and @value is none }
 
@@ -65,34 +65,39 @@ pub fn run(route: [Event], input: Record, pick: Size, drops: Map<Point, List<Tex
         outcome.known.clear()
         for field in drops.get(point) else [] { outcome.record.swap_remove(field) }
       }
-      :look(site, need) => outcome.look(site, need)
-      :act(step, action) => outcome.act(step.name, action, pick)
+      :look(site, need) => outcome.look(site, need, true)
+      :act(step, action) => outcome.act(step, action, pick)
     }
   }
 
   outcome
 }
 
-fn Outcome.look(edit self, site: Site, need: Need) {
-  @sights.push(Sight { site, need, value: @record.get(need.field) })
+fn Outcome.look(edit self, site: Site, need: Need, matters: Bool) {
+  @sights.push(Sight { site, need, value: @record.get(need.field), is_noticed: matters })
 }
 
-fn Outcome.act(edit self, step: Str, action: Action, pick: Size) {
-  if action is :read(need) | :change(need, _) | :rename(need, _) { @look(:stage(step), need) }
+fn Outcome.act(edit self, step: Step, action: Action, pick: Size) {
+  if action is :read(need) | :change(need, _) | :rename(need, _) {
+    @look(:stage(step.name), need, is_noticed(step, action))
+  }
+
   if action is :read(need) | :change(need, _) and @record.get(need.field) is some(value) {
     @known.add_all(value.history)
   }
 
   match action {
     :read(_) => {}
-    :add(field, type) => @compute(step, field, type, pick)
-    :change(need, type) => if @record.has(need.field) { @compute(step, need.field, type, pick) }
+    :add(field, type) => @compute(step.name, field, type, pick)
+    :change(need, type) => if @record.has(need.field) {
+      @compute(step.name, need.field, type, pick)
+    }
     :rename(need, to) => {
       moved = @record.swap_remove(need.field)
       @record.swap_remove(to)
       if moved is some(value) {
         @record[to] = value
-        @record[to].history.put((step, to))
+        @record[to].history.put((step.name, to))
       }
     }
     :delete(field) => _ = @record.swap_remove(field)

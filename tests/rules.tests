@@ -114,18 +114,14 @@ test "no suggested drop could be made one point sooner" (seed: u64) {
   }
 }
 
-test "no wasted value goes into the output, a branch's choice or an effect" (seed: u64) {
+test "no wasted value goes into the output, a branch's choice, a check or an effect" (seed: u64) {
   trial = Trial(seed)
   events = trial.routes.flat_map(route => route)
-  pure_steps = events.filter_map(event => {
-    if event is :act(step, _) and not step.has_effects { step } else { none }
-  })
 
   var used = Set<(Text, Text)>()
   for outcome in trial.outcomes(trial.inputs()[..1]) {  // The first input has every field.
     for sight in outcome.sights {
-      if pure_steps.any(step => sight.site == :stage(step.name)) { continue }
-      if sight.value is some(value) { used.add_all(value.history) }
+      if sight.is_noticed and sight.value is some(value) { used.add_all(value.history) }
     }
 
     if trial.request is :at_least(_) {

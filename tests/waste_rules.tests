@@ -1,9 +1,9 @@
 // Checks on random pipelines that the report lists just the work that makes no difference.
-import fieldflow { Action, Reason, Request, Step, Waste }
-import ./model { Event, is_noticed, is_read, target_of }
+import fieldflow { Action, Request, Step, Waste }
+import ./model { Event, Outcome, Sight, is_noticed, is_read, run, target_of }
 import ./samples { fields }
 import ./spots { Spot }
-import ./trials { many_trials }
+import ./trials { Trial, many_trials }
 
 test "the wasted values are exactly those that go into nothing that matters, in order" (seed: u64) {
   for trial in many_trials(seed) {
@@ -82,4 +82,50 @@ fn looked_for(spot: Spot) -> Text? {
   if spot.event is :act(_, :delete(field)) { return field }
   need = try spot.need()
   if need.is_required { none } else { need.field }
+}
+
+test "taking out the wasted work alters nothing that's noticed or requested" (seed: u64) {
+  trial = Trial(seed)
+  for route in trial.routes {
+    lean_route = route.flat_map(event => without_waste(event, trial.report.waste))
+    for input in trial.inputs() {
+      full = run(route, input, 0, Map())
+      lean = run(lean_route, input, 0, Map())
+      expect values_noticed(lean) == values_noticed(full)
+      if trial.request is :at_least(_) { expect lean.record == full.record }
+    }
+  }
+}
+
+// A futile lookup finds nothing, and one that has been taken out finds nothing either.
+fn values_noticed(outcome: Outcome) -> List<Sight> {
+  outcome.sights.filter(sight => sight.is_noticed and sight.value is not none)
+}
+
+// It's only the setting that's wasted. The step may have another use for what it read, and a rename
+// still has to clear both of its names.
+fn without_waste(event: Event, waste: [Waste]) -> List<Event> {
+  :act(step, action) = event else return [event]
+  is_wasted = waste.any(item => {
+    item.stage == step.name and step.actions.filter(other => may_mean(item, other)) == [action]
+  })
+
+  if not is_wasted { return [event] }
+  match action {
+    :change(need, _) => [:act(step, :read(need))]
+    :rename(need, to) => {
+      clearing: List<Event> = [:act(step, :delete(need.field)), :act(step, :delete(to))]
+      if step.has_effects { [Event.look(:stage(step.name), need)] + clearing } else { clearing }
+    }
+    :read(_) | :add(_, _) | :delete(_) => []
+  }
+}
+
+fn may_mean(item: Waste, action: Action) -> Bool {
+  if item.reason is not :already_gone(_) { return target_of(action) == item.field }
+  match action {
+    :read(need) | :change(need, _) | :rename(need, _) => need.field == item.field
+    :delete(field) => field == item.field
+    :add(_, _) => false
+  }
 }
