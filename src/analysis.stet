@@ -3,7 +3,8 @@ import ./demand { Demands, Drop }
 import ./faults
 import ./flow { Deletion, Flow, Trail }
 import ./input as inputs
-import ./meaning { delivers, is_harmless_drop, meets_every_need, mentions }
+import ./liveness { may_drop }
+import ./meaning { delivers, is_requested, meets_every_need, mentions }
 import ./pipeline { Pipeline, Point, Request, collect_fields, position_of }
 import ./report { Report }
 import ./schema { Schema }
@@ -19,7 +20,20 @@ pub fn analyze(declared: Pipeline, request: Request) -> Report {
 
   // No suggested drop alters the requested output, or anything that a step or a branch reads.
   claim every point, dropped in result.drops {
-    every field in dropped { is_harmless_drop(declared.stages, request, point, field) }
+    every field in dropped { may_drop(declared.stages, request, point, field) }
+  }
+
+  // Nor does dropping a field at any of its last points before the end.
+  claim every field, points in result.last_needed {
+    every point in points {
+      point == :end or may_drop(declared.stages, request, point, field)
+    }
+  }
+
+  // A field is needed at the end exactly if it's requested, and isn't sure to be absent.
+  claim every field, shape in result.output.fields {
+    result.last_needed.get(field) is some(points)
+      and points.has(:end) == (is_requested(field, request) and shape is not :absent)
   }
 
   var end = Flow(), trail = Trail {}
@@ -82,15 +96,45 @@ fn by_point(drops: [Drop]) -> Map<Point, List<Text>> {
   fields
 }
 
+spec fn is_done_with(drops: [Drop], point: Point, field: Text) -> Bool {
+  any drop in drops {
+    drop.point == point and (drop.fields + drop.removed).has(field)
+  }
+}
+
+spec fn lists(points: Map<Text, List<Point>>, point: Point, field: Text) -> Bool {
+  points.get(field) is some(found) and found.has(point)
+}
+
 fn last_points(drops: [Drop], request: Request, output: Schema) -> Map<Text, List<Point>> {
-  var points = Map.of(output.fields.keys(), field => (field, List<Point>()))
-  for drop in drops {
-    for field in drop.fields + drop.removed { points[field].push(drop.point) }
+  claim every field: Text { result.has(field) == output.fields.has(field) }
+  claim every field, points in result {
+    every point in points { point == :end or is_done_with(drops, point, field) }
   }
 
+  claim every field, shape in output.fields {
+    is_done_with(drops, :end, field)
+      or lists(result, :end, field) == (is_requested(field, request) and shape is not :absent)
+  }
+
+  var points = by_field(drops, output.fields.keys())
   requested = Demands.at_end(request)
   for field, shape in output.fields {
     if requested.is_needed(field) and shape is not :absent { points[field].push(:end) }
+  }
+
+  points
+}
+
+fn by_field(drops: [Drop], fields: [Text]) -> Map<Text, List<Point>> {
+  claim every field: Text { result.has(field) == fields.has(field) }
+  claim every field, points in result {
+    every point in points { is_done_with(drops, point, field) }
+  }
+
+  var points = Map.of(fields, field => (field, List<Point>()))
+  for drop in drops {
+    for field in drop.fields + drop.removed { points[field].push(drop.point) }
   }
 
   points

@@ -4,12 +4,11 @@
 part demand_proofs
 
 import ./liveness {
-  needed_by_action, needed_by_actions, needed_by_stage, needed_by_stages, spare_is_harmless,
-  spare_places, stage_ignores, stage_spare_places,
+  may_drop, removes, needed_by_action, needed_by_actions, needed_by_stage, needed_by_stages,
+  spare_is_harmless, spare_places, stage_ignores, stage_spare_places,
 }
 import ./meaning {
-  branch_has_arms, branch_mentions, has_arms, is_harmless_drop, is_requested, mentions,
-  stage_mentions,
+  branch_has_arms, branch_mentions, has_arms, is_requested, mentions, stage_mentions,
 }
 import ./pipeline { Action, Pipeline, Branch, Need, Point, Request, Stage, Step, position_of }
 import ./waste { Reason, Waste }
@@ -135,10 +134,13 @@ fn values_left_by(step: Step) -> Set<Text> {
 
 // The fields that a step reads or sets: those that it leaves, and those that it ends up removing.
 fn fields_used_by(step: Step) -> (List<Text>, List<Text>) {
-  claim every field in result.0 { stage_mentions(:step(step), field) }
+  claim every field in result.0 + result.1 { stage_mentions(:step(step), field) }
+  claim every field in result.1 { removes(step, step.actions.size, field) }
 
   var used = Set<Text>(), gone = Set<Text>()
-  for action in step.actions {
+  for at, action in step.actions {
+    invariant every field: Text { gone.has(field) == removes(step, at, field) }
+
     if action is not :delete(_) { used.extend(action.fields()) }
     if action is :delete(field) | :rename(Need { field, .. }, _) { gone.add(field) }
     if action is :add(field, _) | :rename(_, field) { gone.swap_remove(field) }

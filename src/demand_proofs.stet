@@ -3,7 +3,7 @@
 part of demand
 
 pub spec fn Drop.is_harmless(self, stages: [Stage], request: Request) -> Bool {
-  every field in @fields { is_harmless_drop(stages, request, @point, field) }
+  every field in @fields + @removed { may_drop(stages, request, @point, field) }
 }
 
 // Whether these are the demands before the stages, given those after them.
@@ -21,13 +21,13 @@ spec fn Demands.precedes_stage(self, stage: Stage, after: Demands) -> Bool {
 
 // Whether the drop's point is a place inside the stages, where none of its fields is needed.
 spec fn Drop.is_safe(self, stages: [Stage], after: Demands) -> Bool {
-  every field in @fields {
+  every field in @fields + @removed {
     mentions(stages, field) and spare_places(stages, @point, field, after.is_needed(field)) > 0
   }
 }
 
 spec fn Drop.is_safe_in_stage(self, stage: Stage, after: Demands) -> Bool {
-  every field in @fields {
+  every field in @fields + @removed {
     stage_mentions(stage, field)
       and stage_spare_places(stage, @point, field, after.is_needed(field)) > 0
   }
@@ -146,7 +146,7 @@ proof fn entry_drop_is_safe(
 ) {
   require 0 <= at < branch.arms.size, end.matches(after, branch)
   require start.precedes(branch.arms[at].stages, end)
-  require drop.point == :entering(branch.name, branch.arms[at].name)
+  require drop.point == :entering(branch.name, branch.arms[at].name), drop.removed.is_empty()
   require every field in drop.fields {
     branch_mentions(branch, field) and not start.is_needed(field)
   }
@@ -165,11 +165,12 @@ proof fn safe_drop_is_harmless(
   require every field: Text { end.is_needed(field) == is_requested(field, request) }
   require start.precedes(declared.stages, end)
   require drop.is_safe(declared.stages, end)
-    or (drop.point == :start and every field in drop.fields { not start.is_needed(field) })
+    or (drop.point == :start
+      and every field in drop.fields + drop.removed { not start.is_needed(field) })
   claim drop.is_harmless(declared.stages, request)
 
-  prove every field in drop.fields {
-    is_harmless_drop(declared.stages, request, drop.point, field)
+  prove every field in drop.fields + drop.removed {
+    may_drop(declared.stages, request, drop.point, field)
   } by {
     spare_is_harmless(declared.stages, request, drop.point, field)
   }

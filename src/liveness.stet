@@ -38,9 +38,24 @@ pub spec fn needed_by_action(action: Action, field: Text, after: Bool) -> Bool {
   }
 }
 
+// Whether a step's first few actions are sure to leave the field missing.
+pub spec fn removes(step: Step, count: Int, field: Text) -> Bool {
+  require 0 <= count <= step.actions.size
+
+  if count == 0 { return false }
+  earlier = removes(step, count - 1, field)
+  match step.actions[count - 1] {
+    :read(_) | :change(_, _) => earlier
+    :add(name, _) => field != name and earlier
+    :delete(name) => field == name or earlier
+    :rename(need, to) => field != to and (field == need.field or earlier)
+  }
+}
+
 // The number of places inside the stages that a point names.
 pub spec fn places(stages: [Stage], point: Point) -> Int {
   claim result >= 0
+  claim point != :end or result == 0
 
   if stages.is_empty() { return 0 }
   places(stages[..stages.size - 1], point) + stage_places(stages[stages.size - 1], point)
@@ -48,6 +63,7 @@ pub spec fn places(stages: [Stage], point: Point) -> Int {
 
 pub spec fn stage_places(stage: Stage, point: Point) -> Int {
   claim result >= 0
+  claim point != :end or result == 0
 
   match stage {
     :step(step) => Int(point == :after(step.name))
@@ -57,11 +73,12 @@ pub spec fn stage_places(stage: Stage, point: Point) -> Int {
 
 pub spec fn arm_places(branch: Text, arm: Arm, point: Point) -> Int {
   claim result >= 0
+  claim point != :end or result == 0
 
   Int(point == :entering(branch, arm.name)) + places(arm.stages, point)
 }
 
-// The number of those places where the field isn't needed.
+// The number of those places where the field isn't needed, or has just been removed.
 pub spec fn spare_places(stages: [Stage], point: Point, field: Text, after: Bool) -> Int {
   claim 0 <= result <= places(stages, point)
 
@@ -75,7 +92,9 @@ pub spec fn stage_spare_places(stage: Stage, point: Point, field: Text, after: B
   claim 0 <= result <= stage_places(stage, point)
 
   match stage {
-    :step(step) => Int(point == :after(step.name) and not after)
+    :step(step) => {
+      Int(point == :after(step.name) and (not after or removes(step, step.actions.size, field)))
+    }
     :branch(branch) =>
       branch.arms.sum(arm => arm_spare_places(branch.name, arm, point, field, after))
   }
@@ -122,6 +141,15 @@ proof fn actions_agree(twins: Twins, step: Step, count: Int, after: Bool, a: Sta
   }
 }
 
+proof fn removed_is_missing(step: Step, count: Int, field: Text, choices: Choices, state: State) {
+  require 0 <= count <= step.actions.size
+  claim if removes(step, count, field) {
+    run_actions(step, count, choices, state).record.get(field) is none
+  }
+
+  if count > 0 { removed_is_missing(step, count - 1, field, choices, state) }
+}
+
 proof fn stages_agree(twins: Twins, stages: [Stage], after: Bool, a: State, b: State) {
   require spare_places(stages, twins.point, twins.field, after) == places(stages, twins.point)
   require twins.agree(a, b, needed_by_stages(stages, twins.field, after))
@@ -148,7 +176,10 @@ proof fn stage_agrees(twins: Twins, stage: Stage, after: Bool, a: State, b: Stat
   claim twins.agree(run_stage(stage, twins.choices, a), run_stage(stage, twins.second(), b), after)
 
   match stage {
-    :step(step) => actions_agree(twins, step, step.actions.size, after, a, b)
+    :step(step) => {
+      actions_agree(twins, step, step.actions.size, after, a, b)
+      removed_is_missing(step, step.actions.size, twins.field, twins.choices, a)
+    }
     :branch(branch) => {
       if not branch.arms.is_empty() {
         arm = branch.arms[chosen_arm(branch, twins.choices)]
@@ -162,6 +193,12 @@ proof fn stage_agrees(twins: Twins, stage: Stage, after: Bool, a: State, b: Stat
       }
     }
   }
+}
+
+// Whether a caller may drop the field here. The point has to be one of the pipeline's own, since a
+// drop that no run reaches is harmless whatever its field.
+pub spec fn may_drop(stages: [Stage], request: Request, point: Point, field: Text) -> Bool {
+  (point == :start or places(stages, point) > 0) and is_harmless_drop(stages, request, point, field)
 }
 
 // Whether the field isn't needed at any place that the point names.
