@@ -4,7 +4,7 @@ import ./faults
 import ./flow { Deletion, Flow, Trail }
 import ./input as inputs
 import ./liveness { may_drop }
-import ./meaning { delivers, is_requested, meets_every_need, mentions }
+import ./meaning { delivers, is_requested, meets_every_need, names }
 import ./pipeline { Pipeline, Point, Request, collect_fields, position_of }
 import ./report { Report }
 import ./schema { Schema }
@@ -36,8 +36,22 @@ pub fn analyze(declared: Pipeline, request: Request) -> Report {
       and points.has(:end) == (is_requested(field, request) and shape is not :absent)
   }
 
+  // The report says nothing of a field unless the pipeline or the request names it.
+  claim every field: Text {
+    is_named = names(declared.stages, request, field)
+    result.output.fields.has(field) == is_named
+      and result.last_needed.has(field) == is_named
+      and (is_named or not result.input.fields.has(field))
+  }
+
   var end = Flow(), trail = Trail {}
   end.pass(declared.stages, edit trail)
+  prove every deletion in trail.deletions {
+    every field: Text {
+      if deletion.slot.cites(:input(field)) { meaning.mentions(declared.stages, field) }
+    }
+  }
+
   end.note_needs(:output, request.needs(), edit trail)
 
   requirements = inputs.requirements(trail.uses)
@@ -62,10 +76,7 @@ pub fn analyze(declared: Pipeline, request: Request) -> Report {
 }
 
 fn mentioned_fields(declared: Pipeline, request: Request) -> Set<Text> {
-  claim every field: Text {
-    result.has(field)
-      == (mentions(declared.stages, field) or any need in request.needs() { need.field == field })
-  }
+  claim every field: Text { result.has(field) == names(declared.stages, request, field) }
 
   var fields = Set<Text>()
   collect_fields(declared.stages, edit fields)
@@ -75,6 +86,10 @@ fn mentioned_fields(declared: Pipeline, request: Request) -> Set<Text> {
 
 // The fields that a step deletes though none has produced them, so they're expected in the input.
 fn deleted_inputs(deletions: [Deletion]) -> List<Text> {
+  claim every field in result {
+    any deletion in deletions { deletion.slot.cites(:input(field)) }
+  }
+
   var fields = Set<Text>()
   for Deletion { field, slot, .. } in deletions {
     if slot.origins.has(:input(field)) and slot.splits.is_empty() { fields.add(field) }

@@ -26,6 +26,7 @@ pub data Findings { drops: List<Drop> = [], waste: List<Waste> = [] }
 // Goes back through a whole pipeline. Of the fields that are unneeded from the start, only those
 // in `expected_inputs` are listed, since most are just fields that haven't been added yet.
 pub fn find(declared: Pipeline, request: Request, expected_inputs: [Text]) -> Findings {
+  proved require every field in expected_inputs { mentions(declared.stages, field) }
   claim every drop in result.drops { drop.is_harmless(declared.stages, request) }
 
   var start = Demands.at_end(request), found = Findings {}

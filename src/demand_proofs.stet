@@ -165,8 +165,10 @@ proof fn safe_drop_is_harmless(
   require every field: Text { end.is_needed(field) == is_requested(field, request) }
   require start.precedes(declared.stages, end)
   require drop.is_safe(declared.stages, end)
-    or (drop.point == :start
-      and every field in drop.fields + drop.removed { not start.is_needed(field) })
+    or (drop.point == :start and every field in drop.fields + drop.removed {
+      mentions(declared.stages, field) and not start.is_needed(field)
+    })
+
   claim drop.is_harmless(declared.stages, request)
 
   prove every field in drop.fields + drop.removed {

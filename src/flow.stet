@@ -2,6 +2,7 @@
 
 part flow_proofs
 
+import ./citations { Citation, action_declares, declares, stage_declares }
 import ./meaning {
   Choices, Record, State, Value, act, action_mentions, branch_has_arms, has_arms, Sight,
   stage_leaves_alone, branch_mentions, chosen_arm, delivers, meets_every_need, wanted_shape, run,
@@ -21,8 +22,29 @@ pub data Deletion { step: Text, field: Text, slot: Slot }
 
 pub data Trail { uses: List<Use> = [], deletions: List<Deletion> = [] }
 
+pub spec fn Trail.cites(self, citation: Citation) -> Bool {
+  (any use in @uses { use.slot.cites(citation) })
+    or any deletion in @deletions { deletion.slot.cites(citation) }
+}
+
 // What every field holds at one point. A field with no entry is still as it was in the input.
 pub type Flow { slots: Map<Text, Slot> }
+
+pub spec fn Flow.cites(self, citation: Citation) -> Bool {
+  any _, held in @slots { held.cites(citation) }
+}
+
+// Whether a flow or its trail has come to cite something that neither did before.
+pub spec fn is_new(
+  citation: Citation,
+  before: Flow,
+  earlier: Trail,
+  after: Flow,
+  trail: Trail,
+) -> Bool {
+  (after.cites(citation) or trail.cites(citation))
+    and not (before.cites(citation) or earlier.cites(citation))
+}
 
 pub fn Flow.new() -> Flow { Flow { slots: Map() } }
 
@@ -34,6 +56,12 @@ fn Flow.use(self, site: Site, need: Need) -> Use { Use { site, need, slot: @slot
 pub fn Flow.note_needs(self, site: Site, needs: [Need], edit trail: Trail) {
   claim (old trail.uses).is_prefix_of(trail.uses)
   claim @has_noted(needs, trail.uses)
+  claim trail.deletions == old trail.deletions
+  claim every citation: Citation {
+    if is_new(citation, self, old trail, self, trail) {
+      any need in needs { citation == :input(need.field) }
+    }
+  }
 
   for need in needs { trail.uses.push(@use(site, need)) }
 }
@@ -53,6 +81,9 @@ pub fn Flow.pass(edit self, stages: [Stage], edit trail: Trail) {
   proved require has_arms(stages)
   claim (old trail.uses).is_prefix_of(trail.uses)
   claim follows_stages(old self, stages, self, trail.uses)
+  claim every citation: Citation {
+    if is_new(citation, old self, old trail, self, trail) { declares(stages, citation) }
+  }
 
   for at, stage in stages {
     // The flow describes every run of the stages so far.
@@ -72,6 +103,9 @@ pub fn Flow.pass(edit self, stages: [Stage], edit trail: Trail) {
 fn Flow.pass_step(edit self, step: Step, edit trail: Trail) {
   claim (old trail.uses).is_prefix_of(trail.uses)
   claim follows_stage(old self, :step(step), self, trail.uses)
+  claim every citation: Citation {
+    if is_new(citation, old self, old trail, self, trail) { stage_declares(:step(step), citation) }
+  }
 
   for at, action in step.actions {
     // The flow describes every run of the actions so far.
@@ -91,6 +125,11 @@ fn Flow.pass_step(edit self, step: Step, edit trail: Trail) {
 
 fn Flow.apply(edit self, action: Action, step: Str) {
   claim follows_action(old self, action, self)
+  claim every citation: Citation {
+    if @cites(citation) {
+      (old self).cites(citation) or action_declares(step, action, citation)
+    }
+  }
 
   match action {
     :read(_) => {}
@@ -109,6 +148,11 @@ fn Flow.pass_branch(edit self, branch: Branch, edit trail: Trail) {
   proved require branch_has_arms(branch)
   claim (old trail.uses).is_prefix_of(trail.uses)
   claim follows_stage(old self, :branch(branch), self, trail.uses)
+  claim every citation: Citation {
+    if is_new(citation, old self, old trail, self, trail) {
+      stage_declares(:branch(branch), citation)
+    }
+  }
 
   @note_needs(:stage(branch.name), branch.needs, edit trail)
 
@@ -137,6 +181,9 @@ fn Flow.pass_branch(edit self, branch: Branch, edit trail: Trail) {
 
 fn Flow.only(self, fields: Set<Text>) -> Flow {
   claim every field in fields { result.slot(field) == @slot(field) }
+  claim every citation: Citation {
+    if result.cites(citation) { @cites(citation) }
+  }
 
   var slots = Map<Text, Slot>()
   for field in fields {
@@ -148,6 +195,11 @@ fn Flow.only(self, fields: Set<Text>) -> Flow {
 
 fn Flow.join(edit self, ends: [Flow], fields: Set<Text>, branch: Str) {
   claim is_joined(old self, ends, fields, self)
+  claim every citation: Citation {
+    if @cites(citation) and not (old self).cites(citation) {
+      (citation is :input(field) and fields.has(field)) or any end in ends { end.cites(citation) }
+    }
+  }
 
   for field in fields {
     invariant every other: Text { fields.has(other) or @slot(other) == (old self).slot(other) }

@@ -20,6 +20,10 @@ fn Requirement.narrow(edit self, type: Type, site: Site) {
 }
 
 pub fn requirements(uses: [Use]) -> Map<Text, Requirement> {
+  claim every field, _ in result {
+    any use in uses { use.slot.cites(:input(field)) }
+  }
+
   var found = Map<Text, Requirement>()
   for use in uses {
     for origin in use.slot.origins {
@@ -41,5 +45,7 @@ pub fn requirements(uses: [Use]) -> Map<Text, Requirement> {
 }
 
 pub fn to_schema(found: Map<Text, Requirement>) -> Schema {
+  claim every field: Text { result.fields.has(field) == found.has(field) }
+
   Schema { fields: Map.of_pairs(found.map((field, requirement) => (field, requirement.shape()))) }
 }

@@ -196,9 +196,12 @@ proof fn stage_agrees(twins: Twins, stage: Stage, after: Bool, a: State, b: Stat
 }
 
 // Whether a caller may drop the field here. The point has to be one of the pipeline's own, since a
-// drop that no run reaches is harmless whatever its field.
+// drop that no run reaches is harmless whatever its field. An unmentioned field has to pass
+// through.
 pub spec fn may_drop(stages: [Stage], request: Request, point: Point, field: Text) -> Bool {
-  (point == :start or places(stages, point) > 0) and is_harmless_drop(stages, request, point, field)
+  (point == :start or places(stages, point) > 0)
+    and mentions(stages, field)
+    and is_harmless_drop(stages, request, point, field)
 }
 
 // Whether the field isn't needed at any place that the point names.

@@ -25,6 +25,10 @@ pub spec fn Choices.with_drop(self, point: Point, field: Text) -> Choices {
   Choices { ..self, drops: @drops + [(point, field)] }
 }
 
+pub spec fn Choices.keeps(self, field: Text) -> Bool {
+  every drop in @drops { drop.1 != field }
+}
+
 // What a need found.
 pub data Sight { need: Need, value: Value? }
 
@@ -198,6 +202,10 @@ pub spec fn branch_has_arms(branch: Branch) -> Bool {
   branch.arms.size > 0 and every arm in branch.arms { has_arms(arm.stages) }
 }
 
+pub spec fn names(stages: [Stage], request: Request, field: Text) -> Bool {
+  mentions(stages, field) or any need in request.needs() { need.field == field }
+}
+
 pub spec fn mentions(stages: [Stage], field: Text) -> Bool {
   any stage in stages { stage_mentions(stage, field) }
 }
@@ -222,9 +230,9 @@ pub spec fn action_mentions(action: Action, field: Text) -> Bool {
   }
 }
 
-// A run leaves alone any field that the stages don't mention.
+// A run leaves alone any field that the stages don't mention, and that the user doesn't drop.
 pub proof fn stages_leave_alone(stages: [Stage], field: Text, choices: Choices, state: State) {
-  require choices.drops.is_empty(), not mentions(stages, field)
+  require choices.keeps(field), not mentions(stages, field)
   claim run_stages(stages, choices, state).record.get(field) == state.record.get(field)
 
   if not stages.is_empty() {
@@ -235,7 +243,7 @@ pub proof fn stages_leave_alone(stages: [Stage], field: Text, choices: Choices, 
 }
 
 pub proof fn stage_leaves_alone(stage: Stage, field: Text, choices: Choices, state: State) {
-  require choices.drops.is_empty(), not stage_mentions(stage, field)
+  require choices.keeps(field), not stage_mentions(stage, field)
   claim run_stage(stage, choices, state).record.get(field) == state.record.get(field)
 
   match stage {
@@ -246,7 +254,8 @@ pub proof fn stage_leaves_alone(stage: Stage, field: Text, choices: Choices, sta
     }
     :branch(branch) => if not branch.arms.is_empty() {
       arm = branch.arms[chosen_arm(branch, choices)]
-      stages_leave_alone(arm.stages, field, choices, look(branch.needs, state))
+      entered = reach(:entering(branch.name, arm.name), choices, look(branch.needs, state))
+      stages_leave_alone(arm.stages, field, choices, entered)
     }
   }
 }

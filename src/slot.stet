@@ -1,5 +1,6 @@
 // What a field may hold at some point in a pipeline, in terms of where it came from. That's known
 // before the input's schema is, and lets a need be traced back through renames to the input.
+import ./citations { Citation }
 import ./meaning { Record, Value, fits, has_shape }
 import ./schema { Schema, Shape }
 import ./types { Type }
@@ -35,6 +36,15 @@ pub spec fn Origin.explains(self, input: Record, value: Value?) -> Bool {
     :changed_input(field, _) if input.get(field) is none => value is none
     :changed_input(_, write) | :written(write) => has_shape(value, :present(write.type))
     :removed(_) => value is none
+  }
+}
+
+pub spec fn Origin.cites(self, citation: Citation) -> Bool {
+  match self {
+    :input(field) => citation == :input(field)
+    :changed_input(field, write) => citation == :input(field) or citation == :write(write)
+    :written(write) => citation == :write(write)
+    :removed(cause) => citation == :cause(cause)
   }
 }
 
@@ -95,6 +105,10 @@ pub spec fn Slot.explains(self, input: Record, value: Value?) -> Bool {
   any origin in @origins { origin.explains(input, value) }
 }
 
+pub spec fn Slot.cites(self, citation: Citation) -> Bool {
+  any origin in @origins { origin.cites(citation) }
+}
+
 pub fn Slot.of(take origin: Origin) -> Slot { Slot { origins: [origin] } }
 
 pub spec fn Slot.covers(self, other: Slot) -> Bool {
@@ -138,6 +152,10 @@ pub fn Slot.changed(self, write: Write) -> Slot {
     }
   }
 
+  claim every citation: Citation {
+    if result.cites(citation) { @cites(citation) or citation == :write(write) }
+  }
+
   Slot { ..self, origins: @origins.map(origin => origin.changed(write)) }
 }
 
@@ -152,6 +170,9 @@ pub fn Slot.shape(self, input: Schema) -> Shape {
 // What a field holds after a branch, given what it holds at the end of each arm.
 pub fn Slot.joined(ends: [Slot], branch: Str) -> Slot {
   claim every end in ends { result.covers(end) }
+  claim every origin in result.origins {
+    any end in ends { end.origins.has(origin) }
+  }
 
   origins = joined_origins(ends)
   splits = joined_splits(ends, origins, branch)
@@ -163,6 +184,10 @@ fn joined_origins(ends: [Slot]) -> List<Origin> {
     every origin in end.origins {
       any kept in result { kept.is_like(origin) }
     }
+  }
+
+  claim every kept in result {
+    any end in ends { end.origins.has(kept) }
   }
 
   var origins = List<Origin>()

@@ -1,0 +1,39 @@
+// The things that a report can point to, and what it takes for a pipeline to have declared one.
+// Nothing here is compiled, or calls the analysis.
+import ./meaning { action_mentions, mentions, stage_mentions }
+import ./pipeline { Action, Stage }
+import ./slot { Cause, Write }
+
+pub type Citation = input(Text) | write(Write) | cause(Cause)
+
+pub spec fn declares(stages: [Stage], citation: Citation) -> Bool {
+  claim if citation is :input(field) { result == mentions(stages, field) }
+
+  any stage in stages { stage_declares(stage, citation) }
+}
+
+pub spec fn stage_declares(stage: Stage, citation: Citation) -> Bool {
+  claim if citation is :input(field) { result == stage_mentions(stage, field) }
+
+  match stage {
+    :step(step) => any action in step.actions { action_declares(step.name, action, citation) }
+    :branch(branch) => {
+      (any need in branch.needs { citation == :input(need.field) })
+        or any arm in branch.arms { declares(arm.stages, citation) }
+    }
+  }
+}
+
+pub spec fn action_declares(step: Text, action: Action, citation: Citation) -> Bool {
+  match citation {
+    :input(field) => action_mentions(action, field)
+    :write(write) => {
+      write.step == step and action is :add(_, type) | :change(_, type) and type == write.type
+    }
+    :cause(:deleted(name, field)) => name == step and action == :delete(field)
+    :cause(:renamed(name, from, to)) => {
+      name == step and action is :rename(need, target) and need.field == from and target == to
+    }
+    :cause(:only_some_arms(_)) => false
+  }
+}
