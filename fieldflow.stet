@@ -11,6 +11,9 @@ import ./src/schema
 import ./src/slot
 import ./src/types
 import ./src/waste
+import ./src/citations
+
+pub type Citation = citations.Citation
 
 pub type Branch = pipeline.Branch
 

@@ -1,4 +1,5 @@
 // Runs the passes, and puts their findings together.
+import ./citations { declares }
 import ./demand { Demands, Drop }
 import ./faults
 import ./flow { Deletion, Flow, Trail }
@@ -17,6 +18,11 @@ pub fn analyze(declared: Pipeline, request: Request) -> Report {
 
   // If there are no faults, no step, branch or request finds a field missing or of the wrong type.
   claim if result.faults.is_empty() { meets_every_need(declared.stages, request, result.input) }
+
+  // A step that's blamed for deleting, renaming or writing a field is declared to do just that.
+  claim every fault in result.faults {
+    fault.problem is :conflict(_, _) or declares(declared.stages, fault.problem.citation())
+  }
 
   // No suggested drop alters the requested output, or anything that a step or a branch reads.
   claim every point, dropped in result.drops {

@@ -18,7 +18,8 @@ pub spec fn stage_declares(stage: Stage, citation: Citation) -> Bool {
   match stage {
     :step(step) => any action in step.actions { action_declares(step.name, action, citation) }
     :branch(branch) => {
-      (any need in branch.needs { citation == :input(need.field) })
+      citation == :cause(:only_some_arms(branch.name))
+        or (any need in branch.needs { citation == :input(need.field) })
         or any arm in branch.arms { declares(arm.stages, citation) }
     }
   }

@@ -1,4 +1,5 @@
 // Finds the needs that may go unmet, even for an input that fits the inferred schema.
+import ./citations { Citation }
 import ./flow { Use }
 import ./input { Requirement }
 import ./pipeline { Site }
@@ -13,6 +14,14 @@ pub type Problem =
   | maybe_missing(Cause)
   | wrong_type(Type, Write)  // The type that's needed, and a write that doesn't fit it.
   | conflict(Type, Limit)    // The type that's needed, and a limit that rules all of it out.
+
+pub spec fn Problem.citation(self) -> Citation {
+  match self {
+    :missing(cause) | :maybe_missing(cause) => :cause(cause)
+    :wrong_type(_, write) => :write(write)
+    :conflict(_, limit) => :input(limit.input_field)
+  }
+}
 
 // The type that other sites need a field of the input to have, and the last one to narrow it.
 pub data Limit { input_field: Text, type: Type, site: Site }
@@ -35,6 +44,10 @@ pub fn find(uses: [Use], input: Schema, requirements: Map<Text, Requirement>) ->
     every use in uses { use.is_met(input) }
   }
 
+  claim every fault in result {
+    any use in uses { use.slot.cites(fault.problem.citation()) }
+  }
+
   var faults = List<Fault>()
   for use in uses {
     for problem in problems(use, input, requirements) {
@@ -47,6 +60,7 @@ pub fn find(uses: [Use], input: Schema, requirements: Map<Text, Requirement>) ->
 
 fn problems(use: Use, input: Schema, requirements: Map<Text, Requirement>) -> List<Problem> {
   claim if result.is_empty() { use.is_met(input) }
+  claim every problem in result { use.slot.cites(problem.citation()) }
 
   var found = List<Problem>()
   for origin in use.slot.origins {

@@ -197,7 +197,9 @@ fn Flow.join(edit self, ends: [Flow], fields: Set<Text>, branch: Str) {
   claim is_joined(old self, ends, fields, self)
   claim every citation: Citation {
     if @cites(citation) and not (old self).cites(citation) {
-      (citation is :input(field) and fields.has(field)) or any end in ends { end.cites(citation) }
+      (citation is :input(field) and fields.has(field))
+        or citation == :cause(:only_some_arms(branch))
+        or any end in ends { end.cites(citation) }
     }
   }
 

@@ -13,6 +13,13 @@ fn Requirement.shape(self) -> Shape {
 
 // A type that conflicts with the earlier ones is left out here, and so becomes a fault.
 fn Requirement.narrow(edit self, type: Type, site: Site) {
+  // A site is blamed if it rules out a kind, and never if it accepts all that was allowed.
+  claim every kind: Text {
+    if (old @type).allows(kind) and not @type.allows(kind) { @narrowed_by == site }
+  }
+
+  claim if (old @type).fits(type) { self == old self }
+
   if @type.intersection(type) is some(both) and both != @type {
     @type = both
     @narrowed_by = site

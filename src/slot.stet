@@ -106,7 +106,8 @@ pub spec fn Slot.explains(self, input: Record, value: Value?) -> Bool {
 }
 
 pub spec fn Slot.cites(self, citation: Citation) -> Bool {
-  any origin in @origins { origin.cites(citation) }
+  (any origin in @origins { origin.cites(citation) })
+    or any split in @splits { citation == :cause(:only_some_arms(split.branch)) }
 }
 
 pub fn Slot.of(take origin: Origin) -> Slot { Slot { origins: [origin] } }
@@ -170,8 +171,10 @@ pub fn Slot.shape(self, input: Schema) -> Shape {
 // What a field holds after a branch, given what it holds at the end of each arm.
 pub fn Slot.joined(ends: [Slot], branch: Str) -> Slot {
   claim every end in ends { result.covers(end) }
-  claim every origin in result.origins {
-    any end in ends { end.origins.has(origin) }
+  claim every citation: Citation {
+    if result.cites(citation) {
+      citation == :cause(:only_some_arms(branch)) or any end in ends { end.cites(citation) }
+    }
   }
 
   origins = joined_origins(ends)
@@ -201,6 +204,10 @@ fn joined_origins(ends: [Slot]) -> List<Origin> {
 }
 
 fn joined_splits(ends: [Slot], origins: [Origin], branch: Str) -> List<Split> {
+  claim every split in result {
+    split.branch == branch or any end in ends { end.splits.has(split) }
+  }
+
   if has_one_source(origins) { return [] }
 
   var first_splits = Map<Text, Split>()

@@ -1,7 +1,6 @@
 import fieldflow { Point, Stage, adds, deletes, int, optional, reads_if_present, step }
 import ./helpers { report_on, sometimes }
 import ./model { Event, is_read, run }
-import ./samples { fields }
 import ./spots { is_at, past_of }
 import ./trials { Trial, many_trials }
 
