@@ -7,6 +7,7 @@ import ./input as inputs
 import ./liveness { may_drop }
 import ./meaning { delivers, is_requested, meets_every_need, names }
 import ./pipeline { Pipeline, Point, Request, collect_fields, position_of }
+import ./presence { is_indispensable }
 import ./report { Report }
 import ./schema { Schema }
 import ./waste { futile_lookups }
@@ -15,6 +16,11 @@ pub fn analyze(declared: Pipeline, request: Request) -> Report {
   // Whatever the output schema says is true of every record that comes out, even if there are
   // faults.
   claim delivers(declared.stages, request, result.input, result.output)
+
+  // The input has to have a field exactly if it's the only source of something that's required.
+  claim every field: Text {
+    result.input.guarantees(field) == is_indispensable(declared.stages, request, field)
+  }
 
   // If there are no faults, no step, branch or request finds a field missing or of the wrong type.
   claim if result.faults.is_empty() { meets_every_need(declared.stages, request, result.input) }
@@ -58,12 +64,14 @@ pub fn analyze(declared: Pipeline, request: Request) -> Report {
     }
   }
 
+  spec stage_uses = trail.uses
   end.note_needs(:output, request.needs(), edit trail)
 
   requirements = inputs.requirements(trail.uses)
   input = inputs.to_schema(requirements)
   fields = mentioned_fields(declared, request)
   output = end.to_schema(fields, input)
+  proof flow.reliance_is_exact(declared.stages, request, end, stage_uses, trail.uses, fields)
   proof flow.output_is_sound(declared.stages, request, end, trail.uses, fields, input, output)
   proof flow.met_uses_are_enough(declared.stages, request, end, trail.uses, fields, input)
 

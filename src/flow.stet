@@ -1,14 +1,16 @@
 // The forward pass, which works out what each need may find in its field.
 
-part flow_proofs
+part flow_proofs, gap_proofs
 
 import ./citations { Citation, action_declares, declares, stage_declares }
 import ./meaning {
   Choices, Record, State, Value, act, action_mentions, branch_has_arms, has_arms, Sight,
   stage_leaves_alone, branch_mentions, chosen_arm, delivers, meets_every_need, wanted_shape, run,
-  fits, has_shape, look, mentions, run_actions, run_branch, run_stage, run_stages, stage_mentions,
+  fits, has_shape, look, mentions, names, run_actions, run_branch, run_stage, run_stages,
+  stage_mentions,
 }
 import ./pipeline { Action, Branch, Need, Request, Site, Stage, Step }
+import ./presence { Gaps, gone_after, gone_after_stage, is_indispensable, stage_keeps_gap }
 import ./schema { Schema }
 import ./slot { Slot, Write }
 
@@ -56,6 +58,7 @@ fn Flow.use(self, site: Site, need: Need) -> Use { Use { site, need, slot: @slot
 pub fn Flow.note_needs(self, site: Site, needs: [Need], edit trail: Trail) {
   claim (old trail.uses).is_prefix_of(trail.uses)
   claim @has_noted(needs, trail.uses)
+  claim @adds_reliance(needs, old trail.uses, trail.uses)
   claim trail.deletions == old trail.deletions
   claim every citation: Citation {
     if is_new(citation, self, old trail, self, trail) {
@@ -81,6 +84,7 @@ pub fn Flow.pass(edit self, stages: [Stage], edit trail: Trail) {
   proved require has_arms(stages)
   claim (old trail.uses).is_prefix_of(trail.uses)
   claim follows_stages(old self, stages, self, trail.uses)
+  claim tracks_stages(old self, stages, self, old trail.uses, trail.uses)
   claim every citation: Citation {
     if is_new(citation, old self, old trail, self, trail) { declares(stages, citation) }
   }
@@ -88,6 +92,7 @@ pub fn Flow.pass(edit self, stages: [Stage], edit trail: Trail) {
   for at, stage in stages {
     // The flow describes every run of the stages so far.
     invariant follows_stages(old self, stages[..at], self, trail.uses)
+    invariant tracks_stages(old self, stages[..at], self, old trail.uses, trail.uses)
 
     spec middle = self
     spec earlier = trail.uses
@@ -97,12 +102,14 @@ pub fn Flow.pass(edit self, stages: [Stage], edit trail: Trail) {
     }
 
     proof one_more_stage(old self, middle, self, stages[..at + 1], earlier, trail.uses)
+    proof track_stage(old self, middle, self, stages[..at + 1], old trail.uses, earlier, trail.uses)
   }
 }
 
 fn Flow.pass_step(edit self, step: Step, edit trail: Trail) {
   claim (old trail.uses).is_prefix_of(trail.uses)
   claim follows_stage(old self, :step(step), self, trail.uses)
+  claim tracks_stage(old self, :step(step), self, old trail.uses, trail.uses)
   claim every citation: Citation {
     if is_new(citation, old self, old trail, self, trail) { stage_declares(:step(step), citation) }
   }
@@ -110,6 +117,7 @@ fn Flow.pass_step(edit self, step: Step, edit trail: Trail) {
   for at, action in step.actions {
     // The flow describes every run of the actions so far.
     invariant follows_actions(old self, step, at, self, trail.uses)
+    invariant tracks_actions(old self, step, at, self, old trail.uses, trail.uses)
 
     spec middle = self
     spec earlier = trail.uses
@@ -120,11 +128,13 @@ fn Flow.pass_step(edit self, step: Step, edit trail: Trail) {
 
     @apply(action, step.name)
     proof one_more_action(old self, middle, self, step, at, earlier, trail.uses)
+    proof track_action(old self, middle, self, step, at, old trail.uses, earlier, trail.uses)
   }
 }
 
 fn Flow.apply(edit self, action: Action, step: Str) {
   claim follows_action(old self, action, self)
+  claim tracks_action(old self, action, self)
   claim every citation: Citation {
     if @cites(citation) {
       (old self).cites(citation) or action_declares(step, action, citation)
@@ -148,6 +158,7 @@ fn Flow.pass_branch(edit self, branch: Branch, edit trail: Trail) {
   proved require branch_has_arms(branch)
   claim (old trail.uses).is_prefix_of(trail.uses)
   claim follows_stage(old self, :branch(branch), self, trail.uses)
+  claim tracks_stage(old self, :branch(branch), self, old trail.uses, trail.uses)
   claim every citation: Citation {
     if is_new(citation, old self, old trail, self, trail) {
       stage_declares(:branch(branch), citation)
@@ -155,6 +166,7 @@ fn Flow.pass_branch(edit self, branch: Branch, edit trail: Trail) {
   }
 
   @note_needs(:stage(branch.name), branch.needs, edit trail)
+  spec noted = trail.uses
 
   // The arms get only the fields that the branch mentions, so a wide record costs nothing here.
   var fields = Set<Text>()
@@ -170,13 +182,18 @@ fn Flow.pass_branch(edit self, branch: Branch, edit trail: Trail) {
       follows_stages(start, branch.arms[i].stages, ends[i], trail.uses)
     }
 
+    invariant tracks_arms(start, branch, ends, noted, trail.uses)
+
+    spec earlier = trail.uses
     var end = start
     end.pass(arm.stages, edit trail)
+    proof track_arm(start, branch, ends, end, noted, earlier, trail.uses)
     ends.push(end)
   }
 
   @join(ends, fields, branch.name)
   proof arms_are_joined(old self, start, ends, self, branch, fields, trail.uses)
+  proof track_branch(old self, start, ends, self, branch, fields, old trail.uses, noted, trail.uses)
 }
 
 fn Flow.only(self, fields: Set<Text>) -> Flow {
@@ -195,6 +212,7 @@ fn Flow.only(self, fields: Set<Text>) -> Flow {
 
 fn Flow.join(edit self, ends: [Flow], fields: Set<Text>, branch: Str) {
   claim is_joined(old self, ends, fields, self)
+  claim every field in fields { has_common_gaps(@slot(field), ends, field) }
   claim every citation: Citation {
     if @cites(citation) and not (old self).cites(citation) {
       (citation is :input(field) and fields.has(field))
@@ -209,8 +227,11 @@ fn Flow.join(edit self, ends: [Flow], fields: Set<Text>, branch: Str) {
       _rest.has(done) or every end in ends { @slot(done).covers(end.slot(done)) }
     }
 
+    invariant every done in fields { _rest.has(done) or has_common_gaps(@slot(done), ends, done) }
+
     joined = Slot.joined(ends.map(end => end.slot(field)), branch)
     prove every end in ends { joined.covers(end.slot(field)) }
+    prove has_common_gaps(joined, ends, field)
     @slots[field] = joined
   }
 }

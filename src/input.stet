@@ -1,5 +1,5 @@
 // Carries each need back to the fields of the input that it may find.
-import ./flow { Use }
+import ./flow { Use, rely_on }
 import ./pipeline { Site }
 import ./schema { Schema, Shape }
 import ./types { Type }
@@ -26,33 +26,49 @@ fn Requirement.narrow(edit self, type: Type, site: Site) {
   }
 }
 
+pub spec fn demands(found: Map<Text, Requirement>, field: Text) -> Bool {
+  found.get(field) is some(requirement) and requirement.is_required
+}
+
 pub fn requirements(uses: [Use]) -> Map<Text, Requirement> {
   claim every field, _ in result {
     any use in uses { use.slot.cites(:input(field)) }
   }
 
+  claim every field: Text { demands(result, field) == rely_on(uses, field) }
+
   var found = Map<Text, Requirement>()
-  for use in uses {
-    for origin in use.slot.origins {
-      field = origin.input_field() else continue
-      edit requirement = found.get_or_insert_by(field, () => {
-        Requirement { type: Type.anything(), is_required: false, narrowed_by: use.site }
-      })
+  for use in uses { carry_back(use, edit found) }
+  found
+}
 
-      if origin is :input(_) { requirement.narrow(use.need.type, use.site) }
-
-      // Asking the input for what only some arms produce would hide the mistake.
-      if use.need.is_required and use.slot.split_by(field) is none {
-        requirement.is_required = true
-      }
-    }
+fn carry_back(use: Use, edit found: Map<Text, Requirement>) {
+  claim every field, _ in found { (old found).has(field) or use.slot.cites(:input(field)) }
+  claim every field: Text {
+    demands(found, field) == (demands(old found, field) or use.relies_on(field))
   }
 
-  found
+  for at, origin in use.slot.origins {
+    invariant every name: Text {
+      is_met = any done in use.slot.origins[..at] { done.input_field() == name }
+      demands(found, name) == (demands(old found, name) or (is_met and use.relies_on(name)))
+    }
+
+    field = origin.input_field() else continue
+    edit requirement = found.get_or_insert_by(field, () => {
+      Requirement { type: Type.anything(), is_required: false, narrowed_by: use.site }
+    })
+
+    if origin is :input(_) { requirement.narrow(use.need.type, use.site) }
+
+    // Asking the input for what only some arms produce would hide the mistake.
+    if use.need.is_required and use.slot.split_by(field) is none { requirement.is_required = true }
+  }
 }
 
 pub fn to_schema(found: Map<Text, Requirement>) -> Schema {
   claim every field: Text { result.fields.has(field) == found.has(field) }
+  claim every field, requirement in found { result.guarantees(field) == requirement.is_required }
 
   Schema { fields: Map.of_pairs(found.map((field, requirement) => (field, requirement.shape()))) }
 }

@@ -56,6 +56,10 @@ pub fn Origin.input_field(self) -> Text? {
   }
 }
 
+pub spec fn Origin.is_gone_without(self, field: Text) -> Bool {
+  self is :removed(_) or @input_field() == field
+}
+
 pub fn Origin.changed(self, write: Write) -> Origin {
   match self {
     :input(field) | :changed_input(field, _) => :changed_input(field, write)
@@ -94,11 +98,32 @@ fn Origin.is_like(self, other: Origin) -> Bool {
 // A branch that leaves a field up to this field of the input on some arms, but not on all.
 pub data Split { input_field: Text, branch: Text }
 
-pub data Slot {
+pub type Slot {
   // Of origins that are alike, only the first is kept. One is enough to explain a fault, and the
   // list then doesn't grow with the length of the pipeline.
-  origins: List<Origin>,
-  splits: List<Split> = [],
+  pub readonly origins: List<Origin>,
+  pub readonly splits: List<Split> = [],
+}
+  // A source has a split exactly if it isn't the only one.
+  claim has_right_splits(@origins, @splits)
+
+pub spec fn has_right_splits(origins: [Origin], splits: [Split]) -> Bool {
+  opaque
+  every origin in origins {
+    if origin.input_field() is some(field) {
+      (every split in splits { split.input_field != field })
+        == every other in origins { other.is_gone_without(field) }
+    }
+  }
+}
+
+pub spec fn Slot.is_gone(self) -> Bool {
+  every origin in @origins { origin is :removed(_) }
+}
+
+// Whether the slot holds nothing unless the input has this field.
+pub spec fn Slot.is_gone_without(self, input_field: Text) -> Bool {
+  every origin in @origins { origin.is_gone_without(input_field) }
 }
 
 pub spec fn Slot.explains(self, input: Record, value: Value?) -> Bool {
@@ -137,6 +162,10 @@ pub fn Slot.gone_because(self) -> Cause? {
 
 // The first branch that made this field of the input just one of the slot's sources, if any has.
 pub fn Slot.split_by(self, input_field: Str) -> Text? {
+  claim if any origin in @origins { origin.input_field() == input_field } {
+    (result is none) == @is_gone_without(input_field)
+  }
+
   @splits.first_where(split => split.input_field == input_field)?.branch
 }
 
@@ -157,6 +186,9 @@ pub fn Slot.changed(self, write: Write) -> Slot {
     if result.cites(citation) { @cites(citation) or citation == :write(write) }
   }
 
+  claim result.is_gone() == @is_gone()
+  claim every field: Text { result.is_gone_without(field) == @is_gone_without(field) }
+
   Slot { ..self, origins: @origins.map(origin => origin.changed(write)) }
 }
 
@@ -175,6 +207,11 @@ pub fn Slot.joined(ends: [Slot], branch: Str) -> Slot {
     if result.cites(citation) {
       citation == :cause(:only_some_arms(branch)) or any end in ends { end.cites(citation) }
     }
+  }
+
+  claim result.is_gone() == every end in ends { end.is_gone() }
+  claim every field: Text {
+    result.is_gone_without(field) == every end in ends { end.is_gone_without(field) }
   }
 
   origins = joined_origins(ends)
@@ -204,27 +241,55 @@ fn joined_origins(ends: [Slot]) -> List<Origin> {
 }
 
 fn joined_splits(ends: [Slot], origins: [Origin], branch: Str) -> List<Split> {
+  claim has_right_splits(origins, result)
   claim every split in result {
     split.branch == branch or any end in ends { end.splits.has(split) }
   }
 
   if has_one_source(origins) { return [] }
 
+  var first_splits = earlier_splits(ends)
+  for at, origin in origins {
+    invariant every done in origins[..at] {
+      if done.input_field() is some(field) { first_splits.has(field) }
+    }
+
+    invariant every field, split in first_splits { split.input_field == field }
+
+    input_field = origin.input_field() else continue
+    _ = first_splits.get_or_insert(input_field, Split { input_field, branch })
+  }
+
+  splits = first_splits.values()
+  prove every field: Text {
+    if first_splits.get(field) is some(split) { splits.has(split) and split.input_field == field }
+  }
+
+  splits
+}
+
+// The first split that any arm has for each field of the input.
+fn earlier_splits(ends: [Slot]) -> Map<Text, Split> {
+  claim every field, split in result {
+    split.input_field == field and any end in ends { end.splits.has(split) }
+  }
+
   var first_splits = Map<Text, Split>()
   for end in ends {
     for split in end.splits { _ = first_splits.get_or_insert(split.input_field, split) }
   }
 
-  for origin in origins {
-    input_field = origin.input_field() else continue
-    _ = first_splits.get_or_insert(input_field, Split { input_field, branch })
-  }
-
-  first_splits.values()
+  first_splits
 }
 
 // Whether the origins that may be there all come from steps, or all from one field of the input.
 fn has_one_source(origins: [Origin]) -> Bool {
+  claim every origin in origins {
+    if origin.input_field() is some(field) {
+      result == every other in origins { other.is_gone_without(field) }
+    }
+  }
+
   sources = origins.filter(origin => origin is not :removed(_)).map(origin => origin.input_field())
   sources.all(source => source == sources[0])
 }
