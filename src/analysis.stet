@@ -7,7 +7,7 @@ import ./input as inputs
 import ./liveness { may_drop }
 import ./meaning { delivers, is_requested, meets_every_need, names }
 import ./pipeline { Pipeline, Point, Request, collect_fields, position_of }
-import ./presence { is_indispensable }
+import ./presence { earns_guarantees, is_indispensable }
 import ./report { Report }
 import ./schema { Schema }
 import ./waste { futile_lookups }
@@ -21,6 +21,9 @@ pub fn analyze(declared: Pipeline, request: Request) -> Report {
   claim every field: Text {
     result.input.guarantees(field) == is_indispensable(declared.stages, request, field)
   }
+
+  // No guarantee depends on the input making up for an arm that doesn't produce the field.
+  claim earns_guarantees(declared.stages, request, result.output)
 
   // If there are no faults, no step, branch or request finds a field missing or of the wrong type.
   claim if result.faults.is_empty() { meets_every_need(declared.stages, request, result.input) }
@@ -73,6 +76,7 @@ pub fn analyze(declared: Pipeline, request: Request) -> Report {
   output = end.to_schema(fields, input)
   proof flow.reliance_is_exact(declared.stages, request, end, stage_uses, trail.uses, fields)
   proof flow.output_is_sound(declared.stages, request, end, trail.uses, fields, input, output)
+  proof flow.guarantees_are_earned(declared.stages, request, end, trail.uses, fields, input, output)
   proof flow.met_uses_are_enough(declared.stages, request, end, trail.uses, fields, input)
 
   found = demand.find(declared, request, deleted_inputs(trail.deletions))

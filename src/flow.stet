@@ -10,7 +10,9 @@ import ./meaning {
   stage_mentions,
 }
 import ./pipeline { Action, Branch, Need, Request, Site, Stage, Step }
-import ./presence { Gaps, gone_after, gone_after_stage, is_indispensable, stage_keeps_gap }
+import ./presence {
+  Gaps, earns_guarantees, gone_after, gone_after_stage, is_indispensable, stage_keeps_gap,
+}
 import ./schema { Schema }
 import ./slot { Slot, Write }
 
@@ -73,6 +75,7 @@ pub fn Flow.note_needs(self, site: Site, needs: [Need], edit trail: Trail) {
 pub fn Flow.to_schema(self, fields: Set<Text>, input: Schema) -> Schema {
   claim every field: Text { result.fields.has(field) == fields.has(field) }
   claim every field in fields { @slot(field).is_within(result.shape(field), input) }
+  claim every field in fields { result.guarantees(field) == @slot(field).is_sure(input) }
 
   var output = Schema {}
   for field in fields { output.fields[field] = @slot(field).shape(input) }

@@ -324,3 +324,36 @@ pub proof fn reliance_is_exact(
     }
   }
 }
+
+pub proof fn guarantees_are_earned(
+  stages: [Stage],
+  request: Request,
+  end: Flow,
+  uses: [Use],
+  fields: Set<Text>,
+  input: Schema,
+  output: Schema,
+) {
+  require is_traced(stages, request, end, uses, fields)
+  require every field: Text {
+    input.guarantees(field) == is_indispensable(stages, request, field)
+  }
+
+  require every field: Text {
+    if output.guarantees(field) { fields.has(field) and end.slot(field).is_sure(input) }
+  }
+
+  claim earns_guarantees(stages, request, output)
+
+  prove every record: Record {
+    every choices: Choices {
+      if choices.drops.is_empty() {
+        every field in fields {
+          end.slot(field).explains(record, run(stages, request, record, choices).record.get(field))
+        }
+      }
+    }
+  } by {
+    whole_run_is_followed(stages, request, end, uses, fields, record, choices)
+  }
+}

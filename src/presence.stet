@@ -5,6 +5,7 @@ import ./meaning {
   run_stages, stage_mentions,
 }
 import ./pipeline { Action, Need, Request, Stage, Step }
+import ./schema { Schema }
 
 pub type Fields = SpecSet<Text>
 
@@ -115,6 +116,66 @@ pub spec fn Gaps.starve_actions(self, step: Step, count: Int) -> Bool {
 pub spec fn is_indispensable(stages: [Stage], request: Request, field: Text) -> Bool {
   gaps = Gaps { anyway: SpecSet(), if_lacking: SpecSet<Text>().with_key(field) }
   gaps.starve(stages) or any need in request.needs() { gaps.after(stages).starve_need(need) }
+}
+
+// Whether each field that the schema guarantees comes out on every route, even for an input that
+// has only the indispensable fields.
+pub spec fn earns_guarantees(stages: [Stage], request: Request, output: Schema) -> Bool {
+  every input: Record {
+    every choices: Choices {
+      is_enough = every field: Text {
+        if is_indispensable(stages, request, field) { input.has(field) }
+      }
+
+      if choices.drops.is_empty() and is_enough {
+        every field: Text {
+          if output.guarantees(field) { run(stages, request, input, choices).record.has(field) }
+        }
+      }
+    }
+  }
+}
+
+pub spec fn lacks_all(state: State, gone: Fields) -> Bool {
+  every field: Text {
+    if gone.has(field) { state.record.get(field) is none }
+  }
+}
+
+// What `gone_after` calls missing on every route is missing in every run.
+pub proof fn gone_fields_are_missing(
+  stages: [Stage],
+  gone: Fields,
+  choices: Choices,
+  state: State,
+) {
+  require lacks_all(state, gone)
+  claim lacks_all(run_stages(stages, choices, state), gone_after(stages, gone))
+
+  if not stages.is_empty() {
+    earlier = stages[..stages.size - 1]
+    gone_fields_are_missing(earlier, gone, choices, state)
+    reached = run_stages(earlier, choices, state)
+    stage_leaves_missing(stages[stages.size - 1], gone_after(earlier, gone), choices, reached)
+  }
+}
+
+proof fn stage_leaves_missing(stage: Stage, gone: Fields, choices: Choices, state: State) {
+  require lacks_all(state, gone)
+  claim lacks_all(run_stage(stage, choices, state), gone_after_stage(stage, gone))
+
+  match stage {
+    :step(step) => {
+      prove every count in 0..=step.actions.size {
+        lacks_all(run_actions(step, count, choices, state), gone_after_actions(step, count, gone))
+      }
+    }
+    :branch(branch) => if not branch.arms.is_empty() {
+      arm = branch.arms[chosen_arm(branch, choices)]
+      entered = reach(:entering(branch.name, arm.name), choices, look(branch.needs, state))
+      gone_fields_are_missing(arm.stages, gone, choices, entered)
+    }
+  }
 }
 
 // Stages that don't mention a field make no difference to whether it's gone.

@@ -155,6 +155,14 @@ pub spec fn Slot.is_within(self, shape: Shape, input: Schema) -> Bool {
   }
 }
 
+// Whether the slot holds something whenever the input has the fields that its schema guarantees,
+// whatever their types.
+pub spec fn Slot.is_sure(self, input: Schema) -> Bool {
+  every origin in @origins {
+    origin is :written(_) or (origin.input_field() is some(field) and input.guarantees(field))
+  }
+}
+
 // What removed the field, if it has been removed on every route.
 pub fn Slot.gone_because(self) -> Cause? {
   if @origins is [:removed(cause)] { cause } else { none }
@@ -194,6 +202,7 @@ pub fn Slot.changed(self, write: Write) -> Slot {
 
 pub fn Slot.shape(self, input: Schema) -> Shape {
   claim @is_within(result, input)
+  claim (result is :present(_)) == @is_sure(input)
 
   var shape = @origins[0].shape(input)
   for origin in @origins[1..] { shape = shape.union(origin.shape(input)) }
