@@ -10,7 +10,8 @@ import ./pipeline { Pipeline, Point, Request, collect_fields, position_of }
 import ./presence { earns_guarantees, is_indispensable }
 import ./report { Report }
 import ./schema { Schema }
-import ./waste { futile_lookups }
+import ./trimming { Cut, can_be_cut, is_called_wasted }
+import ./waste { Waste, futile_lookups }
 
 pub fn analyze(declared: Pipeline, request: Request) -> Report {
   // Whatever the output schema says is true of every record that comes out, even if there are
@@ -59,6 +60,9 @@ pub fn analyze(declared: Pipeline, request: Request) -> Report {
       and (is_named or not result.input.fields.has(field))
   }
 
+  // Wasted values can be left unset, and no requested field, check, effect or branch will notice.
+  claim can_be_cut(result.waste, declared.stages, request)
+
   var end = Flow(), trail = Trail {}
   end.pass(declared.stages, edit trail)
   prove every deletion in trail.deletions {
@@ -80,14 +84,11 @@ pub fn analyze(declared: Pipeline, request: Request) -> Report {
   proof flow.met_uses_are_enough(declared.stages, request, end, trail.uses, fields, input)
 
   found = demand.find(declared, request, deleted_inputs(trail.deletions))
-  var waste = futile_lookups(trail) + found.waste.reversed()
-  waste.sort_by_int(item => position_of(:after(item.stage), declared))
-
   Report {
     input,
     output,
     faults: faults.find(trail.uses, input, requirements),
-    waste,
+    waste: all_waste(trail, found.waste, declared),
     drops: by_point(found.drops),
     last_needed: last_points(found.drops, request, output),
   }
@@ -114,6 +115,17 @@ fn deleted_inputs(deletions: [Deletion]) -> List<Text> {
   }
 
   fields.into_list()
+}
+
+// Puts both passes' waste in the pipeline's order.
+fn all_waste(trail: Trail, found_backward: [Waste], declared: Pipeline) -> List<Waste> {
+  claim every cut: Cut {
+    is_called_wasted(cut, result) == is_called_wasted(cut, found_backward)
+  }
+
+  var items = futile_lookups(trail) + found_backward.reversed()
+  items.sort_by_int(item => position_of(:after(item.stage), declared))
+  items
 }
 
 fn by_point(drops: [Drop]) -> Map<Point, List<Text>> {

@@ -1,16 +1,22 @@
 // The backward pass, which works out where each field's value stops being needed, and which values
 // make no difference.
 
-part demand_proofs
+part demand_proofs, waste_proofs
 
 import ./liveness {
-  may_drop, removes, needed_by_action, needed_by_actions, needed_by_stage, needed_by_stages,
-  spare_is_harmless, spare_places, stage_ignores, stage_spare_places,
+  arm_places, places, stage_places, may_drop, removes, needed_by_action, needed_by_actions,
+  needed_by_stage, needed_by_stages, spare_is_harmless, spare_places, stage_ignores,
+  stage_spare_places,
 }
 import ./meaning {
-  branch_has_arms, branch_mentions, has_arms, is_requested, mentions, stage_mentions,
+  Record, action_mentions, chosen_arm, branch_has_arms, branch_mentions, has_arms, is_requested,
+  mentions, stage_mentions,
 }
 import ./pipeline { Action, Pipeline, Branch, Need, Point, Request, Stage, Step, position_of }
+import ./trimming {
+  Behavior, Cut, Progress, can_be_cut, decide, go_unnoticed, is_called_wasted, is_check, perform,
+  perform_action, perform_actions, perform_stage, sets, stage_skips,
+}
 import ./waste { Reason, Waste }
 
 pub data Drop {
@@ -28,10 +34,13 @@ pub data Findings { drops: List<Drop> = [], waste: List<Waste> = [] }
 pub fn find(declared: Pipeline, request: Request, expected_inputs: [Text]) -> Findings {
   proved require every field in expected_inputs { mentions(declared.stages, field) }
   claim every drop in result.drops { drop.is_harmless(declared.stages, request) }
+  claim can_be_cut(result.waste, declared.stages, request)
 
   var start = Demands.at_end(request), found = Findings {}
   spec end = start
   start.pass(declared.stages, edit found)
+  proof guarded_waste_can_be_cut(declared, request, start, end, found.waste)
+
   unread = expected_inputs.filter(field => not start.is_needed(field))
   found.drops.push(Drop { point: :start, fields: unread })
   prove every drop in found.drops { drop.is_harmless(declared.stages, request) } by {
@@ -59,6 +68,7 @@ pub type Demands { fields: Map<Text, Demand>, others: Demand }
 
 pub fn Demands.at_end(request: Request) -> Demands {
   claim every field: Text { result.is_needed(field) == is_requested(field, request) }
+  claim every field: Text { result.is_useful(field) == is_requested(field, request) }
 
   others: Demand = if request is :at_least(_) { :useful } else { :unneeded }
   var demands = Demands { fields: Map(), others }
@@ -70,62 +80,118 @@ fn Demands.on(self, field: Str) -> Demand { @fields.get(field) else @others }
 
 pub fn Demands.is_needed(self, field: Str) -> Bool { @on(field) != :unneeded }
 
+fn Demands.is_useful(self, field: Str) -> Bool { @on(field) == :useful }
+
 // Moves back to before the stages, and adds their drops and waste to the findings.
 fn Demands.pass(edit self, stages: [Stage], edit found: Findings) {
   proved require has_arms(stages)
   claim @precedes(stages, old self)
   claim adds_safe_drops(old found.drops, found.drops, stages, old self)
+  claim @guard(stages, old self, old found.waste, found.waste)
 
   for at, stage in reverse stages {
     // The demands sum up the stages that come later.
     invariant @is_partway(stages, at, old self)
+    invariant @guard(stages[at..], old self, old found.waste, found.waste)
 
     spec middle = self
-    spec earlier = found.drops
+    spec earlier = found
     match stage {
       :step(step) => @pass_step(step, edit found)
       :branch(branch) => @pass_branch(branch, edit found)
     }
 
-    proof one_stage_back(self, middle, old self, stages, at, earlier, found.drops)
+    proof one_stage_back(self, middle, old self, stages, at, earlier.drops, found.drops)
+    proof guard_one_more(
+      self,
+      middle,
+      old self,
+      stages[at..],
+      old found.waste,
+      earlier.waste,
+      found.waste,
+    )
   }
 }
 
 fn Demands.pass_step(edit self, step: Step, edit found: Findings) {
   claim @precedes_stage(:step(step), old self)
   claim stage_adds_safe_drops(old found.drops, found.drops, :step(step), old self)
+  claim @guard_stage(:step(step), old self, old found.waste, found.waste)
 
   (left, removed) = fields_used_by(step)
   spare = left.filter(field => not @is_needed(field))
   found.drops.push(Drop { point: :after(step.name), fields: spare, removed })
 
   for_reading: Demand = if @has_use_for(step) { :useful } else { :for_waste }
+  spec is_used = for_reading == :useful or step.has_effects
   for at, action in reverse step.actions {
     invariant every field: Text {
       needed_by_actions(step, at, field, @is_needed(field))
         == needed_by_actions(step, step.actions.size, field, (old self).is_needed(field))
     }
 
-    if action.target() is some(field) and @on(field).waste is some(reason) {
-      found.waste.push(Waste { stage: step.name, field, reason })
-    }
+    invariant @guard_actions(step, at, is_used, old self, old found.waste, found.waste)
 
-    @undo(action, for_reading)
-    if step.has_effects and action.need() is some(need) { @fields[need.field] = :useful }
+    spec middle = self
+    spec earlier = found.waste
+    @pass_action(step, action, for_reading, edit found.waste)
+    proof guard_action(
+      self,
+      middle,
+      old self,
+      step,
+      at,
+      is_used,
+      old found.waste,
+      earlier,
+      found.waste,
+    )
   }
+
+  proof guard_step(self, old self, step, is_used, old found.waste, found.waste)
+}
+
+fn Demands.pass_action(
+  edit self,
+  step: Step,
+  action: Action,
+  for_reading: Demand,
+  edit wasted: List<Waste>,
+) {
+  require for_reading != :unneeded
+  claim every field: Text {
+    @is_needed(field) == needed_by_action(action, field, (old self).is_needed(field))
+  }
+
+  claim @precedes_action(step, action, for_reading == :useful or step.has_effects, old self)
+  claim adds_waste(step, action, old self, old wasted, wasted)
+
+  if action.target() is some(field) and @on(field).waste is some(reason) {
+    wasted.push(Waste { stage: step.name, field, reason })
+  }
+
+  @undo(action, for_reading)
+  if step.has_effects and action.need() is some(need) { @fields[need.field] = :useful }
 }
 
 // Whether what a step reads is put to use, given the demands just after it. A step that computes
 // no value must read for its own sake, as a check does.
 fn Demands.has_use_for(self, step: Step) -> Bool {
+  claim result or step.has_effects or @is_idle(step, step.actions.size)
+
   not step.actions.any(action => action is :add(_, _) | :change(_, _))
-    or values_left_by(step).any(field => @on(field) == :useful)
+    or values_left_by(step).any(field => @is_useful(field))
 }
 
 // The fields that a step sets, and doesn't go on to remove.
 fn values_left_by(step: Step) -> Set<Text> {
+  claim every field: Text { result.has(field) == leaves(step, step.actions.size, field) }
+
   var fields = Set<Text>()
-  for action in step.actions {
+  for at, action in step.actions {
+    invariant every field: Text { fields.has(field) == leaves(step, at, field) }
+
     if action is :delete(field) | :rename(Need { field, .. }, _) { fields.swap_remove(field) }
     if action.target() is some(field) { fields.add(field) }
   }
@@ -152,11 +218,6 @@ fn fields_used_by(step: Step) -> (List<Text>, List<Text>) {
 
 // Moves back to before an action. `for_reading` is the demand on what its step reads there.
 fn Demands.undo(edit self, action: Action, for_reading: Demand) {
-  require for_reading != :unneeded
-  claim every field: Text {
-    @is_needed(field) == needed_by_action(action, field, (old self).is_needed(field))
-  }
-
   match action {
     :read(need) => @fields[need.field] = @on(need.field).or_more(for_reading)
     :change(need, _) => @fields[need.field] = for_reading
@@ -174,6 +235,7 @@ fn Demands.pass_branch(edit self, branch: Branch, edit found: Findings) {
   proved require branch_has_arms(branch)
   claim @precedes_stage(:branch(branch), old self)
   claim stage_adds_safe_drops(old found.drops, found.drops, :branch(branch), old self)
+  claim @guard_stage(:branch(branch), old self, old found.waste, found.waste)
 
   // The arms get only the fields that the branch mentions, so a wide record costs nothing here.
   var fields = Set<Text>()
@@ -186,16 +248,19 @@ fn Demands.pass_branch(edit self, branch: Branch, edit found: Findings) {
 
     // Each start is what a record needs if it takes that arm.
     invariant every i in 0..at { starts[i].precedes(branch.arms[i].stages, end) }
+    invariant guard_arms(starts, branch, end, old found.waste, found.waste)
 
-    spec earlier = found.drops
+    spec earlier = found
     var start = end
     start.pass(arm.stages, edit found)
+    proof guard_arm(starts, start, branch, end, old found.waste, earlier.waste, found.waste)
     starts.push(start)
-    proof arm_drops_are_safe(branch, at, end, self, earlier, found.drops)
+    proof arm_drops_are_safe(branch, at, end, self, earlier.drops, found.drops)
   }
 
   @join(starts, fields, branch.needs)
   proof arms_are_joined(self, starts, end, old self, branch, fields)
+  proof guard_branch(self, starts, end, old self, branch, fields, old found.waste, found.waste)
 
   // What only the branch or the other arms need can go as soon as an arm is chosen.
   needed = fields.keys().filter(field => @is_needed(field))
@@ -209,6 +274,7 @@ fn Demands.pass_branch(edit self, branch: Branch, edit found: Findings) {
 
 fn Demands.join(edit self, starts: [Demands], fields: Set<Text>, needs: [Need]) {
   claim is_joined(self, starts, fields, needs, old self)
+  claim keeps_useful(self, starts, fields, needs, old self)
 
   for field in fields { @fields[field] = greatest_demand(starts, field) }
   for need in needs { @fields[need.field] = :useful }
@@ -216,6 +282,7 @@ fn Demands.join(edit self, starts: [Demands], fields: Set<Text>, needs: [Need]) 
 
 fn greatest_demand(starts: [Demands], field: Str) -> Demand {
   claim (result != :unneeded) == any start in starts { start.is_needed(field) }
+  claim (result == :useful) == any start in starts { start.is_useful(field) }
 
   var greatest = Demand.unneeded
   for start in starts { greatest = greatest.or_more(start.on(field)) }
@@ -223,7 +290,7 @@ fn greatest_demand(starts: [Demands], field: Str) -> Demand {
 }
 
 fn Demands.only(self, fields: Set<Text>) -> Demands {
-  claim every field in fields { result.is_needed(field) == @is_needed(field) }
+  claim every field in fields { result.on(field) == @on(field) }
 
   var kept = Demands { fields: Map(), others: @others }
   for field in fields {

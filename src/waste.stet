@@ -24,6 +24,8 @@ pub Waste is Shown {
 
 // The part of the waste that the forward pass finds. The backward pass finds the rest.
 pub fn futile_lookups(trail: Trail) -> List<Waste> {
+  claim every item in result { item.reason is :already_gone(_) }
+
   var found = Set<Waste>()
   for use in trail.uses {
     if use.need.is_required { continue }  // That's a fault instead.
