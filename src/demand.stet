@@ -92,6 +92,8 @@ fn Demands.pass(edit self, stages: [Stage], edit found: Findings) {
   for at, stage in reverse stages {
     // The demands sum up the stages that come later.
     invariant @is_partway(stages, at, old self)
+
+    // Runs that agree on the useful fields here still agree at the end, whatever waste is cut.
     invariant @guard(stages[at..], old self, old found.waste, found.waste)
 
     spec middle = self
@@ -131,6 +133,7 @@ fn Demands.pass_step(edit self, step: Step, edit found: Findings) {
         == needed_by_actions(step, step.actions.size, field, (old self).is_needed(field))
     }
 
+    // Runs that agree on the useful fields here still agree after the step.
     invariant @guard_actions(step, at, is_used, old self, old found.waste, found.waste)
 
     spec middle = self

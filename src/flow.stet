@@ -95,6 +95,8 @@ pub fn Flow.pass(edit self, stages: [Stage], edit trail: Trail) {
   for at, stage in stages {
     // The flow describes every run of the stages so far.
     invariant follows_stages(old self, stages[..at], self, trail.uses)
+
+    // It has just the gaps that those stages leave.
     invariant tracks_stages(old self, stages[..at], self, old trail.uses, trail.uses)
 
     spec middle = self
@@ -185,6 +187,7 @@ fn Flow.pass_branch(edit self, branch: Branch, edit trail: Trail) {
       follows_stages(start, branch.arms[i].stages, ends[i], trail.uses)
     }
 
+    // Each also has just the gaps that its arm leaves.
     invariant tracks_arms(start, branch, ends, noted, trail.uses)
 
     spec earlier = trail.uses

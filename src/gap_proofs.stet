@@ -174,7 +174,6 @@ proof fn track_stage(
   require tracks_stage(middle, stages[stages.size - 1], after, earlier, uses)
   claim tracks_stages(before, stages, after, first, uses)
 
-  done = stages[..stages.size - 1]
   prove every probe: Probe {
     every gaps: Gaps {
       if probe.spans(stages) and before.has_gaps(probe, gaps) {
@@ -182,10 +181,6 @@ proof fn track_stage(
           and rely_on(uses, probe.lacking) == (rely_on(first, probe.lacking) or gaps.starve(stages))
       }
     }
-  } by {
-    prove probe.spans(done) and probe.spans_stage(stages[stages.size - 1])
-    prove middle.has_gaps(probe, gaps.after(done))
-    prove after.has_gaps(probe, gaps.after(done).after_stage(stages[stages.size - 1]))
   }
 }
 
@@ -254,6 +249,8 @@ proof fn track_branch(
         joined_gaps(after.slot(field), ends, branch, inner, gaps, field)
       } else {
         stage_keeps_gap(:branch(branch), field, gaps.anyway)
+
+        // A field that the branch doesn't mention keeps its place in both sets.
         stage_keeps_gap(:branch(branch), field, gaps.if_lacking)
       }
     }
@@ -261,8 +258,6 @@ proof fn track_branch(
     prove every need in branch.needs { fields.has(need.field) and probe.scope.has(need.field) }
     prove rely_on(noted, probe.lacking)
       == (rely_on(first, probe.lacking) or any need in branch.needs { gaps.starve_need(need) })
-    prove rely_on(uses, inner.lacking)
-      == (rely_on(noted, inner.lacking) or any arm in branch.arms { gaps.starve(arm.stages) })
   }
 }
 

@@ -249,11 +249,14 @@ fn joined_origins(ends: [Slot]) -> List<Origin> {
   origins
 }
 
+spec fn is_split_of(ends: [Slot], split: Split) -> Bool {
+  opaque
+  any end in ends { end.splits.has(split) }
+}
+
 fn joined_splits(ends: [Slot], origins: [Origin], branch: Str) -> List<Split> {
   claim has_right_splits(origins, result)
-  claim every split in result {
-    split.branch == branch or any end in ends { end.splits.has(split) }
-  }
+  claim every split in result { split.branch == branch or is_split_of(ends, split) }
 
   if has_one_source(origins) { return [] }
 
@@ -263,7 +266,9 @@ fn joined_splits(ends: [Slot], origins: [Origin], branch: Str) -> List<Split> {
       if done.input_field() is some(field) { first_splits.has(field) }
     }
 
-    invariant every field, split in first_splits { split.input_field == field }
+    invariant every field, split in first_splits {
+      split.input_field == field and (split.branch == branch or is_split_of(ends, split))
+    }
 
     input_field = origin.input_field() else continue
     _ = first_splits.get_or_insert(input_field, Split { input_field, branch })
@@ -279,9 +284,7 @@ fn joined_splits(ends: [Slot], origins: [Origin], branch: Str) -> List<Split> {
 
 // The first split that any arm has for each field of the input.
 fn earlier_splits(ends: [Slot]) -> Map<Text, Split> {
-  claim every field, split in result {
-    split.input_field == field and any end in ends { end.splits.has(split) }
-  }
+  claim every field, split in result { split.input_field == field and is_split_of(ends, split) }
 
   var first_splits = Map<Text, Split>()
   for end in ends {

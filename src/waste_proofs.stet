@@ -142,33 +142,10 @@ proof fn guard_one_more(
   claim before.guard(stages, after, first, later)
 
   first_and_rest(stages)
-  gain = Gain { earlier: first, later }
-  in_first = Gain { earlier, later }
   in_rest = Gain { earlier: first, later: earlier }
-  prove every cut: Cut {
-    not in_first.loses(cut) and Int(in_first.has(cut)) <= stage_places(stages[0], :after(cut.step))
-  }
 
   prove every cut: Cut {
     not in_rest.loses(cut) and Int(in_rest.has(cut)) <= places(stages[1..], :after(cut.step))
-  }
-
-  prove every cut: Cut {
-    not gain.loses(cut) and Int(gain.has(cut)) <= places(stages, :after(cut.step))
-  }
-
-  prove every trim: Trim {
-    every pair: Pair {
-      if trim.suits(stages, gain) and pair.agrees(before, trim) {
-        pair.after(stages, trim).agrees(after, trim)
-      }
-    }
-  } by {
-    prove trim.suits_stage(stages[0], in_first)
-    prove trim.suits(stages[1..], in_rest)
-    next = pair.after_stage(stages[0], trim)
-    prove next.agrees(middle, trim)
-    prove next.after(stages[1..], trim).agrees(after, trim)
   }
 }
 
@@ -328,9 +305,6 @@ proof fn guard_action(
 
   gain = Gain { earlier: first, later }
   in_rest = Gain { earlier: first, later: earlier }
-  prove in_rest.is_from_actions(step, at + 1) and (is_used or middle.is_idle(step, at + 1))
-  prove is_used or before.is_idle(step, at)
-  prove gain.is_from_actions(step, at)
   prove every trim: Trim {
     every pair: Pair {
       if trim.suits_actions(step, at, gain) and pair.agrees_inside(before, trim, is_used) {
@@ -340,7 +314,6 @@ proof fn guard_action(
   } by {
     prove trim.suits_actions(step, at + 1, in_rest)
     action_keeps_agreement(before, middle, step, at, is_used, trim, pair)
-    prove pair.after_action(step, at, trim).after_actions(step, at + 1, trim).agrees(after, trim)
   }
 }
 
@@ -356,7 +329,6 @@ proof fn guard_step(
   claim before.guard_stage(:step(step), after, earlier, later)
 
   gain = Gain { earlier, later }
-  prove gain.is_from_actions(step, 0)
   prove every trim: Trim {
     every pair: Pair {
       if trim.suits_stage(:step(step), gain) and pair.agrees(before, trim) {
@@ -370,7 +342,6 @@ proof fn guard_step(
     }
 
     prove trim.suits_actions(step, 0, gain) and start.agrees_inside(before, trim, is_used)
-    prove start.after_actions(step, 0, trim).agrees(after, trim)
   }
 }
 
@@ -435,18 +406,6 @@ proof fn guard_arm(
   gain = Gain { earlier: first, later }
   in_arm = Gain { earlier, later }
   in_others = Gain { earlier: first, later: earlier }
-  prove every cut: Cut {
-    not in_arm.loses(cut)
-      and Int(in_arm.has(cut)) <= places(branch.arms[at].stages, :after(cut.step))
-  }
-
-  prove every cut: Cut {
-    not in_others.loses(cut) and Int(in_others.has(cut)) <= steps_named(cut.step, branch, at)
-  }
-
-  prove every cut: Cut {
-    not gain.loses(cut) and Int(gain.has(cut)) <= steps_named(cut.step, branch, all.size)
-  }
 
   prove every i in 0..all.size {
     every trim: Trim {
