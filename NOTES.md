@@ -3,6 +3,8 @@
 - **A field is added on only some arms of a branch, and is required later. Is that a fault, or a required input?** Asking the input for it would make every run work, but would hide the very mistake that the spec warns of. So it's a fault, unless something else already requires that field of the input.
 - **Is a branch's condition known?** No. Any record may take any arm, whatever it did at other branches. So two branches on the same condition can get a fault for a route that no real record takes.
 - **May the input hold fields that its schema doesn't list?** Yes, of any type, since they have to pass through. So a field that only some arms add comes out as optional and of any type, unless a step or the request says what type it must have.
+- **Does "wasted" mean that a step can be deleted?** No, only that one value needn't be set. A rename is called wasted if its new name is never used, even when the output depends on the old name going, so it has to be replaced by deletes. The alternative is to say nothing of such a rename.
+- **Should waste say which action it means?** It gives only a step and a field. A step that sets a field twice has an item for each value that's wasted, and the other value may be needed. Adding a position would change the public `Waste` type.
 
 ## Rules that must always hold
 1. A field that the output schema guarantees is there, with the stated type, whichever branches my record takes. One that's produced on only some branches is never guaranteed.
@@ -19,6 +21,6 @@
 - When several steps could cause the same fault, it names one of them. A missing field is a fault at every site that requires it.
 - The schemas describe the pipeline as declared, before any drops.
 - Wasted work still needs its fields, so they stay in the input schema and aren't dropped until it has run. A rename needs its field too.
-- A step that adds and changes nothing is taken for a check, so its reads are useful. If any value that a step leaves is useful, all its reads are. What a rename moves is only as useful as its new name, unless the step has effects.
+- A step that adds and changes nothing is taken for a check, so its reads are useful. If any value that a step leaves is useful, all its reads are. A value that it goes on to delete doesn't count, even if that field is requested. What a rename moves is only as useful as its new name, unless the step has effects.
 - A drop is about a field's current value, so it may come just before a step that sets the field again. It may also name a field that isn't there, and then does nothing.
 - A field is only suggested for dropping at the start if a step deletes it and nothing reads it first. A field that no step or branch mentions is never suggested.

@@ -60,9 +60,11 @@ A type is `bool`, `int`, `float`, `text`, `anything`, one of your own such as `T
 | `faults` | Each has the `site` where a need may go unmet, the `field`, and a `problem` that names the step or branch behind it: `:missing`, `:maybe_missing`, `:wrong_type` or `:conflict`. |
 | `waste` | Each has a `stage`, a `field` and a `reason`: `:unused`, `:feeds_only_waste` or `:already_gone`. |
 | `drops` | For each point, the fields that can be dropped there. A point is `:start`, `:after(step)` or `:entering(branch, arm)`. |
-| `last_needed` | For each field that's mentioned, the last points at which it's needed, including `:end` if it's requested. Each arm may have its own, and so may each value that the field holds. |
+| `last_needed` | For each field that's mentioned, the last points at which it's needed, including `:end` if it's requested and can come out. Each arm may have its own, and so may each value that the field holds. |
 
 Requiring a field that only some arms produce is a fault. If the input is meant to supply it on the other arms, say so by reading it before the branch.
+
+Waste is about one action, and not its whole step. Keep whatever else the step does, including a read that it has another use for. Replace a wasted rename with deletes of both its names, since it removes fields too.
 
 ## What's proved
 These hold for every pipeline and every route through its branches, provided that your steps do what you declared. src/meaning.stet defines a run, and the claims are in src/analysis.stet and proved.stet.

@@ -79,3 +79,15 @@ test "looking for a field that's always gone is waste, unless it's a fault" {
   expect waste_in([first, step("s", [reads("a")])], :at_least([])).is_empty()
   expect waste_in([sometimes("tidy", [deletes("a")]), step("s", [deletes("a")])]).is_empty()
 }
+
+test "a rename's new name can be wasted though the output depends on the old one going" {
+  stages = [step("hide", [renames("a", "b")]), step("scrub", [deletes("b")])]
+  expect waste_in(stages, :at_least([])) == ["'hide' sets b, which is never used"]
+  expect report_on(stages).output.shape("a") == :absent
+}
+
+test "a step that sets a field twice has an item for each value that's wasted" {
+  stages = [step("s", [adds("a", int), adds("a", int)])]
+  expect waste_in(stages, :only([required("a")])) == ["'s' sets a, which is never used"]
+  expect waste_in(stages).size == 2
+}
