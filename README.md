@@ -67,21 +67,37 @@ Requiring a field that only some arms produce is a fault. If the input is meant 
 Waste is about one action, and not its whole step. Keep whatever else the step does, including a read that it has another use for. Replace a wasted rename with deletes of both its names, since it removes fields too.
 
 ## What's proved
-These hold for every pipeline and every route through its branches, provided that your steps do what you declared. src/meaning.stet defines a run, and the claims are in src/analysis.stet and proved.stet.
+These hold for every pipeline and every route through its branches, provided that your steps do what you declared. The claims are in src/analysis.stet and proved.stet, and src/meaning.stet defines a run.
 
-- A record that fits the input schema comes out fitting the output schema, even if the report has faults. So a field that some route leaves missing is never guaranteed.
-- If there are no faults, such a record never reaches a step, a branch or the output with a required field missing, or with a field of the wrong type for what reads it.
-- A suggested drop never alters the requested output, or what any step or branch reads, whatever the input and whatever else you drop.
-- A field that no step or branch mentions comes out of a run unchanged.
+**Schemas**
+- A record that fits the input schema comes out fitting the output schema, even if the report has faults.
+- The input has to have a field exactly if it's the only source of something that's required. Every guaranteed field comes out even if the input has no more than those. So a field that only some arms produce isn't guaranteed, unless the input has to supply it for another need. src/presence.stet defines "only source" from the declarations. What it calls missing on every route is proved to be, and the converse is only tested.
+
+**Faults**
+- If there are none, a record that fits the input schema never reaches a step, a branch or the output with a required field missing, or with a field of the wrong type for what reads it.
+- A step that's blamed for a delete, a rename or writing a type does have such an action. That it's the one behind the fault is only tested, and so is the blame for a conflict or for an arm that doesn't produce a field.
+
+**Drops and last points**
+- Dropping a field at a point in `drops`, or at one in `last_needed` other than `:end`, never alters the requested output or what any step or branch reads, whatever the input and whatever else you drop. Each such point is in your pipeline.
+- A field that the pipeline or the request names is needed at `:end` exactly if it's requested and the output schema doesn't call it absent.
+
+**Unmentioned fields**
+- A field that no step or branch mentions comes out unchanged, whichever of those drops you make. Unless the request names it, it isn't in the schemas or in `last_needed` either.
+
+**Waste**
+- You can stop setting any or all of the values that are called `:unused` or `:feeds_only_waste`. That alters no requested field, and nothing that a branch, a check or a step with effects reads. A check is a step that adds and changes nothing.
+- That proof supposes that a step's values depend only on what it has read so far, that it keeps its reads, and that a wasted rename still clears both of its names (src/trimming.stet). It leaves out `:already_gone`, and a field that one step sets more than once.
 
 ## What's only tested
-The proofs say that a report is safe, and not that it's tight or complete. These are tested on random pipelines, against a model that runs records down every route:
+These are tested on small random pipelines, against a model that follows every route:
 
-- The input schema asks for nothing needless, and the output schema allows nothing that can't come out.
-- Every fault happens to some record on some route.
-- No drop could come one point sooner, and values that nothing reads are found.
-- Nothing that's called wasted goes into the requested output.
+- The input schema lists just the fields that something may read, with no needless limit on a type. The output schema allows nothing that can't come out.
+- Every fault happens to some record on some route, and blames a step or branch that causes it. A conflict blames the last site that narrowed the type.
+- `drops` and `last_needed` leave out no point, and no drop could come one point sooner.
+- All wasted values are found, including those that only feed other waste. None is called wasted wrongly if a step sets a field twice, or lists a read after the value that uses it.
+- `:already_gone` is reported exactly where a step looks for a field that's gone on every route, and that isn't a fault.
+- Faults, wasted values, drops and last points come in the pipeline's order.
 
-Examples test the functions that build declarations, the refusal of invalid pipelines, which step a fault blames, the rest of `waste` and `last_needed`, the messages, and that a field which only some arms produce is reported and not demanded of the input.
+Examples test the functions that build declarations, the refusal of invalid pipelines, and the messages.
 
 `analyze` isn't proved never to panic, and a few of its internal assumptions are checked at run time. test/large.stet tries 100,000 steps, 100,000 branches in a row, 1,000 arms and 1,000 nested branches, each of which takes under a second. The time grows with the square of the nesting depth, and with a branch's arms times its fields.

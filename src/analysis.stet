@@ -29,7 +29,7 @@ pub fn analyze(declared: Pipeline, request: Request) -> Report {
   // If there are no faults, no step, branch or request finds a field missing or of the wrong type.
   claim if result.faults.is_empty() { meets_every_need(declared.stages, request, result.input) }
 
-  // A step that's blamed for deleting, renaming or writing a field is declared to do just that.
+  // A step that's blamed for a delete, a rename or writing a type does have such an action.
   claim every fault in result.faults {
     fault.problem is :conflict(_, _) or declares(declared.stages, fault.problem.citation())
   }
