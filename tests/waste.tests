@@ -51,6 +51,18 @@ test "a value that a step sets and then removes doesn't make its reads useful" {
   ]
 }
 
+test "a useful rename doesn't make its step's reads useful" {
+  stages = [
+    step("locate", [adds("country", int)]),
+    step("tidy", [reads("country"), adds("language", int), renames("mail", "email")]),
+  ]
+
+  expect waste_in(stages, :only([required("email")])) == [
+    "'locate' sets country, which is only used for other wasted work",
+    "'tidy' sets language, which is never used",
+  ]
+}
+
 test "one useful value makes all of a step's reads useful, in whatever order they're listed" {
   stages = [
     step("first", [adds("a", int)]),
