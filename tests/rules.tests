@@ -117,17 +117,7 @@ test "no suggested drop could be made one point sooner" (seed: u64) {
 test "no wasted value goes into the output, a branch's choice, a check or an effect" (seed: u64) {
   trial = Trial(seed)
   events = trial.routes.flat_map(route => route)
-
-  var used = Set<(Text, Text)>()
-  for outcome in trial.outcomes(trial.inputs()[..1]) {  // The first input has every field.
-    for sight in outcome.sights {
-      if sight.is_noticed and sight.value is some(value) { used.add_all(value.history) }
-    }
-
-    if trial.request is :at_least(_) {
-      for _, value in outcome.record { used.add_all(value.history) }
-    }
-  }
+  used = trial.used_values()
 
   // A step may set a field twice, and then at least one of those mustn't be called wasted.
   for event in events {

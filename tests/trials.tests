@@ -54,6 +54,22 @@ pub fn Trial.sights(self, inputs: [Record]) -> List<Sight> {
   @outcomes(inputs).flat_map(outcome => outcome.sights)
 }
 
+// Each (step, field) whose value goes into the output, a branch's choice, a check or an effect.
+pub fn Trial.used_values(self) -> Set<(Text, Text)> {
+  var used = Set<(Text, Text)>()
+  for outcome in @outcomes(@inputs()[..1]) {  // The first input has every field.
+    for sight in outcome.sights {
+      if sight.is_noticed and sight.value is some(value) { used.add_all(value.history) }
+    }
+
+    if @request is :at_least(_) {
+      for _, value in outcome.record { used.add_all(value.history) }
+    }
+  }
+
+  used
+}
+
 // Some mistakes show in only one pipeline in hundreds, so a cheap test tries many for each seed.
 pub fn many_trials(seed: u64) -> List<Trial> {
   List.filled_by(20, n => Trial(seed *% 20 +% u64(n)))

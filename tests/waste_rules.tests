@@ -2,7 +2,7 @@
 import fieldflow { Action, Request, Step, Waste }
 import ./model { Event, Outcome, Sight, is_noticed, is_read, run, target_of }
 import ./samples { fields }
-import ./spots { Spot }
+import ./spots { Spot, is_at }
 import ./trials { Trial, many_trials }
 
 test "the wasted values are exactly those that go into nothing that matters, in order" (seed: u64) {
@@ -56,6 +56,34 @@ fn leaves_value(step: Step, field: Str) -> Bool {
   }
 
   false
+}
+
+// This goes by what real values are made from, so it shares no rule with the analysis.
+test "every value that goes into nothing in any run is called wasted" (seed: u64) {
+  for trial in many_trials(seed) {
+    spots = trial.spots()
+    if spots.any(spot => may_hide_waste(spot)) { continue }
+    used = trial.used_values()
+    for spot in spots {
+      :act(step, action) = spot.event else continue
+      field = target_of(action) else continue
+      expect used.has((step.name, field))
+        or trial.report.waste.any(item => item.stage == step.name and item.field == field)
+    }
+  }
+}
+
+// A report supposes that a read can go into a value that's listed before it, and that a change or a
+// rename finds its field. A run doesn't.
+fn may_hide_waste(spot: Spot) -> Bool {
+  :act(_, action) = spot.event else return false
+  need = spot.need() else return false
+  follows_value = spot.visits[0].before.any(event => {
+    is_at(spot.site, event) and event is :act(_, :add(_, _) | :change(_, _))
+  })
+
+  (action is not :rename(_, _) and follows_value)
+    or (action is not :read(_) and spot.pasts(need.field).any(past => past.source is :removed(_)))
 }
 
 test "a lookup is called futile exactly if its field is gone on every route" (seed: u64) {
