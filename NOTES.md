@@ -21,6 +21,6 @@
 - When several steps could cause the same fault, it names one of them. A missing field is a fault at every site that requires it.
 - The schemas describe the pipeline as declared, before any drops.
 - Wasted work still needs its fields, so they stay in the input schema and aren't dropped until it has run. A rename needs its field too.
-- A step that adds and changes nothing is taken for a check, so its reads are useful. If any value that a step leaves is useful, all its reads are. A value that it goes on to delete doesn't count, even if that field is requested. What a rename moves is only as useful as its new name, unless the step has effects.
+- A step that adds and changes nothing is taken for a check, so its reads are useful. If any value that a step computes and leaves is useful, all its reads are. A value that it only renames, or goes on to delete, doesn't count. What a rename moves is only as useful as its new name, unless the step has effects.
 - A drop is about a field's current value, so it may come just before a step that sets the field again. It may also name a field that isn't there, and then does nothing.
 - A field is only suggested for dropping at the start if a step deletes it and nothing reads it first. A field that no step or branch mentions is never suggested.

@@ -94,7 +94,7 @@ These are tested on small random pipelines, against a model that follows every r
 - The input schema lists just the fields that something may read, with no needless limit on a type. The output schema allows nothing that can't come out.
 - Every fault happens to some record on some route, and blames a step or branch that causes it. A conflict blames the last site that narrowed the type.
 - `drops` and `last_needed` leave out no point, and no drop could come one point sooner.
-- All wasted values are found, including those that only feed other waste. None is called wasted wrongly if a step sets a field twice, or lists a read after the value that uses it.
+- All wasted values are found, including those that only feed other wasted values. One that only feeds a step's `:already_gone` change isn't. None is called wasted wrongly if a step sets a field twice, or lists a read after the value that uses it.
 - `:already_gone` is reported exactly where a step looks for a field that's gone on every route, and that isn't a fault.
 - Faults, wasted values, drops and last points come in the pipeline's order.
 

@@ -187,7 +187,7 @@ fn Demands.has_use_for(self, step: Step) -> Bool {
     or values_left_by(step).any(field => @is_useful(field))
 }
 
-// The fields that a step sets, and doesn't go on to remove.
+// The fields that end up holding a value which the step computed, and didn't just move.
 fn values_left_by(step: Step) -> Set<Text> {
   claim every field: Text { result.has(field) == leaves(step, step.actions.size, field) }
 
@@ -195,8 +195,14 @@ fn values_left_by(step: Step) -> Set<Text> {
   for at, action in step.actions {
     invariant every field: Text { fields.has(field) == leaves(step, at, field) }
 
-    if action is :delete(field) | :rename(Need { field, .. }, _) { fields.swap_remove(field) }
-    if action.target() is some(field) { fields.add(field) }
+    match action {
+      :read(_) => {}
+      :add(field, _) | :change(Need { field, .. }, _) => fields.add(field)
+      :rename(need, to) => {
+        if fields.swap_remove(need.field) { fields.add(to) } else { fields.swap_remove(to) }
+      }
+      :delete(field) => fields.swap_remove(field)
+    }
   }
 
   fields

@@ -149,14 +149,18 @@ proof fn guard_one_more(
   }
 }
 
-// Whether a step's first few actions set the field, and don't go on to remove it.
+// Whether a step's first few actions leave a value that they computed in the field.
 spec fn leaves(step: Step, count: Int, field: Text) -> Bool {
   require 0 <= count <= step.actions.size
 
   if count == 0 { return false }
-  action = step.actions[count - 1]
-  is_removed = action is :delete(name) | :rename(Need { field: name, .. }, _) and name == field
-  sets(action, field) or (not is_removed and leaves(step, count - 1, field))
+  earlier = leaves(step, count - 1, field)
+  match step.actions[count - 1] {
+    :read(_) => earlier
+    :add(name, _) | :change(Need { field: name, .. }, _) => field == name or earlier
+    :rename(need, to) if field == to => leaves(step, count - 1, need.field)
+    :rename(Need { field: name, .. }, _) | :delete(name) => field != name and earlier
+  }
 }
 
 // Whether the field has to be useful before the action. `is_used` says if the step's reads are.

@@ -48,11 +48,16 @@ fn matters(field: Str, rest: [Event], request: Request) -> Bool {
   request is :at_least(_) and not marked.is_empty()
 }
 
+// Whether the field ends up with a value that the step computed.
 fn leaves_value(step: Step, field: Str) -> Bool {
+  var name: Text = field
   for action in reverse step.actions {
-    if target_of(action) == field { return true }
-    if action is :rename(need, _) and need.field == field { return false }
-    if action is :delete(name) and name == field { return false }
+    match action {
+      :rename(need, to) if to == name => name = need.field
+      :rename(need, _) => if need.field == name { return false }
+      :delete(lost) => if lost == name { return false }
+      else => if target_of(action) == name { return true }
+    }
   }
 
   false
