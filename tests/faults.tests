@@ -16,6 +16,11 @@ test "a fault names the step that fails, and the one that renamed its field" {
   expect "{report.faults[0]}" == "'send' needs a, which is missing: 'tidy' renamed a to b"
 }
 
+test "a step that needs a missing field twice has one fault" {
+  stages = [step("scrub", [deletes("a")]), step("tidy", [reads("a", text), renames("a", "b")])]
+  expect faults_in(stages) == ["'tidy' needs a, which is missing: 'scrub' deleted a"]
+}
+
 test "branches and the output have faults too" {
   stages = [
     sometimes("scrub", [deletes("a")]),
