@@ -31,6 +31,18 @@ test "there's a fault exactly where some record goes wrong" (seed: u64) {
   expect Set.of(reported) == happened
 }
 
+test "a report never says the same thing twice" (seed: u64) {
+  for trial in many_trials(seed) {
+    expect is_distinct(trial.report.faults)
+    expect trial.report.drops.all((_, dropped) => is_distinct(dropped))
+    expect trial.report.last_needed.all((_, points) => is_distinct(points))
+  }
+}
+
+fn is_distinct<T: Equal>(items: [T]) -> Bool {
+  items.all(item => items.count(other => other == item) == 1)
+}
+
 test "whatever the input schema rules out makes some need go unmet" (seed: u64) {
   trial = Trial(seed)
   fitting = trial.sights(trial.inputs()[..1])
