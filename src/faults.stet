@@ -55,7 +55,8 @@ pub fn find(uses: [Use], input: Schema, requirements: Map<Text, Requirement>) ->
     }
   }
 
-  faults
+  // Several actions of a step, or several origins of a field, can have the same fault.
+  Set.of(faults).into_list()
 }
 
 fn problems(use: Use, input: Schema, requirements: Map<Text, Requirement>) -> List<Problem> {
@@ -65,12 +66,10 @@ fn problems(use: Use, input: Schema, requirements: Map<Text, Requirement>) -> Li
   var found = List<Problem>()
   for origin in use.slot.origins {
     shape = origin.shape(input)
-    if use.need.is_required and shape is not :present(_) {
-      found.push_unique(absence(origin, use.slot))
-    }
+    if use.need.is_required and shape is not :present(_) { found.push(absence(origin, use.slot)) }
 
     if shape.type() is some(type) and not type.fits(use.need.type) {
-      found.push_unique(mismatch(origin, use.need.type, requirements))
+      found.push(mismatch(origin, use.need.type, requirements))
     }
   }
 
