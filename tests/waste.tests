@@ -103,3 +103,11 @@ test "a step that sets a field twice has an item for each value that's wasted" {
   expect waste_in(stages, :only([required("a")])) == ["'s' sets a, which is never used"]
   expect waste_in(stages).size == 2
 }
+
+test "if a step sets a field twice, the report says which value is wasted" {
+  (set, keep) = (adds("a", int), renames("a", "total"))
+  wanted = Request.only([required("total")])
+  first_is_wasted = waste_in([step("s", [set, set, keep])], wanted)
+  last_is_wasted = waste_in([step("s", [set, keep, set])], wanted)
+  expect first_is_wasted != last_is_wasted
+}
