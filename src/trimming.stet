@@ -31,10 +31,9 @@ pub spec fn sets(action: Action, field: Text) -> Bool {
   }
 }
 
-// If a step sets a field twice, a report doesn't say which it means, so neither is cut.
+// A cut takes out every action that fits its description.
 pub spec fn Cut.applies_to(self, step: Step, at: Int) -> Bool {
-  @step == step.name
-    and every i in 0..step.actions.size { sets(step.actions[i], @field) == (i == at) }
+  @step == step.name and step.actions.get(at) is some(action) and sets(action, @field)
 }
 
 pub spec fn is_check(step: Step) -> Bool {

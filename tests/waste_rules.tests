@@ -139,10 +139,7 @@ fn values_noticed(outcome: Outcome) -> List<Sight> {
 // still has to clear both of its names.
 fn without_waste(event: Event, waste: [Waste]) -> List<Event> {
   :act(step, action) = event else return [event]
-  is_wasted = waste.any(item => {
-    item.stage == step.name and step.actions.filter(other => may_mean(item, other)) == [action]
-  })
-
+  is_wasted = waste.any(item => item.stage == step.name and may_mean(item, action))
   if not is_wasted { return [event] }
   match action {
     :change(need, _) => [:act(step, :read(need))]
