@@ -58,7 +58,7 @@ A type is `bool`, `int`, `float`, `text`, `anything`, one of your own such as `T
 |-|-|
 | `input`, `output` | Schemas. `shape(field)` is `:present(type)`, `:optional(type)` or `:absent`. A record may have other fields too. |
 | `faults` | Each has the `site` where a need may go unmet, the `field`, and a `problem` that names the step or branch behind it: `:missing`, `:maybe_missing`, `:wrong_type` or `:conflict`. |
-| `waste` | Each has a `stage`, a `field` and a `reason`: `:unused`, `:feeds_only_waste` or `:already_gone`. |
+| `waste` | Each has a `stage`, the index of its `action` (none for a branch), a `field` and a `reason`: `:unused`, `:feeds_only_waste` or `:already_gone`. Messages count actions from 1. |
 | `drops` | For each point, the fields that can be dropped there. A point is `:start`, `:after(step)` or `:entering(branch, arm)`. |
 | `last_needed` | For each field that's mentioned, the last points at which it's needed, including `:end` if it's requested and can come out. Each arm may have its own, and so may each value that the field holds. |
 
@@ -86,7 +86,7 @@ These hold for every pipeline and every route through its branches, provided tha
 
 **Waste**
 - You can stop setting any or all of the values that are called `:unused` or `:feeds_only_waste`. That alters no requested field, and nothing that a branch, a check or a step with effects reads. A check is a step that adds and changes nothing.
-- That proof supposes that a step's values depend only on what it has read so far, that it keeps its reads, and that a wasted rename still clears both of its names (src/trimming.stet). It leaves out `:already_gone`, and a field that one step sets more than once.
+- That proof supposes that a step's values depend only on what it has read so far, that it keeps its reads, and that a wasted rename still clears both of its names (src/trimming.stet). It leaves out `:already_gone`.
 
 ## What's only tested
 These are tested on small random pipelines, against a model that follows every route:
@@ -94,7 +94,8 @@ These are tested on small random pipelines, against a model that follows every r
 - The input schema lists just the fields that something may read, with no needless limit on a type. The output schema allows nothing that can't come out.
 - Every fault happens to some record on some route, and blames a step or branch that causes it. A conflict blames the last site that narrowed the type.
 - `drops` and `last_needed` leave out no point, and no drop could come one point sooner.
-- All wasted values are found, including those that only feed other wasted values. One that only feeds a step's `:already_gone` change isn't. None is called wasted wrongly if a step sets a field twice, or lists a read after the value that uses it.
+- All wasted values are found, including those that only feed other wasted values. One that only feeds a step's `:already_gone` change isn't. None is called wasted wrongly if a step lists a read after the value that uses it.
+- A waste item's `field` is the one that its action sets or looks for.
 - `:already_gone` is reported exactly where a step looks for a field that's gone on every route, and that isn't a fault.
 - Faults, wasted values, drops and last points come in the pipeline's order.
 

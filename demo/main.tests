@@ -28,8 +28,8 @@ test "the demo prints its report" {
       'total' needs discount, which may be missing: not every arm of 'membership' is sure to produce it
       'send receipt' needs mail, which is missing: 'parse' renamed mail to email
     Wasted work:
-      'locate' sets country, which is only used for other wasted work
-      'pick language' sets language, which is never used
+      action 2 of 'locate' sets country, which is only used for other wasted work
+      action 2 of 'pick language' sets language, which is never used
     Can be dropped:
       at the start: raw_request
       after 'locate': ip

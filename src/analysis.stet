@@ -124,7 +124,7 @@ fn all_waste(trail: Trail, found_backward: [Waste], declared: Pipeline) -> List<
   }
 
   var items = futile_lookups(trail) + found_backward.reversed()
-  items.sort_by_int(item => position_of(:after(item.stage), declared))
+  items.sort_by(item => (position_of(:after(item.stage), declared), item.action else 0))
   items
 }
 

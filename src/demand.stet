@@ -15,7 +15,7 @@ import ./meaning {
 import ./pipeline { Action, Pipeline, Branch, Need, Point, Request, Stage, Step, position_of }
 import ./trimming {
   Behavior, Cut, Progress, can_be_cut, decide, go_unnoticed, is_called_wasted, is_check, perform,
-  perform_action, perform_actions, perform_stage, sets, stage_skips,
+  perform_action, perform_actions, perform_stage, stage_skips,
 }
 import ./waste { Reason, Waste }
 
@@ -127,7 +127,7 @@ fn Demands.pass_step(edit self, step: Step, edit found: Findings) {
 
   for_reading: Demand = if @has_use_for(step) { :useful } else { :for_waste }
   spec is_used = for_reading == :useful or step.has_effects
-  for at, action in reverse step.actions {
+  for at in reverse 0..step.actions.size {
     invariant every field: Text {
       needed_by_actions(step, at, field, @is_needed(field))
         == needed_by_actions(step, step.actions.size, field, (old self).is_needed(field))
@@ -138,7 +138,7 @@ fn Demands.pass_step(edit self, step: Step, edit found: Findings) {
 
     spec middle = self
     spec earlier = found.waste
-    @pass_action(step, action, for_reading, edit found.waste)
+    @pass_action(step, at, for_reading, edit found.waste)
     proof guard_action(
       self,
       middle,
@@ -158,20 +158,26 @@ fn Demands.pass_step(edit self, step: Step, edit found: Findings) {
 fn Demands.pass_action(
   edit self,
   step: Step,
-  action: Action,
+  at: Size,
   for_reading: Demand,
   edit wasted: List<Waste>,
 ) {
-  require for_reading != :unneeded
+  require at < step.actions.size, for_reading != :unneeded
   claim every field: Text {
-    @is_needed(field) == needed_by_action(action, field, (old self).is_needed(field))
+    @is_needed(field) == needed_by_action(step.actions[at], field, (old self).is_needed(field))
   }
 
-  claim @precedes_action(step, action, for_reading == :useful or step.has_effects, old self)
-  claim adds_waste(step, action, old self, old wasted, wasted)
+  claim @precedes_action(
+    step,
+    step.actions[at],
+    for_reading == :useful or step.has_effects,
+    old self,
+  )
+  claim adds_waste(step, at, old self, old wasted, wasted)
 
+  action = step.actions[at]
   if action.target() is some(field) and @on(field).waste is some(reason) {
-    wasted.push(Waste { stage: step.name, field, reason })
+    wasted.push(Waste { stage: step.name, action: at, field, reason })
   }
 
   @undo(action, for_reading)

@@ -16,13 +16,13 @@ import ./presence {
 import ./schema { Schema }
 import ./slot { Slot, Write }
 
-// A need, and what it finds.
-pub data Use { site: Site, need: Need, slot: Slot }
+// A need, and what it finds. If it's a step's, it has the index of its action.
+pub data Use { site: Site, action: Size? = none, need: Need, slot: Slot }
 
 pub spec fn Use.is_met(self, input: Schema) -> Bool { @slot.is_within(wanted_shape(@need), input) }
 
 // A field that a step deletes, and what it held.
-pub data Deletion { step: Text, field: Text, slot: Slot }
+pub data Deletion { step: Text, action: Size, field: Text, slot: Slot }
 
 pub data Trail { uses: List<Use> = [], deletions: List<Deletion> = [] }
 
@@ -126,9 +126,12 @@ fn Flow.pass_step(edit self, step: Step, edit trail: Trail) {
 
     spec middle = self
     spec earlier = trail.uses
-    if action.need() is some(need) { trail.uses.push(@use(:stage(step.name), need)) }
+    if action.need() is some(need) {
+      trail.uses.push(Use { ..@use(:stage(step.name), need), action: at })
+    }
+
     if action is :delete(field) {
-      trail.deletions.push(Deletion { step: step.name, field, slot: @slot(field) })
+      trail.deletions.push(Deletion { step: step.name, action: at, field, slot: @slot(field) })
     }
 
     @apply(action, step.name)

@@ -20,21 +20,10 @@ pub spec fn Behavior.value(self, step: Text, at: Int, seen: [Value?]) -> Value {
   found?.value else Value { kind: "", content: 0 }
 }
 
-// A field that a step no longer sets.
-pub data Cut { step: Text, field: Text }
+// An action that no longer sets its field, by its step's name and its index.
+pub data Cut { step: Text, at: Int }
 
-pub spec fn sets(action: Action, field: Text) -> Bool {
-  match action {
-    :add(name, _) | :rename(_, name) => field == name
-    :change(need, _) => field == need.field
-    :read(_) | :delete(_) => false
-  }
-}
-
-// A cut takes out every action that fits its description.
-pub spec fn Cut.applies_to(self, step: Step, at: Int) -> Bool {
-  @step == step.name and step.actions.get(at) is some(action) and sets(action, @field)
-}
+pub spec fn Cut.applies_to(self, step: Step, at: Int) -> Bool { @step == step.name and @at == at }
 
 pub spec fn is_check(step: Step) -> Bool {
   every action in step.actions { action is not :add(_, _) | :change(_, _) }
@@ -120,7 +109,10 @@ pub spec fn perform_action(
 
 pub spec fn is_called_wasted(cut: Cut, waste: [Waste]) -> Bool {
   any item in waste {
-    item.stage == cut.step and item.field == cut.field and item.reason is not :already_gone(_)
+    item.stage == cut.step
+      and item.action is some(at)
+      and at == cut.at
+      and item.reason is not :already_gone(_)
   }
 }
 

@@ -1,8 +1,14 @@
 // Work that makes no difference to the requested output.
-import ./flow { Trail }
+import ./flow { Deletion, Trail }
 import ./slot { Cause }
 
-pub data Waste { stage: Text, field: Text, reason: Reason }
+pub data Waste {
+  stage: Text,
+  // The index among the step's actions, or none for a branch's need. Messages count from 1.
+  action: Size?,
+  field: Text,
+  reason: Reason,
+}
 
 pub type Reason =
   // The field is added, changed or given this name, and then nothing reads that value.
@@ -14,10 +20,11 @@ pub type Reason =
 
 pub Waste is Shown {
   fn text(self) -> Text {
+    who = if @action is some(at) { "action {at + 1} of '{@stage}'" } else { "'{@stage}'" }
     match @reason {
-      :unused => "'{@stage}' sets {@field}, which is never used"
-      :feeds_only_waste => "'{@stage}' sets {@field}, which is only used for other wasted work"
-      :already_gone(cause) => "'{@stage}' looks for {@field}, which is never there: {cause}"
+      :unused => "{who} sets {@field}, which is never used"
+      :feeds_only_waste => "{who} sets {@field}, which is only used for other wasted work"
+      :already_gone(cause) => "{who} looks for {@field}, which is never there: {cause}"
     }
   }
 }
@@ -30,13 +37,18 @@ pub fn futile_lookups(trail: Trail) -> List<Waste> {
   for use in trail.uses {
     if use.need.is_required { continue }  // That's a fault instead.
     if use.site is :stage(stage) and use.slot.gone_because() is some(cause) {
-      found.add(Waste { stage, field: use.need.field, reason: :already_gone(cause) })
+      found.add(Waste {
+        stage,
+        action: use.action,
+        field: use.need.field,
+        reason: :already_gone(cause),
+      })
     }
   }
 
-  for deletion in trail.deletions {
-    if deletion.slot.gone_because() is some(cause) {
-      found.add(Waste { stage: deletion.step, field: deletion.field, reason: :already_gone(cause) })
+  for Deletion { step, action, field, slot } in trail.deletions {
+    if slot.gone_because() is some(cause) {
+      found.add(Waste { stage: step, action, field, reason: :already_gone(cause) })
     }
   }
 

@@ -192,15 +192,15 @@ spec fn Demands.precedes_action(
   }
 }
 
-spec fn adds_waste(
-  step: Step,
-  action: Action,
-  after: Demands,
-  earlier: [Waste],
-  later: [Waste],
-) -> Bool {
+spec fn sets_in_vain(action: Action, after: Demands) -> Bool {
+  action.target() is some(field) and not after.is_useful(field)
+}
+
+spec fn adds_waste(step: Step, at: Int, after: Demands, earlier: [Waste], later: [Waste]) -> Bool {
+  require 0 <= at < step.actions.size
+
   every cut: Cut {
-    is_added = cut.step == step.name and sets(action, cut.field) and not after.is_useful(cut.field)
+    is_added = cut.applies_to(step, at) and sets_in_vain(step.actions[at], after)
     is_called_wasted(cut, later) == (is_called_wasted(cut, earlier) or is_added)
   }
 }
@@ -218,11 +218,7 @@ spec fn Gain.is_from_actions(self, step: Step, at: Int) -> Bool {
   require 0 <= at <= step.actions.size
 
   every cut: Cut {
-    not @loses(cut)
-      and if @has(cut) {
-        cut.step == step.name
-          and any i in at..step.actions.size { sets(step.actions[i], cut.field) }
-      }
+    not @loses(cut) and if @has(cut) { cut.step == step.name and at <= cut.at }
   }
 }
 
@@ -281,7 +277,7 @@ proof fn action_keeps_agreement(
   }
 
   require every cut in trim.cuts {
-    not (cut.applies_to(step, at) and after.is_useful(cut.field))
+    if cut.applies_to(step, at) { sets_in_vain(step.actions[at], after) }
   }
 
   require pair.agrees_inside(before, trim, is_used)
@@ -304,7 +300,7 @@ proof fn guard_action(
   require 0 <= at < step.actions.size
   require middle.guard_actions(step, at + 1, is_used, after, first, earlier)
   require before.precedes_action(step, step.actions[at], is_used, middle)
-  require adds_waste(step, step.actions[at], middle, earlier, later)
+  require adds_waste(step, at, middle, earlier, later)
   claim before.guard_actions(step, at, is_used, after, first, later)
 
   gain = Gain { earlier: first, later }

@@ -33,7 +33,7 @@ test "there's a fault exactly where some record goes wrong" (seed: u64) {
 
 test "a report never says the same thing twice" (seed: u64) {
   for trial in many_trials(seed) {
-    expect is_distinct(trial.report.faults)
+    expect is_distinct(trial.report.faults) and is_distinct(trial.report.waste)
     expect trial.report.drops.all((_, dropped) => is_distinct(dropped))
     expect trial.report.last_needed.all((_, points) => is_distinct(points))
   }
@@ -164,7 +164,12 @@ test "every value that a step leaves and nothing reads is found" (seed: u64) {
       expect (trial.report.drops.get(point) is some(dropped) and dropped.has(field)) == is_unread
       expect trial.report.last_needed[field].has(point) == is_unread
       if is_unread {
-        expect trial.report.waste.has(Waste { stage: step.name, field, reason: :unused })
+        expect trial.report.waste.has(Waste {
+          stage: step.name,
+          action: step.actions.size - 1,
+          field,
+          reason: :unused,
+        })
       }
     }
   }

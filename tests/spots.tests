@@ -5,7 +5,7 @@ import ./model { Event }
 
 // One route through a spot.
 pub data Visit { before: List<Event>, after: List<Event> }
-pub data Spot { site: Site, event: Event, visits: List<Visit> }
+pub data Spot { site: Site, index: Size, event: Event, visits: List<Visit> }
 
 pub fn Spot.need(self) -> Need? {
   match @event {
@@ -22,7 +22,8 @@ pub fn spots_in(stages: [Stage], routes: [List<Event>]) -> List<Spot> {
       first = route.find_where(event => is_at(site, event)) else continue
       for at, event in route {
         if not is_at(site, event) { continue }
-        edit spot = spots.get_or_insert((site, at - first), Spot { site, event, visits: [] })
+        index = at - first
+        edit spot = spots.get_or_insert((site, index), Spot { site, index, event, visits: [] })
         spot.visits.push(Visit { before: route[..at], after: route[at + 1..] })
       }
     }

@@ -10,7 +10,10 @@ fn waste_in(stages: [Stage], request: Request = :only([])) -> List<Text> {
 
 test "a value is wasted unless it's read or requested" {
   stages = [step("s", [adds("a", int), changes("b", int, int)])]
-  expect waste_in(stages) == ["'s' sets a, which is never used", "'s' sets b, which is never used"]
+  expect waste_in(stages) == [
+    "action 1 of 's' sets a, which is never used",
+    "action 2 of 's' sets b, which is never used",
+  ]
   expect waste_in(stages, :only([required("a"), optional("b")])).is_empty()
   expect waste_in(stages, :at_least([])).is_empty()
 }
@@ -18,7 +21,7 @@ test "a value is wasted unless it's read or requested" {
 test "a value is wasted if every arm replaces or deletes it, but not if only some do" {
   first = step("s", [adds("a", int)])
   expect waste_in([first, either([adds("a", int)], [deletes("a")])], :at_least([]))
-    == ["'s' sets a, which is never used"]
+    == ["action 1 of 's' sets a, which is never used"]
 
   expect waste_in([first, sometimes("t", [adds("a", int)])], :at_least([])).is_empty()
 }
@@ -31,9 +34,9 @@ test "waste is traced back through the work that feeds it" {
   ]
 
   expect waste_in(stages, :only([required("wanted")])) == [
-    "'first' sets a, which is only used for other wasted work",
-    "'second' sets b, which is only used for other wasted work",
-    "'third' sets c, which is never used",
+    "action 1 of 'first' sets a, which is only used for other wasted work",
+    "action 1 of 'second' sets b, which is only used for other wasted work",
+    "action 2 of 'third' sets c, which is never used",
   ]
 }
 
@@ -45,9 +48,9 @@ test "a value that a step sets and then removes doesn't make its reads useful" {
   ]
 
   expect waste_in(stages, each(Request.only([]), :only([optional("draft")]), :at_least([]))) == [
-    "'first' sets a, which is only used for other wasted work",
-    "'second' sets draft, which is only used for other wasted work",
-    "'second' sets b, which is never used",
+    "action 1 of 'first' sets a, which is only used for other wasted work",
+    "action 2 of 'second' sets draft, which is only used for other wasted work",
+    "action 3 of 'second' sets b, which is never used",
   ]
 }
 
@@ -58,8 +61,8 @@ test "a useful rename doesn't make its step's reads useful" {
   ]
 
   expect waste_in(stages, :only([required("email")])) == [
-    "'locate' sets country, which is only used for other wasted work",
-    "'tidy' sets language, which is never used",
+    "action 1 of 'locate' sets country, which is only used for other wasted work",
+    "action 2 of 'tidy' sets language, which is never used",
   ]
 }
 
@@ -69,7 +72,8 @@ test "one useful value makes all of a step's reads useful, in whatever order the
     step("second", [adds("wanted", int), reads("a"), adds("b", int)]),
   ]
 
-  expect waste_in(stages, :only([required("wanted")])) == ["'second' sets b, which is never used"]
+  expect waste_in(stages, :only([required("wanted")]))
+    == ["action 3 of 'second' sets b, which is never used"]
 }
 
 test "checks, branches and effects all make use of what they read" {
@@ -77,16 +81,16 @@ test "checks, branches and effects all make use of what they read" {
   expect waste_in([first, step("check", [reads("a")])]).is_empty()
   expect waste_in([first, branch("b", [required("a")], [arm("x", []), arm("y", [])])]).is_empty()
   expect waste_in([first, step("save", [renames("a", "b")], has_effects: true)])
-    == ["'save' sets b, which is never used"]
+    == ["action 1 of 'save' sets b, which is never used"]
 
   expect waste_in([first, step("save", [reads("a"), adds("row", int)], has_effects: true)])
-    == ["'save' sets row, which is never used"]
+    == ["action 2 of 'save' sets row, which is never used"]
 }
 
 test "looking for a field that's always gone is waste, unless it's a fault" {
   first = step("tidy", [renames("a", "b")])
   expect waste_in([first, step("s", [each(deletes("a"), reads_if_present("a"))])], :at_least([]))
-    == ["'s' looks for a, which is never there: 'tidy' renamed a to b"]
+    == ["action 1 of 's' looks for a, which is never there: 'tidy' renamed a to b"]
 
   expect waste_in([first, step("s", [reads("a")])], :at_least([])).is_empty()
   expect waste_in([sometimes("tidy", [deletes("a")]), step("s", [deletes("a")])]).is_empty()
@@ -94,20 +98,35 @@ test "looking for a field that's always gone is waste, unless it's a fault" {
 
 test "a rename's new name can be wasted though the output depends on the old one going" {
   stages = [step("hide", [renames("a", "b")]), step("scrub", [deletes("b")])]
-  expect waste_in(stages, :at_least([])) == ["'hide' sets b, which is never used"]
+  expect waste_in(stages, :at_least([])) == ["action 1 of 'hide' sets b, which is never used"]
   expect report_on(stages).output.shape("a") == :absent
 }
 
 test "a step that sets a field twice has an item for each value that's wasted" {
   stages = [step("s", [adds("a", int), adds("a", int)])]
-  expect waste_in(stages, :only([required("a")])) == ["'s' sets a, which is never used"]
+  expect waste_in(stages, :only([required("a")])) == ["action 1 of 's' sets a, which is never used"]
   expect waste_in(stages).size == 2
 }
 
 test "if a step sets a field twice, the report says which value is wasted" {
   (set, keep) = (adds("a", int), renames("a", "total"))
   wanted = Request.only([required("total")])
-  first_is_wasted = waste_in([step("s", [set, set, keep])], wanted)
-  last_is_wasted = waste_in([step("s", [set, keep, set])], wanted)
-  expect first_is_wasted != last_is_wasted
+  expect waste_in([step("s", [set, set, keep])], wanted)
+    == ["action 1 of 's' sets a, which is never used"]
+
+  expect waste_in([step("s", [set, keep, set])], wanted)
+    == ["action 3 of 's' sets a, which is never used"]
+}
+
+test "a futile lookup names its action too, unless it's a branch's, and comes in order" {
+  stages = [
+    step("s", [adds("a", int), deletes("a"), deletes("a")]),
+    branch("b", [optional("a")], [arm("x", []), arm("y", [])]),
+  ]
+
+  expect waste_in(stages) == [
+    "action 1 of 's' sets a, which is never used",
+    "action 3 of 's' looks for a, which is never there: 's' deleted a",
+    "'b' looks for a, which is never there: 's' deleted a",
+  ]
 }

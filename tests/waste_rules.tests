@@ -1,5 +1,5 @@
 // Checks on random pipelines that the report lists just the work that makes no difference.
-import fieldflow { Action, Request, Step, Waste }
+import fieldflow { Action, Reason, Request, Step, Waste }
 import ./model { Event, Outcome, Sight, is_noticed, is_read, run, target_of }
 import ./samples { fields }
 import ./spots { Spot, is_at }
@@ -17,7 +17,8 @@ fn wasted_value(spot: Spot, request: Request) -> Waste? {
   field = try target_of(action)
   if spot.visits.any(visit => matters(field, visit.after, request)) { return none }
   has_reader = spot.visits.any(visit => is_read(field, visit.after, request))
-  Waste { stage: step.name, field, reason: if has_reader { :feeds_only_waste } else { :unused } }
+  reason: Reason = if has_reader { :feeds_only_waste } else { :unused }
+  Waste { stage: step.name, action: spot.index, field, reason }
 }
 
 // Marks a value and all that's made from it, to see if a mark is ever noticed.
@@ -97,9 +98,10 @@ test "a lookup is called futile exactly if its field is gone on every route" (se
     for spot in trial.spots() {
       :stage(stage) = spot.site else continue
       field = looked_for(spot) else continue
+      action: Size? = if spot.event is :act(_, _) { spot.index } else { none }
       items = spot.pasts(field).filter_map(past => {
         :removed(cause) = past.source else return none
-        Waste { stage, field, reason: :already_gone(cause) }
+        Waste { stage, action, field, reason: :already_gone(cause) }
       })
 
       if items.size < spot.visits.size { continue }
@@ -120,7 +122,7 @@ fn looked_for(spot: Spot) -> Text? {
 test "taking out the wasted work alters nothing that's noticed or requested" (seed: u64) {
   trial = Trial(seed)
   for route in trial.routes {
-    lean_route = route.flat_map(event => without_waste(event, trial.report.waste))
+    lean_route = without_waste(route, trial.report.waste)
     for input in trial.inputs() {
       full = run(route, input, 0, Map())
       lean = run(lean_route, input, 0, Map())
@@ -135,12 +137,28 @@ fn values_noticed(outcome: Outcome) -> List<Sight> {
   outcome.sights.filter(sight => sight.is_noticed and sight.value is not none)
 }
 
+fn without_waste(route: [Event], waste: [Waste]) -> List<Event> {
+  var lean = List<Event>()
+  for at, event in route {
+    if event is :act(step, action) and item_for(step, route[..at], waste) is not none {
+      lean.extend(what_stays(step, action))
+    } else {
+      lean.push(event)
+    }
+  }
+
+  lean
+}
+
+// The first item that names the action which the step does next.
+fn item_for(step: Step, before: [Event], waste: [Waste]) -> Waste? {
+  index = before.count(event => is_at(:stage(step.name), event))
+  waste.first_where(item => item.stage == step.name and item.action == index)
+}
+
 // It's only the setting that's wasted. The step may have another use for what it read, and a rename
 // still has to clear both of its names.
-fn without_waste(event: Event, waste: [Waste]) -> List<Event> {
-  :act(step, action) = event else return [event]
-  is_wasted = waste.any(item => item.stage == step.name and may_mean(item, action))
-  if not is_wasted { return [event] }
+fn what_stays(step: Step, action: Action) -> List<Event> {
   match action {
     :change(need, _) => [:act(step, :read(need))]
     :rename(need, to) => {
@@ -148,14 +166,5 @@ fn without_waste(event: Event, waste: [Waste]) -> List<Event> {
       if step.has_effects { [Event.look(:stage(step.name), need)] + clearing } else { clearing }
     }
     :read(_) | :add(_, _) | :delete(_) => []
-  }
-}
-
-fn may_mean(item: Waste, action: Action) -> Bool {
-  if item.reason is not :already_gone(_) { return target_of(action) == item.field }
-  match action {
-    :read(need) | :change(need, _) | :rename(need, _) => need.field == item.field
-    :delete(field) => field == item.field
-    :add(_, _) => false
   }
 }
