@@ -1,7 +1,7 @@
 import ./helpers { either, report_on, sometimes }
 import fieldflow {
   Request, Stage, adds, arm, branch, changes, deletes, int, optional, reads, reads_if_present,
-  renames, required, step,
+  renames, renames_if_present, required, step,
 }
 
 fn waste_in(stages: [Stage], request: Request = :only([])) -> List<Text> {
@@ -96,10 +96,21 @@ test "looking for a field that's always gone is waste, unless it's a fault" {
   expect waste_in([sometimes("tidy", [deletes("a")]), step("s", [deletes("a")])]).is_empty()
 }
 
-test "a rename's new name can be wasted though the output depends on the old one going" {
-  stages = [step("hide", [renames("a", "b")]), step("scrub", [deletes("b")])]
-  expect waste_in(stages, :at_least([])) == ["action 1 of 'hide' sets b, which is never used"]
-  expect report_on(stages).output.shape("a") == :absent
+test "a wasted rename says that its old name still has to go" {
+  stages = [step("hide", [renames("password", "tmp")]), step("scrub", [deletes("tmp")])]
+  expect report_on(stages).output.shape("password") == :absent
+  expect waste_in(stages, :at_least([])) == [
+    "action 1 of 'hide' sets tmp, which is never used (replace it with deletes of password, tmp)",
+  ]
+}
+
+test "a rename with nothing to move says that its new name still has to go" {
+  stages = [step("s", [deletes("a")]), step("t", [renames_if_present("a", "password")])]
+  expect report_on(stages).output.shape("password") == :absent
+  expect waste_in(stages, :at_least([])) == [
+    "action 1 of 't' looks for a, which is never there: 's' deleted a"
+      + " (replace it with deletes of a, password)",
+  ]
 }
 
 test "a step that sets a field twice has an item for each value that's wasted" {
