@@ -140,8 +140,9 @@ fn values_noticed(outcome: Outcome) -> List<Sight> {
 fn without_waste(route: [Event], waste: [Waste]) -> List<Event> {
   var lean = List<Event>()
   for at, event in route {
-    if event is :act(step, action) and item_for(step, route[..at], waste) is not none {
+    if event is :act(step, action) and item_for(step, route[..at], waste) is some(item) {
       lean.extend(what_stays(step, action))
+      for field in deletes_advised_by("{item}") { lean.push(:act(step, :delete(field))) }
     } else {
       lean.push(event)
     }
@@ -156,15 +157,17 @@ fn item_for(step: Step, before: [Event], waste: [Waste]) -> Waste? {
   waste.first_where(item => item.stage == step.name and item.action == index)
 }
 
-// It's only the setting that's wasted. The step may have another use for what it read, and a rename
-// still has to clear both of its names.
+// This goes by the message, since that's all that a person sees.
+fn deletes_advised_by(message: Str) -> List<Text> {
+  advice = message.cut_text("replace it with deletes of ").1 else return []
+  fields.filter(field => advice.contains(field))
+}
+
+// It's only the setting that's wasted. The step may have another use for what it read.
 fn what_stays(step: Step, action: Action) -> List<Event> {
   match action {
     :change(need, _) => [:act(step, :read(need))]
-    :rename(need, to) => {
-      clearing: List<Event> = [:act(step, :delete(need.field)), :act(step, :delete(to))]
-      if step.has_effects { [Event.look(:stage(step.name), need)] + clearing } else { clearing }
-    }
-    :read(_) | :add(_, _) | :delete(_) => []
+    :rename(need, _) if step.has_effects => [:look(:stage(step.name), need)]
+    else => []
   }
 }
