@@ -3,7 +3,7 @@
 - **A field is added on only some arms of a branch, and is required later. Is that a fault, or a required input?** Asking the input for it would make every run work, but would hide the very mistake that the spec warns of. So it's a fault, unless something else already requires that field of the input.
 - **Is a branch's condition known?** No. Any record may take any arm, whatever it did at other branches. So two branches on the same condition can get a fault for a route that no real record takes.
 - **May the input hold fields that its schema doesn't list?** Yes, of any type, since they have to pass through. So a field that only some arms add comes out as optional and of any type, unless a step or the request says what type it must have.
-- **Does "wasted" mean that a step can be deleted?** No, only that one value needn't be set. A rename is called wasted if its new name is never used, even when the output depends on the old name going, so it has to be replaced by deletes. The alternative is to say nothing of such a rename.
+- **Is a rename wasted if only its removals matter?** Moving the value is, so it's reported, along with the deletes that have to replace it. The alternative is to say nothing of such a rename.
 
 ## Rules that must always hold
 1. A field that the output schema guarantees is there, with the stated type, whichever branches my record takes. One that's produced on only some branches is never guaranteed.

@@ -58,13 +58,13 @@ A type is `bool`, `int`, `float`, `text`, `anything`, one of your own such as `T
 |-|-|
 | `input`, `output` | Schemas. `shape(field)` is `:present(type)`, `:optional(type)` or `:absent`. A record may have other fields too. |
 | `faults` | Each has the `site` where a need may go unmet, the `field`, and a `problem` that names the step or branch behind it: `:missing`, `:maybe_missing`, `:wrong_type` or `:conflict`. |
-| `waste` | Each has a `stage`, the index of its `action` (none for a branch), a `field` and a `reason`: `:unused`, `:feeds_only_waste` or `:already_gone`. Messages count actions from 1. |
+| `waste` | Each has a `stage`, the index of its `action` (none for a branch), a `field` and a `reason`: `:unused`, `:feeds_only_waste` or `:already_gone`. `clears` has the fields to delete in a rename's place. Messages count actions from 1. |
 | `drops` | For each point, the fields that can be dropped there. A point is `:start`, `:after(step)` or `:entering(branch, arm)`. |
 | `last_needed` | For each field that's mentioned, the last points at which it's needed, including `:end` if it's requested and can come out. Each arm may have its own, and so may each value that the field holds. |
 
 Requiring a field that only some arms produce is a fault. If the input is meant to supply it on the other arms, say so by reading it before the branch.
 
-Waste is about one action, and not its whole step. Keep whatever else the step does, including a read that it has another use for. Replace a wasted rename with deletes of both its names, since it removes fields too.
+Waste is about one action, and not its whole step. Keep whatever else the step does, including a read that it has another use for. Replace a wasted rename with the deletes that its item lists, since it removes fields too.
 
 ## What's proved
 These hold for every pipeline and every route through its branches, provided that your steps do what you declared. The claims are in src/analysis.stet and proved.stet, and src/meaning.stet defines a run.
@@ -86,7 +86,7 @@ These hold for every pipeline and every route through its branches, provided tha
 
 **Waste**
 - You can stop setting any or all of the values that are called `:unused` or `:feeds_only_waste`. That alters no requested field, and nothing that a branch, a check or a step with effects reads. A check is a step that adds and changes nothing.
-- That proof supposes that a step's values depend only on what it has read so far, that it keeps its reads, and that a wasted rename still clears both of its names (src/trimming.stet). It leaves out `:already_gone`.
+- That proof supposes that a step's values depend only on what it has read so far, that it keeps its reads, and that you delete the fields in `clears` (src/trimming.stet). It leaves out `:already_gone`.
 
 ## What's only tested
 These are tested on small random pipelines, against a model that follows every route:
@@ -95,7 +95,7 @@ These are tested on small random pipelines, against a model that follows every r
 - Every fault happens to some record on some route, and blames a step or branch that causes it. A conflict blames the last site that narrowed the type.
 - `drops` and `last_needed` leave out no point, and no drop could come one point sooner.
 - All wasted values are found, including those that only feed other wasted values. One that only feeds a step's `:already_gone` change isn't. None is called wasted wrongly if a step lists a read after the value that uses it.
-- A waste item's `field` is the one that its action sets or looks for.
+- A waste item's `field` is the one that its action sets or looks for, and `clears` has only a rename's names.
 - `:already_gone` is reported exactly where a step looks for a field that's gone on every route, and that isn't a fault.
 - Faults, wasted values, drops and last points come in the pipeline's order.
 

@@ -177,7 +177,7 @@ fn Demands.pass_action(
 
   action = step.actions[at]
   if action.target() is some(field) and @on(field).waste is some(reason) {
-    wasted.push(Waste { stage: step.name, action: at, field, reason })
+    wasted.push(Waste { stage: step.name, action: at, field, reason, clears: action.clears() })
   }
 
   @undo(action, for_reading)

@@ -16,8 +16,8 @@ import ./presence {
 import ./schema { Schema }
 import ./slot { Slot, Write }
 
-// A need, and what it finds. If it's a step's, it has the index of its action.
-pub data Use { site: Site, action: Size? = none, need: Need, slot: Slot }
+// A need, and what it finds. If it's a step's, it has its action's index and what that clears.
+pub data Use { site: Site, action: Size? = none, clears: List<Text> = [], need: Need, slot: Slot }
 
 pub spec fn Use.is_met(self, input: Schema) -> Bool { @slot.is_within(wanted_shape(@need), input) }
 
@@ -127,7 +127,7 @@ fn Flow.pass_step(edit self, step: Step, edit trail: Trail) {
     spec middle = self
     spec earlier = trail.uses
     if action.need() is some(need) {
-      trail.uses.push(Use { ..@use(:stage(step.name), need), action: at })
+      trail.uses.push(Use { ..@use(:stage(step.name), need), action: at, clears: action.clears() })
     }
 
     if action is :delete(field) {

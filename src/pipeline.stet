@@ -31,6 +31,12 @@ pub fn Action.target(self) -> Text? {
   }
 }
 
+// The names whose old values a rename does away with, whatever it has to move.
+pub fn Action.clears(self) -> List<Text> {
+  :rename(need, to) = self else return []
+  if need.field == to { [to] } else { [need.field, to] }
+}
+
 pub fn Action.fields(self) -> List<Text> {
   claim every field: Text { result.has(field) == action_mentions(self, field) }
 

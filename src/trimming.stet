@@ -2,7 +2,8 @@
 // step may now read something else, and then it may compute something else. Nothing here is
 // compiled, or calls the analysis.
 import ./meaning {
-  Choices, Record, Sight, State, Value, act, chosen_arm, is_requested, mentions, stage_mentions,
+  Choices, Record, Sight, State, Value, act, action_mentions, chosen_arm, is_requested, mentions,
+  stage_mentions,
 }
 import ./pipeline { Action, Branch, Request, Stage, Step }
 import ./waste { Waste }
@@ -20,8 +21,9 @@ pub spec fn Behavior.value(self, step: Text, at: Int, seen: [Value?]) -> Value {
   found?.value else Value { kind: "", content: 0 }
 }
 
-// An action that no longer sets its field, by its step's name and its index.
-pub data Cut { step: Text, at: Int }
+// An action that no longer sets its field, by its step's name and its index, and the fields that
+// are deleted in its place.
+pub data Cut { step: Text, at: Int, clears: List<Text> }
 
 pub spec fn Cut.applies_to(self, step: Step, at: Int) -> Bool { @step == step.name and @at == at }
 
@@ -73,7 +75,7 @@ pub spec fn perform_actions(
   perform_actions(step, at + 1, behavior, cuts, perform_action(step, at, behavior, cuts, from))
 }
 
-// An action that's cut still reads its field, and a rename still clears both of its names.
+// An action that's cut still reads its field, and deletes those of its fields that the cut lists.
 pub spec fn perform_action(
   step: Step,
   at: Int,
@@ -93,15 +95,11 @@ pub spec fn perform_action(
     }
   }
 
-  record = if not any cut in cuts { cut.applies_to(step, at) } {
-    act(action, behavior.value(step.name, at, seen), State {
-      record: from.record,
-      sights: [],
-    }).record
-  } else if action is :rename(need, to) {
-    from.record.without(need.field).without(to)
+  record = if cuts.first_where(cut => cut.applies_to(step, at)) is some(cut) {
+    from.record.filter((field, _) => not (cut.clears.has(field) and action_mentions(action, field)))
   } else {
-    from.record
+    state = State { record: from.record, sights: [] }
+    act(action, behavior.value(step.name, at, seen), state).record
   }
 
   Progress { record, seen, noticed }
@@ -112,6 +110,7 @@ pub spec fn is_called_wasted(cut: Cut, waste: [Waste]) -> Bool {
     item.stage == cut.step
       and item.action is some(at)
       and at == cut.at
+      and item.clears == cut.clears
       and item.reason is not :already_gone(_)
   }
 }

@@ -1,5 +1,5 @@
 // Work that makes no difference to the requested output.
-import ./flow { Deletion, Trail }
+import ./flow { Deletion, Trail, Use }
 import ./slot { Cause }
 
 pub data Waste {
@@ -8,6 +8,8 @@ pub data Waste {
   action: Size?,
   field: Text,
   reason: Reason,
+  // The fields to delete in the action's place. The output may depend on a rename removing them.
+  clears: List<Text> = [],
 }
 
 pub type Reason =
@@ -21,11 +23,14 @@ pub type Reason =
 pub Waste is Shown {
   fn text(self) -> Text {
     who = if @action is some(at) { "action {at + 1} of '{@stage}'" } else { "'{@stage}'" }
-    match @reason {
+    finding = match @reason {
       :unused => "{who} sets {@field}, which is never used"
       :feeds_only_waste => "{who} sets {@field}, which is only used for other wasted work"
       :already_gone(cause) => "{who} looks for {@field}, which is never there: {cause}"
     }
+
+    if @clears.is_empty() { return finding }
+    "{finding} (replace it with deletes of {@clears.join(", ")})"
   }
 }
 
@@ -34,15 +39,10 @@ pub fn futile_lookups(trail: Trail) -> List<Waste> {
   claim every item in result { item.reason is :already_gone(_) }
 
   var found = Set<Waste>()
-  for use in trail.uses {
-    if use.need.is_required { continue }  // That's a fault instead.
-    if use.site is :stage(stage) and use.slot.gone_because() is some(cause) {
-      found.add(Waste {
-        stage,
-        action: use.action,
-        field: use.need.field,
-        reason: :already_gone(cause),
-      })
+  for Use { site, action, clears, need, slot } in trail.uses {
+    if need.is_required { continue }  // That's a fault instead.
+    if site is :stage(stage) and slot.gone_because() is some(cause) {
+      found.add(Waste { stage, action, field: need.field, reason: :already_gone(cause), clears })
     }
   }
 

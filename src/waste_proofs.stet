@@ -192,15 +192,15 @@ spec fn Demands.precedes_action(
   }
 }
 
-spec fn sets_in_vain(action: Action, after: Demands) -> Bool {
-  action.target() is some(field) and not after.is_useful(field)
+spec fn may_replace(cut: Cut, action: Action, after: Demands) -> Bool {
+  action.target() is some(field) and not after.is_useful(field) and cut.clears == action.clears()
 }
 
 spec fn adds_waste(step: Step, at: Int, after: Demands, earlier: [Waste], later: [Waste]) -> Bool {
   require 0 <= at < step.actions.size
 
   every cut: Cut {
-    is_added = cut.applies_to(step, at) and sets_in_vain(step.actions[at], after)
+    is_added = cut.applies_to(step, at) and may_replace(cut, step.actions[at], after)
     is_called_wasted(cut, later) == (is_called_wasted(cut, earlier) or is_added)
   }
 }
@@ -277,7 +277,7 @@ proof fn action_keeps_agreement(
   }
 
   require every cut in trim.cuts {
-    if cut.applies_to(step, at) { sets_in_vain(step.actions[at], after) }
+    if cut.applies_to(step, at) { may_replace(cut, step.actions[at], after) }
   }
 
   require pair.agrees_inside(before, trim, is_used)

@@ -1,5 +1,4 @@
 // Checks reports on random pipelines against what really happens to records in the model.
-import fieldflow { Waste }
 import ./model { Record, is_read, run }
 import ./samples { fields }
 import ./trials { Trial, many_trials, states_of, with_field }
@@ -164,11 +163,10 @@ test "every value that a step leaves and nothing reads is found" (seed: u64) {
       expect (trial.report.drops.get(point) is some(dropped) and dropped.has(field)) == is_unread
       expect trial.report.last_needed[field].has(point) == is_unread
       if is_unread {
-        expect trial.report.waste.has(Waste {
-          stage: step.name,
-          action: step.actions.size - 1,
-          field,
-          reason: :unused,
+        expect trial.report.waste.any(item => {
+          (item.stage, item.field) == (step.name, field)
+            and item.action == step.actions.size - 1
+            and item.reason == :unused
         })
       }
     }

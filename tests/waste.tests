@@ -35,7 +35,8 @@ test "waste is traced back through the work that feeds it" {
 
   expect waste_in(stages, :only([required("wanted")])) == [
     "action 1 of 'first' sets a, which is only used for other wasted work",
-    "action 1 of 'second' sets b, which is only used for other wasted work",
+    "action 1 of 'second' sets b, which is only used for other wasted work"
+      + " (replace it with deletes of a, b)",
     "action 2 of 'third' sets c, which is never used",
   ]
 }
@@ -50,7 +51,7 @@ test "a value that a step sets and then removes doesn't make its reads useful" {
   expect waste_in(stages, each(Request.only([]), :only([optional("draft")]), :at_least([]))) == [
     "action 1 of 'first' sets a, which is only used for other wasted work",
     "action 2 of 'second' sets draft, which is only used for other wasted work",
-    "action 3 of 'second' sets b, which is never used",
+    "action 3 of 'second' sets b, which is never used (replace it with deletes of draft, b)",
   ]
 }
 
@@ -81,7 +82,7 @@ test "checks, branches and effects all make use of what they read" {
   expect waste_in([first, step("check", [reads("a")])]).is_empty()
   expect waste_in([first, branch("b", [required("a")], [arm("x", []), arm("y", [])])]).is_empty()
   expect waste_in([first, step("save", [renames("a", "b")], has_effects: true)])
-    == ["action 1 of 'save' sets b, which is never used"]
+    == ["action 1 of 'save' sets b, which is never used (replace it with deletes of a, b)"]
 
   expect waste_in([first, step("save", [reads("a"), adds("row", int)], has_effects: true)])
     == ["action 2 of 'save' sets row, which is never used"]

@@ -18,7 +18,12 @@ fn wasted_value(spot: Spot, request: Request) -> Waste? {
   if spot.visits.any(visit => matters(field, visit.after, request)) { return none }
   has_reader = spot.visits.any(visit => is_read(field, visit.after, request))
   reason: Reason = if has_reader { :feeds_only_waste } else { :unused }
-  Waste { stage: step.name, action: spot.index, field, reason }
+  Waste { stage: step.name, action: spot.index, field, reason, clears: renamed_by(spot.event) }
+}
+
+fn renamed_by(event: Event) -> List<Text> {
+  :act(_, :rename(need, to)) = event else return []
+  Set.of([need.field, to]).keys()
 }
 
 // Marks a value and all that's made from it, to see if a mark is ever noticed.
@@ -101,7 +106,7 @@ test "a lookup is called futile exactly if its field is gone on every route" (se
       action: Size? = if spot.event is :act(_, _) { spot.index } else { none }
       items = spot.pasts(field).filter_map(past => {
         :removed(cause) = past.source else return none
-        Waste { stage, action, field, reason: :already_gone(cause) }
+        Waste { stage, action, field, reason: :already_gone(cause), clears: renamed_by(spot.event) }
       })
 
       if items.size < spot.visits.size { continue }
