@@ -64,7 +64,7 @@ A type is `bool`, `int`, `float`, `text`, `anything`, one of your own such as `T
 
 Requiring a field that only some arms produce is a fault. If the input is meant to supply it on the other arms, say so by reading it before the branch.
 
-Waste is about one action, and not its whole step. Keep whatever else the step does, including a read that it has another use for. Replace a wasted rename with the deletes that its item lists, since it removes fields too.
+Waste is about one action, and not its whole step. Keep whatever else the step does, including a read that it has another use for. Replace a wasted rename with the deletes that its item lists, since it removes fields too. A `:feeds_only_waste` value is still read, so take out those reads first, or their step may fail for lack of it. Once they're gone, a new report calls it `:unused`.
 
 ## What's proved
 These hold for every pipeline and every route through its branches, provided that your steps do what you declared. The claims are in src/analysis.stet and proved.stet, and src/meaning.stet defines a run.
@@ -85,8 +85,8 @@ These hold for every pipeline and every route through its branches, provided tha
 - A field that no step or branch mentions comes out unchanged, whichever of those drops you make. Unless the request names it, it isn't in the schemas or in `last_needed` either.
 
 **Waste**
-- You can stop setting any or all of the values that are called `:unused` or `:feeds_only_waste`. That alters no requested field, and nothing that a branch, a check or a step with effects reads. A check is a step that adds and changes nothing.
-- That proof supposes that a step's values depend only on what it has read so far, that it keeps its reads, and that you delete the fields in `clears` (src/trimming.stet). It leaves out `:already_gone`.
+- Leaving unset any or all of the values that are called `:unused` or `:feeds_only_waste` alters no requested field, and nothing that a branch, a check or a step with effects reads. A check is a step that adds and changes nothing.
+- That proof supposes that a step's values depend only on what it has read so far, that it keeps its reads, and that you delete the fields in `clears` (src/trimming.stet). It also supposes that a step carries on if a wasted value that it reads is missing or of the wrong type, so it doesn't say that no step fails. It leaves out `:already_gone`.
 
 ## What's only tested
 These are tested on small random pipelines, against a model that follows every route:
@@ -95,6 +95,7 @@ These are tested on small random pipelines, against a model that follows every r
 - Every fault happens to some record on some route, and blames a step or branch that causes it. A conflict blames the last site that narrowed the type.
 - `drops` and `last_needed` leave out no point, and no drop could come one point sooner.
 - All wasted values are found, including those that only feed other wasted values. One that only feeds a step's `:already_gone` change isn't. None is called wasted wrongly if a step lists a read after the value that uses it.
+- Taking out the `:unused` values alters nothing that any step reads.
 - A waste item's `field` is the one that its action sets or looks for, and `clears` has only a rename's names.
 - `:already_gone` is reported exactly where a step looks for a field that's gone on every route, and that isn't a fault.
 - Faults, wasted values, drops and last points come in the pipeline's order.

@@ -15,7 +15,7 @@ pub data Waste {
 pub type Reason =
   // The field is added, changed or given this name, and then nothing reads that value.
   | unused
-  // The value is read, but only to make others that are wasted.
+  // The value is read, but only to make others that are wasted. Those reads have to go first.
   | feeds_only_waste
   // The field is deleted, or used if it's present, but it has been removed on every route.
   | already_gone(Cause)

@@ -41,6 +41,15 @@ test "waste is traced back through the work that feeds it" {
   ]
 }
 
+test "a value that feeds waste can only go after the reads of it" {
+  scrub = step("scrub", [deletes("a")])
+  feed = step("feed", [adds("a", int)])
+  waste = step("waste", [reads("a"), adds("b", int)])
+  expect report_on([scrub, feed, waste], :only([])).waste[0].reason == :feeds_only_waste
+  expect report_on([scrub, waste], :only([])).faults.size == 1
+  expect report_on([scrub, feed], :only([])).waste[0].reason == :unused
+}
+
 test "a value that a step sets and then removes doesn't make its reads useful" {
   stages = [
     step("first", [adds("a", int)]),

@@ -137,6 +137,19 @@ test "taking out the wasted work alters nothing that's noticed or requested" (se
   }
 }
 
+// The waste claim lets a run carry on past a missing field, but a real step would fail there.
+test "taking out the unused values alters nothing that even a wasted step reads" (seed: u64) {
+  trial = Trial(seed)
+  unused = trial.report.waste.filter(item => item.reason == :unused)
+  for route in trial.routes {
+    lean_route = without_waste(route, unused)
+    for input in trial.inputs() {
+      full = run(route, input, 0, Map())
+      expect run(lean_route, input, 0, Map()).sights.all(sight => full.sights.has(sight))
+    }
+  }
+}
+
 // A futile lookup finds nothing, and one that has been taken out finds nothing either.
 fn values_noticed(outcome: Outcome) -> List<Sight> {
   outcome.sights.filter(sight => sight.is_noticed and sight.value is not none)
