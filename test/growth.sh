@@ -1,0 +1,20 @@
+#!/bin/sh
+# Checks how the work grows when a pipeline doubles. It's counted and not timed, so that a busy
+# machine gets the same answer.
+set -e
+
+families() { echo ":each_optional, :own_field, :in_a_row, :read_any"; }
+
+mkdir -p tmp
+families | sed 's/.*/analyze_family(&, each(80, 160))/' |
+  stet eval test/growth/families.stet --cost --for 5m |
+  awk '/cost for 80:/ { small = $4 } /cost for 160:/ { print $4 / small }' > tmp/growth.txt
+
+# Twice the uses of twice the sources is four times the work. If each use narrows each field of the
+# input by a union that's twice as wide, it's eight times. The limits allow for a logarithm.
+families | paste - tmp/growth.txt | awk -F '\t' '
+  { limit = $1 ~ /own_field.*read_union/ ? 10 : 5 }
+  $2 == "" { print "not measured: " $1; failed++ }
+  $2 + 0 > limit { printf "%.1f times the work: %s\n", $2, $1; failed++ }
+  END { printf "%d of %d families failed\n", failed, NR; exit failed > 0 }
+'
