@@ -3,7 +3,17 @@
 # machine gets the same answer.
 set -e
 
-families() { echo ":each_optional, :own_field, :in_a_row, :read_any"; }
+families() {
+  for setters in each_optional side_by_side nested; do
+    for source in own_field own_type; do
+      for users in in_a_row each_optional side_by_side nested; do
+        for use in read_any read_int read_union change; do
+          echo ":$setters, :$source, :$users, :$use"
+        done
+      done
+    done
+  done
+}
 
 mkdir -p tmp
 families | sed 's/.*/analyze_family(&, each(80, 160))/' |
