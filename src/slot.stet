@@ -84,35 +84,33 @@ pub fn Origin.shape(self, input: Schema) -> Shape {
   }
 }
 
-// Whether two origins differ only in which step they name.
-fn Origin.is_like(self, other: Origin) -> Bool {
-  match (self, other) {
-    (:input(a), :input(b)) => a == b
-    (:changed_input(a, first), :changed_input(b, second)) => a == b and first.type == second.type
-    (:written(first), :written(second)) => first.type == second.type
-    (:removed(_), :removed(_)) => true
-    else => false
+// What two origins share if they differ only in which step they name.
+type Likeness = input(Text) | changed_input(Text, Type) | written(Type) | removed
+
+fn Origin.likeness(self) -> Likeness {
+  match self {
+    :input(field) => :input(field)
+    :changed_input(field, write) => :changed_input(field, write.type)
+    :written(write) => :written(write.type)
+    :removed(_) => :removed
   }
 }
 
-// A branch that leaves a field up to this field of the input on some arms, but not on all.
-pub data Split { input_field: Text, branch: Text }
-
 pub type Slot {
-  // Of origins that are alike, only the first is kept. One is enough to explain a fault, and the
-  // list then doesn't grow with the length of the pipeline.
+  // Of origins that are alike, a branch keeps only the first. One is enough to explain a fault, and
+  // the list then doesn't grow with the length of the pipeline.
   pub readonly origins: List<Origin>,
-  pub readonly splits: List<Split> = [],
+  // For a field of the input, the first branch that left the slot up to it on only some arms.
+  pub readonly splits: Map<Text, Text> = Map(),
 }
   // A source has a split exactly if it isn't the only one.
   claim has_right_splits(@origins, @splits)
 
-pub spec fn has_right_splits(origins: [Origin], splits: [Split]) -> Bool {
+pub spec fn has_right_splits(origins: [Origin], splits: Map<Text, Text>) -> Bool {
   opaque
   every origin in origins {
     if origin.input_field() is some(field) {
-      (every split in splits { split.input_field != field })
-        == every other in origins { other.is_gone_without(field) }
+      splits.has(field) != every other in origins { other.is_gone_without(field) }
     }
   }
 }
@@ -132,7 +130,7 @@ pub spec fn Slot.explains(self, input: Record, value: Value?) -> Bool {
 
 pub spec fn Slot.cites(self, citation: Citation) -> Bool {
   (any origin in @origins { origin.cites(citation) })
-    or any split in @splits { citation == :cause(:only_some_arms(split.branch)) }
+    or any _, branch in @splits { citation == :cause(:only_some_arms(branch)) }
 }
 
 pub fn Slot.of(take origin: Origin) -> Slot { Slot { origins: [origin] } }
@@ -174,7 +172,7 @@ pub fn Slot.split_by(self, input_field: Str) -> Text? {
     (result is none) == @is_gone_without(input_field)
   }
 
-  @splits.first_where(split => split.input_field == input_field)?.branch
+  @splits.get(input_field)
 }
 
 pub fn Slot.changed(self, write: Write) -> Slot {
@@ -230,68 +228,67 @@ pub fn Slot.joined(ends: [Slot], branch: Str) -> Slot {
 
 fn joined_origins(ends: [Slot]) -> List<Origin> {
   claim every end in ends {
-    every origin in end.origins {
-      any kept in result { kept.is_like(origin) }
-    }
+    every origin in end.origins { has_like(result, origin.likeness()) }
   }
 
   claim every kept in result {
     any end in ends { end.origins.has(kept) }
   }
 
-  var origins = List<Origin>()
+  var origins = List<Origin>(), seen = Set<Likeness>()
   for end in ends {
+    invariant every likeness: Likeness { seen.has(likeness) == has_like(origins, likeness) }
+
     for origin in end.origins {
-      if not origins.any(kept => kept.is_like(origin)) { origins.push(origin) }
+      invariant every likeness: Likeness { seen.has(likeness) == has_like(origins, likeness) }
+
+      if seen.put(origin.likeness()) { origins.push(origin) }
     }
   }
 
   origins
 }
 
-spec fn is_split_of(ends: [Slot], split: Split) -> Bool {
-  opaque
-  any end in ends { end.splits.has(split) }
+spec fn has_like(origins: [Origin], likeness: Likeness) -> Bool {
+  any origin in origins { origin.likeness() == likeness }
 }
 
-fn joined_splits(ends: [Slot], origins: [Origin], branch: Str) -> List<Split> {
+spec fn is_split_by(ends: [Slot], field: Text, branch: Text) -> Bool {
+  opaque
+  any end in ends { end.splits.get(field) == branch }
+}
+
+fn joined_splits(ends: [Slot], origins: [Origin], branch: Str) -> Map<Text, Text> {
   claim has_right_splits(origins, result)
-  claim every split in result { split.branch == branch or is_split_of(ends, split) }
+  claim every field, first in result { first == branch or is_split_by(ends, field, first) }
 
-  if has_one_source(origins) { return [] }
+  if has_one_source(origins) { return Map() }
 
-  var first_splits = earlier_splits(ends)
+  var splits = earlier_splits(ends)
   for at, origin in origins {
     invariant every done in origins[..at] {
-      if done.input_field() is some(field) { first_splits.has(field) }
+      if done.input_field() is some(field) { splits.has(field) }
     }
 
-    invariant every field, split in first_splits {
-      split.input_field == field and (split.branch == branch or is_split_of(ends, split))
-    }
+    invariant every field, first in splits { first == branch or is_split_by(ends, field, first) }
 
     input_field = origin.input_field() else continue
-    _ = first_splits.get_or_insert(input_field, Split { input_field, branch })
-  }
-
-  splits = first_splits.values()
-  prove every field: Text {
-    if first_splits.get(field) is some(split) { splits.has(split) and split.input_field == field }
+    _ = splits.get_or_insert(input_field, branch)
   }
 
   splits
 }
 
 // The first split that any arm has for each field of the input.
-fn earlier_splits(ends: [Slot]) -> Map<Text, Split> {
-  claim every field, split in result { split.input_field == field and is_split_of(ends, split) }
+fn earlier_splits(ends: [Slot]) -> Map<Text, Text> {
+  claim every field, branch in result { is_split_by(ends, field, branch) }
 
-  var first_splits = Map<Text, Split>()
+  var splits = Map<Text, Text>()
   for end in ends {
-    for split in end.splits { _ = first_splits.get_or_insert(split.input_field, split) }
+    for field, branch in end.splits { _ = splits.get_or_insert(field, branch) }
   }
 
-  first_splits
+  splits
 }
 
 // Whether the origins that may be there all come from steps, or all from one field of the input.
