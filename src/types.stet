@@ -3,6 +3,7 @@
 
 // The kinds are sorted and distinct, so that == compares types. An empty list sets no limit.
 pub type Type { pub readonly kinds: List<Text> }
+  claim @kinds.is_sorted()
 
 pub Type is Equal
 
@@ -25,13 +26,20 @@ pub fn Type.is_anything(self) -> Bool { @kinds.is_empty() }
 
 pub fn Type.allows(self, kind: Str) -> Bool { @is_anything() or @kinds.has(kind) }
 
+// A binary search, since comparing two types looks up each kind of one in the other.
+fn Type.lists(self, kind: Str) -> Bool {
+  claim result == @kinds.has(kind)
+
+  @kinds.get(@kinds.partition_point(other => other < kind)) == kind
+}
+
 // Whether every value of this type is also one of the other.
 pub fn Type.fits(self, other: Type) -> Bool {
   claim every kind: Text {
     if result and @allows(kind) { other.allows(kind) }
   }
 
-  other.is_anything() or (not @is_anything() and @kinds.all(kind => other.allows(kind)))
+  other.is_anything() or (not @is_anything() and @kinds.all(kind => other.lists(kind)))
 }
 
 // The type that allows whatever either of these does.
@@ -39,7 +47,7 @@ pub fn Type.union(take self, other: Type) -> Type {
   claim every kind: Text { result.allows(kind) == (@allows(kind) or other.allows(kind)) }
 
   if @is_anything() or other.is_anything() { return Type.anything() }
-  var kinds = @kinds + other.kinds.filter(kind => not @kinds.has(kind))
+  var kinds = @kinds + other.kinds.filter(kind => not @lists(kind))
   kinds.sort()
   Type { kinds }
 }
@@ -51,6 +59,7 @@ pub fn Type.intersection(self, other: Type) -> Type? {
   }
 
   if @is_anything() { return other }
-  kinds = @kinds.filter(kind => other.allows(kind))
+  if other.is_anything() { return self }
+  kinds = @kinds.filter(kind => other.lists(kind))
   if kinds.is_empty() { none } else { Type { kinds } }
 }
