@@ -49,7 +49,11 @@ pub fn find(uses: [Use], input: Schema, requirements: Map<Text, Requirement>) ->
   }
 
   var faults = List<Fault>()
-  for use in uses {
+  for at, use in uses {
+    invariant if faults.is_empty() {
+      every done in uses[..at] { done.is_met(input) }
+    }
+
     for problem in problems(use, input, requirements) {
       faults.push(Fault { site: use.site, field: use.need.field, problem })
     }
