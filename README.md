@@ -33,7 +33,7 @@ price can go after 'total'
 `"{report}"` is a summary for people to read. demo/main.stet prints one for a longer pipeline, and you can build it with `stet build demo/main.stet -o tmp/demo`.
 
 ## Declaring a pipeline
-`step(name, actions)` does its actions in order. If a step that sets fields also saves, sends or filters records, add `has_effects: true`, so that the work which feeds it isn't called wasted.
+`step(name, actions)` does its actions in order. If a step that sets fields also saves, sends or filters records, add `has_effects: true`, so that the work which feeds it isn't called wasted. Any such step has to declare a read of each field that it saves or sends, or the report may suggest dropping that field first.
 
 | Action | What the step does |
 |-|-|
@@ -98,8 +98,10 @@ These are tested on small random pipelines, against a model that follows every r
 - Taking out the `:unused` values alters nothing that any step reads.
 - A waste item's `field` is the one that its action sets or looks for, and `clears` has only a rename's names.
 - `:already_gone` is reported exactly where a step looks for a field that's gone on every route, and that isn't a fault.
-- Faults, wasted values, drops and last points come in the pipeline's order.
+- Faults, wasted values, drops and last points come in the pipeline's order, and none is listed twice.
 
 Examples test the functions that build declarations, the refusal of invalid pipelines, and the messages.
 
-`analyze` isn't proved never to panic, and a few of its internal assumptions are checked at run time. test/large.stet tries 100,000 steps, 100,000 branches in a row, 1,000 arms and 1,000 nested branches, each of which takes under a second. The time grows with the square of the nesting depth, and with a branch's arms times its fields.
+`analyze` isn't proved never to panic, and a few of its internal assumptions are checked at run time. Nesting has no limit of its own, so a million nested branches run out of stack.
+
+test/large.stet tries 100,000 steps, 100,000 branches in a row, 1,000 arms and 1,000 nested branches, each of which takes under a second. Time and memory can grow with the square of the nesting depth, with a branch's arms times its fields, and with a field's different sources times the stages that use it. So 2,000 sources and 2,000 readers take about 2 s and 1 GB. A wide union multiplies the time by its width. test/growth.sh checks how the work grows.

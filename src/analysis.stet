@@ -61,6 +61,7 @@ pub fn analyze(declared: Pipeline, request: Request) -> Report {
   }
 
   // Wasted values can be left unset, and no requested field, check, effect or branch will notice.
+  // A wasted step that reads one may, so its reads have to go first.
   claim can_be_cut(result.waste, declared.stages, request)
 
   var end = Flow(), trail = Trail {}
