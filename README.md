@@ -33,7 +33,7 @@ price can go after 'total'
 `"{report}"` is a summary for people to read. demo/main.stet prints one for a longer pipeline, and you can build it with `stet build demo/main.stet -o tmp/demo`.
 
 ## Declaring a pipeline
-`step(name, actions)` does its actions in order. If a step that sets fields also saves, sends or filters records, add `has_effects: true`, so that the work which feeds it isn't called wasted. Any such step has to declare a read of each field that it saves or sends, or the report may suggest dropping that field first.
+`step(name, actions)` does its actions in order. If a step that sets fields also saves, sends or filters records, add `has_effects: true`, so that the work which feeds it isn't called wasted. Every step has to declare a read of each field that it saves or sends, or the report may suggest dropping that field first.
 
 | Action | What the step does |
 |-|-|

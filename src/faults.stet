@@ -50,6 +50,7 @@ pub fn find(uses: [Use], input: Schema, requirements: Map<Text, Requirement>) ->
 
   var faults = List<Fault>()
   for at, use in uses {
+    // Each use that isn't met adds at least one fault.
     invariant if faults.is_empty() {
       every done in uses[..at] { done.is_met(input) }
     }

@@ -238,7 +238,6 @@ proof fn track_branch(
     }
 
     prove inner.spans_stage(:branch(branch)) and start.has_gaps(inner, gaps)
-    prove every i in 0..ends.size { ends[i].has_gaps(inner, gaps.after(branch.arms[i].stages)) }
     prove every field: Text {
       if probe.scope.has(field) {
         after.slot(field).is_gone() == next.anyway.has(field)

@@ -240,8 +240,6 @@ fn joined_origins(ends: [Slot]) -> List<Origin> {
     invariant every likeness: Likeness { seen.has(likeness) == has_like(origins, likeness) }
 
     for origin in end.origins {
-      invariant every likeness: Likeness { seen.has(likeness) == has_like(origins, likeness) }
-
       if seen.put(origin.likeness()) { origins.push(origin) }
     }
   }
@@ -269,8 +267,6 @@ fn joined_splits(ends: [Slot], origins: [Origin], branch: Str) -> Map<Text, Text
     invariant every done in origins[..at] {
       if done.input_field() is some(field) { splits.has(field) }
     }
-
-    invariant every field, first in splits { first == branch or is_split_by(ends, field, first) }
 
     input_field = origin.input_field() else continue
     _ = splits.get_or_insert(input_field, branch)

@@ -142,11 +142,6 @@ proof fn guard_one_more(
   claim before.guard(stages, after, first, later)
 
   first_and_rest(stages)
-  in_rest = Gain { earlier: first, later: earlier }
-
-  prove every cut: Cut {
-    not in_rest.loses(cut) and Int(in_rest.has(cut)) <= places(stages[1..], :after(cut.step))
-  }
 }
 
 // Whether a step's first few actions leave a value that they computed in the field.
@@ -462,10 +457,6 @@ proof fn guard_branch(
     steps_named(name, branch, starts.size) == stage_places(:branch(branch), :after(name))
   }
 
-  prove every cut: Cut {
-    not gain.loses(cut) and Int(gain.has(cut)) <= stage_places(:branch(branch), :after(cut.step))
-  }
-
   prove every trim: Trim {
     every pair: Pair {
       if trim.suits_stage(:branch(branch), gain) and pair.agrees(before, trim) {
@@ -490,7 +481,6 @@ proof fn guard_branch(
     // The arm that's taken accounts for the branch's fields, and the others don't change.
     prove inner.suits_arms(branch, starts.size, gain) and entered.agrees(starts[at], inner)
     prove entered.after(branch.arms[at].stages, inner).agrees(end, inner)
-    prove next.agrees(end, inner)
     prove every field: Text {
       if not fields.has(field) {
         next.full.record.get(field) == pair.full.record.get(field)
