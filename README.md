@@ -87,6 +87,7 @@ These hold for every pipeline and every route through its branches, provided tha
 **Waste**
 - Leaving unset any or all of the values that are called `:unused` or `:feeds_only_waste` alters no requested field, and nothing that a branch, a check or a step with effects reads. A check is a step that adds and changes nothing.
 - That proof supposes that a step's values depend only on what it has read so far, that it keeps its reads, and that you delete the fields in `clears` (src/trimming.stet). It also supposes that a step carries on if a wasted value that it reads is missing or of the wrong type, so it doesn't say that no step fails. It leaves out `:already_gone`.
+- An `:unused` or `:feeds_only_waste` item names a step and an action that you declared, and its `field` is the one that this action sets.
 
 ## What's only tested
 These are tested on small random pipelines, against a model that follows every route:
@@ -96,7 +97,7 @@ These are tested on small random pipelines, against a model that follows every r
 - `drops` and `last_needed` leave out no point, and no drop could come one point sooner.
 - All wasted values are found, including those that only feed other wasted values. One that only feeds a step's `:already_gone` change isn't. None is called wasted wrongly if a step lists a read after the value that uses it.
 - Taking out the `:unused` values alters nothing that any step reads.
-- A waste item's `field` is the one that its action sets or looks for, and `clears` has only a rename's names.
+- An `:already_gone` item's `field` is the one that its action looks for, and `clears` has only a rename's names.
 - `:already_gone` is reported exactly where a step looks for a field that's gone on every route, and that isn't a fault.
 - Faults, wasted values, drops and last points come in the pipeline's order, and none is listed twice.
 

@@ -1,5 +1,5 @@
 // Runs the passes, and puts their findings together.
-import ./citations { declares }
+import ./citations { declares, sets }
 import ./demand { Demands, Drop }
 import ./faults
 import ./flow { Deletion, Flow, Trail }
@@ -64,6 +64,11 @@ pub fn analyze(declared: Pipeline, request: Request) -> Report {
   // A wasted step that reads one may, so its reads have to go first.
   claim can_be_cut(result.waste, declared.stages, request)
 
+  // A wasted value is reported under the field that its action sets.
+  claim every item in result.waste {
+    item.reason is :already_gone(_) or sets(declared.stages, item)
+  }
+
   var end = Flow(), trail = Trail {}
   end.pass(declared.stages, edit trail)
   prove every deletion in trail.deletions {
@@ -123,6 +128,8 @@ fn all_waste(trail: Trail, found_backward: [Waste], declared: Pipeline) -> List<
   claim every cut: Cut {
     is_called_wasted(cut, result) == is_called_wasted(cut, found_backward)
   }
+
+  claim every item in result { item.reason is :already_gone(_) or found_backward.has(item) }
 
   var items = futile_lookups(trail) + found_backward.reversed()
   items.sort_by(item => (position_of(:after(item.stage), declared), item.action else 0))

@@ -1,8 +1,9 @@
 // The things that a report can point to, and what it takes for a pipeline to have declared one.
 // Nothing here is compiled, or calls the analysis.
 import ./meaning { action_mentions, mentions, stage_mentions }
-import ./pipeline { Action, Stage }
+import ./pipeline { Action, Stage, Step }
 import ./slot { Cause, Write }
+import ./waste { Waste }
 
 pub type Citation = input(Text) | write(Write) | cause(Cause)
 
@@ -36,5 +37,27 @@ pub spec fn action_declares(step: Text, action: Action, citation: Citation) -> B
       name == step and action is :rename(need, target) and need.field == from and target == to
     }
     :cause(:only_some_arms(_)) => false
+  }
+}
+
+// Whether the stages have the step and the action that the item names, and that sets its field.
+pub spec fn sets(stages: [Stage], item: Waste) -> Bool {
+  any stage in stages { stage_sets(stage, item) }
+}
+
+pub spec fn stage_sets(stage: Stage, item: Waste) -> Bool {
+  match stage {
+    :step(step) => step_sets(step, item)
+    :branch(branch) => any arm in branch.arms { sets(arm.stages, item) }
+  }
+}
+
+pub spec fn step_sets(step: Step, item: Waste) -> Bool {
+  at = item.action else return false
+  action = step.actions.get(at) else return false
+  item.stage == step.name and match action {
+    :add(field, _) | :rename(_, field) => item.field == field
+    :change(need, _) => item.field == need.field
+    :read(_) | :delete(_) => false
   }
 }

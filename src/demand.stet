@@ -3,6 +3,7 @@
 
 part demand_proofs, waste_proofs
 
+import ./citations { sets, stage_sets, step_sets }
 import ./liveness {
   arm_places, places, stage_places, may_drop, removes, needed_by_action, needed_by_actions,
   needed_by_stage, needed_by_stages, spare_is_harmless, spare_places, stage_ignores,
@@ -35,6 +36,7 @@ pub fn find(declared: Pipeline, request: Request, expected_inputs: [Text]) -> Fi
   proved require every field in expected_inputs { mentions(declared.stages, field) }
   claim every drop in result.drops { drop.is_harmless(declared.stages, request) }
   claim can_be_cut(result.waste, declared.stages, request)
+  claim every item in result.waste { sets(declared.stages, item) }
 
   var start = Demands.at_end(request), found = Findings {}
   spec end = start
@@ -88,6 +90,7 @@ fn Demands.pass(edit self, stages: [Stage], edit found: Findings) {
   claim @precedes(stages, old self)
   claim adds_safe_drops(old found.drops, found.drops, stages, old self)
   claim @guard(stages, old self, old found.waste, found.waste)
+  claim every item in found.waste { (old found.waste).has(item) or sets(stages, item) }
 
   for at, stage in reverse stages {
     // The demands sum up the stages that come later.
@@ -120,6 +123,7 @@ fn Demands.pass_step(edit self, step: Step, edit found: Findings) {
   claim @precedes_stage(:step(step), old self)
   claim stage_adds_safe_drops(old found.drops, found.drops, :step(step), old self)
   claim @guard_stage(:step(step), old self, old found.waste, found.waste)
+  claim every item in found.waste { (old found.waste).has(item) or stage_sets(:step(step), item) }
 
   (left, removed) = fields_used_by(step)
   spare = left.filter(field => not @is_needed(field))
@@ -174,6 +178,7 @@ fn Demands.pass_action(
     old self,
   )
   claim adds_waste(step, at, old self, old wasted, wasted)
+  claim every item in wasted { (old wasted).has(item) or step_sets(step, item) }
 
   action = step.actions[at]
   if action.target() is some(field) and @on(field).waste is some(reason) {
@@ -251,6 +256,9 @@ fn Demands.pass_branch(edit self, branch: Branch, edit found: Findings) {
   claim @precedes_stage(:branch(branch), old self)
   claim stage_adds_safe_drops(old found.drops, found.drops, :branch(branch), old self)
   claim @guard_stage(:branch(branch), old self, old found.waste, found.waste)
+  claim every item in found.waste {
+    (old found.waste).has(item) or stage_sets(:branch(branch), item)
+  }
 
   // The arms get only the fields that the branch mentions, so a wide record costs nothing here.
   var fields = Set<Text>()
