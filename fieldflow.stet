@@ -63,7 +63,10 @@ pub fn branch(name: Str, take needs: List<Need>, take arms: List<Arm>) -> Stage 
   :branch(pipeline.Branch { name, needs, arms })
 }
 
-pub fn arm(name: Str, take stages: List<Stage>) -> Arm { Arm { name, stages } }
+// If an arm stops, its stages run, and then the record leaves the whole pipeline.
+pub fn arm(name: Str, take stages: List<Stage>, stops: Bool = false) -> Arm {
+  Arm { name, stages, stops }
+}
 
 // A field that has to be there, for a branch or for the output.
 pub fn required(field: Str, type: Type = anything) -> Need {

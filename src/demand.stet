@@ -13,7 +13,7 @@ import ./meaning {
   Record, action_mentions, chosen_arm, branch_has_arms, branch_mentions, has_arms, is_requested,
   mentions, stage_mentions,
 }
-import ./pipeline { Action, Pipeline, Branch, Need, Point, Request, Stage, Step, position_of }
+import ./pipeline { Action, Arm, Pipeline, Branch, Need, Point, Request, Stage, Step, position_of }
 import ./trimming {
   Behavior, Cut, Progress, can_be_cut, decide, go_unnoticed, is_called_wasted, is_check, perform,
   perform_action, perform_actions, perform_stage, stage_skips,
@@ -274,7 +274,7 @@ fn Demands.pass_branch(edit self, branch: Branch, edit found: Findings) {
     invariant guard_arms(starts, branch, end, old found.waste, found.waste)
 
     spec earlier = found
-    var start = end
+    var start = end.after_arm(arm)
     start.pass(arm.stages, edit found)
     proof guard_arm(starts, start, branch, end, old found.waste, earlier.waste, found.waste)
     starts.push(start)
@@ -293,6 +293,11 @@ fn Demands.pass_branch(edit self, branch: Branch, edit found: Findings) {
     proof entry_drop_is_safe(branch, at, starts[at], end, old self, drop)
     found.drops.push(drop)
   }
+}
+
+// The demands at the end of an arm, if these are the ones past its branch.
+fn Demands.after_arm(self, arm: Arm) -> Demands {
+  if arm.stops { Demands { fields: Map(), others: :unneeded } } else { self }
 }
 
 fn Demands.join(edit self, starts: [Demands], fields: Set<Text>, needs: [Need]) {

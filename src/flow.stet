@@ -197,7 +197,7 @@ fn Flow.pass_branch(edit self, branch: Branch, edit trail: Trail) {
     var end = start
     end.pass(arm.stages, edit trail)
     proof track_arm(start, branch, ends, end, noted, earlier, trail.uses)
-    ends.push(end)
+    if not arm.stops { ends.push(end) }
   }
 
   @join(ends, fields, branch.name)

@@ -53,7 +53,9 @@ pub data Step { name: Text, actions: List<Action>, has_effects: Bool = false }
 
 // A branch reads some fields, and then sends the record down exactly one of its arms.
 pub data Branch { name: Text, needs: List<Need>, arms: List<Arm> }
-pub data Arm { name: Text, stages: List<Stage> }
+
+// If an arm stops, a record leaves the whole pipeline once the arm's stages have run.
+pub data Arm { name: Text, stages: List<Stage>, stops: Bool = false }
 
 pub type Stage = step(Step) | branch(Branch)
 
@@ -118,7 +120,11 @@ pub Point is Shown {
 
 // Reports tell places apart by name, so names can't repeat. A branch with one arm is refused
 // because it looks like an `if` with no `else`, but its arm's fields would be guaranteed.
-pub type InvalidPipeline = repeated_name(Text) | repeated_arm(Text, Text) | too_few_arms(Text)
+pub type InvalidPipeline =
+  | repeated_name(Text)
+  | repeated_arm(Text, Text)
+  | too_few_arms(Text)
+  | all_arms_stop(Text)
 
 pub InvalidPipeline is Shown {
   fn text(self) -> Text {
@@ -126,6 +132,7 @@ pub InvalidPipeline is Shown {
       :repeated_name(name) => "more than one step or branch is named '{name}'"
       :repeated_arm(branch, arm) => "'{branch}' has more than one arm named '{arm}'"
       :too_few_arms(branch) => "'{branch}' needs at least two arms, though one may be empty"
+      :all_arms_stop(branch) => "every arm of '{branch}' stops, so no record could get past it"
     }
   }
 }
@@ -170,6 +177,7 @@ fn check_branch(branch: Branch, edit seen: Set<Point>) fails InvalidPipeline {
 
   if not seen.add(:after(branch.name)) { fail :repeated_name(branch.name) }
   if branch.arms.size < 2 { fail :too_few_arms(branch.name) }
+  if branch.arms.all(arm => arm.stops) { fail :all_arms_stop(branch.name) }
   for at, arm in branch.arms {
     invariant every point: Point {
       count = branch.arms[..at].sum(done => arm_places(branch.name, done, point))

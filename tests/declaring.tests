@@ -21,7 +21,14 @@ test "a branch needs two arms with different names" {
   expect Pipeline([branch("a", [], [arm("x", []), arm("x", [])])]) fails :repeated_arm("a", "x")
 }
 
+test "a branch needs an arm that doesn't stop, at any depth" {
+  dead_end = branch("a", [], [arm("x", [], stops: true), arm("y", [], stops: true)])
+  expect Pipeline([each(dead_end, yes_or_no("outer", [dead_end]))]) fails :all_arms_stop("a")
+}
+
 test "a refusal says what to mend" {
+  expect "{InvalidPipeline.all_arms_stop("a")}"
+    == "every arm of 'a' stops, so no record could get past it"
   expect "{InvalidPipeline.repeated_name("a")}" == "more than one step or branch is named 'a'"
   expect "{InvalidPipeline.repeated_arm("a", "x")}" == "'a' has more than one arm named 'x'"
   expect "{InvalidPipeline.too_few_arms("a")}"

@@ -1,10 +1,6 @@
-import ./helpers { either, report_on, sometimes }
+import ./helpers { drops_in, either, report_on, sometimes }
 import fieldflow {
-  Report, adds, arm, branch, deletes, int, reads, reads_if_present, renames, required, step,
-}
-
-fn drops_in(report: Report) -> List<Text> {
-  report.drops.map((point, fields) => "{fields.join(", ")} {point}")
+  adds, arm, branch, deletes, int, reads, reads_if_present, renames, required, step,
 }
 
 test "a field can go after the last step that reads it, unless it's requested" {

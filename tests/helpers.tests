@@ -1,7 +1,15 @@
-import fieldflow { Action, Pipeline, Report, Request, Stage, analyze, arm, branch, step }
+import fieldflow { Action, Pipeline, Report, Request, Schema, Stage, analyze, arm, branch, step }
 
 pub fn report_on(stages: [Stage], request: Request = :at_least([])) -> Report {
   analyze(Pipeline(stages), request)
+}
+
+pub fn listed(schema: Schema) -> Text {
+  schema.fields.map((field, shape) => "{field}: {shape}").join(", ")
+}
+
+pub fn drops_in(report: Report) -> List<Text> {
+  report.drops.map((point, fields) => "{fields.join(", ")} {point}")
 }
 
 // A step that only some records take, on the arm "yes" of the branch "{name}?".

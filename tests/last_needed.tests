@@ -1,6 +1,6 @@
 import fieldflow { Point, Stage, adds, deletes, int, optional, reads_if_present, step }
 import ./helpers { report_on, sometimes }
-import ./model { Event, is_read, run }
+import ./model { Event, is_read, run, wants_all }
 import ./spots { is_at, past_of }
 import ./trials { Trial, many_trials }
 
@@ -29,7 +29,7 @@ test "dropping each field at its last points alters nothing that's read or reque
       plain = run(route, input, 0, Map())
       trimmed = run(route, input, 0, drops)  // No route reaches :end, so nothing is dropped there.
       expect trimmed.sights == plain.sights
-      if trial.request is :at_least(_) { expect trimmed.record == plain.record }
+      if wants_all(trial.request, route) { expect trimmed.record == plain.record }
     }
   }
 }
@@ -69,12 +69,34 @@ fn is_last(point: Point, field: Str, trial: Trial) -> Bool {
           other is :entering(name, _) and name == branch and is_read_after(other, field, trial)
         })
 
-      is_needed_by_branch and not is_read_after(point, field, trial)
+      is_needed_by_branch
+        and is_mentioned_by(branch, field, trial.stages)
+        and not is_read_after(point, field, trial)
     }
     :end => trial.routes.any(route => {
-      is_read(field, route.filter(event => is_at(:output, event)), trial.request)
+      is_read(field, route.filter(event => event == :stop or is_at(:output, event)), trial.request)
         and past_of(field, route).source is not :removed(_)
     })
+  }
+}
+
+fn is_mentioned_by(name: Str, field: Str, stages: [Stage]) -> Bool {
+  stages.any(stage => {
+    :branch(branch) = stage else return false
+    if branch.name == name { return mentions(stage, field) }
+    branch.arms.any(arm => is_mentioned_by(name, field, arm.stages))
+  })
+}
+
+fn mentions(stage: Stage, field: Str) -> Bool {
+  match stage {
+    :step(step) => step.actions.any(action => {
+      action == :delete(field) or reads_or_sets(:act(step, action), field)
+    })
+    :branch(branch) => {
+      branch.needs.any(need => need.field == field)
+        or branch.arms.any(arm => arm.stages.any(inner => mentions(inner, field)))
+    }
   }
 }
 
@@ -117,6 +139,6 @@ fn reads_or_sets(event: Event, field: Str) -> Bool {
     :look(_, need) | :act(_, :read(need) | :change(need, _)) => need.field == field
     :act(_, :rename(need, to)) => need.field == field or to == field
     :act(_, :add(target, _)) => target == field
-    :act(_, :delete(_)) | :reach(_) => false
+    :act(_, :delete(_)) | :reach(_) | :stop => false
   }
 }

@@ -2,17 +2,27 @@
 // It reads the declarations, and calls none of the analysis.
 import fieldflow { Action, Need, Point, Request, Site, Stage, Step, Type }
 
-pub type Event = reach(Point) | act(Step, Action) | look(Site, Need)
+pub type Event = reach(Point) | act(Step, Action) | look(Site, Need) | stop
 
 pub fn routes(stages: [Stage], request: Request) -> List<List<Event>> {
   ending: List<Event> = match request {
     :only(needs) | :at_least(needs) => needs.map(need => Event.look(:output, need))
   }
 
-  extended([:reach(:start)], stages).map(route => route + ending)
+  extended([:reach(:start)], stages).map(route => {
+    if comes_out(route) { route + ending } else { route }
+  })
+}
+
+pub fn comes_out(route: [Event]) -> Bool { route.last() != Event.stop }
+
+// Whether all that a record holds at the end of this route is wanted.
+pub fn wants_all(request: Request, route: [Event]) -> Bool {
+  request is :at_least(_) and comes_out(route)
 }
 
 fn extended(route: [Event], stages: [Stage]) -> List<List<Event>> {
+  if not comes_out(route) { return [copy route] }
   [stage, ..] = stages else return [copy route]
   match stage {
     :step(step) => {
@@ -22,10 +32,10 @@ fn extended(route: [Event], stages: [Stage]) -> List<List<Event>> {
     :branch(branch) => {
       looks = branch.needs.map(need => Event.look(:stage(branch.name), need))
       branch.arms.flat_map(arm => {
-        extended(
-          route + looks + [:reach(:entering(branch.name, arm.name))],
-          arm.stages + stages[1..],
-        )
+        entered = route + looks + [:reach(:entering(branch.name, arm.name))]
+        extended(entered, arm.stages).flat_map(left => {
+          extended(if arm.stops and comes_out(left) { left + [:stop] } else { left }, stages[1..])
+        })
       })
     }
   }
@@ -46,6 +56,7 @@ pub fn Sight.is_mistyped(self) -> Bool {
 
 pub data Outcome {
   record: Record,
+  has_stopped: Bool = false,
   sights: List<Sight> = [],
   // The history of all that the current step has read. A rename moves a value without reading it.
   known: Set<(Text, Text)> = Set(),
@@ -67,6 +78,7 @@ pub fn run(route: [Event], input: Record, pick: Size, drops: Map<Point, List<Tex
       }
       :look(site, need) => outcome.look(site, need, true)
       :act(step, action) => outcome.act(step, action, pick)
+      :stop => outcome.has_stopped = true
     }
   }
 
@@ -123,7 +135,7 @@ pub fn is_read(field: Str, route: [Event], request: Request) -> Bool {
     }
   }
 
-  request is :at_least(_)
+  wants_all(request, route)
 }
 
 pub fn target_of(action: Action) -> Text? {

@@ -1,11 +1,11 @@
 // Checks reports on random pipelines against what really happens to records in the model.
-import ./model { Record, is_read, run }
+import ./model { Record, comes_out, is_read, run, wants_all }
 import ./samples { fields }
 import ./trials { Trial, many_trials, states_of, with_field }
 
 test "the output schema allows exactly what can come out" (seed: u64) {
   trial = Trial(seed)
-  outcomes = trial.outcomes(trial.inputs())
+  outcomes = trial.outcomes(trial.inputs()).filter(outcome => not outcome.has_stopped)
   for field in fields {
     found: List<Text> = outcomes.map(outcome => outcome.record.get(field)?.kind else "missing")
     expect Set.of(found) == Set.of(states_of(trial.report.output.shape(field)))
@@ -72,7 +72,9 @@ test "a field is guaranteed exactly if it comes out of the least input on every 
       if is_only_source { least = with_field(least, field, "other") }
     }
 
-    outputs = trial.routes.map(route => run(route, least, 0, Map()).record)
+    outputs = trial.routes
+      .filter(route => comes_out(route))
+      .map(route => run(route, least, 0, Map()).record)
     for field in fields {
       expect trial.report.output.guarantees(field) == outputs.all(output => output.has(field))
     }
@@ -101,7 +103,7 @@ test "making every suggested drop alters nothing that's read or requested" (seed
       trimmed = run(route, input, 0, trial.report.drops)
       expect trimmed.sights == plain.sights
       expect trimmed.record.get("extra") == input.get("extra")
-      if trial.request is :at_least(_) { expect trimmed.record == plain.record }
+      if wants_all(trial.request, route) { expect trimmed.record == plain.record }
     }
   }
 }

@@ -22,11 +22,14 @@ fn some_stages(edit rng: Rng, prefix: Str, count: Int, edit branches_left: Int) 
     }
 
     branches_left -= 1
-    arms = List.filled_by(2 + rng.below(2), number => {
+    var arms = List.filled_by(2 + rng.below(2), number => {
       count_inside = rng.below(3)
-      arm("{number}", some_stages(edit rng, "{name}/{number}/", count_inside, edit branches_left))
+      inside = some_stages(edit rng, "{name}/{number}/", count_inside, edit branches_left)
+      arm("{number}", inside, stops: rng.below(3) == 0)
     })
 
+    way_on = rng.below(arms.size)
+    arms[way_on].stops = false
     branch(name, some_needs(edit rng), arms)
   })
 }

@@ -1,11 +1,7 @@
-import ./helpers { either, report_on, sometimes }
+import ./helpers { either, listed, report_on, sometimes }
 import fieldflow {
-  Schema, adds, changes, changes_if_present, deletes, float, int, optional, reads, reads_if_present,
+  adds, changes, changes_if_present, deletes, float, int, optional, reads, reads_if_present,
   renames, renames_if_present, required, step, text,
-}
-
-fn listed(schema: Schema) -> Text {
-  schema.fields.map((field, shape) => "{field}: {shape}").join(", ")
 }
 
 test "an empty pipeline needs and gives just what's requested" {

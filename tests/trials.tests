@@ -62,7 +62,7 @@ pub fn Trial.used_values(self) -> Set<(Text, Text)> {
       if sight.is_noticed and sight.value is some(value) { used.add_all(value.history) }
     }
 
-    if @request is :at_least(_) {
+    if @request is :at_least(_) and not outcome.has_stopped {
       for _, value in outcome.record { used.add_all(value.history) }
     }
   }

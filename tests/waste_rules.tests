@@ -1,6 +1,6 @@
 // Checks on random pipelines that the report lists just the work that makes no difference.
 import fieldflow { Action, Reason, Request, Step, Waste }
-import ./model { Event, Outcome, Sight, is_noticed, is_read, run, target_of }
+import ./model { Event, Outcome, Sight, is_noticed, is_read, run, target_of, wants_all }
 import ./samples { fields }
 import ./spots { Spot, is_at }
 import ./trials { Trial, many_trials }
@@ -33,6 +33,7 @@ fn matters(field: Str, rest: [Event], request: Request) -> Bool {
   for event in rest {
     match event {
       :look(_, need) => if marked.has(need.field) { return true }
+      :stop => return false
       :reach(_) => if reader.take() is some(step) {
         marked.extend(fields.filter(other => leaves_value(step, other)))
       }
@@ -132,7 +133,7 @@ test "taking out the wasted work alters nothing that's noticed or requested" (se
       full = run(route, input, 0, Map())
       lean = run(lean_route, input, 0, Map())
       expect values_noticed(lean) == values_noticed(full)
-      if trial.request is :at_least(_) { expect lean.record == full.record }
+      if wants_all(trial.request, route) { expect lean.record == full.record }
     }
   }
 }

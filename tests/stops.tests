@@ -1,0 +1,60 @@
+import ./helpers { drops_in, listed, report_on }
+import fieldflow {
+  Action, Stage, Type, adds, arm, branch, deletes, int, reads, required, step, text,
+}
+
+const money = Type.named("money")
+
+// The branch "{name}?", whose arm "yes" has one step and then stops.
+fn diverting(name: Str, actions: [Action]) -> Stage {
+  branch("{name}?", [], [arm("yes", [step(name, actions)], stops: true), arm("no", [])])
+}
+
+test "a dead letter is saved, and has no bearing on the output" {
+  mark = step("mark", [adds("reason", text), adds("tries", int)])
+  save = step("save", [reads("raw"), reads("reason")], has_effects: true)
+  report = report_on([
+    step("stamp", [adds("day", text)]),
+    branch(
+      "valid",
+      [required("raw", text)],
+      [
+        arm("ok", [step("parse", [reads("raw"), adds("amount", money)])]),
+        arm("bad", [mark, save], stops: true),
+      ],
+    ),
+    step("total", [reads("amount", money), adds("total", money)]),
+  ])
+
+  expect listed(report.input) == "raw: text"
+  expect report.output.fields.keys().filter(field => report.output.guarantees(field))
+    == ["day", "raw", "amount", "total"]
+
+  expect report.faults.is_empty()
+  expect report.waste.map(item => "{item}")
+    == ["action 2 of 'mark' sets tries, which is never used"]
+  expect report.drops[:after("save")] == ["raw", "reason"]
+  expect report.drops.all((_, fields) => not fields.has("day"))
+  expect report.last_needed["day"] == [:end]
+}
+
+test "a stopping arm's needs shape the input and give faults" {
+  report = report_on([step("scrub", [deletes("b")]), diverting("s", [reads("a", int), reads("b")])])
+  expect listed(report.input) == "a: int"
+  expect report.faults.map(fault => "{fault}")
+    == ["'s' needs b, which is missing: 'scrub' deleted b"]
+}
+
+test "a record leaves the whole pipeline, however deeply its arm is nested" {
+  inner = [diverting("s", [each(deletes("a"), adds("a", text))]), step("next", [reads("a", int)])]
+  stages = [branch("outer", [], [arm("x", inner), arm("y", [])])]
+  report = report_on(stages, :only([required("a", int)]))
+  expect report.faults.is_empty() and listed(report.output) == "a: int"
+}
+
+test "a stopping arm only drops what its own branch mentions" {
+  filter = branch("filter", [], [arm("out", [], stops: true), arm("in", [step("s", [reads("a")])])])
+  stages = [branch("outer", [required("b")], [arm("x", [filter]), arm("y", [])])]
+  expect drops_in(report_on(stages + [step("t", [reads("c")])]))
+    == ["a on entering arm 'out' of 'filter'"]
+}
