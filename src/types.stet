@@ -22,6 +22,15 @@ pub fn Type.named(kind: Str) -> Type {
   Type { kinds: [kind] }
 }
 
+// The type that allows just these kinds, or none if there are none.
+pub fn one_of(kinds: Set<Text>) -> Type? {
+  claim every kind: Text {
+    (result is some(type) and type.allows(kind)) == kinds.has(kind)
+  }
+
+  if kinds.is_empty() { none } else { Type { kinds: kinds.keys().sorted() } }
+}
+
 pub fn Type.is_anything(self) -> Bool { @kinds.is_empty() }
 
 pub fn Type.allows(self, kind: Str) -> Bool { @is_anything() or @kinds.has(kind) }
