@@ -35,6 +35,7 @@ pub type Fault = faults.Fault
 pub type Site = pipeline.Site
 pub type Problem = faults.Problem
 pub type Cause = slot.Cause
+pub type Source = slot.Source
 pub type Write = slot.Write
 pub type Limit = faults.Limit
 pub type Waste = waste.Waste
@@ -45,6 +46,7 @@ pub const anything: Type = Type.anything()
 pub const bool: Type = Type.named("bool")
 pub const float: Type = Type.named("float")
 pub const int: Type = Type.named("int")
+pub const null: Type = Type.named("null")
 pub const text: Type = Type.named("text")
 
 // Analyzes a pipeline for the output that's wanted of it, which by default is the whole record.
@@ -66,6 +68,18 @@ pub fn branch(name: Str, take needs: List<Need>, take arms: List<Arm>) -> Stage 
 // If an arm stops, its stages run, and then the record leaves the whole pipeline.
 pub fn arm(name: Str, take stages: List<Stage>, stops: Bool = false) -> Arm {
   Arm { name, stages, stops }
+}
+
+// A test, which reads one field and sends the record down the first arm that takes it. Make its
+// arms with `when`.
+pub fn branch_on(name: Str, field: Str, take arms: List<Arm>) -> Stage {
+  :branch(Branch { name, needs: [pipeline.need_of_test(field, arms)], arms, is_test: true })
+}
+
+// An arm of a test. It takes a missing field (`:absent`), a value of some type (`:present(type)`)
+// or both (`:optional(type)`).
+pub fn when(name: Str, take takes: Shape, take stages: List<Stage>, stops: Bool = false) -> Arm {
+  Arm { name, stages, stops, takes }
 }
 
 // A field that has to be there, for a branch or for the output.

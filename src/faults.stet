@@ -2,9 +2,9 @@
 import ./citations { Citation }
 import ./flow { Use }
 import ./input { Requirement }
-import ./pipeline { Site }
+import ./pipeline { Need, Site }
 import ./schema { Schema }
-import ./slot { Cause, Origin, Slot, Write }
+import ./slot { Cause, Origin, Slot, Source, Write }
 import ./types { Type }
 
 pub data Fault { site: Site, field: Text, problem: Problem }
@@ -14,12 +14,14 @@ pub type Problem =
   | maybe_missing(Cause)
   | wrong_type(Type, Write)  // The type that's needed, and a write that doesn't fit it.
   | conflict(Type, Limit)    // The type that's needed, and a limit that rules all of it out.
+  | not_missing(Source)      // A value reaches a test whose arms take only a missing field.
 
 pub spec fn Problem.citation(self) -> Citation {
   match self {
     :missing(cause) | :maybe_missing(cause) => :cause(cause)
     :wrong_type(_, write) => :write(write)
     :conflict(_, limit) => :input(limit.input_field)
+    :not_missing(source) => source.citation()
   }
 }
 
@@ -35,6 +37,7 @@ pub Fault is Shown {
       :conflict(needed, limit) => {
         " as {needed}, but {limit.site} limits the input's {limit.input_field} to {limit.type}"
       }
+      :not_missing(source) => " to be missing, but {source}"
     }
   }
 }
@@ -73,8 +76,8 @@ fn problems(use: Use, input: Schema, requirements: Map<Text, Requirement>) -> Li
     shape = origin.shape(input)
     if use.need.is_required and shape is not :present(_) { found.push(absence(origin, use.slot)) }
 
-    if shape.type() is some(type) and not type.fits(use.need.type) {
-      found.push(mismatch(origin, use.need.type, requirements))
+    if shape.type() is some(type) and (use.need.must_be_missing or not type.fits(use.need.type)) {
+      found.push(mismatch(origin, use.need, requirements))
     }
   }
 
@@ -94,14 +97,15 @@ fn absence(origin: Origin, found: Slot) -> Problem {
   }
 }
 
-// Explains why an origin's type doesn't fit the one that's needed.
-fn mismatch(origin: Origin, needed: Type, requirements: Map<Text, Requirement>) -> Problem {
-  match origin {
-    :written(write) | :changed_input(_, write) => :wrong_type(needed, write)
+// Explains why an origin may hold a value that the need doesn't accept.
+fn mismatch(origin: Origin, need: Need, requirements: Map<Text, Requirement>) -> Problem {
+  source = origin.source() else panic("a field that was removed has no type")
+  if need.must_be_missing { return :not_missing(source) }
+  match source {
+    :written(write) => :wrong_type(need.type, write)
     :input(input_field) => {
       asked = requirements.get(input_field) else panic("every input that's used has a requirement")
-      :conflict(needed, Limit { input_field, type: asked.type, site: asked.narrowed_by })
+      :conflict(need.type, Limit { input_field, type: asked.type, site: asked.narrowed_by })
     }
-    :removed(_) => panic("a field that was removed has no type")
   }
 }

@@ -5,10 +5,16 @@ import ./schema { Schema, Shape }
 import ./types { Type }
 
 // All that's asked of one field of the input, and the last site that narrowed its type.
-pub data Requirement { type: Type, is_required: Bool, narrowed_by: Site }
+pub data Requirement {
+  type: Type,
+  is_required: Bool,
+  narrowed_by: Site,
+  must_be_missing: Bool = false,
+}
 
+// A field that's both required and unwanted is asked for, so the test is at fault.
 fn Requirement.shape(self) -> Shape {
-  if @is_required { :present(@type) } else { :optional(@type) }
+  if @is_required { :present(@type) } else if @must_be_missing { :absent } else { :optional(@type) }
 }
 
 // A type that conflicts with the earlier ones is left out here, and so becomes a fault.
@@ -60,6 +66,7 @@ fn carry_back(use: Use, edit found: Map<Text, Requirement>) {
     })
 
     if origin is :input(_) { requirement.narrow(use.need.type, use.site) }
+    if use.need.must_be_missing { requirement.must_be_missing = true }
 
     // Asking the input for what only some arms produce would hide the mistake.
     if use.need.is_required and use.slot.split_by(field) is none { requirement.is_required = true }

@@ -147,6 +147,7 @@ pub spec fn delivers(stages: [Stage], request: Request, input: Schema, output: S
 }
 
 pub spec fn wanted_shape(need: Need) -> Shape {
+  if need.must_be_missing { return :absent }
   if need.is_required { :present(need.type) } else { :optional(need.type) }
 }
 

@@ -1,10 +1,17 @@
 // What the user declares: the steps and branches, and what they want of the output.
 import ./liveness { arm_places, places, stage_places }
 import ./meaning { action_mentions, branch_has_arms, branch_mentions, has_arms, mentions }
-import ./types { Type }
+import ./schema { Shape }
+import ./types { Type, union_of }
 
 // A field that something reads. It must have the type if it's there, and be there if it's required.
-pub data Need { field: Text, type: Type, is_required: Bool }
+pub data Need {
+  field: Text,
+  type: Type,
+  is_required: Bool,
+  // No type is empty, so this is how a test says that none of its arms takes a value.
+  must_be_missing: Bool = false,
+}
 
 // A change leaves a missing field missing. A rename gives the new name exactly what the old one
 // had, even if that's nothing.
@@ -51,11 +58,26 @@ pub fn Action.fields(self) -> List<Text> {
 // doesn't.
 pub data Step { name: Text, actions: List<Action>, has_effects: Bool = false }
 
-// A branch reads some fields, and then sends the record down exactly one of its arms.
-pub data Branch { name: Text, needs: List<Need>, arms: List<Arm> }
+// A branch reads some fields, and then sends the record down one of its arms. A test has just the
+// need that `need_of_test` gives it, and chooses the first arm that takes what that finds.
+pub data Branch { name: Text, needs: List<Need>, arms: List<Arm>, is_test: Bool = false }
+
+pub fn Branch.tested_field(self) -> Text? {
+  if @is_test and @needs is [need] { need.field } else { none }
+}
 
 // If an arm stops, a record leaves the whole pipeline once the arm's stages have run.
-pub data Arm { name: Text, stages: List<Stage>, stops: Bool = false }
+// Only a test's arms say what they take.
+pub data Arm { name: Text, stages: List<Stage>, stops: Bool = false, takes: Shape? = none }
+
+// What the arms take between them.
+pub fn need_of_test(field: Str, arms: [Arm]) -> Need {
+  is_required = arms.all(arm => arm.takes is some(:present(_)))
+  match union_of(arms.filter_map(arm => arm.takes?.type())) {
+    some(type) => Need { field, type, is_required }
+    none => Need { field, type: Type.anything(), is_required, must_be_missing: true }
+  }
+}
 
 pub type Stage = step(Step) | branch(Branch)
 
@@ -125,6 +147,8 @@ pub type InvalidPipeline =
   | repeated_arm(Text, Text)
   | too_few_arms(Text)
   | all_arms_stop(Text)
+  | wrong_sort_of_arm(Text, Text)
+  | wrong_test_needs(Text)
 
 pub InvalidPipeline is Shown {
   fn text(self) -> Text {
@@ -133,6 +157,10 @@ pub InvalidPipeline is Shown {
       :repeated_arm(branch, arm) => "'{branch}' has more than one arm named '{arm}'"
       :too_few_arms(branch) => "'{branch}' needs at least two arms, though one may be empty"
       :all_arms_stop(branch) => "every arm of '{branch}' stops, so no record could get past it"
+      :wrong_sort_of_arm(branch, arm) => {
+        "arm '{arm}' of '{branch}' must be a `when` in a test, and an `arm` elsewhere"
+      }
+      :wrong_test_needs(branch) => "'{branch}' is a test, so it has to need just what its arms take"
     }
   }
 }
@@ -178,6 +206,7 @@ fn check_branch(branch: Branch, edit seen: Set<Point>) fails InvalidPipeline {
   if not seen.add(:after(branch.name)) { fail :repeated_name(branch.name) }
   if branch.arms.size < 2 { fail :too_few_arms(branch.name) }
   if branch.arms.all(arm => arm.stops) { fail :all_arms_stop(branch.name) }
+  check_sort(branch)
   for at, arm in branch.arms {
     invariant every point: Point {
       count = branch.arms[..at].sum(done => arm_places(branch.name, done, point))
@@ -187,6 +216,16 @@ fn check_branch(branch: Branch, edit seen: Set<Point>) fails InvalidPipeline {
     if not seen.add(:entering(branch.name, arm.name)) { fail :repeated_arm(branch.name, arm.name) }
     check_stages(arm.stages, edit seen)
   }
+}
+
+fn check_sort(branch: Branch) fails InvalidPipeline {
+  for arm in branch.arms {
+    if (arm.takes is not none) != branch.is_test { fail :wrong_sort_of_arm(branch.name, arm.name) }
+  }
+
+  if not branch.is_test { return }
+  has_right_need = branch.needs is [need] and need == need_of_test(need.field, branch.arms)
+  if not has_right_need { fail :wrong_test_needs(branch.name) }
 }
 
 // Whether the set kept the point, and it was met either never, or once and for the first time.

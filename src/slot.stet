@@ -23,6 +23,25 @@ pub Cause is Shown {
   }
 }
 
+// Why a field holds a value.
+pub type Source = input(Text) | written(Write)
+
+pub spec fn Source.citation(self) -> Citation {
+  match self {
+    :input(field) => :input(field)
+    :written(write) => :write(write)
+  }
+}
+
+pub Source is Shown {
+  fn text(self) -> Text {
+    match self {
+      :input(field) => "the input may have {field}"
+      :written(write) => "'{write.step}' wrote it as {write.type}"
+    }
+  }
+}
+
 pub type Origin =
   | input(Text)                 // Whatever the input had under this name, which may be nothing.
   | changed_input(Text, Write)  // A new value if the input had this field, and otherwise nothing.
@@ -56,6 +75,14 @@ pub fn Origin.input_field(self) -> Text? {
   }
 }
 
+pub fn Origin.source(self) -> Source? {
+  match self {
+    :input(field) => :input(field)
+    :changed_input(_, write) | :written(write) => :written(write)
+    :removed(_) => none
+  }
+}
+
 pub spec fn Origin.is_gone_without(self, field: Text) -> Bool {
   self is :removed(_) or @input_field() == field
 }
@@ -78,6 +105,7 @@ pub fn Origin.shape(self, input: Schema) -> Shape {
   match self {
     :input(field) => input.shape(field)
     :changed_input(field, write) if input.guarantees(field) => :present(write.type)
+    :changed_input(field, _) if input.shape(field) is :absent => :absent
     :changed_input(_, write) => :optional(write.type)
     :written(write) => :present(write.type)
     :removed(_) => :absent

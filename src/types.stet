@@ -72,3 +72,15 @@ pub fn Type.intersection(self, other: Type) -> Type? {
   kinds = @kinds.filter(kind => other.lists(kind))
   if kinds.is_empty() { none } else { Type { kinds } }
 }
+
+// The type that allows whatever any of these does, or none if there are none.
+pub fn union_of(types: [Type]) -> Type? {
+  claim every kind: Text {
+    (result is some(union) and union.allows(kind)) == any type in types { type.allows(kind) }
+  }
+
+  if types.any(type => type.is_anything()) { return Type.anything() }
+  var kinds = Set<Text>()
+  for type in types { kinds.extend(type.kinds) }
+  one_of(kinds)
+}

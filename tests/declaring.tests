@@ -1,4 +1,7 @@
-import fieldflow { InvalidPipeline, Pipeline, Stage, arm, branch, step }
+import fieldflow {
+  Branch, InvalidPipeline, Pipeline, Stage, arm, branch, branch_on, int, optional, required, step,
+  when,
+}
 
 fn yes_or_no(name: Str, stages: [Stage]) -> Stage {
   branch(name, [], [arm("yes", stages), arm("no", [])])
@@ -22,11 +25,38 @@ test "a branch needs two arms with different names" {
 }
 
 test "a branch needs an arm that doesn't stop, at any depth" {
-  dead_end = branch("a", [], [arm("x", [], stops: true), arm("y", [], stops: true)])
+  dead_end = each(
+    branch("a", [], [arm("x", [], stops: true), arm("y", [], stops: true)]),
+    branch_on("a", "f", [
+      when("x", :absent, [], stops: true),
+      when("y", :present(int), [], stops: true),
+    ]),
+  )
+
   expect Pipeline([each(dead_end, yes_or_no("outer", [dead_end]))]) fails :all_arms_stop("a")
 }
 
+test "the two sorts of branch can't be mixed" {
+  (x, y) = (when("x", :absent, []), when("y", :present(int), []))
+  expect Pipeline([branch("a", [], [x, arm("z", [])])]) fails :wrong_sort_of_arm("a", "x")
+  expect Pipeline([branch_on("a", "f", [x, arm("z", [])])]) fails :wrong_sort_of_arm("a", "z")
+
+  var by_hand = Branch { name: "a", needs: [optional("f", int)], arms: [x, y], is_test: true }
+  expect Stage.branch(by_hand) == branch_on("a", "f", [x, y])
+  if each(true, false) {
+    by_hand.needs.push(required("g"))
+  } else {
+    by_hand.needs = [optional("f")]
+  }
+
+  expect Pipeline([:branch(by_hand)]) fails :wrong_test_needs("a")
+}
+
 test "a refusal says what to mend" {
+  expect "{InvalidPipeline.wrong_sort_of_arm("a", "x")}"
+    == "arm 'x' of 'a' must be a `when` in a test, and an `arm` elsewhere"
+  expect "{InvalidPipeline.wrong_test_needs("a")}"
+    == "'a' is a test, so it has to need just what its arms take"
   expect "{InvalidPipeline.all_arms_stop("a")}"
     == "every arm of 'a' stops, so no record could get past it"
   expect "{InvalidPipeline.repeated_name("a")}" == "more than one step or branch is named 'a'"

@@ -1,4 +1,6 @@
-import fieldflow { Action, Pipeline, Report, Request, Schema, Stage, analyze, arm, branch, step }
+import fieldflow {
+  Action, Fault, Pipeline, Report, Request, Schema, Stage, analyze, arm, branch, step,
+}
 
 pub fn report_on(stages: [Stage], request: Request = :at_least([])) -> Report {
   analyze(Pipeline(stages), request)
@@ -7,6 +9,8 @@ pub fn report_on(stages: [Stage], request: Request = :at_least([])) -> Report {
 pub fn listed(schema: Schema) -> Text {
   schema.fields.map((field, shape) => "{field}: {shape}").join(", ")
 }
+
+pub fn messages(faults: [Fault]) -> List<Text> { faults.map(fault => "{fault}") }
 
 pub fn drops_in(report: Report) -> List<Text> {
   report.drops.map((point, fields) => "{fields.join(", ")} {point}")

@@ -1,4 +1,4 @@
-import ./helpers { drops_in, listed, report_on }
+import ./helpers { drops_in, listed, messages, report_on }
 import fieldflow {
   Action, Stage, Type, adds, arm, branch, deletes, int, reads, required, step, text,
 }
@@ -41,8 +41,7 @@ test "a dead letter is saved, and has no bearing on the output" {
 test "a stopping arm's needs shape the input and give faults" {
   report = report_on([step("scrub", [deletes("b")]), diverting("s", [reads("a", int), reads("b")])])
   expect listed(report.input) == "a: int"
-  expect report.faults.map(fault => "{fault}")
-    == ["'s' needs b, which is missing: 'scrub' deleted b"]
+  expect messages(report.faults) == ["'s' needs b, which is missing: 'scrub' deleted b"]
 }
 
 test "a record leaves the whole pipeline, however deeply its arm is nested" {
