@@ -38,6 +38,7 @@ pub type Cause = slot.Cause
 pub type Source = slot.Source
 pub type Write = slot.Write
 pub type Limit = faults.Limit
+pub type Expected = faults.Expected
 pub type Waste = waste.Waste
 pub type Reason = waste.Reason
 

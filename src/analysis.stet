@@ -82,6 +82,15 @@ pub fn analyze(declared: Pipeline, request: Request) -> Report {
 
   requirements = inputs.requirements(trail.uses)
   input = inputs.to_schema(requirements)
+
+  // What enters a test's arms depends on the input's schema, which is only known now.
+  if trail.has_tests {
+    end = Flow()
+    trail = Trail { input }
+    end.pass(declared.stages, edit trail)
+    end.note_needs(:output, request.needs(), edit trail)
+  }
+
   fields = mentioned_fields(declared, request)
   output = end.to_schema(fields, input)
   proof flow.reliance_is_exact(declared.stages, request, end, stage_uses, trail.uses, fields)

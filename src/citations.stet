@@ -5,7 +5,7 @@ import ./pipeline { Action, Stage, Step }
 import ./slot { Cause, Write }
 import ./waste { Waste }
 
-pub type Citation = input(Text) | write(Write) | cause(Cause)
+pub type Citation = input(Text) | write(Write) | cause(Cause) | test(Text)
 
 pub spec fn declares(stages: [Stage], citation: Citation) -> Bool {
   claim if citation is :input(field) { result == mentions(stages, field) }
@@ -20,6 +20,9 @@ pub spec fn stage_declares(stage: Stage, citation: Citation) -> Bool {
     :step(step) => any action in step.actions { action_declares(step.name, action, citation) }
     :branch(branch) => {
       citation == :cause(:only_some_arms(branch.name))
+        or (branch.is_test
+          and citation is :test(name) | :cause(:expected_missing(name))
+          and name == branch.name)
         or (any need in branch.needs { citation == :input(need.field) })
         or any arm in branch.arms { declares(arm.stages, citation) }
     }
@@ -36,7 +39,7 @@ pub spec fn action_declares(step: Text, action: Action, citation: Citation) -> B
     :cause(:renamed(name, from, to)) => {
       name == step and action is :rename(need, target) and need.field == from and target == to
     }
-    :cause(:only_some_arms(_)) => false
+    :cause(:only_some_arms(_) | :expected_missing(_)) | :test(_) => false
   }
 }
 

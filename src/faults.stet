@@ -2,6 +2,7 @@
 import ./citations { Citation }
 import ./flow { Use }
 import ./input { Requirement }
+import ./kinds { Kinds }
 import ./pipeline { Need, Site }
 import ./schema { Schema }
 import ./slot { Cause, Origin, Slot, Source, Write }
@@ -12,21 +13,26 @@ pub data Fault { site: Site, field: Text, problem: Problem }
 pub type Problem =
   | missing(Cause)
   | maybe_missing(Cause)
-  | wrong_type(Type, Write)  // The type that's needed, and a write that doesn't fit it.
-  | conflict(Type, Limit)    // The type that's needed, and a limit that rules all of it out.
-  | not_missing(Source)      // A value reaches a test whose arms take only a missing field.
+  | wrong_type(Type, Write)      // The type that's needed, and a write that doesn't fit it.
+  | conflict(Type, Limit)        // The type that's needed, and a limit that rules all of it out.
+  | let_through(Type, Expected)  // The type that's needed, and what a test expects beyond it.
+  | not_missing(Source)          // A value reaches a test whose arms take only a missing field.
 
 pub spec fn Problem.citation(self) -> Citation {
   match self {
     :missing(cause) | :maybe_missing(cause) => :cause(cause)
     :wrong_type(_, write) => :write(write)
     :conflict(_, limit) => :input(limit.input_field)
+    :let_through(_, expected) => :test(expected.branch)
     :not_missing(source) => source.citation()
   }
 }
 
 // The type that other sites need a field of the input to have, and the last one to narrow it.
 pub data Limit { input_field: Text, type: Type, site: Site }
+
+// Kinds of the input that a test has an arm for, and that a later need doesn't accept.
+pub data Expected { branch: Text, type: Type }
 
 pub Fault is Shown {
   fn text(self) -> Text {
@@ -36,6 +42,9 @@ pub Fault is Shown {
       :wrong_type(needed, write) => " as {needed}, but '{write.step}' wrote it as {write.type}"
       :conflict(needed, limit) => {
         " as {needed}, but {limit.site} limits the input's {limit.input_field} to {limit.type}"
+      }
+      :let_through(needed, expected) => {
+        " as {needed}, but '{expected.branch}' lets it through as {expected.type}"
       }
       :not_missing(source) => " to be missing, but {source}"
     }
@@ -77,7 +86,7 @@ fn problems(use: Use, input: Schema, requirements: Map<Text, Requirement>) -> Li
     if use.need.is_required and shape is not :present(_) { found.push(absence(origin, use.slot)) }
 
     if shape.type() is some(type) and (use.need.must_be_missing or not type.fits(use.need.type)) {
-      found.push(mismatch(origin, use.need, requirements))
+      found.push(mismatch(origin, type, use.need, requirements))
     }
   }
 
@@ -93,16 +102,26 @@ fn absence(origin: Origin, found: Slot) -> Problem {
       branch = found.split_by(field) else panic("with no split, the input has to have the field")
       :maybe_missing(:only_some_arms(branch))
     }
-    :written(_) => panic("a field that was written is there")
+    :written(_) | :tested(_, _) => panic("a value that was written or tested is there")
   }
 }
 
 // Explains why an origin may hold a value that the need doesn't accept.
-fn mismatch(origin: Origin, need: Need, requirements: Map<Text, Requirement>) -> Problem {
+fn mismatch(
+  origin: Origin,
+  held: Type,
+  need: Need,
+  requirements: Map<Text, Requirement>,
+) -> Problem {
   source = origin.source() else panic("a field that was removed has no type")
   if need.must_be_missing { return :not_missing(source) }
   match source {
     :written(write) => :wrong_type(need.type, write)
+    :expected(branch) => {
+      type =
+        Kinds.of(held).without(Kinds.of(need.type)).to_type() else panic("some kind doesn't fit")
+      :let_through(need.type, Expected { branch, type })
+    }
     :input(input_field) => {
       asked = requirements.get(input_field) else panic("every input that's used has a requirement")
       :conflict(need.type, Limit { input_field, type: asked.type, site: asked.narrowed_by })

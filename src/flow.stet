@@ -3,6 +3,7 @@
 part flow_proofs, gap_proofs
 
 import ./citations { Citation, action_declares, declares, stage_declares }
+import ./intake { Intake, intakes_of }
 import ./meaning {
   Choices, Record, State, Value, act, action_mentions, branch_has_arms, has_arms, Sight,
   stage_leaves_alone, branch_mentions, chosen_arm, delivers, meets_every_need, wanted_shape, run,
@@ -24,7 +25,13 @@ pub spec fn Use.is_met(self, input: Schema) -> Bool { @slot.is_within(wanted_sha
 // A field that a step deletes, and what it held.
 pub data Deletion { step: Text, action: Size, field: Text, slot: Slot }
 
-pub data Trail { uses: List<Use> = [], deletions: List<Deletion> = [] }
+pub data Trail {
+  // What the input is taken to fit. That only makes a difference to tests.
+  input: Schema = Schema {},
+  uses: List<Use> = [],
+  deletions: List<Deletion> = [],
+  has_tests: Bool = false,
+}
 
 pub spec fn Trail.cites(self, citation: Citation) -> Bool {
   (any use in @uses { use.slot.cites(citation) })
@@ -181,6 +188,7 @@ fn Flow.pass_branch(edit self, branch: Branch, edit trail: Trail) {
   branch.collect_fields(edit fields)
   start = @only(fields)
 
+  intakes = if branch.is_test { intakes_of(branch.arms) } else { List<Intake>() }
   var ends = List<Flow>()
   for at, arm in branch.arms {
     invariant ends.size == at and (old trail.uses).is_prefix_of(trail.uses)
@@ -195,6 +203,11 @@ fn Flow.pass_branch(edit self, branch: Branch, edit trail: Trail) {
 
     spec earlier = trail.uses
     var end = start
+    if branch.tested_field() is some(field) {
+      end.slots[field] = start.slot(field).entering(intakes[at], branch.name, trail.input)
+      trail.has_tests = true
+    }
+
     end.pass(arm.stages, edit trail)
     proof track_arm(start, branch, ends, end, noted, earlier, trail.uses)
     if not arm.stops { ends.push(end) }

@@ -1,5 +1,6 @@
 // Carries each need back to the fields of the input that it may find.
 import ./flow { Use, rely_on }
+import ./kinds { Kinds }
 import ./pipeline { Site }
 import ./schema { Schema, Shape }
 import ./types { Type }
@@ -32,6 +33,19 @@ fn Requirement.narrow(edit self, type: Type, site: Site) {
   }
 }
 
+// Narrows the type for a need that only these kinds reach, so all the others stay allowed.
+fn Requirement.narrow_among(edit self, reaching: Kinds, type: Type, site: Site) {
+  claim every kind: Text {
+    if (old @type).allows(kind) and not reaching.has(kind) { @type.allows(kind) }
+  }
+
+  // Allowing just the kinds that go elsewhere would hide a conflict.
+  if @type.intersection(type) is none { return }
+  unfit = reaching.without(Kinds.of(type))
+  allowed = Kinds.of(Type.anything()).without(unfit)
+  @narrow(allowed.to_type() else panic("every type allows a kind"), site)
+}
+
 pub spec fn demands(found: Map<Text, Requirement>, field: Text) -> Bool {
   found.get(field) is some(requirement) and requirement.is_required
 }
@@ -58,6 +72,11 @@ fn carry_back(use: Use, edit found: Map<Text, Requirement>) {
     invariant every name: Text {
       is_met = any done in use.slot.origins[..at] { done.input_field() == name }
       demands(found, name) == (demands(old found, name) or (is_met and use.relies_on(name)))
+    }
+
+    // The test's own need has already given the field a requirement.
+    if origin is :tested(:input(tested), kinds) {
+      found[tested].narrow_among(kinds, use.need.type, use.site)
     }
 
     field = origin.input_field() else continue

@@ -1,4 +1,5 @@
 // Sets of kinds. Unlike a type, one may be empty, or be "anything but null".
+import ./schema { Shape }
 import ./types { Type, one_of }
 
 // Either just the listed kinds, or all the others.
@@ -12,6 +13,12 @@ pub fn Kinds.of(type: Type) -> Kinds {
   claim every kind: Text { result.has(kind) == type.allows(kind) }
 
   Kinds { listed: Set.of(type.kinds), is_all_but: type.is_anything() }
+}
+
+pub fn Kinds.in_shape(shape: Shape) -> Kinds {
+  claim every kind: Text { result.has(kind) == shape.allows(kind) }
+
+  if shape.type() is some(type) { Kinds.of(type) } else { Kinds() }
 }
 
 pub fn Kinds.has(self, kind: Str) -> Bool { @listed.has(kind) != @is_all_but }

@@ -1,6 +1,8 @@
 // What a field may hold at some point in a pipeline, in terms of where it came from. That's known
 // before the input's schema is, and lets a need be traced back through renames to the input.
 import ./citations { Citation }
+import ./intake { Intake }
+import ./kinds { Kinds }
 import ./meaning { Record, Value, fits, has_shape }
 import ./schema { Schema, Shape }
 import ./types { Type }
@@ -12,6 +14,7 @@ pub type Cause =
   | deleted(Text, Text)        // The step, and the field.
   | renamed(Text, Text, Text)  // The step, the old name and the new one.
   | only_some_arms(Text)       // The branch.
+  | expected_missing(Text)     // The test that has an arm for records whose input lacks it.
 
 pub Cause is Shown {
   fn text(self) -> Text {
@@ -19,17 +22,23 @@ pub Cause is Shown {
       :deleted(step, field) => "'{step}' deleted {field}"
       :renamed(step, from, to) => "'{step}' renamed {from} to {to}"
       :only_some_arms(branch) => "not every arm of '{branch}' is sure to produce it"
+      :expected_missing(branch) => "'{branch}' lets records through without it"
     }
   }
 }
 
 // Why a field holds a value.
-pub type Source = input(Text) | written(Write)
+pub type Source =
+  | input(Text)  // The input's field, whose type a need may narrow.
+  | written(Write)
+  // The test that has an arm for an input of this kind, so no need may rule it out.
+  | expected(Text)
 
 pub spec fn Source.citation(self) -> Citation {
   match self {
     :input(field) => :input(field)
     :written(write) => :write(write)
+    :expected(branch) => :test(branch)
   }
 }
 
@@ -38,6 +47,7 @@ pub Source is Shown {
     match self {
       :input(field) => "the input may have {field}"
       :written(write) => "'{write.step}' wrote it as {write.type}"
+      :expected(branch) => "'{branch}' lets it through"
     }
   }
 }
@@ -47,6 +57,8 @@ pub type Origin =
   | changed_input(Text, Write)  // A new value if the input had this field, and otherwise nothing.
   | written(Write)
   | removed(Cause)
+  // A value that a test has found to be there, and the kinds that are left.
+  | tested(Source, Kinds)
 
 // Whether a field with this origin could hold the value, in a run that began with `input`.
 pub spec fn Origin.explains(self, input: Record, value: Value?) -> Bool {
@@ -55,6 +67,7 @@ pub spec fn Origin.explains(self, input: Record, value: Value?) -> Bool {
     :changed_input(field, _) if input.get(field) is none => value is none
     :changed_input(_, write) | :written(write) => has_shape(value, :present(write.type))
     :removed(_) => value is none
+    :tested(_, kinds) => value is some(found) and kinds.has(found.kind)
   }
 }
 
@@ -64,6 +77,7 @@ pub spec fn Origin.cites(self, citation: Citation) -> Bool {
     :changed_input(field, write) => citation == :input(field) or citation == :write(write)
     :written(write) => citation == :write(write)
     :removed(cause) => citation == :cause(cause)
+    :tested(source, _) => citation == source.citation()
   }
 }
 
@@ -71,7 +85,7 @@ pub spec fn Origin.cites(self, citation: Citation) -> Bool {
 pub fn Origin.input_field(self) -> Text? {
   match self {
     :input(field) | :changed_input(field, _) => field
-    :written(_) | :removed(_) => none
+    :written(_) | :removed(_) | :tested(_, _) => none
   }
 }
 
@@ -80,11 +94,12 @@ pub fn Origin.source(self) -> Source? {
     :input(field) => :input(field)
     :changed_input(_, write) | :written(write) => :written(write)
     :removed(_) => none
+    :tested(source, _) => source
   }
 }
 
 pub spec fn Origin.is_gone_without(self, field: Text) -> Bool {
-  self is :removed(_) or @input_field() == field
+  self is :removed(_) | :tested(_, _) or @input_field() == field
 }
 
 pub fn Origin.changed(self, write: Write) -> Origin {
@@ -92,6 +107,7 @@ pub fn Origin.changed(self, write: Write) -> Origin {
     :input(field) | :changed_input(field, _) => :changed_input(field, write)
     :written(_) => :written(write)
     :removed(_) => self
+    :tested(_, _) => :tested(:written(write), Kinds.of(write.type))
   }
 }
 
@@ -109,36 +125,96 @@ pub fn Origin.shape(self, input: Schema) -> Shape {
     :changed_input(_, write) => :optional(write.type)
     :written(write) => :present(write.type)
     :removed(_) => :absent
+    :tested(_, kinds) => :present(kinds.to_type() else panic("an origin with no kinds is dropped"))
   }
 }
 
+// The part of this origin that enters a test's arm as a missing field, if any does.
+fn Origin.entering_missing(self, intake: Intake, branch: Str, input: Schema) -> Origin? {
+  if not intake.has_missing or @shape(input) is :present(_) { return none }
+  if self is :removed(_) { self } else { Origin.removed(:expected_missing(branch)) }
+}
+
+// The part that enters it as a value.
+fn Origin.entering_present(self, intake: Intake, branch: Str, input: Schema) -> Origin? {
+  kinds = match self {
+    :tested(_, left) => left.intersection(intake.kinds)
+    else => Kinds.in_shape(@shape(input)).intersection(intake.kinds)
+  }
+
+  if kinds.is_empty() { return none }
+  source = try @source()
+  is_expected = intake.names_kinds and source is not :written(_)
+  Origin.tested(if is_expected { :expected(branch) } else { source }, kinds)
+}
+
 // What two origins share if they differ only in which step they name.
-type Likeness = input(Text) | changed_input(Text, Type) | written(Type) | removed
+type Likeness = input(Text) | changed_input(Text, Type) | written(Type) | removed | expected
 
 fn Origin.likeness(self) -> Likeness {
   match self {
-    :input(field) => :input(field)
+    :input(field) | :tested(:input(field), _) => :input(field)
     :changed_input(field, write) => :changed_input(field, write.type)
-    :written(write) => :written(write.type)
+    :written(write) | :tested(:written(write), _) => :written(write.type)
+    :removed(:expected_missing(_)) | :tested(:expected(_), _) => :expected
     :removed(_) => :removed
   }
 }
 
+// Where some values began: nowhere, all in one field of the input, or any other way.
+pub type Supply = nothing | input(Text) | other
+
+pub spec fn Supply.is_gone_without(self, field: Text) -> Bool {
+  self == :nothing or self == :input(field)
+}
+
+fn Supply.add(edit self, take more: Supply) {
+  claim every field: Text {
+    @is_gone_without(field) == ((old self).is_gone_without(field) and more.is_gone_without(field))
+  }
+
+  if self == :nothing { self = more } else if more != :nothing and more != self { self = :other }
+}
+
+// Adds where the untested ones among these origins began.
+fn Supply.with_origins(take self, origins: [Origin]) -> Supply {
+  claim every field: Text {
+    result.is_gone_without(field)
+      == (@is_gone_without(field) and every origin in origins { origin.is_gone_without(field) })
+  }
+
+  var supply = self
+  for origin in origins {
+    match origin {
+      :input(field) | :changed_input(field, _) => supply.add(:input(field))
+      :written(_) => supply.add(:other)
+      :removed(_) | :tested(_, _) => {}
+    }
+  }
+
+  supply
+}
+
 pub type Slot {
   // Of origins that are alike, a branch keeps only the first. One is enough to explain a fault, and
-  // the list then doesn't grow with the length of the pipeline.
+  // the list then doesn't grow with the length of the pipeline. It's empty if tests let nothing in.
   pub readonly origins: List<Origin>,
   // For a field of the input, the first branch that left the slot up to it on only some arms.
   pub readonly splits: Map<Text, Text> = Map(),
+  // Where the values that reached a test began, even those that it then turned away. So what the
+  // input has to have doesn't depend on any types.
+  tested_supply: Supply = :nothing,
 }
   // A source has a split exactly if it isn't the only one.
-  claim has_right_splits(@origins, @splits)
+  claim has_right_splits(@origins, @tested_supply, @splits)
 
-pub spec fn has_right_splits(origins: [Origin], splits: Map<Text, Text>) -> Bool {
+pub spec fn has_right_splits(origins: [Origin], tested: Supply, splits: Map<Text, Text>) -> Bool {
   opaque
   every origin in origins {
     if origin.input_field() is some(field) {
-      splits.has(field) != every other in origins { other.is_gone_without(field) }
+      splits.has(field)
+        != (tested.is_gone_without(field)
+          and every other in origins { other.is_gone_without(field) })
     }
   }
 }
@@ -149,7 +225,8 @@ pub spec fn Slot.is_gone(self) -> Bool {
 
 // Whether the slot holds nothing unless the input has this field.
 pub spec fn Slot.is_gone_without(self, input_field: Text) -> Bool {
-  every origin in @origins { origin.is_gone_without(input_field) }
+  @tested_supply.is_gone_without(input_field)
+    and every origin in @origins { origin.is_gone_without(input_field) }
 }
 
 pub spec fn Slot.explains(self, input: Record, value: Value?) -> Bool {
@@ -189,9 +266,10 @@ pub spec fn Slot.is_sure(self, input: Schema) -> Bool {
   }
 }
 
-// What removed the field, if it has been removed on every route.
+// Why the field is missing, if it is on every route.
 pub fn Slot.gone_because(self) -> Cause? {
-  if @origins is [:removed(cause)] { cause } else { none }
+  [:removed(cause), ..] = @origins else return none
+  if @origins.all(origin => origin is :removed(_)) { cause } else { none }
 }
 
 // The first branch that made this field of the input just one of the slot's sources, if any has.
@@ -230,9 +308,17 @@ pub fn Slot.shape(self, input: Schema) -> Shape {
   claim @is_within(result, input)
   claim (result is :present(_)) == @is_sure(input)
 
+  if @origins.is_empty() { return :absent }
   var shape = @origins[0].shape(input)
   for origin in @origins[1..] { shape = shape.union(origin.shape(input)) }
   shape
+}
+
+// What a tested field holds at the start of one arm, for an input that fits the schema.
+pub fn Slot.entering(self, intake: Intake, branch: Str, input: Schema) -> Slot {
+  origins = @origins.filter_map(origin => origin.entering_missing(intake, branch, input))
+    + @origins.filter_map(origin => origin.entering_present(intake, branch, input))
+  Slot { origins, tested_supply: @tested_supply.with_origins(@origins) }
 }
 
 // What a field holds after a branch, given what it holds at the end of each arm.
@@ -249,12 +335,36 @@ pub fn Slot.joined(ends: [Slot], branch: Str) -> Slot {
     result.is_gone_without(field) == every end in ends { end.is_gone_without(field) }
   }
 
-  origins = joined_origins(ends)
-  splits = joined_splits(ends, origins, branch)
-  Slot { origins, splits }
+  origins = joined_untested(ends) + joined_tested(ends)
+  var tested_supply = Supply.nothing
+  for end in ends { tested_supply.add(end.tested_supply) }
+  splits = joined_splits(ends, origins, tested_supply, branch)
+  Slot { origins, splits, tested_supply }
 }
 
-fn joined_origins(ends: [Slot]) -> List<Origin> {
+// The tested values of a branch's arms. Of origins that are alike, each kind stays with the first
+// that has it.
+type Pool { by_source: Map<Source, Kinds> = Map(), by_likeness: Map<Likeness, Kinds> = Map() }
+
+fn Pool.add(edit self, origin: Origin) {
+  :tested(source, kinds) = origin else return
+  edit seen = @by_likeness.get_or_insert(origin.likeness(), Kinds())
+  unseen = kinds.without(seen)
+  if unseen.is_empty() { return }
+  seen.add_all(unseen)
+  @by_source.get_or_insert(source, Kinds()).add_all(unseen)
+}
+
+fn joined_tested(ends: [Slot]) -> List<Origin> {
+  var pool = Pool {}
+  for end in ends {
+    for origin in end.origins { pool.add(origin) }
+  }
+
+  pool.by_source.map((source, kinds) => Origin.tested(source, kinds))
+}
+
+fn joined_untested(ends: [Slot]) -> List<Origin> {
   claim every end in ends {
     every origin in end.origins { has_like(result, origin.likeness()) }
   }
@@ -268,7 +378,7 @@ fn joined_origins(ends: [Slot]) -> List<Origin> {
     invariant every likeness: Likeness { seen.has(likeness) == has_like(origins, likeness) }
 
     for origin in end.origins {
-      if seen.put(origin.likeness()) { origins.push(origin) }
+      if origin is not :tested(_, _) and seen.put(origin.likeness()) { origins.push(origin) }
     }
   }
 
@@ -284,11 +394,11 @@ spec fn is_split_by(ends: [Slot], field: Text, branch: Text) -> Bool {
   any end in ends { end.splits.get(field) == branch }
 }
 
-fn joined_splits(ends: [Slot], origins: [Origin], branch: Str) -> Map<Text, Text> {
-  claim has_right_splits(origins, result)
+fn joined_splits(ends: [Slot], origins: [Origin], tested: Supply, branch: Str) -> Map<Text, Text> {
+  claim has_right_splits(origins, tested, result)
   claim every field, first in result { first == branch or is_split_by(ends, field, first) }
 
-  if has_one_source(origins) { return Map() }
+  if tested.with_origins(origins) != :other { return Map() }
 
   var splits = earlier_splits(ends)
   for at, origin in origins {
@@ -313,16 +423,4 @@ fn earlier_splits(ends: [Slot]) -> Map<Text, Text> {
   }
 
   splits
-}
-
-// Whether the origins that may be there all come from steps, or all from one field of the input.
-fn has_one_source(origins: [Origin]) -> Bool {
-  claim every origin in origins {
-    if origin.input_field() is some(field) {
-      result == every other in origins { other.is_gone_without(field) }
-    }
-  }
-
-  sources = origins.filter(origin => origin is not :removed(_)).map(origin => origin.input_field())
-  sources.all(source => source == sources[0])
 }

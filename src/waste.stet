@@ -17,7 +17,7 @@ pub type Reason =
   | unused
   // The value is read, but only to make others that are wasted. Those reads have to go first.
   | feeds_only_waste
-  // The field is deleted, or used if it's present, but it has been removed on every route.
+  // The field is deleted, or used if it's present, but it's missing on every route.
   | already_gone(Cause)
 
 pub Waste is Shown {

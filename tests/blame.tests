@@ -43,7 +43,7 @@ fn explains(spot: Spot, spots: [Spot], fault: Fault, trial: Trial) -> Bool {
         and not kinds_of(limit.type).any(kind => kinds_of(needed).has(kind))
         and is_true(limit, spots)
     }
-    :not_missing(_) => false  // No sample has a test yet.
+    :let_through(_, _) | :not_missing(_) => false  // No sample has a test yet.
   }
 }
 

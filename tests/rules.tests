@@ -24,7 +24,8 @@ test "there's a fault exactly where some record goes wrong" (seed: u64) {
 
   reported = trial.report.faults.map(fault => match fault.problem {
     :missing(_) | :maybe_missing(_) => "{fault.site} lacks {fault.field}"
-    :wrong_type(_, _) | :conflict(_, _) | :not_missing(_) => "{fault.site} can't use {fault.field}"
+    :wrong_type(_, _) | :conflict(_, _) | :let_through(_, _) | :not_missing(_) =>
+      "{fault.site} can't use {fault.field}"
   })
 
   expect Set.of(reported) == happened

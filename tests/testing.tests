@@ -1,8 +1,11 @@
 // Examples of branches that test a field.
 import ./helpers { drops_in, listed, messages, report_on }
 import fieldflow {
-  Shape, Stage, adds, anything, bool, branch_on, int, null, reads, required, step, text, when,
+  Shape, Stage, Type, adds, anything, arm, bool, branch, branch_on, changes, deletes, int, null,
+  reads, renames, required, step, text, when,
 }
+
+const money = Type.named("money")
 
 // A test of the field a, whose arms are empty and are named by their indexes.
 fn sorting(name: Str, shapes: [Shape]) -> Stage {
@@ -35,4 +38,123 @@ test "a field that's only tested isn't wasted, and can go on entering each arm" 
   expect report.waste.is_empty()
   expect drops_in(report)
     == ["flag on entering arm 'no' of 'flagged'", "flag on entering arm 'yes' of 'flagged'"]
+}
+
+fn taxing(if_unknown: [Stage]) -> List<Stage> {
+  arms = [when("no", :optional(null), if_unknown), when("yes", :present(anything), [])]
+  tax = step("tax", [reads("country", text), adds("tax", money)])
+  [branch_on("has_country", "country", arms), tax]
+}
+
+test "a default makes up for a missing or null field" {
+  report = report_on(taxing([step("default", [adds("country", text)])]))
+  expect listed(report.input) == "country: null or text (optional)"
+  expect listed(report.output) == "country: text, tax: money"
+  expect report.faults.is_empty() and report.waste.is_empty()
+}
+
+test "without the default, the input isn't narrowed to hide the faults" {
+  report = report_on(taxing([]))
+  expect listed(report.input) == "country: null or text (optional)"
+  expect messages(report.faults) == [
+    "'tax' needs country, which may be missing: 'has_country' lets records through without it",
+    "'tax' needs country as text, but 'has_country' lets it through as null",
+  ]
+}
+
+fn mailing(looked_up: Type) -> List<Stage> {
+  send = step("send", [reads("email", text)])
+  arms = [when("yes", :present(text), [send]), when("no", :present(null), [])]
+  [step("lookup", [adds("email", looked_up)]), branch_on("has_email", "email", arms)]
+}
+
+test "a null check lets its arm read the field" {
+  type = each(null.union(text), text)
+  report = report_on(mailing(type))
+  expect report.faults.is_empty() and report.output.shape("email") == :present(type)
+}
+
+test "a kind that no arm takes is a fault at the test, and goes no further" {
+  report = report_on(mailing(int.union(null).union(text)))
+  expect listed(report.output) == "email: null or text"
+  expect messages(report.faults)
+    == ["'has_email' needs email as null or text, but 'lookup' wrote it as int or null or text"]
+}
+
+fn summing(is_word_first: Bool) -> List<Stage> {
+  word = when("word", :present(text), [step("parse", [changes("value", text, int)])])
+  number = when("number", :present(int.union(text)), [])
+  arms = if is_word_first { [word, number] } else { [number, word] }
+  [branch_on("form", "value", arms), step("sum", [reads("value", int)])]
+}
+
+test "an arm doesn't get what an earlier one took" {
+  report = report_on(summing(is_word_first: true))
+  expect listed(report.input) == "value: int or text" and listed(report.output) == "value: int"
+  expect report.faults.is_empty()
+  expect messages(report_on(summing(is_word_first: false)).faults)
+    == ["'sum' needs value as int, but 'form' lets it through as text"]
+}
+
+fn has_id() -> Stage {
+  arms = [when("none", :optional(null), [], stops: true), when("some", :present(anything), [])]
+  branch_on("has_id", "id", arms)
+}
+
+test "what a filter knows follows the value through a rename" {
+  report =
+    report_on([has_id(), step("rekey", [renames("id", "key")]), step("load", [reads("key", int)])])
+  expect listed(report.input) == "id: int or null (optional)"
+  expect listed(report.output) == "id: absent, key: int" and report.faults.is_empty()
+}
+
+test "an output of anything but null is given as anything" {
+  expect listed(report_on([has_id()]).output) == "id: anything"
+}
+
+test "needs still conflict beyond a null check" {
+  report = report_on([has_id(), step("s", [reads("id", int)]), step("t", [reads("id", text)])])
+  expect messages(report.faults)
+    == ["'t' needs id as text, but 's' limits the input's id to int or null"]
+}
+
+test "expected records are no fault if something else keeps them out, even later" {
+  report = report_on([step("check", [reads("country", text)])] + taxing([]))
+  expect listed(report.input) == "country: text" and report.faults.is_empty()
+
+  arms = [arm("x", taxing([])), arm("y", [step("check", [reads("country", text)])])]
+  expect report_on([branch("b", [], arms)]).faults.is_empty()
+}
+
+test "a fault beyond a test names the step that removed or wrote the field" {
+  rest = [sorting("t", [:absent, :present(null.union(int))]), step("use", [reads("a", int)])]
+  expect messages(report_on([step("s", [deletes("a")])] + rest).faults)
+    == ["'use' needs a, which is missing: 's' deleted a"]
+
+  expect messages(report_on([step("s", [adds("a", null)])] + rest).faults)
+    == ["'use' needs a as int, but 's' wrote it as null"]
+}
+
+fn if_present(name: Str, field: Str, stage: Stage) -> Stage {
+  branch_on(name, field, [when("no", :absent, []), when("yes", :present(anything), [stage])])
+}
+
+test "a test tells about its own field alone" {
+  first = if_present("first", "coupon", step("grant", [adds("discount", money)]))
+  apply = step("apply", [reads("discount", money)])
+  expect messages(report_on([first, if_present("second", "coupon", apply)]).faults) == [
+    "'apply' needs discount, which may be missing: not every arm of 'first' is sure to produce it",
+  ]
+
+  report = report_on([first, if_present("second", "discount", apply)])
+  expect report.faults.is_empty()
+  expect listed(report.input) == "coupon: anything (optional), discount: money (optional)"
+}
+
+test "if a default can be skipped, the branch that skips it is blamed" {
+  fill = step("fill", [adds("a", int)])
+  default = branch_on("t", "a", [when("no", :absent, [fill]), when("yes", :present(anything), [])])
+  stages = [branch("b", [], [arm("x", [default]), arm("y", [])]), step("use", [reads("a")])]
+  expect messages(report_on(stages).faults)
+    == ["'use' needs a, which may be missing: not every arm of 'b' is sure to produce it"]
 }
