@@ -25,6 +25,7 @@ pub type Schema = schema.Schema
 pub type Need = pipeline.Need
 pub type Action = pipeline.Action
 pub type Arm = pipeline.Arm
+pub type ArmName = pipeline.ArmName
 pub type Stage = pipeline.Stage
 pub type Point = pipeline.Point
 pub type Pipeline = pipeline.Pipeline

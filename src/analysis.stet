@@ -84,7 +84,7 @@ pub fn analyze(declared: Pipeline, request: Request) -> Report {
   input = inputs.to_schema(requirements)
 
   // What enters a test's arms depends on the input's schema, which is only known now.
-  if trail.has_tests {
+  if not trail.test_arms.is_empty() {
     end = Flow()
     trail = Trail { input }
     end.pass(declared.stages, edit trail)
@@ -106,6 +106,7 @@ pub fn analyze(declared: Pipeline, request: Request) -> Report {
     waste: all_waste(trail, found.waste, declared),
     drops: by_point(found.drops),
     last_needed: last_points(found.drops, request, output),
+    never_taken: trail.never_taken(),
   }
 }
 

@@ -10,7 +10,7 @@ import ./meaning {
   fits, has_shape, look, mentions, names, run_actions, run_branch, run_stage, run_stages,
   stage_mentions,
 }
-import ./pipeline { Action, Branch, Need, Request, Site, Stage, Step }
+import ./pipeline { Action, ArmName, Branch, Need, Request, Site, Stage, Step }
 import ./presence {
   Gaps, earns_guarantees, gone_after, gone_after_stage, is_indispensable, stage_keeps_gap,
 }
@@ -30,7 +30,12 @@ pub data Trail {
   input: Schema = Schema {},
   uses: List<Use> = [],
   deletions: List<Deletion> = [],
-  has_tests: Bool = false,
+  // The arms of every test, and whether anything may enter each.
+  test_arms: Map<ArmName, Bool> = Map(),
+}
+
+pub fn Trail.never_taken(self) -> List<ArmName> {
+  @test_arms.keys().filter(arm => @test_arms.get(arm) == false)
 }
 
 pub spec fn Trail.cites(self, citation: Citation) -> Bool {
@@ -204,8 +209,7 @@ fn Flow.pass_branch(edit self, branch: Branch, edit trail: Trail) {
     spec earlier = trail.uses
     var end = start
     if branch.tested_field() is some(field) {
-      end.slots[field] = start.slot(field).entering(intakes[at], branch.name, trail.input)
-      trail.has_tests = true
+      end.enter(ArmName { branch: branch.name, arm: arm.name }, field, intakes[at], edit trail)
     }
 
     end.pass(arm.stages, edit trail)
@@ -216,6 +220,14 @@ fn Flow.pass_branch(edit self, branch: Branch, edit trail: Trail) {
   @join(ends, fields, branch.name)
   proof arms_are_joined(old self, start, ends, self, branch, fields, trail.uses)
   proof track_branch(old self, start, ends, self, branch, fields, old trail.uses, noted, trail.uses)
+}
+
+// Moves into an arm of a test of this field.
+fn Flow.enter(edit self, arm: ArmName, field: Str, intake: Intake, edit trail: Trail) {
+  entering = @slot(field).entering(intake, arm.branch, trail.input)
+  edit may_be_taken = trail.test_arms.get_or_insert(arm, false)
+  if not entering.origins.is_empty() { may_be_taken = true }
+  @slots[field] = entering
 }
 
 fn Flow.only(self, fields: Set<Text>) -> Flow {

@@ -125,6 +125,12 @@ pub Site is Shown {
   }
 }
 
+pub data ArmName { branch: Text, arm: Text }
+
+pub ArmName is Shown {
+  fn text(self) -> Text { "arm '{@arm}' of '{@branch}'" }
+}
+
 // A place that a record passes: just after the step or branch of some name, or at the start of an
 // arm, which is given by its branch's name and its own.
 pub type Point = start | after(Text) | entering(Text, Text) | end

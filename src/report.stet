@@ -1,6 +1,6 @@
 // What the analysis finds.
 import ./faults { Fault }
-import ./pipeline { Point }
+import ./pipeline { ArmName, Point }
 import ./schema { Schema }
 import ./waste { Waste }
 
@@ -18,18 +18,26 @@ pub data Report {
   // The last points at which each field that's mentioned is needed, in order. There are several if
   // it depends on the arm, or if the field is set again after its old value is done with.
   last_needed: Map<Text, List<Point>>,
+  // The arms of tests that nothing in their field can enter, in the pipeline's order.
+  never_taken: List<ArmName> = [],
 }
 
 // A summary for people to read. It leaves out `last_needed`, which mostly repeats the drops.
 pub Report is Shown {
   fn text(self) -> Text {
-    [
+    var sections: List<Text> = [
       section("Input", @input.fields.map((field, shape) => "{field}: {shape}")),
       section("Output", @output.fields.map((field, shape) => "{field}: {shape}")),
       section("Faults", @faults.map(fault => "{fault}")),
       section("Wasted work", @waste.map(item => "{item}")),
       section("Can be dropped", @drops.map((point, fields) => "{point}: {fields.join(", ")}")),
-    ].join("\n")
+    ]
+
+    if not @never_taken.is_empty() {
+      sections.push(section("Never taken", @never_taken.map(arm => "{arm}")))
+    }
+
+    sections.join("\n")
   }
 }
 

@@ -1,8 +1,8 @@
 // Examples of branches that test a field.
 import ./helpers { drops_in, listed, messages, report_on }
 import fieldflow {
-  Shape, Stage, Type, adds, anything, arm, bool, branch, branch_on, changes, deletes, int, null,
-  reads, renames, required, step, text, when,
+  ArmName, Shape, Stage, Type, adds, anything, arm, bool, branch, branch_on, changes, deletes, int,
+  null, reads, renames, required, step, text, when,
 }
 
 const money = Type.named("money")
@@ -157,4 +157,36 @@ test "if a default can be skipped, the branch that skips it is blamed" {
   stages = [branch("b", [], [arm("x", [default]), arm("y", [])]), step("use", [reads("a")])]
   expect messages(report_on(stages).faults)
     == ["'use' needs a, which may be missing: not every arm of 'b' is sure to produce it"]
+}
+
+fn never_taken(stages: [Stage]) -> List<Text> { report_on(stages).never_taken.map(arm => "{arm}") }
+
+test "an arm is never taken if nothing that it takes can arrive, or an earlier arm takes it all" {
+  expect report_on(mailing(text)).never_taken == [ArmName { branch: "has_email", arm: "no" }]
+  expect never_taken(mailing(null.union(text))).is_empty()
+  expect never_taken(summing(is_word_first: false)) == ["arm 'word' of 'form'"]
+  expect never_taken(summing(is_word_first: true)).is_empty()
+}
+
+test "an arm is never taken if the input schema keeps its records out, even for a later need" {
+  arms = [arm("x", taxing([])), arm("y", [step("check", [reads("country", text)])])]
+  expect never_taken([branch("b", [], arms)]) == ["arm 'no' of 'has_country'"]
+}
+
+test "in an arm that's never taken, only the needs and actions on other fields count" {
+  inside = step("s", [changes("a", bool, money), reads("b", int), deletes("c")])
+  arms = [
+    when("no", :present(text), [inside, sorting("inner", [:absent, :present(money)])]),
+    when("yes", :present(int), []),
+  ]
+  stages = [step("check", [reads("a", int)]), branch_on("t", "a", arms)]
+  report = report_on(stages, :only([required("a", int), required("c")]))
+  expect listed(report.input) == "a: int, b: int, c: anything"
+  expect messages(report.faults) == ["the output needs c, which may be missing: 's' deleted c"]
+  expect never_taken(stages) == ["arm 'no' of 't'", "arm '0' of 'inner'", "arm '1' of 'inner'"]
+}
+
+test "the summary shows the arms that are never taken, but only if there are some" {
+  expect "{report_on(mailing(text))}".ends_with("\nNever taken:\n  arm 'no' of 'has_email'")
+  expect not "{report_on(mailing(null.union(text)))}".contains("Never taken")
 }
