@@ -132,7 +132,11 @@ pub fn Origin.shape(self, input: Schema) -> Shape {
 // The part of this origin that enters a test's arm as a missing field, if any does.
 fn Origin.entering_missing(self, intake: Intake, branch: Str, input: Schema) -> Origin? {
   if not intake.has_missing or @shape(input) is :present(_) { return none }
-  if self is :removed(_) { self } else { Origin.removed(:expected_missing(branch)) }
+  if self is :removed(:deleted(_, _) | :renamed(_, _, _)) {
+    self
+  } else {
+    Origin.removed(:expected_missing(branch))
+  }
 }
 
 // The part that enters it as a value.

@@ -1,7 +1,8 @@
 // Checks on random pipelines that each fault blames the step or branch that really causes it.
-import fieldflow { Fault, Limit, Need, Point, Site }
-import ./model { Event, kinds_of }
-import ./spots { Past, Spot, Visit, past_of }
+import fieldflow { Fault, Limit, Need, Point, Schema, Site, Source }
+import ./findings { Finding, findings, findings_at }
+import ./model { Event, accepts, kinds_of }
+import ./spots { Spot, Visit, past_of }
 import ./trials { Trial, many_trials }
 
 test "each fault blames what the model finds behind it, and they come in order" (seed: u64) {
@@ -19,36 +20,48 @@ fn explains(spot: Spot, spots: [Spot], fault: Fault, trial: Trial) -> Bool {
   need = spot.need() else return false
   if spot.site != fault.site or need.field != fault.field { return false }
 
-  pasts = spot.pasts(need.field)
-  is_always_gone = pasts.all(past => past.source is :removed(_))
+  all_found = findings_at(spot, need.field, trial.report.input)
+  wrong = all_found.filter(found => not accepts(need, found.state))
+  values = wrong.filter(found => found.state != "missing")
+  is_always_gone = all_found.all(found => found.cause() is not none)
   match fault.problem {
     :maybe_missing(:only_some_arms(branch)) => need.is_required and spot.visits.any(visit => {
-      past_of(need.field, visit.before).source is :input(source)
-        and not trial.report.input.guarantees(source)
+      findings(need.field, visit.before, trial.report.input)
+          .any(found => { found.state == "missing" and found.cause() is none })
         and has_producing_arm(branch, spot, visit, need.field)
     })
     :missing(cause) | :maybe_missing(cause) => {
-      need.is_required
-        and is_always_gone == (fault.problem is :missing(_))
-        and pasts.any(past => past.source == :removed(cause))
+      is_always_gone == (fault.problem is :missing(_))
+        and wrong.any(found => found.cause() == cause)
     }
     :wrong_type(needed, write) => {
-      needed == need.type
-        and pasts.any(past => past.write == write)
-        and kinds_of(write.type).any(kind => not kinds_of(needed).has(kind))
+      needed == need.type and values.any(found => comes_from(found, :written(write)))
     }
     :conflict(needed, limit) => {
       needed == need.type
-        and pasts.has(Past { source: :input(limit.input_field), write: none })
+        and values.any(found => comes_from(found, :input(limit.input_field)))
         and not kinds_of(limit.type).any(kind => kinds_of(needed).has(kind))
         and is_true(limit, spots)
     }
-    :let_through(_, _) | :not_missing(_) => false  // No sample has a test yet.
+    :let_through(needed, expected) => {
+      passed = values.filter(found => comes_from(found, :expected(expected.branch)))
+      needed == need.type
+        and kinds_of(expected.type).all(kind => passed.any(found => found.state == kind))
+    }
+    :not_missing(source) => need.must_be_missing and values.any(found => comes_from(found, source))
   }
 }
 
-// Whether the field would have had some other source, and never this visit's, if the record had
-// taken another arm of the branch and then gone the same way.
+fn comes_from(found: Finding, source: Source) -> Bool {
+  match source {
+    :written(write) => found.past.write == write
+    :input(field) => found.input_field() == field and found.expected_by is none
+    :expected(branch) => found.input_field() is not none and found.expected_by == branch
+  }
+}
+
+// Whether the field would have had some other source, and never this visit's without a test
+// seeing it, if the record had taken another arm of the branch and then gone the same way.
 fn has_producing_arm(branch: Str, spot: Spot, visit: Visit, field: Str) -> Bool {
   source = past_of(field, visit.before).source
   taken = turns_from(branch, visit)
@@ -61,7 +74,9 @@ fn has_producing_arm(branch: Str, spot: Spot, visit: Visit, field: Str) -> Bool 
   not taken.is_empty()
     and alike.group_by(other => turns_from(branch, other)[0]).any((_, visits) => {
       sources = visits.map(other => past_of(field, other.before).source)
-      not sources.has(source) and sources.any(other => other is not :removed(_))
+      all_found = visits.flat_map(other => findings(field, other.before, Schema {}))
+      all_found.all(found => found.is_tested or found.past.source != source)
+        and sources.any(other => other is not :removed(_) and other != source)
     })
 }
 
@@ -77,14 +92,16 @@ fn turns_from(branch: Str, visit: Visit) -> List<(Text, Text)> {
 }
 
 // Whether the needs of the input's field leave just these kinds, and the limit's site was the last
-// to rule one out. A need that would leave none is passed over.
+// to rule one out. A need that accepts none of them is passed over.
 fn is_true(limit: Limit, spots: [Spot]) -> Bool {
-  unchanged = Past { source: :input(limit.input_field), write: none }
   var kinds: List<Text> = ["int", "other", "text"], last: Site? = none
   for spot in spots {
     need = spot.need() else continue
-    left = kinds.filter(kind => kinds_of(need.type).has(kind))
-    if spot.pasts(need.field).has(unchanged) and 0 < left.size < kinds.size {
+    reaching = findings_at(spot, need.field, Schema {})
+      .filter(found => comes_from(found, :input(limit.input_field)))
+    wanted = kinds_of(need.type)
+    left = kinds.filter(kind => wanted.has(kind) or not reaching.any(found => found.state == kind))
+    if kinds.any(kind => wanted.has(kind)) and left.size < kinds.size {
       (kinds, last) = (left, spot.site)
     }
   }

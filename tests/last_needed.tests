@@ -1,7 +1,8 @@
 import fieldflow { Point, Stage, adds, deletes, int, optional, reads_if_present, step }
+import ./findings { findings }
 import ./helpers { report_on, sometimes }
-import ./model { Event, is_read, run, wants_all }
-import ./spots { is_at, past_of }
+import ./model { Event, is_read, points_in, run, wants_all }
+import ./spots { is_at }
 import ./trials { Trial, many_trials }
 
 test "a requested field is needed at the end, even if it's optional" {
@@ -47,15 +48,6 @@ test "the last points and the drops are exactly the model's, in order" (seed: u6
   }
 }
 
-fn points_in(stages: [Stage]) -> List<Point> {
-  stages.flat_map(stage => match stage {
-    :step(step) => [Point.after(step.name)]
-    :branch(branch) => branch.arms.flat_map(arm => {
-      [Point.entering(branch.name, arm.name)] + points_in(arm.stages)
-    })
-  })
-}
-
 fn is_last(point: Point, field: Str, trial: Trial) -> Bool {
   match point {
     :start => is_deleted_from_input(field, trial) and not is_read_after(point, field, trial)
@@ -75,7 +67,7 @@ fn is_last(point: Point, field: Str, trial: Trial) -> Bool {
     }
     :end => trial.routes.any(route => {
       is_read(field, route.filter(event => event == :stop or is_at(:output, event)), trial.request)
-        and past_of(field, route).source is not :removed(_)
+        and findings(field, route, trial.report.input).any(found => found.state != "missing")
     })
   }
 }
@@ -139,6 +131,6 @@ fn reads_or_sets(event: Event, field: Str) -> Bool {
     :look(_, need) | :act(_, :read(need) | :change(need, _)) => need.field == field
     :act(_, :rename(need, to)) => need.field == field or to == field
     :act(_, :add(target, _)) => target == field
-    :act(_, :delete(_)) | :reach(_) | :stop => false
+    :act(_, :delete(_)) | :reach(_) | :pass(_) | :stop => false
   }
 }

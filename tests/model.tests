@@ -1,8 +1,42 @@
 // A slow, plain model: it lists every route through a pipeline, and runs real records along each.
 // It reads the declarations, and calls none of the analysis.
-import fieldflow { Action, Need, Point, Request, Site, Stage, Step, Type }
+import fieldflow { Action, ArmName, Branch, Need, Point, Request, Shape, Site, Stage, Step, Type }
 
-pub type Event = reach(Point) | act(Step, Action) | look(Site, Need) | stop
+pub type Event = reach(Point) | act(Step, Action) | look(Site, Need) | pass(Gate) | stop
+
+// The way into one arm of a test, with what the arms before it and after it take.
+pub data Gate {
+  branch: Text,
+  arm: Text,
+  field: Text,
+  takes: Shape,
+  earlier: List<Shape>,
+  later: List<Shape>,
+}
+
+pub fn Gate.admits(self, state: Str) -> Bool {
+  states_of(@takes).has(state) and not any_takes(@earlier, state)
+}
+
+fn any_takes(shapes: [Shape], state: Str) -> Bool {
+  shapes.any(shape => states_of(shape).has(state))
+}
+
+// An ordinary branch has none.
+fn gates_into(branch: Branch, at: Size) -> List<Event> {
+  takes = branch.arms[at].takes else return []
+  shapes = branch.arms.filter_map(arm => arm.takes)
+  gate = Gate {
+    branch: branch.name,
+    arm: branch.arms[at].name,
+    field: branch.needs[0].field,
+    takes,
+    earlier: shapes[..at],
+    later: shapes[at + 1..],
+  }
+
+  [:pass(gate)]
+}
 
 pub fn routes(stages: [Stage], request: Request) -> List<List<Event>> {
   ending: List<Event> = match request {
@@ -31,14 +65,25 @@ fn extended(route: [Event], stages: [Stage]) -> List<List<Event>> {
     }
     :branch(branch) => {
       looks = branch.needs.map(need => Event.look(:stage(branch.name), need))
-      branch.arms.flat_map(arm => {
-        entered = route + looks + [:reach(:entering(branch.name, arm.name))]
+      List.filled_by(branch.arms.size, at => at).flat_map(at => {
+        arm = branch.arms[at]
+        entered =
+          route + looks + gates_into(branch, at) + [:reach(:entering(branch.name, arm.name))]
         extended(entered, arm.stages).flat_map(left => {
           extended(if arm.stops and comes_out(left) { left + [:stop] } else { left }, stages[1..])
         })
       })
     }
   }
+}
+
+pub fn points_in(stages: [Stage]) -> List<Point> {
+  stages.flat_map(stage => match stage {
+    :step(step) => [Point.after(step.name)]
+    :branch(branch) => branch.arms.flat_map(arm => {
+      [Point.entering(branch.name, arm.name)] + points_in(arm.stages)
+    })
+  })
 }
 
 // A value remembers all that went into it: the input's fields, and each (step, field) that was set.
@@ -50,13 +95,21 @@ pub data Sight { site: Site, need: Need, value: Value?, is_noticed: Bool }
 
 pub fn Sight.is_missing(self) -> Bool { @need.is_required and @value is none }
 
-pub fn Sight.is_mistyped(self) -> Bool {
-  @value is some(value) and not kinds_of(@need.type).has(value.kind)
+pub fn Sight.is_mistyped(self) -> Bool { @value is some(value) and not accepts(@need, value.kind) }
+
+pub fn accepts(need: Need, state: Str) -> Bool {
+  if state == "missing" { return not need.is_required }
+  not need.must_be_missing and kinds_of(need.type).has(state)
 }
 
 pub data Outcome {
   record: Record,
   has_stopped: Bool = false,
+  // A run follows its route even if a test wouldn't send it that way, but then it isn't real.
+  is_real: Bool = true,
+  // The arms that tests really sent it down, and whether one of them then had no arm for it.
+  admitted_to: List<ArmName> = [],
+  is_stranded: Bool = false,
   sights: List<Sight> = [],
   // The history of all that the current step has read. A rename moves a value without reading it.
   known: Set<(Text, Text)> = Set(),
@@ -65,6 +118,15 @@ pub data Outcome {
 // No sample names the kind "other", so only `anything` allows it.
 pub fn kinds_of(type: Type) -> List<Text> {
   if type.kinds.is_empty() { ["other", "int", "text"] } else { type.kinds }
+}
+
+// A field's state is the kind of its value, or "missing".
+pub fn states_of(shape: Shape) -> List<Text> {
+  match shape {
+    :present(type) => kinds_of(type)
+    :optional(type) => kinds_of(type) + ["missing"]
+    :absent => ["missing"]
+  }
 }
 
 // Where a step's type allows several kinds, `pick` chooses among them.
@@ -78,11 +140,22 @@ pub fn run(route: [Event], input: Record, pick: Size, drops: Map<Point, List<Tex
       }
       :look(site, need) => outcome.look(site, need, true)
       :act(step, action) => outcome.act(step, action, pick)
+      :pass(gate) => outcome.pass(gate)
       :stop => outcome.has_stopped = true
     }
   }
 
   outcome
+}
+
+fn Outcome.pass(edit self, gate: Gate) {
+  if not @is_real { return }
+  state: Text = @record.get(gate.field)?.kind else "missing"
+  @is_real = gate.admits(state)
+  @is_stranded = not any_takes(gate.earlier + [gate.takes] + gate.later, state)
+  if @is_real {
+    @admitted_to.push(ArmName { branch: gate.branch, arm: gate.arm })
+  }
 }
 
 fn Outcome.look(edit self, site: Site, need: Need, matters: Bool) {

@@ -1,10 +1,11 @@
-// Checks reports on random pipelines against what really happens to records in the model.
-import ./model { Record, comes_out, is_read, run, wants_all }
+// Checks reports on random pipelines against what really happens to records in the model. Where a
+// report is only exact if any record may take any arm, testing_rules.tests has the rule for tests.
+import ./model { Record, comes_out, is_read, run, states_of, wants_all }
 import ./samples { fields }
-import ./trials { Trial, many_trials, states_of, with_field }
+import ./trials { Trial, many_trials, with_field }
 
 test "the output schema allows exactly what can come out" (seed: u64) {
-  trial = Trial(seed)
+  trial = Trial(seed, has_tests: false)
   outcomes = trial.outcomes(trial.inputs()).filter(outcome => not outcome.has_stopped)
   for field in fields {
     found: List<Text> = outcomes.map(outcome => outcome.record.get(field)?.kind else "missing")
@@ -15,7 +16,7 @@ test "the output schema allows exactly what can come out" (seed: u64) {
 }
 
 test "there's a fault exactly where some record goes wrong" (seed: u64) {
-  trial = Trial(seed)
+  trial = Trial(seed, has_tests: false)
   var happened = Set<Text>()
   for sight in trial.sights(trial.inputs()) {
     if sight.is_missing() { happened.add("{sight.site} lacks {sight.need.field}") }
@@ -44,7 +45,7 @@ fn is_distinct<T: Equal>(items: [T]) -> Bool {
 }
 
 test "whatever the input schema rules out makes some need go unmet" (seed: u64) {
-  trial = Trial(seed)
+  trial = Trial(seed, has_tests: false)
   fitting = trial.sights(trial.inputs()[..1])
   for field, shape in trial.report.input.fields {
     for state in ["int", "text", "other", "missing"] {
@@ -61,7 +62,7 @@ test "whatever the input schema rules out makes some need go unmet" (seed: u64) 
 // The other tests take their inputs from the report, so they'd let it demand a field that only some
 // arms produce, and then guarantee it. This one works out for itself what the input has to have.
 test "a field is guaranteed exactly if it comes out of the least input on every route" (seed: u64) {
-  for trial in many_trials(seed) {
+  for trial in many_trials(seed, has_tests: false) {
     spots = trial.spots()
     var least = Record()
     for field in fields {

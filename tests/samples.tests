@@ -1,19 +1,27 @@
 // Small random pipelines. They share three fields and four types, so that their steps interact.
-import fieldflow { Action, Need, Request, Stage, Type, anything, arm, branch, int, step, text }
+import fieldflow {
+  Action, Need, Request, Shape, Stage, Type, anything, arm, branch, branch_on, int, step, text,
+}
 import random { Rng }
 
 pub const fields: List<Text> = ["a", "b", "c"]
 
 pub data Sample { stages: List<Stage>, request: Request }
 
-pub fn sample(seed: u64) -> Sample {
+pub fn sample(seed: u64, has_tests: Bool) -> Sample {
   var rng = random.new(seed), branches_left = 3
-  stages = some_stages(edit rng, "s", 1 + rng.below(4), edit branches_left)
+  stages = some_stages(edit rng, "s", 1 + rng.below(4), has_tests, edit branches_left)
   needs = some_needs(edit rng)
   Sample { stages, request: if rng.below(3) == 0 { :at_least(needs) } else { :only(needs) } }
 }
 
-fn some_stages(edit rng: Rng, prefix: Str, count: Int, edit branches_left: Int) -> List<Stage> {
+fn some_stages(
+  edit rng: Rng,
+  prefix: Str,
+  count: Int,
+  has_tests: Bool,
+  edit branches_left: Int,
+) -> List<Stage> {
   List.filled_by(count, at => {
     name = "{prefix}{at}"
     if branches_left == 0 or rng.below(3) > 0 {
@@ -24,13 +32,17 @@ fn some_stages(edit rng: Rng, prefix: Str, count: Int, edit branches_left: Int) 
     branches_left -= 1
     var arms = List.filled_by(2 + rng.below(2), number => {
       count_inside = rng.below(3)
-      inside = some_stages(edit rng, "{name}/{number}/", count_inside, edit branches_left)
+      inside =
+        some_stages(edit rng, "{name}/{number}/", count_inside, has_tests, edit branches_left)
       arm("{number}", inside, stops: rng.below(3) == 0)
     })
 
     way_on = rng.below(arms.size)
     arms[way_on].stops = false
-    branch(name, some_needs(edit rng), arms)
+    if not has_tests or rng.below(3) == 0 { return branch(name, some_needs(edit rng), arms) }
+
+    for edit chosen in arms { chosen.takes = some_shape(edit rng) }
+    branch_on(name, some_field(edit rng), arms)
   })
 }
 
@@ -52,6 +64,14 @@ fn some_needs(edit rng: Rng) -> List<Need> {
 fn some_need(edit rng: Rng) -> Need {
   type = if rng.below(2) == 0 { anything } else { some_type(edit rng) }
   Need { field: some_field(edit rng), type, is_required: rng.below(2) == 0 }
+}
+
+fn some_shape(edit rng: Rng) -> Shape {
+  match rng.below(5) {
+    0 => :absent
+    1 => :optional(some_type(edit rng))
+    else => :present(some_type(edit rng))
+  }
 }
 
 fn some_field(edit rng: Rng) -> Text { fields[rng.below(fields.size)] }

@@ -1,14 +1,14 @@
 // A random pipeline, its report, and all that the model needs to judge that report.
 import fieldflow { Report, Request, Shape, Stage }
 import ./helpers { report_on }
-import ./model { Event, Outcome, Record, Sight, Value, kinds_of, run }
+import ./model { Event, Outcome, Record, Sight, Value, run, states_of }
 import ./samples { Sample, fields, sample }
 import ./spots { Spot, spots_in }
 
 pub data Trial { stages: List<Stage>, request: Request, report: Report, routes: List<List<Event>> }
 
-pub fn Trial.new(seed: u64) -> Trial {
-  Sample { stages, request } = sample(seed)
+pub fn Trial.new(seed: u64, has_tests: Bool = true) -> Trial {
+  Sample { stages, request } = sample(seed, has_tests)
   report = report_on(stages, request)
   Trial { stages, request, report, routes: model.routes(stages, request) }
 }
@@ -22,15 +22,6 @@ pub fn Trial.inputs(self) -> List<Record> {
   }
 
   inputs
-}
-
-// A field's state is the kind of its value, or "missing".
-pub fn states_of(shape: Shape) -> List<Text> {
-  match shape {
-    :present(type) => kinds_of(type)
-    :optional(type) => kinds_of(type) + ["missing"]
-    :absent => ["missing"]
-  }
 }
 
 pub fn with_field(take record: Record, field: Str, state: Str) -> Record {
@@ -57,7 +48,9 @@ pub fn Trial.sights(self, inputs: [Record]) -> List<Sight> {
 // Each (step, field) whose value goes into the output, a branch's choice, a check or an effect.
 pub fn Trial.used_values(self) -> Set<(Text, Text)> {
   var used = Set<(Text, Text)>()
-  for outcome in @outcomes(@inputs()[..1]) {  // The first input has every field.
+  var full = Record()
+  for field in fields { full = with_field(full, field, "other") }
+  for outcome in @outcomes([full]) {
     for sight in outcome.sights {
       if sight.is_noticed and sight.value is some(value) { used.add_all(value.history) }
     }
@@ -71,8 +64,8 @@ pub fn Trial.used_values(self) -> Set<(Text, Text)> {
 }
 
 // Some mistakes show in only one pipeline in hundreds, so a cheap test tries many for each seed.
-pub fn many_trials(seed: u64) -> List<Trial> {
-  List.filled_by(20, n => Trial(seed *% 20 +% u64(n)))
+pub fn many_trials(seed: u64, has_tests: Bool = true) -> List<Trial> {
+  List.filled_by(20, n => Trial(seed *% 20 +% u64(n), has_tests))
 }
 
 pub fn Trial.spots(self) -> List<Spot> { spots_in(@stages, @routes) }

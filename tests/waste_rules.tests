@@ -1,5 +1,6 @@
 // Checks on random pipelines that the report lists just the work that makes no difference.
 import fieldflow { Action, Reason, Request, Step, Waste }
+import ./findings { findings_at }
 import ./model { Event, Outcome, Sight, is_noticed, is_read, run, target_of, wants_all }
 import ./samples { fields }
 import ./spots { Spot, is_at }
@@ -33,6 +34,7 @@ fn matters(field: Str, rest: [Event], request: Request) -> Bool {
   for event in rest {
     match event {
       :look(_, need) => if marked.has(need.field) { return true }
+      :pass(_) => {}
       :stop => return false
       :reach(_) => if reader.take() is some(step) {
         marked.extend(fields.filter(other => leaves_value(step, other)))
@@ -105,12 +107,13 @@ test "a lookup is called futile exactly if its field is gone on every route" (se
       :stage(stage) = spot.site else continue
       field = looked_for(spot) else continue
       action: Size? = if spot.event is :act(_, _) { spot.index } else { none }
-      items = spot.pasts(field).filter_map(past => {
-        :removed(cause) = past.source else return none
+      all_found = findings_at(spot, field, trial.report.input)
+      items = all_found.filter_map(found => {
+        cause = try found.cause()
         Waste { stage, action, field, reason: :already_gone(cause), clears: renamed_by(spot.event) }
       })
 
-      if items.size < spot.visits.size { continue }
+      if items.is_empty() or items.size < all_found.size { continue }
       expect items.any(item => trial.report.waste.has(item))
       possible.extend(items)
     }
@@ -132,6 +135,8 @@ test "taking out the wasted work alters nothing that's noticed or requested" (se
     for input in trial.inputs() {
       full = run(route, input, 0, Map())
       lean = run(lean_route, input, 0, Map())
+      expect lean.is_real == full.is_real
+      if not full.is_real { continue }
       expect values_noticed(lean) == values_noticed(full)
       if wants_all(trial.request, route) { expect lean.record == full.record }
     }
