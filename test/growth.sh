@@ -5,9 +5,9 @@ set -e
 
 families() {
   for setters in each_optional side_by_side nested; do
-    for source in own_field own_type; do
+    for source in own_field own_type own_arm own_filter; do
       for users in in_a_row each_optional side_by_side nested; do
-        for use in read_any read_int read_union change; do
+        for use in read_any read_int read_union change test_int; do
           echo ":$setters, :$source, :$users, :$use"
         done
       done

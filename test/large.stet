@@ -1,6 +1,7 @@
 // Analyzes very long, wide and deep pipelines in a built program, and prints how long each took.
 import fieldflow {
-  Pipeline, Report, Stage, adds, analyze, arm, branch, changes, int, reads, renames, required, step,
+  Pipeline, Report, Stage, Type, adds, analyze, anything, arm, branch, branch_on, changes, int,
+  null, reads, reads_if_present, renames, required, step, when,
 }
 
 fn timed(title: Str, take stages: List<Stage>, wanted: Str) -> Report {
@@ -53,9 +54,71 @@ fn deep_branches(depth: Int) {
   check(timed("{depth} nested branches", [stage], "id").input.fields.size == depth)
 }
 
+// Each filter has a field of its own, and none of them lists the others' fields.
+fn many_filters(count: Int) {
+  stages = List.filled_by(count, n => {
+    update = step("s{n}", [reads("f{n}", int), changes("score", int, int)])
+    arms = [
+      when("no", :optional(copy null), [], stops: true),
+      when("yes", :present(copy anything), [update]),
+    ]
+    branch_on("b{n}", "f{n}", arms)
+  })
+
+  report = timed("{count} filters in a row", stages, "score")
+  check(report.input.fields.size == count + 1 and report.drops.size == 2 * count)
+  check(report.drops.all((_, fields) => fields.size <= 2))
+}
+
+// What so many tests know about one field mustn't pile up.
+fn many_tests_of_one_field(count: Int) {
+  stages = List.filled_by(count, n => {
+    update = step("s{n}", [changes("score", int, (copy int).union(null))])
+    arms = [
+      when("no", :optional(copy null), []),
+      when("int", :present(copy int), [update]),
+      when("other", :present(copy anything), []),
+    ]
+    branch_on("b{n}", "score", arms)
+  })
+
+  check(
+    timed(
+      "{count} tests of one field",
+      stages + [step("end", [reads_if_present("score")])],
+      "id",
+    ).never_taken.is_empty()
+  )
+}
+
+fn many_kinds(count: Int) {
+  arms = List.filled_by(count, n => {
+    kind = Type.named("k{n}")
+    when("a{n}", :present(kind), [step("s{n}", [changes("id", kind, int)])])
+  })
+
+  report = timed("a test with {count} arms", [branch_on("kind", "id", arms)], "id")
+  check(report.input.shape("id") is :present(type) and type.kinds.size == count)
+}
+
+fn deep_tests(depth: Int) {
+  var stage = step("last", [reads("id", int)])
+  for n in 0..depth {
+    reject = when("yes", :present(Type.named("k{n}")), [], stops: true)
+    stage = branch_on("b{n}", "id", [reject, when("no", :present(copy anything), [stage])])
+  }
+
+  report = timed("{depth} nested tests", [stage], "id")
+  check(report.input.shape("id") is :present(type) and type.kinds.size == depth + 1)
+}
+
 fn main() {
   long_chain(100_000)
   many_branches(100_000)
   many_arms(1000)
   deep_branches(1000)
+  many_filters(100_000)
+  many_tests_of_one_field(100_000)
+  many_kinds(1000)
+  deep_tests(1000)
 }

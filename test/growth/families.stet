@@ -1,24 +1,24 @@
-// Families of pipelines for test/growth.sh. In each, many steps set one field, and as many use it.
+// Families of pipelines for test/growth.sh. In each, many stages set or test one field, and as many
+// use it.
 import fieldflow {
-  Action, Pipeline, Stage, Type, adds, analyze, anything, arm, branch, changes, int, reads, renames,
-  step,
+  Action, Pipeline, Stage, Type, adds, analyze, anything, arm, branch, branch_on, changes, int,
+  reads, renames, step, when,
 }
 
 pub type Layout = in_a_row | each_optional | side_by_side | nested
-pub type Source = own_field | own_type
-pub type Use = read_any | read_int | read_union | change
+pub type Source = own_field | own_type | own_arm | own_filter
+pub type Use = read_any | read_int | read_union | change | test_int
 
-fn laid_out(layout: Layout, name: Str, actions: [Action]) -> List<Stage> {
-  steps = List.filled_by(actions.size, n => step("{name} {n}", [actions[n]]))
+fn laid_out(layout: Layout, name: Str, stages: [Stage]) -> List<Stage> {
   match layout {
-    :in_a_row => steps
-    :each_optional => List.filled_by(steps.size, n => {
-      branch("{name} {n}?", [], [arm("yes", [steps[n]]), arm("no", [])])
+    :in_a_row => stages
+    :each_optional => List.filled_by(stages.size, n => {
+      branch("{name} {n}?", [], [arm("yes", [stages[n]]), arm("no", [])])
     })
-    :side_by_side => [branch(name, [], List.filled_by(steps.size, n => arm("{n}", [steps[n]])))]
+    :side_by_side => [branch(name, [], List.filled_by(stages.size, n => arm("{n}", [stages[n]])))]
     :nested => {
       var inner = List<Stage>()
-      for n, stage in steps {
+      for n, stage in stages {
         inner = [branch("{name} {n}?", [], [arm("yes", [stage]), arm("no", inner)])]
       }
 
@@ -31,19 +31,29 @@ fn laid_out(layout: Layout, name: Str, actions: [Action]) -> List<Stage> {
 pub fn analyze_family(setters: Layout, source: Source, users: Layout, use: Use, size: Size) -> Int {
   types = List.filled_by(size, n => Type.named("t{n}"))
   setting = List.filled_by(size, n => match source {
-    :own_field => renames("f{n}", "id")
-    :own_type => adds("id", types[n])
+    :own_field => step("set {n}", [renames("f{n}", "id")])
+    :own_type => step("set {n}", [adds("id", types[n])])
+    :own_arm => test_for("set {n}", types[n], stops: false)
+    :own_filter => test_for("set {n}", types[n], stops: true)
   })
 
-  using = match use {
-    :read_any => reads("id")
-    :read_int => reads("id", int)
-    :read_union => reads("id", union_of(types))
-    :change => changes("id", anything, int)
-  }
+  union = if use == :read_union { union_of(types) } else { int }
+  using = List.filled_by(size, n => match use {
+    :read_any => step("use {n}", [reads("id")])
+    :read_int | :read_union => step("use {n}", [reads("id", union)])
+    :change => step("use {n}", [changes("id", anything, int)])
+    :test_int => test_for("use {n}", int, stops: false)
+  })
 
-  stages = laid_out(setters, "set", setting) + laid_out(users, "use", List.filled(size, using))
+  stages = laid_out(setters, "set", setting) + laid_out(users, "use", using)
   analyze(Pipeline(stages)).faults.size
+}
+
+fn test_for(name: Str, type: Type, stops: Bool) -> Stage {
+  branch_on(name, "id", [
+    when("yes", :present(type), [], stops),
+    when("no", :present(anything), []),
+  ])
 }
 
 fn union_of(types: [Type]) -> Type {
