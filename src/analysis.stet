@@ -1,11 +1,11 @@
 // Runs the passes, and puts their findings together.
-import ./citations { declares, sets }
+import ./citations { Citation, declares, sets }
 import ./demand { Demands, Drop }
 import ./faults
 import ./flow { Deletion, Flow, Trail }
 import ./input as inputs
 import ./liveness { may_drop }
-import ./meaning { delivers, is_requested, meets_every_need, names }
+import ./meaning { avoids, delivers, is_requested, meets_every_need, names, strands_nothing }
 import ./pipeline { Pipeline, Point, Request, collect_fields, position_of }
 import ./presence { earns_guarantees, is_indispensable }
 import ./report { Report }
@@ -29,9 +29,17 @@ pub fn analyze(declared: Pipeline, request: Request) -> Report {
   // If there are no faults, no step, branch or request finds a field missing or of the wrong type.
   claim if result.faults.is_empty() { meets_every_need(declared.stages, request, result.input) }
 
-  // A step that's blamed for a delete, a rename or writing a type does have such an action.
+  // Nor does any test find that it has no arm for a record.
+  claim if result.faults.is_empty() { strands_nothing(declared.stages, request, result.input) }
+
+  // No record enters an arm that's listed as never taken, even if there are faults.
+  claim avoids(declared.stages, request, result.input, result.never_taken)
+
+  // A step that's blamed for a delete, a rename or writing a type does have such an action, and a
+  // branch that's blamed for letting records through is a test.
   claim every fault in result.faults {
-    fault.problem is :conflict(_, _) or declares(declared.stages, fault.problem.citation())
+    fault.problem is :conflict(_, _) | :not_missing(:input(_))
+      or declares(declared.stages, fault.problem.citation())
   }
 
   // No suggested drop alters the requested output, or anything that a step or a branch reads.
@@ -69,34 +77,33 @@ pub fn analyze(declared: Pipeline, request: Request) -> Report {
     item.reason is :already_gone(_) or sets(declared.stages, item)
   }
 
-  var end = Flow(), trail = Trail {}
-  end.pass(declared.stages, edit trail)
-  prove every deletion in trail.deletions {
-    every field: Text {
-      if deletion.slot.cites(:input(field)) { meaning.mentions(declared.stages, field) }
-    }
-  }
-
-  spec stage_uses = trail.uses
-  end.note_needs(:output, request.needs(), edit trail)
-
+  fields = mentioned_fields(declared, request)
+  var trail = Trail {}
+  var end = go_forward(declared, request, edit trail)
   requirements = inputs.requirements(trail.uses)
   input = inputs.to_schema(requirements)
+  prove every field: Text {
+    input.guarantees(field) == is_indispensable(declared.stages, request, field)
+  }
+
+  prove every field: Text {
+    names(declared.stages, request, field) or not input.fields.has(field)
+  }
 
   // What enters a test's arms depends on the input's schema, which is only known now.
   if not trail.test_arms.is_empty() {
-    end = Flow()
     trail = Trail { input }
-    end.pass(declared.stages, edit trail)
-    end.note_needs(:output, request.needs(), edit trail)
+    end = go_forward(declared, request, edit trail)
   }
 
-  fields = mentioned_fields(declared, request)
   output = end.to_schema(fields, input)
-  proof flow.reliance_is_exact(declared.stages, request, end, stage_uses, trail.uses, fields)
-  proof flow.output_is_sound(declared.stages, request, end, trail.uses, fields, input, output)
-  proof flow.guarantees_are_earned(declared.stages, request, end, trail.uses, fields, input, output)
-  proof flow.met_uses_are_enough(declared.stages, request, end, trail.uses, fields, input)
+  never_taken = trail.never_taken()
+  spec stages = declared.stages
+  proof flow.output_is_sound(stages, request, end, trail, fields, input, output)
+  proof flow.guarantees_are_earned(stages, request, end, trail, fields, input, output)
+  proof flow.met_uses_are_enough(stages, request, end, trail, fields, input)
+  proof meaning.met_needs_strand_nothing(stages, request, input)
+  proof flow.untaken_arms_are_avoided(stages, request, end, trail, fields, input, never_taken)
 
   found = demand.find(declared, request, deleted_inputs(trail.deletions))
   Report {
@@ -106,8 +113,39 @@ pub fn analyze(declared: Pipeline, request: Request) -> Report {
     waste: all_waste(trail, found.waste, declared),
     drops: by_point(found.drops),
     last_needed: last_points(found.drops, request, output),
-    never_taken: trail.never_taken(),
+    never_taken,
   }
+}
+
+// Fills in an empty trail, and returns the flow at the end of the pipeline.
+fn go_forward(declared: Pipeline, request: Request, edit trail: Trail) -> Flow {
+  require trail.uses.is_empty(), trail.deletions.is_empty()
+  claim identical(trail.input, old trail.input)
+  claim flow.follows_stages(Flow(), declared.stages, result, trail)
+  claim result.has_noted(request.needs(), trail.uses)
+  claim every field: Text {
+    flow.rely_on(trail.uses, field) == is_indispensable(declared.stages, request, field)
+  }
+
+  claim every citation: Citation {
+    if trail.cites(citation) {
+      declares(declared.stages, citation)
+        or any need in request.needs() { citation == :input(need.field) }
+    }
+  }
+
+  claim every deletion in trail.deletions {
+    every field: Text {
+      if deletion.slot.cites(:input(field)) { meaning.mentions(declared.stages, field) }
+    }
+  }
+
+  var end = Flow()
+  end.pass(declared.stages, edit trail)
+  spec stage_uses = trail.uses
+  end.note_needs(:output, request.needs(), edit trail)
+  proof flow.reliance_is_exact(declared.stages, request, end, stage_uses, trail.uses)
+  end
 }
 
 fn mentioned_fields(declared: Pipeline, request: Request) -> Set<Text> {

@@ -20,13 +20,15 @@ pub spec fn stage_declares(stage: Stage, citation: Citation) -> Bool {
     :step(step) => any action in step.actions { action_declares(step.name, action, citation) }
     :branch(branch) => {
       citation == :cause(:only_some_arms(branch.name))
-        or (branch.is_test
-          and citation is :test(name) | :cause(:expected_missing(name))
-          and name == branch.name)
+        or (branch.is_test and is_about_test(citation, branch.name))
         or (any need in branch.needs { citation == :input(need.field) })
         or any arm in branch.arms { declares(arm.stages, citation) }
     }
   }
+}
+
+pub spec fn is_about_test(citation: Citation, branch: Text) -> Bool {
+  citation == :test(branch) or citation == :cause(:expected_missing(branch))
 }
 
 pub spec fn action_declares(step: Text, action: Action, citation: Citation) -> Bool {

@@ -10,8 +10,8 @@ import ./liveness {
   stage_spare_places,
 }
 import ./meaning {
-  Record, action_mentions, chosen_arm, branch_has_arms, branch_mentions, has_arms, is_requested,
-  mentions, stage_mentions,
+  Record, action_mentions, has_way_on, taken_arm, branch_has_arms, branch_mentions, has_arms,
+  is_requested, mentions, stage_mentions,
 }
 import ./pipeline { Action, Arm, Pipeline, Branch, Need, Point, Request, Stage, Step, position_of }
 import ./trimming {
@@ -270,15 +270,25 @@ fn Demands.pass_branch(edit self, branch: Branch, edit found: Findings) {
     invariant starts.size == at
 
     // Each start is what a record needs if it takes that arm.
-    invariant every i in 0..at { starts[i].precedes(branch.arms[i].stages, end) }
+    invariant every i in 0..at { starts[i].precedes_arm(branch.arms[i], end) }
     invariant guard_arms(starts, branch, end, old found.waste, found.waste)
 
     spec earlier = found
     var start = end.after_arm(arm)
+    spec arm_end = start
     start.pass(arm.stages, edit found)
-    proof guard_arm(starts, start, branch, end, old found.waste, earlier.waste, found.waste)
+    proof guard_arm(
+      starts,
+      start,
+      branch,
+      arm_end,
+      end,
+      old found.waste,
+      earlier.waste,
+      found.waste,
+    )
     starts.push(start)
-    proof arm_drops_are_safe(branch, at, end, self, earlier.drops, found.drops)
+    proof arm_drops_are_safe(branch, at, arm_end, end, self, earlier.drops, found.drops)
   }
 
   @join(starts, fields, branch.needs)
@@ -297,6 +307,8 @@ fn Demands.pass_branch(edit self, branch: Branch, edit found: Findings) {
 
 // The demands at the end of an arm, if these are the ones past its branch.
 fn Demands.after_arm(self, arm: Arm) -> Demands {
+  claim result.ends(arm, self)
+
   if arm.stops { Demands { fields: Map(), others: :unneeded } } else { self }
 }
 

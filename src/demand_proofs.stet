@@ -19,6 +19,20 @@ spec fn Demands.precedes_stage(self, stage: Stage, after: Demands) -> Bool {
   }
 }
 
+spec fn Demands.precedes_arm(self, arm: Arm, after: Demands) -> Bool {
+  every field: Text {
+    @is_needed(field)
+      == needed_by_stages(arm.stages, field, after.is_needed(field) and not arm.stops)
+  }
+}
+
+// Whether these are the demands at the end of the arm, given those past its branch.
+spec fn Demands.ends(self, arm: Arm, after: Demands) -> Bool {
+  every field: Text {
+    @on(field) == if arm.stops { Demand.unneeded } else { after.on(field) }
+  }
+}
+
 // Whether the drop's point is a place inside the stages, where none of its fields is needed.
 spec fn Drop.is_safe(self, stages: [Stage], after: Demands) -> Bool {
   every field in @fields + @removed {
@@ -108,9 +122,9 @@ proof fn arms_are_joined(
   branch: Branch,
   fields: Set<Text>,
 ) {
-  require starts.size == branch.arms.size, starts.size > 0, end.matches(after, branch)
+  require starts.size == branch.arms.size, has_way_on(branch), end.matches(after, branch)
   require every field: Text { fields.has(field) == branch_mentions(branch, field) }
-  require every i in 0..starts.size { starts[i].precedes(branch.arms[i].stages, end) }
+  require every i in 0..starts.size { starts[i].precedes_arm(branch.arms[i], end) }
   require is_joined(before, starts, fields, branch.needs, after)
   claim before.precedes_stage(:branch(branch), after)
 
@@ -126,13 +140,15 @@ proof fn arms_are_joined(
 proof fn arm_drops_are_safe(
   branch: Branch,
   at: Int,
+  arm_end: Demands,
   end: Demands,
   after: Demands,
   earlier: [Drop],
   drops: [Drop],
 ) {
   require 0 <= at < branch.arms.size, end.matches(after, branch)
-  require adds_safe_drops(earlier, drops, branch.arms[at].stages, end)
+  require arm_end.ends(branch.arms[at], end)
+  require adds_safe_drops(earlier, drops, branch.arms[at].stages, arm_end)
   claim stage_adds_safe_drops(earlier, drops, :branch(branch), after)
 }
 
@@ -145,7 +161,7 @@ proof fn entry_drop_is_safe(
   drop: Drop,
 ) {
   require 0 <= at < branch.arms.size, end.matches(after, branch)
-  require start.precedes(branch.arms[at].stages, end)
+  require start.precedes_arm(branch.arms[at], end)
   require drop.point == :entering(branch.name, branch.arms[at].name), drop.removed.is_empty()
   require every field in drop.fields {
     branch_mentions(branch, field) and not start.is_needed(field)

@@ -6,14 +6,12 @@ import ./citations { Citation, action_declares, declares, stage_declares }
 import ./intake { Intake, intakes_of }
 import ./meaning {
   Choices, Record, State, Value, act, action_mentions, branch_has_arms, has_arms, Sight,
-  stage_leaves_alone, branch_mentions, chosen_arm, delivers, meets_every_need, wanted_shape, run,
-  fits, has_shape, look, mentions, names, run_actions, run_branch, run_stage, run_stages,
-  stage_mentions,
+  stage_leaves_alone, branch_mentions, taken_arm, enter, avoids, has_guaranteed, has_way_on,
+  delivers, meets_every_need, wanted_shape, run, fits, has_shape, look, mentions, names,
+  run_actions, run_branch, run_stage, run_stages, stage_mentions,
 }
 import ./pipeline { Action, ArmName, Branch, Need, Request, Site, Stage, Step }
-import ./presence {
-  Gaps, earns_guarantees, gone_after, gone_after_stage, is_indispensable, stage_keeps_gap,
-}
+import ./presence { Gaps, earns_guarantees, is_indispensable, stage_keeps_gap }
 import ./schema { Schema }
 import ./slot { Slot, Write }
 
@@ -34,7 +32,23 @@ pub data Trail {
   test_arms: Map<ArmName, Bool> = Map(),
 }
 
+pub spec fn Trail.may_take(self, arm: ArmName) -> Bool { @test_arms.get(arm) == true }
+
+pub spec fn Trail.extends(self, earlier: Trail) -> Bool {
+  identical(@input, earlier.input) and earlier.uses.is_prefix_of(@uses) and every arm: ArmName {
+    if earlier.may_take(arm) { @may_take(arm) }
+  }
+}
+
+fn Trail.note_arm(edit self, arm: ArmName, may_be_taken: Bool) {
+  claim @extends(old self) and (@may_take(arm) or not may_be_taken)
+
+  @test_arms[arm] = may_be_taken or @test_arms.get(arm) == true
+}
+
 pub fn Trail.never_taken(self) -> List<ArmName> {
+  claim every arm in result { not @may_take(arm) }
+
   @test_arms.keys().filter(arm => @test_arms.get(arm) == false)
 }
 
@@ -70,10 +84,10 @@ fn Flow.use(self, site: Site, need: Need) -> Use { Use { site, need, slot: @slot
 
 // Adds to the trail what each of these needs finds here.
 pub fn Flow.note_needs(self, site: Site, needs: [Need], edit trail: Trail) {
-  claim (old trail.uses).is_prefix_of(trail.uses)
+  claim trail.extends(old trail)
   claim @has_noted(needs, trail.uses)
   claim @adds_reliance(needs, old trail.uses, trail.uses)
-  claim trail.deletions == old trail.deletions
+  claim identical(trail.deletions, old trail.deletions)
   claim every citation: Citation {
     if is_new(citation, self, old trail, self, trail) {
       any need in needs { citation == :input(need.field) }
@@ -97,8 +111,8 @@ pub fn Flow.to_schema(self, fields: Set<Text>, input: Schema) -> Schema {
 // Moves past the stages, and adds what they find to the trail.
 pub fn Flow.pass(edit self, stages: [Stage], edit trail: Trail) {
   proved require has_arms(stages)
-  claim (old trail.uses).is_prefix_of(trail.uses)
-  claim follows_stages(old self, stages, self, trail.uses)
+  claim trail.extends(old trail)
+  claim follows_stages(old self, stages, self, trail)
   claim tracks_stages(old self, stages, self, old trail.uses, trail.uses)
   claim every citation: Citation {
     if is_new(citation, old self, old trail, self, trail) { declares(stages, citation) }
@@ -106,26 +120,34 @@ pub fn Flow.pass(edit self, stages: [Stage], edit trail: Trail) {
 
   for at, stage in stages {
     // The flow describes every run of the stages so far.
-    invariant follows_stages(old self, stages[..at], self, trail.uses)
+    invariant follows_stages(old self, stages[..at], self, trail)
 
     // It has just the gaps that those stages leave.
     invariant tracks_stages(old self, stages[..at], self, old trail.uses, trail.uses)
 
     spec middle = self
-    spec earlier = trail.uses
+    spec earlier = trail
     match stage {
       :step(step) => @pass_step(step, edit trail)
       :branch(branch) => @pass_branch(branch, edit trail)
     }
 
-    proof one_more_stage(old self, middle, self, stages[..at + 1], earlier, trail.uses)
-    proof track_stage(old self, middle, self, stages[..at + 1], old trail.uses, earlier, trail.uses)
+    proof one_more_stage(old self, middle, self, stages[..at + 1], earlier, trail)
+    proof track_stage(
+      old self,
+      middle,
+      self,
+      stages[..at + 1],
+      old trail.uses,
+      earlier.uses,
+      trail.uses,
+    )
   }
 }
 
 fn Flow.pass_step(edit self, step: Step, edit trail: Trail) {
-  claim (old trail.uses).is_prefix_of(trail.uses)
-  claim follows_stage(old self, :step(step), self, trail.uses)
+  claim trail.extends(old trail)
+  claim follows_stage(old self, :step(step), self, trail)
   claim tracks_stage(old self, :step(step), self, old trail.uses, trail.uses)
   claim every citation: Citation {
     if is_new(citation, old self, old trail, self, trail) { stage_declares(:step(step), citation) }
@@ -133,11 +155,11 @@ fn Flow.pass_step(edit self, step: Step, edit trail: Trail) {
 
   for at, action in step.actions {
     // The flow describes every run of the actions so far.
-    invariant follows_actions(old self, step, at, self, trail.uses)
+    invariant follows_actions(old self, step, at, self, trail)
     invariant tracks_actions(old self, step, at, self, old trail.uses, trail.uses)
 
     spec middle = self
-    spec earlier = trail.uses
+    spec earlier = trail
     if action.need() is some(need) {
       trail.uses.push(Use { ..@use(:stage(step.name), need), action: at, clears: action.clears() })
     }
@@ -147,8 +169,8 @@ fn Flow.pass_step(edit self, step: Step, edit trail: Trail) {
     }
 
     @apply(action, step.name)
-    proof one_more_action(old self, middle, self, step, at, earlier, trail.uses)
-    proof track_action(old self, middle, self, step, at, old trail.uses, earlier, trail.uses)
+    proof one_more_action(old self, middle, self, step, at, earlier, trail)
+    proof track_action(old self, middle, self, step, at, old trail.uses, earlier.uses, trail.uses)
   }
 }
 
@@ -176,8 +198,8 @@ fn Flow.apply(edit self, action: Action, step: Str) {
 
 fn Flow.pass_branch(edit self, branch: Branch, edit trail: Trail) {
   proved require branch_has_arms(branch)
-  claim (old trail.uses).is_prefix_of(trail.uses)
-  claim follows_stage(old self, :branch(branch), self, trail.uses)
+  claim trail.extends(old trail)
+  claim follows_stage(old self, :branch(branch), self, trail)
   claim tracks_stage(old self, :branch(branch), self, old trail.uses, trail.uses)
   claim every citation: Citation {
     if is_new(citation, old self, old trail, self, trail) {
@@ -196,42 +218,62 @@ fn Flow.pass_branch(edit self, branch: Branch, edit trail: Trail) {
   intakes = if branch.is_test { intakes_of(branch.arms) } else { List<Intake>() }
   var ends = List<Flow>()
   for at, arm in branch.arms {
-    invariant ends.size == at and (old trail.uses).is_prefix_of(trail.uses)
+    invariant ends.size == at and trail.extends(old trail)
 
     // Each end describes the runs that take its arm.
-    invariant every i in 0..at {
-      follows_stages(start, branch.arms[i].stages, ends[i], trail.uses)
-    }
+    invariant every i in 0..at { follows_arm(start, branch, i, ends[i], trail) }
 
     // Each also has just the gaps that its arm leaves.
     invariant tracks_arms(start, branch, ends, noted, trail.uses)
 
-    spec earlier = trail.uses
-    var end = start
-    if branch.tested_field() is some(field) {
-      end.enter(ArmName { branch: branch.name, arm: arm.name }, field, intakes[at], edit trail)
+    // Whatever the arms have come to cite is declared in this branch.
+    invariant every citation: Citation {
+      if trail.cites(citation) or any done in ends { done.cites(citation) } {
+        @cites(citation) or (old trail).cites(citation) or stage_declares(:branch(branch), citation)
+      }
     }
 
+    spec earlier = trail
+    var end = start
+    end.enter(branch, at, intakes, edit trail)
+    spec inside = end
+    spec entered = trail
     end.pass(arm.stages, edit trail)
-    proof track_arm(start, branch, ends, end, noted, earlier, trail.uses)
-    if not arm.stops { ends.push(end) }
+    proof one_more_arm(start, branch, ends, inside, end, earlier, entered, trail)
+    proof track_arm(start, branch, ends, inside, end, noted, earlier.uses, trail.uses)
+    ends.push(end)
   }
 
-  @join(ends, fields, branch.name)
-  proof arms_are_joined(old self, start, ends, self, branch, fields, trail.uses)
+  @join(ends, fields, branch)
+  proof arms_are_joined(old self, start, ends, self, branch, fields, trail)
   proof track_branch(old self, start, ends, self, branch, fields, old trail.uses, noted, trail.uses)
 }
 
-// Moves into an arm of a test of this field.
-fn Flow.enter(edit self, arm: ArmName, field: Str, intake: Intake, edit trail: Trail) {
-  entering = @slot(field).entering(intake, arm.branch, trail.input)
-  edit may_be_taken = trail.test_arms.get_or_insert(arm, false)
-  if not entering.origins.is_empty() { may_be_taken = true }
+// Moves into one of a branch's arms. A test has an intake for each.
+fn Flow.enter(edit self, branch: Branch, at: Size, intakes: [Intake], edit trail: Trail) {
+  require at < branch.arms.size
+  proved require if branch.is_test { at < intakes.size and intakes[at].is_for(branch.arms, at) }
+  claim trail.extends(old trail)
+  claim identical(trail, Trail { ..old trail, test_arms: trail.test_arms })
+  claim follows_entry(old self, branch, at, self, trail)
+  claim tracks_entry(old self, branch, self)
+  claim every citation: Citation {
+    if @cites(citation) {
+      (old self).cites(citation) or stage_declares(:branch(branch), citation)
+    }
+  }
+
+  field = branch.tested_field() else return
+  entering = @slot(field).entering(intakes[at], branch.name, trail.input)
+  arm = ArmName { branch: branch.name, arm: branch.arms[at].name }
+  trail.note_arm(arm, may_be_taken: not entering.origins.is_empty())
   @slots[field] = entering
+  proof test_is_followed(old self, self, branch, at, field, intakes[at], trail)
+  proof track_test(old self, self, branch, field)
 }
 
 fn Flow.only(self, fields: Set<Text>) -> Flow {
-  claim every field in fields { result.slot(field) == @slot(field) }
+  claim every field in fields { identical(result.slot(field), @slot(field)) }
   claim every citation: Citation {
     if result.cites(citation) { @cites(citation) }
   }
@@ -244,28 +286,62 @@ fn Flow.only(self, fields: Set<Text>) -> Flow {
   Flow { slots }
 }
 
-fn Flow.join(edit self, ends: [Flow], fields: Set<Text>, branch: Str) {
-  claim is_joined(old self, ends, fields, self)
-  claim every field in fields { has_common_gaps(@slot(field), ends, field) }
+fn Flow.join(edit self, ends: [Flow], fields: Set<Text>, branch: Branch) {
+  require ends.size == branch.arms.size
+  claim is_joined(old self, ends, branch, fields, self)
+  claim every field in fields { has_common_gaps(@slot(field), ends, branch, field) }
   claim every citation: Citation {
     if @cites(citation) and not (old self).cites(citation) {
       (citation is :input(field) and fields.has(field))
-        or citation == :cause(:only_some_arms(branch))
+        or citation == :cause(:only_some_arms(branch.name))
         or any end in ends { end.cites(citation) }
     }
   }
 
   for field in fields {
-    invariant every other: Text { fields.has(other) or @slot(other) == (old self).slot(other) }
-    invariant every done in fields {
-      _rest.has(done) or every end in ends { @slot(done).covers(end.slot(done)) }
+    invariant every other: Text {
+      fields.has(other) or identical(@slot(other), (old self).slot(other))
     }
 
-    invariant every done in fields { _rest.has(done) or has_common_gaps(@slot(done), ends, done) }
+    invariant every done in fields {
+      _rest.has(done) or covers_ends(@slot(done), ends, branch, done)
+    }
 
-    joined = Slot.joined(ends.map(end => end.slot(field)), branch)
-    prove every end in ends { joined.covers(end.slot(field)) }
-    prove has_common_gaps(joined, ends, field)
-    @slots[field] = joined
+    invariant every done in fields {
+      _rest.has(done) or has_common_gaps(@slot(done), ends, branch, done)
+    }
+
+    @slots[field] = joined_slot(ends, branch, field)
   }
+}
+
+// An arm that stops has no bearing on what a field holds past its branch.
+fn joined_slot(ends: [Flow], branch: Branch, field: Str) -> Slot {
+  require ends.size == branch.arms.size
+  claim covers_ends(result, ends, branch, field)
+  claim has_common_gaps(result, ends, branch, field)
+  claim every citation: Citation {
+    if result.cites(citation) {
+      citation == :input(field)
+        or citation == :cause(:only_some_arms(branch.name))
+        or any end in ends { end.cites(citation) }
+    }
+  }
+
+  var slots = List<Slot>()
+  for at, end in ends {
+    invariant every i in 0..at {
+      branch.arms[i].stops or any held in slots { identical(held, ends[i].slot(field)) }
+    }
+
+    invariant every held in slots {
+      any i in 0..at {
+        not branch.arms[i].stops and identical(held, ends[i].slot(field))
+      }
+    }
+
+    if not branch.arms[at].stops { slots.push(end.slot(field)) }
+  }
+
+  Slot.joined(slots, branch.name)
 }

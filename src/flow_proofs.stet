@@ -2,13 +2,26 @@
 
 part of flow
 
-// A run with no drops, and the fields of it that a proof is following.
-pub spec data Scene { input: Record, choices: Choices, scope: SpecSet<Text> }
+// A run with no drops, and the fields of it that a proof is following. Unless its input is known to
+// have the right types, the proof only follows which of them are missing.
+pub spec data Scene { input: Record, is_typed: Bool, choices: Choices, scope: SpecSet<Text> }
+
+pub spec fn Scene.suits(self, schema: Schema) -> Bool {
+  opaque
+  has_guaranteed(@input, schema) and (not @is_typed or fits(@input, schema))
+}
 
 pub spec fn Flow.describes(self, scene: Scene, record: Record) -> Bool {
   every field: Text {
-    if scene.scope.has(field) { @slot(field).explains(scene.input, record.get(field)) }
+    if scene.scope.has(field) and (scene.is_typed or record.get(field) is none) {
+      @slot(field).explains(scene.input, record.get(field))
+    }
   }
+}
+
+// Whether the flow describes a record that's still going, and whose input is as the trail supposes.
+pub spec fn Flow.has_reached(self, trail: Trail, scene: Scene, state: State) -> Bool {
+  scene.suits(trail.input) and state.fate == :going and @describes(scene, state.record)
 }
 
 pub spec fn is_foreseen(sight: Sight, uses: [Use], input: Record) -> Bool {
@@ -19,46 +32,50 @@ pub spec fn is_foreseen(sight: Sight, uses: [Use], input: Record) -> Bool {
 
 pub spec fn Flow.has_noted(self, needs: [Need], uses: [Use]) -> Bool {
   every need in needs {
-    any use in uses { use.need == need and use.slot == @slot(need.field) }
+    any use in uses { use.need == need and identical(use.slot, @slot(need.field)) }
   }
 }
 
-// Whether the flow describes the state `next`, and the uses foresaw all that was read since
-// `state`.
-pub spec fn Flow.keeps_up(self, uses: [Use], scene: Scene, state: State, next: State) -> Bool {
-  @describes(scene, next.record) and every sight in next.sights {
-    state.sights.has(sight) or is_foreseen(sight, uses, scene.input)
-  }
+// Whether the flow describes the state `next` unless the record has left, and the trail foresaw all
+// that was read and each test's arm that was taken since `state`.
+pub spec fn Flow.keeps_up(self, trail: Trail, scene: Scene, state: State, next: State) -> Bool {
+  (next.fate != :going or @describes(scene, next.record))
+    and (not scene.is_typed or trail.foresees(scene.input, state, next))
+}
+
+pub spec fn Trail.foresees(self, input: Record, state: State, next: State) -> Bool {
+  (every sight in next.sights { state.sights.has(sight) or is_foreseen(sight, @uses, input) })
+    and every arm in next.test_arms { state.test_arms.has(arm) or @may_take(arm) }
 }
 
 // Whether `after` keeps up with every run of the stages whose start `before` describes.
-pub spec fn follows_stages(before: Flow, stages: [Stage], after: Flow, uses: [Use]) -> Bool {
+pub spec fn follows_stages(before: Flow, stages: [Stage], after: Flow, trail: Trail) -> Bool {
   every scene: Scene {
     every state: State {
-      if scene.spans(stages) and before.describes(scene, state.record) {
-        after.keeps_up(uses, scene, state, run_stages(stages, scene.choices, state))
+      if scene.spans(stages) and before.has_reached(trail, scene, state) {
+        after.keeps_up(trail, scene, state, run_stages(stages, scene.choices, state))
       }
     }
   }
 }
 
-spec fn follows_stage(before: Flow, stage: Stage, after: Flow, uses: [Use]) -> Bool {
+spec fn follows_stage(before: Flow, stage: Stage, after: Flow, trail: Trail) -> Bool {
   every scene: Scene {
     every state: State {
-      if scene.spans_stage(stage) and before.describes(scene, state.record) {
-        after.keeps_up(uses, scene, state, run_stage(stage, scene.choices, state))
+      if scene.spans_stage(stage) and before.has_reached(trail, scene, state) {
+        after.keeps_up(trail, scene, state, run_stage(stage, scene.choices, state))
       }
     }
   }
 }
 
-spec fn follows_actions(before: Flow, step: Step, count: Int, after: Flow, uses: [Use]) -> Bool {
+spec fn follows_actions(before: Flow, step: Step, count: Int, after: Flow, trail: Trail) -> Bool {
   require 0 <= count <= step.actions.size
 
   every scene: Scene {
     every state: State {
-      if scene.spans_stage(:step(step)) and before.describes(scene, state.record) {
-        after.keeps_up(uses, scene, state, run_actions(step, count, scene.choices, state))
+      if scene.spans_stage(:step(step)) and before.has_reached(trail, scene, state) {
+        after.keeps_up(trail, scene, state, run_actions(step, count, scene.choices, state))
       }
     }
   }
@@ -74,6 +91,41 @@ spec fn follows_action(before: Flow, action: Action, after: Flow) -> Bool {
       }
     }
   }
+}
+
+// The same for the runs that take one arm of a branch, as far as its start and then its end.
+spec fn follows_entry(start: Flow, branch: Branch, at: Int, inside: Flow, trail: Trail) -> Bool {
+  require 0 <= at < branch.arms.size
+
+  every scene: Scene {
+    every state: State {
+      if scene.takes(branch, at, state) and start.has_reached(trail, scene, state) {
+        inside.keeps_up(trail, scene, state, enter(branch, branch.arms[at], scene.choices, state))
+      }
+    }
+  }
+}
+
+spec fn follows_arm(start: Flow, branch: Branch, at: Int, end: Flow, trail: Trail) -> Bool {
+  opaque
+
+  require 0 <= at < branch.arms.size
+
+  arm = branch.arms[at]
+  every scene: Scene {
+    every state: State {
+      if scene.takes(branch, at, state) and start.has_reached(trail, scene, state) {
+        entered = enter(branch, arm, scene.choices, state)
+        end.keeps_up(trail, scene, state, run_stages(arm.stages, scene.choices, entered))
+      }
+    }
+  }
+}
+
+spec fn Scene.takes(self, branch: Branch, at: Int, state: State) -> Bool {
+  @spans_stage(:branch(branch))
+    and taken_arm(branch, @choices, state.record) is some(taken)
+    and taken == at
 }
 
 pub spec fn Scene.spans(self, stages: [Stage]) -> Bool {
@@ -94,12 +146,24 @@ spec fn Scene.spans_action(self, action: Action) -> Bool {
   }
 }
 
-spec fn is_joined(before: Flow, ends: [Flow], fields: Set<Text>, after: Flow) -> Bool {
+spec fn covers_ends(joined: Slot, ends: [Flow], branch: Branch, field: Text) -> Bool {
+  opaque
+  ends.size == branch.arms.size
+    and every i in 0..ends.size { branch.arms[i].stops or joined.covers(ends[i].slot(field)) }
+}
+
+spec fn is_joined(
+  before: Flow,
+  ends: [Flow],
+  branch: Branch,
+  fields: Set<Text>,
+  after: Flow,
+) -> Bool {
   every field: Text {
     if fields.has(field) {
-      every end in ends { after.slot(field).covers(end.slot(field)) }
+      covers_ends(after.slot(field), ends, branch, field)
     } else {
-      after.slot(field) == before.slot(field)
+      identical(after.slot(field), before.slot(field))
     }
   }
 }
@@ -110,14 +174,14 @@ proof fn one_more_action(
   after: Flow,
   step: Step,
   at: Int,
-  earlier: [Use],
-  uses: [Use],
+  earlier: Trail,
+  trail: Trail,
 ) {
-  require 0 <= at < step.actions.size, earlier.is_prefix_of(uses)
+  require 0 <= at < step.actions.size, trail.extends(earlier)
   require follows_actions(before, step, at, middle, earlier)
   require follows_action(middle, step.actions[at], after)
-  require if step.actions[at].need() is some(need) { middle.has_noted([need], uses) }
-  claim follows_actions(before, step, at + 1, after, uses)
+  require if step.actions[at].need() is some(need) { middle.has_noted([need], trail.uses) }
+  claim follows_actions(before, step, at + 1, after, trail)
 }
 
 proof fn one_more_stage(
@@ -125,25 +189,98 @@ proof fn one_more_stage(
   middle: Flow,
   after: Flow,
   stages: [Stage],
-  earlier: [Use],
-  uses: [Use],
+  earlier: Trail,
+  trail: Trail,
 ) {
-  require stages.size > 0, earlier.is_prefix_of(uses)
+  require stages.size > 0, trail.extends(earlier)
   require follows_stages(before, stages[..stages.size - 1], middle, earlier)
-  require follows_stage(middle, stages[stages.size - 1], after, uses)
-  claim follows_stages(before, stages, after, uses)
+  require follows_stage(middle, stages[stages.size - 1], after, trail)
+  claim follows_stages(before, stages, after, trail)
 
   first = stages[..stages.size - 1]
   prove every scene: Scene {
     every state: State {
-      if scene.spans(stages) and before.describes(scene, state.record) {
-        after.keeps_up(uses, scene, state, run_stages(stages, scene.choices, state))
+      if scene.spans(stages) and before.has_reached(trail, scene, state) {
+        after.keeps_up(trail, scene, state, run_stages(stages, scene.choices, state))
       }
     }
   } by {
     reached = run_stages(first, scene.choices, state)
     prove scene.spans(first) and scene.spans_stage(stages[stages.size - 1])
-    prove after.keeps_up(uses, scene, reached, run_stages(stages, scene.choices, state))
+    prove middle.keeps_up(trail, scene, state, reached)
+    prove after.keeps_up(trail, scene, reached, run_stages(stages, scene.choices, state))
+  }
+}
+
+proof fn test_is_followed(
+  start: Flow,
+  inside: Flow,
+  branch: Branch,
+  at: Int,
+  field: Text,
+  intake: Intake,
+  trail: Trail,
+) {
+  require 0 <= at < branch.arms.size, branch.tested_field() == field, intake.is_for(branch.arms, at)
+  require every other: Text {
+    other == field or identical(inside.slot(other), start.slot(other))
+  }
+
+  require inside.slot(field).covers_part(start.slot(field), intake, trail.input)
+  require inside.slot(field).origins.is_empty()
+    or trail.may_take(ArmName { branch: branch.name, arm: branch.arms[at].name })
+  claim follows_entry(start, branch, at, inside, trail)
+
+  prove every scene: Scene {
+    every state: State {
+      if scene.takes(branch, at, state) and start.has_reached(trail, scene, state) {
+        inside.keeps_up(trail, scene, state, enter(branch, branch.arms[at], scene.choices, state))
+      }
+    }
+  } by {
+    value = state.record.get(field)
+    prove stage_mentions(:branch(branch), field) and scene.scope.has(field)
+    prove meaning.is_first_to_take(branch.arms, at, value)
+    prove intake.has(value)
+    prove if scene.is_typed or value is none { inside.slot(field).explains(scene.input, value) }
+    prove inside.describes(scene, state.record)
+  }
+}
+
+proof fn one_more_arm(
+  start: Flow,
+  branch: Branch,
+  ends: [Flow],
+  inside: Flow,
+  end: Flow,
+  earlier: Trail,
+  entered: Trail,
+  trail: Trail,
+) {
+  require ends.size < branch.arms.size, entered.extends(earlier), trail.extends(entered)
+  require every i in 0..ends.size { follows_arm(start, branch, i, ends[i], earlier) }
+  require follows_entry(start, branch, ends.size, inside, entered)
+  require follows_stages(inside, branch.arms[ends.size].stages, end, trail)
+  claim every i in 0..ends.size { follows_arm(start, branch, i, ends[i], trail) }
+  claim follows_arm(start, branch, ends.size, end, trail)
+
+  arm = branch.arms[ends.size]
+  prove every scene: Scene {
+    every state: State {
+      if scene.takes(branch, ends.size, state) and start.has_reached(trail, scene, state) {
+        end.keeps_up(
+          trail,
+          scene,
+          state,
+          run_stages(arm.stages, scene.choices, enter(branch, arm, scene.choices, state)),
+        )
+      }
+    }
+  } by {
+    reached = enter(branch, arm, scene.choices, state)
+    prove inside.keeps_up(trail, scene, state, reached)
+    prove scene.spans(arm.stages) and inside.has_reached(trail, scene, reached)
+    prove end.keeps_up(trail, scene, reached, run_stages(arm.stages, scene.choices, reached))
   }
 }
 
@@ -154,56 +291,63 @@ proof fn arms_are_joined(
   after: Flow,
   branch: Branch,
   fields: Set<Text>,
-  uses: [Use],
+  trail: Trail,
 ) {
-  require ends.size == branch.arms.size, ends.size > 0
+  require ends.size == branch.arms.size
   require every field: Text { fields.has(field) == branch_mentions(branch, field) }
-  require every field in fields { start.slot(field) == before.slot(field) }
-  require every i in 0..ends.size { follows_stages(start, branch.arms[i].stages, ends[i], uses) }
-  require before.has_noted(branch.needs, uses), is_joined(before, ends, fields, after)
-  claim follows_stage(before, :branch(branch), after, uses)
+  require every field in fields { identical(start.slot(field), before.slot(field)) }
+  require every i in 0..ends.size { follows_arm(start, branch, i, ends[i], trail) }
+  require before.has_noted(branch.needs, trail.uses), is_joined(before, ends, branch, fields, after)
+  claim follows_stage(before, :branch(branch), after, trail)
 
   prove every scene: Scene {
     every state: State {
-      if scene.spans_stage(:branch(branch)) and before.describes(scene, state.record) {
-        after.keeps_up(uses, scene, state, run_stage(:branch(branch), scene.choices, state))
+      if scene.spans_stage(:branch(branch)) and before.has_reached(trail, scene, state) {
+        after.keeps_up(trail, scene, state, run_stage(:branch(branch), scene.choices, state))
       }
     }
   } by {
-    at = chosen_arm(branch, scene.choices)
     inner = Scene { ..scene, scope: SpecSet.of(fields.keys()) }
-    entered = look(branch.needs, state)
-    next = run_stages(branch.arms[at].stages, inner.choices, entered)
-    prove identical(next, run_stage(:branch(branch), scene.choices, state))
+    looked = look(branch.needs, state)
+    next = run_stage(:branch(branch), scene.choices, state)
+    prove identical(next, run_branch(branch, scene.choices, state))
     prove every field in fields {
       stage_mentions(:branch(branch), field) and scene.scope.has(field)
     }
 
-    prove before.keeps_up(uses, scene, state, entered)
-
-    // The arm that's taken accounts for the branch's fields, and the others don't change.
-    prove inner.spans(branch.arms[at].stages) and start.describes(inner, entered.record)
-    prove ends[at].keeps_up(uses, inner, entered, next)
+    prove before.keeps_up(trail, scene, state, looked)
     prove every field: Text {
       if not fields.has(field) { next.record.get(field) == state.record.get(field) }
     } by {
       stage_leaves_alone(:branch(branch), field, scene.choices, state)
     }
 
-    prove after.describes(scene, next.record)
+    // The arm that's taken accounts for the branch's fields, and the others don't change.
+    if taken_arm(branch, scene.choices, state.record) is some(at) {
+      arm = branch.arms[at]
+      left = run_stages(arm.stages, inner.choices, enter(branch, arm, inner.choices, looked))
+      prove inner.takes(branch, at, looked) and start.has_reached(trail, inner, looked)
+      prove ends[at].keeps_up(trail, inner, looked, left)
+      prove identical(next, meaning.leave(arm, left))
+      prove arm.stops or every field in fields { after.slot(field).covers(ends[at].slot(field)) }
+      prove next.fate != :going or after.describes(scene, next.record)
+    }
   }
 }
 
-// What the forward pass knows once it has gone through a whole pipeline and its request.
+// What the forward pass knows once it has gone through a whole pipeline and its request, supposing
+// either this input or any.
 pub spec fn is_traced(
   stages: [Stage],
   request: Request,
   end: Flow,
-  uses: [Use],
+  trail: Trail,
   fields: Set<Text>,
+  input: Schema,
 ) -> Bool {
-  follows_stages(Flow(), stages, end, uses)
-    and end.has_noted(request.needs(), uses)
+  follows_stages(Flow(), stages, end, trail)
+    and (identical(trail.input, input) or trail.input.fields.is_empty())
+    and end.has_noted(request.needs(), trail.uses)
     and (every field: Text {
       if mentions(stages, field) { fields.has(field) }
     })
@@ -214,32 +358,52 @@ proof fn whole_run_is_followed(
   stages: [Stage],
   request: Request,
   end: Flow,
-  uses: [Use],
+  trail: Trail,
   fields: Set<Text>,
-  input: Record,
+  input: Schema,
+  record: Record,
   choices: Choices,
 ) {
-  require is_traced(stages, request, end, uses, fields), choices.drops.is_empty()
+  require is_traced(stages, request, end, trail, fields, input)
+  require choices.drops.is_empty(), has_guaranteed(record, input)
 
-  spec last = run(stages, request, input, choices)
-  claim every field in fields { end.slot(field).explains(input, last.record.get(field)) }
-  claim every sight in last.sights { is_foreseen(sight, uses, input) }
+  spec last = run(stages, request, record, choices)
+  claim every field in fields {
+    if last.fate == :going and (fits(record, input) or last.record.get(field) is none) {
+      end.slot(field).explains(record, last.record.get(field))
+    }
+  }
 
-  scene = Scene { input, choices, scope: SpecSet.of(fields.keys()) }
-  state = State { record: input, sights: [] }
-  prove scene.spans(stages) and Flow().describes(scene, state.record)
+  claim if fits(record, input) {
+    every sight in last.sights { is_foreseen(sight, trail.uses, record) }
+  }
+
+  claim if fits(record, input) {
+    every arm in last.test_arms { trail.may_take(arm) }
+  }
+
+  scene = Scene {
+    input: record,
+    is_typed: fits(record, input),
+    choices,
+    scope: SpecSet.of(fields.keys()),
+  }
+
+  state = State { record, sights: [] }
+  prove scene.spans(stages) and Flow().has_reached(trail, scene, state)
+  prove end.keeps_up(trail, scene, state, run_stages(stages, choices, state))
 }
 
 pub proof fn output_is_sound(
   stages: [Stage],
   request: Request,
   end: Flow,
-  uses: [Use],
+  trail: Trail,
   fields: Set<Text>,
   input: Schema,
   output: Schema,
 ) {
-  require is_traced(stages, request, end, uses, fields)
+  require is_traced(stages, request, end, trail, fields, input)
   require every field: Text { output.fields.has(field) == fields.has(field) }
   require every field in fields { end.slot(field).is_within(output.shape(field), input) }
   claim delivers(stages, request, input, output)
@@ -247,11 +411,12 @@ pub proof fn output_is_sound(
   prove every record: Record {
     every choices: Choices {
       if choices.drops.is_empty() and fits(record, input) {
-        fits(run(stages, request, record, choices).record, output)
+        last = run(stages, request, record, choices)
+        last.fate != :going or fits(last.record, output)
       }
     }
   } by {
-    whole_run_is_followed(stages, request, end, uses, fields, record, choices)
+    whole_run_is_followed(stages, request, end, trail, fields, input, record, choices)
   }
 }
 
@@ -259,22 +424,48 @@ pub proof fn met_uses_are_enough(
   stages: [Stage],
   request: Request,
   end: Flow,
-  uses: [Use],
+  trail: Trail,
   fields: Set<Text>,
   input: Schema,
 ) {
-  require is_traced(stages, request, end, uses, fields)
-  claim if (every use in uses { use.is_met(input) }) { meets_every_need(stages, request, input) }
+  require is_traced(stages, request, end, trail, fields, input)
+  claim if (every use in trail.uses { use.is_met(input) }) {
+    meets_every_need(stages, request, input)
+  }
 
   prove every record: Record {
     every choices: Choices {
-      if choices.drops.is_empty() {
+      if choices.drops.is_empty() and fits(record, input) {
         every sight in run(stages, request, record, choices).sights {
-          is_foreseen(sight, uses, record)
+          is_foreseen(sight, trail.uses, record)
         }
       }
     }
   } by {
-    whole_run_is_followed(stages, request, end, uses, fields, record, choices)
+    whole_run_is_followed(stages, request, end, trail, fields, input, record, choices)
+  }
+}
+
+pub proof fn untaken_arms_are_avoided(
+  stages: [Stage],
+  request: Request,
+  end: Flow,
+  trail: Trail,
+  fields: Set<Text>,
+  input: Schema,
+  arms: [ArmName],
+) {
+  require is_traced(stages, request, end, trail, fields, input)
+  require every arm in arms { not trail.may_take(arm) }
+  claim avoids(stages, request, input, arms)
+
+  prove every record: Record {
+    every choices: Choices {
+      if choices.drops.is_empty() and fits(record, input) {
+        every arm in run(stages, request, record, choices).test_arms { trail.may_take(arm) }
+      }
+    }
+  } by {
+    whole_run_is_followed(stages, request, end, trail, fields, input, record, choices)
   }
 }

@@ -8,28 +8,33 @@ pub spec fn rely_on(uses: [Use], field: Text) -> Bool {
 }
 
 pub spec fn Use.relies_on(self, field: Text) -> Bool {
-  @need.is_required and @slot.is_gone_without(field) and not @slot.is_gone()
+  @need.is_required and @slot.is_gone_without(field) and not @slot.is_settled()
 }
 
-// A field that the input lacks, and the fields that a proof is following.
-pub spec data Probe { lacking: Text, scope: SpecSet<Text> }
+// A field that the input lacks, and the fields that a proof is following, or none for all.
+pub spec data Probe { lacking: Text, scope: SpecSet<Text>? }
+
+pub spec fn Probe.follows(self, field: Text) -> Bool {
+  if @scope is some(fields) { fields.has(field) } else { true }
+}
 
 pub spec fn Probe.spans(self, stages: [Stage]) -> Bool {
   every field: Text {
-    if mentions(stages, field) { @scope.has(field) }
+    if mentions(stages, field) { @follows(field) }
   }
 }
 
 spec fn Probe.spans_stage(self, stage: Stage) -> Bool {
   every field: Text {
-    if stage_mentions(stage, field) { @scope.has(field) }
+    if stage_mentions(stage, field) { @follows(field) }
   }
 }
 
 pub spec fn Flow.has_gaps(self, probe: Probe, gaps: Gaps) -> Bool {
-  every field: Text {
-    if probe.scope.has(field) {
-      @slot(field).is_gone() == gaps.anyway.has(field)
+  // A proof's text has no limit, but the code's claims only cover names that code could hold.
+  probe.lacking.size <= Size.max_items() and every field: Text {
+    if probe.follows(field) {
+      @slot(field).is_settled() == gaps.settled.has(field)
         and @slot(field).is_gone_without(probe.lacking) == gaps.if_lacking.has(field)
     }
   }
@@ -42,7 +47,7 @@ pub spec fn Flow.adds_reliance(self, needs: [Need], earlier: [Use], uses: [Use])
       == (rely_on(earlier, field) or any need in needs {
         need.is_required
           and @slot(need.field).is_gone_without(field)
-          and not @slot(need.field).is_gone()
+          and not @slot(need.field).is_settled()
       })
   }
 }
@@ -108,12 +113,20 @@ spec fn tracks_action(before: Flow, action: Action, after: Flow) -> Bool {
   every probe: Probe {
     every gaps: Gaps {
       is_spanned = every field: Text {
-        if action_mentions(action, field) { probe.scope.has(field) }
+        if action_mentions(action, field) { probe.follows(field) }
       }
 
       if is_spanned and before.has_gaps(probe, gaps) {
         after.has_gaps(probe, gaps.after_action(action))
       }
+    }
+  }
+}
+
+spec fn tracks_entry(start: Flow, branch: Branch, inside: Flow) -> Bool {
+  every probe: Probe {
+    every gaps: Gaps {
+      if start.has_gaps(probe, gaps) { inside.has_gaps(probe, gaps.inside(branch)) }
     }
   }
 }
@@ -130,9 +143,11 @@ spec fn tracks_arms(
   ends.size <= branch.arms.size and every probe: Probe {
     every gaps: Gaps {
       if probe.spans_stage(:branch(branch)) and start.has_gaps(probe, gaps) {
-        is_starved = any i in 0..ends.size { gaps.starve(branch.arms[i].stages) }
+        is_starved = any i in 0..ends.size { gaps.inside(branch).starve(branch.arms[i].stages) }
         rely_on(uses, probe.lacking) == (rely_on(earlier, probe.lacking) or is_starved)
-          and every i in 0..ends.size { ends[i].has_gaps(probe, gaps.after(branch.arms[i].stages)) }
+          and every i in 0..ends.size {
+            ends[i].has_gaps(probe, gaps.inside(branch).after(branch.arms[i].stages))
+          }
       }
     }
   }
@@ -154,7 +169,7 @@ proof fn track_action(
   require if step.actions[at].need() is some(need) {
     middle.adds_reliance([need], earlier, uses)
   } else {
-    uses == earlier
+    identical(uses, earlier)
   }
 
   claim tracks_actions(before, step, at + 1, after, first, uses)
@@ -184,17 +199,32 @@ proof fn track_stage(
   }
 }
 
+proof fn track_test(start: Flow, inside: Flow, branch: Branch, field: Text) {
+  require branch.tested_field() == field, inside.slot(field).is_settled()
+  require every other: Text {
+    other == field or identical(inside.slot(other), start.slot(other))
+  }
+
+  require every lacking: Text {
+    inside.slot(field).is_gone_without(lacking) == start.slot(field).is_gone_without(lacking)
+  }
+
+  claim tracks_entry(start, branch, inside)
+}
+
 proof fn track_arm(
   start: Flow,
   branch: Branch,
   ends: [Flow],
+  inside: Flow,
   end: Flow,
   first: [Use],
   earlier: [Use],
   uses: [Use],
 ) {
   require ends.size < branch.arms.size, tracks_arms(start, branch, ends, first, earlier)
-  require tracks_stages(start, branch.arms[ends.size].stages, end, earlier, uses)
+  require tracks_entry(start, branch, inside)
+  require tracks_stages(inside, branch.arms[ends.size].stages, end, earlier, uses)
   claim tracks_arms(start, branch, ends + [end], first, uses)
 
   prove every probe: Probe {
@@ -213,13 +243,16 @@ proof fn track_branch(
   noted: [Use],
   uses: [Use],
 ) {
-  require ends.size == branch.arms.size, ends.size > 0
+  require ends.size == branch.arms.size, has_way_on(branch)
   require every field: Text { fields.has(field) == branch_mentions(branch, field) }
-  require every field in fields { start.slot(field) == before.slot(field) }
+  require every field in fields { identical(start.slot(field), before.slot(field)) }
   require before.adds_reliance(branch.needs, first, noted),
     tracks_arms(start, branch, ends, noted, uses)
-  require every field: Text { fields.has(field) or after.slot(field) == before.slot(field) }
-  require every field in fields { has_common_gaps(after.slot(field), ends, field) }
+  require every field: Text {
+    fields.has(field) or identical(after.slot(field), before.slot(field))
+  }
+
+  require every field in fields { has_common_gaps(after.slot(field), ends, branch, field) }
   claim tracks_stage(before, :branch(branch), after, first, uses)
 
   prove every probe: Probe {
@@ -234,39 +267,44 @@ proof fn track_branch(
     inner = Probe { ..probe, scope: SpecSet.of(fields.keys()) }
     next = gaps.after_stage(:branch(branch))
     prove every field in fields {
-      stage_mentions(:branch(branch), field) and probe.scope.has(field)
+      stage_mentions(:branch(branch), field) and probe.follows(field)
     }
 
     prove inner.spans_stage(:branch(branch)) and start.has_gaps(inner, gaps)
     prove every field: Text {
-      if probe.scope.has(field) {
-        after.slot(field).is_gone() == next.anyway.has(field)
+      if probe.follows(field) {
+        after.slot(field).is_settled() == next.settled.has(field)
           and after.slot(field).is_gone_without(probe.lacking) == next.if_lacking.has(field)
       }
     } by {
       if fields.has(field) {
         joined_gaps(after.slot(field), ends, branch, inner, gaps, field)
       } else {
-        stage_keeps_gap(:branch(branch), field, gaps.anyway)
+        stage_keeps_gap(:branch(branch), field, gaps.settled, or_tested: true)
 
         // A field that the branch doesn't mention keeps its place in both sets.
-        stage_keeps_gap(:branch(branch), field, gaps.if_lacking)
+        stage_keeps_gap(:branch(branch), field, gaps.if_lacking, or_tested: false)
       }
     }
 
-    prove every need in branch.needs { fields.has(need.field) and probe.scope.has(need.field) }
+    prove every need in branch.needs { fields.has(need.field) and probe.follows(need.field) }
     prove rely_on(noted, probe.lacking)
       == (rely_on(first, probe.lacking) or any need in branch.needs { gaps.starve_need(need) })
   }
 }
 
-// Whether the joined slot is gone exactly if the field is gone at the end of every arm.
-spec fn has_common_gaps(joined: Slot, ends: [Flow], field: Text) -> Bool {
+// Whether the joined slot is gone exactly if the field is gone at the end of every arm that carries
+// on, and the same for being settled.
+spec fn has_common_gaps(joined: Slot, ends: [Flow], branch: Branch, field: Text) -> Bool {
   opaque
-  joined.is_gone() == (every end in ends { end.slot(field).is_gone() }) and every lacking: Text {
-    joined.is_gone_without(lacking)
-      == every end in ends { end.slot(field).is_gone_without(lacking) }
-  }
+  ends.size == branch.arms.size
+    and joined.is_settled()
+      == (every i in 0..ends.size { branch.arms[i].stops or ends[i].slot(field).is_settled() })
+    and every lacking: Text {
+      joined.is_gone_without(lacking) == every i in 0..ends.size {
+        branch.arms[i].stops or ends[i].slot(field).is_gone_without(lacking)
+      }
+    }
 }
 
 proof fn joined_gaps(
@@ -277,17 +315,20 @@ proof fn joined_gaps(
   gaps: Gaps,
   field: Text,
 ) {
-  require ends.size == branch.arms.size, ends.size > 0, probe.scope.has(field)
-  require has_common_gaps(joined, ends, field)
-  require every i in 0..ends.size { ends[i].has_gaps(probe, gaps.after(branch.arms[i].stages)) }
-  claim joined.is_gone() == gone_after_stage(:branch(branch), gaps.anyway).has(field)
+  require ends.size == branch.arms.size, has_way_on(branch), probe.follows(field)
+  require has_common_gaps(joined, ends, branch, field)
+  require every i in 0..ends.size {
+    ends[i].has_gaps(probe, gaps.inside(branch).after(branch.arms[i].stages))
+  }
+
+  claim joined.is_settled() == gaps.after_stage(:branch(branch)).settled.has(field)
   claim joined.is_gone_without(probe.lacking)
-    == gone_after_stage(:branch(branch), gaps.if_lacking).has(field)
+    == gaps.after_stage(:branch(branch)).if_lacking.has(field)
 
   prove every i in 0..ends.size {
-    ends[i].slot(field).is_gone() == gone_after(branch.arms[i].stages, gaps.anyway).has(field)
-      and ends[i].slot(field).is_gone_without(probe.lacking)
-        == gone_after(branch.arms[i].stages, gaps.if_lacking).has(field)
+    left = gaps.inside(branch).after(branch.arms[i].stages)
+    ends[i].slot(field).is_settled() == left.settled.has(field)
+      and ends[i].slot(field).is_gone_without(probe.lacking) == left.if_lacking.has(field)
   }
 }
 
@@ -297,11 +338,9 @@ pub proof fn reliance_is_exact(
   end: Flow,
   earlier: [Use],
   uses: [Use],
-  fields: Set<Text>,
 ) {
   require tracks_stages(Flow(), stages, end, [], earlier),
     end.adds_reliance(request.needs(), earlier, uses)
-  require every field: Text { fields.has(field) == names(stages, request, field) }
   claim every field: Text {
     rely_on(uses, field) == is_indispensable(stages, request, field)
   }
@@ -309,13 +348,10 @@ pub proof fn reliance_is_exact(
   prove every field: Text {
     rely_on(uses, field) == is_indispensable(stages, request, field)
   } by {
-    probe = Probe { lacking: field, scope: SpecSet.of(fields.keys()) }
-    gaps = Gaps { anyway: SpecSet(), if_lacking: SpecSet<Text>().with_key(field) }
+    probe = Probe { lacking: field, scope: none }
+    gaps = Gaps { settled: SpecSet(), if_lacking: SpecSet<Text>().with_key(field) }
     prove probe.spans(stages) and Flow().has_gaps(probe, gaps)
     prove end.has_gaps(probe, gaps.after(stages))
-    prove every need in request.needs() {
-      names(stages, request, need.field) and probe.scope.has(need.field)
-    }
   }
 }
 
@@ -323,12 +359,12 @@ pub proof fn guarantees_are_earned(
   stages: [Stage],
   request: Request,
   end: Flow,
-  uses: [Use],
+  trail: Trail,
   fields: Set<Text>,
   input: Schema,
   output: Schema,
 ) {
-  require is_traced(stages, request, end, uses, fields)
+  require is_traced(stages, request, end, trail, fields, input)
   require every field: Text {
     input.guarantees(field) == is_indispensable(stages, request, field)
   }
@@ -341,13 +377,14 @@ pub proof fn guarantees_are_earned(
 
   prove every record: Record {
     every choices: Choices {
-      if choices.drops.is_empty() {
+      last = run(stages, request, record, choices)
+      if choices.drops.is_empty() and has_guaranteed(record, input) and last.fate == :going {
         every field in fields {
-          end.slot(field).explains(record, run(stages, request, record, choices).record.get(field))
+          last.record.has(field) or end.slot(field).explains(record, none)
         }
       }
     }
   } by {
-    whole_run_is_followed(stages, request, end, uses, fields, record, choices)
+    whole_run_is_followed(stages, request, end, trail, fields, input, record, choices)
   }
 }

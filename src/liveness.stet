@@ -1,8 +1,8 @@
 // When a field's value may still be read, and why it's harmless to drop one that can't be. These
 // definitions take one field at a time, and `after` says if it's needed after the part in question.
 import ./meaning {
-  Choices, Record, State, Value, act, chosen_arm, is_harmless_drop, is_requested, look, reach, run,
-  run_actions, run_stage, run_stages, serves_equally, mentions, stage_mentions,
+  Choices, Record, State, Value, act, enter, has_way_on, taken_arm, is_harmless_drop, is_requested,
+  look, reach, run, run_actions, run_stage, run_stages, serves_equally, mentions, stage_mentions,
 }
 import ./pipeline { Action, Arm, Branch, Need, Point, Request, Stage, Step }
 
@@ -17,8 +17,8 @@ pub spec fn needed_by_stage(stage: Stage, field: Text, after: Bool) -> Bool {
     :step(step) => needed_by_actions(step, step.actions.size, field, after)
     :branch(branch) => {
       (any need in branch.needs { need.field == field })
-        or (branch.arms.is_empty() and after)
-        or any arm in branch.arms { needed_by_stages(arm.stages, field, after) }
+        or (not has_way_on(branch) and after)  // No Pipeline has such a branch.
+        or any arm in branch.arms { needed_by_stages(arm.stages, field, after and not arm.stops) }
     }
   }
 }
@@ -109,8 +109,9 @@ pub spec fn arm_spare_places(
 ) -> Int {
   claim 0 <= result <= arm_places(branch, arm, point)
 
-  Int(point == :entering(branch, arm.name) and not needed_by_stages(arm.stages, field, after))
-    + spare_places(arm.stages, point, field, after)
+  at_end = after and not arm.stops
+  Int(point == :entering(branch, arm.name) and not needed_by_stages(arm.stages, field, at_end))
+    + spare_places(arm.stages, point, field, at_end)
 }
 
 // Two runs that make the same choices, except that the second also drops a field at a point.
@@ -119,15 +120,16 @@ spec data Twins { choices: Choices, point: Point, field: Text }
 spec fn Twins.second(self) -> Choices { @choices.with_drop(@point, @field) }
 
 // Whether they've read the same, and differ at most in that field, and then only if it's not
-// needed.
+// needed or the records have left.
 spec fn Twins.agree(self, a: State, b: State, is_needed: Bool) -> Bool {
-  a.sights == b.sights and every field: Text {
-    (field == @field and not is_needed) or a.record.get(field) == b.record.get(field)
+  a.sights == b.sights and a.fate == b.fate and every field: Text {
+    (field == @field and (not is_needed or a.fate != :going))
+      or a.record.get(field) == b.record.get(field)
   }
 }
 
 proof fn actions_agree(twins: Twins, step: Step, count: Int, after: Bool, a: State, b: State) {
-  require 0 <= count <= step.actions.size
+  require 0 <= count <= step.actions.size, a.fate == :going
   require twins.agree(a, b, needed_by_actions(step, count, twins.field, after))
   claim twins.agree(
     run_actions(step, count, twins.choices, a),
@@ -165,14 +167,14 @@ proof fn stages_agree(twins: Twins, stages: [Stage], after: Bool, a: State, b: S
     stages_agree(twins, earlier, needed_by_stage(last, twins.field, after), a, b)
     next_a = run_stages(earlier, twins.choices, a)
     next_b = run_stages(earlier, twins.second(), b)
-    stage_agrees(twins, last, after, next_a, next_b)
+    if next_a.fate == :going { stage_agrees(twins, last, after, next_a, next_b) }
   }
 }
 
 proof fn stage_agrees(twins: Twins, stage: Stage, after: Bool, a: State, b: State) {
   require stage_spare_places(stage, twins.point, twins.field, after)
     == stage_places(stage, twins.point)
-  require twins.agree(a, b, needed_by_stage(stage, twins.field, after))
+  require a.fate == :going, twins.agree(a, b, needed_by_stage(stage, twins.field, after))
   claim twins.agree(run_stage(stage, twins.choices, a), run_stage(stage, twins.second(), b), after)
 
   match stage {
@@ -181,15 +183,17 @@ proof fn stage_agrees(twins: Twins, stage: Stage, after: Bool, a: State, b: Stat
       removed_is_missing(step, step.actions.size, twins.field, twins.choices, a)
     }
     :branch(branch) => {
-      if not branch.arms.is_empty() {
-        arm = branch.arms[chosen_arm(branch, twins.choices)]
-
-        point = Point.entering(branch.name, arm.name)
-        seen_a = look(branch.needs, a)
-        seen_b = look(branch.needs, b)
-        next_a = reach(point, twins.choices, seen_a)
-        next_b = reach(point, twins.second(), seen_b)
-        stages_agree(twins, arm.stages, after, next_a, next_b)
+      seen_a = look(branch.needs, a)
+      seen_b = look(branch.needs, b)
+      prove every need in branch.needs { a.record.get(need.field) == b.record.get(need.field) }
+      prove seen_a.sights == seen_b.sights
+      prove taken_arm(branch, twins.choices, a.record)
+        == taken_arm(branch, twins.second(), b.record)
+      if taken_arm(branch, twins.choices, a.record) is some(at) {
+        arm = branch.arms[at]
+        next_a = enter(branch, arm, twins.choices, seen_a)
+        next_b = enter(branch, arm, twins.second(), seen_b)
+        stages_agree(twins, arm.stages, after and not arm.stops, next_a, next_b)
       }
     }
   }
@@ -255,8 +259,10 @@ pub proof fn stage_ignores(stage: Stage, field: Text, after: Bool) {
       }
     }
     :branch(branch) => {
-      prove every arm in branch.arms { needed_by_stages(arm.stages, field, after) == after } by {
-        stages_ignore(arm.stages, field, after)
+      prove every arm in branch.arms {
+        needed_by_stages(arm.stages, field, after and not arm.stops) == (after and not arm.stops)
+      } by {
+        stages_ignore(arm.stages, field, after and not arm.stops)
       }
     }
   }

@@ -1,6 +1,6 @@
 // What it means to run a pipeline on a record. The claims are stated in these terms. Nothing here
 // is compiled, or calls the analysis.
-import ./pipeline { Action, Branch, Need, Point, Request, Stage, Step }
+import ./pipeline { Action, Arm, ArmName, Branch, Need, Point, Request, Stage, Step }
 import ./schema { Schema, Shape }
 import ./types { Type }
 
@@ -10,7 +10,7 @@ pub type Record = SpecMap<Text, Value>
 
 // All that the declarations leave open about a run.
 pub spec data Choices {
-  arms: SpecMap<Text, Int>,             // The arm that's taken, by the branch's name.
+  arms: SpecMap<Text, Int>,             // The arm that's taken, by an ordinary branch's name.
   values: SpecMap<(Text, Int), Value>,  // What's computed, by the step's name and action's index.
   drops: List<(Point, Text)>,           // The fields that the user drops along the way.
 }
@@ -32,18 +32,33 @@ pub spec fn Choices.keeps(self, field: Text) -> Bool {
 // What a need found.
 pub data Sight { need: Need, value: Value? }
 
-// A run carries on past a need that isn't met, so that claims cover faulty pipelines too.
-pub spec data State { record: Record, sights: List<Sight> }
+// A record is stranded if a test has no arm for it.
+pub type Fate = going | stopped | stranded
 
-// The record that comes out, and all that the steps, the branches and the request have read.
+// A run carries on past a need that isn't met, so that claims cover faulty pipelines too.
+pub spec data State {
+  record: Record,
+  sights: List<Sight>,
+  test_arms: List<ArmName> = [],
+  fate: Fate = :going,
+}
+
+// The record as it comes out or leaves, and all that the steps, the branches and the request have
+// read.
 pub spec fn run(stages: [Stage], request: Request, input: Record, choices: Choices) -> State {
   start = reach(:start, choices, State { record: input, sights: [] })
-  look(request.needs(), run_stages(stages, choices, start))
+  end = run_stages(stages, choices, start)
+  if end.fate == :going { look(request.needs(), end) } else { end }
 }
 
 pub spec fn run_stages(stages: [Stage], choices: Choices, state: State) -> State {
   if stages.is_empty() { return state }
-  run_stage(stages[stages.size - 1], choices, run_stages(stages[..stages.size - 1], choices, state))
+  reached = run_stages(stages[..stages.size - 1], choices, state)
+  if reached.fate == :going {
+    run_stage(stages[stages.size - 1], choices, reached)
+  } else {
+    reached
+  }
 }
 
 pub spec fn run_stage(stage: Stage, choices: Choices, state: State) -> State {
@@ -56,15 +71,29 @@ pub spec fn run_stage(stage: Stage, choices: Choices, state: State) -> State {
 }
 
 pub spec fn run_branch(branch: Branch, choices: Choices, state: State) -> State {
-  if branch.arms.is_empty() { return look(branch.needs, state) }  // No Pipeline has such a branch.
-  arm = branch.arms[chosen_arm(branch, choices)]
-  entered = reach(:entering(branch.name, arm.name), choices, look(branch.needs, state))
-  run_stages(arm.stages, choices, entered)
+  looked = look(branch.needs, state)
+  at = taken_arm(branch, choices, state.record) else return State { ..looked, fate: :stranded }
+  arm = branch.arms[at]
+  leave(arm, run_stages(arm.stages, choices, enter(branch, arm, choices, looked)))
+}
+
+pub spec fn enter(branch: Branch, arm: Arm, choices: Choices, state: State) -> State {
+  entered = reach(:entering(branch.name, arm.name), choices, state)
+  if branch.tested_field() is none { return entered }
+  State {
+    ..entered,
+    test_arms: entered.test_arms + [ArmName { branch: branch.name, arm: arm.name }],
+  }
+}
+
+pub spec fn leave(arm: Arm, state: State) -> State {
+  if arm.stops and state.fate == :going { State { ..state, fate: :stopped } } else { state }
 }
 
 // The state after a step's first few actions.
 pub spec fn run_actions(step: Step, count: Int, choices: Choices, state: State) -> State {
   require 0 <= count <= step.actions.size
+  claim result.fate == state.fate and result.test_arms == state.test_arms
 
   if count == 0 { return state }
   chosen = choices.value(step, count - 1)
@@ -87,19 +116,24 @@ pub spec fn act(action: Action, chosen: Value, state: State) -> State {
 
   match action {
     :read(need) | :change(need, _) | :rename(need, _) => {
-      State { record, sights: state.sights + [Sight { need, value: before.get(need.field) }] }
+      State {
+        ..state,
+        record,
+        sights: state.sights + [Sight { need, value: before.get(need.field) }],
+      }
     }
-    :add(_, _) | :delete(_) => State { record, sights: state.sights }
+    :add(_, _) | :delete(_) => State { ..state, record }
   }
 }
 
 pub spec fn look(needs: [Need], state: State) -> State {
   found = needs.map(need => Sight { need, value: state.record.get(need.field) })
-  State { record: state.record, sights: state.sights + found }
+  State { ..state, sights: state.sights + found }
 }
 
 pub spec fn reach(point: Point, choices: Choices, state: State) -> State {
   claim result.sights == state.sights
+  claim result.fate == state.fate and result.test_arms == state.test_arms
   claim every field: Text {
     result.record.get(field)
       == if choices.drops.has((point, field)) { none } else { state.record.get(field) }
@@ -107,11 +141,39 @@ pub spec fn reach(point: Point, choices: Choices, state: State) -> State {
 
   if choices.drops.is_empty() { return state }
   record = state.record.filter((field, _) => not choices.drops.has((point, field)))
-  State { record, sights: state.sights }
+  State { ..state, record }
+}
+
+pub spec fn takes(arm: Arm, value: Value?) -> Bool {
+  arm.takes is some(shape) and has_shape(value, shape)
+}
+
+pub spec fn is_first_to_take(arms: [Arm], at: Int, value: Value?) -> Bool {
+  0 <= at < arms.size and takes(arms[at], value) and every i in 0..at { not takes(arms[i], value) }
+}
+
+// The index of the arm that the record goes down, if any.
+pub spec fn taken_arm(branch: Branch, choices: Choices, record: Record) -> Int? {
+  claim if result is some(at) { 0 <= at < branch.arms.size }
+
+  if branch.tested_field() is some(field) { return first_to_take(branch.arms, record.get(field)) }
+  if branch.arms.is_empty() { none } else { chosen_arm(branch, choices) }
+}
+
+spec fn first_to_take(arms: [Arm], value: Value?) -> Int? {
+  opaque
+
+  claim if result is some(at) {
+    is_first_to_take(arms, at, value)
+  } else {
+    every arm in arms { not takes(arm, value) }
+  }
+
+  arms.find_where(arm => takes(arm, value))
 }
 
 // A choice that the declarations rule out stands for one that they allow, here and in `of_type`.
-pub spec fn chosen_arm(branch: Branch, choices: Choices) -> Int {
+spec fn chosen_arm(branch: Branch, choices: Choices) -> Int {
   claim branch.arms.is_empty() or 0 <= result < branch.arms.size
 
   if choices.arms.get(branch.name) is some(at) and 0 <= at < branch.arms.size { at } else { 0 }
@@ -135,12 +197,20 @@ pub spec fn fits(record: Record, schema: Schema) -> Bool {
   every field: Text { has_shape(record.get(field), schema.shape(field)) }
 }
 
-// Whether every input that fits one schema comes out fitting the other, on every route.
+// Whether the record has each field that the schema guarantees, whatever its type.
+pub spec fn has_guaranteed(record: Record, schema: Schema) -> Bool {
+  every field: Text {
+    if schema.guarantees(field) { record.has(field) }
+  }
+}
+
+// Whether every input that fits one schema, and comes out, fits the other, on every route.
 pub spec fn delivers(stages: [Stage], request: Request, input: Schema, output: Schema) -> Bool {
   every record: Record {
     every choices: Choices {
       if choices.drops.is_empty() and fits(record, input) {
-        fits(run(stages, request, record, choices).record, output)
+        end = run(stages, request, record, choices)
+        end.fate != :going or fits(end.record, output)
       }
     }
   }
@@ -164,6 +234,28 @@ pub spec fn meets_every_need(stages: [Stage], request: Request, input: Schema) -
   }
 }
 
+// Whether every input that fits the schema finds an arm at every test, on every route.
+pub spec fn strands_nothing(stages: [Stage], request: Request, input: Schema) -> Bool {
+  every record: Record {
+    every choices: Choices {
+      if choices.drops.is_empty() and fits(record, input) {
+        run(stages, request, record, choices).fate != :stranded
+      }
+    }
+  }
+}
+
+// Whether no input that fits the schema goes down any of these arms of tests, on any route.
+pub spec fn avoids(stages: [Stage], request: Request, input: Schema, arms: [ArmName]) -> Bool {
+  every record: Record {
+    every choices: Choices {
+      if choices.drops.is_empty() and fits(record, input) {
+        every arm in run(stages, request, record, choices).test_arms { not arms.has(arm) }
+      }
+    }
+  }
+}
+
 pub spec fn is_requested(field: Text, request: Request) -> Bool {
   match request {
     :only(needs) => any need in needs { need.field == field }
@@ -171,10 +263,13 @@ pub spec fn is_requested(field: Text, request: Request) -> Bool {
   }
 }
 
-// Whether two runs read the same values all the way through, and give the same requested output.
+// Whether two runs read the same values all the way through, meet the same fate, and give the same
+// requested output if they come out.
 pub spec fn serves_equally(request: Request, a: State, b: State) -> Bool {
-  a.sights == b.sights and every field: Text {
-    if is_requested(field, request) { a.record.get(field) == b.record.get(field) }
+  a.sights == b.sights and a.fate == b.fate and every field: Text {
+    if a.fate == :going and is_requested(field, request) {
+      a.record.get(field) == b.record.get(field)
+    }
   }
 }
 
@@ -192,7 +287,8 @@ pub spec fn is_harmless_drop(stages: [Stage], request: Request, point: Point, fi
   }
 }
 
-// Whether each branch, at any depth, has an arm to take.
+// Whether each branch, at any depth, has an arm that carries on, and each test has an arm for
+// whatever meets its need.
 pub spec fn has_arms(stages: [Stage]) -> Bool {
   every stage in stages {
     if stage is :branch(branch) { branch_has_arms(branch) }
@@ -200,7 +296,21 @@ pub spec fn has_arms(stages: [Stage]) -> Bool {
 }
 
 pub spec fn branch_has_arms(branch: Branch) -> Bool {
-  branch.arms.size > 0 and every arm in branch.arms { has_arms(arm.stages) }
+  has_way_on(branch)
+    and (not branch.is_test or (branch.needs is [need] and is_taken_between(need, branch.arms)))
+    and every arm in branch.arms { has_arms(arm.stages) }
+}
+
+pub spec fn has_way_on(branch: Branch) -> Bool {
+  any arm in branch.arms { not arm.stops }
+}
+
+// Whether the need accepts just what the arms take between them.
+pub spec fn is_taken_between(need: Need, arms: [Arm]) -> Bool {
+  opaque
+  every value: Value? {
+    has_shape(value, wanted_shape(need)) == any arm in arms { takes(arm, value) }
+  }
 }
 
 pub spec fn names(stages: [Stage], request: Request, field: Text) -> Bool {
@@ -253,10 +363,57 @@ pub proof fn stage_leaves_alone(stage: Stage, field: Text, choices: Choices, sta
         run_actions(step, count, choices, state).record.get(field) == state.record.get(field)
       }
     }
-    :branch(branch) => if not branch.arms.is_empty() {
-      arm = branch.arms[chosen_arm(branch, choices)]
-      entered = reach(:entering(branch.name, arm.name), choices, look(branch.needs, state))
+    :branch(branch) => if taken_arm(branch, choices, state.record) is some(at) {
+      arm = branch.arms[at]
+      entered = enter(branch, arm, choices, look(branch.needs, state))
       stages_leave_alone(arm.stages, field, choices, entered)
     }
+  }
+}
+
+spec fn is_stranded_only_if_unmet(state: State) -> Bool {
+  state.fate != :stranded
+    or any sight in state.sights { not has_shape(sight.value, wanted_shape(sight.need)) }
+}
+
+// A record only finds no arm if it doesn't meet the test's need.
+pub proof fn met_needs_strand_nothing(stages: [Stage], request: Request, input: Schema) {
+  require has_arms(stages)
+  claim if meets_every_need(stages, request, input) { strands_nothing(stages, request, input) }
+
+  prove every record: Record {
+    every choices: Choices {
+      is_stranded_only_if_unmet(run(stages, request, record, choices))
+    }
+  } by {
+    stages_find_arms(stages, choices, reach(:start, choices, State { record, sights: [] }))
+  }
+}
+
+proof fn stages_find_arms(stages: [Stage], choices: Choices, state: State) {
+  require has_arms(stages), state.fate == :going
+  claim is_stranded_only_if_unmet(run_stages(stages, choices, state))
+
+  if not stages.is_empty() {
+    earlier = stages[..stages.size - 1]
+    stages_find_arms(earlier, choices, state)
+    reached = run_stages(earlier, choices, state)
+    if reached.fate == :going and stages[stages.size - 1] is :branch(branch) {
+      branch_finds_arm(branch, choices, reached)
+    }
+  }
+}
+
+proof fn branch_finds_arm(branch: Branch, choices: Choices, state: State) {
+  require branch_has_arms(branch), state.fate == :going
+  claim is_stranded_only_if_unmet(run_branch(branch, choices, state))
+
+  looked = look(branch.needs, state)
+  if taken_arm(branch, choices, state.record) is some(at) {
+    arm = branch.arms[at]
+    stages_find_arms(arm.stages, choices, enter(branch, arm, choices, looked))
+  } else {
+    sight = looked.sights[state.sights.size]
+    prove not has_shape(sight.value, wanted_shape(sight.need))
   }
 }

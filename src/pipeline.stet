@@ -1,6 +1,9 @@
 // What the user declares: the steps and branches, and what they want of the output.
 import ./liveness { arm_places, places, stage_places }
-import ./meaning { action_mentions, branch_has_arms, branch_mentions, has_arms, mentions }
+import ./meaning {
+  Value, takes, has_shape, wanted_shape, action_mentions, branch_has_arms, branch_mentions,
+  has_arms, is_taken_between, mentions,
+}
 import ./schema { Shape }
 import ./types { Type, union_of }
 
@@ -72,11 +75,45 @@ pub data Arm { name: Text, stages: List<Stage>, stops: Bool = false, takes: Shap
 
 // What the arms take between them.
 pub fn need_of_test(field: Str, arms: [Arm]) -> Need {
-  is_required = arms.all(arm => arm.takes is some(:present(_)))
-  match union_of(arms.filter_map(arm => arm.takes?.type())) {
+  claim result.field == field
+  claim if (any arm in arms { arm.takes is not none }) { is_taken_between(result, arms) }
+
+  is_required = not arms.any(arm => arm.takes is some(:optional(_) | :absent))
+  prove is_required != any arm in arms { takes(arm, none) }
+  taken = type_taken_by(arms)
+  prove every value: Value {
+    (taken is some(type) and type.allows(value.kind)) == any arm in arms { takes(arm, value) }
+  }
+
+  need = match taken {
     some(type) => Need { field, type, is_required }
     none => Need { field, type: Type.anything(), is_required, must_be_missing: true }
   }
+
+  prove every value: Value? {
+    if (any arm in arms { arm.takes is not none }) {
+      has_shape(value, wanted_shape(need)) == any arm in arms { takes(arm, value) }
+    }
+  } by {
+    if value is some(found) {
+      prove has_shape(value, wanted_shape(need))
+        == (taken is some(type) and type.allows(found.kind))
+    } else {
+      prove has_shape(value, wanted_shape(need)) != is_required
+    }
+  }
+
+  need
+}
+
+fn type_taken_by(arms: [Arm]) -> Type? {
+  claim (result is none) == every arm in arms { arm.takes is none | some(:absent) }
+  claim every kind: Text {
+    (result is some(type) and type.allows(kind))
+      == any arm in arms { arm.takes is some(shape) and shape.allows(kind) }
+  }
+
+  union_of(arms.filter_map(arm => arm.takes?.type()))
 }
 
 pub type Stage = step(Step) | branch(Branch)
@@ -225,6 +262,11 @@ fn check_branch(branch: Branch, edit seen: Set<Point>) fails InvalidPipeline {
 }
 
 fn check_sort(branch: Branch) fails InvalidPipeline {
+  require branch.arms.size > 0
+  claim if succeeds and branch.is_test {
+    branch.needs is [need] and is_taken_between(need, branch.arms)
+  }
+
   for arm in branch.arms {
     if (arm.takes is not none) != branch.is_test { fail :wrong_sort_of_arm(branch.name, arm.name) }
   }

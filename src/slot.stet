@@ -1,9 +1,9 @@
 // What a field may hold at some point in a pipeline, in terms of where it came from. That's known
 // before the input's schema is, and lets a need be traced back through renames to the input.
-import ./citations { Citation }
+import ./citations { Citation, is_about_test }
 import ./intake { Intake }
 import ./kinds { Kinds }
-import ./meaning { Record, Value, fits, has_shape }
+import ./meaning { Record, Value, fits, has_guaranteed, has_shape }
 import ./schema { Schema, Shape }
 import ./types { Type }
 
@@ -98,6 +98,7 @@ pub fn Origin.source(self) -> Source? {
   }
 }
 
+// A tested value is left to its slot's `tested_supply`.
 pub spec fn Origin.is_gone_without(self, field: Text) -> Bool {
   self is :removed(_) | :tested(_, _) or @input_field() == field
 }
@@ -129,8 +130,23 @@ pub fn Origin.shape(self, input: Schema) -> Shape {
   }
 }
 
+spec fn Origin.cites_only(self, whole: Origin, branch: Text) -> Bool {
+  every citation: Citation {
+    if @cites(citation) { whole.cites(citation) or is_about_test(citation, branch) }
+  }
+}
+
 // The part of this origin that enters a test's arm as a missing field, if any does.
 fn Origin.entering_missing(self, intake: Intake, branch: Str, input: Schema) -> Origin? {
+  claim result is none or result is some(:removed(_))
+  claim every record: Record {
+    if has_guaranteed(record, input) and @explains(record, none) and intake.has_missing {
+      result is not none
+    }
+  }
+
+  claim if result is some(part) { part.cites_only(self, branch) }
+
   if not intake.has_missing or @shape(input) is :present(_) { return none }
   if self is :removed(:deleted(_, _) | :renamed(_, _, _)) {
     self
@@ -141,6 +157,17 @@ fn Origin.entering_missing(self, intake: Intake, branch: Str, input: Schema) -> 
 
 // The part that enters it as a value.
 fn Origin.entering_present(self, intake: Intake, branch: Str, input: Schema) -> Origin? {
+  claim result is none or result is some(:tested(_, _))
+  claim every record: Record {
+    every value: Value {
+      if fits(record, input) and @explains(record, value) and intake.has(value) {
+        result is some(part) and part.explains(record, value)
+      }
+    }
+  }
+
+  claim if result is some(part) { part.cites_only(self, branch) }
+
   kinds = match self {
     :tested(_, left) => left.intersection(intake.kinds)
     else => Kinds.in_shape(@shape(input)).intersection(intake.kinds)
@@ -169,7 +196,7 @@ fn Origin.likeness(self) -> Likeness {
 pub type Supply = nothing | input(Text) | other
 
 pub spec fn Supply.is_gone_without(self, field: Text) -> Bool {
-  self == :nothing or self == :input(field)
+  self is :nothing or (self is :input(only) and only == field)
 }
 
 fn Supply.add(edit self, take more: Supply) {
@@ -223,12 +250,14 @@ pub spec fn has_right_splits(origins: [Origin], tested: Supply, splits: Map<Text
   }
 }
 
-pub spec fn Slot.is_gone(self) -> Bool {
-  every origin in @origins { origin is :removed(_) }
+// Whether the field has been removed or tested on every route.
+pub spec fn Slot.is_settled(self) -> Bool {
+  every origin in @origins { origin is :removed(_) | :tested(_, _) }
 }
 
 // Whether the slot holds nothing unless the input has this field.
 pub spec fn Slot.is_gone_without(self, input_field: Text) -> Bool {
+  opaque
   @tested_supply.is_gone_without(input_field)
     and every origin in @origins { origin.is_gone_without(input_field) }
 }
@@ -253,6 +282,19 @@ pub spec fn Slot.covers(self, other: Slot) -> Bool {
   }
 }
 
+// The same, for the part of the other slot that enters an arm. The input's types have no bearing on
+// a missing field.
+pub spec fn Slot.covers_part(self, other: Slot, intake: Intake, input: Schema) -> Bool {
+  every record: Record {
+    every value: Value? {
+      is_allowed = if value is none { has_guaranteed(record, input) } else { fits(record, input) }
+      if is_allowed and other.explains(record, value) and intake.has(value) {
+        @explains(record, value)
+      }
+    }
+  }
+}
+
 // Whether all that the slot may hold has this shape, if the input fits its schema.
 pub spec fn Slot.is_within(self, shape: Shape, input: Schema) -> Bool {
   every record: Record {
@@ -265,8 +307,9 @@ pub spec fn Slot.is_within(self, shape: Shape, input: Schema) -> Bool {
 // Whether the slot holds something whenever the input has the fields that its schema guarantees,
 // whatever their types.
 pub spec fn Slot.is_sure(self, input: Schema) -> Bool {
-  every origin in @origins {
-    origin is :written(_) or (origin.input_field() is some(field) and input.guarantees(field))
+  not @origins.is_empty() and every origin in @origins {
+    origin is :written(_) | :tested(_, _)
+      or (origin.input_field() is some(field) and input.guarantees(field))
   }
 }
 
@@ -302,7 +345,7 @@ pub fn Slot.changed(self, write: Write) -> Slot {
     if result.cites(citation) { @cites(citation) or citation == :write(write) }
   }
 
-  claim result.is_gone() == @is_gone()
+  claim result.is_settled() == @is_settled()
   claim every field: Text { result.is_gone_without(field) == @is_gone_without(field) }
 
   Slot { ..self, origins: @origins.map(origin => origin.changed(write)) }
@@ -320,6 +363,14 @@ pub fn Slot.shape(self, input: Schema) -> Shape {
 
 // What a tested field holds at the start of one arm, for an input that fits the schema.
 pub fn Slot.entering(self, intake: Intake, branch: Str, input: Schema) -> Slot {
+  claim result.covers_part(self, intake, input)
+  claim every citation: Citation {
+    if result.cites(citation) { @cites(citation) or is_about_test(citation, branch) }
+  }
+
+  claim result.is_settled()
+  claim every field: Text { result.is_gone_without(field) == @is_gone_without(field) }
+
   origins = @origins.filter_map(origin => origin.entering_missing(intake, branch, input))
     + @origins.filter_map(origin => origin.entering_present(intake, branch, input))
   Slot { origins, tested_supply: @tested_supply.with_origins(@origins) }
@@ -334,23 +385,61 @@ pub fn Slot.joined(ends: [Slot], branch: Str) -> Slot {
     }
   }
 
-  claim result.is_gone() == every end in ends { end.is_gone() }
+  claim result.is_settled() == every end in ends { end.is_settled() }
   claim every field: Text {
     result.is_gone_without(field) == every end in ends { end.is_gone_without(field) }
   }
 
   origins = joined_untested(ends) + joined_tested(ends)
-  var tested_supply = Supply.nothing
-  for end in ends { tested_supply.add(end.tested_supply) }
+  tested_supply = joined_supply(ends)
   splits = joined_splits(ends, origins, tested_supply, branch)
   Slot { origins, splits, tested_supply }
+}
+
+fn joined_supply(ends: [Slot]) -> Supply {
+  claim every field: Text {
+    result.is_gone_without(field) == every end in ends { end.tested_supply.is_gone_without(field) }
+  }
+
+  var supply = Supply.nothing
+  for end in ends { supply.add(end.tested_supply) }
+  supply
 }
 
 // The tested values of a branch's arms. Of origins that are alike, each kind stays with the first
 // that has it.
 type Pool { by_source: Map<Source, Kinds> = Map(), by_likeness: Map<Likeness, Kinds> = Map() }
+  claim every likeness: Likeness {
+    every kind: Text {
+      if @by_likeness.get(likeness) is some(seen) and seen.has(kind) { is_pooled(@by_source, kind) }
+    }
+  }
+
+spec fn is_pooled(by_source: Map<Source, Kinds>, kind: Text) -> Bool {
+  any source: Source { by_source.get(source) is some(kinds) and kinds.has(kind) }
+}
+
+spec fn Origin.has_tested(self, kind: Text) -> Bool {
+  self is :tested(_, kinds) and kinds.has(kind)
+}
+
+spec fn has_tested_source(ends: [Slot], source: Source) -> Bool {
+  any end in ends {
+    any origin in end.origins { origin is :tested(own, _) and own == source }
+  }
+}
 
 fn Pool.add(edit self, origin: Origin) {
+  claim every kind: Text {
+    if is_pooled(old @by_source, kind) or origin.has_tested(kind) { is_pooled(@by_source, kind) }
+  }
+
+  claim every source: Source {
+    if @by_source.has(source) {
+      (old @by_source).has(source) or (origin is :tested(own, _) and own == source)
+    }
+  }
+
   :tested(source, kinds) = origin else return
   edit seen = @by_likeness.get_or_insert(origin.likeness(), Kinds())
   unseen = kinds.without(seen)
@@ -359,22 +448,73 @@ fn Pool.add(edit self, origin: Origin) {
   @by_source.get_or_insert(source, Kinds()).add_all(unseen)
 }
 
-fn joined_tested(ends: [Slot]) -> List<Origin> {
-  var pool = Pool {}
-  for end in ends {
-    for origin in end.origins { pool.add(origin) }
+spec fn Pool.has_all(self, origins: [Origin]) -> Bool {
+  every origin in origins {
+    every kind: Text {
+      if origin.has_tested(kind) { is_pooled(@by_source, kind) }
+    }
+  }
+}
+
+fn Pool.origins(self) -> List<Origin> {
+  claim every kind: Text {
+    if is_pooled(@by_source, kind) {
+      any origin in result { origin.has_tested(kind) }
+    }
   }
 
-  pool.by_source.map((source, kinds) => Origin.tested(source, kinds))
+  claim every origin in result { origin is :tested(source, _) and @by_source.has(source) }
+
+  @by_source.map((source, kinds) => Origin.tested(source, kinds))
+}
+
+fn joined_tested(ends: [Slot]) -> List<Origin> {
+  claim every end in ends {
+    every origin in end.origins {
+      every kind: Text {
+        if origin.has_tested(kind) {
+          any kept in result { kept.has_tested(kind) }
+        }
+      }
+    }
+  }
+
+  claim every kept in result {
+    kept is :tested(source, _) and has_tested_source(ends, source)
+  }
+
+  var pool = Pool {}
+  for at, end in ends {
+    invariant every done in ends[..at] { pool.has_all(done.origins) }
+    invariant every source: Source {
+      if pool.by_source.has(source) { has_tested_source(ends, source) }
+    }
+
+    for index, origin in end.origins {
+      invariant pool.has_all(end.origins[..index])
+        and every done in ends[..at] { pool.has_all(done.origins) }
+      invariant every source: Source {
+        if pool.by_source.has(source) { has_tested_source(ends, source) }
+      }
+
+      pool.add(origin)
+    }
+  }
+
+  pool.origins()
 }
 
 fn joined_untested(ends: [Slot]) -> List<Origin> {
   claim every end in ends {
-    every origin in end.origins { has_like(result, origin.likeness()) }
+    every origin in end.origins {
+      origin is :tested(_, _) or has_like(result, origin.likeness())
+    }
   }
 
   claim every kept in result {
-    any end in ends { end.origins.has(kept) }
+    kept is not :tested(_, _) and any end in ends {
+      any origin in end.origins { identical(origin, kept) }
+    }
   }
 
   var origins = List<Origin>(), seen = Set<Likeness>()
@@ -402,7 +542,9 @@ fn joined_splits(ends: [Slot], origins: [Origin], tested: Supply, branch: Str) -
   claim has_right_splits(origins, tested, result)
   claim every field, first in result { first == branch or is_split_by(ends, field, first) }
 
-  if tested.with_origins(origins) != :other { return Map() }
+  supply = tested.with_origins(origins)
+  prove if supply is :input(only) { supply.is_gone_without(only) }
+  if supply != :other { return Map() }
 
   var splits = earlier_splits(ends)
   for at, origin in origins {

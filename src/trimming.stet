@@ -2,8 +2,8 @@
 // step may now read something else, and then it may compute something else. Nothing here is
 // compiled, or calls the analysis.
 import ./meaning {
-  Choices, Record, Sight, State, Value, act, action_mentions, chosen_arm, is_requested, mentions,
-  stage_mentions,
+  Choices, Record, Sight, State, Value, act, action_mentions, is_requested, mentions,
+  stage_mentions, taken_arm,
 }
 import ./pipeline { Action, Branch, Request, Stage, Step }
 import ./waste { Waste }
@@ -32,7 +32,12 @@ pub spec fn is_check(step: Step) -> Bool {
 }
 
 // The record, what the current step has read, and what checks, effects and branches have found.
-pub spec data Progress { record: Record, seen: List<Value?>, noticed: List<Sight> }
+pub spec data Progress {
+  record: Record,
+  seen: List<Value?>,
+  noticed: List<Sight>,
+  has_left: Bool = false,
+}
 
 pub spec fn perform(stages: [Stage], behavior: Behavior, cuts: [Cut], from: Progress) -> Progress {
   if stages.is_empty() { return from }
@@ -45,14 +50,20 @@ pub spec fn perform_stage(
   cuts: [Cut],
   from: Progress,
 ) -> Progress {
+  if from.has_left { return from }
   match stage {
     :step(step) => perform_actions(step, 0, behavior, cuts, Progress { ..from, seen: [] })
     :branch(branch) => {
-      if branch.arms.is_empty() { return from }  // No Pipeline has such a branch.
-      arm = branch.arms[chosen_arm(branch, behavior.choices)]
-      perform(arm.stages, behavior, cuts, decide(branch, from))
+      decided = decide(branch, from)
+      at = taken_arm(branch, behavior.choices, from.record) else return decided.leaving_if(true)
+      arm = branch.arms[at]
+      perform(arm.stages, behavior, cuts, decided).leaving_if(arm.stops)
     }
   }
+}
+
+pub spec fn Progress.leaving_if(self, leaves: Bool) -> Progress {
+  Progress { ..self, has_left: @has_left or leaves }
 }
 
 pub spec fn decide(branch: Branch, from: Progress) -> Progress {
@@ -102,7 +113,7 @@ pub spec fn perform_action(
     act(action, behavior.value(step.name, at, seen), state).record
   }
 
-  Progress { record, seen, noticed }
+  Progress { ..from, record, seen, noticed }
 }
 
 pub spec fn is_called_wasted(cut: Cut, waste: [Waste]) -> Bool {
@@ -116,7 +127,8 @@ pub spec fn is_called_wasted(cut: Cut, waste: [Waste]) -> Bool {
 }
 
 // Whether the cuts alter nothing that's requested, or that a check, an effect or a branch finds.
-// Both runs take the same arms, which is fair because their branches read the same values.
+// Both runs take the same arms of ordinary branches, which is fair because those read the same
+// values.
 pub spec fn go_unnoticed(
   cuts: [Cut],
   stages: [Stage],
@@ -127,8 +139,10 @@ pub spec fn go_unnoticed(
   start = Progress { record: input, seen: [], noticed: [] }
   full = perform(stages, behavior, [], start)
   lean = perform(stages, behavior, cuts, start)
-  full.noticed == lean.noticed and every field: Text {
-    if is_requested(field, request) { full.record.get(field) == lean.record.get(field) }
+  full.noticed == lean.noticed and full.has_left == lean.has_left and every field: Text {
+    if not full.has_left and is_requested(field, request) {
+      full.record.get(field) == lean.record.get(field)
+    }
   }
 }
 
@@ -174,9 +188,8 @@ pub proof fn stage_skips(
 
   match stage {
     :step(step) => actions_skip(step, 0, field, behavior, cuts, Progress { ..from, seen: [] })
-    :branch(branch) => if not branch.arms.is_empty() {
-      arm = branch.arms[chosen_arm(branch, behavior.choices)]
-      stages_skip(arm.stages, field, behavior, cuts, decide(branch, from))
+    :branch(branch) => if taken_arm(branch, behavior.choices, from.record) is some(at) {
+      stages_skip(branch.arms[at].stages, field, behavior, cuts, decide(branch, from))
     }
   }
 }

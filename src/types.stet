@@ -75,6 +75,7 @@ pub fn Type.intersection(self, other: Type) -> Type? {
 
 // The type that allows whatever any of these does, or none if there are none.
 pub fn union_of(types: [Type]) -> Type? {
+  claim (result is none) == types.is_empty()
   claim every kind: Text {
     (result is some(union) and union.allows(kind)) == any type in types { type.allows(kind) }
   }
@@ -82,5 +83,6 @@ pub fn union_of(types: [Type]) -> Type? {
   if types.any(type => type.is_anything()) { return Type.anything() }
   var kinds = Set<Text>()
   for type in types { kinds.extend(type.kinds) }
+  prove types.is_empty() or kinds.has(types[0].kinds[0])
   one_of(kinds)
 }

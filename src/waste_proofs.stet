@@ -26,6 +26,11 @@ spec fn Pair.after_stage(self, stage: Stage, trim: Trim) -> Pair {
   }
 }
 
+spec fn Pair.after_arm(self, arm: Arm, trim: Trim) -> Pair {
+  end = @after(arm.stages, trim)
+  Pair { full: end.full.leaving_if(arm.stops), lean: end.lean.leaving_if(arm.stops) }
+}
+
 spec fn Pair.after_actions(self, step: Step, at: Int, trim: Trim) -> Pair {
   require 0 <= at <= step.actions.size
 
@@ -45,8 +50,8 @@ spec fn Pair.after_action(self, step: Step, at: Int, trim: Trim) -> Pair {
 }
 
 spec fn Pair.agrees(self, demands: Demands, trim: Trim) -> Bool {
-  @full.noticed == @lean.noticed and every field: Text {
-    if trim.follows(field) and demands.is_useful(field) {
+  @full.noticed == @lean.noticed and @full.has_left == @lean.has_left and every field: Text {
+    if not @full.has_left and trim.follows(field) and demands.is_useful(field) {
       @full.record.get(field) == @lean.record.get(field)
     }
   }
@@ -230,7 +235,7 @@ spec fn Trim.suits_actions(self, step: Step, at: Int, gain: Gain) -> Bool {
 
 // Inside a step whose reads are used, the runs also agree on what it has read.
 spec fn Pair.agrees_inside(self, demands: Demands, trim: Trim, is_used: Bool) -> Bool {
-  @agrees(demands, trim) and (not is_used or @full.seen == @lean.seen)
+  not @full.has_left and @agrees(demands, trim) and (not is_used or @full.seen == @lean.seen)
 }
 
 spec fn Demands.guard_actions(
@@ -336,7 +341,8 @@ proof fn guard_step(
       lean: Progress { ..pair.lean, seen: [] },
     }
 
-    prove trim.suits_actions(step, 0, gain) and start.agrees_inside(before, trim, is_used)
+    prove trim.suits_actions(step, 0, gain)
+    prove pair.full.has_left or start.agrees_inside(before, trim, is_used)
   }
 }
 
@@ -376,7 +382,7 @@ spec fn guard_arms(
       every trim: Trim {
         every pair: Pair {
           if trim.suits_arms(branch, starts.size, gain) and pair.agrees(starts[i], trim) {
-            pair.after(branch.arms[i].stages, trim).agrees(end, trim)
+            pair.after_arm(branch.arms[i], trim).agrees(end, trim)
           }
         }
       }
@@ -387,13 +393,15 @@ proof fn guard_arm(
   starts: [Demands],
   start: Demands,
   branch: Branch,
+  arm_end: Demands,
   end: Demands,
   first: [Waste],
   earlier: [Waste],
   later: [Waste],
 ) {
   require starts.size < branch.arms.size, guard_arms(starts, branch, end, first, earlier)
-  require start.guard(branch.arms[starts.size].stages, end, earlier, later)
+  require arm_end.ends(branch.arms[starts.size], end)
+  require start.guard(branch.arms[starts.size].stages, arm_end, earlier, later)
   claim guard_arms(starts + [start], branch, end, first, later)
 
   at = starts.size
@@ -406,7 +414,7 @@ proof fn guard_arm(
     every trim: Trim {
       every pair: Pair {
         if trim.suits_arms(branch, all.size, gain) and pair.agrees(all[i], trim) {
-          pair.after(branch.arms[i].stages, trim).agrees(end, trim)
+          pair.after_arm(branch.arms[i], trim).agrees(end, trim)
         }
       }
     }
@@ -464,7 +472,6 @@ proof fn guard_branch(
       }
     }
   } by {
-    at = chosen_arm(branch, trim.behavior.choices)
     inner = Trim { ..trim, scope: SpecSet.of(fields.keys()) }
     entered = Pair { full: decide(branch, pair.full), lean: decide(branch, pair.lean) }
     next = pair.after_stage(:branch(branch), trim)
@@ -475,12 +482,21 @@ proof fn guard_branch(
     prove every need in branch.needs {
       fields.has(need.field)
         and before.is_useful(need.field)
-        and pair.full.record.get(need.field) == pair.lean.record.get(need.field)
+        and (pair.full.has_left
+          or pair.full.record.get(need.field) == pair.lean.record.get(need.field))
     }
 
+    taken = taken_arm(branch, trim.behavior.choices, pair.full.record)
+    prove pair.full.has_left or taken == taken_arm(branch, trim.behavior.choices, pair.lean.record)
+    prove pair.full.has_left or entered.full.noticed == entered.lean.noticed
+
     // The arm that's taken accounts for the branch's fields, and the others don't change.
-    prove inner.suits_arms(branch, starts.size, gain) and entered.agrees(starts[at], inner)
-    prove entered.after(branch.arms[at].stages, inner).agrees(end, inner)
+    if not pair.full.has_left and taken is some(at) {
+      prove inner.suits_arms(branch, starts.size, gain) and entered.agrees(starts[at], inner)
+      prove entered.after_arm(branch.arms[at], inner).agrees(end, inner)
+      prove next.agrees(end, inner)
+    }
+
     prove every field: Text {
       if not fields.has(field) {
         next.full.record.get(field) == pair.full.record.get(field)
