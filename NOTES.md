@@ -2,7 +2,7 @@
 ## Open questions about the spec
 - **Some records skip a test, and reach the same need as those that its arm expects. May that need narrow the input?** Yes, for the sake of those that skip it. That counts as "something else" keeping the expected records out, so their arm may be listed as never taken. The alternative is a fault.
 - **Past a null check, one step needs the field as int and another as text. Is that a conflict?** Yes, as it is without the check. The alternative is an input that can only be null, with no fault.
-- **An arm that's never taken adds or deletes the tested field. Does that count?** Yes, as for any other field, since what a test knows is about the value that it saw. Reading or changing that value there counts for nothing.
+- **An arm that's never taken sets or removes the tested field. Does that count?** Only within that arm. Past its end, the field holds nothing from it, since the ticket only counts its actions on other fields. A field of the input that it renames to the tested one still has to suit the later needs. The alternative gives faults that the test itself rules out.
 
 ## Rules that must always hold
 Those about the output speak of the records that come out.

@@ -6,7 +6,7 @@ import ./flow { Deletion, Flow, Trail }
 import ./input as inputs
 import ./liveness { may_drop }
 import ./meaning { avoids, delivers, is_requested, meets_every_need, names, strands_nothing }
-import ./pipeline { Pipeline, Point, Request, collect_fields, position_of }
+import ./pipeline { Pipeline, Point, Request, collect_fields, contains_test, position_of }
 import ./presence { earns_guarantees, is_indispensable }
 import ./report { Report }
 import ./schema { Schema }
@@ -24,7 +24,7 @@ pub fn analyze(declared: Pipeline, request: Request) -> Report {
   }
 
   // No guarantee depends on the input making up for an arm that doesn't produce the field.
-  claim earns_guarantees(declared.stages, request, result.output)
+  claim earns_guarantees(declared.stages, request, result.input, result.output)
 
   // If there are no faults, no step, branch or request finds a field missing or of the wrong type.
   claim if result.faults.is_empty() { meets_every_need(declared.stages, request, result.input) }
@@ -91,8 +91,8 @@ pub fn analyze(declared: Pipeline, request: Request) -> Report {
   }
 
   // What enters a test's arms depends on the input's schema, which is only known now.
-  if not trail.test_arms.is_empty() {
-    trail = Trail { input }
+  if contains_test(declared.stages) {
+    trail = Trail { input, is_input_known: true }
     end = go_forward(declared, request, edit trail)
   }
 
@@ -123,7 +123,7 @@ fn go_forward(declared: Pipeline, request: Request, edit trail: Trail) -> Flow {
   claim identical(trail.input, old trail.input)
   claim flow.follows_stages(Flow(), declared.stages, result, trail)
   claim result.has_noted(request.needs(), trail.uses)
-  claim every field: Text {
+  claim (old trail.is_input_known) or every field: Text {
     flow.rely_on(trail.uses, field) == is_indispensable(declared.stages, request, field)
   }
 
@@ -144,7 +144,10 @@ fn go_forward(declared: Pipeline, request: Request, edit trail: Trail) -> Flow {
   end.pass(declared.stages, edit trail)
   spec stage_uses = trail.uses
   end.note_needs(:output, request.needs(), edit trail)
-  proof flow.reliance_is_exact(declared.stages, request, end, stage_uses, trail.uses)
+  if not trail.is_input_known {
+    proof flow.reliance_is_exact(declared.stages, request, end, stage_uses, trail.uses)
+  }
+
   end
 }
 

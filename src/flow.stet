@@ -6,9 +6,9 @@ import ./citations { Citation, action_declares, declares, stage_declares }
 import ./intake { Intake, intakes_of }
 import ./meaning {
   Choices, Record, State, Value, act, action_mentions, branch_has_arms, has_arms, Sight,
-  stage_leaves_alone, branch_mentions, taken_arm, enter, avoids, has_guaranteed, has_way_on,
-  delivers, meets_every_need, wanted_shape, run, fits, has_shape, look, mentions, names,
-  run_actions, run_branch, run_stage, run_stages, stage_mentions,
+  stage_leaves_alone, branch_mentions, taken_arm, enter, avoids, has_test, has_way_on, delivers,
+  meets_every_need, wanted_shape, run, fits, has_shape, look, mentions, names, run_actions,
+  run_branch, run_stage, run_stages, stage_mentions,
 }
 import ./pipeline { Action, ArmName, Branch, Need, Request, Site, Stage, Step }
 import ./presence { Gaps, earns_guarantees, is_indispensable, stage_keeps_gap }
@@ -26,6 +26,7 @@ pub data Deletion { step: Text, action: Size, field: Text, slot: Slot }
 pub data Trail {
   // What the input is taken to fit. That only makes a difference to tests.
   input: Schema = Schema {},
+  is_input_known: Bool = false,
   uses: List<Use> = [],
   deletions: List<Deletion> = [],
   // The arms of every test, and whether anything may enter each.
@@ -35,9 +36,12 @@ pub data Trail {
 pub spec fn Trail.may_take(self, arm: ArmName) -> Bool { @test_arms.get(arm) == true }
 
 pub spec fn Trail.extends(self, earlier: Trail) -> Bool {
-  identical(@input, earlier.input) and earlier.uses.is_prefix_of(@uses) and every arm: ArmName {
-    if earlier.may_take(arm) { @may_take(arm) }
-  }
+  identical(@input, earlier.input)
+    and @is_input_known == earlier.is_input_known
+    and earlier.uses.is_prefix_of(@uses)
+    and every arm: ArmName {
+      if earlier.may_take(arm) { @may_take(arm) }
+    }
 }
 
 fn Trail.note_arm(edit self, arm: ArmName, may_be_taken: Bool) {
@@ -113,7 +117,7 @@ pub fn Flow.pass(edit self, stages: [Stage], edit trail: Trail) {
   proved require has_arms(stages)
   claim trail.extends(old trail)
   claim follows_stages(old self, stages, self, trail)
-  claim tracks_stages(old self, stages, self, old trail.uses, trail.uses)
+  claim trail.is_input_known or tracks_stages(old self, stages, self, old trail.uses, trail.uses)
   claim every citation: Citation {
     if is_new(citation, old self, old trail, self, trail) { declares(stages, citation) }
   }
@@ -123,7 +127,8 @@ pub fn Flow.pass(edit self, stages: [Stage], edit trail: Trail) {
     invariant follows_stages(old self, stages[..at], self, trail)
 
     // It has just the gaps that those stages leave.
-    invariant tracks_stages(old self, stages[..at], self, old trail.uses, trail.uses)
+    invariant trail.is_input_known
+      or tracks_stages(old self, stages[..at], self, old trail.uses, trail.uses)
 
     spec middle = self
     spec earlier = trail
@@ -133,15 +138,17 @@ pub fn Flow.pass(edit self, stages: [Stage], edit trail: Trail) {
     }
 
     proof one_more_stage(old self, middle, self, stages[..at + 1], earlier, trail)
-    proof track_stage(
-      old self,
-      middle,
-      self,
-      stages[..at + 1],
-      old trail.uses,
-      earlier.uses,
-      trail.uses,
-    )
+    if not trail.is_input_known {
+      proof track_stage(
+        old self,
+        middle,
+        self,
+        stages[..at + 1],
+        old trail.uses,
+        earlier.uses,
+        trail.uses,
+      )
+    }
   }
 }
 
@@ -200,7 +207,8 @@ fn Flow.pass_branch(edit self, branch: Branch, edit trail: Trail) {
   proved require branch_has_arms(branch)
   claim trail.extends(old trail)
   claim follows_stage(old self, :branch(branch), self, trail)
-  claim tracks_stage(old self, :branch(branch), self, old trail.uses, trail.uses)
+  claim trail.is_input_known
+    or tracks_stage(old self, :branch(branch), self, old trail.uses, trail.uses)
   claim every citation: Citation {
     if is_new(citation, old self, old trail, self, trail) {
       stage_declares(:branch(branch), citation)
@@ -217,14 +225,14 @@ fn Flow.pass_branch(edit self, branch: Branch, edit trail: Trail) {
 
   intakes = if branch.is_test { intakes_of(branch.arms) } else { List<Intake>() }
   var ends = List<Flow>()
-  for at, arm in branch.arms {
+  for at in 0..branch.arms.size {
     invariant ends.size == at and trail.extends(old trail)
 
     // Each end describes the runs that take its arm.
     invariant every i in 0..at { follows_arm(start, branch, i, ends[i], trail) }
 
     // Each also has just the gaps that its arm leaves.
-    invariant tracks_arms(start, branch, ends, noted, trail.uses)
+    invariant trail.is_input_known or tracks_arms(start, branch, ends, noted, trail.uses)
 
     // Whatever the arms have come to cite is declared in this branch.
     invariant every citation: Citation {
@@ -235,21 +243,64 @@ fn Flow.pass_branch(edit self, branch: Branch, edit trail: Trail) {
 
     spec earlier = trail
     var end = start
-    end.enter(branch, at, intakes, edit trail)
-    spec inside = end
-    spec entered = trail
-    end.pass(arm.stages, edit trail)
-    proof one_more_arm(start, branch, ends, inside, end, earlier, entered, trail)
-    proof track_arm(start, branch, ends, inside, end, noted, earlier.uses, trail.uses)
+    end.pass_arm(branch, at, intakes, edit trail)
+    proof arms_stay_followed(start, branch, ends, earlier, trail)
+    if not trail.is_input_known {
+      proof track_arm(start, branch, ends, end, noted, earlier.uses, trail.uses)
+    }
+
     ends.push(end)
   }
 
   @join(ends, fields, branch)
   proof arms_are_joined(old self, start, ends, self, branch, fields, trail)
-  proof track_branch(old self, start, ends, self, branch, fields, old trail.uses, noted, trail.uses)
+  if not trail.is_input_known {
+    proof track_branch(
+      old self,
+      start,
+      ends,
+      self,
+      branch,
+      fields,
+      old trail.uses,
+      noted,
+      trail.uses,
+    )
+  }
 }
 
-// Moves into one of a branch's arms. A test has an intake for each.
+// Moves to the end of one of a branch's arms. A test has an intake for each.
+fn Flow.pass_arm(edit self, branch: Branch, at: Size, intakes: [Intake], edit trail: Trail) {
+  require at < branch.arms.size
+  proved require has_arms(branch.arms[at].stages)
+  proved require if branch.is_test { at < intakes.size and intakes[at].is_for(branch.arms, at) }
+  claim trail.extends(old trail)
+  claim follows_arm(old self, branch, at, self, trail)
+  claim trail.is_input_known or tracks_arm(old self, branch, at, self, old trail.uses, trail.uses)
+  claim every citation: Citation {
+    if is_new(citation, old self, old trail, self, trail) {
+      stage_declares(:branch(branch), citation)
+    }
+  }
+
+  @enter(branch, at, intakes, edit trail)
+  spec inside = self
+  spec entered = trail
+  tested = branch.tested_field()
+  is_never_taken = trail.is_input_known and tested is some(name) and @slot(name).origins.is_empty()
+
+  @pass(branch.arms[at].stages, edit trail)
+  proof arm_is_followed(old self, inside, self, branch, at, entered, trail)
+  proof track_through_arm(old self, inside, self, branch, at, old trail.uses, trail.uses)
+
+  // Only what such an arm does to other fields counts.
+  if is_never_taken and tested is some(field) {
+    @slots[field] = @slot(field).emptied()
+    proof untaken_arm_is_followed(old self, inside, self, branch, at, field, entered, trail)
+  }
+}
+
+// Moves to the start of that arm.
 fn Flow.enter(edit self, branch: Branch, at: Size, intakes: [Intake], edit trail: Trail) {
   require at < branch.arms.size
   proved require if branch.is_test { at < intakes.size and intakes[at].is_for(branch.arms, at) }

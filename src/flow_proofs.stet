@@ -2,26 +2,23 @@
 
 part of flow
 
-// A run with no drops, and the fields of it that a proof is following. Unless its input is known to
-// have the right types, the proof only follows which of them are missing.
-pub spec data Scene { input: Record, is_typed: Bool, choices: Choices, scope: SpecSet<Text> }
-
-pub spec fn Scene.suits(self, schema: Schema) -> Bool {
-  opaque
-  has_guaranteed(@input, schema) and (not @is_typed or fits(@input, schema))
-}
+// A run with no drops, and the fields of it that a proof is following.
+pub spec data Scene { input: Record, choices: Choices, scope: SpecSet<Text> }
 
 pub spec fn Flow.describes(self, scene: Scene, record: Record) -> Bool {
   every field: Text {
-    if scene.scope.has(field) and (scene.is_typed or record.get(field) is none) {
-      @slot(field).explains(scene.input, record.get(field))
-    }
+    if scene.scope.has(field) { @slot(field).explains(scene.input, record.get(field)) }
   }
 }
 
 // Whether the flow describes a record that's still going, and whose input is as the trail supposes.
 pub spec fn Flow.has_reached(self, trail: Trail, scene: Scene, state: State) -> Bool {
   scene.suits(trail.input) and state.fate == :going and @describes(scene, state.record)
+}
+
+pub spec fn Scene.suits(self, schema: Schema) -> Bool {
+  opaque
+  fits(@input, schema)
 }
 
 pub spec fn is_foreseen(sight: Sight, uses: [Use], input: Record) -> Bool {
@@ -40,7 +37,7 @@ pub spec fn Flow.has_noted(self, needs: [Need], uses: [Use]) -> Bool {
 // that was read and each test's arm that was taken since `state`.
 pub spec fn Flow.keeps_up(self, trail: Trail, scene: Scene, state: State, next: State) -> Bool {
   (next.fate != :going or @describes(scene, next.record))
-    and (not scene.is_typed or trail.foresees(scene.input, state, next))
+    and trail.foresees(scene.input, state, next)
 }
 
 pub spec fn Trail.foresees(self, input: Record, state: State, next: State) -> Bool {
@@ -242,32 +239,58 @@ proof fn test_is_followed(
     prove stage_mentions(:branch(branch), field) and scene.scope.has(field)
     prove meaning.is_first_to_take(branch.arms, at, value)
     prove intake.has(value)
-    prove if scene.is_typed or value is none { inside.slot(field).explains(scene.input, value) }
+    prove inside.slot(field).explains(scene.input, value)
     prove inside.describes(scene, state.record)
   }
 }
 
-proof fn one_more_arm(
+proof fn untaken_arm_is_followed(
   start: Flow,
-  branch: Branch,
-  ends: [Flow],
   inside: Flow,
   end: Flow,
-  earlier: Trail,
+  branch: Branch,
+  at: Int,
+  field: Text,
   entered: Trail,
   trail: Trail,
 ) {
-  require ends.size < branch.arms.size, entered.extends(earlier), trail.extends(entered)
-  require every i in 0..ends.size { follows_arm(start, branch, i, ends[i], earlier) }
-  require follows_entry(start, branch, ends.size, inside, entered)
-  require follows_stages(inside, branch.arms[ends.size].stages, end, trail)
-  claim every i in 0..ends.size { follows_arm(start, branch, i, ends[i], trail) }
-  claim follows_arm(start, branch, ends.size, end, trail)
+  require 0 <= at < branch.arms.size, trail.extends(entered), branch.tested_field() == field
+  require follows_entry(start, branch, at, inside, entered), inside.slot(field).origins.is_empty()
+  claim follows_arm(start, branch, at, end, trail)
 
-  arm = branch.arms[ends.size]
+  prove stage_mentions(:branch(branch), field)
+}
+
+proof fn arms_stay_followed(
+  start: Flow,
+  branch: Branch,
+  ends: [Flow],
+  earlier: Trail,
+  trail: Trail,
+) {
+  require ends.size < branch.arms.size, trail.extends(earlier)
+  require every i in 0..ends.size { follows_arm(start, branch, i, ends[i], earlier) }
+  claim every i in 0..ends.size { follows_arm(start, branch, i, ends[i], trail) }
+}
+
+proof fn arm_is_followed(
+  start: Flow,
+  inside: Flow,
+  end: Flow,
+  branch: Branch,
+  at: Int,
+  entered: Trail,
+  trail: Trail,
+) {
+  require 0 <= at < branch.arms.size, trail.extends(entered)
+  require follows_entry(start, branch, at, inside, entered)
+  require follows_stages(inside, branch.arms[at].stages, end, trail)
+  claim follows_arm(start, branch, at, end, trail)
+
+  arm = branch.arms[at]
   prove every scene: Scene {
     every state: State {
-      if scene.takes(branch, ends.size, state) and start.has_reached(trail, scene, state) {
+      if scene.takes(branch, at, state) and start.has_reached(trail, scene, state) {
         end.keeps_up(
           trail,
           scene,
@@ -335,8 +358,8 @@ proof fn arms_are_joined(
   }
 }
 
-// What the forward pass knows once it has gone through a whole pipeline and its request, supposing
-// either this input or any.
+// What the forward pass knows once it has gone through a whole pipeline and its request. It only
+// supposes that the input fits its schema if there are tests.
 pub spec fn is_traced(
   stages: [Stage],
   request: Request,
@@ -346,7 +369,11 @@ pub spec fn is_traced(
   input: Schema,
 ) -> Bool {
   follows_stages(Flow(), stages, end, trail)
-    and (identical(trail.input, input) or trail.input.fields.is_empty())
+    and (if has_test(stages) {
+      identical(trail.input, input)
+    } else {
+      trail.input.fields.is_empty()
+    })
     and end.has_noted(request.needs(), trail.uses)
     and (every field: Text {
       if mentions(stages, field) { fields.has(field) }
@@ -365,30 +392,17 @@ proof fn whole_run_is_followed(
   choices: Choices,
 ) {
   require is_traced(stages, request, end, trail, fields, input)
-  require choices.drops.is_empty(), has_guaranteed(record, input)
+  require choices.drops.is_empty(), fits(record, input) or not has_test(stages)
 
   spec last = run(stages, request, record, choices)
-  claim every field in fields {
-    if last.fate == :going and (fits(record, input) or last.record.get(field) is none) {
-      end.slot(field).explains(record, last.record.get(field))
-    }
+  claim if last.fate == :going {
+    every field in fields { end.slot(field).explains(record, last.record.get(field)) }
   }
 
-  claim if fits(record, input) {
-    every sight in last.sights { is_foreseen(sight, trail.uses, record) }
-  }
+  claim every sight in last.sights { is_foreseen(sight, trail.uses, record) }
+  claim every arm in last.test_arms { trail.may_take(arm) }
 
-  claim if fits(record, input) {
-    every arm in last.test_arms { trail.may_take(arm) }
-  }
-
-  scene = Scene {
-    input: record,
-    is_typed: fits(record, input),
-    choices,
-    scope: SpecSet.of(fields.keys()),
-  }
-
+  scene = Scene { input: record, choices, scope: SpecSet.of(fields.keys()) }
   state = State { record, sights: [] }
   prove scene.spans(stages) and Flow().has_reached(trail, scene, state)
   prove end.keeps_up(trail, scene, state, run_stages(stages, choices, state))

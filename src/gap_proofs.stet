@@ -131,6 +131,30 @@ spec fn tracks_entry(start: Flow, branch: Branch, inside: Flow) -> Bool {
   }
 }
 
+spec fn tracks_arm(
+  start: Flow,
+  branch: Branch,
+  at: Int,
+  end: Flow,
+  earlier: [Use],
+  uses: [Use],
+) -> Bool {
+  opaque
+
+  require 0 <= at < branch.arms.size
+
+  stages = branch.arms[at].stages
+  every probe: Probe {
+    every gaps: Gaps {
+      if probe.spans_stage(:branch(branch)) and start.has_gaps(probe, gaps) {
+        end.has_gaps(probe, gaps.inside(branch).after(stages))
+          and rely_on(uses, probe.lacking)
+            == (rely_on(earlier, probe.lacking) or gaps.inside(branch).starve(stages))
+      }
+    }
+  }
+}
+
 // The same for a branch's first few arms, each of which has its own end.
 spec fn tracks_arms(
   start: Flow,
@@ -212,24 +236,37 @@ proof fn track_test(start: Flow, inside: Flow, branch: Branch, field: Text) {
   claim tracks_entry(start, branch, inside)
 }
 
+proof fn track_through_arm(
+  start: Flow,
+  inside: Flow,
+  end: Flow,
+  branch: Branch,
+  at: Int,
+  earlier: [Use],
+  uses: [Use],
+) {
+  require 0 <= at < branch.arms.size, tracks_entry(start, branch, inside)
+  claim if tracks_stages(inside, branch.arms[at].stages, end, earlier, uses) {
+    tracks_arm(start, branch, at, end, earlier, uses)
+  }
+
+  prove every probe: Probe {
+    if probe.spans_stage(:branch(branch)) { probe.spans(branch.arms[at].stages) }
+  }
+}
+
 proof fn track_arm(
   start: Flow,
   branch: Branch,
   ends: [Flow],
-  inside: Flow,
   end: Flow,
   first: [Use],
   earlier: [Use],
   uses: [Use],
 ) {
   require ends.size < branch.arms.size, tracks_arms(start, branch, ends, first, earlier)
-  require tracks_entry(start, branch, inside)
-  require tracks_stages(inside, branch.arms[ends.size].stages, end, earlier, uses)
+  require tracks_arm(start, branch, ends.size, end, earlier, uses)
   claim tracks_arms(start, branch, ends + [end], first, uses)
-
-  prove every probe: Probe {
-    if probe.spans_stage(:branch(branch)) { probe.spans(branch.arms[ends.size].stages) }
-  }
 }
 
 proof fn track_branch(
@@ -373,15 +410,15 @@ pub proof fn guarantees_are_earned(
     if output.guarantees(field) { fields.has(field) and end.slot(field).is_sure(input) }
   }
 
-  claim earns_guarantees(stages, request, output)
+  claim earns_guarantees(stages, request, input, output)
 
   prove every record: Record {
     every choices: Choices {
       last = run(stages, request, record, choices)
-      if choices.drops.is_empty() and has_guaranteed(record, input) and last.fate == :going {
-        every field in fields {
-          last.record.has(field) or end.slot(field).explains(record, none)
-        }
+      if choices.drops.is_empty()
+          and (fits(record, input) or not has_test(stages))
+          and last.fate == :going {
+        every field in fields { end.slot(field).explains(record, last.record.get(field)) }
       }
     }
   } by {

@@ -197,13 +197,6 @@ pub spec fn fits(record: Record, schema: Schema) -> Bool {
   every field: Text { has_shape(record.get(field), schema.shape(field)) }
 }
 
-// Whether the record has each field that the schema guarantees, whatever its type.
-pub spec fn has_guaranteed(record: Record, schema: Schema) -> Bool {
-  every field: Text {
-    if schema.guarantees(field) { record.has(field) }
-  }
-}
-
 // Whether every input that fits one schema, and comes out, fits the other, on every route.
 pub spec fn delivers(stages: [Stage], request: Request, input: Schema, output: Schema) -> Bool {
   every record: Record {
@@ -299,6 +292,12 @@ pub spec fn branch_has_arms(branch: Branch) -> Bool {
   has_way_on(branch)
     and (not branch.is_test or (branch.needs is [need] and is_taken_between(need, branch.arms)))
     and every arm in branch.arms { has_arms(arm.stages) }
+}
+
+pub spec fn has_test(stages: [Stage]) -> Bool {
+  any stage in stages {
+    stage is :branch(branch) and (branch.is_test or any arm in branch.arms { has_test(arm.stages) })
+  }
 }
 
 pub spec fn has_way_on(branch: Branch) -> Bool {

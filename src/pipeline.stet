@@ -1,8 +1,8 @@
 // What the user declares: the steps and branches, and what they want of the output.
 import ./liveness { arm_places, places, stage_places }
 import ./meaning {
-  Value, takes, has_shape, wanted_shape, action_mentions, branch_has_arms, branch_mentions,
-  has_arms, is_taken_between, mentions,
+  Value, takes, has_shape, has_test, wanted_shape, action_mentions, branch_has_arms,
+  branch_mentions, has_arms, is_taken_between, mentions,
 }
 import ./schema { Shape }
 import ./types { Type, union_of }
@@ -117,6 +117,20 @@ fn type_taken_by(arms: [Arm]) -> Type? {
 }
 
 pub type Stage = step(Step) | branch(Branch)
+
+pub fn contains_test(stages: [Stage]) -> Bool {
+  claim result == has_test(stages)
+
+  for stage in stages {
+    :branch(branch) = stage else continue
+    if branch.is_test { return true }
+    for arm in branch.arms {
+      if contains_test(arm.stages) { return true }
+    }
+  }
+
+  false
+}
 
 // Adds every field that the stages mention, in order.
 pub fn collect_fields(stages: [Stage], edit fields: Set<Text>) {

@@ -1,8 +1,8 @@
 // Which fields an input has to have, going by the declarations alone. Nothing here is compiled, or
 // calls the analysis.
 import ./meaning {
-  Choices, Record, State, enter, has_way_on, look, mentions, reach, run, run_actions, run_stage,
-  run_stages, stage_mentions, taken_arm,
+  Choices, Record, State, enter, fits, has_test, has_way_on, look, mentions, reach, run,
+  run_actions, run_stage, run_stages, stage_mentions, taken_arm,
 }
 import ./pipeline { Action, Branch, Need, Request, Stage, Step }
 import ./schema { Schema }
@@ -142,16 +142,22 @@ pub spec fn is_indispensable(stages: [Stage], request: Request, field: Text) -> 
 }
 
 // Whether each field that the schema guarantees is in every record that comes out, even for an
-// input that has only the indispensable fields.
-pub spec fn earns_guarantees(stages: [Stage], request: Request, output: Schema) -> Bool {
+// input that has only the indispensable fields. Their types only matter if there are tests.
+pub spec fn earns_guarantees(
+  stages: [Stage],
+  request: Request,
+  schema: Schema,
+  output: Schema,
+) -> Bool {
   every input: Record {
     every choices: Choices {
       is_enough = every field: Text {
         if is_indispensable(stages, request, field) { input.has(field) }
       }
 
+      is_typed = fits(input, schema) or not has_test(stages)
       end = run(stages, request, input, choices)
-      if choices.drops.is_empty() and is_enough and end.fate == :going {
+      if choices.drops.is_empty() and is_enough and is_typed and end.fate == :going {
         every field: Text {
           if output.guarantees(field) { end.record.has(field) }
         }

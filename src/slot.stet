@@ -3,7 +3,7 @@
 import ./citations { Citation, is_about_test }
 import ./intake { Intake }
 import ./kinds { Kinds }
-import ./meaning { Record, Value, fits, has_guaranteed, has_shape }
+import ./meaning { Record, Value, fits, has_shape }
 import ./schema { Schema, Shape }
 import ./types { Type }
 
@@ -140,9 +140,7 @@ spec fn Origin.cites_only(self, whole: Origin, branch: Text) -> Bool {
 fn Origin.entering_missing(self, intake: Intake, branch: Str, input: Schema) -> Origin? {
   claim result is none or result is some(:removed(_))
   claim every record: Record {
-    if has_guaranteed(record, input) and @explains(record, none) and intake.has_missing {
-      result is not none
-    }
+    if fits(record, input) and @explains(record, none) and intake.has_missing { result is not none }
   }
 
   claim if result is some(part) { part.cites_only(self, branch) }
@@ -282,13 +280,11 @@ pub spec fn Slot.covers(self, other: Slot) -> Bool {
   }
 }
 
-// The same, for the part of the other slot that enters an arm. The input's types have no bearing on
-// a missing field.
+// The same, for the part of the other slot that enters an arm, if the input fits its schema.
 pub spec fn Slot.covers_part(self, other: Slot, intake: Intake, input: Schema) -> Bool {
   every record: Record {
     every value: Value? {
-      is_allowed = if value is none { has_guaranteed(record, input) } else { fits(record, input) }
-      if is_allowed and other.explains(record, value) and intake.has(value) {
+      if fits(record, input) and other.explains(record, value) and intake.has(value) {
         @explains(record, value)
       }
     }
@@ -374,6 +370,13 @@ pub fn Slot.entering(self, intake: Intake, branch: Str, input: Schema) -> Slot {
   origins = @origins.filter_map(origin => origin.entering_missing(intake, branch, input))
     + @origins.filter_map(origin => origin.entering_present(intake, branch, input))
   Slot { origins, tested_supply: @tested_supply.with_origins(@origins) }
+}
+
+// A slot that holds nothing, but still has this one's supply.
+pub fn Slot.emptied(self) -> Slot {
+  claim every citation: Citation { not result.cites(citation) }
+
+  Slot { origins: [], tested_supply: @tested_supply.with_origins(@origins) }
 }
 
 // What a field holds after a branch, given what it holds at the end of each arm.

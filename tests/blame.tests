@@ -1,6 +1,6 @@
 // Checks on random pipelines that each fault blames the step or branch that really causes it.
-import fieldflow { Fault, Limit, Need, Point, Schema, Site, Source }
-import ./findings { Finding, findings, findings_at }
+import fieldflow { Fault, Limit, Need, Point, Site, Source }
+import ./findings { Finding, findings, findings_at, findings_for_any_input }
 import ./model { Event, accepts, kinds_of }
 import ./spots { Spot, Visit, past_of }
 import ./trials { Trial, many_trials }
@@ -74,7 +74,7 @@ fn has_producing_arm(branch: Str, spot: Spot, visit: Visit, field: Str) -> Bool 
   not taken.is_empty()
     and alike.group_by(other => turns_from(branch, other)[0]).any((_, visits) => {
       sources = visits.map(other => past_of(field, other.before).source)
-      all_found = visits.flat_map(other => findings(field, other.before, Schema {}))
+      all_found = findings_for_any_input(visits, field)
       all_found.all(found => found.is_tested or found.past.source != source)
         and sources.any(other => other is not :removed(_) and other != source)
     })
@@ -97,7 +97,7 @@ fn is_true(limit: Limit, spots: [Spot]) -> Bool {
   var kinds: List<Text> = ["int", "other", "text"], last: Site? = none
   for spot in spots {
     need = spot.need() else continue
-    reaching = findings_at(spot, need.field, Schema {})
+    reaching = findings_for_any_input(spot.visits, need.field)
       .filter(found => comes_from(found, :input(limit.input_field)))
     wanted = kinds_of(need.type)
     left = kinds.filter(kind => wanted.has(kind) or not reaching.any(found => found.state == kind))

@@ -2,7 +2,7 @@
 // value has been through rule anything out. Like model.tests, it calls none of the analysis.
 import fieldflow { Cause, Schema, Write }
 import ./model { Event, Gate, kinds_of, states_of }
-import ./spots { Past, Spot }
+import ./spots { Past, Spot, Visit }
 
 pub data Finding {
   state: Text,
@@ -14,6 +14,13 @@ pub data Finding {
 
 pub fn findings_at(spot: Spot, field: Str, input: Schema) -> List<Finding> {
   spot.visits.flat_map(visit => findings(field, visit.before, input))
+}
+
+// What a need may find before the input's schema is known, or which arms are never taken.
+pub fn findings_for_any_input(visits: [Visit], field: Str) -> List<Finding> {
+  visits.flat_map(visit => {
+    findings(field, visit.before.filter(event => event is not :leave(_)), Schema {})
+  })
 }
 
 pub fn findings(field: Str, route: [Event], input: Schema) -> List<Finding> {
@@ -43,8 +50,14 @@ pub fn findings(field: Str, route: [Event], input: Schema) -> List<Finding> {
     :pass(gate) if gate.field == field => {
       findings(field, before, input).filter_map(found => found.through(gate))
     }
+    :leave(gate) if gate.field == field => []
     else => findings(field, before, input)
   }
+}
+
+pub fn may_pass(gate: Gate, route: [Event], input: Schema) -> Bool {
+  at = route.find(:pass(gate)) else panic("the gate is on this route")
+  not findings(gate.field, route[..at + 1], input).is_empty()
 }
 
 fn removed(cause: Cause) -> List<Finding> {

@@ -131,6 +131,6 @@ fn reads_or_sets(event: Event, field: Str) -> Bool {
     :look(_, need) | :act(_, :read(need) | :change(need, _)) => need.field == field
     :act(_, :rename(need, to)) => need.field == field or to == field
     :act(_, :add(target, _)) => target == field
-    :act(_, :delete(_)) | :reach(_) | :pass(_) | :stop => false
+    :act(_, :delete(_)) | :reach(_) | :pass(_) | :leave(_) | :stop => false
   }
 }

@@ -2,7 +2,13 @@
 // It reads the declarations, and calls none of the analysis.
 import fieldflow { Action, ArmName, Branch, Need, Point, Request, Shape, Site, Stage, Step, Type }
 
-pub type Event = reach(Point) | act(Step, Action) | look(Site, Need) | pass(Gate) | stop
+pub type Event =
+  | reach(Point)
+  | act(Step, Action)
+  | look(Site, Need)
+  | pass(Gate)
+  | leave(Gate)
+  | stop
 
 // The way into one arm of a test, with what the arms before it and after it take.
 pub data Gate {
@@ -23,7 +29,7 @@ fn any_takes(shapes: [Shape], state: Str) -> Bool {
 }
 
 // An ordinary branch has none.
-fn gates_into(branch: Branch, at: Size) -> List<Event> {
+fn gates_into(branch: Branch, at: Size) -> List<Gate> {
   takes = branch.arms[at].takes else return []
   shapes = branch.arms.filter_map(arm => arm.takes)
   gate = Gate {
@@ -35,15 +41,21 @@ fn gates_into(branch: Branch, at: Size) -> List<Event> {
     later: shapes[at + 1..],
   }
 
-  [:pass(gate)]
+  [gate]
 }
 
-pub fn routes(stages: [Stage], request: Request) -> List<List<Event>> {
+// A route only shows where it leaves a test's arm if that's one of those that are never taken.
+pub fn routes(stages: [Stage], request: Request, never_taken: [ArmName]) -> List<List<Event>> {
   ending: List<Event> = match request {
     :only(needs) | :at_least(needs) => needs.map(need => Event.look(:output, need))
   }
 
-  extended([:reach(:start)], stages).map(route => {
+  extended([:reach(:start)], stages).map(events => {
+    route = events.filter(event => {
+      :leave(gate) = event else return true
+      never_taken.has(ArmName { branch: gate.branch, arm: gate.arm })
+    })
+
     if comes_out(route) { route + ending } else { route }
   })
 }
@@ -56,7 +68,6 @@ pub fn wants_all(request: Request, route: [Event]) -> Bool {
 }
 
 fn extended(route: [Event], stages: [Stage]) -> List<List<Event>> {
-  if not comes_out(route) { return [copy route] }
   [stage, ..] = stages else return [copy route]
   match stage {
     :step(step) => {
@@ -67,10 +78,15 @@ fn extended(route: [Event], stages: [Stage]) -> List<List<Event>> {
       looks = branch.needs.map(need => Event.look(:stage(branch.name), need))
       List.filled_by(branch.arms.size, at => at).flat_map(at => {
         arm = branch.arms[at]
-        entered =
-          route + looks + gates_into(branch, at) + [:reach(:entering(branch.name, arm.name))]
+        gates = gates_into(branch, at)
+        entered = route
+          + looks
+          + gates.map(gate => Event.pass(gate))
+          + [:reach(:entering(branch.name, arm.name))]
         extended(entered, arm.stages).flat_map(left => {
-          extended(if arm.stops and comes_out(left) { left + [:stop] } else { left }, stages[1..])
+          if not comes_out(left) { return [left] }
+          if arm.stops { return [left + [:stop]] }
+          extended(left + gates.map(gate => Event.leave(gate)), stages[1..])
         })
       })
     }
@@ -141,6 +157,7 @@ pub fn run(route: [Event], input: Record, pick: Size, drops: Map<Point, List<Tex
       :look(site, need) => outcome.look(site, need, true)
       :act(step, action) => outcome.act(step, action, pick)
       :pass(gate) => outcome.pass(gate)
+      :leave(_) => {}
       :stop => outcome.has_stopped = true
     }
   }

@@ -43,7 +43,7 @@ pub fn is_at(site: Site, event: Event) -> Bool {
   match event {
     :act(step, _) => site == :stage(step.name)
     :look(looker, _) => site == looker
-    :reach(_) | :pass(_) | :stop => false
+    :reach(_) | :pass(_) | :leave(_) | :stop => false
   }
 }
 

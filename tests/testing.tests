@@ -186,6 +186,14 @@ test "in an arm that's never taken, only the needs and actions on other fields c
   expect never_taken(stages) == ["arm 'no' of 't'", "arm '0' of 'inner'", "arm '1' of 'inner'"]
 }
 
+test "what an arm that's never taken does to the tested field goes no further" {
+  inside = step("s", [each(deletes("a"), adds("a", text), renames("b", "a"))])
+  arms = [when("no", :optional(null), [inside]), when("yes", :present(anything), [])]
+  first = step("first", [each(reads("a", int), adds("a", int))])
+  report = report_on([first, branch_on("t", "a", arms), step("use", [reads("a", int)])])
+  expect report.faults.is_empty() and report.output.shape("a") == :present(int)
+}
+
 test "the summary shows the arms that are never taken, but only if there are some" {
   expect "{report_on(mailing(text))}".ends_with("\nNever taken:\n  arm 'no' of 'has_email'")
   expect not "{report_on(mailing(null.union(text)))}".contains("Never taken")

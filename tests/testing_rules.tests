@@ -1,6 +1,6 @@
 // Checks the schemas, faults and untaken arms of random pipelines that have tests.
-import fieldflow { ArmName, Point, Schema }
-import ./findings { findings, findings_at }
+import fieldflow { ArmName, Point }
+import ./findings { findings, findings_at, findings_for_any_input, may_pass }
 import ./model { accepts, comes_out, points_in, states_of }
 import ./samples { fields }
 import ./spots { Spot }
@@ -61,15 +61,15 @@ test "there's a fault exactly where its field's own tests let something wrong in
   }
 }
 
+// The routes go by the report's list, but each arm is judged only by the arms that end before it.
 test "the arms that are never taken are those that nothing can enter, in order" (seed: u64) {
   for trial in many_trials(seed) {
     var is_entered = Map<Point, Bool>()
     for route in trial.routes {
-      for at, event in route {
+      for event in route {
         :pass(gate) = event else continue
         edit is_ever_entered = is_entered.get_or_insert(:entering(gate.branch, gate.arm), false)
-        found = findings(gate.field, route[..at + 1], trial.report.input)
-        if not found.is_empty() { is_ever_entered = true }
+        if may_pass(gate, route, trial.report.input) { is_ever_entered = true }
       }
     }
 
@@ -92,7 +92,7 @@ fn allowed_states(field: Str, spots: [Spot]) -> Set<Text> {
   for spot in spots {
     need = spot.need() else continue
     is_conflict = not kinds.any(kind => accepts(need, kind))
-    for found in findings_at(spot, need.field, Schema {}) {
+    for found in findings_for_any_input(spot.visits, need.field) {
       if found.past.source != :input(field) or found.expected_by is not none { continue }
       if accepts(need, found.state) { continue }
       if found.state == "missing" {

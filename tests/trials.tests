@@ -10,7 +10,7 @@ pub data Trial { stages: List<Stage>, request: Request, report: Report, routes: 
 pub fn Trial.new(seed: u64, has_tests: Bool = true) -> Trial {
   Sample { stages, request } = sample(seed, has_tests)
   report = report_on(stages, request)
-  Trial { stages, request, report, routes: model.routes(stages, request) }
+  Trial { stages, request, report, routes: model.routes(stages, request, report.never_taken) }
 }
 
 // Every input that fits the schema. Each also has a field that no step mentions.

@@ -34,7 +34,7 @@ fn matters(field: Str, rest: [Event], request: Request) -> Bool {
   for event in rest {
     match event {
       :look(_, need) => if marked.has(need.field) { return true }
-      :pass(_) => {}
+      :pass(_) | :leave(_) => {}
       :stop => return false
       :reach(_) => if reader.take() is some(step) {
         marked.extend(fields.filter(other => leaves_value(step, other)))
