@@ -47,9 +47,31 @@ price can go after 'total'
 
 `branch(name, needs, arms)` reads some fields, and sends the record down exactly one `arm(name, stages)`. Each need is `required(field, type)` or `optional(field, type)`. Branches can nest. Their conditions aren't known, so any record may take any arm.
 
-A type is `bool`, `int`, `float`, `text`, `anything`, one of your own such as `Type.named("money")`, or a union such as `int.union(text)`.
+A type is `bool`, `int`, `float`, `null`, `text`, `anything`, one of your own such as `Type.named("money")`, or a union such as `int.union(text)`.
 
-`Pipeline(stages)` fails with `InvalidPipeline` if two steps or branches share a name, or two arms of one branch do, or if a branch has fewer than two arms. For an `if` with no `else`, add an empty arm.
+`Pipeline(stages)` fails with `InvalidPipeline` if two steps or branches share a name, or two arms of one branch do, or if a branch has fewer than two arms, no arm that carries on, or an arm of the wrong sort. For an `if` with no `else`, add an empty arm.
+
+### Tests
+`branch_on(name, field, arms)` is a branch that tests one field. A record goes down the first `when(name, takes, stages)` that takes it, and no further if none does. An arm takes a missing field (`:absent`), a value (`:present(type)`) or both (`:optional(type)`).
+
+```stet
+branch_on("has_country", "country", [
+  when("no", :optional(null), [step("default", [adds("country", text)])]),
+  when("yes", :present(anything), []),
+]),
+step("tax", [reads("country", text)]),
+```
+Here the input's country is optional, and null or text. The output guarantees it as text.
+
+- A test needs what its arms take between them. Inside an arm and beyond it, the field holds only what could have entered, even after a rename. An output of "anything but null" is given as anything.
+- A need beyond an arm that takes anything limits only the kinds that come that way.
+- An arm that names kinds, or takes a missing field, says that you expect such records. If they go on to a need that they don't meet, that's a fault, unless something else keeps them out of the input. Without 'default', 'tax' has two.
+- An arm that nothing can enter is listed as never taken. That isn't a fault, and its needs and actions on other fields still count.
+
+**A test tells about its own field alone,** so a fault or an input requirement may still come from a route that no real record takes. If one test of coupon adds discount, and a second test of coupon reads it, then discount "may be missing". Test discount itself the second time.
+
+### Stopping
+Add `stops: true` to an `arm` or a `when`, and a record leaves the whole pipeline once that arm's stages have run. The arm's needs count like any others, but it has no bearing on later stages or the output. The request doesn't apply to a stopped record, so a value that the arm sets and doesn't read is wasted. Inside the arm, only the fields that its branch mentions get drops and last points.
 
 ## The report
 `analyze(pipeline, :only(needs))` asks for just those fields of the output. `:at_least(needs)` asks for those and all the rest, and `analyze(pipeline)` is short for `:at_least([])`.
@@ -57,42 +79,47 @@ A type is `bool`, `int`, `float`, `text`, `anything`, one of your own such as `T
 | Field | What it holds |
 |-|-|
 | `input`, `output` | Schemas. `shape(field)` is `:present(type)`, `:optional(type)` or `:absent`. A record may have other fields too. |
-| `faults` | Each has the `site` where a need may go unmet, the `field`, and a `problem` that names the step or branch behind it: `:missing`, `:maybe_missing`, `:wrong_type` or `:conflict`. |
+| `faults` | Each has the `site` where a need may go unmet, the `field`, and a `problem` that names the step or branch behind it: `:missing`, `:maybe_missing`, `:wrong_type`, `:conflict`, `:let_through` (a test expects a kind that the need doesn't accept) or `:not_missing` (a value reaches a test that takes none). |
 | `waste` | Each has a `stage`, the index of its `action` (none for a branch), a `field` and a `reason`: `:unused`, `:feeds_only_waste` or `:already_gone`. `clears` has the fields to delete in a rename's place. Messages count actions from 1. |
 | `drops` | For each point, the fields that can be dropped there. A point is `:start`, `:after(step)` or `:entering(branch, arm)`. |
 | `last_needed` | For each field that's mentioned, the last points at which it's needed, including `:end` if it's requested and can come out. Each arm may have its own, and so may each value that the field holds. |
+| `never_taken` | The `branch` and `arm` of each test's arm that no input which fits the schema can enter, in the pipeline's order. The summary shows them only if there are some. |
 
 Requiring a field that only some arms produce is a fault. If the input is meant to supply it on the other arms, say so by reading it before the branch.
 
 Waste is about one action, and not its whole step. Keep whatever else the step does, including a read that it has another use for. Replace a wasted rename with the deletes that its item lists, since it removes fields too. A `:feeds_only_waste` value is still read, so take out those reads first, or their step may fail for lack of it. Once they're gone, a new report calls it `:unused`.
 
 ## What's proved
-These hold for every pipeline and every route through its branches, provided that your steps do what you declared. The claims are in src/analysis.stet and proved.stet, and src/meaning.stet defines a run.
+These hold for every pipeline and every route through its branches, tests and stops, provided that your steps do what you declared. The claims are in src/analysis.stet and proved.stet, and src/meaning.stet defines a run. Those about the output speak of the records that come out.
 
 **Schemas**
-- A record that fits the input schema comes out fitting the output schema, even if the report has faults.
-- The input has to have a field exactly if it's the only source of something that's required. Every guaranteed field comes out even if the input has no more than those. So a field that only some arms produce isn't guaranteed, unless the input has to supply it for another need. src/presence.stet defines "only source" from the declarations. What it calls missing on every route is proved to be, and the converse is only tested.
+- If a record fits the input schema and comes out, it fits the output schema, even if the report has faults.
+- The input has to have a field exactly if it's the only source of something that's required, and can get there without a test seeing it first. Every guaranteed field comes out even if the input has no more than those, of any types if the pipeline has no tests. So a field that only some arms produce isn't guaranteed, unless the input has to supply it for another need, or no record that lacks it comes out. src/presence.stet defines "only source" from the declarations. What it calls missing on every route is proved to be, and the converse, which supposes that any route may take any arm, is only tested.
 
 **Faults**
-- If there are none, a record that fits the input schema never reaches a step, a branch or the output with a required field missing, or with a field of the wrong type for what reads it.
-- A step that's blamed for a delete, a rename or writing a type does have such an action. That it's the one behind the fault is only tested, and so is the blame for a conflict or for an arm that doesn't produce a field.
+- If there are none, a record that fits the input schema never reaches a step, a branch or the output with a required field missing, or with a field of the wrong type for what reads it. It also finds an arm at every test.
+- A step that's blamed for a delete, a rename or writing a type does have such an action, and a branch that's blamed for letting records through is a test. That it's the one behind the fault is only tested, and so is the blame for a conflict or for an arm that doesn't produce a field.
+
+**Arms that are never taken**
+- A record that fits the input schema never enters an arm in `never_taken`, even if the report has faults.
 
 **Drops and last points**
-- Dropping a field at a point in `drops`, or at one in `last_needed` other than `:end`, never alters the requested output or what any step or branch reads, whatever the input and whatever else you drop. Each such point is in your pipeline.
+- Dropping a field at a point in `drops`, or at one in `last_needed` other than `:end`, never alters the requested output, what any step or branch reads, or whether a record comes out, whatever the input and whatever else you drop. Each such point is in your pipeline.
 - A field that the pipeline or the request names is needed at `:end` exactly if it's requested and the output schema doesn't call it absent.
 
 **Unmentioned fields**
 - A field that no step or branch mentions comes out unchanged, whichever of those drops you make. Unless the request names it, it isn't in the schemas or in `last_needed` either.
 
 **Waste**
-- Leaving unset any or all of the values that are called `:unused` or `:feeds_only_waste` alters no requested field, and nothing that a branch, a check or a step with effects reads. A check is a step that adds and changes nothing.
+- Leaving unset any or all of the values that are called `:unused` or `:feeds_only_waste` alters no requested field, and nothing that a branch, a check or a step with effects reads. The same records come out. A check is a step that adds and changes nothing.
 - That proof supposes that a step's values depend only on what it has read so far, that it keeps its reads, and that you delete the fields in `clears` (src/trimming.stet). It also supposes that a step carries on if a wasted value that it reads is missing or of the wrong type, so it doesn't say that no step fails. It leaves out `:already_gone`.
 - An `:unused` or `:feeds_only_waste` item names a step and an action that you declared, and its `field` is the one that this action sets.
 
 ## What's only tested
-These are tested on small random pipelines, against a model that follows every route:
+These are tested on small random pipelines, against a model that follows every route. For each value, only the tests that it has been through rule a route out:
 
-- The input schema lists just the fields that something may read, with no needless limit on a type. The output schema allows nothing that can't come out.
+- The input schema lists just the fields that something may read, with no needless limit on a type. It isn't narrowed to hide a record that an arm expects. The output schema allows nothing that can't come out, apart from giving "anything but" as anything, and a field that tests let nothing out of as absent.
+- `never_taken` leaves out no arm, and is in the pipeline's order.
 - Every fault happens to some record on some route, and blames a step or branch that causes it. A conflict blames the last site that narrowed the type.
 - `drops` and `last_needed` leave out no point, and no drop could come one point sooner.
 - All wasted values are found, including those that only feed other wasted values. One that only feeds a step's `:already_gone` change isn't. None is called wasted wrongly if a step lists a read after the value that uses it.
@@ -105,4 +132,4 @@ Examples test the functions that build declarations, the refusal of invalid pipe
 
 `analyze` isn't proved never to panic, and a few of its internal assumptions are checked at run time. Nesting has no limit of its own, so a million nested branches run out of stack.
 
-test/large.stet tries 100,000 steps, 100,000 branches in a row, 1,000 arms and 1,000 nested branches, each of which takes under a second. Time and memory can grow with the square of the nesting depth, with a branch's arms times its fields, and with a field's different sources times the stages that use it. So 2,000 sources and 2,000 readers take about 2 s and 1 GB. A wide union multiplies the time by its width. test/growth.sh checks how the work grows.
+test/large.stet tries 100,000 steps, 100,000 branches in a row, 1,000 arms and 1,000 nested branches, each of which takes under a second. It tries the same sizes with tests and stops, where a row takes about twice as long, since tests need a second pass. Time and memory can grow with the square of the nesting depth, with a branch's arms times its fields, and with a field's different sources times the stages that use it. So 2,000 sources and 2,000 readers take about 2 s and 1 GB. Each kind that tests single out of a field counts as a source. A wide union multiplies the time by its width. test/growth.sh checks how the work grows.
