@@ -82,13 +82,6 @@ pub fn analyze(declared: Pipeline, request: Request) -> Report {
   var end = go_forward(declared, request, edit trail)
   requirements = inputs.requirements(trail.uses)
   input = inputs.to_schema(requirements)
-  prove every field: Text {
-    input.guarantees(field) == is_indispensable(declared.stages, request, field)
-  }
-
-  prove every field: Text {
-    names(declared.stages, request, field) or not input.fields.has(field)
-  }
 
   // What enters a test's arms depends on the input's schema, which is only known now.
   if contains_test(declared.stages) {

@@ -10,8 +10,8 @@ import ./liveness {
   stage_spare_places,
 }
 import ./meaning {
-  Record, action_mentions, has_way_on, taken_arm, branch_has_arms, branch_mentions, has_arms,
-  is_requested, mentions, stage_mentions,
+  Record, action_mentions, branch_has_arms, branch_mentions, has_arms, has_way_on, is_requested,
+  mentions, stage_mentions, taken_arm,
 }
 import ./pipeline { Action, Arm, Pipeline, Branch, Need, Point, Request, Stage, Step, position_of }
 import ./trimming {

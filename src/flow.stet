@@ -5,10 +5,10 @@ part flow_proofs, gap_proofs
 import ./citations { Citation, action_declares, declares, stage_declares }
 import ./intake { Intake, intakes_of }
 import ./meaning {
-  Choices, Record, State, Value, act, action_mentions, branch_has_arms, has_arms, Sight,
-  stage_leaves_alone, branch_mentions, taken_arm, enter, avoids, has_test, has_way_on, delivers,
-  meets_every_need, wanted_shape, run, fits, has_shape, look, mentions, names, run_actions,
-  run_branch, run_stage, run_stages, stage_mentions,
+  Choices, Record, Sight, State, Value, act, action_mentions, avoids, branch_has_arms,
+  branch_mentions, delivers, enter, fits, has_arms, has_test, has_way_on, look, meets_every_need,
+  mentions, run, run_actions, run_stage, run_stages, stage_leaves_alone, stage_mentions, taken_arm,
+  wanted_shape,
 }
 import ./pipeline { Action, ArmName, Branch, Need, Request, Site, Stage, Step }
 import ./presence { Gaps, earns_guarantees, is_indispensable, stage_keeps_gap }
@@ -241,14 +241,8 @@ fn Flow.pass_branch(edit self, branch: Branch, edit trail: Trail) {
       }
     }
 
-    spec earlier = trail
     var end = start
     end.pass_arm(branch, at, intakes, edit trail)
-    proof arms_stay_followed(start, branch, ends, earlier, trail)
-    if not trail.is_input_known {
-      proof track_arm(start, branch, ends, end, noted, earlier.uses, trail.uses)
-    }
-
     ends.push(end)
   }
 
@@ -320,7 +314,6 @@ fn Flow.enter(edit self, branch: Branch, at: Size, intakes: [Intake], edit trail
   trail.note_arm(arm, may_be_taken: not entering.origins.is_empty())
   @slots[field] = entering
   proof test_is_followed(old self, self, branch, at, field, intakes[at], trail)
-  proof track_test(old self, self, branch, field)
 }
 
 fn Flow.only(self, fields: Set<Text>) -> Flow {

@@ -204,7 +204,6 @@ proof fn one_more_stage(
   } by {
     reached = run_stages(first, scene.choices, state)
     prove scene.spans(first) and scene.spans_stage(stages[stages.size - 1])
-    prove middle.keeps_up(trail, scene, state, reached)
     prove after.keeps_up(trail, scene, reached, run_stages(stages, scene.choices, state))
   }
 }
@@ -227,21 +226,6 @@ proof fn test_is_followed(
   require inside.slot(field).origins.is_empty()
     or trail.may_take(ArmName { branch: branch.name, arm: branch.arms[at].name })
   claim follows_entry(start, branch, at, inside, trail)
-
-  prove every scene: Scene {
-    every state: State {
-      if scene.takes(branch, at, state) and start.has_reached(trail, scene, state) {
-        inside.keeps_up(trail, scene, state, enter(branch, branch.arms[at], scene.choices, state))
-      }
-    }
-  } by {
-    value = state.record.get(field)
-    prove stage_mentions(:branch(branch), field) and scene.scope.has(field)
-    prove meaning.is_first_to_take(branch.arms, at, value)
-    prove intake.has(value)
-    prove inside.slot(field).explains(scene.input, value)
-    prove inside.describes(scene, state.record)
-  }
 }
 
 proof fn untaken_arm_is_followed(
@@ -257,20 +241,6 @@ proof fn untaken_arm_is_followed(
   require 0 <= at < branch.arms.size, trail.extends(entered), branch.tested_field() == field
   require follows_entry(start, branch, at, inside, entered), inside.slot(field).origins.is_empty()
   claim follows_arm(start, branch, at, end, trail)
-
-  prove stage_mentions(:branch(branch), field)
-}
-
-proof fn arms_stay_followed(
-  start: Flow,
-  branch: Branch,
-  ends: [Flow],
-  earlier: Trail,
-  trail: Trail,
-) {
-  require ends.size < branch.arms.size, trail.extends(earlier)
-  require every i in 0..ends.size { follows_arm(start, branch, i, ends[i], earlier) }
-  claim every i in 0..ends.size { follows_arm(start, branch, i, ends[i], trail) }
 }
 
 proof fn arm_is_followed(
@@ -286,25 +256,6 @@ proof fn arm_is_followed(
   require follows_entry(start, branch, at, inside, entered)
   require follows_stages(inside, branch.arms[at].stages, end, trail)
   claim follows_arm(start, branch, at, end, trail)
-
-  arm = branch.arms[at]
-  prove every scene: Scene {
-    every state: State {
-      if scene.takes(branch, at, state) and start.has_reached(trail, scene, state) {
-        end.keeps_up(
-          trail,
-          scene,
-          state,
-          run_stages(arm.stages, scene.choices, enter(branch, arm, scene.choices, state)),
-        )
-      }
-    }
-  } by {
-    reached = enter(branch, arm, scene.choices, state)
-    prove inside.keeps_up(trail, scene, state, reached)
-    prove scene.spans(arm.stages) and inside.has_reached(trail, scene, reached)
-    prove end.keeps_up(trail, scene, reached, run_stages(arm.stages, scene.choices, reached))
-  }
 }
 
 proof fn arms_are_joined(
@@ -333,7 +284,6 @@ proof fn arms_are_joined(
     inner = Scene { ..scene, scope: SpecSet.of(fields.keys()) }
     looked = look(branch.needs, state)
     next = run_stage(:branch(branch), scene.choices, state)
-    prove identical(next, run_branch(branch, scene.choices, state))
     prove every field in fields {
       stage_mentions(:branch(branch), field) and scene.scope.has(field)
     }

@@ -223,19 +223,6 @@ proof fn track_stage(
   }
 }
 
-proof fn track_test(start: Flow, inside: Flow, branch: Branch, field: Text) {
-  require branch.tested_field() == field, inside.slot(field).is_settled()
-  require every other: Text {
-    other == field or identical(inside.slot(other), start.slot(other))
-  }
-
-  require every lacking: Text {
-    inside.slot(field).is_gone_without(lacking) == start.slot(field).is_gone_without(lacking)
-  }
-
-  claim tracks_entry(start, branch, inside)
-}
-
 proof fn track_through_arm(
   start: Flow,
   inside: Flow,
@@ -249,24 +236,6 @@ proof fn track_through_arm(
   claim if tracks_stages(inside, branch.arms[at].stages, end, earlier, uses) {
     tracks_arm(start, branch, at, end, earlier, uses)
   }
-
-  prove every probe: Probe {
-    if probe.spans_stage(:branch(branch)) { probe.spans(branch.arms[at].stages) }
-  }
-}
-
-proof fn track_arm(
-  start: Flow,
-  branch: Branch,
-  ends: [Flow],
-  end: Flow,
-  first: [Use],
-  earlier: [Use],
-  uses: [Use],
-) {
-  require ends.size < branch.arms.size, tracks_arms(start, branch, ends, first, earlier)
-  require tracks_arm(start, branch, ends.size, end, earlier, uses)
-  claim tracks_arms(start, branch, ends + [end], first, uses)
 }
 
 proof fn track_branch(
@@ -325,8 +294,6 @@ proof fn track_branch(
     }
 
     prove every need in branch.needs { fields.has(need.field) and probe.follows(need.field) }
-    prove rely_on(noted, probe.lacking)
-      == (rely_on(first, probe.lacking) or any need in branch.needs { gaps.starve_need(need) })
   }
 }
 
@@ -388,7 +355,6 @@ pub proof fn reliance_is_exact(
     probe = Probe { lacking: field, scope: none }
     gaps = Gaps { settled: SpecSet(), if_lacking: SpecSet<Text>().with_key(field) }
     prove probe.spans(stages) and Flow().has_gaps(probe, gaps)
-    prove end.has_gaps(probe, gaps.after(stages))
   }
 }
 

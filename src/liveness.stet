@@ -1,8 +1,8 @@
 // When a field's value may still be read, and why it's harmless to drop one that can't be. These
 // definitions take one field at a time, and `after` says if it's needed after the part in question.
 import ./meaning {
-  Choices, Record, State, Value, act, enter, has_way_on, taken_arm, is_harmless_drop, is_requested,
-  look, reach, run, run_actions, run_stage, run_stages, serves_equally, mentions, stage_mentions,
+  Choices, Record, State, enter, has_way_on, is_harmless_drop, is_requested, look, mentions, reach,
+  run, run_actions, run_stage, run_stages, serves_equally, stage_mentions, taken_arm,
 }
 import ./pipeline { Action, Arm, Branch, Need, Point, Request, Stage, Step }
 
@@ -186,7 +186,6 @@ proof fn stage_agrees(twins: Twins, stage: Stage, after: Bool, a: State, b: Stat
       seen_a = look(branch.needs, a)
       seen_b = look(branch.needs, b)
       prove every need in branch.needs { a.record.get(need.field) == b.record.get(need.field) }
-      prove seen_a.sights == seen_b.sights
       prove taken_arm(branch, twins.choices, a.record)
         == taken_arm(branch, twins.second(), b.record)
       if taken_arm(branch, twins.choices, a.record) is some(at) {

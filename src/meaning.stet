@@ -396,23 +396,5 @@ proof fn stages_find_arms(stages: [Stage], choices: Choices, state: State) {
   if not stages.is_empty() {
     earlier = stages[..stages.size - 1]
     stages_find_arms(earlier, choices, state)
-    reached = run_stages(earlier, choices, state)
-    if reached.fate == :going and stages[stages.size - 1] is :branch(branch) {
-      branch_finds_arm(branch, choices, reached)
-    }
-  }
-}
-
-proof fn branch_finds_arm(branch: Branch, choices: Choices, state: State) {
-  require branch_has_arms(branch), state.fate == :going
-  claim is_stranded_only_if_unmet(run_branch(branch, choices, state))
-
-  looked = look(branch.needs, state)
-  if taken_arm(branch, choices, state.record) is some(at) {
-    arm = branch.arms[at]
-    stages_find_arms(arm.stages, choices, enter(branch, arm, choices, looked))
-  } else {
-    sight = looked.sights[state.sights.size]
-    prove not has_shape(sight.value, wanted_shape(sight.need))
   }
 }

@@ -1,8 +1,7 @@
 // What the user declares: the steps and branches, and what they want of the output.
 import ./liveness { arm_places, places, stage_places }
 import ./meaning {
-  Value, takes, has_shape, has_test, wanted_shape, action_mentions, branch_has_arms,
-  branch_mentions, has_arms, is_taken_between, mentions,
+  action_mentions, branch_has_arms, branch_mentions, has_arms, has_test, is_taken_between, mentions,
 }
 import ./schema { Shape }
 import ./types { Type, union_of }
@@ -79,31 +78,10 @@ pub fn need_of_test(field: Str, arms: [Arm]) -> Need {
   claim if (any arm in arms { arm.takes is not none }) { is_taken_between(result, arms) }
 
   is_required = not arms.any(arm => arm.takes is some(:optional(_) | :absent))
-  prove is_required != any arm in arms { takes(arm, none) }
-  taken = type_taken_by(arms)
-  prove every value: Value {
-    (taken is some(type) and type.allows(value.kind)) == any arm in arms { takes(arm, value) }
-  }
-
-  need = match taken {
+  match type_taken_by(arms) {
     some(type) => Need { field, type, is_required }
     none => Need { field, type: Type.anything(), is_required, must_be_missing: true }
   }
-
-  prove every value: Value? {
-    if (any arm in arms { arm.takes is not none }) {
-      has_shape(value, wanted_shape(need)) == any arm in arms { takes(arm, value) }
-    }
-  } by {
-    if value is some(found) {
-      prove has_shape(value, wanted_shape(need))
-        == (taken is some(type) and type.allows(found.kind))
-    } else {
-      prove has_shape(value, wanted_shape(need)) != is_required
-    }
-  }
-
-  need
 }
 
 fn type_taken_by(arms: [Arm]) -> Type? {

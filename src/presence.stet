@@ -1,8 +1,8 @@
 // Which fields an input has to have, going by the declarations alone. Nothing here is compiled, or
 // calls the analysis.
 import ./meaning {
-  Choices, Record, State, enter, fits, has_test, has_way_on, look, mentions, reach, run,
-  run_actions, run_stage, run_stages, stage_mentions, taken_arm,
+  Choices, Record, State, enter, fits, has_test, has_way_on, look, mentions, run, run_actions,
+  run_stage, run_stages, stage_mentions, taken_arm,
 }
 import ./pipeline { Action, Branch, Need, Request, Stage, Step }
 import ./schema { Schema }
@@ -233,7 +233,6 @@ pub proof fn stage_keeps_gap(stage: Stage, field: Text, gone: Fields, or_tested:
     }
     :branch(branch) => {
       inside = gone_inside(branch, gone, or_tested)
-      prove inside.has(field) == gone.has(field)
       prove every arm in branch.arms {
         gone_after(arm.stages, inside, or_tested).has(field) == gone.has(field)
       } by {

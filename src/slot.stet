@@ -493,15 +493,7 @@ fn joined_tested(ends: [Slot]) -> List<Origin> {
       if pool.by_source.has(source) { has_tested_source(ends, source) }
     }
 
-    for index, origin in end.origins {
-      invariant pool.has_all(end.origins[..index])
-        and every done in ends[..at] { pool.has_all(done.origins) }
-      invariant every source: Source {
-        if pool.by_source.has(source) { has_tested_source(ends, source) }
-      }
-
-      pool.add(origin)
-    }
+    for origin in end.origins { pool.add(origin) }
   }
 
   pool.origins()

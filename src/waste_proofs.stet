@@ -304,7 +304,6 @@ proof fn guard_action(
   claim before.guard_actions(step, at, is_used, after, first, later)
 
   gain = Gain { earlier: first, later }
-  in_rest = Gain { earlier: first, later: earlier }
   prove every trim: Trim {
     every pair: Pair {
       if trim.suits_actions(step, at, gain) and pair.agrees_inside(before, trim, is_used) {
@@ -312,7 +311,6 @@ proof fn guard_action(
       }
     }
   } by {
-    prove trim.suits_actions(step, at + 1, in_rest)
     action_keeps_agreement(before, middle, step, at, is_used, trim, pair)
   }
 }
@@ -461,9 +459,6 @@ proof fn guard_branch(
   claim before.guard_stage(:branch(branch), after, earlier, later)
 
   gain = Gain { earlier, later }
-  prove every name: Text {
-    steps_named(name, branch, starts.size) == stage_places(:branch(branch), :after(name))
-  }
 
   prove every trim: Trim {
     every pair: Pair {
@@ -487,7 +482,6 @@ proof fn guard_branch(
     }
 
     taken = taken_arm(branch, trim.behavior.choices, pair.full.record)
-    prove pair.full.has_left or taken == taken_arm(branch, trim.behavior.choices, pair.lean.record)
     prove pair.full.has_left or entered.full.noticed == entered.lean.noticed
 
     // The arm that's taken accounts for the branch's fields, and the others don't change.
@@ -535,6 +529,5 @@ proof fn guarded_waste_can_be_cut(
     pair = Pair { full: first, lean: first }
     prove trim.suits(declared.stages, Gain { earlier: [], later: waste })
       and pair.agrees(start, trim)
-    prove pair.after(declared.stages, trim).agrees(end, trim)
   }
 }
