@@ -132,4 +132,4 @@ Examples test the functions that build declarations, the refusal of invalid pipe
 
 `analyze` isn't proved never to panic, and a few of its internal assumptions are checked at run time. Nesting has no limit of its own, so a million nested branches run out of stack.
 
-test/large.stet tries 100,000 steps, 100,000 branches in a row, 1,000 arms and 1,000 nested branches, each of which takes under a second. It tries the same sizes with tests and stops, where a row takes about twice as long, since tests need a second pass. Time and memory can grow with the square of the nesting depth, with a branch's arms times its fields, and with a field's different sources times the stages that use it. So 2,000 sources and 2,000 readers take about 2 s and 1 GB. Each kind that tests single out of a field counts as a source. A wide union multiplies the time by its width. test/growth.sh checks how the work grows.
+test/large.stet tries 100,000 steps, 100,000 branches in a row, 1,000 arms and 1,000 nested branches, each of which takes under a second. It tries the same sizes with tests and stops, where a row takes about twice as long, since tests need a second pass. Time and memory can grow with the square of the nesting depth, with a branch's arms times its fields, and with a field's different sources times the stages that use it. So 2,000 sources and 2,000 readers take about 2 s and 1 GB. Each kind that tests single out of a field counts as a source, and 2,000 of those with as many readers take about 5 s and 2 GB. A wide union multiplies the time by its width. test/growth.sh checks how the work grows.

@@ -57,8 +57,9 @@ pub type Origin =
   | changed_input(Text, Write)  // A new value if the input had this field, and otherwise nothing.
   | written(Write)
   | removed(Cause)
-  // A value that a test has found to be there, and the kinds that are left.
-  | tested(Source, Kinds)
+  // A value that a test has found to be there, and the kinds that are left. Those are shared,
+  // since every use of a field copies its origins.
+  | tested(Source, Frozen<Kinds>)
 
 // Whether a field with this origin could hold the value, in a run that began with `input`.
 pub spec fn Origin.explains(self, input: Record, value: Value?) -> Bool {
@@ -108,7 +109,7 @@ pub fn Origin.changed(self, write: Write) -> Origin {
     :input(field) | :changed_input(field, _) => :changed_input(field, write)
     :written(_) => :written(write)
     :removed(_) => self
-    :tested(_, _) => :tested(:written(write), Kinds.of(write.type))
+    :tested(_, _) => :tested(:written(write), Frozen.of(Kinds.of(write.type)))
   }
 }
 
@@ -174,7 +175,7 @@ fn Origin.entering_present(self, intake: Intake, branch: Str, input: Schema) -> 
   if kinds.is_empty() { return none }
   source = try @source()
   is_expected = intake.names_kinds and source is not :written(_)
-  Origin.tested(if is_expected { :expected(branch) } else { source }, kinds)
+  Origin.tested(if is_expected { :expected(branch) } else { source }, Frozen.of(kinds))
 }
 
 // What two origins share if they differ only in which step they name.
@@ -214,6 +215,7 @@ fn Supply.with_origins(take self, origins: [Origin]) -> Supply {
 
   var supply = self
   for origin in origins {
+    if supply is :other { break }
     match origin {
       :input(field) | :changed_input(field, _) => supply.add(:input(field))
       :written(_) => supply.add(:other)
@@ -468,7 +470,7 @@ fn Pool.origins(self) -> List<Origin> {
 
   claim every origin in result { origin is :tested(source, _) and @by_source.has(source) }
 
-  @by_source.map((source, kinds) => Origin.tested(source, kinds))
+  @by_source.map((source, kinds) => Origin.tested(source, Frozen.of(kinds)))
 }
 
 fn joined_tested(ends: [Slot]) -> List<Origin> {
