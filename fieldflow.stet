@@ -52,8 +52,13 @@ pub const null: Type = Type.named("null")
 pub const text: Type = Type.named("text")
 
 // Analyzes a pipeline for the output that's wanted of it, which by default is the whole record.
-pub fn analyze(declared: Pipeline, request: Request = :at_least([])) -> Report {
-  analysis.analyze(declared, request)
+// If you list the input's fields, the report also suggests dropping the unneeded ones at the start.
+pub fn analyze(
+  declared: Pipeline,
+  request: Request = :at_least([]),
+  input_fields: [Text] = [],
+) -> Report {
+  analysis.analyze(declared, request, input_fields)
 }
 
 // A step, whose actions happen in order. No other step or branch may have its name. Say that it

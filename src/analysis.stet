@@ -13,7 +13,7 @@ import ./schema { Schema }
 import ./trimming { Cut, can_be_cut, is_called_wasted }
 import ./waste { Waste, futile_lookups }
 
-pub fn analyze(declared: Pipeline, request: Request) -> Report {
+pub fn analyze(declared: Pipeline, request: Request, input_fields: [Text]) -> Report {
   // Whatever the output schema says is true of every record that comes out, even if there are
   // faults.
   claim delivers(declared.stages, request, result.input, result.output)
@@ -98,7 +98,7 @@ pub fn analyze(declared: Pipeline, request: Request) -> Report {
   proof meaning.met_needs_strand_nothing(stages, request, input)
   proof flow.untaken_arms_are_avoided(stages, request, end, trail, fields, input, never_taken)
 
-  found = demand.find(declared, request, deleted_inputs(trail.deletions))
+  found = demand.find(declared, request, expected_inputs(trail.deletions, input_fields))
   Report {
     input,
     output,
@@ -153,8 +153,9 @@ fn mentioned_fields(declared: Pipeline, request: Request) -> Set<Text> {
   fields
 }
 
-// The fields that a step deletes though none has produced them, so they're expected in the input.
-fn deleted_inputs(deletions: [Deletion]) -> List<Text> {
+// The fields that the input is expected to have, each once: those that a step deletes though none
+// has produced them, and then those that the caller listed.
+fn expected_inputs(deletions: [Deletion], input_fields: [Text]) -> List<Text> {
   claim every field in result {
     any deletion in deletions { deletion.slot.cites(:input(field)) }
   }
@@ -164,6 +165,7 @@ fn deleted_inputs(deletions: [Deletion]) -> List<Text> {
     if slot.origins.has(:input(field)) and slot.splits.is_empty() { fields.add(field) }
   }
 
+  fields.extend(input_fields)
   fields.into_list()
 }
 
@@ -231,7 +233,7 @@ fn by_field(drops: [Drop], fields: [Text]) -> Map<Text, List<Point>> {
 
   var points = Map.of(fields, field => (field, List<Point>()))
   for drop in drops {
-    for field in drop.fields + drop.removed { points[field].push(drop.point) }
+    for field in drop.fields + drop.removed { points.get_or_insert(field, []).push(drop.point) }
   }
 
   points

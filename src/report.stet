@@ -15,8 +15,8 @@ pub data Report {
   waste: List<Waste>,
   // The fields that can be dropped at each point that has any, in the pipeline's order.
   drops: Map<Point, List<Text>>,
-  // The last points at which each field that's mentioned is needed, in order. There are several if
-  // it depends on the arm, or if the field is set again after its old value is done with.
+  // The last points at which each field that's mentioned or dropped is needed, in order. There are
+  // several if it depends on the arm, or if the field is set again once its old value is done with.
   last_needed: Map<Text, List<Point>>,
   // The arms of tests that nothing in their field can enter, in the pipeline's order.
   never_taken: List<ArmName> = [],

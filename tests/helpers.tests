@@ -2,8 +2,12 @@ import fieldflow {
   Action, Fault, Pipeline, Report, Request, Schema, Stage, analyze, arm, branch, step,
 }
 
-pub fn report_on(stages: [Stage], request: Request = :at_least([])) -> Report {
-  analyze(Pipeline(stages), request)
+pub fn report_on(
+  stages: [Stage],
+  request: Request = :at_least([]),
+  input_fields: [Text] = [],
+) -> Report {
+  analyze(Pipeline(stages), request, input_fields)
 }
 
 pub fn listed(schema: Schema) -> Text {
