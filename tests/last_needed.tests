@@ -3,7 +3,7 @@ import ./findings { findings }
 import ./helpers { report_on, sometimes }
 import ./model { Event, is_read, points_in, run, wants_all }
 import ./spots { is_at }
-import ./trials { Trial, many_trials }
+import ./trials { Trial, listed_trials, many_trials }
 
 test "a requested field is needed at the end, even if it's optional" {
   stages = [sometimes("s", [adds("a", int)]), step("t", [reads_if_present("a")])]
@@ -36,10 +36,13 @@ test "dropping each field at its last points alters nothing that's read or reque
 }
 
 test "the last points and the drops are exactly the model's, in order" (seed: u64) {
-  for trial in many_trials(seed) {
+  for trial in many_trials(seed) + listed_trials(seed) {
     points = [Point.start] + points_in(trial.stages) + [Point.end]
     expect trial.report.drops.keys() == points.filter(point => trial.report.drops.has(point))
-    expect trial.report.last_needed.keys() == trial.report.output.fields.keys()
+    var known = trial.report.output.fields.keys()
+    for field in dead_weight(trial) { known.push_unique(field) }
+    expect trial.report.last_needed.keys() == known
+    expect trial.report.drops.all((_, dropped) => dropped.all(field => known.has(field)))
     for field, found in trial.report.last_needed {
       expect found == points.filter(point => is_last(point, field, trial))
       expect points.filter(point => (trial.report.drops.get(point) else []).has(field))
@@ -48,9 +51,30 @@ test "the last points and the drops are exactly the model's, in order" (seed: u6
   }
 }
 
+test "a list adds its dead weight to the drops at the start, and changes no more" (seed: u64) {
+  for trial in listed_trials(seed) {
+    var expected = report_on(trial.stages, trial.request)
+    for field in dead_weight(trial) {
+      edit at_start = expected.drops.get_or_insert(:start, [])
+      if at_start.has(field) { continue }
+      at_start.push(field)
+      expected.last_needed.get_or_insert(field, []).insert(0, :start)
+    }
+
+    expect trial.report == expected
+  }
+}
+
+fn dead_weight(trial: Trial) -> List<Text> {
+  trial.input_fields.filter(field => not is_read_after(:start, field, trial))
+}
+
 fn is_last(point: Point, field: Str, trial: Trial) -> Bool {
   match point {
-    :start => is_deleted_from_input(field, trial) and not is_read_after(point, field, trial)
+    :start => {
+      (is_deleted_from_input(field, trial) or trial.input_fields.has(field))
+        and not is_read_after(point, field, trial)
+    }
     :after(name) => {
       events_of(name, trial).any(event => reads_or_sets(event, field))
         and (is_just_removed(point, field, trial) or not is_read_after(point, field, trial))

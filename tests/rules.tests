@@ -2,7 +2,7 @@
 // report is only exact if any record may take any arm, testing_rules.tests has the rule for tests.
 import ./model { Record, comes_out, is_read, run, states_of, wants_all }
 import ./samples { fields }
-import ./trials { Trial, many_trials, with_field }
+import ./trials { Trial, listed_trials, many_trials, with_field }
 
 test "the output schema allows exactly what can come out" (seed: u64) {
   trial = Trial(seed, has_tests: false)
@@ -33,7 +33,7 @@ test "there's a fault exactly where some record goes wrong" (seed: u64) {
 }
 
 test "a report never says the same thing twice" (seed: u64) {
-  for trial in many_trials(seed) {
+  for trial in many_trials(seed) + listed_trials(seed) {
     expect is_distinct(trial.report.faults) and is_distinct(trial.report.waste)
     expect trial.report.drops.all((_, dropped) => is_distinct(dropped))
     expect trial.report.last_needed.all((_, points) => is_distinct(points))
@@ -105,6 +105,19 @@ test "making every suggested drop alters nothing that's read or requested" (seed
       trimmed = run(route, input, 0, trial.report.drops)
       expect trimmed.sights == plain.sights
       expect trimmed.record.get("extra") == input.get("extra")
+      if wants_all(trial.request, route) { expect trimmed.record == plain.record }
+    }
+  }
+}
+
+test "making the drops for a list alters nothing that's read or requested" (seed: u64) {
+  trial = listed_trials(seed)[0]
+  for route in trial.routes {
+    for input in trial.inputs() {
+      plain = run(route, input, 0, Map())
+      trimmed = run(route, input, 0, trial.report.drops)
+      expect trimmed.sights == plain.sights
+      expect trial.input_fields.has("extra") or trimmed.record.get("extra") == input.get("extra")
       if wants_all(trial.request, route) { expect trimmed.record == plain.record }
     }
   }

@@ -15,6 +15,12 @@ pub fn sample(seed: u64, has_tests: Bool) -> Sample {
   Sample { stages, request: if rng.below(3) == 0 { :at_least(needs) } else { :only(needs) } }
 }
 
+// A list of the input's fields, maybe with repeats. No sample mentions "extra" or "A".
+pub fn some_input_fields(edit rng: Rng) -> List<Text> {
+  names: List<Text> = fields + ["extra", "A"]
+  List.filled_by(rng.below(8), _ => names[rng.below(names.size)])
+}
+
 fn some_stages(
   edit rng: Rng,
   prefix: Str,

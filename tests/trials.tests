@@ -1,11 +1,18 @@
 // A random pipeline, its report, and all that the model needs to judge that report.
 import fieldflow { Report, Request, Shape, Stage }
+import random
 import ./helpers { report_on }
 import ./model { Event, Outcome, Record, Sight, Value, run, states_of }
-import ./samples { Sample, fields, sample }
+import ./samples { Sample, fields, sample, some_input_fields }
 import ./spots { Spot, spots_in }
 
-pub data Trial { stages: List<Stage>, request: Request, report: Report, routes: List<List<Event>> }
+pub data Trial {
+  stages: List<Stage>,
+  request: Request,
+  input_fields: List<Text> = [],
+  report: Report,
+  routes: List<List<Event>>,
+}
 
 pub fn Trial.new(seed: u64, has_tests: Bool = true) -> Trial {
   Sample { stages, request } = sample(seed, has_tests)
@@ -66,6 +73,15 @@ pub fn Trial.used_values(self) -> Set<(Text, Text)> {
 // Some mistakes show in only one pipeline in hundreds, so a cheap test tries many for each seed.
 pub fn many_trials(seed: u64, has_tests: Bool = true) -> List<Trial> {
   List.filled_by(20, n => Trial(seed *% 20 +% u64(n), has_tests))
+}
+
+// Like `many_trials`, but each report is asked for with a list of the input's fields.
+pub fn listed_trials(seed: u64) -> List<Trial> {
+  var rng = random.new(seed)
+  many_trials(seed).map(trial => {
+    input_fields = some_input_fields(edit rng)
+    Trial { ..trial, input_fields, report: report_on(trial.stages, trial.request, input_fields) }
+  })
 }
 
 pub fn Trial.spots(self) -> List<Spot> { spots_in(@stages, @routes) }
