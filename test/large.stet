@@ -4,9 +4,9 @@ import fieldflow {
   null, reads, reads_if_present, renames, required, step, when,
 }
 
-fn timed(title: Str, take stages: List<Stage>, wanted: Str) -> Report {
+fn timed(title: Str, take stages: List<Stage>, wanted: Str, input_fields: [Text] = []) -> Report {
   started = Clock.monotonic()
-  report = analyze(Pipeline(stages), :only([required(wanted, int)]))
+  report = analyze(Pipeline(stages), :only([required(wanted, int)]), input_fields)
   Console.print("{title}: {(Clock.monotonic() - started).ms()} ms")
   check(report.faults.is_empty() and report.waste.is_empty())
   check(report.output.shape(wanted) == :present(int))
@@ -112,6 +112,16 @@ fn deep_tests(depth: Int) {
   check(report.input.shape("id") is :present(type) and type.kinds.size == depth + 1)
 }
 
+// For each step, the list has a field that it overwrites and one that nothing mentions, twice over.
+fn wide_input(count: Int) {
+  stages = List.filled_by(count, n => step("s{n}", [reads("f{n}", int), adds("f{n + 1}", int)]))
+  dead_weight = List.filled_by(count, n => "x{n}") + List.filled_by(count, n => "f{count - n}")
+  names = dead_weight + ["f0"] + dead_weight
+  report = timed("{count} steps and {names.size} listed names", stages, "f{count}", names)
+  check(report.drops[:start] == dead_weight and report.drops.size == count + 1)
+  check(dead_weight.all(field => report.last_needed[field][0] == :start))
+}
+
 fn main() {
   long_chain(100_000)
   many_branches(100_000)
@@ -121,4 +131,5 @@ fn main() {
   many_tests_of_one_field(100_000)
   many_kinds(1000)
   deep_tests(1000)
+  wide_input(100_000)
 }
