@@ -4,9 +4,9 @@ import ./demand { Demands, Drop }
 import ./faults
 import ./flow { Deletion, Flow, Trail }
 import ./input as inputs
-import ./liveness { may_drop }
+import ./liveness { may_drop, needed_at_start }
 import ./meaning { avoids, delivers, is_requested, meets_every_need, names, strands_nothing }
-import ./pipeline { Pipeline, Point, Request, collect_fields, contains_test, position_of }
+import ./pipeline { Pipeline, Point, Request, Stage, collect_fields, contains_test, position_of }
 import ./presence { earns_guarantees, is_indispensable }
 import ./report { Report }
 import ./schema { Schema }
@@ -44,14 +44,26 @@ pub fn analyze(declared: Pipeline, request: Request, input_fields: [Text]) -> Re
 
   // No suggested drop alters the requested output, or anything that a step or a branch reads.
   claim every point, dropped in result.drops {
-    every field in dropped { may_drop(declared.stages, request, point, field) }
+    every field in dropped {
+      may_drop(declared.stages, request, input_fields, point, field)
+    }
   }
 
   // Nor does dropping a field at any of its last points before the end.
   claim every field, points in result.last_needed {
     every point in points {
-      point == :end or may_drop(declared.stages, request, point, field)
+      point == :end or may_drop(declared.stages, request, input_fields, point, field)
     }
+  }
+
+  // A listed field is dropped at the start exactly if nothing needs the value that it came in with.
+  claim every field in input_fields {
+    result.drops_at_start(field) == not needed_at_start(declared.stages, request, field)
+  }
+
+  // The start is one of a field's last points exactly if it's dropped there.
+  claim every field: Text {
+    lists(result.last_needed, :start, field) == result.drops_at_start(field)
   }
 
   // A field is needed at the end exactly if it's requested, and isn't sure to be absent.
@@ -60,11 +72,12 @@ pub fn analyze(declared: Pipeline, request: Request, input_fields: [Text]) -> Re
       and points.has(:end) == (is_requested(field, request) and shape is not :absent)
   }
 
-  // The report says nothing of a field unless the pipeline or the request names it.
+  // The report says nothing of a field unless the pipeline or the request names it, apart from
+  // dropping a listed one at the start.
   claim every field: Text {
     is_named = names(declared.stages, request, field)
     result.output.fields.has(field) == is_named
-      and result.last_needed.has(field) == is_named
+      and result.last_needed.has(field) == (is_named or result.drops_at_start(field))
       and (is_named or not result.input.fields.has(field))
   }
 
@@ -98,13 +111,16 @@ pub fn analyze(declared: Pipeline, request: Request, input_fields: [Text]) -> Re
   proof meaning.met_needs_strand_nothing(stages, request, input)
   proof flow.untaken_arms_are_avoided(stages, request, end, trail, fields, input, never_taken)
 
-  found = demand.find(declared, request, expected_inputs(trail.deletions, input_fields))
+  expected = expected_inputs(trail.deletions, input_fields)
+  found = demand.find(declared, request, expected)
+  drops = by_point(found.drops)
+  proof start_is_reported(stages, request, expected, found.drops, drops)
   Report {
     input,
     output,
     faults: faults.find(trail.uses, input, requirements),
     waste: all_waste(trail, found.waste, declared),
-    drops: by_point(found.drops),
+    drops,
     last_needed: last_points(found.drops, request, output),
     never_taken,
   }
@@ -156,8 +172,9 @@ fn mentioned_fields(declared: Pipeline, request: Request) -> Set<Text> {
 // The fields that the input is expected to have, each once: those that a step deletes though none
 // has produced them, and then those that the caller listed.
 fn expected_inputs(deletions: [Deletion], input_fields: [Text]) -> List<Text> {
+  claim every field in input_fields { result.has(field) }
   claim every field in result {
-    any deletion in deletions { deletion.slot.cites(:input(field)) }
+    input_fields.has(field) or any deletion in deletions { deletion.slot.cites(:input(field)) }
   }
 
   var fields = Set<Text>()
@@ -182,10 +199,31 @@ fn all_waste(trail: Trail, found_backward: [Waste], declared: Pipeline) -> List<
   items
 }
 
-fn by_point(drops: [Drop]) -> Map<Point, List<Text>> {
-  claim every point, dropped in result {
-    any drop in drops { drop.point == point and drop.fields == dropped }
+spec fn is_indexed(drops: [Drop], index: Map<Point, List<Text>>) -> Bool {
+  (every drop in drops { drop.fields.is_empty() or index.has(drop.point) })
+    and every point, dropped in index {
+      not dropped.is_empty()
+        and any drop in drops { drop.point == point and drop.fields == dropped }
+    }
+}
+
+proof fn start_is_reported(
+  stages: [Stage],
+  request: Request,
+  expected: [Text],
+  drops: [Drop],
+  index: Map<Point, List<Text>>,
+) {
+  require demand.start_is_exact(drops, stages, request, expected), is_indexed(drops, index)
+  claim every field: Text {
+    is_dead_weight = expected.has(field) and not needed_at_start(stages, request, field)
+    (index.get(:start) is some(fields) and fields.has(field)) == is_dead_weight
+      and is_done_with(drops, :start, field) == is_dead_weight
   }
+}
+
+fn by_point(drops: [Drop]) -> Map<Point, List<Text>> {
+  claim is_indexed(drops, result)
 
   var fields = Map<Point, List<Text>>()
   for drop in drops {
@@ -201,12 +239,23 @@ spec fn is_done_with(drops: [Drop], point: Point, field: Text) -> Bool {
   }
 }
 
+spec fn is_ever_done_with(drops: [Drop], field: Text) -> Bool {
+  any drop in drops { (drop.fields + drop.removed).has(field) }
+}
+
 spec fn lists(points: Map<Text, List<Point>>, point: Point, field: Text) -> Bool {
   points.get(field) is some(found) and found.has(point)
 }
 
 fn last_points(drops: [Drop], request: Request, output: Schema) -> Map<Text, List<Point>> {
-  claim every field: Text { result.has(field) == output.fields.has(field) }
+  claim every field: Text {
+    result.has(field) == (output.fields.has(field) or is_ever_done_with(drops, field))
+  }
+
+  claim every drop in drops {
+    every field in drop.fields { lists(result, drop.point, field) }
+  }
+
   claim every field, points in result {
     every point in points { point == :end or is_done_with(drops, point, field) }
   }
@@ -226,15 +275,38 @@ fn last_points(drops: [Drop], request: Request, output: Schema) -> Map<Text, Lis
 }
 
 fn by_field(drops: [Drop], fields: [Text]) -> Map<Text, List<Point>> {
-  claim every field: Text { result.has(field) == fields.has(field) }
+  claim every field: Text {
+    result.has(field) == (fields.has(field) or is_ever_done_with(drops, field))
+  }
+
+  claim every drop in drops {
+    every field in drop.fields { lists(result, drop.point, field) }
+  }
+
   claim every field, points in result {
     every point in points { is_done_with(drops, point, field) }
   }
 
   var points = Map.of(fields, field => (field, List<Point>()))
   for drop in drops {
-    for field in drop.fields + drop.removed { points.get_or_insert(field, []).push(drop.point) }
+    add_last_point(drop.point, drop.fields + drop.removed, edit points)
   }
 
   points
+}
+
+// A listed field that nothing mentions has no entry until it's dropped.
+fn add_last_point(last: Point, fields: [Text], edit points: Map<Text, List<Point>>) {
+  claim every field: Text {
+    points.has(field) == ((old points).has(field) or fields.has(field))
+  }
+
+  claim every field: Text {
+    every point: Point {
+      lists(points, point, field)
+        == (lists(old points, point, field) or (point == last and fields.has(field)))
+    }
+  }
+
+  for field in fields { points.get_or_insert(field, []).push(last) }
 }

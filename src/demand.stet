@@ -6,8 +6,8 @@ part demand_proofs, waste_proofs
 import ./citations { sets, stage_sets, step_sets }
 import ./liveness {
   arm_places, places, stage_places, may_drop, removes, needed_by_action, needed_by_actions,
-  needed_by_stage, needed_by_stages, spare_is_harmless, spare_places, stage_ignores,
-  stage_spare_places,
+  needed_at_start, needed_by_stage, needed_by_stages, spare_is_harmless, spare_places,
+  stage_ignores, stage_spare_places,
 }
 import ./meaning {
   Record, action_mentions, branch_has_arms, branch_mentions, has_arms, has_way_on, is_requested,
@@ -33,8 +33,8 @@ pub data Findings { drops: List<Drop> = [], waste: List<Waste> = [] }
 // Goes back through a whole pipeline. Of the fields that are unneeded from the start, only those
 // in `expected_inputs` are listed, since most are just fields that haven't been added yet.
 pub fn find(declared: Pipeline, request: Request, expected_inputs: [Text]) -> Findings {
-  proved require every field in expected_inputs { mentions(declared.stages, field) }
-  claim every drop in result.drops { drop.is_harmless(declared.stages, request) }
+  claim every drop in result.drops { drop.is_harmless(declared.stages, request, expected_inputs) }
+  claim start_is_exact(result.drops, declared.stages, request, expected_inputs)
   claim can_be_cut(result.waste, declared.stages, request)
   claim every item in result.waste { sets(declared.stages, item) }
 
@@ -42,11 +42,18 @@ pub fn find(declared: Pipeline, request: Request, expected_inputs: [Text]) -> Fi
   spec end = start
   start.pass(declared.stages, edit found)
   proof guarded_waste_can_be_cut(declared, request, start, end, found.waste)
+  prove every drop in found.drops { drop.leaves_start_alone() } by {
+    safe_drop_leaves_start_alone(declared, end, drop)
+  }
 
   unread = expected_inputs.filter(field => not start.is_needed(field))
-  found.drops.push(Drop { point: :start, fields: unread })
-  prove every drop in found.drops { drop.is_harmless(declared.stages, request) } by {
-    safe_drop_is_harmless(declared, request, start, end, drop)
+  first = Drop { point: :start, fields: unread }
+  prove first.trims_input(declared.stages, request, expected_inputs)
+  found.drops.push(first)
+  prove every drop in found.drops {
+    drop.is_harmless(declared.stages, request, expected_inputs)
+  } by {
+    safe_drop_is_harmless(declared, request, expected_inputs, end, drop)
   }
 
   found.drops.sort_by_int(drop => position_of(drop.point, declared))

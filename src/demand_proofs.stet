@@ -2,8 +2,41 @@
 
 part of demand
 
-pub spec fn Drop.is_harmless(self, stages: [Stage], request: Request) -> Bool {
-  every field in @fields + @removed { may_drop(stages, request, @point, field) }
+pub spec fn Drop.is_harmless(
+  self,
+  stages: [Stage],
+  request: Request,
+  input_fields: [Text],
+) -> Bool {
+  every field in @fields + @removed { may_drop(stages, request, input_fields, @point, field) }
+}
+
+// Whether this drops just those of the input's fields that are unneeded from the start.
+pub spec fn Drop.trims_input(
+  self,
+  stages: [Stage],
+  request: Request,
+  input_fields: [Text],
+) -> Bool {
+  @point == :start and @removed.is_empty() and every field: Text {
+    @fields.has(field) == (input_fields.has(field) and not needed_at_start(stages, request, field))
+  }
+}
+
+spec fn Drop.leaves_start_alone(self) -> Bool {
+  @point != :start or (@fields.is_empty() and @removed.is_empty())
+}
+
+// Whether one of the drops trims the input, and nothing else is dropped at the start.
+pub spec fn start_is_exact(
+  drops: [Drop],
+  stages: [Stage],
+  request: Request,
+  input_fields: [Text],
+) -> Bool {
+  (any drop in drops { drop.trims_input(stages, request, input_fields) }) and every drop in drops {
+    drop.leaves_start_alone() or drop.trims_input(stages, request, input_fields)
+  }
 }
 
 // Whether these are the demands before the stages, given those after them.
@@ -170,25 +203,31 @@ proof fn entry_drop_is_safe(
   claim drop.is_safe_in_stage(:branch(branch), after)
 }
 
+// The start isn't a place inside the stages.
+proof fn safe_drop_leaves_start_alone(declared: Pipeline, end: Demands, drop: Drop) {
+  require drop.is_safe(declared.stages, end)
+  claim drop.leaves_start_alone()
+
+  if (drop.fields + drop.removed).first() is some(field) {
+    prove spare_places(declared.stages, drop.point, field, end.is_needed(field)) > 0
+  }
+}
+
 // A pipeline's points are all different, so being unneeded at one place is enough.
 proof fn safe_drop_is_harmless(
   declared: Pipeline,
   request: Request,
-  start: Demands,
+  input_fields: [Text],
   end: Demands,
   drop: Drop,
 ) {
   require every field: Text { end.is_needed(field) == is_requested(field, request) }
-  require start.precedes(declared.stages, end)
   require drop.is_safe(declared.stages, end)
-    or (drop.point == :start and every field in drop.fields + drop.removed {
-      mentions(declared.stages, field) and not start.is_needed(field)
-    })
-
-  claim drop.is_harmless(declared.stages, request)
+    or drop.trims_input(declared.stages, request, input_fields)
+  claim drop.is_harmless(declared.stages, request, input_fields)
 
   prove every field in drop.fields + drop.removed {
-    may_drop(declared.stages, request, drop.point, field)
+    may_drop(declared.stages, request, input_fields, drop.point, field)
   } by {
     spare_is_harmless(declared.stages, request, drop.point, field)
   }

@@ -200,11 +200,22 @@ proof fn stage_agrees(twins: Twins, stage: Stage, after: Bool, a: State, b: Stat
 
 // Whether a caller may drop the field here. The point has to be one of the pipeline's own, since a
 // drop that no run reaches is harmless whatever its field. An unmentioned field has to pass
-// through.
-pub spec fn may_drop(stages: [Stage], request: Request, point: Point, field: Text) -> Bool {
+// through, unless it's one of the input's listed fields and goes at the start.
+pub spec fn may_drop(
+  stages: [Stage],
+  request: Request,
+  input_fields: [Text],
+  point: Point,
+  field: Text,
+) -> Bool {
   (point == :start or places(stages, point) > 0)
-    and mentions(stages, field)
+    and (mentions(stages, field) or (point == :start and input_fields.has(field)))
     and is_harmless_drop(stages, request, point, field)
+}
+
+// Whether some route reads or outputs the value that the field came in with.
+pub spec fn needed_at_start(stages: [Stage], request: Request, field: Text) -> Bool {
+  needed_by_stages(stages, field, is_requested(field, request))
 }
 
 // Whether the field isn't needed at any place that the point names.
@@ -237,7 +248,7 @@ pub proof fn spare_is_harmless(stages: [Stage], request: Request, point: Point, 
 }
 
 // Stages that don't mention a field make no difference to whether it's needed.
-proof fn stages_ignore(stages: [Stage], field: Text, after: Bool) {
+pub proof fn stages_ignore(stages: [Stage], field: Text, after: Bool) {
   require not mentions(stages, field)
   claim needed_by_stages(stages, field, after) == after
 

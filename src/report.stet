@@ -22,6 +22,10 @@ pub data Report {
   never_taken: List<ArmName> = [],
 }
 
+pub spec fn Report.drops_at_start(self, field: Text) -> Bool {
+  @drops.get(:start) is some(fields) and fields.has(field)
+}
+
 // A summary for people to read. It leaves out `last_needed`, which mostly repeats the drops.
 pub Report is Shown {
   fn text(self) -> Text {
