@@ -42,9 +42,7 @@ pub fn find(declared: Pipeline, request: Request, expected_inputs: [Text]) -> Fi
   spec end = start
   start.pass(declared.stages, edit found)
   proof guarded_waste_can_be_cut(declared, request, start, end, found.waste)
-  prove every drop in found.drops { drop.leaves_start_alone() } by {
-    safe_drop_leaves_start_alone(declared, end, drop)
-  }
+  prove every drop in found.drops { drop.leaves_start_alone() }
 
   unread = expected_inputs.filter(field => not start.is_needed(field))
   first = Drop { point: :start, fields: unread }

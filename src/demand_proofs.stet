@@ -203,16 +203,6 @@ proof fn entry_drop_is_safe(
   claim drop.is_safe_in_stage(:branch(branch), after)
 }
 
-// The start isn't a place inside the stages.
-proof fn safe_drop_leaves_start_alone(declared: Pipeline, end: Demands, drop: Drop) {
-  require drop.is_safe(declared.stages, end)
-  claim drop.leaves_start_alone()
-
-  if (drop.fields + drop.removed).first() is some(field) {
-    prove spare_places(declared.stages, drop.point, field, end.is_needed(field)) > 0
-  }
-}
-
 // A pipeline's points are all different, so being unneeded at one place is enough.
 proof fn safe_drop_is_harmless(
   declared: Pipeline,
