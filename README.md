@@ -82,15 +82,37 @@ Add `stops: true` to an `arm` or a `when`, and a record leaves the whole pipelin
 | `faults` | Each has the `site` where a need may go unmet, the `field`, and a `problem` that names the step or branch behind it: `:missing`, `:maybe_missing`, `:wrong_type`, `:conflict`, `:let_through` (a test expects a kind that the need doesn't accept) or `:not_missing` (a value reaches a test that takes none). |
 | `waste` | Each has a `stage`, the index of its `action` (none for a branch), a `field` and a `reason`: `:unused`, `:feeds_only_waste` or `:already_gone`. `clears` has the fields to delete in a rename's place. Messages count actions from 1. |
 | `drops` | For each point, the fields that can be dropped there. A point is `:start`, `:after(step)` or `:entering(branch, arm)`. |
-| `last_needed` | For each field that's mentioned, the last points at which it's needed, including `:end` if it's requested and can come out. Each arm may have its own, and so may each value that the field holds. |
+| `last_needed` | For each field that's mentioned or dropped, the last points at which it's needed, including `:end` if it's requested and can come out. Each arm may have its own, and so may each value that the field holds. |
 | `never_taken` | The `branch` and `arm` of each test's arm that no input which fits the schema can enter, in the pipeline's order. The summary shows them only if there are some. |
 
 Requiring a field that only some arms produce is a fault. If the input is meant to supply it on the other arms, say so by reading it before the branch.
 
 Waste is about one action, and not its whole step. Keep whatever else the step does, including a read that it has another use for. Replace a wasted rename with the deletes that its item lists, since it removes fields too. A `:feeds_only_waste` value is still read, so take out those reads first, or their step may fail for lack of it. Once they're gone, a new report calls it `:unused`.
 
+### Listing your input's fields
+The report can't know about columns that your pipeline never mentions. List your input's fields, and it suggests dropping the dead weight among them at the start.
+
+```stet
+pricing = Pipeline([
+  step("total", [reads("price", int), reads("count", int), adds("total", int)]),
+])
+
+columns: List<Text> = ["notes", "price", "photo", "count", "total"]
+report = analyze(pricing, :only([required("total")]), input_fields: columns)
+for point, fields in report.drops { Console.print("{point}: {fields.join(", ")}") }
+```
+```text
+at the start: notes, photo, total
+after 'total': price, count
+```
+Nothing mentions notes or photo, and the old total is overwritten before anything reads it.
+
+- Use `:only` to get the whole saving. With `:at_least`, which is the default, you've asked for notes and photo too, so they stay.
+- The new drops follow any others at the start, in your list's order, and each is given once.
+- The list is only names, compared exactly. It doesn't promise that a record has those fields or no others, so leaving one out is no fault. An empty list is the same as none.
+
 ## What's proved
-These hold for every pipeline and every route through its branches, tests and stops, provided that your steps do what you declared. The claims are in src/analysis.stet and proved.stet, and src/meaning.stet defines a run. Those about the output speak of the records that come out.
+These hold for every pipeline and every route through its branches, tests and stops, with or without a list of input fields, provided that your steps do what you declared. The claims are in src/analysis.stet and proved.stet, and src/meaning.stet defines a run. Those about the output speak of the records that come out.
 
 **Schemas**
 - If a record fits the input schema and comes out, it fits the output schema, even if the report has faults.
@@ -108,7 +130,13 @@ These hold for every pipeline and every route through its branches, tests and st
 - A field that the pipeline or the request names is needed at `:end` exactly if it's requested and the output schema doesn't call it absent.
 
 **Unmentioned fields**
-- A field that no step or branch mentions comes out unchanged, whichever of those drops you make. Unless the request names it, it isn't in the schemas or in `last_needed` either.
+- A field that no step or branch mentions comes out unchanged, whichever of those drops you make, unless you listed it and didn't request it. Then it can be dropped at the start, and nowhere else.
+- Unless the request names such a field, it isn't in the schemas, and it's only in `last_needed` if it's dropped at the start.
+
+**A list of input fields**
+- A list never changes the schemas, the faults, the wasted work or the arms that are never taken.
+- A listed field is dropped at the start exactly if the value that it came in with is neither read nor requested on any route, supposing that any route may take any arm. src/liveness.stet defines that from the declarations.
+- The start is one of a field's last points exactly if the field is dropped there.
 
 **Waste**
 - Leaving unset any or all of the values that are called `:unused` or `:feeds_only_waste` alters no requested field, and nothing that a branch, a check or a step with effects reads. The same records come out. A check is a step that adds and changes nothing.
@@ -122,6 +150,7 @@ These are tested on small random pipelines, against a model that follows every r
 - `never_taken` leaves out no arm, and is in the pipeline's order.
 - Every fault happens to some record on some route, and blames a step or branch that causes it. A conflict blames the last site that narrowed the type.
 - `drops` and `last_needed` leave out no point, and no drop could come one point sooner.
+- A list's drops follow the others at the start, in the list's order. The start comes first among a field's last points, and a list leaves the other drops and last points as they were.
 - All wasted values are found, including those that only feed other wasted values. One that only feeds a step's `:already_gone` change isn't. None is called wasted wrongly if a step lists a read after the value that uses it.
 - Taking out the `:unused` values alters nothing that any step reads.
 - An `:already_gone` item's `field` is the one that its action looks for, and `clears` has only a rename's names.
@@ -132,4 +161,4 @@ Examples test the functions that build declarations, the refusal of invalid pipe
 
 `analyze` isn't proved never to panic, and a few of its internal assumptions are checked at run time. Nesting has no limit of its own, so a million nested branches run out of stack.
 
-test/large.stet tries 100,000 steps, 100,000 branches in a row, 1,000 arms and 1,000 nested branches, each of which takes under a second. It tries the same sizes with tests and stops, where a row takes about twice as long, since tests need a second pass. Time and memory can grow with the square of the nesting depth, with a branch's arms times its fields, and with a field's different sources times the stages that use it. So 2,000 sources and 2,000 readers take about 2 s and 1 GB. Each kind that tests single out of a field counts as a source, and 2,000 of those with as many readers take about 5 s and 2 GB. A wide union multiplies the time by its width. test/growth.sh checks how the work grows.
+test/large.stet tries 100,000 steps, 100,000 branches in a row, 1,000 arms and 1,000 nested branches, each of which takes under a second. It tries the same sizes with tests and stops, where a row takes about twice as long, since tests need a second pass. A list adds time in step with its length, and 100,000 steps with 400,000 listed names take under a second. Time and memory can grow with the square of the nesting depth, with a branch's arms times its fields, and with a field's different sources times the stages that use it. So 2,000 sources and 2,000 readers take about 2 s and 1 GB. Each kind that tests single out of a field counts as a source, and 2,000 of those with as many readers take about 5 s and 2 GB. A wide union multiplies the time by its width. test/growth.sh checks how the work grows.
