@@ -112,36 +112,39 @@ Nothing mentions notes or photo, and the old total is overwritten before anythin
 - The list is only names, compared exactly. It doesn't promise that a record has those fields or no others, so leaving one out is no fault. An empty list is the same as none.
 
 ## What's proved
-These hold for every pipeline and every route through its branches, tests and stops, with or without a list of input fields, provided that your steps do what you declared. The claims are in src/analysis.stet and proved.stet, and src/meaning.stet defines a run. Those about the output speak of the records that come out.
+These hold for every pipeline and every route through its branches, tests and stops, with or without a list of input fields, provided that your steps do what you declared. Those about the output speak of the records that come out. The claims are in src/analysis.stet and proved.stet, and src/meaning.stet defines a run.
+
+Several of them cover only the records that fit the input schema. It isn't proved that this schema allows every type that it should, or that any record comes out. So even if there are no faults, check that `input` suits your data, and that `never_taken` has no arm that you rely on.
 
 **Schemas**
-- If a record fits the input schema and comes out, it fits the output schema, even if the report has faults.
-- The input has to have a field exactly if it's the only source of something that's required, and can get there without a test seeing it first. Every guaranteed field comes out even if the input has no more than those, of any types if the pipeline has no tests. So a field that only some arms produce isn't guaranteed, unless the input has to supply it for another need, or no record that lacks it comes out. src/presence.stet defines "only source" from the declarations. What it calls missing on every route is proved to be, and the converse, which supposes that any route may take any arm, is only tested.
+- If a record fits the input schema and comes out with no fields dropped, it fits the output schema, even if the report has faults.
+- The input schema requires a field exactly if, without it, something that's required would be missing on every route. A need doesn't count if its value is always tested or removed first. src/presence.stet defines "missing on every route", supposing that any route may take any arm. That its definition finds every such case is only tested.
+- Every guaranteed field comes out even if the input has only the required fields. Their types have to fit the schema only if the pipeline has tests. So a field that only some arms produce isn't guaranteed, unless the input has to supply it for another need, or no record that lacks it comes out.
 
 **Faults**
 - If there are none, a record that fits the input schema never reaches a step, a branch or the output with a required field missing, or with a field of the wrong type for what reads it. It also finds an arm at every test.
-- A step that's blamed for a delete, a rename or writing a type does have such an action, and a branch that's blamed for letting records through is a test. That it's the one behind the fault is only tested, and so is the blame for a conflict or for an arm that doesn't produce a field.
+- A step that's blamed for a delete, a rename or writing a type does have such an action, and a branch that's blamed for letting records through is a test. That each fault can happen, and blames the right step or branch, is only tested.
 
 **Arms that are never taken**
 - A record that fits the input schema never enters an arm in `never_taken`, even if the report has faults.
 
 **Drops and last points**
-- Dropping a field at a point in `drops`, or at one in `last_needed` other than `:end`, never alters the requested output, what any step or branch reads, or whether a record comes out, whatever the input and whatever else you drop. Each such point is in your pipeline.
+- It's safe to drop a field at any of its points in `drops` or `last_needed`, other than `:end`. That never alters the requested output, what any step or branch reads, or whether a record comes out, whatever the input and whatever else you drop. Each such point is in your pipeline.
 - A field that the pipeline or the request names is needed at `:end` exactly if it's requested and the output schema doesn't call it absent.
 
 **Unmentioned fields**
-- A field that no step or branch mentions comes out unchanged, whichever of those drops you make, unless you listed it and didn't request it. Then it can be dropped at the start, and nowhere else.
+- A field that no step or branch mentions comes out unchanged, unless you drop it. That's only suggested at the start, and only if you listed it and didn't request it.
 - Unless the request names such a field, it isn't in the schemas, and it's only in `last_needed` if it's dropped at the start.
 
 **A list of input fields**
 - A list never changes the schemas, the faults, the wasted work or the arms that are never taken.
-- A listed field is dropped at the start exactly if the value that it came in with is neither read nor requested on any route, supposing that any route may take any arm. src/liveness.stet defines that from the declarations.
+- A listed field is dropped at the start exactly if the value that it came in with isn't read, renamed or requested on any route. Wasted work counts, and so do arms that are never taken (src/liveness.stet).
 - The start is one of a field's last points exactly if the field is dropped there.
 
 **Waste**
-- Leaving unset any or all of the values that are called `:unused` or `:feeds_only_waste` alters no requested field, and nothing that a branch, a check or a step with effects reads. The same records come out. A check is a step that adds and changes nothing.
-- That proof supposes that a step's values depend only on what it has read so far, that it keeps its reads, and that you delete the fields in `clears` (src/trimming.stet). It also supposes that a step carries on if a wasted value that it reads is missing or of the wrong type, so it doesn't say that no step fails. It leaves out `:already_gone`.
-- An `:unused` or `:feeds_only_waste` item names a step and an action that you declared, and its `field` is the one that this action sets.
+- You can leave unset any or all of the values that are called `:unused` or `:feeds_only_waste`, if you delete the fields in `clears` in their place. That alters no requested field, and the same records come out. Nor does it alter what's read by a branch, a step with effects, or a step that adds and changes nothing.
+- It isn't proved that no step then fails. The proof (src/trimming.stet) supposes that each step keeps its reads, and carries on if a wasted value is missing or of the wrong type. It also supposes that a step computes each value only from what it has read so far, and a rename isn't such a read.
+- An `:unused` or `:feeds_only_waste` item names a step and an action that you declared, and its `field` is the one that this action sets. `:already_gone` items are only tested.
 
 ## What's only tested
 These are tested on small random pipelines, against a model that follows every route. For each value, only the tests that it has been through rule a route out:
