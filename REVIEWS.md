@@ -58,3 +58,43 @@ Each of these is as README.md or NOTES.md says, and some were settled in a ticke
 2. **Should a forgotten default stay a fault if some records skip the test?** A test lets a missing or null x through to a step that reads it as int, which gives two faults. Put the test in one arm of an ordinary branch whose other arm is empty, and both go. The input then requires x as int.
 3. **Should a fallback's field be required of every record?** With "if email is missing, rename mail to email", the input requires mail, with no fault. A user who validates by that schema rejects good records that have only email. Even an arm that's listed as never taken makes its fields required.
 4. **Should a step be able to say that it saves the whole record?** If a dead-letter step has `has_effects: true` and declares no reads, the error field that's set for it is called unused. With `:only`, the listed columns that it would save are dropped at the start. To keep them, the user has to declare a read of every column.
+
+## 2027-01-08, second review, at 6c81c89
+The code is as it was for the first review, so its two bugs still stand. I added the package to a program of my own with `stet add`, and tried what that review didn't:
+- 300,000 random pipelines, each rewritten in ways that shouldn't matter, such as splitting a step or an arm, putting a step on both arms of a branch, renaming a field away and back, reading the inferred schema first, or making the suggested drops as deletes. One rewrite found the bug below.
+- 500,000 pipelines of one field and five kinds, against a plain interpreter of my own. No fault was missed, and the input ruled out nothing needlessly. The only differences were in pipelines with an arm that's never taken. The ones that I read came from a value that's set or removed where no record goes, which still counts, as README.md says.
+- 500,000 pipelines with hand-built needs that set `must_be_missing`. None panicked.
+- 13 large shapes at two sizes each, such as chains of fallbacks, migrations, state machines and 100,000 steps inside 200 branches. The slowest took 2.6 s. Four tasks that analyzed one pipeline got the same report.
+- About 20 pipelines by hand, including names that look like the summary's own text.
+
+I found one bug, and it's a small one.
+
+### Bug 3: a default in an arm that's never taken causes a fault beyond that arm
+```stet
+analyze(Pipeline([
+  step("check", [reads_if_present("x", text)]),
+  branch("source", [], [
+    arm("web", [
+      branch_on("t", "x", [
+        when("missing", :absent, [], stops: true),
+        when("null", :present(null), [step("default", [adds("x", text)])]),
+        when("value", :present(anything), []),
+      ]),
+    ]),
+    arm("batch", []),
+  ]),
+  step("use", [reads("x", text)]),
+]))
+```
+**The right answer** is the one that it gives without 'default': no faults, and x as required text in the input and the output. 'check' rules out null, so arm 'null' is never taken. NOTES.md says that what such an arm does to the tested field "counts only within that arm", and the last ticket settled that.
+
+**The program** does list 'null' as never taken. But it makes x optional in both schemas, and gives the fault `'use' needs x, which may be missing: not every arm of 'source' is sure to produce it`. The only step that produces x is one that the same report says never runs.
+
+This errs on the safe side, since the fault is true of the schema that's given. README.md's proved rule for required fields supposes that any route may take any arm, and so gives the program's answer. The two rules can't both hold here, and the owner may prefer to change the note.
+
+### For the owner to decide
+These follow the first review's four. Each is allowed by README.md, and could still hurt a user.
+
+5. **Should there be a rename that keeps `to` if `from` is missing?** To accept an old column name, a user would write `renames_if_present("mail", "email")`. That's declared to remove email from a record with no mail. So if both are listed, the report suggests dropping email at the start, even with the whole record requested. If the real step leaves email alone, as most would, that drop loses every address that already had the new name. Testing email first runs into question 3, unless that rename is `renames_if_present` too.
+6. **Should the report warn if an optional requested field can never come out?** Rename mail to email, and request `:at_least([optional("mail", text)])`. There's no fault and no waste, and the only sign is `mail: absent` in the output. A step that looked for mail would get an `:already_gone` item.
+7. **Is work wasted if it only chooses between wasted arms?** 'score' reads history and adds score, a branch reads score, and each arm only adds tier, which isn't requested. Both adds of tier are called unused, but score isn't, since whatever a branch reads counts as useful. So the costly step stays, though README.md says that values which only feed other wasted values are found.
