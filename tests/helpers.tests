@@ -1,5 +1,6 @@
 import fieldflow {
-  Action, Fault, Pipeline, Report, Request, Schema, Stage, analyze, arm, branch, step,
+  Action, Fault, Pipeline, Report, Request, Schema, Stage, analyze, anything, arm, branch,
+  branch_on, null, step, when,
 }
 
 pub fn report_on(
@@ -28,4 +29,10 @@ pub fn sometimes(name: Str, actions: [Action]) -> Stage {
 // The branch "either", whose arms "left" and "right" each have a step of the same name.
 pub fn either(left: [Action], right: [Action]) -> Stage {
   branch("either", [], [arm("left", [step("left", left)]), arm("right", [step("right", right)])])
+}
+
+// A test whose arm "no" stops a missing or null field, and whose arm "yes" takes anything else.
+pub fn null_check(name: Str, field: Str) -> Stage {
+  arms = [when("no", :optional(null), [], stops: true), when("yes", :present(anything), [])]
+  branch_on(name, field, arms)
 }
