@@ -1,12 +1,12 @@
 // Checks on random pipelines that each fault blames the step or branch that really causes it.
 import fieldflow { Fault, Limit, Need, Point, Site, Source }
 import ./findings { Finding, findings, findings_at, findings_for_any_input }
-import ./model { Event, accepts, kinds_of }
+import ./model { Event, accepts, all_kinds, kinds_of }
 import ./spots { Spot, Visit, past_of }
-import ./trials { Trial, many_trials }
+import ./trials { Trial, filtering_trials, many_trials }
 
 test "each fault blames what the model finds behind it, and they come in order" (seed: u64) {
-  for trial in many_trials(seed) {
+  for trial in many_trials(seed) + filtering_trials(seed) {
     spots = trial.spots()
     var at = 0
     for fault in trial.report.faults {
@@ -94,7 +94,7 @@ fn turns_from(branch: Str, visit: Visit) -> List<(Text, Text)> {
 // Whether the needs of the input's field leave just these kinds, and the limit's site was the last
 // to rule one out. A need that accepts none of them is passed over.
 fn is_true(limit: Limit, spots: [Spot]) -> Bool {
-  var kinds: List<Text> = ["int", "other", "text"], last: Site? = none
+  var kinds = all_kinds.sorted(), last: Site? = none
   for spot in spots {
     need = spot.need() else continue
     reaching = findings_for_any_input(spot.visits, need.field)

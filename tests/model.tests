@@ -132,8 +132,10 @@ pub data Outcome {
 }
 
 // No sample names the kind "other", so only `anything` allows it.
+pub const all_kinds: List<Text> = ["other", "int", "text", "null"]
+
 pub fn kinds_of(type: Type) -> List<Text> {
-  if type.kinds.is_empty() { ["other", "int", "text"] } else { type.kinds }
+  if type.kinds.is_empty() { all_kinds } else { type.kinds }
 }
 
 // A field's state is the kind of its value, or "missing".

@@ -1,6 +1,6 @@
 // Checks reports on random pipelines against what really happens to records in the model. Where a
 // report is only exact if any record may take any arm, testing_rules.tests has the rule for tests.
-import ./model { Record, comes_out, is_read, run, states_of, wants_all }
+import ./model { Record, all_kinds, comes_out, is_read, run, states_of, wants_all }
 import ./samples { fields }
 import ./trials { Trial, listed_trials, many_trials, with_field }
 
@@ -48,7 +48,7 @@ test "whatever the input schema rules out makes some need go unmet" (seed: u64) 
   trial = Trial(seed, has_tests: false)
   fitting = trial.sights(trial.inputs()[..1])
   for field, shape in trial.report.input.fields {
-    for state in ["int", "text", "other", "missing"] {
+    for state in all_kinds + ["missing"] {
       if states_of(shape).has(state) { continue }
       sights = trial.sights([with_field(trial.inputs()[0], field, state)])
       expect any at, sight in sights {

@@ -1,6 +1,7 @@
 // Small random pipelines. They share three fields and four types, so that their steps interact.
 import fieldflow {
-  Action, Need, Request, Shape, Stage, Type, anything, arm, branch, branch_on, int, step, text,
+  Action, Need, Request, Shape, Stage, Type, adds, anything, arm, branch, branch_on, changes, int,
+  null, reads, renames, required, step, text,
 }
 import random { Rng }
 
@@ -83,3 +84,52 @@ fn some_shape(edit rng: Rng) -> Shape {
 fn some_field(edit rng: Rng) -> Text { fields[rng.below(fields.size)] }
 
 fn some_type(edit rng: Rng) -> Type { [int, text, int.union(text), anything][rng.below(4)] }
+
+// A pipeline in which every stage tests or uses the field a, which may also be null. Most tests end
+// with an arm for anything, so that needs often meet beyond one. Each step has one action.
+pub fn filtering_sample(seed: u64) -> Sample {
+  var rng = random.new(seed), branches_left = 3
+  stages = filtering_stages(edit rng, "s", 2 + rng.below(3), edit branches_left)
+  Sample { stages, request: :only([required("a", some_kinds(edit rng))]) }
+}
+
+fn filtering_stages(
+  edit rng: Rng,
+  prefix: Str,
+  count: Int,
+  edit branches_left: Int,
+) -> List<Stage> {
+  List.filled_by(count, at => {
+    name = "{prefix}{at}"
+    if branches_left == 0 or rng.below(2) == 0 { return step(name, [filtering_action(edit rng)]) }
+
+    branches_left -= 1
+    stopping = rng.below(4)
+    var arms = List.filled_by(2, number => {
+      count_inside = rng.below(3)
+      inside = filtering_stages(edit rng, "{name}/{number}/", count_inside, edit branches_left)
+      arm("{number}", inside, stops: number == stopping)
+    })
+
+    if rng.below(4) == 0 { return branch(name, [], arms) }
+    kinds = some_kinds(edit rng)
+    arms[0].takes = if rng.below(2) == 0 { :optional(kinds) } else { :present(kinds) }
+    arms[1].takes = :present(if rng.below(4) == 0 { some_kinds(edit rng) } else { anything })
+    branch_on(name, "a", arms)
+  })
+}
+
+fn filtering_action(edit rng: Rng) -> Action {
+  match rng.below(10) {
+    0 => adds("a", some_kinds(edit rng))
+    1 => changes("a", anything, some_kinds(edit rng))
+    2 => renames("b", "a")
+    else => reads("a", some_kinds(edit rng))
+  }
+}
+
+fn some_kinds(edit rng: Rng) -> Type {
+  if rng.below(8) == 0 { return anything }
+  types = [int, null, text]
+  types[rng.below(3)].union(types[rng.below(3)])
+}

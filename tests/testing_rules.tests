@@ -1,10 +1,10 @@
 // Checks the schemas, faults and untaken arms of random pipelines that have tests.
 import fieldflow { ArmName, Point }
 import ./findings { findings, findings_at, findings_for_any_input, may_pass }
-import ./model { accepts, comes_out, points_in, states_of }
+import ./model { accepts, all_kinds, comes_out, points_in, states_of }
 import ./samples { fields }
 import ./spots { Spot }
-import ./trials { Trial, many_trials }
+import ./trials { Trial, filtering_trials, many_trials }
 
 test "a real record comes out as promised, and enters no arm that's never taken" (seed: u64) {
   trial = Trial(seed)
@@ -30,20 +30,20 @@ test "with no faults, a real record finds an arm at every test, and meets every 
 }
 
 test "the output schema allows just what each field's own tests let out" (seed: u64) {
-  for trial in many_trials(seed) {
+  for trial in many_trials(seed) + filtering_trials(seed) {
     routes = trial.routes.filter(route => comes_out(route))
     for field in fields {
       found = routes.flat_map(route => findings(field, route, trial.report.input))
       var states = Set.of(found.map(finding => finding.state))
-      if states.has("other") { states.extend(["int", "text"]) }  // There's no "anything but".
-      if states.is_empty() { states.add("missing") }  // Nor is there "nothing": see NOTES.md.
+      if states.has("other") { states.extend(all_kinds) }  // There's no "anything but".
+      if states.is_empty() { states.add("missing") }       // Nor is there "nothing": see NOTES.md.
       expect Set.of(states_of(trial.report.output.shape(field))) == states
     }
   }
 }
 
 test "there's a fault exactly where its field's own tests let something wrong in" (seed: u64) {
-  for trial in many_trials(seed) {
+  for trial in many_trials(seed) + filtering_trials(seed) {
     var wrong = Set<(Text, Text, Bool)>()
     for spot in trial.spots() {
       need = spot.need() else continue
@@ -63,7 +63,7 @@ test "there's a fault exactly where its field's own tests let something wrong in
 
 // The routes go by the report's list, but each arm is judged only by the arms that end before it.
 test "the arms that are never taken are those that nothing can enter, in order" (seed: u64) {
-  for trial in many_trials(seed) {
+  for trial in many_trials(seed) + filtering_trials(seed) {
     var is_entered = Map<Point, Bool>()
     for route in trial.routes {
       for event in route {
@@ -79,7 +79,7 @@ test "the arms that are never taken are those that nothing can enter, in order" 
 }
 
 test "the input rules out just what would meet a need badly without being expected" (seed: u64) {
-  for trial in many_trials(seed) {
+  for trial in many_trials(seed) + filtering_trials(seed) {
     spots = trial.spots()
     for field in fields {
       expect Set.of(states_of(trial.report.input.shape(field))) == allowed_states(field, spots)
@@ -88,7 +88,7 @@ test "the input rules out just what would meet a need badly without being expect
 }
 
 fn allowed_states(field: Str, spots: [Spot]) -> Set<Text> {
-  var kinds: List<Text> = ["int", "other", "text"], is_required = false, is_unwanted = false
+  var kinds = all_kinds, is_required = false, is_unwanted = false
   for spot in spots {
     need = spot.need() else continue
     is_conflict = not kinds.any(kind => accepts(need, kind))

@@ -2,8 +2,8 @@
 import fieldflow { Report, Request, Shape, Stage }
 import random
 import ./helpers { report_on }
-import ./model { Event, Outcome, Record, Sight, Value, run, states_of }
-import ./samples { Sample, fields, sample, some_input_fields }
+import ./model { Event, Outcome, Record, Sight, Value, all_kinds, run, states_of }
+import ./samples { Sample, fields, filtering_sample, sample, some_input_fields }
 import ./spots { Spot, spots_in }
 
 pub data Trial {
@@ -14,8 +14,10 @@ pub data Trial {
   routes: List<List<Event>>,
 }
 
-pub fn Trial.new(seed: u64, has_tests: Bool = true) -> Trial {
-  Sample { stages, request } = sample(seed, has_tests)
+pub fn Trial.new(seed: u64, has_tests: Bool = true) -> Trial { Trial.of(sample(seed, has_tests)) }
+
+fn Trial.of(chosen: Sample) -> Trial {
+  Sample { stages, request } = chosen
   report = report_on(stages, request)
   Trial { stages, request, report, routes: model.routes(stages, request, report.never_taken) }
 }
@@ -41,7 +43,7 @@ pub fn Trial.outcomes(self, inputs: [Record]) -> List<Outcome> {
   var found = List<Outcome>()
   for route in @routes {
     for input in inputs {
-      for pick in 0..3 { found.push(run(route, input, pick, Map())) }
+      for pick in 0..all_kinds.size { found.push(run(route, input, pick, Map())) }
     }
   }
 
@@ -73,6 +75,10 @@ pub fn Trial.used_values(self) -> Set<(Text, Text)> {
 // Some mistakes show in only one pipeline in hundreds, so a cheap test tries many for each seed.
 pub fn many_trials(seed: u64, has_tests: Bool = true) -> List<Trial> {
   List.filled_by(20, n => Trial(seed *% 20 +% u64(n), has_tests))
+}
+
+pub fn filtering_trials(seed: u64) -> List<Trial> {
+  List.filled_by(10, n => Trial.of(filtering_sample(seed *% 10 +% u64(n))))
 }
 
 // Like `many_trials`, but each report is asked for with a list of the input's fields.
