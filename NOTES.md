@@ -1,6 +1,6 @@
 # Notes
 ## Open questions about the spec
-None.
+- Should it be a fault if tests keep from a need every kind that it accepts, and nothing else limits the field? Say that one arm takes text, and the next takes anything and reads the field as text. There's no second need to conflict with, so the input is narrowed to text, and that arm is listed as never taken, with no fault.
 
 ## Rules that must always hold
 Those about the output speak of the records that come out.
@@ -23,7 +23,9 @@ Those about the output speak of the records that come out.
 - If some records skip a test, and reach the same need as those that its arm expects, that need may narrow the input. The arm may then be listed as never taken, with no fault.
 - What an arm that's never taken does to the tested field counts only within that arm. A field of the input that it renames to the tested one still has to suit the later needs.
 - If tests let nothing that a field can hold reach the end, the output schema calls it absent, and requiring it is no fault.
-- When two needs ask a field of the input for types with nothing in common, the schema keeps the earlier type, and the later need is at fault. That's so even if both are optional, on different arms, or past a null check.
+- When two needs ask a field of the input for types with nothing in common, the schema keeps the earlier type, and the later need is at fault. That's so even if both are optional, on different arms, or past a null check. The request is a need too.
+- A kind that tests keep from reaching a need doesn't count as one in common. It does count if an arm that expects it carries on to the need, or if a value that was tested arrives there written as that kind. An untested value from a step or another field doesn't make it count.
+- If tests keep from a need every kind that it accepts, it's at fault, and conflicts with whatever else limits that field of the input, even later. If nothing does, the input is narrowed so that its values don't go that way.
 - When several steps could cause the same fault, it names one of them. Of the tests on one route that expect a record, it names the last. A missing field is a fault at every site that requires it, once however many of a step's actions do.
 - The schemas describe the pipeline as declared, before any drops.
 - Wasted work still needs its fields, so they stay in the input schema and aren't dropped until it has run. A rename needs its field too.

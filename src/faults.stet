@@ -14,7 +14,7 @@ pub type Problem =
   | missing(Cause)
   | maybe_missing(Cause)
   | wrong_type(Type, Write)      // The type that's needed, and a write that doesn't fit it.
-  | conflict(Type, Limit)        // The type that's needed, and a limit that rules all of it out.
+  | conflict(Type, Limit)        // The type that's needed, and a limit that lets none of it arrive.
   | let_through(Type, Expected)  // The type that's needed, and what a test expects beyond it.
   | not_missing(Source)          // A value reaches a test whose arms take only a missing field.
 

@@ -11,6 +11,9 @@ pub data Requirement {
   is_required: Bool,
   narrowed_by: Site,
   must_be_missing: Bool = false,
+  // The type that keeps the field away from a need which accepts nothing that reaches it, and that
+  // need's site. It's only used if no other need limits the type, so that there's no conflict.
+  last_resort: (Type, Site)? = none,
 }
 
 // A field that's both required and unwanted is asked for, so the test is at fault.
@@ -33,17 +36,24 @@ fn Requirement.narrow(edit self, type: Type, site: Site) {
   }
 }
 
-// Narrows the type for a need that only these kinds reach, so all the others stay allowed.
-fn Requirement.narrow_among(edit self, reaching: Kinds, type: Type, site: Site) {
+// Narrows the type for a need beyond a test. It may only rule out the `open` kinds, which came by
+// arms that take anything. The `fixed` ones reach it too.
+fn Requirement.narrow_among(edit self, open: Kinds, fixed: Kinds, type: Type, site: Site) {
   claim every kind: Text {
-    if (old @type).allows(kind) and not reaching.has(kind) { @type.allows(kind) }
+    if (old @type).allows(kind) and not open.has(kind) { @type.allows(kind) }
   }
 
+  common = Kinds.of(@type.intersection(type) else return)
+  unfit = open.without(Kinds.of(type))
+  allowed =
+    Kinds.of(Type.anything()).without(unfit).to_type() else panic("every type allows a kind")
+
   // Allowing just the kinds that go elsewhere would hide a conflict.
-  if @type.intersection(type) is none { return }
-  unfit = reaching.without(Kinds.of(type))
-  allowed = Kinds.of(Type.anything()).without(unfit)
-  @narrow(allowed.to_type() else panic("every type allows a kind"), site)
+  if common.overlaps(open) or common.overlaps(fixed) {
+    @narrow(allowed, site)
+  } else if @last_resort is none {
+    @last_resort = (allowed, site)
+  }
 }
 
 pub spec fn demands(found: Map<Text, Requirement>, field: Text) -> Bool {
@@ -59,6 +69,12 @@ pub fn requirements(uses: [Use]) -> Map<Text, Requirement> {
 
   var found = Map<Text, Requirement>()
   for use in uses { carry_back(use, edit found) }
+  for _, edit requirement in found {
+    if requirement.type.is_anything() and requirement.last_resort is some((type, site)) {
+      requirement.narrow(type, site)
+    }
+  }
+
   found
 }
 
@@ -68,6 +84,7 @@ fn carry_back(use: Use, edit found: Map<Text, Requirement>) {
     demands(found, field) == (demands(old found, field) or use.relies_on(field))
   }
 
+  fixed = use.slot.fixed_kinds()
   for at, origin in use.slot.origins {
     invariant every name: Text {
       is_met = any done in use.slot.origins[..at] { done.input_field() == name }
@@ -76,7 +93,7 @@ fn carry_back(use: Use, edit found: Map<Text, Requirement>) {
 
     // The test's own need has already given the field a requirement.
     if origin is :tested(:input(tested), kinds) {
-      found[tested].narrow_among(kinds, use.need.type, use.site)
+      found[tested].narrow_among(kinds, fixed, use.need.type, use.site)
     }
 
     field = origin.input_field() else continue

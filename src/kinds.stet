@@ -25,6 +25,8 @@ pub fn Kinds.has(self, kind: Str) -> Bool { @listed.has(kind) != @is_all_but }
 
 pub fn Kinds.is_empty(self) -> Bool { not @is_all_but and @listed.is_empty() }
 
+pub fn Kinds.overlaps(self, other: Kinds) -> Bool { not @intersection(other).is_empty() }
+
 // The narrowest type that allows all of these, or none if there are none.
 pub fn Kinds.to_type(self) -> Type? {
   claim every kind: Text {

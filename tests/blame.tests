@@ -1,6 +1,6 @@
 // Checks on random pipelines that each fault blames the step or branch that really causes it.
 import fieldflow { Fault, Limit, Need, Point, Site, Source }
-import ./findings { Finding, findings, findings_at, findings_for_any_input }
+import ./findings { Finding, findings, findings_at, findings_for_any_input, narrowing_of }
 import ./model { Event, accepts, all_kinds, kinds_of }
 import ./spots { Spot, Visit, past_of }
 import ./trials { Trial, filtering_trials, many_trials }
@@ -38,9 +38,13 @@ fn explains(spot: Spot, spots: [Spot], fault: Fault, trial: Trial) -> Bool {
       needed == need.type and values.any(found => comes_from(found, :written(write)))
     }
     :conflict(needed, limit) => {
+      arriving = all_found.filter(found => {
+        found.state != "missing" and comes_from(found, :input(limit.input_field))
+      })
+
       needed == need.type
-        and values.any(found => comes_from(found, :input(limit.input_field)))
-        and not kinds_of(limit.type).any(kind => kinds_of(needed).has(kind))
+        and not arriving.is_empty()
+        and not arriving.any(found => accepts(need, found.state))
         and is_true(limit, spots)
     }
     :let_through(needed, expected) => {
@@ -92,19 +96,8 @@ fn turns_from(branch: Str, visit: Visit) -> List<(Text, Text)> {
 }
 
 // Whether the needs of the input's field leave just these kinds, and the limit's site was the last
-// to rule one out. A need that accepts none of them is passed over.
+// to rule one out.
 fn is_true(limit: Limit, spots: [Spot]) -> Bool {
-  var kinds = all_kinds.sorted(), last: Site? = none
-  for spot in spots {
-    need = spot.need() else continue
-    reaching = findings_for_any_input(spot.visits, need.field)
-      .filter(found => comes_from(found, :input(limit.input_field)))
-    wanted = kinds_of(need.type)
-    left = kinds.filter(kind => wanted.has(kind) or not reaching.any(found => found.state == kind))
-    if kinds.any(kind => wanted.has(kind)) and left.size < kinds.size {
-      (kinds, last) = (left, spot.site)
-    }
-  }
-
-  kinds == limit.type.kinds and last == limit.site
+  narrowing = narrowing_of(limit.input_field, spots)
+  narrowing.kinds.sorted() == limit.type.kinds and narrowing.last == limit.site
 }

@@ -61,3 +61,13 @@ test "a null from another source doesn't hide a conflict past a null check" {
   expect messages(report_on([branch("source", [], arms), reader("b", null.union(text))]).faults)
     == ["'b' needs x as null or text, but 'a' limits the input's x to int or null"]
 }
+
+test "a need that accepts nothing that can reach it conflicts with any limit, even a later one" {
+  (a, b) = (reader("a", text), reader("b", int))
+  expect messages(report_on([words_or_rest([], [a, b])]).faults)
+    == ["'a' needs x as text, but 'b' limits the input's x to int or text"]
+
+  alone = report_on([words_or_rest([], [a])])
+  expect alone.faults.is_empty() and listed(alone.input) == "x: text"
+  expect alone.never_taken.map(arm => "{arm}") == ["arm 'rest' of 't'"]
+}

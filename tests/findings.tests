@@ -1,7 +1,7 @@
 // The model's view of what one field may hold at the end of a route. Only the tests that its own
 // value has been through rule anything out. Like model.tests, it calls none of the analysis.
-import fieldflow { Cause, Schema, Write }
-import ./model { Event, Gate, kinds_of, states_of }
+import fieldflow { Cause, Schema, Site, Write }
+import ./model { Event, Gate, accepts, all_kinds, kinds_of, states_of }
 import ./spots { Past, Spot, Visit }
 
 pub data Finding {
@@ -89,4 +89,35 @@ pub fn Finding.input_field(self) -> Text? {
 pub fn Finding.cause(self) -> Cause? {
   if @past.source is :removed(cause) { return cause }
   if @state == "missing" { Cause.expected_missing(try @expected_by) } else { none }
+}
+
+// The kinds that the needs leave to a field of the input, and the last site to rule one out.
+pub data Narrowing { kinds: List<Text>, last: Site? }
+
+// A need is passed over if none of the kinds that are left both reaches it and suits it. The first
+// such need counts after all if no other rules anything out.
+pub fn narrowing_of(field: Str, spots: [Spot]) -> Narrowing {
+  var narrowing = Narrowing { kinds: all_kinds, last: none }, passed_over = List<Narrowing>()
+  for spot in spots {
+    need = spot.need() else continue
+    var open = Set<Text>(), reaching = Set<Text>()
+    for found in findings_for_any_input(spot.visits, need.field) {
+      is_from_input = found.input_field() is not none and found.expected_by is none
+      is_open = is_from_input and found.input_field() == field
+      if is_open { open.add(found.state) }
+      if is_open or (found.is_tested and not is_from_input) { reaching.add(found.state) }
+    }
+
+    wanted = kinds_of(need.type)
+    left = narrowing.kinds.filter(kind => wanted.has(kind) or not open.has(kind))
+    if left == narrowing.kinds { continue }
+    next = Narrowing { kinds: left, last: spot.site }
+    if left.any(kind => wanted.has(kind) and reaching.has(kind)) {
+      narrowing = next
+    } else {
+      passed_over.push(next)
+    }
+  }
+
+  if narrowing.last is none { passed_over.first() else narrowing } else { narrowing }
 }

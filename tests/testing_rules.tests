@@ -1,6 +1,6 @@
 // Checks the schemas, faults and untaken arms of random pipelines that have tests.
 import fieldflow { ArmName, Point }
-import ./findings { findings, findings_at, findings_for_any_input, may_pass }
+import ./findings { findings, findings_at, findings_for_any_input, may_pass, narrowing_of }
 import ./model { accepts, all_kinds, comes_out, points_in, states_of }
 import ./samples { fields }
 import ./spots { Spot }
@@ -88,23 +88,21 @@ test "the input rules out just what would meet a need badly without being expect
 }
 
 fn allowed_states(field: Str, spots: [Spot]) -> Set<Text> {
-  var kinds = all_kinds, is_required = false, is_unwanted = false
+  var is_required = false, is_unwanted = false
   for spot in spots {
     need = spot.need() else continue
-    is_conflict = not kinds.any(kind => accepts(need, kind))
     for found in findings_for_any_input(spot.visits, need.field) {
       if found.past.source != :input(field) or found.expected_by is not none { continue }
       if accepts(need, found.state) { continue }
       if found.state == "missing" {
         if spot.has_only_source(need.field, field) { is_required = true }
-      } else if need.must_be_missing {
-        if not found.is_tested { is_unwanted = true }
-      } else if found.past.write is none and not is_conflict {
-        kinds.retain(kind => kind != found.state)
+      } else if need.must_be_missing and not found.is_tested {
+        is_unwanted = true
       }
     }
   }
 
+  var kinds = narrowing_of(field, spots).kinds
   if is_required { return Set.of(kinds) }
   if is_unwanted { kinds.clear() }
   Set.of(kinds + ["missing"])
