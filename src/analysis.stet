@@ -9,6 +9,7 @@ import ./meaning { avoids, delivers, is_requested, meets_every_need, names, stra
 import ./pipeline { Pipeline, Point, Request, Stage, collect_fields, contains_test, position_of }
 import ./presence { earns_guarantees, is_indispensable }
 import ./report { Report }
+import ./routes { has_route }
 import ./schema { Schema }
 import ./trimming { Cut, can_be_cut, is_called_wasted }
 import ./waste { Waste, futile_lookups }
@@ -31,6 +32,9 @@ pub fn analyze(declared: Pipeline, request: Request, input_fields: [Text]) -> Re
 
   // Nor does any test find that it has no arm for a record.
   claim if result.faults.is_empty() { strands_nothing(declared.stages, request, result.input) }
+
+  // And some route reaches the end without entering an arm that's listed as never taken.
+  claim if result.faults.is_empty() { has_route(declared.stages, result.never_taken) }
 
   // No record enters an arm that's listed as never taken, even if there are faults.
   claim avoids(declared.stages, request, result.input, result.never_taken)
