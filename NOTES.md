@@ -13,6 +13,8 @@ Those about the output speak of the records that come out.
 6. Work that my requested output depends on is never called wasted. If it depends on a wasted rename removing a field, the report says which deletes to put in its place.
 7. If there are no faults, a record that fits the input schema finds an arm at every test, and never one that's listed as never taken.
 8. Listing my input's fields never changes the schemas, the faults, the wasted work or the arms that are never taken.
+9. If there are no faults, some route reaches the end without entering an arm that's listed as never taken.
+10. A pipeline that lets out a record which fits its input schema never gets the fault that no record can come out.
 
 ## Other rules
 - Fields are flat, and their names are compared exactly. "user.id" has nothing to do with "user".
@@ -22,7 +24,8 @@ Those about the output speak of the records that come out.
 - If a test's arms take only a missing field, the input schema calls that field absent. If something else requires or writes it, the test is at fault.
 - If some records skip a test, and reach the same need as those that its arm expects, that need may narrow the input. The arm may then be listed as never taken, with no fault.
 - What an arm that's never taken does to the tested field counts only within that arm. A field of the input that it renames to the tested one still has to suit the later needs.
-- If tests let nothing that a field can hold reach the end, the output schema calls it absent, and requiring it is no fault.
+- If tests let nothing that a field can hold reach the end, the output schema calls it absent, and requiring it is no fault by itself.
+- The fault that no record can come out is at the first stage that blocks every route. If that's a branch whose records all stop further in, it's in the first arm that may be taken and doesn't itself stop.
 - When two needs ask a field of the input for types with nothing in common, the schema keeps the earlier type, and the later need is at fault. That's so even if both are optional, on different arms, or past a null check. The request is a need too.
 - A kind that tests keep from reaching a need doesn't count as one in common. It does count if an arm that expects it carries on to the need, or if a value that was tested arrives there written as that kind. An untested value from a step or another field doesn't make it count.
 - If tests keep from a need every kind that it accepts, it's at fault, and conflicts with whatever else limits that field of the input, even later. If nothing does, the input is narrowed so that its values don't go that way.

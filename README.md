@@ -64,14 +64,19 @@ step("tax", [reads("country", text)]),
 Here the input's country is optional, and null or text. The output guarantees it as text.
 
 - A test needs what its arms take between them. Inside an arm and beyond it, the field holds only what could have entered, even after a rename. An output of "anything but null" is given as anything.
-- A need beyond an arm that takes anything limits only the kinds that come that way.
+- A need beyond an arm that takes anything limits only the kinds that come that way. Accepting a kind that can't reach it doesn't save it from a conflict: past a null check, int conflicts with null or text.
 - An arm that names kinds, or takes a missing field, says that you expect such records. If they go on to a need that they don't meet, that's a fault, unless something else keeps them out of the input. Without 'default', 'tax' has two.
-- An arm that nothing can enter is listed as never taken. That isn't a fault, and its needs and actions on other fields still count.
+- An arm that nothing can enter is listed as never taken. That isn't a fault by itself, and its needs and actions on other fields still count.
 
 **A test tells about its own field alone,** so a fault or an input requirement may still come from a route that no real record takes. If one test of coupon adds discount, and a second test of coupon reads it, then discount "may be missing". Test discount itself the second time.
 
 ### Stopping
 Add `stops: true` to an `arm` or a `when`, and a record leaves the whole pipeline once that arm's stages have run. The arm's needs count like any others, but it has no bearing on later stages or the output. The request doesn't apply to a stopped record, so a value that the arm sets and doesn't read is wasted. Inside the arm, only the fields that its branch mentions get drops and last points.
+
+If every route to the end goes through an arm that's never taken, and there's no other fault, the report has the one fault `:nothing_comes_out`. It's at a test that stops every record that reaches it, such as a filter on a name that an earlier step changed:
+```text
+'has_mail' tests mail and stops every record that reaches it: no record can come out
+```
 
 ## The report
 `analyze(pipeline, :only(needs))` asks for just those fields of the output. `:at_least(needs)` asks for those and all the rest, and `analyze(pipeline)` is short for `:at_least([])`.
@@ -79,7 +84,7 @@ Add `stops: true` to an `arm` or a `when`, and a record leaves the whole pipelin
 | Field | What it holds |
 |-|-|
 | `input`, `output` | Schemas. `shape(field)` is `:present(type)`, `:optional(type)` or `:absent`. A record may have other fields too. |
-| `faults` | Each has the `site` where a need may go unmet, the `field`, and a `problem` that names the step or branch behind it: `:missing`, `:maybe_missing`, `:wrong_type`, `:conflict`, `:let_through` (a test expects a kind that the need doesn't accept) or `:not_missing` (a value reaches a test that takes none). |
+| `faults` | Each has the `site` where a need may go unmet, the `field`, and a `problem` that names the step or branch behind it: `:missing`, `:maybe_missing`, `:wrong_type`, `:conflict`, `:let_through` (a test expects a kind that the need doesn't accept) or `:not_missing` (a value reaches a test that takes none). Or there's just one, `:nothing_comes_out`, which gives a test and its field. |
 | `waste` | Each has a `stage`, the index of its `action` (none for a branch), a `field` and a `reason`: `:unused`, `:feeds_only_waste` or `:already_gone`. `clears` has the fields to delete in a rename's place. Messages count actions from 1. |
 | `drops` | For each point, the fields that can be dropped there. A point is `:start`, `:after(step)` or `:entering(branch, arm)`. |
 | `last_needed` | For each field that's mentioned or dropped, the last points at which it's needed, including `:end` if it's requested and can come out. Each arm may have its own, and so may each value that the field holds. |

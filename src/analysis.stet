@@ -1,15 +1,18 @@
 // Runs the passes, and puts their findings together.
 import ./citations { Citation, declares, sets }
+import ./dead_end
 import ./demand { Demands, Drop }
 import ./faults
 import ./flow { Deletion, Flow, Trail }
 import ./input as inputs
 import ./liveness { may_drop, needed_at_start }
-import ./meaning { avoids, delivers, is_requested, meets_every_need, names, strands_nothing }
+import ./meaning {
+  avoids, delivers, is_requested, lets_nothing_out, meets_every_need, names, strands_nothing,
+}
 import ./pipeline { Pipeline, Point, Request, Stage, collect_fields, contains_test, position_of }
 import ./presence { earns_guarantees, is_indispensable }
 import ./report { Report }
-import ./routes { has_route }
+import ./routes { has_dead_end, has_route }
 import ./schema { Schema }
 import ./trimming { Cut, can_be_cut, is_called_wasted }
 import ./waste { Waste, futile_lookups }
@@ -28,13 +31,30 @@ pub fn analyze(declared: Pipeline, request: Request, input_fields: [Text]) -> Re
   claim earns_guarantees(declared.stages, request, result.input, result.output)
 
   // If there are no faults, no step, branch or request finds a field missing or of the wrong type.
-  claim if result.faults.is_empty() { meets_every_need(declared.stages, request, result.input) }
+  // That's also so if the only fault is that nothing comes out.
+  claim if result.has_no_unmet_need() { meets_every_need(declared.stages, request, result.input) }
 
   // Nor does any test find that it has no arm for a record.
-  claim if result.faults.is_empty() { strands_nothing(declared.stages, request, result.input) }
+  claim if result.has_no_unmet_need() { strands_nothing(declared.stages, request, result.input) }
 
-  // And some route reaches the end without entering an arm that's listed as never taken.
-  claim if result.faults.is_empty() { has_route(declared.stages, result.never_taken) }
+  // If there are no faults, some route reaches the end by no arm that's listed as never taken.
+  claim if result.faults.is_empty() { has_route(declared.stages, SpecSet.of(result.never_taken)) }
+
+  // A pipeline that lets out a record which fits its input schema is never said to let none out.
+  claim every fault in result.faults {
+    if fault.problem is :nothing_comes_out {
+      lets_nothing_out(declared.stages, request, result.input)
+    }
+  }
+
+  // That fault comes alone, only if there's no such route, and at a test that has no way on.
+  claim every fault in result.faults {
+    if fault.problem is :nothing_comes_out {
+      result.faults.size == 1
+        and not has_route(declared.stages, SpecSet.of(result.never_taken))
+        and has_dead_end(declared.stages, SpecSet.of(result.never_taken), fault)
+    }
+  }
 
   // No record enters an arm that's listed as never taken, even if there are faults.
   claim avoids(declared.stages, request, result.input, result.never_taken)
@@ -42,8 +62,8 @@ pub fn analyze(declared: Pipeline, request: Request, input_fields: [Text]) -> Re
   // A step that's blamed for a delete, a rename or writing a type does have such an action, and a
   // branch that's blamed for letting records through is a test.
   claim every fault in result.faults {
-    fault.problem is :conflict(_, _) | :not_missing(:input(_))
-      or declares(declared.stages, fault.problem.citation())
+    fault.problem is :conflict(_, _) | :not_missing(:input(_)) | :nothing_comes_out
+      or (fault.problem.citation() is some(cited) and declares(declared.stages, cited))
   }
 
   // No suggested drop alters the requested output, or anything that a step or a branch reads.
@@ -114,6 +134,12 @@ pub fn analyze(declared: Pipeline, request: Request, input_fields: [Text]) -> Re
   proof flow.met_uses_are_enough(stages, request, end, trail, fields, input)
   proof meaning.met_needs_strand_nothing(stages, request, input)
   proof flow.untaken_arms_are_avoided(stages, request, end, trail, fields, input, never_taken)
+  proof routes.records_need_a_route(stages, request, input, never_taken)
+
+  var all_faults = faults.find(trail.uses, input, requirements)
+  if all_faults.is_empty() and dead_end.find(declared.stages, never_taken) is some(fault) {
+    all_faults.push(fault)
+  }
 
   expected = expected_inputs(trail.deletions, input_fields)
   found = demand.find(declared, request, expected)
@@ -122,7 +148,7 @@ pub fn analyze(declared: Pipeline, request: Request, input_fields: [Text]) -> Re
   Report {
     input,
     output,
-    faults: faults.find(trail.uses, input, requirements),
+    faults: all_faults,
     waste: all_waste(trail, found.waste, declared),
     drops,
     last_needed: last_points(found.drops, request, output),

@@ -17,14 +17,16 @@ pub type Problem =
   | conflict(Type, Limit)        // The type that's needed, and a limit that lets none of it arrive.
   | let_through(Type, Expected)  // The type that's needed, and what a test expects beyond it.
   | not_missing(Source)          // A value reaches a test whose arms take only a missing field.
+  | nothing_comes_out            // A test stops every record, and no other route reaches the end.
 
-pub spec fn Problem.citation(self) -> Citation {
+pub spec fn Problem.citation(self) -> Citation? {
   match self {
     :missing(cause) | :maybe_missing(cause) => :cause(cause)
     :wrong_type(_, write) => :write(write)
     :conflict(_, limit) => :input(limit.input_field)
     :let_through(_, expected) => :test(expected.branch)
     :not_missing(source) => source.citation()
+    :nothing_comes_out => none
   }
 }
 
@@ -36,17 +38,22 @@ pub data Expected { branch: Text, type: Type }
 
 pub Fault is Shown {
   fn text(self) -> Text {
-    "{@site} needs {@field}" + match @problem {
-      :missing(cause) => ", which is missing: {cause}"
-      :maybe_missing(cause) => ", which may be missing: {cause}"
-      :wrong_type(needed, write) => " as {needed}, but '{write.step}' wrote it as {write.type}"
+    need = "{@site} needs {@field}"
+    match @problem {
+      :missing(cause) => "{need}, which is missing: {cause}"
+      :maybe_missing(cause) => "{need}, which may be missing: {cause}"
+      :wrong_type(needed, write) =>
+        "{need} as {needed}, but '{write.step}' wrote it as {write.type}"
       :conflict(needed, limit) => {
-        " as {needed}, but {limit.site} limits the input's {limit.input_field} to {limit.type}"
+        "{need} as {needed}, but {limit.site} limits the input's {limit.input_field} to {limit.type}"
       }
       :let_through(needed, expected) => {
-        " as {needed}, but '{expected.branch}' lets it through as {expected.type}"
+        "{need} as {needed}, but '{expected.branch}' lets it through as {expected.type}"
       }
-      :not_missing(source) => " to be missing, but {source}"
+      :not_missing(source) => "{need} to be missing, but {source}"
+      :nothing_comes_out => {
+        "{@site} tests {@field} and stops every record that reaches it: no record can come out"
+      }
     }
   }
 }
@@ -57,7 +64,7 @@ pub fn find(uses: [Use], input: Schema, requirements: Map<Text, Requirement>) ->
   }
 
   claim every fault in result {
-    any use in uses { use.slot.cites(fault.problem.citation()) }
+    fault.problem.citation() is some(cited) and any use in uses { use.slot.cites(cited) }
   }
 
   var faults = List<Fault>()
@@ -78,7 +85,7 @@ pub fn find(uses: [Use], input: Schema, requirements: Map<Text, Requirement>) ->
 
 fn problems(use: Use, input: Schema, requirements: Map<Text, Requirement>) -> List<Problem> {
   claim if result.is_empty() { use.is_met(input) }
-  claim every problem in result { use.slot.cites(problem.citation()) }
+  claim every problem in result { problem.citation() is some(cited) and use.slot.cites(cited) }
 
   var found = List<Problem>()
   for origin in use.slot.origins {

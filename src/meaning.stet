@@ -249,6 +249,17 @@ pub spec fn avoids(stages: [Stage], request: Request, input: Schema, arms: [ArmN
   }
 }
 
+// Whether no input that fits the schema comes out, on any route.
+pub spec fn lets_nothing_out(stages: [Stage], request: Request, input: Schema) -> Bool {
+  every record: Record {
+    every choices: Choices {
+      if choices.drops.is_empty() and fits(record, input) {
+        run(stages, request, record, choices).fate != :going
+      }
+    }
+  }
+}
+
 pub spec fn is_requested(field: Text, request: Request) -> Bool {
   match request {
     :only(needs) => any need in needs { need.field == field }

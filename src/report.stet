@@ -9,7 +9,8 @@ pub data Report {
   input: Schema,
   // What comes out for such an input, for each field that the pipeline or the request mentions.
   output: Schema,
-  // The needs that such an input may leave unmet, in the pipeline's order.
+  // The needs that such an input may leave unmet, in the pipeline's order. If there are none, but
+  // every route to the end has an arm that's never taken, that's the one fault.
   faults: List<Fault>,
   // The work that makes no difference to the requested output, in the pipeline's order.
   waste: List<Waste>,
@@ -20,6 +21,10 @@ pub data Report {
   last_needed: Map<Text, List<Point>>,
   // The arms of tests that nothing in their field can enter, in the pipeline's order.
   never_taken: List<ArmName> = [],
+}
+
+pub spec fn Report.has_no_unmet_need(self) -> Bool {
+  every fault in @faults { fault.problem is :nothing_comes_out }
 }
 
 pub spec fn Report.drops_at_start(self, field: Text) -> Bool {

@@ -1,19 +1,95 @@
 // Which routes through a pipeline are left if some of its tests' arms are closed. Nothing here is
 // compiled, or calls the analysis.
-import ./pipeline { Arm, ArmName, Branch, Stage }
+import ./faults { Fault }
+import ./meaning {
+  Choices, Record, State, avoids, enter, lets_nothing_out, look, reach, run, run_stage, run_stages,
+  taken_arm,
+}
+import ./pipeline { Arm, ArmName, Branch, Request, Stage }
+import ./schema { Schema }
+
+pub type Arms = SpecSet<ArmName>
 
 // Whether some route gets past the stages without entering a closed arm.
-pub spec fn has_route(stages: [Stage], closed: [ArmName]) -> Bool {
+pub spec fn has_route(stages: [Stage], closed: Arms) -> Bool {
   every stage in stages {
     if stage is :branch(branch) { branch_has_route(branch, closed) }
   }
 }
 
-pub spec fn branch_has_route(branch: Branch, closed: [ArmName]) -> Bool {
-  any arm in branch.arms { leads_on(branch, arm, closed) and has_route(arm.stages, closed) }
+pub spec fn branch_has_route(branch: Branch, closed: Arms) -> Bool {
+  any arm in branch.arms {
+    leads_on(branch, arm, closed) and has_route(arm.stages, closed)
+  }
 }
 
-pub spec fn leads_on(branch: Branch, arm: Arm, closed: [ArmName]) -> Bool {
-  is_closed = branch.is_test and closed.has(ArmName { branch: branch.name, arm: arm.name })
+pub spec fn leads_on(branch: Branch, arm: Arm, closed: Arms) -> Bool {
+  is_closed =
+    branch.tested_field() is not none and closed.has(ArmName { branch: branch.name, arm: arm.name })
   not arm.stops and not is_closed
+}
+
+// Whether the fault names a test and its field, where every arm of that test stops or is closed,
+// and no arm around it does or is.
+pub spec fn has_dead_end(stages: [Stage], closed: Arms, fault: Fault) -> Bool {
+  any stage in stages {
+    stage is :branch(branch) and branch_has_dead_end(branch, closed, fault)
+  }
+}
+
+pub spec fn branch_has_dead_end(branch: Branch, closed: Arms, fault: Fault) -> Bool {
+  is_named = fault.site == :stage(branch.name) and branch.tested_field() == fault.field
+  (is_named and every arm in branch.arms { not leads_on(branch, arm, closed) })
+    or any arm in branch.arms {
+      leads_on(branch, arm, closed) and has_dead_end(arm.stages, closed, fault)
+    }
+}
+
+// A record that comes out without entering a closed arm has found a route.
+pub proof fn records_need_a_route(
+  stages: [Stage],
+  request: Request,
+  input: Schema,
+  never_taken: [ArmName],
+) {
+  require avoids(stages, request, input, never_taken)
+
+  spec closed = SpecSet.of(never_taken)
+  claim has_route(stages, closed) or lets_nothing_out(stages, request, input)
+
+  prove every record: Record {
+    every choices: Choices {
+      if is_on_course(run(stages, request, record, choices), closed) { has_route(stages, closed) }
+    }
+  } by {
+    stages_have_route(stages, closed, choices, reach(:start, choices, State { record, sights: [] }))
+  }
+}
+
+spec fn is_on_course(state: State, closed: Arms) -> Bool {
+  state.fate == :going and every arm in state.test_arms { not closed.has(arm) }
+}
+
+proof fn stages_have_route(stages: [Stage], closed: Arms, choices: Choices, state: State) {
+  claim if is_on_course(run_stages(stages, choices, state), closed) {
+    is_on_course(state, closed) and has_route(stages, closed)
+  }
+
+  if not stages.is_empty() {
+    earlier = stages[..stages.size - 1]
+    stages_have_route(earlier, closed, choices, state)
+    stage_has_route(stages[stages.size - 1], closed, choices, run_stages(earlier, choices, state))
+  }
+}
+
+proof fn stage_has_route(stage: Stage, closed: Arms, choices: Choices, state: State) {
+  claim if is_on_course(run_stage(stage, choices, state), closed) {
+    is_on_course(state, closed) and if stage is :branch(branch) { branch_has_route(branch, closed) }
+  }
+
+  if stage is :branch(branch) and taken_arm(branch, choices, state.record) is some(at) {
+    arm = branch.arms[at]
+    entered = enter(branch, arm, choices, look(branch.needs, state))
+    stages_have_route(arm.stages, closed, choices, entered)
+  }
 }

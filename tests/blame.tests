@@ -9,7 +9,7 @@ test "each fault blames what the model finds behind it, and they come in order" 
   for trial in many_trials(seed) + filtering_trials(seed) {
     spots = trial.spots()
     var at = 0
-    for fault in trial.report.faults {
+    for fault in trial.unmet_needs() {
       while at < spots.size and not explains(spots[at], spots, fault, trial) { at += 1 }
       expect at < spots.size
     }
@@ -53,6 +53,7 @@ fn explains(spot: Spot, spots: [Spot], fault: Fault, trial: Trial) -> Bool {
         and kinds_of(expected.type).all(kind => passed.any(found => found.state == kind))
     }
     :not_missing(source) => need.must_be_missing and values.any(found => comes_from(found, source))
+    :nothing_comes_out => false
   }
 }
 

@@ -27,6 +27,7 @@ test "there's a fault exactly where some record goes wrong" (seed: u64) {
     :missing(_) | :maybe_missing(_) => "{fault.site} lacks {fault.field}"
     :wrong_type(_, _) | :conflict(_, _) | :let_through(_, _) | :not_missing(_) =>
       "{fault.site} can't use {fault.field}"
+    :nothing_comes_out => "{fault}"
   })
 
   expect Set.of(reported) == happened

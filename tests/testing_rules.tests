@@ -1,7 +1,7 @@
 // Checks the schemas, faults and untaken arms of random pipelines that have tests.
 import fieldflow { ArmName, Point }
 import ./findings { findings, findings_at, findings_for_any_input, may_pass, narrowing_of }
-import ./model { accepts, all_kinds, comes_out, points_in, states_of }
+import ./model { Event, accepts, all_kinds, comes_out, points_in, states_of }
 import ./samples { fields }
 import ./spots { Spot }
 import ./trials { Trial, filtering_trials, many_trials }
@@ -20,7 +20,7 @@ test "a real record comes out as promised, and enters no arm that's never taken"
 
 test "with no faults, a real record finds an arm at every test, and meets every need" (seed: u64) {
   trial = Trial(seed)
-  if not trial.report.faults.is_empty() { return }
+  if not trial.unmet_needs().is_empty() { return }
   real = trial.outcomes(trial.inputs()).filter(outcome => outcome.is_real or outcome.is_stranded)
   expect not real.is_empty()
   for outcome in real {
@@ -53,7 +53,7 @@ test "there's a fault exactly where its field's own tests let something wrong in
       }
     }
 
-    reported = trial.report.faults.map(fault => {
+    reported = trial.unmet_needs().map(fault => {
       ("{fault.site}", fault.field, fault.problem is :missing(_) | :maybe_missing(_))
     })
 
@@ -76,6 +76,26 @@ test "the arms that are never taken are those that nothing can enter, in order" 
     expect trial.report.never_taken.map((ArmName { branch, arm }) => Point.entering(branch, arm))
       == points_in(trial.stages).filter(point => is_entered.get(point) == false)
   }
+}
+
+test "if no route reaches the end, the fault is at a test that some route does reach" (seed: u64) {
+  for trial in many_trials(seed) + filtering_trials(seed) {
+    open = trial.routes.filter(route => not enters_any(route, trial.report.never_taken))
+    if not trial.unmet_needs().is_empty() or open.any(route => comes_out(route)) {
+      expect trial.report.faults == trial.unmet_needs()
+      continue
+    }
+
+    expect trial.report.faults.size == 1
+    fault = trial.report.faults[0]
+    expect open.flat_map(route => route).any(event => {
+      event is :pass(gate) and fault.site == :stage(gate.branch) and fault.field == gate.field
+    })
+  }
+}
+
+fn enters_any(route: [Event], arms: [ArmName]) -> Bool {
+  arms.any((ArmName { branch, arm }) => route.has(:reach(:entering(branch, arm))))
 }
 
 test "the input rules out just what would meet a need badly without being expected" (seed: u64) {

@@ -1,5 +1,5 @@
 // A random pipeline, its report, and all that the model needs to judge that report.
-import fieldflow { Report, Request, Shape, Stage }
+import fieldflow { Fault, Report, Request, Shape, Stage }
 import random
 import ./helpers { report_on }
 import ./model { Event, Outcome, Record, Sight, Value, all_kinds, run, states_of }
@@ -20,6 +20,11 @@ fn Trial.of(chosen: Sample) -> Trial {
   Sample { stages, request } = chosen
   report = report_on(stages, request)
   Trial { stages, request, report, routes: model.routes(stages, request, report.never_taken) }
+}
+
+// The faults, other than that nothing comes out.
+pub fn Trial.unmet_needs(self) -> List<Fault> {
+  @report.faults.filter(fault => fault.problem != :nothing_comes_out)
 }
 
 // Every input that fits the schema. Each also has a field that no step mentions.
