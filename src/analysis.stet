@@ -38,7 +38,7 @@ pub fn analyze(declared: Pipeline, request: Request, input_fields: [Text]) -> Re
   claim if result.has_no_unmet_need() { strands_nothing(declared.stages, request, result.input) }
 
   // If there are no faults, some route reaches the end by no arm that's listed as never taken.
-  claim if result.faults.is_empty() { has_route(declared.stages, SpecSet.of(result.never_taken)) }
+  claim if result.faults.is_empty() { has_route(declared.stages, Set.of(result.never_taken)) }
 
   // A pipeline that lets out a record which fits its input schema is never said to let none out.
   claim every fault in result.faults {
@@ -51,8 +51,8 @@ pub fn analyze(declared: Pipeline, request: Request, input_fields: [Text]) -> Re
   claim every fault in result.faults {
     if fault.problem is :nothing_comes_out {
       result.faults.size == 1
-        and not has_route(declared.stages, SpecSet.of(result.never_taken))
-        and has_dead_end(declared.stages, SpecSet.of(result.never_taken), fault)
+        and not has_route(declared.stages, Set.of(result.never_taken))
+        and has_dead_end(declared.stages, Set.of(result.never_taken), fault)
     }
   }
 
@@ -134,10 +134,12 @@ pub fn analyze(declared: Pipeline, request: Request, input_fields: [Text]) -> Re
   proof flow.met_uses_are_enough(stages, request, end, trail, fields, input)
   proof meaning.met_needs_strand_nothing(stages, request, input)
   proof flow.untaken_arms_are_avoided(stages, request, end, trail, fields, input, never_taken)
-  proof routes.records_need_a_route(stages, request, input, never_taken)
 
+  closed = Set.of(never_taken)
+  proof routes.records_need_a_route(stages, request, input, closed)
   var all_faults = faults.find(trail.uses, input, requirements)
-  if all_faults.is_empty() and dead_end.find(declared.stages, never_taken) is some(fault) {
+  prove all_faults.is_empty() or all_faults[0].problem is not :nothing_comes_out
+  if all_faults.is_empty() and dead_end.find(declared.stages, closed) is some(fault) {
     all_faults.push(fault)
   }
 

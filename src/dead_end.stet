@@ -3,46 +3,36 @@ import ./faults { Fault }
 import ./pipeline { ArmName, Branch, Stage }
 import ./routes { branch_has_dead_end, branch_has_route, has_dead_end, has_route }
 
-pub fn find(stages: [Stage], never_taken: [ArmName]) -> Fault? {
-  claim (result is none) == has_route(stages, SpecSet.of(never_taken))
-  claim if result is some(fault) {
-    fault.problem is :nothing_comes_out and has_dead_end(stages, SpecSet.of(never_taken), fault)
-  }
-
-  find_in_stages(stages, Set.of(never_taken))
-}
-
 // The first stage that blocks every route is blamed, since no record reaches the later ones.
-fn find_in_stages(stages: [Stage], closed: Set<ArmName>) -> Fault? {
-  claim (result is none) == has_route(stages, SpecSet.of(closed.keys()))
+pub fn find(stages: [Stage], never_taken: Set<ArmName>) -> Fault? {
+  claim (result is none) == has_route(stages, never_taken)
   claim if result is some(fault) {
-    fault.problem is :nothing_comes_out and has_dead_end(stages, SpecSet.of(closed.keys()), fault)
+    fault.problem is :nothing_comes_out and has_dead_end(stages, never_taken, fault)
   }
 
   for stage in stages {
     :branch(branch) = stage else continue
-    if find_in_branch(branch, closed) is some(fault) { return fault }
+    if find_in_branch(branch, never_taken) is some(fault) { return fault }
   }
 
   none
 }
 
-fn find_in_branch(branch: Branch, closed: Set<ArmName>) -> Fault? {
-  claim (result is none) == branch_has_route(branch, SpecSet.of(closed.keys()))
+fn find_in_branch(branch: Branch, never_taken: Set<ArmName>) -> Fault? {
+  claim (result is none) == branch_has_route(branch, never_taken)
   claim if result is some(fault) {
-    fault.problem is :nothing_comes_out
-      and branch_has_dead_end(branch, SpecSet.of(closed.keys()), fault)
+    fault.problem is :nothing_comes_out and branch_has_dead_end(branch, never_taken, fault)
   }
 
   tested = branch.tested_field()
   var first_inside: Fault? = none
   for arm in branch.arms {
     if arm.stops { continue }
-    if tested is not none and closed.has(ArmName { branch: branch.name, arm: arm.name }) {
+    if tested is not none and never_taken.has(ArmName { branch: branch.name, arm: arm.name }) {
       continue
     }
 
-    inside = find_in_stages(arm.stages, closed) else return none
+    inside = find(arm.stages, never_taken) else return none
     if first_inside is none { first_inside = inside }
   }
 

@@ -8,22 +8,20 @@ import ./meaning {
 import ./pipeline { Arm, ArmName, Branch, Request, Stage }
 import ./schema { Schema }
 
-pub type Arms = SpecSet<ArmName>
-
 // Whether some route gets past the stages without entering a closed arm.
-pub spec fn has_route(stages: [Stage], closed: Arms) -> Bool {
+pub spec fn has_route(stages: [Stage], closed: Set<ArmName>) -> Bool {
   every stage in stages {
     if stage is :branch(branch) { branch_has_route(branch, closed) }
   }
 }
 
-pub spec fn branch_has_route(branch: Branch, closed: Arms) -> Bool {
+pub spec fn branch_has_route(branch: Branch, closed: Set<ArmName>) -> Bool {
   any arm in branch.arms {
     leads_on(branch, arm, closed) and has_route(arm.stages, closed)
   }
 }
 
-pub spec fn leads_on(branch: Branch, arm: Arm, closed: Arms) -> Bool {
+pub spec fn leads_on(branch: Branch, arm: Arm, closed: Set<ArmName>) -> Bool {
   is_closed =
     branch.tested_field() is not none and closed.has(ArmName { branch: branch.name, arm: arm.name })
   not arm.stops and not is_closed
@@ -31,13 +29,13 @@ pub spec fn leads_on(branch: Branch, arm: Arm, closed: Arms) -> Bool {
 
 // Whether the fault names a test and its field, where every arm of that test stops or is closed,
 // and no arm around it does or is.
-pub spec fn has_dead_end(stages: [Stage], closed: Arms, fault: Fault) -> Bool {
+pub spec fn has_dead_end(stages: [Stage], closed: Set<ArmName>, fault: Fault) -> Bool {
   any stage in stages {
     stage is :branch(branch) and branch_has_dead_end(branch, closed, fault)
   }
 }
 
-pub spec fn branch_has_dead_end(branch: Branch, closed: Arms, fault: Fault) -> Bool {
+pub spec fn branch_has_dead_end(branch: Branch, closed: Set<ArmName>, fault: Fault) -> Bool {
   is_named = fault.site == :stage(branch.name) and branch.tested_field() == fault.field
   (is_named and every arm in branch.arms { not leads_on(branch, arm, closed) })
     or any arm in branch.arms {
@@ -50,11 +48,9 @@ pub proof fn records_need_a_route(
   stages: [Stage],
   request: Request,
   input: Schema,
-  never_taken: [ArmName],
+  closed: Set<ArmName>,
 ) {
-  require avoids(stages, request, input, never_taken)
-
-  spec closed = SpecSet.of(never_taken)
+  require avoids(stages, request, input, closed.keys())
   claim has_route(stages, closed) or lets_nothing_out(stages, request, input)
 
   prove every record: Record {
@@ -66,11 +62,11 @@ pub proof fn records_need_a_route(
   }
 }
 
-spec fn is_on_course(state: State, closed: Arms) -> Bool {
+spec fn is_on_course(state: State, closed: Set<ArmName>) -> Bool {
   state.fate == :going and every arm in state.test_arms { not closed.has(arm) }
 }
 
-proof fn stages_have_route(stages: [Stage], closed: Arms, choices: Choices, state: State) {
+proof fn stages_have_route(stages: [Stage], closed: Set<ArmName>, choices: Choices, state: State) {
   claim if is_on_course(run_stages(stages, choices, state), closed) {
     is_on_course(state, closed) and has_route(stages, closed)
   }
@@ -82,7 +78,7 @@ proof fn stages_have_route(stages: [Stage], closed: Arms, choices: Choices, stat
   }
 }
 
-proof fn stage_has_route(stage: Stage, closed: Arms, choices: Choices, state: State) {
+proof fn stage_has_route(stage: Stage, closed: Set<ArmName>, choices: Choices, state: State) {
   claim if is_on_course(run_stage(stage, choices, state), closed) {
     is_on_course(state, closed) and if stage is :branch(branch) { branch_has_route(branch, closed) }
   }
