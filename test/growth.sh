@@ -13,6 +13,9 @@ families() {
       done
     done
   done
+
+  echo ":side_by_side, :own_field, :in_a_row, :stop_own_kind"
+  echo ":side_by_side, :own_field, :by_kind, :read_any"
 }
 
 mkdir -p tmp

@@ -5,9 +5,9 @@ import fieldflow {
   reads, renames, step, when,
 }
 
-pub type Layout = in_a_row | each_optional | side_by_side | nested
+pub type Layout = in_a_row | each_optional | side_by_side | nested | by_kind
 pub type Source = own_field | own_type | own_arm | own_filter
-pub type Use = read_any | read_int | read_union | change | test_int
+pub type Use = read_any | read_int | read_union | change | test_int | stop_own_kind
 
 fn laid_out(layout: Layout, name: Str, stages: [Stage]) -> List<Stage> {
   match layout {
@@ -16,6 +16,10 @@ fn laid_out(layout: Layout, name: Str, stages: [Stage]) -> List<Stage> {
       branch("{name} {n}?", [], [arm("yes", [stages[n]]), arm("no", [])])
     })
     :side_by_side => [branch(name, [], List.filled_by(stages.size, n => arm("{n}", [stages[n]])))]
+    :by_kind => {
+      arms = List.filled_by(stages.size, n => when("{n}", :present(own_kind(n)), [stages[n]]))
+      [branch_on(name, "id", arms)]
+    }
     :nested => {
       var inner = List<Stage>()
       for n, stage in stages {
@@ -43,11 +47,14 @@ pub fn analyze_family(setters: Layout, source: Source, users: Layout, use: Use, 
     :read_int | :read_union => step("use {n}", [reads("id", union)])
     :change => step("use {n}", [changes("id", anything, int)])
     :test_int => test_for("use {n}", int, stops: false)
+    :stop_own_kind => test_for("use {n}", own_kind(n), stops: true)
   })
 
   stages = laid_out(setters, "set", setting) + laid_out(users, "use", using)
   analyze(Pipeline(stages)).faults.size
 }
+
+fn own_kind(n: Int) -> Type { Type.named("k{n}") }
 
 fn test_for(name: Str, type: Type, stops: Bool) -> Stage {
   branch_on(name, "id", [
