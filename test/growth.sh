@@ -8,14 +8,23 @@ families() {
     for source in own_field own_type own_arm own_filter; do
       for users in in_a_row each_optional side_by_side nested; do
         for use in read_any read_int read_union change test_int; do
-          echo ":$setters, :$source, :$users, :$use"
+          echo ":$setters, :$source, :$users, :$use, none"
         done
       done
     done
   done
 
-  echo ":side_by_side, :own_field, :in_a_row, :stop_own_kind"
-  echo ":side_by_side, :own_field, :by_kind, :read_any"
+  # Many fields of the input meet as many tested kinds. Asking for an int makes their types as wide.
+  echo ":side_by_side, :own_field, :by_kind, :read_any, none"
+  for source in own_field own_filtered_field; do
+    for users in in_a_row each_optional side_by_side nested by_kind; do
+      for use in stop_own_kind convert_own_kind; do
+        for wanted in anything int; do
+          echo ":side_by_side, :$source, :$users, :$use, $wanted"
+        done
+      done
+    done
+  done
 }
 
 mkdir -p tmp

@@ -1,13 +1,21 @@
 // Families of pipelines for test/growth.sh. In each, many stages set or test one field, and as many
 // use it.
 import fieldflow {
-  Action, Pipeline, Stage, Type, adds, analyze, anything, arm, branch, branch_on, changes, int,
-  reads, renames, step, when,
+  Action, Need, Pipeline, Stage, Type, adds, analyze, anything, arm, branch, branch_on, changes,
+  int, reads, renames, required, step, when,
 }
 
 pub type Layout = in_a_row | each_optional | side_by_side | nested | by_kind
-pub type Source = own_field | own_type | own_arm | own_filter
-pub type Use = read_any | read_int | read_union | change | test_int | stop_own_kind
+pub type Source = own_field | own_type | own_arm | own_filter | own_filtered_field
+
+pub type Use =
+  | read_any
+  | read_int
+  | read_union
+  | change
+  | test_int
+  | stop_own_kind
+  | convert_own_kind
 
 fn laid_out(layout: Layout, name: Str, stages: [Stage]) -> List<Stage> {
   match layout {
@@ -31,14 +39,25 @@ fn laid_out(layout: Layout, name: Str, stages: [Stage]) -> List<Stage> {
   }
 }
 
-// Returns the number of faults.
-pub fn analyze_family(setters: Layout, source: Source, users: Layout, use: Use, size: Size) -> Int {
+// Returns the number of faults. The request may require the field as some type.
+pub fn analyze_family(
+  setters: Layout,
+  source: Source,
+  users: Layout,
+  use: Use,
+  wanted: Type?,
+  size: Size,
+) -> Int {
   types = List.filled_by(size, n => Type.named("t{n}"))
   setting = List.filled_by(size, n => match source {
     :own_field => step("set {n}", [renames("f{n}", "id")])
     :own_type => step("set {n}", [adds("id", types[n])])
     :own_arm => test_for("set {n}", types[n], stops: false)
     :own_filter => test_for("set {n}", types[n], stops: true)
+    :own_filtered_field => branch_on("filter {n}", "f{n}", [
+      when("yes", :present(types[n]), [], stops: true),
+      when("no", :present(anything), [step("set {n}", [renames("f{n}", "id")])]),
+    ])
   })
 
   union = if use == :read_union { union_of(types) } else { int }
@@ -48,10 +67,15 @@ pub fn analyze_family(setters: Layout, source: Source, users: Layout, use: Use, 
     :change => step("use {n}", [changes("id", anything, int)])
     :test_int => test_for("use {n}", int, stops: false)
     :stop_own_kind => test_for("use {n}", own_kind(n), stops: true)
+    :convert_own_kind => branch_on("use {n}", "id", [
+      when("yes", :present(own_kind(n)), [step("convert {n}", [changes("id", own_kind(n), int)])]),
+      when("no", :present(anything), []),
+    ])
   })
 
   stages = laid_out(setters, "set", setting) + laid_out(users, "use", using)
-  analyze(Pipeline(stages)).faults.size
+  needs: List<Need> = if wanted is some(type) { [required("id", type)] } else { [] }
+  analyze(Pipeline(stages), :at_least(needs)).faults.size
 }
 
 fn own_kind(n: Int) -> Type { Type.named("k{n}") }
