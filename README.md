@@ -169,4 +169,18 @@ Examples test the functions that build declarations, the refusal of invalid pipe
 
 `analyze` isn't proved never to panic, and a few of its internal assumptions are checked at run time. Nesting has no limit of its own, so a million nested branches run out of stack.
 
-test/large.stet tries 100,000 steps, 100,000 branches in a row, 1,000 arms and 1,000 nested branches, each of which takes under a second. It tries the same sizes with tests and stops, where a row takes about twice as long, since tests need a second pass. A list adds time in step with its length, and 100,000 steps with 400,000 listed names take under a second. Time and memory can grow with the square of the nesting depth, with a branch's arms times its fields, and with a field's different sources times the stages that use it. So 2,000 sources and 2,000 readers take about 2 s and 1 GB. Each kind that tests single out of a field counts as a source, and 2,000 of those with as many readers take about 5 s and 2 GB. A wide union multiplies the time by its width. test/growth.sh checks how the work grows.
+## Cost
+test/large.stet tries 100,000 steps, 100,000 branches in a row, 1,000 arms and 1,000 nested branches, each of which takes about a second or less. It tries the same sizes with tests and stops, where a row takes about twice as long, since tests need a second pass. A list adds time in step with its length, and 100,000 steps with 400,000 listed names take under a second.
+
+Time and memory can grow with the square of the nesting depth, with a branch's arms times its fields, and with a field's different sources times the stages and arms that use it. So twice the sources and twice the uses are about four times the work, which test/growth.sh checks. The time can grow five or six times once a report needs hundreds of megabytes.
+
+| One field has | Time | Memory |
+|-|-|-|
+| 2,000 sources and 2,000 readers | 2 s | 1 GB |
+| 600 sources and 600 filters, each for its own kind | 1.5 s | 0.3 GB |
+| 1,000 sources and a test of 1,000 arms | 1.5 s | 0.3 GB |
+| 2,000 tests that each expect a kind and carry on, which count as sources, and 2,000 readers | 5 s | 1 GB |
+
+Two things cost more than that:
+- A wide union multiplies the time by its width.
+- Once tests have singled out many kinds of a field, a typed need or an ordinary branch that uses it may compare all those kinds for each source. Doubling all three then takes up to eight times as long. After the 600 sources and filters above, 600 readers add under a second, and 600 more filters that can each be skipped add about 5 s.

@@ -1,4 +1,5 @@
 // Runs the passes, and puts their findings together.
+import ./assumption { Assumption }
 import ./citations { Citation, declares, sets }
 import ./dead_end
 import ./demand { Demands, Drop }
@@ -122,7 +123,7 @@ pub fn analyze(declared: Pipeline, request: Request, input_fields: [Text]) -> Re
 
   // What enters a test's arms depends on the input's schema, which is only known now.
   if contains_test(declared.stages) {
-    trail = Trail { input, is_input_known: true }
+    trail = Trail { input: Assumption(input), is_input_known: true }
     end = go_forward(declared, request, edit trail)
   }
 

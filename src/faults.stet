@@ -89,9 +89,13 @@ fn problems(use: Use, input: Schema, requirements: Map<Text, Requirement>) -> Li
 
   var found = List<Problem>()
   for origin in use.slot.origins {
-    shape = origin.shape(input)
-    if use.need.is_required and shape is not :present(_) { found.push(absence(origin, use.slot)) }
+    if use.need.is_required and not origin.is_present(input) {
+      found.push(absence(origin, use.slot))
+    }
 
+    // A wide type is costly to work out, and can't be wrong for a need that accepts anything.
+    if use.need.type.is_anything() and not use.need.must_be_missing { continue }
+    shape = origin.shape(input)
     if shape.type() is some(type) and (use.need.must_be_missing or not type.fits(use.need.type)) {
       found.push(mismatch(origin, type, use.need, requirements))
     }

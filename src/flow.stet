@@ -2,6 +2,7 @@
 
 part flow_proofs, gap_proofs
 
+import ./assumption { Assumption }
 import ./citations { Citation, action_declares, declares, stage_declares }
 import ./intake { Intake, intakes_of }
 import ./meaning {
@@ -25,7 +26,7 @@ pub data Deletion { step: Text, action: Size, field: Text, slot: Slot }
 
 pub data Trail {
   // What the input is taken to fit. That only makes a difference to tests.
-  input: Schema = Schema {},
+  input: Assumption = Assumption(Schema {}),
   is_input_known: Bool = false,
   uses: List<Use> = [],
   deletions: List<Deletion> = [],

@@ -13,7 +13,7 @@ pub spec fn Flow.describes(self, scene: Scene, record: Record) -> Bool {
 
 // Whether the flow describes a record that's still going, and whose input is as the trail supposes.
 pub spec fn Flow.has_reached(self, trail: Trail, scene: Scene, state: State) -> Bool {
-  scene.suits(trail.input) and state.fate == :going and @describes(scene, state.record)
+  scene.suits(trail.input.schema) and state.fate == :going and @describes(scene, state.record)
 }
 
 pub spec fn Scene.suits(self, schema: Schema) -> Bool {
@@ -222,7 +222,7 @@ proof fn test_is_followed(
     other == field or identical(inside.slot(other), start.slot(other))
   }
 
-  require inside.slot(field).covers_part(start.slot(field), intake, trail.input)
+  require inside.slot(field).covers_part(start.slot(field), intake, trail.input.schema)
   require inside.slot(field).origins.is_empty()
     or trail.may_take(ArmName { branch: branch.name, arm: branch.arms[at].name })
   claim follows_entry(start, branch, at, inside, trail)
@@ -320,9 +320,9 @@ pub spec fn is_traced(
 ) -> Bool {
   follows_stages(Flow(), stages, end, trail)
     and (if has_test(stages) {
-      identical(trail.input, input)
+      identical(trail.input.schema, input)
     } else {
-      trail.input.fields.is_empty()
+      trail.input.schema.fields.is_empty()
     })
     and end.has_noted(request.needs(), trail.uses)
     and (every field: Text {

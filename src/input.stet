@@ -11,9 +11,11 @@ pub data Requirement {
   is_required: Bool,
   narrowed_by: Site,
   must_be_missing: Bool = false,
-  // The type that keeps the field away from a need which accepts nothing that reaches it, and that
-  // need's site. It's only used if no other need limits the type, so that there's no conflict.
-  last_resort: (Type, Site)? = none,
+  // The kinds that reach a need which accepts none of them, and that need's site. They're only
+  // ruled out if no other need limits the type, since there's then nothing to conflict with.
+  last_resort: (Kinds, Site)? = none,
+  // What the needs beyond tests have ruled out, so that one which adds nothing is quick to skip.
+  ruled_out: Kinds = Kinds(),
 }
 
 // A field that's both required and unwanted is asked for, so the test is at fault.
@@ -36,23 +38,26 @@ fn Requirement.narrow(edit self, type: Type, site: Site) {
   }
 }
 
+fn Requirement.rule_out(edit self, unfit: Kinds, site: Site) {
+  @narrow(unfit.complement().to_type() else panic("every type allows a kind"), site)
+  @ruled_out.add_all(unfit)
+}
+
 // Narrows the type for a need beyond a test. It may only rule out the `open` kinds, which came by
 // arms that take anything. The `fixed` ones reach it too.
-fn Requirement.narrow_among(edit self, open: Kinds, fixed: Kinds, type: Type, site: Site) {
+fn Requirement.narrow_among(edit self, open: Kinds, fixed: Kinds, accepted: Kinds, site: Site) {
   claim every kind: Text {
     if (old @type).allows(kind) and not open.has(kind) { @type.allows(kind) }
   }
 
-  common = Kinds.of(@type.intersection(type) else return)
-  unfit = open.without(Kinds.of(type))
-  allowed =
-    Kinds.of(Type.anything()).without(unfit).to_type() else panic("every type allows a kind")
+  unfit = open.without(accepted)
+  if unfit.without(@ruled_out).is_empty() { return }
 
   // Allowing just the kinds that go elsewhere would hide a conflict.
-  if common.overlaps(open) or common.overlaps(fixed) {
-    @narrow(allowed, site)
+  if accepted.intersection(open).meets(@type) or accepted.intersection(fixed).meets(@type) {
+    @rule_out(unfit, site)
   } else if @last_resort is none {
-    @last_resort = (allowed, site)
+    @last_resort = (unfit, site)
   }
 }
 
@@ -68,10 +73,14 @@ pub fn requirements(uses: [Use]) -> Map<Text, Requirement> {
   claim every field: Text { demands(result, field) == rely_on(uses, field) }
 
   var found = Map<Text, Requirement>()
-  for use in uses { carry_back(use, edit found) }
+  for use in uses {
+    carry_back(use, edit found)
+    carry_back_through_tests(use, edit found)
+  }
+
   for _, edit requirement in found {
-    if requirement.type.is_anything() and requirement.last_resort is some((type, site)) {
-      requirement.narrow(type, site)
+    if requirement.type.is_anything() and requirement.last_resort is some((unfit, site)) {
+      requirement.rule_out(unfit, site)
     }
   }
 
@@ -84,16 +93,10 @@ fn carry_back(use: Use, edit found: Map<Text, Requirement>) {
     demands(found, field) == (demands(old found, field) or use.relies_on(field))
   }
 
-  fixed = use.slot.fixed_kinds()
   for at, origin in use.slot.origins {
     invariant every name: Text {
       is_met = any done in use.slot.origins[..at] { done.input_field() == name }
       demands(found, name) == (demands(old found, name) or (is_met and use.relies_on(name)))
-    }
-
-    // The test's own need has already given the field a requirement.
-    if origin is :tested(:input(tested), kinds) {
-      found[tested].narrow_among(kinds, fixed, use.need.type, use.site)
     }
 
     field = origin.input_field() else continue
@@ -106,6 +109,22 @@ fn carry_back(use: Use, edit found: Map<Text, Requirement>) {
 
     // Asking the input for what only some arms produce would hide the mistake.
     if use.need.is_required and use.slot.split_by(field) is none { requirement.is_required = true }
+  }
+}
+
+fn carry_back_through_tests(use: Use, edit found: Map<Text, Requirement>) {
+  claim every field: Text {
+    found.has(field) == (old found).has(field)
+      and demands(found, field) == demands(old found, field)
+  }
+
+  if use.need.type.is_anything() { return }
+  if not use.slot.origins.any(origin => origin is :tested(:input(_), _)) { return }
+  (fixed, accepted) = (use.slot.fixed_kinds(), Kinds.of(use.need.type))
+  for origin in use.slot.origins {
+    // The test's own need has already given the field a requirement.
+    :tested(:input(field), open) = origin else continue
+    found[field].narrow_among(open, fixed, accepted, use.site)
   }
 }
 

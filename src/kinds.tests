@@ -4,7 +4,7 @@ const null = Type.named("null")
 fn all_but(type: Type) -> Kinds { Kinds.of(Type.anything()).without(Kinds.of(type)) }
 
 test "anything but null is given as anything" {
-  expect not all_but(null).has("null") and all_but(null).to_type() == Type.anything()
+  expect not all_but(null).meets(null) and all_but(null).to_type() == Type.anything()
 }
 
 test "kinds that can be listed make an exact type" {

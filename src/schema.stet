@@ -51,4 +51,4 @@ pub fn Schema.shape(self, field: Str) -> Shape {
 }
 
 // Whether every record that fits the schema has this field.
-pub fn Schema.guarantees(self, field: Str) -> Bool { @shape(field) is :present(_) }
+pub fn Schema.guarantees(self, field: Str) -> Bool { @fields.get(field) is some(:present(_)) }

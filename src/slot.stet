@@ -1,5 +1,6 @@
 // What a field may hold at some point in a pipeline, in terms of where it came from. That's known
 // before the input's schema is, and lets a need be traced back through renames to the input.
+import ./assumption { Assumption }
 import ./citations { Citation, is_about_test }
 import ./intake { Intake }
 import ./kinds { Kinds }
@@ -57,9 +58,8 @@ pub type Origin =
   | changed_input(Text, Write)  // A new value if the input had this field, and otherwise nothing.
   | written(Write)
   | removed(Cause)
-  // A value that a test has found to be there, and the kinds that are left. Those are shared,
-  // since every use of a field copies its origins.
-  | tested(Source, Frozen<Kinds>)
+  // A value that a test has found to be there, and the kinds that are left.
+  | tested(Source, Kinds)
 
 // Whether a field with this origin could hold the value, in a run that began with `input`.
 pub spec fn Origin.explains(self, input: Record, value: Value?) -> Bool {
@@ -109,7 +109,7 @@ pub fn Origin.changed(self, write: Write) -> Origin {
     :input(field) | :changed_input(field, _) => :changed_input(field, write)
     :written(_) => :written(write)
     :removed(_) => self
-    :tested(_, _) => :tested(:written(write), Frozen.of(Kinds.of(write.type)))
+    :tested(_, _) => :tested(:written(write), Kinds.of(write.type))
   }
 }
 
@@ -131,6 +131,15 @@ pub fn Origin.shape(self, input: Schema) -> Shape {
   }
 }
 
+// Unlike `shape`, this costs the same however wide the type is.
+pub fn Origin.is_present(self, input: Schema) -> Bool {
+  match self {
+    :input(field) | :changed_input(field, _) => input.guarantees(field)
+    :written(_) | :tested(_, _) => true
+    :removed(_) => false
+  }
+}
+
 spec fn Origin.cites_only(self, whole: Origin, branch: Text) -> Bool {
   every citation: Citation {
     if @cites(citation) { whole.cites(citation) or is_about_test(citation, branch) }
@@ -146,7 +155,7 @@ fn Origin.entering_missing(self, intake: Intake, branch: Str, input: Schema) -> 
 
   claim if result is some(part) { part.cites_only(self, branch) }
 
-  if not intake.has_missing or @shape(input) is :present(_) { return none }
+  if not intake.has_missing or @is_present(input) { return none }
   if self is :removed(:deleted(_, _) | :renamed(_, _, _)) {
     self
   } else {
@@ -155,11 +164,11 @@ fn Origin.entering_missing(self, intake: Intake, branch: Str, input: Schema) -> 
 }
 
 // The part that enters it as a value.
-fn Origin.entering_present(self, intake: Intake, branch: Str, input: Schema) -> Origin? {
+fn Origin.entering_present(self, intake: Intake, branch: Str, input: Assumption) -> Origin? {
   claim result is none or result is some(:tested(_, _))
   claim every record: Record {
     every value: Value {
-      if fits(record, input) and @explains(record, value) and intake.has(value) {
+      if fits(record, input.schema) and @explains(record, value) and intake.has(value) {
         result is some(part) and part.explains(record, value)
       }
     }
@@ -167,15 +176,17 @@ fn Origin.entering_present(self, intake: Intake, branch: Str, input: Schema) -> 
 
   claim if result is some(part) { part.cites_only(self, branch) }
 
-  kinds = match self {
-    :tested(_, left) => left.intersection(intake.kinds)
-    else => Kinds.in_shape(@shape(input)).intersection(intake.kinds)
+  held = match self {
+    :tested(_, left) => left
+    :input(field) => input.kinds_of(field)
+    else => Kinds.in_shape(@shape(input.schema))
   }
 
+  kinds = held.intersection(intake.kinds)
   if kinds.is_empty() { return none }
   source = try @source()
   is_expected = intake.names_kinds and source is not :written(_)
-  Origin.tested(if is_expected { :expected(branch) } else { source }, Frozen.of(kinds))
+  Origin.tested(if is_expected { :expected(branch) } else { source }, kinds)
 }
 
 // What two origins share if they differ only in which step they name.
@@ -371,8 +382,8 @@ pub fn Slot.shape(self, input: Schema) -> Shape {
 }
 
 // What a tested field holds at the start of one arm, for an input that fits the schema.
-pub fn Slot.entering(self, intake: Intake, branch: Str, input: Schema) -> Slot {
-  claim result.covers_part(self, intake, input)
+pub fn Slot.entering(self, intake: Intake, branch: Str, input: Assumption) -> Slot {
+  claim result.covers_part(self, intake, input.schema)
   claim every citation: Citation {
     if result.cites(citation) { @cites(citation) or is_about_test(citation, branch) }
   }
@@ -380,7 +391,7 @@ pub fn Slot.entering(self, intake: Intake, branch: Str, input: Schema) -> Slot {
   claim result.is_settled()
   claim every field: Text { result.is_gone_without(field) == @is_gone_without(field) }
 
-  origins = @origins.filter_map(origin => origin.entering_missing(intake, branch, input))
+  origins = @origins.filter_map(origin => origin.entering_missing(intake, branch, input.schema))
     + @origins.filter_map(origin => origin.entering_present(intake, branch, input))
   Slot { origins, tested_supply: @tested_supply.with_origins(@origins) }
 }
@@ -481,7 +492,7 @@ fn Pool.origins(self) -> List<Origin> {
 
   claim every origin in result { origin is :tested(source, _) and @by_source.has(source) }
 
-  @by_source.map((source, kinds) => Origin.tested(source, Frozen.of(kinds)))
+  @by_source.map((source, kinds) => Origin.tested(source, kinds))
 }
 
 fn joined_tested(ends: [Slot]) -> List<Origin> {

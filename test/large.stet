@@ -1,15 +1,25 @@
 // Analyzes very long, wide and deep pipelines in a built program, and prints how long each took.
 import fieldflow {
-  Pipeline, Report, Stage, Type, adds, analyze, anything, arm, branch, branch_on, changes, int,
-  null, reads, reads_if_present, renames, required, step, when,
+  Need, Pipeline, Report, Stage, Type, adds, analyze, anything, arm, branch, branch_on, changes,
+  int, null, reads, reads_if_present, renames, required, step, when,
 }
 
 fn timed(title: Str, take stages: List<Stage>, wanted: Str, input_fields: [Text] = []) -> Report {
+  report = timed_for(title, stages, required(wanted, int), input_fields)
+  check(report.output.shape(wanted) == :present(int))
+  report
+}
+
+fn timed_for(
+  title: Str,
+  take stages: List<Stage>,
+  need: Need,
+  input_fields: [Text] = [],
+) -> Report {
   started = Clock.monotonic()
-  report = analyze(Pipeline(stages), :only([required(wanted, int)]), input_fields)
+  report = analyze(Pipeline(stages), :only([need]), input_fields)
   Console.print("{title}: {(Clock.monotonic() - started).ms()} ms")
   check(report.faults.is_empty() and report.waste.is_empty())
-  check(report.output.shape(wanted) == :present(int))
   report
 }
 
@@ -37,10 +47,14 @@ fn many_branches(count: Int) {
   check(report.input.fields.size == count + 1 and report.drops.size == 2 * count)
 }
 
+fn sources_of_id(count: Int) -> Stage {
+  arms = List.filled_by(count, n => arm("a{n}", [step("s{n}", [renames("f{n}", "id")])]))
+  branch("source", [], arms)
+}
+
 // Each arm can drop every other arm's field, so the report itself is quadratic.
 fn many_arms(count: Int) {
-  arms = List.filled_by(count, n => arm("a{n}", [step("s{n}", [renames("f{n}", "id")])]))
-  report = timed("{count} arms", [branch("source", [], arms)], "id")
+  report = timed("{count} arms", [sources_of_id(count)], "id")
   check(report.drops.size == count and report.drops.all((_, fields) => fields.size == count - 1))
 }
 
@@ -112,6 +126,26 @@ fn deep_tests(depth: Int) {
   check(report.input.shape("id") is :present(type) and type.kinds.size == depth + 1)
 }
 
+fn many_sources_and_filters(count: Int) {
+  filters = List.filled_by(count, n => {
+    reject = when("yes", :present(Type.named("k{n}")), [], stops: true)
+    branch_on("b{n}", "id", [reject, when("no", :present(copy anything), [])])
+  })
+
+  stages = [sources_of_id(count)] + filters
+  report = timed_for("{count} sources and filters", stages, required("id"))
+  check(report.never_taken.is_empty() and report.input.fields.size == count)
+  check(report.input.fields.all((_, shape) => shape is :present(type) and type.is_anything()))
+}
+
+fn many_sources_and_kinds(count: Int) {
+  arms = List.filled_by(count, n => when("a{n}", :present(Type.named("k{n}")), []))
+  stages: List<Stage> = [sources_of_id(count), branch_on("kind", "id", arms)]
+  report = timed_for("{count} sources and arms of a test", stages, required("id"))
+  check(report.never_taken.is_empty() and report.input.fields.size == count)
+  check(report.input.fields.all((_, shape) => shape is :present(type) and type.kinds.size == count))
+}
+
 // For each step, the list has a field that it overwrites and one that nothing mentions, twice over.
 fn wide_input(count: Int) {
   stages = List.filled_by(count, n => step("s{n}", [reads("f{n}", int), adds("f{n + 1}", int)]))
@@ -131,5 +165,7 @@ fn main() {
   many_tests_of_one_field(100_000)
   many_kinds(1000)
   deep_tests(1000)
+  many_sources_and_filters(600)
+  many_sources_and_kinds(1000)
   wide_input(100_000)
 }
