@@ -45,6 +45,14 @@ price can go after 'total'
 
 `reads_if_present`, `changes_if_present` and `renames_if_present` accept a missing field. It stays missing, and after such a rename, `to` is missing too.
 
+**Don't use `renames_if_present` to accept an old name beside a new one.** `renames_if_present("mail", "email")` declares that the email which came in is always replaced or removed. So if you list email among your input's fields, the report suggests dropping it at the start. If your real step leaves email alone where there's no mail, that drop loses addresses. Declare such a step with a test, and neither field is dropped at the start:
+```stet
+branch_on("has_mail", "mail", [
+  when("no", :absent, []),
+  when("yes", :present(anything), [step("tidy", [renames("mail", "email")])]),
+]),
+```
+
 `branch(name, needs, arms)` reads some fields, and sends the record down exactly one `arm(name, stages)`. Each need is `required(field, type)` or `optional(field, type)`. Branches can nest. Their conditions aren't known, so any record may take any arm.
 
 A type is `bool`, `int`, `float`, `null`, `text`, `anything`, one of your own such as `Type.named("money")`, or a union such as `int.union(text)`.

@@ -119,7 +119,8 @@ pub fn changes_if_present(field: Str, from: Type, to: Type) -> Action {
 // Moves a field to a new name, replacing whatever was there.
 pub fn renames(from: Str, to: Str) -> Action { :rename(required(from), to) }
 
-// Like `renames`, but if `from` is missing, then `to` is missing afterward too.
+// Like `renames`, but if `from` is missing, then `to` is missing afterward too. So the report may
+// suggest dropping the old `to`. If your step keeps it, test `from` and rename it in one arm.
 pub fn renames_if_present(from: Str, to: Str) -> Action { :rename(optional(from), to) }
 
 // Removes a field if it's there.

@@ -115,3 +115,18 @@ test "analyze can still be stored as a function of a pipeline and a request" {
   checker = Checker { check: analyze }
   expect checker.check(Pipeline([total()]), :only([])) == report_on([total()], :only([]))
 }
+
+test "a test accepts either name, but a rename if present never needs the new one" {
+  columns: List<Text> = ["mail", "email"]
+  either_name = branch_on("has_mail", "mail", [
+    when("no", :absent, []),
+    when("yes", :present(anything), [step("tidy", [renames("mail", "email")])]),
+  ])
+
+  report = report_on([either_name], input_fields: columns)
+  expect report.faults.is_empty() and not report.drops.has(:start)
+  expect report.input.fields["mail"] == :optional(anything)
+
+  tidy = step("tidy", [renames_if_present("mail", "email")])
+  expect report_on([tidy], input_fields: columns).drops[:start] == ["email"]
+}
