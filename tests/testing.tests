@@ -2,7 +2,7 @@
 import ./helpers { drops_in, listed, messages, report_on }
 import fieldflow {
   ArmName, Shape, Stage, Type, adds, anything, arm, bool, branch, branch_on, changes, deletes, int,
-  null, reads, renames, required, step, text, when,
+  null, reads, reads_if_present, renames, required, step, text, when,
 }
 
 const money = Type.named("money")
@@ -192,6 +192,25 @@ test "what an arm that's never taken does to the tested field goes no further" {
   first = step("first", [each(reads("a", int), adds("a", int))])
   report = report_on([first, branch_on("t", "a", arms), step("use", [reads("a", int)])])
   expect report.faults.is_empty() and report.output.shape("a") == :present(int)
+}
+
+test "an arm that's never taken still counts as one that produces the field" {
+  defaulting = branch_on("t", "x", [
+    when("missing", :absent, [], stops: true),
+    when("null", :present(null), [step("default", [adds("x", text)])]),
+    when("value", :present(anything), []),
+  ])
+
+  report = report_on([
+    step("check", [reads_if_present("x", text)]),
+    branch("source", [], [arm("batch", []), arm("web", [defaulting])]),
+    step("use", [reads("x", text)]),
+  ])
+
+  expect listed(report.input) == "x: text (optional)" and report.output == report.input
+  expect report.never_taken == [ArmName { branch: "t", arm: "null" }]
+  expect messages(report.faults)
+    == ["'use' needs x, which may be missing: not every arm of 'source' is sure to produce it"]
 }
 
 test "the summary shows the arms that are never taken, but only if there are some" {
