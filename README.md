@@ -127,7 +127,7 @@ Nothing mentions notes or photo, and the old total is overwritten before anythin
 ## What's proved
 These hold for every pipeline and every route through its branches, tests and stops, with or without a list of input fields, provided that your steps do what you declared. Those about the output speak of the records that come out. The claims are in src/analysis.stet and proved.stet, and src/meaning.stet defines a run.
 
-Several of them cover only the records that fit the input schema. It isn't proved that this schema allows every type that it should, or that any record comes out. So even if there are no faults, check that `input` suits your data, and that `never_taken` has no arm that you rely on.
+Several of them cover only the records that fit the input schema. It isn't proved that this schema allows every type that it should, or that any real record takes a route that reaches the end. So even if there are no faults, check that `input` suits your data, and that `never_taken` has no arm that you rely on.
 
 **Schemas**
 - If a record fits the input schema and comes out with no fields dropped, it fits the output schema, even if the report has faults.
@@ -136,7 +136,10 @@ Several of them cover only the records that fit the input schema. It isn't prove
 
 **Faults**
 - If there are none, a record that fits the input schema never reaches a step, a branch or the output with a required field missing, or with a field of the wrong type for what reads it. It also finds an arm at every test.
-- A step that's blamed for a delete, a rename or writing a type does have such an action, and a branch that's blamed for letting records through is a test. That each fault can happen, and blames the right step or branch, is only tested.
+- If there are none, some route reaches the end without entering a test's arm that's in `never_taken` (src/routes.stet).
+- A pipeline that lets out a record which fits its input schema never gets `:nothing_comes_out`.
+- That fault is only given if there's no such route, and is then the only one. It names a test and its field. Each arm of that test stops or is never taken, and the test isn't inside such an arm.
+- A step that's blamed for a delete, a rename or writing a type does have such an action, and a branch that's blamed for letting records through is a test. That each of the other faults can happen, and blames the right step or branch, is only tested.
 
 **Arms that are never taken**
 - A record that fits the input schema never enters an arm in `never_taken`, even if the report has faults.
@@ -164,7 +167,9 @@ These are tested on small random pipelines, against a model that follows every r
 
 - The input schema lists just the fields that something may read, with no needless limit on a type. It isn't narrowed to hide a record that an arm expects. The output schema allows nothing that can't come out, apart from giving "anything but" as anything, and a field that tests let nothing out of as absent.
 - `never_taken` leaves out no arm, and is in the pipeline's order.
-- Every fault happens to some record on some route, and blames a step or branch that causes it. A conflict blames the last site that narrowed the type.
+- Every fault about a need happens to some record on some route, and blames a step or branch that causes it. A conflict blames the last site that narrowed the type.
+- Letting a read or the request accept a kind that can't reach it changes neither the schemas nor where the faults are.
+- Some route reaches the test that `:nothing_comes_out` names, without entering an arm that's never taken.
 - `drops` and `last_needed` leave out no point, and no drop could come one point sooner.
 - A list's drops follow the others at the start, in the list's order. The start comes first among a field's last points, and a list leaves the other drops and last points as they were.
 - All wasted values are found, including those that only feed other wasted values. One that only feeds a step's `:already_gone` change isn't. None is called wasted wrongly if a step lists a read after the value that uses it.
