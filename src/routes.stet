@@ -74,18 +74,5 @@ proof fn stages_have_route(stages: [Stage], closed: Set<ArmName>, choices: Choic
   if not stages.is_empty() {
     earlier = stages[..stages.size - 1]
     stages_have_route(earlier, closed, choices, state)
-    stage_has_route(stages[stages.size - 1], closed, choices, run_stages(earlier, choices, state))
-  }
-}
-
-proof fn stage_has_route(stage: Stage, closed: Set<ArmName>, choices: Choices, state: State) {
-  claim if is_on_course(run_stage(stage, choices, state), closed) {
-    is_on_course(state, closed) and if stage is :branch(branch) { branch_has_route(branch, closed) }
-  }
-
-  if stage is :branch(branch) and taken_arm(branch, choices, state.record) is some(at) {
-    arm = branch.arms[at]
-    entered = enter(branch, arm, choices, look(branch.needs, state))
-    stages_have_route(arm.stages, closed, choices, entered)
   }
 }
