@@ -192,7 +192,7 @@ Time and memory can grow with the square of the nesting depth, with a branch's a
 | 2,000 sources and 2,000 readers | 2 s | 1 GB |
 | 600 sources and 600 filters, each for its own kind | 1.5 s | 0.3 GB |
 | 1,000 sources and a test of 1,000 arms | 1.5 s | 0.3 GB |
-| 2,000 tests that each expect a kind and carry on, which count as sources, and 2,000 readers | 5 s | 1 GB |
+| 2,000 tests that each expect a kind and carry on, which count as sources, and 2,000 readers | 5 s | 0.7 GB |
 
 Two things cost more than that:
 - A wide union multiplies the time by its width.

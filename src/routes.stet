@@ -1,10 +1,7 @@
 // Which routes through a pipeline are left if some of its tests' arms are closed. Nothing here is
 // compiled, or calls the analysis.
 import ./faults { Fault }
-import ./meaning {
-  Choices, Record, State, avoids, enter, lets_nothing_out, look, reach, run, run_stage, run_stages,
-  taken_arm,
-}
+import ./meaning { Choices, Record, State, avoids, lets_nothing_out, reach, run, run_stages }
 import ./pipeline { Arm, ArmName, Branch, Request, Stage }
 import ./schema { Schema }
 
