@@ -1,4 +1,4 @@
-import ./helpers { drops_in, either, report_on, sometimes }
+import ../helpers { drops_in, either, report_on, sometimes }
 import fieldflow {
   adds, arm, branch, deletes, int, reads, reads_if_present, renames, required, step,
 }

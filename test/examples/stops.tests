@@ -1,4 +1,4 @@
-import ./helpers { drops_in, listed, messages, report_on }
+import ../helpers { drops_in, listed, messages, report_on }
 import fieldflow {
   Action, Stage, Type, adds, arm, branch, deletes, int, reads, required, step, text,
 }

@@ -1,5 +1,5 @@
 // Needs that conflict beyond a test, where only some kinds can reach them.
-import ./helpers { listed, messages, null_check, report_on }
+import ../helpers { listed, messages, null_check, report_on }
 import fieldflow {
   Stage, Type, adds, anything, arm, branch, branch_on, changes, int, null, reads, renames, required,
   step, text, when,

@@ -1,9 +1,9 @@
 // Checks the schemas, faults and untaken arms of random pipelines that have tests.
 import fieldflow { ArmName, Point }
-import ./findings { findings, findings_at, findings_for_any_input, may_pass, narrowing_of }
-import ./model { Event, accepts, all_kinds, comes_out, points_in, states_of }
+import ../model/findings { findings, findings_at, findings_for_any_input, may_pass, narrowing_of }
+import ../model/model { Event, accepts, all_kinds, comes_out, points_in, states_of }
 import ./samples { fields }
-import ./spots { Spot }
+import ../model/spots { Spot }
 import ./trials { Trial, filtering_trials, many_trials }
 
 test "a real record comes out as promised, and enters no arm that's never taken" (seed: u64) {

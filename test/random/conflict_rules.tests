@@ -1,7 +1,7 @@
 // Checks on random pipelines that a need is judged only by what can reach it.
 import fieldflow { Fault, Report, Site, Stage, Type, reads, required, step }
-import ./findings { findings_for_any_input }
-import ./helpers { report_on }
+import ../model/findings { findings_for_any_input }
+import ../helpers { report_on }
 import ./trials { Trial, filtering_trials }
 
 test "accepting a kind that can't reach a need changes no schema and no fault" (seed: u64) {

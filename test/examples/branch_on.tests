@@ -1,5 +1,5 @@
 // Examples of branches that test a field.
-import ./helpers { drops_in, listed, messages, report_on }
+import ../helpers { drops_in, listed, messages, report_on }
 import fieldflow {
   ArmName, Shape, Stage, Type, adds, anything, arm, bool, branch, branch_on, changes, deletes, int,
   null, reads, reads_if_present, renames, required, step, text, when,

@@ -1,8 +1,8 @@
 // Checks on random pipelines that each fault blames the step or branch that really causes it.
 import fieldflow { Fault, Limit, Need, Point, Site, Source }
-import ./findings { Finding, findings, findings_at, findings_for_any_input, narrowing_of }
-import ./model { Event, accepts, kinds_of }
-import ./spots { Spot, Visit, past_of }
+import ../model/findings { Finding, findings, findings_at, findings_for_any_input, narrowing_of }
+import ../model/model { Event, accepts, kinds_of }
+import ../model/spots { Spot, Visit, past_of }
 import ./trials { Trial, filtering_trials, many_trials }
 
 test "each fault blames what the model finds behind it, and they come in order" (seed: u64) {

@@ -1,5 +1,5 @@
 // Examples of listing the input's fields.
-import ./helpers { drops_in, listed, report_on }
+import ../helpers { drops_in, listed, report_on }
 import fieldflow {
   Pipeline, Report, Request, Stage, Type, adds, analyze, anything, arm, branch, branch_on, deletes,
   int, optional, reads, reads_if_present, renames, renames_if_present, required, step, text, when,

@@ -1,6 +1,6 @@
 // Checks reports on random pipelines against what really happens to records in the model. Where a
 // report is only exact if any record may take any arm, testing_rules.tests has the rule for tests.
-import ./model { Record, all_kinds, comes_out, is_read, run, states_of, wants_all }
+import ../model/model { Record, all_kinds, comes_out, is_read, run, states_of, wants_all }
 import ./samples { fields }
 import ./trials { Trial, listed_trials, many_trials, with_field }
 

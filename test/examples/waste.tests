@@ -1,4 +1,4 @@
-import ./helpers { either, report_on, sometimes }
+import ../helpers { either, report_on, sometimes }
 import fieldflow {
   Request, Stage, adds, arm, branch, changes, deletes, int, optional, reads, reads_if_present,
   renames, renames_if_present, required, step,

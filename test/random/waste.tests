@@ -1,9 +1,9 @@
 // Checks on random pipelines that the report lists just the work that makes no difference.
 import fieldflow { Action, Reason, Request, Step, Waste }
-import ./findings { findings_at }
-import ./model { Event, Outcome, Sight, is_noticed, is_read, run, target_of, wants_all }
+import ../model/findings { findings_at }
+import ../model/model { Event, Outcome, Sight, is_noticed, is_read, run, target_of, wants_all }
 import ./samples { fields }
-import ./spots { Spot, is_at }
+import ../model/spots { Spot, is_at }
 import ./trials { Trial, many_trials }
 
 test "the wasted values are exactly those that go into nothing that matters, in order" (seed: u64) {

@@ -1,4 +1,4 @@
-import ./helpers { either, report_on, sometimes }
+import ../helpers { either, report_on, sometimes }
 import fieldflow {
   Fault, Request, Stage, adds, anything, arm, branch, changes, deletes, float, int, reads,
   reads_if_present, renames, required, step, text,

@@ -1,10 +1,10 @@
 // A random pipeline, its report, and all that the model needs to judge that report.
 import fieldflow { Fault, Report, Request, Shape, Stage }
 import random
-import ./helpers { report_on }
-import ./model { Event, Outcome, Record, Sight, Value, all_kinds, run, states_of }
+import ../helpers { report_on }
+import ../model/model { Event, Outcome, Record, Sight, Value, all_kinds, run, states_of }
 import ./samples { Sample, fields, filtering_sample, sample, some_input_fields }
-import ./spots { Spot, spots_in }
+import ../model/spots { Spot, spots_in }
 
 pub data Trial {
   stages: List<Stage>,

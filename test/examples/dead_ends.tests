@@ -1,5 +1,5 @@
 // Pipelines that let no record out.
-import ./helpers { listed, messages, null_check, report_on }
+import ../helpers { listed, messages, null_check, report_on }
 import fieldflow {
   Report, Stage, anything, arm, branch, branch_on, changes, float, int, renames, required, step,
   when,

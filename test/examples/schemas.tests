@@ -1,4 +1,4 @@
-import ./helpers { either, listed, report_on, sometimes }
+import ../helpers { either, listed, report_on, sometimes }
 import fieldflow {
   adds, changes, changes_if_present, deletes, float, int, optional, reads, reads_if_present,
   renames, renames_if_present, required, step, text,

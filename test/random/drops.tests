@@ -1,8 +1,8 @@
 import fieldflow { Point, Stage, adds, deletes, int, optional, reads_if_present, step }
-import ./findings { findings }
-import ./helpers { report_on, sometimes }
-import ./model { Event, is_read, points_in, run, wants_all }
-import ./spots { is_at }
+import ../model/findings { findings }
+import ../helpers { report_on, sometimes }
+import ../model/model { Event, is_read, points_in, run, wants_all }
+import ../model/spots { is_at }
 import ./trials { Trial, listed_trials, many_trials }
 
 test "a requested field is needed at the end, even if it's optional" {
