@@ -1,7 +1,7 @@
-import ../helpers { drops_in, either, report_on, sometimes }
 import fieldflow {
-  adds, arm, branch, deletes, int, reads, reads_if_present, renames, required, step,
+  adds, arm, branch, deletes, int, optional, reads, reads_if_present, renames, required, step,
 }
+import ../helpers { drops_in, either, report_on, sometimes }
 
 test "a field can go after the last step that reads it, unless it's requested" {
   report = report_on(
@@ -62,4 +62,17 @@ test "a field that its last reader removes needs no drop, but has a last point" 
 test "reading a field that the step has just deleted doesn't leave anything to drop" {
   report = report_on([step("s", [deletes("a"), reads_if_present("a")])], :only([]))
   expect drops_in(report) == ["a at the start"]
+}
+
+test "a requested field is needed at the end, even if it's optional" {
+  stages = [sometimes("s", [adds("a", int)]), step("t", [reads_if_present("a")])]
+  expect report_on(stages, :only([optional("a")])).last_needed["a"]
+    == [:entering("s?", "yes"), :end]
+
+  expect report_on(stages).last_needed["a"] == [:entering("s?", "yes"), :end]
+  expect report_on([], :only([optional("a")])).last_needed["a"] == [:end]
+}
+
+test "a requested field that never comes out isn't needed at the end" {
+  expect report_on([step("s", [deletes("a")])], :only([optional("a")])).last_needed["a"] == [:start]
 }

@@ -1,21 +1,34 @@
-import fieldflow { Point, Stage, adds, deletes, int, optional, reads_if_present, step }
-import ../model/findings { findings }
-import ../helpers { report_on, sometimes }
-import ../model/model { Event, is_read, points_in, run, wants_all }
-import ../model/spots { is_at }
+// Checks the drops and last points of random pipelines.
+import fieldflow { Point }
+import ../helpers { report_on }
+import ../model/last_points { dead_weight, is_just_removed, is_last }
+import ../model/model { is_read, points_in, run, wants_all }
 import ./trials { Trial, listed_trials, many_trials }
 
-test "a requested field is needed at the end, even if it's optional" {
-  stages = [sometimes("s", [adds("a", int)]), step("t", [reads_if_present("a")])]
-  expect report_on(stages, :only([optional("a")])).last_needed["a"]
-    == [:entering("s?", "yes"), :end]
-
-  expect report_on(stages).last_needed["a"] == [:entering("s?", "yes"), :end]
-  expect report_on([], :only([optional("a")])).last_needed["a"] == [:end]
+test "making every suggested drop alters nothing that's read or requested" (seed: u64) {
+  trial = Trial(seed)
+  for route in trial.routes {
+    for input in trial.inputs() {
+      plain = run(route, input, 0, Map())
+      trimmed = run(route, input, 0, trial.report.drops)
+      expect trimmed.sights == plain.sights
+      expect trimmed.record.get("extra") == input.get("extra")
+      if wants_all(trial.request, route) { expect trimmed.record == plain.record }
+    }
+  }
 }
 
-test "a requested field that never comes out isn't needed at the end" {
-  expect report_on([step("s", [deletes("a")])], :only([optional("a")])).last_needed["a"] == [:start]
+test "making the drops for a list alters nothing that's read or requested" (seed: u64) {
+  trial = listed_trials(seed)[0]
+  for route in trial.routes {
+    for input in trial.inputs() {
+      plain = run(route, input, 0, Map())
+      trimmed = run(route, input, 0, trial.report.drops)
+      expect trimmed.sights == plain.sights
+      expect trial.input_fields.has("extra") or trimmed.record.get("extra") == input.get("extra")
+      if wants_all(trial.request, route) { expect trimmed.record == plain.record }
+    }
+  }
 }
 
 test "dropping each field at its last points alters nothing that's read or requested" (seed: u64) {
@@ -65,96 +78,21 @@ test "a list adds its dead weight to the drops at the start, and changes no more
   }
 }
 
-fn dead_weight(trial: Trial) -> List<Text> {
-  trial.input_fields.filter(field => not is_read_after(:start, field, trial))
-}
+test "no suggested drop could be made one point sooner" (seed: u64) {
+  trial = Trial(seed)
+  for point, dropped in trial.report.drops {
+    if point == :start { continue }
+    route = trial.routes.first_where(route => route.has(:reach(point))) else panic("no such point")
+    at = route.find(:reach(point)) else panic("it's on this route")
+    before = route[..at].find_last_where(event => event is :reach(_)) else panic("no start")
+    for field in dropped {
+      is_set = route[before..at].any(event => {
+        event is :act(_, :add(target, _) | :rename(_, target)) and target == field
+      })
 
-fn is_last(point: Point, field: Str, trial: Trial) -> Bool {
-  match point {
-    :start => {
-      (is_deleted_from_input(field, trial) or trial.input_fields.has(field))
-        and not is_read_after(point, field, trial)
+      expect is_set or trial.routes.any(other => {
+        other.find(route[before]) is some(from) and is_read(field, other[from..], trial.request)
+      })
     }
-    :after(name) => {
-      events_of(name, trial).any(event => reads_or_sets(event, field))
-        and (is_just_removed(point, field, trial) or not is_read_after(point, field, trial))
-    }
-    :entering(branch, _) => {
-      is_needed_by_branch = events_of(branch, trial).any(event => reads_or_sets(event, field))
-        or points_in(trial.stages).any(other => {
-          other is :entering(name, _) and name == branch and is_read_after(other, field, trial)
-        })
-
-      is_needed_by_branch
-        and is_mentioned_by(branch, field, trial.stages)
-        and not is_read_after(point, field, trial)
-    }
-    :end => trial.routes.any(route => {
-      is_read(field, route.filter(event => event == :stop or is_at(:output, event)), trial.request)
-        and findings(field, route, trial.report.input).any(found => found.state != "missing")
-    })
-  }
-}
-
-fn is_mentioned_by(name: Str, field: Str, stages: [Stage]) -> Bool {
-  stages.any(stage => {
-    :branch(branch) = stage else return false
-    if branch.name == name { return mentions(stage, field) }
-    branch.arms.any(arm => is_mentioned_by(name, field, arm.stages))
-  })
-}
-
-fn mentions(stage: Stage, field: Str) -> Bool {
-  match stage {
-    :step(step) => step.actions.any(action => {
-      action == :delete(field) or reads_or_sets(:act(step, action), field)
-    })
-    :branch(branch) => {
-      branch.needs.any(need => need.field == field)
-        or branch.arms.any(arm => arm.stages.any(inner => mentions(inner, field)))
-    }
-  }
-}
-
-fn is_read_after(point: Point, field: Str, trial: Trial) -> Bool {
-  trial.routes.any(route => {
-    route.find(:reach(point)) is some(at) and is_read(field, route[at..], trial.request)
-  })
-}
-
-fn is_deleted_from_input(field: Str, trial: Trial) -> Bool {
-  trial.spots().any(spot => {
-    spot.event is :act(_, :delete(name)) and name == field and spot.has_only_source(field, field)
-  })
-}
-
-// A rename counts as setting its new name even if it has nothing to move, since a drop may name a
-// field that isn't there.
-fn is_just_removed(point: Point, field: Str, trial: Trial) -> Bool {
-  :after(stage) = point else return false
-  for event in reverse events_of(stage, trial) {
-    if event is :act(_, :add(name, _) | :rename(_, name)) and name == field { return false }
-    if event is :act(_, :rename(need, _)) and need.field == field { return true }
-    if event is :act(_, :delete(name)) and name == field { return true }
-  }
-
-  false
-}
-
-fn events_of(stage: Str, trial: Trial) -> List<Event> {
-  for route in trial.routes {
-    events = route.filter(event => is_at(:stage(stage), event))
-    if not events.is_empty() { return events }
-  }
-
-  []
-}
-
-fn reads_or_sets(event: Event, field: Str) -> Bool {
-  match event {
-    :look(_, need) | :act(_, :read(need) | :change(need, _)) => need.field == field
-    :act(_, :rename(need, to)) => need.field == field or to == field
-    :act(_, :add(target, _)) => target == field
-    :act(_, :delete(_)) | :reach(_) | :pass(_) | :leave(_) | :stop => false
   }
 }

@@ -14,6 +14,7 @@ pub data Trial {
   routes: List<List<Event>>,
 }
 
+// Some rules are only exact if any record may take any arm, so their checks ask for no `branch_on`.
 pub fn Trial.new(seed: u64, has_tests: Bool = true) -> Trial { Trial.of(sample(seed, has_tests)) }
 
 fn Trial.of(chosen: Sample) -> Trial {

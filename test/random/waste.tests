@@ -1,9 +1,10 @@
 // Checks on random pipelines that the report lists just the work that makes no difference.
-import fieldflow { Action, Reason, Request, Step, Waste }
+import fieldflow { Action, Step, Waste }
 import ../model/findings { findings_at }
-import ../model/model { Event, Outcome, Sight, is_noticed, is_read, run, target_of, wants_all }
-import ./samples { fields }
+import ../model/model { Event, Outcome, Sight, is_read, run, target_of, wants_all }
 import ../model/spots { Spot, is_at }
+import ../model/wasted_values { renamed_by, wasted_value }
+import ./samples { fields }
 import ./trials { Trial, many_trials }
 
 test "the wasted values are exactly those that go into nothing that matters, in order" (seed: u64) {
@@ -11,65 +12,6 @@ test "the wasted values are exactly those that go into nothing that matters, in 
     expect trial.report.waste.filter(item => item.reason is not :already_gone(_))
       == trial.spots().filter_map(spot => wasted_value(spot, trial.request))
   }
-}
-
-fn wasted_value(spot: Spot, request: Request) -> Waste? {
-  :act(step, action) = spot.event else return none
-  field = try target_of(action)
-  if spot.visits.any(visit => matters(field, visit.after, request)) { return none }
-  has_reader = spot.visits.any(visit => is_read(field, visit.after, request))
-  reason: Reason = if has_reader { :feeds_only_waste } else { :unused }
-  Waste { stage: step.name, action: spot.index, field, reason, clears: renamed_by(spot.event) }
-}
-
-fn renamed_by(event: Event) -> List<Text> {
-  :act(_, :rename(need, to)) = event else return []
-  Set.of([need.field, to]).keys()
-}
-
-// Marks a value and all that's made from it, to see if a mark is ever noticed.
-fn matters(field: Str, rest: [Event], request: Request) -> Bool {
-  var marked = Set<Text>(), reader: Step? = none
-  marked.add(field)
-  for event in rest {
-    match event {
-      :look(_, need) => if marked.has(need.field) { return true }
-      :pass(_) | :leave(_) => {}
-      :stop => return false
-      :reach(_) => if reader.take() is some(step) {
-        marked.extend(fields.filter(other => leaves_value(step, other)))
-      }
-      :act(_, :add(name, _) | :delete(name)) => _ = marked.swap_remove(name)
-      :act(step, action) => {
-        :read(need) | :change(need, _) | :rename(need, _) = action else continue
-        is_marked = marked.has(need.field)
-        if is_marked and is_noticed(step, action) { return true }
-        if action is not :read(_) { marked.swap_remove(need.field) }
-        if action is :rename(_, to) {
-          if is_marked { marked.add(to) } else { marked.swap_remove(to) }
-        } else if is_marked {
-          reader = step
-        }
-      }
-    }
-  }
-
-  request is :at_least(_) and not marked.is_empty()
-}
-
-// Whether the field ends up with a value that the step computed.
-fn leaves_value(step: Step, field: Str) -> Bool {
-  var name: Text = field
-  for action in reverse step.actions {
-    match action {
-      :rename(need, to) if to == name => name = need.field
-      :rename(need, _) => if need.field == name { return false }
-      :delete(lost) => if lost == name { return false }
-      else => if target_of(action) == name { return true }
-    }
-  }
-
-  false
 }
 
 // This goes by what real values are made from, so it shares no rule with the analysis.
@@ -193,5 +135,53 @@ fn what_stays(step: Step, action: Action) -> List<Event> {
     :change(need, _) => [:act(step, :read(need))]
     :rename(need, _) if step.has_effects => [:look(:stage(step.name), need)]
     else => []
+  }
+}
+
+test "no wasted value goes into the output, a branch's choice, a check or an effect" (seed: u64) {
+  trial = Trial(seed)
+  events = trial.routes.flat_map(route => route)
+  used = trial.used_values()
+
+  // A step may set a field twice, and then at least one of those mustn't be called wasted.
+  for event in events {
+    :act(step, _) = event else continue
+    for field in fields {
+      if not used.has((step.name, field)) { continue }
+      wasted = trial.report.waste.count(item => {
+        item.stage == step.name and item.field == field and item.reason is not :already_gone(_)
+      })
+
+      expect wasted < step.actions.count(action => match action {
+        :add(target, _) | :rename(_, target) => target == field
+        :change(need, _) => need.field == field
+        :read(_) | :delete(_) => false
+      })
+    }
+  }
+}
+
+test "every value that a step leaves and nothing reads is found" (seed: u64) {
+  trial = Trial(seed)
+  for route in trial.routes {
+    for at in 1..route.size {
+      // Only a step's last action is tried, so that no other can have removed its field.
+      (:act(step, action), :reach(point)) = (route[at - 1], route[at]) else continue
+      :add(field, _) | :rename(_, field) = action else continue
+      is_unread = trial.routes.all(other => {
+        from = other.find(route[at]) else return true
+        not is_read(field, other[from..], trial.request)
+      })
+
+      expect (trial.report.drops.get(point) is some(dropped) and dropped.has(field)) == is_unread
+      expect trial.report.last_needed[field].has(point) == is_unread
+      if is_unread {
+        expect trial.report.waste.any(item => {
+          (item.stage, item.field) == (step.name, field)
+            and item.action == step.actions.size - 1
+            and item.reason == :unused
+        })
+      }
+    }
   }
 }
