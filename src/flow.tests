@@ -1,13 +1,10 @@
-import ../fieldflow { adds, arm, branch, changes, deletes, int, reads, renames, step, text }
+import ../fieldflow { adds, changes, deletes, int, renames, step, text }
+import ../test/helpers { sometimes }
 
 fn after(stages: [Stage]) -> Flow {
   var flow = Flow(), trail = Trail {}
   flow.pass(stages, edit trail)
   flow
-}
-
-fn sometimes(name: Str, actions: [Action]) -> Stage {
-  branch("{name}?", [], [arm("yes", [step(name, actions)]), arm("no", [])])
 }
 
 test "a value is followed through renames and changes" {

@@ -1,7 +1,10 @@
+// Small pipelines that many checks use, and short ways to show the parts of a report.
 import fieldflow {
-  Action, Fault, Pipeline, Report, Request, Schema, Stage, analyze, anything, arm, branch,
+  Action, Fault, Pipeline, Report, Request, Schema, Stage, Type, analyze, anything, arm, branch,
   branch_on, null, step, when,
 }
+
+pub const money: Type = Type.named("money")
 
 pub fn report_on(
   stages: [Stage],
@@ -17,6 +20,8 @@ pub fn listed(schema: Schema) -> Text {
 
 pub fn messages(faults: [Fault]) -> List<Text> { faults.map(fault => "{fault}") }
 
+pub fn never_taken(report: Report) -> List<Text> { report.never_taken.map(arm => "{arm}") }
+
 pub fn drops_in(report: Report) -> List<Text> {
   report.drops.map((point, fields) => "{fields.join(", ")} {point}")
 }
@@ -31,7 +36,8 @@ pub fn either(left: [Action], right: [Action]) -> Stage {
   branch("either", [], [arm("left", [step("left", left)]), arm("right", [step("right", right)])])
 }
 
-// A test whose arm "no" stops a missing or null field, and whose arm "yes" takes anything else.
+// A `branch_on` whose arm "no" stops a missing or null field, and whose arm "yes" takes anything
+// else.
 pub fn null_check(name: Str, field: Str) -> Stage {
   arms = [when("no", :optional(null), [], stops: true), when("yes", :present(anything), [])]
   branch_on(name, field, arms)

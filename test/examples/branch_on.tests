@@ -1,11 +1,9 @@
 // Examples of branches that test a field.
-import ../helpers { drops_in, listed, messages, report_on }
 import fieldflow {
   ArmName, Shape, Stage, Type, adds, anything, arm, bool, branch, branch_on, changes, deletes, int,
   null, reads, reads_if_present, renames, required, step, text, when,
 }
-
-const money = Type.named("money")
+import ../helpers { drops_in, listed, messages, money, never_taken, null_check, report_on }
 
 // A test of the field a, whose arms are empty and are named by their indexes.
 fn sorting(name: Str, shapes: [Shape]) -> Stage {
@@ -96,26 +94,18 @@ test "an arm doesn't get what an earlier one took" {
     == ["'sum' needs value as int, but 'form' lets it through as text"]
 }
 
-fn has_id() -> Stage {
-  arms = [when("none", :optional(null), [], stops: true), when("some", :present(anything), [])]
-  branch_on("has_id", "id", arms)
-}
-
 test "what a filter knows follows the value through a rename" {
-  report =
-    report_on([has_id(), step("rekey", [renames("id", "key")]), step("load", [reads("key", int)])])
+  report = report_on([
+    null_check("has_id", "id"),
+    step("rekey", [renames("id", "key")]),
+    step("load", [reads("key", int)]),
+  ])
   expect listed(report.input) == "id: int or null (optional)"
   expect listed(report.output) == "id: absent, key: int" and report.faults.is_empty()
 }
 
 test "an output of anything but null is given as anything" {
-  expect listed(report_on([has_id()]).output) == "id: anything"
-}
-
-test "needs still conflict beyond a null check" {
-  report = report_on([has_id(), step("s", [reads("id", int)]), step("t", [reads("id", text)])])
-  expect messages(report.faults)
-    == ["'t' needs id as text, but 's' limits the input's id to int or null"]
+  expect listed(report_on([null_check("has_id", "id")]).output) == "id: anything"
 }
 
 test "expected records are no fault if something else keeps them out, even later" {
@@ -159,21 +149,19 @@ test "if a default can be skipped, the branch that skips it is blamed" {
     == ["'use' needs a, which may be missing: not every arm of 'b' is sure to produce it"]
 }
 
-fn never_taken(stages: [Stage]) -> List<Text> { report_on(stages).never_taken.map(arm => "{arm}") }
-
 test "an arm is never taken if nothing that it takes can arrive, or an earlier arm takes it all" {
   expect report_on(mailing(text)).never_taken == [ArmName { branch: "has_email", arm: "no" }]
-  expect never_taken(mailing(null.union(text))).is_empty()
-  expect never_taken(summing(is_word_first: false)) == ["arm 'word' of 'form'"]
-  expect never_taken(summing(is_word_first: true)).is_empty()
+  expect never_taken(report_on(mailing(null.union(text)))).is_empty()
+  expect never_taken(report_on(summing(is_word_first: false))) == ["arm 'word' of 'form'"]
+  expect never_taken(report_on(summing(is_word_first: true))).is_empty()
 }
 
 test "an arm is never taken if the input schema keeps its records out, even for a later need" {
   arms = [arm("x", taxing([])), arm("y", [step("check", [reads("country", text)])])]
-  expect never_taken([branch("b", [], arms)]) == ["arm 'no' of 'has_country'"]
+  expect never_taken(report_on([branch("b", [], arms)])) == ["arm 'no' of 'has_country'"]
 }
 
-test "in an arm that's never taken, only the needs and actions on other fields count" {
+test "in an arm that's never taken, the needs and actions on other fields still count" {
   inside = step("s", [changes("a", bool, money), reads("b", int), deletes("c")])
   arms = [
     when("no", :present(text), [inside, sorting("inner", [:absent, :present(money)])]),
@@ -183,7 +171,8 @@ test "in an arm that's never taken, only the needs and actions on other fields c
   report = report_on(stages, :only([required("a", int), required("c")]))
   expect listed(report.input) == "a: int, b: int, c: anything"
   expect messages(report.faults) == ["the output needs c, which may be missing: 's' deleted c"]
-  expect never_taken(stages) == ["arm 'no' of 't'", "arm '0' of 'inner'", "arm '1' of 'inner'"]
+  expect never_taken(report_on(stages))
+    == ["arm 'no' of 't'", "arm '0' of 'inner'", "arm '1' of 'inner'"]
 }
 
 test "what an arm that's never taken does to the tested field goes no further" {

@@ -1,9 +1,9 @@
-// Needs that conflict beyond a test, where only some kinds can reach them.
-import ../helpers { listed, messages, null_check, report_on }
+// Needs that conflict over a field of the input. Beyond a `branch_on`, only some kinds reach them.
 import fieldflow {
-  Stage, Type, adds, anything, arm, branch, branch_on, changes, int, null, reads, renames, required,
-  step, text, when,
+  Stage, Type, adds, anything, arm, branch, branch_on, changes, float, int, null, reads, renames,
+  required, step, text, when,
 }
+import ../helpers { listed, messages, never_taken, null_check, report_on }
 
 fn reader(name: Str, type: Type) -> Stage { step(name, [reads("x", type)]) }
 
@@ -12,6 +12,35 @@ fn words_or_rest(words: [Stage], rest: [Stage]) -> Stage {
     when("words", :present(text), words),
     when("rest", :present(anything), rest),
   ])
+}
+
+test "when two needs of the input conflict, the later one is at fault" {
+  stages = [step("first", [reads("a", int), renames("a", "b")]), step("second", [reads("b", text)])]
+  expect messages(report_on(stages).faults)
+    == ["'second' needs b as text, but 'first' limits the input's a to int"]
+  expect report_on(stages).input.shape("a") == :present(int)
+}
+
+test "a conflict blames the last step that narrowed the type, and not one that merely agreed" {
+  stages = [
+    step("loose", [reads("a", int.union(float))]),
+    step("strict", [reads("a", int)]),
+    step("bystander", [reads("a", each(anything, int, int.union(text)))]),
+    step("use", [reads("a", text)]),
+  ]
+
+  expect messages(report_on(stages).faults)
+    == ["'use' needs a as text, but 'strict' limits the input's a to int"]
+}
+
+test "needs still conflict beyond a null check" {
+  report = report_on([
+    null_check("has_id", "id"),
+    step("s", [reads("id", int)]),
+    step("t", [reads("id", text)]),
+  ])
+  expect messages(report.faults)
+    == ["'t' needs id as text, but 's' limits the input's id to int or null"]
 }
 
 test "accepting null doesn't save a need from a conflict past a null check" {
@@ -69,5 +98,5 @@ test "a need that accepts nothing that can reach it conflicts with any limit, ev
 
   alone = report_on([words_or_rest([], [a])])
   expect alone.faults.is_empty() and listed(alone.input) == "x: text"
-  expect alone.never_taken.map(arm => "{arm}") == ["arm 'rest' of 't'"]
+  expect never_taken(alone) == ["arm 'rest' of 't'"]
 }

@@ -1,15 +1,13 @@
 // Pipelines that let no record out.
-import ../helpers { listed, messages, null_check, report_on }
 import fieldflow {
   Report, Stage, anything, arm, branch, branch_on, changes, float, int, renames, required, step,
   when,
 }
+import ../helpers { listed, messages, never_taken, null_check, report_on }
 
 fn places(report: Report) -> List<Text> {
   report.faults.map(fault => "{fault.field} at {fault.site}")
 }
-
-fn never_taken(report: Report) -> List<Text> { report.never_taken.map(arm => "{arm}") }
 
 fn after_tidying(stages: [Stage]) -> Report {
   report_on([step("tidy", [renames("mail", "email")])] + stages, :only([required("email")]))

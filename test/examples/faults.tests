@@ -1,12 +1,8 @@
-import ../helpers { either, report_on, sometimes }
 import fieldflow {
-  Fault, Request, Stage, adds, anything, arm, branch, changes, deletes, float, int, reads,
-  reads_if_present, renames, required, step, text,
+  Fault, adds, anything, arm, branch, changes, deletes, float, int, reads, reads_if_present,
+  renames, required, step, text,
 }
-
-fn faults_in(stages: [Stage], request: Request = :at_least([])) -> List<Text> {
-  report_on(stages, request).faults.map(fault => "{fault}")
-}
+import ../helpers { either, messages, report_on, sometimes }
 
 test "a fault names the step that fails, and the one that renamed its field" {
   report = report_on([step("tidy", [renames("a", "b")]), step("send", [reads("a")])])
@@ -18,7 +14,8 @@ test "a fault names the step that fails, and the one that renamed its field" {
 
 test "a step that needs a missing field twice has one fault" {
   stages = [step("scrub", [deletes("a")]), step("tidy", [reads("a", text), renames("a", "b")])]
-  expect faults_in(stages) == ["'tidy' needs a, which is missing: 'scrub' deleted a"]
+  expect messages(report_on(stages).faults)
+    == ["'tidy' needs a, which is missing: 'scrub' deleted a"]
 }
 
 test "branches and the output have faults too" {
@@ -27,7 +24,7 @@ test "branches and the output have faults too" {
     branch("route", [required("a")], [arm("x", []), arm("y", [])]),
   ]
 
-  expect faults_in(stages, :only([required("a")])) == [
+  expect messages(report_on(stages, :only([required("a")])).faults) == [
     "'route' needs a, which may be missing: 'scrub' deleted a",
     "the output needs a, which may be missing: 'scrub' deleted a",
   ]
@@ -35,24 +32,26 @@ test "branches and the output have faults too" {
 
 test "a field that only some arms produce can't be required" {
   produce = each(adds("a", int), renames("b", "a"))
-  expect faults_in([sometimes("s", [produce]), step("use", [reads("a")])])
+  expect messages(report_on([sometimes("s", [produce]), step("use", [reads("a")])]).faults)
     == ["'use' needs a, which may be missing: not every arm of 's?' is sure to produce it"]
 
-  expect faults_in([sometimes("s", [produce]), step("use", [reads_if_present("a")])]).is_empty()
+  expect report_on([sometimes("s", [produce]), step("use", [reads_if_present("a")])]).faults
+    .is_empty()
 }
 
 test "an arm may override a field that the input has to have anyway" {
   use = step("use", [reads("a", int)])
-  expect faults_in([step("check", [reads("a")]), sometimes("s", [adds("a", int)]), use]).is_empty()
-  expect faults_in([either([adds("a", int)], [reads("a")]), use]).is_empty()
+  expect report_on([step("check", [reads("a")]), sometimes("s", [adds("a", int)]), use]).faults
+    .is_empty()
+  expect report_on([either([adds("a", int)], [reads("a")]), use]).faults.is_empty()
 }
 
 test "one arm doesn't see what another does" {
-  expect faults_in([either([deletes("a")], [reads("a")])]).is_empty()
+  expect report_on([either([deletes("a")], [reads("a")])]).faults.is_empty()
 }
 
 test "a field can be added again after it's deleted" {
-  expect faults_in([step("s", [deletes("a"), adds("a", int), reads("a", int)])]).is_empty()
+  expect report_on([step("s", [deletes("a"), adds("a", int), reads("a", int)])]).faults.is_empty()
 }
 
 test "a wrong type is traced through a rename, to the arm that wrote it" {
@@ -61,29 +60,13 @@ test "a wrong type is traced through a rename, to the arm that wrote it" {
     step("use", [renames("a", "b"), reads("b", int.union(float))]),
   ]
 
-  expect faults_in(stages) == ["'use' needs b as float or int, but 'right' wrote it as text"]
+  expect messages(report_on(stages).faults)
+    == ["'use' needs b as float or int, but 'right' wrote it as text"]
 }
 
 test "a value of any type doesn't fit a narrower one, even if it's optional" {
-  expect faults_in([step("s", [adds("a", anything), reads_if_present("a", int)])])
+  expect messages(report_on([step("s", [adds("a", anything), reads_if_present("a", int)])]).faults)
     == ["'s' needs a as int, but 's' wrote it as anything"]
-}
-
-test "when two needs of the input conflict, the later one is at fault" {
-  stages = [step("first", [reads("a", int), renames("a", "b")]), step("second", [reads("b", text)])]
-  expect faults_in(stages) == ["'second' needs b as text, but 'first' limits the input's a to int"]
-  expect report_on(stages).input.shape("a") == :present(int)
-}
-
-test "a conflict blames the last step that narrowed the type, and not one that merely agreed" {
-  stages = [
-    step("loose", [reads("a", int.union(float))]),
-    step("strict", [reads("a", int)]),
-    step("bystander", [reads("a", each(anything, int, int.union(text)))]),
-    step("use", [reads("a", text)]),
-  ]
-
-  expect faults_in(stages) == ["'use' needs a as text, but 'strict' limits the input's a to int"]
 }
 
 test "a branch that only reads a field isn't blamed for its absence" {
@@ -93,6 +76,6 @@ test "a branch that only reads a field isn't blamed for its absence" {
     sometimes("after", [reads_if_present("a")]),
   ]
 
-  expect faults_in(stages, :only([required("a")]))
+  expect messages(report_on(stages, :only([required("a")])).faults)
     == ["the output needs a, which may be missing: not every arm of 's?' is sure to produce it"]
 }

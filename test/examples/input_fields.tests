@@ -1,11 +1,9 @@
 // Examples of listing the input's fields.
-import ../helpers { drops_in, listed, report_on }
 import fieldflow {
-  Pipeline, Report, Request, Stage, Type, adds, analyze, anything, arm, branch, branch_on, deletes,
-  int, optional, reads, reads_if_present, renames, renames_if_present, required, step, text, when,
+  Pipeline, Report, Request, Stage, adds, analyze, anything, arm, branch, branch_on, deletes, int,
+  optional, reads, reads_if_present, renames, renames_if_present, required, step, text, when,
 }
-
-const money = Type.named("money")
+import ../helpers { drops_in, listed, money, report_on }
 
 fn total() -> Stage {
   step("total", [reads("price", int), reads("count", int), adds("total", int)])

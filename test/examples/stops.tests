@@ -1,9 +1,5 @@
-import ../helpers { drops_in, listed, messages, report_on }
-import fieldflow {
-  Action, Stage, Type, adds, arm, branch, deletes, int, reads, required, step, text,
-}
-
-const money = Type.named("money")
+import fieldflow { Action, Stage, adds, arm, branch, deletes, int, reads, required, step, text }
+import ../helpers { drops_in, listed, messages, money, report_on }
 
 // The branch "{name}?", whose arm "yes" has one step and then stops.
 fn diverting(name: Str, actions: [Action]) -> Stage {

@@ -7,28 +7,12 @@ import ./trials { Trial, listed_trials, many_trials }
 
 test "making every suggested drop alters nothing that's read or requested" (seed: u64) {
   trial = Trial(seed)
-  for route in trial.routes {
-    for input in trial.inputs() {
-      plain = run(route, input, 0, Map())
-      trimmed = run(route, input, 0, trial.report.drops)
-      expect trimmed.sights == plain.sights
-      expect trimmed.record.get("extra") == input.get("extra")
-      if wants_all(trial.request, route) { expect trimmed.record == plain.record }
-    }
-  }
+  expect_harmless(trial.report.drops, trial)
 }
 
 test "making the drops for a list alters nothing that's read or requested" (seed: u64) {
   trial = listed_trials(seed)[0]
-  for route in trial.routes {
-    for input in trial.inputs() {
-      plain = run(route, input, 0, Map())
-      trimmed = run(route, input, 0, trial.report.drops)
-      expect trimmed.sights == plain.sights
-      expect trial.input_fields.has("extra") or trimmed.record.get("extra") == input.get("extra")
-      if wants_all(trial.request, route) { expect trimmed.record == plain.record }
-    }
-  }
+  expect_harmless(trial.report.drops, trial)
 }
 
 test "dropping each field at its last points alters nothing that's read or requested" (seed: u64) {
@@ -38,11 +22,17 @@ test "dropping each field at its last points alters nothing that's read or reque
     for point in points { drops.get_or_insert(point, []).push(field) }
   }
 
+  expect_harmless(drops, trial)  // No route reaches :end, so nothing is dropped there.
+}
+
+// Runs every input along every route, with and without the drops. No step mentions "extra".
+fn expect_harmless(drops: Map<Point, List<Text>>, trial: Trial) {
   for route in trial.routes {
     for input in trial.inputs() {
       plain = run(route, input, 0, Map())
-      trimmed = run(route, input, 0, drops)  // No route reaches :end, so nothing is dropped there.
+      trimmed = run(route, input, 0, drops)
       expect trimmed.sights == plain.sights
+      expect trial.input_fields.has("extra") or trimmed.record.get("extra") == input.get("extra")
       if wants_all(trial.request, route) { expect trimmed.record == plain.record }
     }
   }
