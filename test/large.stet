@@ -4,22 +4,14 @@ import fieldflow {
   int, null, reads, reads_if_present, renames, required, step, when,
 }
 
-fn timed(title: Str, take stages: List<Stage>, wanted: Str, input_fields: [Text] = []) -> Report {
-  report = timed_for(title, stages, required(wanted, int), input_fields)
-  check(report.output.shape(wanted) == :present(int))
-  report
-}
-
-fn timed_for(
-  title: Str,
-  take stages: List<Stage>,
-  need: Need,
-  input_fields: [Text] = [],
-) -> Report {
+// Analyzes a pipeline that should have no faults and no waste. A field that's wanted as some type
+// has to come out as just that type.
+fn timed(title: Str, take stages: List<Stage>, wanted: Need, input_fields: [Text] = []) -> Report {
   started = Clock.monotonic()
-  report = analyze(Pipeline(stages), :only([need]), input_fields)
+  report = analyze(Pipeline(stages), :only([wanted]), input_fields)
   Console.print("{title}: {(Clock.monotonic() - started).ms()} ms")
   check(report.faults.is_empty() and report.waste.is_empty())
+  check(wanted.type.is_anything() or report.output.shape(wanted.field) == :present(wanted.type))
   report
 }
 
@@ -32,7 +24,7 @@ fn long_chain(count: Int) {
     step("s{n}", [renames("f{n}", "g{n}"), reads("g{n}", int), adds("f{n + 1}", int)])
   })
 
-  report = timed("{count} steps", stages, "f{count}")
+  report = timed("{count} steps", stages, required("f{count}", int))
   check(report.input.fields.size == 1 and report.drops.size == count)
 }
 
@@ -43,7 +35,7 @@ fn many_branches(count: Int) {
     branch("b{n}", [required("f{n}"), required("score")], [arm("yes", [update]), arm("no", [])])
   })
 
-  report = timed("{count} branches in a row", stages, "score")
+  report = timed("{count} branches in a row", stages, required("score", int))
   check(report.input.fields.size == count + 1 and report.drops.size == 2 * count)
 }
 
@@ -54,7 +46,7 @@ fn sources_of_id(count: Int) -> Stage {
 
 // Each arm can drop every other arm's field, so the report itself is quadratic.
 fn many_arms(count: Int) {
-  report = timed("{count} arms", [sources_of_id(count)], "id")
+  report = timed("{count} arms", [sources_of_id(count)], required("id", int))
   check(report.drops.size == count and report.drops.all((_, fields) => fields.size == count - 1))
 }
 
@@ -65,7 +57,8 @@ fn deep_branches(depth: Int) {
     stage = branch("b{n}", [required("f{n}")], [arm("yes", [found]), arm("no", [stage])])
   }
 
-  check(timed("{depth} nested branches", [stage], "id").input.fields.size == depth)
+  report = timed("{depth} nested branches", [stage], required("id", int))
+  check(report.input.fields.size == depth)
 }
 
 // Each filter has a field of its own, and none of them lists the others' fields.
@@ -79,7 +72,7 @@ fn many_filters(count: Int) {
     branch_on("b{n}", "f{n}", arms)
   })
 
-  report = timed("{count} filters in a row", stages, "score")
+  report = timed("{count} filters in a row", stages, required("score", int))
   check(report.input.fields.size == count + 1 and report.drops.size == 2 * count)
   check(report.drops.all((_, fields) => fields.size <= 2))
 }
@@ -96,13 +89,9 @@ fn many_tests_of_one_field(count: Int) {
     branch_on("b{n}", "score", arms)
   })
 
-  check(
-    timed(
-      "{count} tests of one field",
-      stages + [step("end", [reads_if_present("score")])],
-      "id",
-    ).never_taken.is_empty()
-  )
+  end = step("end", [reads_if_present("score")])
+  report = timed("{count} tests of one field", stages + [end], required("id", int))
+  check(report.never_taken.is_empty())
 }
 
 fn many_kinds(count: Int) {
@@ -111,29 +100,27 @@ fn many_kinds(count: Int) {
     when("a{n}", :present(kind), [step("s{n}", [changes("id", kind, int)])])
   })
 
-  report = timed("a test with {count} arms", [branch_on("kind", "id", arms)], "id")
+  report = timed("a test with {count} arms", [branch_on("kind", "id", arms)], required("id", int))
   check(report.input.shape("id") is :present(type) and type.kinds.size == count)
+}
+
+// Stops a record if its id has the nth kind, and sends any other through the stages.
+fn kind_filter(n: Int, take stages: List<Stage>) -> Stage {
+  reject = when("yes", :present(Type.named("k{n}")), [], stops: true)
+  branch_on("b{n}", "id", [reject, when("no", :present(copy anything), stages)])
 }
 
 fn deep_tests(depth: Int) {
   var stage = step("last", [reads("id", int)])
-  for n in 0..depth {
-    reject = when("yes", :present(Type.named("k{n}")), [], stops: true)
-    stage = branch_on("b{n}", "id", [reject, when("no", :present(copy anything), [stage])])
-  }
+  for n in 0..depth { stage = kind_filter(n, [stage]) }
 
-  report = timed("{depth} nested tests", [stage], "id")
+  report = timed("{depth} nested tests", [stage], required("id", int))
   check(report.input.shape("id") is :present(type) and type.kinds.size == depth + 1)
 }
 
 fn many_sources_and_filters(count: Int) {
-  filters = List.filled_by(count, n => {
-    reject = when("yes", :present(Type.named("k{n}")), [], stops: true)
-    branch_on("b{n}", "id", [reject, when("no", :present(copy anything), [])])
-  })
-
-  stages = [sources_of_id(count)] + filters
-  report = timed_for("{count} sources and filters", stages, required("id"))
+  stages = [sources_of_id(count)] + List.filled_by(count, n => kind_filter(n, []))
+  report = timed("{count} sources and filters", stages, required("id"))
   check(report.never_taken.is_empty() and report.input.fields.size == count)
   check(report.input.fields.all((_, shape) => shape is :present(type) and type.is_anything()))
 }
@@ -141,7 +128,7 @@ fn many_sources_and_filters(count: Int) {
 fn many_sources_and_kinds(count: Int) {
   arms = List.filled_by(count, n => when("a{n}", :present(Type.named("k{n}")), []))
   stages: List<Stage> = [sources_of_id(count), branch_on("kind", "id", arms)]
-  report = timed_for("{count} sources and arms of a test", stages, required("id"))
+  report = timed("{count} sources and arms of a test", stages, required("id"))
   check(report.never_taken.is_empty() and report.input.fields.size == count)
   check(report.input.fields.all((_, shape) => shape is :present(type) and type.kinds.size == count))
 }
@@ -151,7 +138,8 @@ fn wide_input(count: Int) {
   stages = List.filled_by(count, n => step("s{n}", [reads("f{n}", int), adds("f{n + 1}", int)]))
   dead_weight = List.filled_by(count, n => "x{n}") + List.filled_by(count, n => "f{count - n}")
   names = dead_weight + ["f0"] + dead_weight
-  report = timed("{count} steps and {names.size} listed names", stages, "f{count}", names)
+  report =
+    timed("{count} steps and {names.size} listed names", stages, required("f{count}", int), names)
   check(report.drops[:start] == dead_weight and report.drops.size == count + 1)
   check(dead_weight.all(field => report.last_needed[field][0] == :start))
 }
