@@ -60,6 +60,36 @@ test "without the default, the input isn't narrowed to hide the faults" {
   ]
 }
 
+// Both arms carry on, so the missing or null x that the first expects gets through.
+fn lax_test(name: Str) -> Stage {
+  branch_on(name, "x", [when("no", :optional(null), []), when("yes", :present(anything), [])])
+}
+
+test "if two tests expect a record, the faults name the last" {
+  report = report_on([lax_test("first"), lax_test("second"), step("use", [reads("x", int)])])
+  expect listed(report.input) == "x: int or null (optional)"
+  expect messages(report.faults) == [
+    "'use' needs x, which may be missing: 'second' lets records through without it",
+    "'use' needs x as int, but 'second' lets it through as null",
+  ]
+}
+
+test "if some records skip a test, a later need may keep out those that it expects" {
+  source = branch("source", [], [arm("web", [lax_test("first")]), arm("batch", [])])
+  report = report_on([source, step("use", [reads("x", int)])])
+  expect report.faults.is_empty() and listed(report.input) == "x: int"
+  expect never_taken(report) == ["arm 'no' of 'first'"]
+}
+
+test "a fallback's field is required of every record" {
+  tidy = step("tidy", [renames("mail", "email")])
+  arms = [when("no", :absent, [tidy]), when("yes", :present(anything), [])]
+  report = report_on([branch_on("has_email", "email", arms), step("send", [reads("email", text)])])
+  expect report.faults.is_empty()
+  expect listed(report.input) == "email: text (optional), mail: text"
+  expect listed(report.output) == "email: text, mail: text (optional)"
+}
+
 fn mailing(looked_up: Type) -> List<Stage> {
   send = step("send", [reads("email", text)])
   arms = [when("yes", :present(text), [send]), when("no", :present(null), [])]

@@ -1,7 +1,7 @@
 // Needs that conflict over a field of the input. Beyond a `branch_on`, only some kinds reach them.
 import fieldflow {
-  Stage, Type, adds, anything, arm, branch, branch_on, changes, float, int, null, reads, renames,
-  required, step, text, when,
+  Stage, Type, adds, anything, arm, branch, branch_on, changes, float, int, null, reads,
+  reads_if_present, renames, required, step, text, when,
 }
 import ../helpers { listed, messages, never_taken, null_check, report_on }
 
@@ -31,6 +31,14 @@ test "a conflict blames the last step that narrowed the type, and not one that m
 
   expect messages(report_on(stages).faults)
     == ["'use' needs a as text, but 'strict' limits the input's a to int"]
+}
+
+test "needs conflict even if they're optional and on different arms" {
+  first = arm("first", [step("a", [reads_if_present("x", int)])])
+  second = arm("second", [step("b", [reads_if_present("x", float)])])
+  report = report_on([branch("source", [], [first, second])])
+  expect listed(report.input) == "x: int (optional)"
+  expect messages(report.faults) == ["'b' needs x as float, but 'a' limits the input's x to int"]
 }
 
 test "needs still conflict beyond a null check" {

@@ -1,8 +1,8 @@
-import ../helpers { either, listed, report_on, sometimes }
 import fieldflow {
   adds, changes, changes_if_present, deletes, float, int, optional, reads, reads_if_present,
   renames, renames_if_present, required, step, text,
 }
+import ../helpers { drops_in, either, listed, report_on, sometimes }
 
 test "an empty pipeline needs and gives just what's requested" {
   report = report_on([], :only([required("a", int), optional("b", text)]))
@@ -68,4 +68,18 @@ test "changing or renaming an uncertain field doesn't make it certain" {
   ])
 
   expect listed(report.output) == "a: absent, b: text (optional)"
+}
+
+test "an optional request for a field that's gone is neither a fault nor waste" {
+  stages = [step("tidy", [renames("mail", "email")])]
+  report = report_on(stages, :at_least([optional("mail", text)]))
+  expect report.faults.is_empty() and report.waste.is_empty()
+  expect listed(report.input) == "mail: anything"
+  expect listed(report.output) == "mail: absent, email: anything"
+}
+
+test "names are flat, so deleting user leaves user.id alone" {
+  report = report_on([step("scrub", [deletes("user")]), step("load", [reads("user.id", int)])])
+  expect report.faults.is_empty() and listed(report.input) == "user.id: int"
+  expect drops_in(report) == ["user at the start"]
 }

@@ -1,4 +1,7 @@
-import fieldflow { Action, Stage, adds, arm, branch, deletes, int, reads, required, step, text }
+import fieldflow {
+  Action, Stage, adds, anything, arm, branch, branch_on, deletes, int, reads, required, step, text,
+  when,
+}
 import ../helpers { drops_in, listed, messages, money, report_on }
 
 // The branch "{name}?", whose arm "yes" has one step and then stops.
@@ -38,6 +41,14 @@ test "a stopping arm's needs shape the input and give faults" {
   report = report_on([step("scrub", [deletes("b")]), diverting("s", [reads("a", int), reads("b")])])
   expect listed(report.input) == "a: int"
   expect messages(report.faults) == ["'s' needs b, which is missing: 'scrub' deleted b"]
+}
+
+test "a field that only a stopping arm adds comes out as optional, and of any type" {
+  rejecting = [step("mark", [adds("error", text)]), step("save", [reads("error")])]
+  arms = [when("no", :absent, rejecting, stops: true), when("yes", :present(anything), [])]
+  report = report_on([branch_on("has_id", "id", arms)])
+  expect report.faults.is_empty() and report.waste.is_empty()
+  expect listed(report.output) == "id: anything, error: anything (optional)"
 }
 
 test "a record leaves the whole pipeline, however deeply its arm is nested" {

@@ -1,8 +1,8 @@
-import ../helpers { either, report_on, sometimes }
 import fieldflow {
   Request, Stage, adds, arm, branch, changes, deletes, int, optional, reads, reads_if_present,
-  renames, renames_if_present, required, step,
+  renames, renames_if_present, required, step, text,
 }
+import ../helpers { either, report_on, sometimes }
 
 fn waste_in(stages: [Stage], request: Request = :only([])) -> List<Text> {
   report_on(stages, request).waste.map(item => "{item}")
@@ -95,6 +95,20 @@ test "checks, branches and effects all make use of what they read" {
 
   expect waste_in([first, step("save", [reads("a"), adds("row", int)], has_effects: true)])
     == ["action 2 of 'save' sets row, which is never used"]
+}
+
+test "a value that only chooses between wasted arms isn't called wasted" {
+  high = arm("high", [step("gold", [adds("tier", text)])])
+  low = arm("low", [step("plain", [adds("tier", text)])])
+  stages = [
+    step("score", [reads("history"), adds("score", int)]),
+    branch("rank", [required("score", int)], [high, low]),
+  ]
+
+  expect waste_in(stages, :only([required("id")])) == [
+    "action 1 of 'gold' sets tier, which is never used",
+    "action 1 of 'plain' sets tier, which is never used",
+  ]
 }
 
 test "looking for a field that's always gone is waste, unless it's a fault" {
