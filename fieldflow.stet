@@ -4,11 +4,11 @@
 pub module
 
 import ./src/analysis
+import ./src/blame
 import ./src/faults
 import ./src/pipeline
 import ./src/report
 import ./src/schema
-import ./src/slot
 import ./src/types
 import ./src/waste
 import ./src/citations
@@ -35,9 +35,9 @@ pub type Report = report.Report
 pub type Fault = faults.Fault
 pub type Site = pipeline.Site
 pub type Problem = faults.Problem
-pub type Cause = slot.Cause
-pub type Source = slot.Source
-pub type Write = slot.Write
+pub type Cause = blame.Cause
+pub type Source = blame.Source
+pub type Write = blame.Write
 pub type Limit = faults.Limit
 pub type Expected = faults.Expected
 pub type Waste = waste.Waste

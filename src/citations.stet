@@ -1,8 +1,8 @@
 // The things that a report can point to, and what it takes for a pipeline to have declared one.
 // Nothing here is compiled, or calls the analysis.
+import ./blame { Cause, Write }
 import ./meaning { action_mentions, mentions, stage_mentions }
 import ./pipeline { Action, Stage, Step }
-import ./slot { Cause, Write }
 import ./waste { Waste }
 
 pub type Citation = input(Text) | write(Write) | cause(Cause) | test(Text)

@@ -1,11 +1,13 @@
 // Finds the needs that may go unmet, even for an input that fits the inferred schema.
+import ./blame { Cause, Source, Write }
 import ./citations { Citation }
 import ./flow { Use }
 import ./input { Requirement }
 import ./kinds { Kinds }
+import ./origin { Origin }
 import ./pipeline { Need, Site }
 import ./schema { Schema }
-import ./slot { Cause, Origin, Slot, Source, Write }
+import ./slot { Slot }
 import ./types { Type }
 
 pub data Fault { site: Site, field: Text, problem: Problem }

@@ -3,6 +3,7 @@
 part flow_proofs, gap_proofs
 
 import ./assumption { Assumption }
+import ./blame { Write }
 import ./citations { Citation, action_declares, declares, stage_declares }
 import ./intake { Intake, intakes_of }
 import ./meaning {
@@ -14,7 +15,7 @@ import ./meaning {
 import ./pipeline { Action, ArmName, Branch, Need, Request, Site, Stage, Step }
 import ./presence { Gaps, earns_guarantees, is_indispensable, stage_keeps_gap }
 import ./schema { Schema }
-import ./slot { Slot, Write }
+import ./slot { Slot }
 
 // A need, and what it finds. If it's a step's, it has its action's index and what that clears.
 pub data Use { site: Site, action: Size? = none, clears: List<Text> = [], need: Need, slot: Slot }
@@ -310,7 +311,7 @@ fn Flow.enter(edit self, branch: Branch, at: Size, intakes: [Intake], edit trail
   }
 
   field = branch.tested_field() else return
-  entering = @slot(field).entering(intakes[at], branch.name, trail.input)
+  entering = intakes[at].part_of(@slot(field), branch.name, trail.input)
   arm = ArmName { branch: branch.name, arm: branch.arms[at].name }
   trail.note_arm(arm, may_be_taken: not entering.origins.is_empty())
   @slots[field] = entering

@@ -222,7 +222,7 @@ proof fn test_is_followed(
     other == field or identical(inside.slot(other), start.slot(other))
   }
 
-  require inside.slot(field).covers_part(start.slot(field), intake, trail.input.schema)
+  require intake.is_covered_by(inside.slot(field), start.slot(field), trail.input.schema)
   require inside.slot(field).origins.is_empty()
     or trail.may_take(ArmName { branch: branch.name, arm: branch.arms[at].name })
   claim follows_entry(start, branch, at, inside, trail)

@@ -1,199 +1,18 @@
 // What a field may hold at some point in a pipeline, in terms of where it came from. That's known
 // before the input's schema is, and lets a need be traced back through renames to the input.
-import ./assumption { Assumption }
-import ./citations { Citation, is_about_test }
-import ./intake { Intake }
+import ./blame { Cause, Source, Write }
+import ./citations { Citation }
 import ./kinds { Kinds }
 import ./meaning { Record, Value, fits, has_shape }
+import ./origin { Origin }
 import ./schema { Schema, Shape }
 import ./types { Type }
-
-pub data Write { step: Text, type: Type }
-
-// Why a field isn't there.
-pub type Cause =
-  | deleted(Text, Text)        // The step, and the field.
-  | renamed(Text, Text, Text)  // The step, the old name and the new one.
-  | only_some_arms(Text)       // The branch.
-  | expected_missing(Text)     // The test that has an arm for records whose input lacks it.
-
-pub Cause is Shown {
-  fn text(self) -> Text {
-    match self {
-      :deleted(step, field) => "'{step}' deleted {field}"
-      :renamed(step, from, to) => "'{step}' renamed {from} to {to}"
-      :only_some_arms(branch) => "not every arm of '{branch}' is sure to produce it"
-      :expected_missing(branch) => "'{branch}' lets records through without it"
-    }
-  }
-}
-
-// Why a field holds a value.
-pub type Source =
-  | input(Text)  // The input's field, whose type a need may narrow.
-  | written(Write)
-  // The test that has an arm for an input of this kind, so no need may rule it out.
-  | expected(Text)
-
-pub spec fn Source.citation(self) -> Citation {
-  match self {
-    :input(field) => :input(field)
-    :written(write) => :write(write)
-    :expected(branch) => :test(branch)
-  }
-}
-
-pub Source is Shown {
-  fn text(self) -> Text {
-    match self {
-      :input(field) => "the input may have {field}"
-      :written(write) => "'{write.step}' wrote it as {write.type}"
-      :expected(branch) => "'{branch}' lets it through"
-    }
-  }
-}
-
-pub type Origin =
-  | input(Text)                 // Whatever the input had under this name, which may be nothing.
-  | changed_input(Text, Write)  // A new value if the input had this field, and otherwise nothing.
-  | written(Write)
-  | removed(Cause)
-  // A value that a test has found to be there, and the kinds that are left.
-  | tested(Source, Kinds)
-
-// Whether a field with this origin could hold the value, in a run that began with `input`.
-pub spec fn Origin.explains(self, input: Record, value: Value?) -> Bool {
-  match self {
-    :input(field) => value == input.get(field)
-    :changed_input(field, _) if input.get(field) is none => value is none
-    :changed_input(_, write) | :written(write) => has_shape(value, :present(write.type))
-    :removed(_) => value is none
-    :tested(_, kinds) => value is some(found) and kinds.has(found.kind)
-  }
-}
-
-pub spec fn Origin.cites(self, citation: Citation) -> Bool {
-  match self {
-    :input(field) => citation == :input(field)
-    :changed_input(field, write) => citation == :input(field) or citation == :write(write)
-    :written(write) => citation == :write(write)
-    :removed(cause) => citation == :cause(cause)
-    :tested(source, _) => citation == source.citation()
-  }
-}
-
-// The field of the input that decides whether this one is there.
-pub fn Origin.input_field(self) -> Text? {
-  match self {
-    :input(field) | :changed_input(field, _) => field
-    :written(_) | :removed(_) | :tested(_, _) => none
-  }
-}
-
-pub fn Origin.source(self) -> Source? {
-  match self {
-    :input(field) => :input(field)
-    :changed_input(_, write) | :written(write) => :written(write)
-    :removed(_) => none
-    :tested(source, _) => source
-  }
-}
-
-// A tested value is left to its slot's `tested_supply`.
-pub spec fn Origin.is_gone_without(self, field: Text) -> Bool {
-  self is :removed(_) | :tested(_, _) or @input_field() == field
-}
-
-pub fn Origin.changed(self, write: Write) -> Origin {
-  match self {
-    :input(field) | :changed_input(field, _) => :changed_input(field, write)
-    :written(_) => :written(write)
-    :removed(_) => self
-    :tested(_, _) => :tested(:written(write), Kinds.of(write.type))
-  }
-}
-
-pub fn Origin.shape(self, input: Schema) -> Shape {
-  claim every record: Record {
-    every value: Value? {
-      if fits(record, input) and @explains(record, value) { has_shape(value, result) }
-    }
-  }
-
-  match self {
-    :input(field) => input.shape(field)
-    :changed_input(field, write) if input.guarantees(field) => :present(write.type)
-    :changed_input(field, _) if input.shape(field) is :absent => :absent
-    :changed_input(_, write) => :optional(write.type)
-    :written(write) => :present(write.type)
-    :removed(_) => :absent
-    :tested(_, kinds) => :present(kinds.to_type() else panic("an origin with no kinds is dropped"))
-  }
-}
-
-// Unlike `shape`, this costs the same however wide the type is.
-pub fn Origin.is_present(self, input: Schema) -> Bool {
-  match self {
-    :input(field) | :changed_input(field, _) => input.guarantees(field)
-    :written(_) | :tested(_, _) => true
-    :removed(_) => false
-  }
-}
-
-spec fn Origin.cites_only(self, whole: Origin, branch: Text) -> Bool {
-  every citation: Citation {
-    if @cites(citation) { whole.cites(citation) or is_about_test(citation, branch) }
-  }
-}
-
-// The part of this origin that enters a test's arm as a missing field, if any does.
-fn Origin.entering_missing(self, intake: Intake, branch: Str, input: Schema) -> Origin? {
-  claim result is none or result is some(:removed(_))
-  claim every record: Record {
-    if fits(record, input) and @explains(record, none) and intake.has_missing { result is not none }
-  }
-
-  claim if result is some(part) { part.cites_only(self, branch) }
-
-  if not intake.has_missing or @is_present(input) { return none }
-  if self is :removed(:deleted(_, _) | :renamed(_, _, _)) {
-    self
-  } else {
-    Origin.removed(:expected_missing(branch))
-  }
-}
-
-// The part that enters it as a value.
-fn Origin.entering_present(self, intake: Intake, branch: Str, input: Assumption) -> Origin? {
-  claim result is none or result is some(:tested(_, _))
-  claim every record: Record {
-    every value: Value {
-      if fits(record, input.schema) and @explains(record, value) and intake.has(value) {
-        result is some(part) and part.explains(record, value)
-      }
-    }
-  }
-
-  claim if result is some(part) { part.cites_only(self, branch) }
-
-  held = match self {
-    :tested(_, left) => left
-    :input(field) => input.kinds_of(field)
-    else => Kinds.in_shape(@shape(input.schema))
-  }
-
-  kinds = held.intersection(intake.kinds)
-  if kinds.is_empty() { return none }
-  source = try @source()
-  is_expected = intake.names_kinds and source is not :written(_)
-  Origin.tested(if is_expected { :expected(branch) } else { source }, kinds)
-}
 
 // What two origins share if they differ only in which step they name.
 type Likeness = input(Text) | changed_input(Text, Type) | written(Type) | removed | expected
 
-fn Origin.likeness(self) -> Likeness {
-  match self {
+fn Likeness.of(origin: Origin) -> Likeness {
+  match origin {
     :input(field) | :tested(:input(field), _) => :input(field)
     :changed_input(field, write) => :changed_input(field, write.type)
     :written(write) | :tested(:written(write), _) => :written(write.type)
@@ -293,17 +112,6 @@ pub spec fn Slot.covers(self, other: Slot) -> Bool {
   }
 }
 
-// The same, for the part of the other slot that enters an arm, if the input fits its schema.
-pub spec fn Slot.covers_part(self, other: Slot, intake: Intake, input: Schema) -> Bool {
-  every record: Record {
-    every value: Value? {
-      if fits(record, input) and other.explains(record, value) and intake.has(value) {
-        @explains(record, value)
-      }
-    }
-  }
-}
-
 // Whether all that the slot may hold has this shape, if the input fits its schema.
 pub spec fn Slot.is_within(self, shape: Shape, input: Schema) -> Bool {
   every record: Record {
@@ -381,26 +189,20 @@ pub fn Slot.shape(self, input: Schema) -> Shape {
   shape
 }
 
-// What a tested field holds at the start of one arm, for an input that fits the schema.
-pub fn Slot.entering(self, intake: Intake, branch: Str, input: Assumption) -> Slot {
-  claim result.covers_part(self, intake, input.schema)
-  claim every citation: Citation {
-    if result.cites(citation) { @cites(citation) or is_about_test(citation, branch) }
-  }
-
-  claim result.is_settled()
+// The slot once a test has let in just these parts of its origins.
+pub fn Slot.left_with(self, take parts: List<Origin>) -> Slot {
+  proved require every part in parts { part is :removed(_) | :tested(_, _) }
+  claim identical(result.origins, parts) and result.splits.is_empty()
   claim every field: Text { result.is_gone_without(field) == @is_gone_without(field) }
 
-  origins = @origins.filter_map(origin => origin.entering_missing(intake, branch, input.schema))
-    + @origins.filter_map(origin => origin.entering_present(intake, branch, input))
-  Slot { origins, tested_supply: @tested_supply.with_origins(@origins) }
+  Slot { origins: parts, tested_supply: @tested_supply.with_origins(@origins) }
 }
 
 // A slot that holds nothing, but still has this one's supply.
 pub fn Slot.emptied(self) -> Slot {
   claim every citation: Citation { not result.cites(citation) }
 
-  Slot { origins: [], tested_supply: @tested_supply.with_origins(@origins) }
+  @left_with([])
 }
 
 // What a field holds after a branch, given what it holds at the end of each arm.
@@ -446,8 +248,8 @@ spec fn is_pooled(by_source: Map<Source, Kinds>, kind: Text) -> Bool {
   any source: Source { by_source.get(source) is some(kinds) and kinds.has(kind) }
 }
 
-spec fn Origin.has_tested(self, kind: Text) -> Bool {
-  self is :tested(_, kinds) and kinds.has(kind)
+spec fn has_tested(origin: Origin, kind: Text) -> Bool {
+  origin is :tested(_, kinds) and kinds.has(kind)
 }
 
 spec fn has_tested_source(ends: [Slot], source: Source) -> Bool {
@@ -458,7 +260,7 @@ spec fn has_tested_source(ends: [Slot], source: Source) -> Bool {
 
 fn Pool.add(edit self, origin: Origin) {
   claim every kind: Text {
-    if is_pooled(old @by_source, kind) or origin.has_tested(kind) { is_pooled(@by_source, kind) }
+    if is_pooled(old @by_source, kind) or has_tested(origin, kind) { is_pooled(@by_source, kind) }
   }
 
   claim every source: Source {
@@ -468,7 +270,7 @@ fn Pool.add(edit self, origin: Origin) {
   }
 
   :tested(source, kinds) = origin else return
-  edit seen = @by_likeness.get_or_insert(origin.likeness(), Kinds())
+  edit seen = @by_likeness.get_or_insert(Likeness.of(origin), Kinds())
   unseen = kinds.without(seen)
   if unseen.is_empty() { return }
   seen.add_all(unseen)
@@ -478,7 +280,7 @@ fn Pool.add(edit self, origin: Origin) {
 spec fn Pool.has_all(self, origins: [Origin]) -> Bool {
   every origin in origins {
     every kind: Text {
-      if origin.has_tested(kind) { is_pooled(@by_source, kind) }
+      if has_tested(origin, kind) { is_pooled(@by_source, kind) }
     }
   }
 }
@@ -486,7 +288,7 @@ spec fn Pool.has_all(self, origins: [Origin]) -> Bool {
 fn Pool.origins(self) -> List<Origin> {
   claim every kind: Text {
     if is_pooled(@by_source, kind) {
-      any origin in result { origin.has_tested(kind) }
+      any origin in result { has_tested(origin, kind) }
     }
   }
 
@@ -499,8 +301,8 @@ fn joined_tested(ends: [Slot]) -> List<Origin> {
   claim every end in ends {
     every origin in end.origins {
       every kind: Text {
-        if origin.has_tested(kind) {
-          any kept in result { kept.has_tested(kind) }
+        if has_tested(origin, kind) {
+          any kept in result { has_tested(kept, kind) }
         }
       }
     }
@@ -526,7 +328,7 @@ fn joined_tested(ends: [Slot]) -> List<Origin> {
 fn joined_untested(ends: [Slot]) -> List<Origin> {
   claim every end in ends {
     every origin in end.origins {
-      origin is :tested(_, _) or has_like(result, origin.likeness())
+      origin is :tested(_, _) or has_like(result, Likeness.of(origin))
     }
   }
 
@@ -541,7 +343,7 @@ fn joined_untested(ends: [Slot]) -> List<Origin> {
     invariant every likeness: Likeness { seen.has(likeness) == has_like(origins, likeness) }
 
     for origin in end.origins {
-      if origin is not :tested(_, _) and seen.put(origin.likeness()) { origins.push(origin) }
+      if origin is not :tested(_, _) and seen.put(Likeness.of(origin)) { origins.push(origin) }
     }
   }
 
@@ -549,7 +351,7 @@ fn joined_untested(ends: [Slot]) -> List<Origin> {
 }
 
 spec fn has_like(origins: [Origin], likeness: Likeness) -> Bool {
-  any origin in origins { origin.likeness() == likeness }
+  any origin in origins { Likeness.of(origin) == likeness }
 }
 
 spec fn is_split_by(ends: [Slot], field: Text, branch: Text) -> Bool {

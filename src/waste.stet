@@ -1,6 +1,6 @@
 // Work that makes no difference to the requested output.
+import ./blame { Cause }
 import ./flow { Deletion, Trail, Use }
-import ./slot { Cause }
 
 pub data Waste {
   stage: Text,
