@@ -55,9 +55,9 @@ pub fn Origin.source(self) -> Source? {
   }
 }
 
-// A tested value is left to its slot's `tested_supply`.
+// Whether this leaves the field empty whenever the input lacks the given field.
 pub spec fn Origin.is_gone_without(self, field: Text) -> Bool {
-  self is :removed(_) | :tested(_, _) or @input_field() == field
+  self is :removed(_) or @input_field() == field
 }
 
 pub fn Origin.changed(self, write: Write) -> Origin {

@@ -9,42 +9,8 @@ import ./kinds { Kinds }
 import ./meaning { Record, Value, fits, has_shape }
 import ./origin { Origin }
 import ./schema { Schema, Shape }
+import ./supply { Supply, untested_are_gone_without }
 import ./types { Type }
-
-// Where some values began: nowhere, all in one field of the input, or any other way.
-pub type Supply = nothing | input(Text) | other
-
-pub spec fn Supply.is_gone_without(self, field: Text) -> Bool {
-  self is :nothing or (self is :input(only) and only == field)
-}
-
-fn Supply.add(edit self, take more: Supply) {
-  claim every field: Text {
-    @is_gone_without(field) == ((old self).is_gone_without(field) and more.is_gone_without(field))
-  }
-
-  if self == :nothing { self = more } else if more != :nothing and more != self { self = :other }
-}
-
-// Adds where the untested ones among these origins began.
-fn Supply.with_origins(take self, origins: [Origin]) -> Supply {
-  claim every field: Text {
-    result.is_gone_without(field)
-      == (@is_gone_without(field) and every origin in origins { origin.is_gone_without(field) })
-  }
-
-  var supply = self
-  for origin in origins {
-    if supply is :other { break }
-    match origin {
-      :input(field) | :changed_input(field, _) => supply.add(:input(field))
-      :written(_) => supply.add(:other)
-      :removed(_) | :tested(_, _) => {}
-    }
-  }
-
-  supply
-}
 
 pub type Slot {
   // Of origins that are alike, a branch keeps only the first. One is enough to explain a fault, and
@@ -56,7 +22,7 @@ pub type Slot {
   // input has to have doesn't depend on any types.
   tested_supply: Supply = :nothing,
 }
-  // A source has a split exactly if it isn't the only one.
+  // A field of the input has a split exactly if it isn't the slot's whole supply.
   claim has_right_splits(@origins, @tested_supply, @splits)
 
 pub spec fn has_right_splits(origins: [Origin], tested: Supply, splits: Map<Text, Text>) -> Bool {
@@ -64,8 +30,7 @@ pub spec fn has_right_splits(origins: [Origin], tested: Supply, splits: Map<Text
   every origin in origins {
     if origin.input_field() is some(field) {
       splits.has(field)
-        != (tested.is_gone_without(field)
-          and every other in origins { other.is_gone_without(field) })
+        != (tested.is_gone_without(field) and untested_are_gone_without(origins, field))
     }
   }
 }
@@ -75,11 +40,11 @@ pub spec fn Slot.is_settled(self) -> Bool {
   every origin in @origins { origin is :removed(_) | :tested(_, _) }
 }
 
-// Whether the slot holds nothing unless the input has this field.
+// Whether every value that has reached the slot began in this field of the input, even those that a
+// test turned away. The slot then holds nothing if the input lacks that field.
 pub spec fn Slot.is_gone_without(self, input_field: Text) -> Bool {
   opaque
-  @tested_supply.is_gone_without(input_field)
-    and every origin in @origins { origin.is_gone_without(input_field) }
+  @tested_supply.is_gone_without(input_field) and untested_are_gone_without(@origins, input_field)
 }
 
 pub spec fn Slot.explains(self, input: Record, value: Value?) -> Bool {
@@ -185,12 +150,15 @@ pub fn Slot.left_with(self, take parts: List<Origin>) -> Slot {
   claim identical(result.origins, parts) and result.splits.is_empty()
   claim every field: Text { result.is_gone_without(field) == @is_gone_without(field) }
 
-  Slot { origins: parts, tested_supply: @tested_supply.with_origins(@origins) }
+  Slot { origins: parts, tested_supply: @tested_supply.with_untested(@origins) }
 }
 
-// A slot that holds nothing, but still has this one's supply.
+// The tested field at the end of an arm that's never taken. It holds nothing, but keeps its supply,
+// because the input's schema was inferred with this arm counted as a source. If that left a field
+// optional, a later branch still has to split it, or its fault would have no branch to blame.
 pub fn Slot.emptied(self) -> Slot {
   claim every citation: Citation { not result.cites(citation) }
+  claim every field: Text { result.is_gone_without(field) == @is_gone_without(field) }
 
   @left_with([])
 }

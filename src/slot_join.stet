@@ -22,14 +22,15 @@ pub fn Slot.joined(ends: [Slot], branch: Str) -> Slot {
   Slot { origins, splits, tested_supply }
 }
 
-// What two origins share if they differ only in which step they name.
-type Likeness = input(Text) | changed_input(Text, Type) | written(Type) | removed | expected
+// The key by which a join finds repeats. Two origins have the same one if they differ only in the
+// step or test that they name.
+type Likeness = same_field(Text) | same_change(Text, Type) | same_type(Type) | removed | expected
 
 fn Likeness.of(origin: Origin) -> Likeness {
   match origin {
-    :input(field) | :tested(:input(field), _) => :input(field)
-    :changed_input(field, write) => :changed_input(field, write.type)
-    :written(write) | :tested(:written(write), _) => :written(write.type)
+    :input(field) | :tested(:input(field), _) => :same_field(field)
+    :changed_input(field, write) => :same_change(field, write.type)
+    :written(write) | :tested(:written(write), _) => :same_type(write.type)
     :removed(:expected_missing(_)) | :tested(:expected(_), _) => :expected
     :removed(_) => :removed
   }
@@ -173,8 +174,8 @@ fn joined_splits(ends: [Slot], origins: [Origin], tested: Supply, branch: Str) -
   claim has_right_splits(origins, tested, result)
   claim every field, first in result { first == branch or is_split_by(ends, field, first) }
 
-  supply = tested.with_origins(origins)
-  prove if supply is :input(only) { supply.is_gone_without(only) }
+  supply = tested.with_untested(origins)
+  prove if supply is :one_field(only) { supply.is_gone_without(only) }
   if supply != :other { return Map() }
 
   var splits = earlier_splits(ends)
