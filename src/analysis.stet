@@ -116,25 +116,28 @@ pub fn analyze(declared: Pipeline, request: Request, input_fields: [Text]) -> Re
   }
 
   fields = mentioned_fields(declared, request)
-  var trail = Trail {}
-  var end = go_forward(declared, request, edit trail)
+  var assumed = Assumption.any_input(), trail = Trail {}
+  var end = go_forward(declared, request, assumed, edit trail)
   requirements = inputs.requirements(trail.uses)
   input = inputs.to_schema(requirements)
 
   // What enters a test's arms depends on the input's schema, which is only known now.
   if contains_test(declared.stages) {
-    trail = Trail { input: Assumption(input), is_input_known: true }
-    end = go_forward(declared, request, edit trail)
+    assumed = Assumption.fitting(input)
+    trail = Trail {}
+    end = go_forward(declared, request, assumed, edit trail)
   }
 
   output = end.to_schema(fields, input)
   never_taken = trail.never_taken()
   spec stages = declared.stages
-  proof flow.output_is_sound(stages, request, end, trail, fields, input, output)
-  proof flow.guarantees_are_earned(stages, request, end, trail, fields, input, output)
-  proof flow.met_uses_are_enough(stages, request, end, trail, fields, input)
+  proof flow.output_is_sound(stages, request, end, trail, fields, input, output, assumed)
+  proof flow.guarantees_are_earned(stages, request, end, trail, fields, input, output, assumed)
+  proof flow.met_uses_are_enough(stages, request, end, trail, fields, input, assumed)
   proof meaning.met_needs_strand_nothing(stages, request, input)
-  proof flow.untaken_arms_are_avoided(stages, request, end, trail, fields, input, never_taken)
+  proof flow.untaken_arms_are_avoided(
+    stages, request, end, trail, fields, input, never_taken, assumed,
+  )
 
   closed = Set.of(never_taken)
   proof routes.records_need_a_route(stages, request, input, closed)
@@ -160,12 +163,18 @@ pub fn analyze(declared: Pipeline, request: Request, input_fields: [Text]) -> Re
 }
 
 // Fills in an empty trail, and returns the flow at the end of the pipeline.
-fn go_forward(declared: Pipeline, request: Request, edit trail: Trail) -> Flow {
+fn go_forward(
+  declared: Pipeline,
+  request: Request,
+  assumed: Assumption,
+  edit trail: Trail,
+) -> Flow {
   require trail.uses.is_empty(), trail.deletions.is_empty()
-  claim identical(trail.input, old trail.input)
-  claim flow.follows_stages(Flow(), declared.stages, result, trail)
+  claim flow.follows_stages(Flow(), declared.stages, result, trail, assumed)
   claim result.has_noted(request.needs(), trail.uses)
-  claim (old trail.is_input_known) or every field: Text {
+
+  // Only the first pass is asked which fields the input has to have.
+  claim assumed.is_inferred() or every field: Text {
     flow.rely_on(trail.uses, field) == is_indispensable(declared.stages, request, field)
   }
 
@@ -183,12 +192,10 @@ fn go_forward(declared: Pipeline, request: Request, edit trail: Trail) -> Flow {
   }
 
   var end = Flow()
-  end.pass(declared.stages, edit trail)
+  end.pass(declared.stages, assumed, edit trail)
   spec stage_uses = trail.uses
   end.note_needs(:output, request.needs(), edit trail)
-  if not trail.is_input_known {
-    proof flow.reliance_is_exact(declared.stages, request, end, stage_uses, trail.uses)
-  }
+  proof flow.reliance_is_exact(declared.stages, request, end, stage_uses, trail.uses, assumed)
 
   end
 }

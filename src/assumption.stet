@@ -1,17 +1,22 @@
-// What the forward pass takes the input to fit.
+// What a forward pass is told about the input. The first is told nothing, since the input's schema
+// is inferred from what it finds. A second is told that schema, to find what enters a test's arms.
 import ./kinds { Kinds }
 import ./schema { Schema, Shape }
 import ./types { Type }
 
-// A schema, with each field's kinds worked out once for all the arms that they may enter.
-pub type Assumption { pub readonly schema: Schema, by_field: Map<Text, Kinds> }
-  claim every field: Text { @by_field.has(field) == @schema.fields.has(field) }
+const no_limits = Schema {}
+
+// Each field's kinds are worked out once, for all the arms that they may enter.
+pub type Assumption { inferred: Schema?, by_field: Map<Text, Kinds> }
+  claim every field: Text { @by_field.has(field) == @schema().fields.has(field) }
   claim every field, kinds in @by_field {
-    every kind: Text { kinds.has(kind) == @schema.shape(field).allows(kind) }
+    every kind: Text { kinds.has(kind) == @schema().shape(field).allows(kind) }
   }
 
-pub fn Assumption.new(take schema: Schema) -> Assumption {
-  claim identical(result.schema, schema)
+pub fn Assumption.any_input() -> Assumption { Assumption { inferred: none, by_field: Map() } }
+
+pub fn Assumption.fitting(take schema: Schema) -> Assumption {
+  claim identical(result.schema(), schema)
 
   // The sources of one field tend to have one shape, and so can share their kinds.
   var by_field = Map<Text, Kinds>(), by_shape = Map<Shape, Kinds>()
@@ -23,11 +28,15 @@ pub fn Assumption.new(take schema: Schema) -> Assumption {
     by_field[field] = by_shape.get_or_insert_by(shape, () => Kinds.in_shape(shape))
   }
 
-  Assumption { schema, by_field }
+  Assumption { inferred: schema, by_field }
 }
 
+pub fn Assumption.is_inferred(self) -> Bool { @inferred is not none }
+
+pub fn Assumption.schema(self) -> read Schema { @inferred else no_limits }
+
 pub fn Assumption.kinds_of(self, field: Str) -> Kinds {
-  claim every kind: Text { result.has(kind) == @schema.shape(field).allows(kind) }
+  claim every kind: Text { result.has(kind) == @schema().shape(field).allows(kind) }
 
   @by_field.get(field) else Kinds.of(Type.anything())
 }

@@ -25,10 +25,8 @@ pub spec fn Use.is_met(self, input: Schema) -> Bool { @slot.is_within(wanted_sha
 // A field that a step deletes, and what it held.
 pub data Deletion { step: Text, action: Size, field: Text, slot: Slot }
 
+// What a pass finds on its way.
 pub data Trail {
-  // What the input is taken to fit. That only makes a difference to tests.
-  input: Assumption = Assumption(Schema {}),
-  is_input_known: Bool = false,
   uses: List<Use> = [],
   deletions: List<Deletion> = [],
   // The arms of every test, and whether anything may enter each.
@@ -38,12 +36,9 @@ pub data Trail {
 pub spec fn Trail.may_take(self, arm: ArmName) -> Bool { @test_arms.get(arm) == true }
 
 pub spec fn Trail.extends(self, earlier: Trail) -> Bool {
-  identical(@input, earlier.input)
-    and @is_input_known == earlier.is_input_known
-    and earlier.uses.is_prefix_of(@uses)
-    and every arm: ArmName {
-      if earlier.may_take(arm) { @may_take(arm) }
-    }
+  earlier.uses.is_prefix_of(@uses) and every arm: ArmName {
+    if earlier.may_take(arm) { @may_take(arm) }
+  }
 }
 
 fn Trail.note_arm(edit self, arm: ArmName, may_be_taken: Bool) {
@@ -115,56 +110,60 @@ pub fn Flow.to_schema(self, fields: Set<Text>, input: Schema) -> Schema {
 }
 
 // Moves past the stages, and adds what they find to the trail.
-pub fn Flow.pass(edit self, stages: [Stage], edit trail: Trail) {
+pub fn Flow.pass(edit self, stages: [Stage], assumed: Assumption, edit trail: Trail) {
   proved require has_arms(stages)
   claim trail.extends(old trail)
-  claim follows_stages(old self, stages, self, trail)
-  claim trail.is_input_known or tracks_stages(old self, stages, self, old trail.uses, trail.uses)
+  claim follows_stages(old self, stages, self, trail, assumed)
+  claim tracks_stages(old self, stages, self, old trail.uses, trail.uses, assumed)
   claim every citation: Citation {
     if is_new(citation, old self, old trail, self, trail) { declares(stages, citation) }
   }
 
   for at, stage in stages {
     // The flow describes every run of the stages so far.
-    invariant follows_stages(old self, stages[..at], self, trail)
+    invariant follows_stages(old self, stages[..at], self, trail, assumed)
 
     // It has just the gaps that those stages leave.
-    invariant trail.is_input_known
-      or tracks_stages(old self, stages[..at], self, old trail.uses, trail.uses)
+    invariant tracks_stages(old self, stages[..at], self, old trail.uses, trail.uses, assumed)
 
     spec middle = self
     spec earlier = trail
     match stage {
       :step(step) => @pass_step(step, edit trail)
-      :branch(branch) => @pass_branch(branch, edit trail)
+      :branch(branch) => @pass_branch(branch, assumed, edit trail)
     }
 
-    proof one_more_stage(old self, middle, self, stages[..at + 1], earlier, trail)
-    if not trail.is_input_known {
-      proof track_stage(
-        old self,
-        middle,
-        self,
-        stages[..at + 1],
-        old trail.uses,
-        earlier.uses,
-        trail.uses,
-      )
-    }
+    proof one_more_stage(old self, middle, self, stages[..at + 1], earlier, trail, assumed)
+    proof track_stage(
+      old self,
+      middle,
+      self,
+      stages[..at + 1],
+      old trail.uses,
+      earlier.uses,
+      trail.uses,
+      assumed,
+    )
   }
 }
 
 fn Flow.pass_step(edit self, step: Step, edit trail: Trail) {
   claim trail.extends(old trail)
-  claim follows_stage(old self, :step(step), self, trail)
-  claim tracks_stage(old self, :step(step), self, old trail.uses, trail.uses)
+  claim every assumed: Assumption { follows_stage(old self, :step(step), self, trail, assumed) }
+  claim every assumed: Assumption {
+    tracks_stage(old self, :step(step), self, old trail.uses, trail.uses, assumed)
+  }
+
   claim every citation: Citation {
     if is_new(citation, old self, old trail, self, trail) { stage_declares(:step(step), citation) }
   }
 
   for at, action in step.actions {
     // The flow describes every run of the actions so far.
-    invariant follows_actions(old self, step, at, self, trail)
+    invariant every assumed: Assumption {
+      follows_actions(old self, step, at, self, trail, assumed)
+    }
+
     invariant tracks_actions(old self, step, at, self, old trail.uses, trail.uses)
 
     spec middle = self
@@ -205,12 +204,11 @@ fn Flow.apply(edit self, action: Action, step: Str) {
   }
 }
 
-fn Flow.pass_branch(edit self, branch: Branch, edit trail: Trail) {
+fn Flow.pass_branch(edit self, branch: Branch, assumed: Assumption, edit trail: Trail) {
   proved require branch_has_arms(branch)
   claim trail.extends(old trail)
-  claim follows_stage(old self, :branch(branch), self, trail)
-  claim trail.is_input_known
-    or tracks_stage(old self, :branch(branch), self, old trail.uses, trail.uses)
+  claim follows_stage(old self, :branch(branch), self, trail, assumed)
+  claim tracks_stage(old self, :branch(branch), self, old trail.uses, trail.uses, assumed)
   claim every citation: Citation {
     if is_new(citation, old self, old trail, self, trail) {
       stage_declares(:branch(branch), citation)
@@ -231,10 +229,10 @@ fn Flow.pass_branch(edit self, branch: Branch, edit trail: Trail) {
     invariant ends.size == at and trail.extends(old trail)
 
     // Each end describes the runs that take its arm.
-    invariant every i in 0..at { follows_arm(start, branch, i, ends[i], trail) }
+    invariant every i in 0..at { follows_arm(start, branch, i, ends[i], trail, assumed) }
 
     // Each also has just the gaps that its arm leaves.
-    invariant trail.is_input_known or tracks_arms(start, branch, ends, noted, trail.uses)
+    invariant tracks_arms(start, branch, ends, noted, trail.uses, assumed)
 
     // Whatever the arms have come to cite is declared in this branch.
     invariant every citation: Citation {
@@ -244,78 +242,103 @@ fn Flow.pass_branch(edit self, branch: Branch, edit trail: Trail) {
     }
 
     var end = start
-    end.pass_arm(branch, at, intakes, edit trail)
+    end.pass_arm(branch, at, intakes, assumed, edit trail)
     ends.push(end)
   }
 
   @join(ends, fields, branch)
-  proof arms_are_joined(old self, start, ends, self, branch, fields, trail)
-  if not trail.is_input_known {
-    proof track_branch(
-      old self,
-      start,
-      ends,
-      self,
-      branch,
-      fields,
-      old trail.uses,
-      noted,
-      trail.uses,
-    )
-  }
+  proof arms_are_joined(old self, start, ends, self, branch, fields, trail, assumed)
+  proof track_branch(
+    old self,
+    start,
+    ends,
+    self,
+    branch,
+    fields,
+    old trail.uses,
+    noted,
+    trail.uses,
+    assumed,
+  )
 }
 
 // Moves to the end of one of a branch's arms. A test has an intake for each.
-fn Flow.pass_arm(edit self, branch: Branch, at: Size, intakes: [Intake], edit trail: Trail) {
+fn Flow.pass_arm(
+  edit self,
+  branch: Branch,
+  at: Size,
+  intakes: [Intake],
+  assumed: Assumption,
+  edit trail: Trail,
+) {
   require at < branch.arms.size
   proved require has_arms(branch.arms[at].stages)
   proved require if branch.is_test { at < intakes.size and intakes[at].is_for(branch.arms, at) }
   claim trail.extends(old trail)
-  claim follows_arm(old self, branch, at, self, trail)
-  claim trail.is_input_known or tracks_arm(old self, branch, at, self, old trail.uses, trail.uses)
+  claim follows_arm(old self, branch, at, self, trail, assumed)
+  claim tracks_arm(old self, branch, at, self, old trail.uses, trail.uses, assumed)
   claim every citation: Citation {
     if is_new(citation, old self, old trail, self, trail) {
       stage_declares(:branch(branch), citation)
     }
   }
 
-  @enter(branch, at, intakes, edit trail)
+  may_be_taken = @enter(branch, at, intakes, assumed, edit trail)
   spec inside = self
   spec entered = trail
-  tested = branch.tested_field()
-  is_never_taken = trail.is_input_known and tested is some(name) and @slot(name).origins.is_empty()
 
-  @pass(branch.arms[at].stages, edit trail)
-  proof arm_is_followed(old self, inside, self, branch, at, entered, trail)
-  proof track_through_arm(old self, inside, self, branch, at, old trail.uses, trail.uses)
+  @pass(branch.arms[at].stages, assumed, edit trail)
+  proof arm_is_followed(old self, inside, self, branch, at, entered, trail, assumed)
+  proof track_through_arm(old self, inside, self, branch, at, old trail.uses, trail.uses, assumed)
 
-  // Only what such an arm does to other fields counts.
-  if is_never_taken and tested is some(field) {
+  // An arm that's never taken passes on nothing in the tested field, though its needs and its
+  // actions on other fields still count. That waits for the input's schema, which has to suit all
+  // that's declared, such as a field that this arm renames to the tested one.
+  if not may_be_taken and assumed.is_inferred() and branch.tested_field() is some(field) {
     @slots[field] = @slot(field).emptied()
-    proof untaken_arm_is_followed(old self, inside, self, branch, at, field, entered, trail)
+    proof untaken_arm_is_followed(
+      old self,
+      inside,
+      self,
+      branch,
+      at,
+      field,
+      entered,
+      trail,
+      assumed,
+    )
   }
 }
 
-// Moves to the start of that arm.
-fn Flow.enter(edit self, branch: Branch, at: Size, intakes: [Intake], edit trail: Trail) {
+// Moves to the start of that arm, and returns whether anything may enter it.
+fn Flow.enter(
+  edit self,
+  branch: Branch,
+  at: Size,
+  intakes: [Intake],
+  assumed: Assumption,
+  edit trail: Trail,
+) -> Bool {
   require at < branch.arms.size
   proved require if branch.is_test { at < intakes.size and intakes[at].is_for(branch.arms, at) }
   claim trail.extends(old trail)
   claim identical(trail, Trail { ..old trail, test_arms: trail.test_arms })
-  claim follows_entry(old self, branch, at, self, trail)
+  claim follows_entry(old self, branch, at, self, trail, assumed)
   claim tracks_entry(old self, branch, self)
+  claim result != (branch.tested_field() is some(tested) and @slot(tested).origins.is_empty())
   claim every citation: Citation {
     if @cites(citation) {
       (old self).cites(citation) or stage_declares(:branch(branch), citation)
     }
   }
 
-  field = branch.tested_field() else return
-  entering = intakes[at].part_of(@slot(field), branch.name, trail.input)
-  arm = ArmName { branch: branch.name, arm: branch.arms[at].name }
-  trail.note_arm(arm, may_be_taken: not entering.origins.is_empty())
+  field = branch.tested_field() else return true
+  entering = intakes[at].part_of(@slot(field), branch.name, assumed)
+  may_be_taken = not entering.origins.is_empty()
+  trail.note_arm(ArmName { branch: branch.name, arm: branch.arms[at].name }, may_be_taken)
   @slots[field] = entering
-  proof test_is_followed(old self, self, branch, at, field, intakes[at], trail)
+  proof test_is_followed(old self, self, branch, at, field, intakes[at], trail, assumed)
+  may_be_taken
 }
 
 fn Flow.only(self, fields: Set<Text>) -> Flow {

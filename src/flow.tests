@@ -3,7 +3,7 @@ import ../test/helpers { sometimes }
 
 fn after(stages: [Stage]) -> Flow {
   var flow = Flow(), trail = Trail {}
-  flow.pass(stages, edit trail)
+  flow.pass(stages, Assumption.any_input(), edit trail)
   flow
 }
 

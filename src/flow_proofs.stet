@@ -11,9 +11,9 @@ pub spec fn Flow.describes(self, scene: Scene, record: Record) -> Bool {
   }
 }
 
-// Whether the flow describes a record that's still going, and whose input is as the trail supposes.
-pub spec fn Flow.has_reached(self, trail: Trail, scene: Scene, state: State) -> Bool {
-  scene.suits(trail.input.schema) and state.fate == :going and @describes(scene, state.record)
+// Whether the flow describes a record that's still going, and whose input is as assumed.
+pub spec fn Flow.has_reached(self, assumed: Assumption, scene: Scene, state: State) -> Bool {
+  scene.suits(assumed.schema()) and state.fate == :going and @describes(scene, state.record)
 }
 
 pub spec fn Scene.suits(self, schema: Schema) -> Bool {
@@ -46,32 +46,51 @@ pub spec fn Trail.foresees(self, input: Record, state: State, next: State) -> Bo
 }
 
 // Whether `after` keeps up with every run of the stages whose start `before` describes.
-pub spec fn follows_stages(before: Flow, stages: [Stage], after: Flow, trail: Trail) -> Bool {
+pub spec fn follows_stages(
+  before: Flow,
+  stages: [Stage],
+  after: Flow,
+  trail: Trail,
+  assumed: Assumption,
+) -> Bool {
   every scene: Scene {
     every state: State {
-      if scene.spans(stages) and before.has_reached(trail, scene, state) {
+      if scene.spans(stages) and before.has_reached(assumed, scene, state) {
         after.keeps_up(trail, scene, state, run_stages(stages, scene.choices, state))
       }
     }
   }
 }
 
-spec fn follows_stage(before: Flow, stage: Stage, after: Flow, trail: Trail) -> Bool {
+spec fn follows_stage(
+  before: Flow,
+  stage: Stage,
+  after: Flow,
+  trail: Trail,
+  assumed: Assumption,
+) -> Bool {
   every scene: Scene {
     every state: State {
-      if scene.spans_stage(stage) and before.has_reached(trail, scene, state) {
+      if scene.spans_stage(stage) and before.has_reached(assumed, scene, state) {
         after.keeps_up(trail, scene, state, run_stage(stage, scene.choices, state))
       }
     }
   }
 }
 
-spec fn follows_actions(before: Flow, step: Step, count: Int, after: Flow, trail: Trail) -> Bool {
+spec fn follows_actions(
+  before: Flow,
+  step: Step,
+  count: Int,
+  after: Flow,
+  trail: Trail,
+  assumed: Assumption,
+) -> Bool {
   require 0 <= count <= step.actions.size
 
   every scene: Scene {
     every state: State {
-      if scene.spans_stage(:step(step)) and before.has_reached(trail, scene, state) {
+      if scene.spans_stage(:step(step)) and before.has_reached(assumed, scene, state) {
         after.keeps_up(trail, scene, state, run_actions(step, count, scene.choices, state))
       }
     }
@@ -91,19 +110,33 @@ spec fn follows_action(before: Flow, action: Action, after: Flow) -> Bool {
 }
 
 // The same for the runs that take one arm of a branch, as far as its start and then its end.
-spec fn follows_entry(start: Flow, branch: Branch, at: Int, inside: Flow, trail: Trail) -> Bool {
+spec fn follows_entry(
+  start: Flow,
+  branch: Branch,
+  at: Int,
+  inside: Flow,
+  trail: Trail,
+  assumed: Assumption,
+) -> Bool {
   require 0 <= at < branch.arms.size
 
   every scene: Scene {
     every state: State {
-      if scene.takes(branch, at, state) and start.has_reached(trail, scene, state) {
+      if scene.takes(branch, at, state) and start.has_reached(assumed, scene, state) {
         inside.keeps_up(trail, scene, state, enter(branch, branch.arms[at], scene.choices, state))
       }
     }
   }
 }
 
-spec fn follows_arm(start: Flow, branch: Branch, at: Int, end: Flow, trail: Trail) -> Bool {
+spec fn follows_arm(
+  start: Flow,
+  branch: Branch,
+  at: Int,
+  end: Flow,
+  trail: Trail,
+  assumed: Assumption,
+) -> Bool {
   opaque
 
   require 0 <= at < branch.arms.size
@@ -111,7 +144,7 @@ spec fn follows_arm(start: Flow, branch: Branch, at: Int, end: Flow, trail: Trai
   arm = branch.arms[at]
   every scene: Scene {
     every state: State {
-      if scene.takes(branch, at, state) and start.has_reached(trail, scene, state) {
+      if scene.takes(branch, at, state) and start.has_reached(assumed, scene, state) {
         entered = enter(branch, arm, scene.choices, state)
         end.keeps_up(trail, scene, state, run_stages(arm.stages, scene.choices, entered))
       }
@@ -175,10 +208,10 @@ proof fn one_more_action(
   trail: Trail,
 ) {
   require 0 <= at < step.actions.size, trail.extends(earlier)
-  require follows_actions(before, step, at, middle, earlier)
+  require every assumed: Assumption { follows_actions(before, step, at, middle, earlier, assumed) }
   require follows_action(middle, step.actions[at], after)
   require if step.actions[at].need() is some(need) { middle.has_noted([need], trail.uses) }
-  claim follows_actions(before, step, at + 1, after, trail)
+  claim every assumed: Assumption { follows_actions(before, step, at + 1, after, trail, assumed) }
 }
 
 proof fn one_more_stage(
@@ -188,16 +221,17 @@ proof fn one_more_stage(
   stages: [Stage],
   earlier: Trail,
   trail: Trail,
+  assumed: Assumption,
 ) {
   require stages.size > 0, trail.extends(earlier)
-  require follows_stages(before, stages[..stages.size - 1], middle, earlier)
-  require follows_stage(middle, stages[stages.size - 1], after, trail)
-  claim follows_stages(before, stages, after, trail)
+  require follows_stages(before, stages[..stages.size - 1], middle, earlier, assumed)
+  require follows_stage(middle, stages[stages.size - 1], after, trail, assumed)
+  claim follows_stages(before, stages, after, trail, assumed)
 
   first = stages[..stages.size - 1]
   prove every scene: Scene {
     every state: State {
-      if scene.spans(stages) and before.has_reached(trail, scene, state) {
+      if scene.spans(stages) and before.has_reached(assumed, scene, state) {
         after.keeps_up(trail, scene, state, run_stages(stages, scene.choices, state))
       }
     }
@@ -216,16 +250,17 @@ proof fn test_is_followed(
   field: Text,
   intake: Intake,
   trail: Trail,
+  assumed: Assumption,
 ) {
   require 0 <= at < branch.arms.size, branch.tested_field() == field, intake.is_for(branch.arms, at)
   require every other: Text {
     other == field or identical(inside.slot(other), start.slot(other))
   }
 
-  require intake.is_covered_by(inside.slot(field), start.slot(field), trail.input.schema)
+  require intake.is_covered_by(inside.slot(field), start.slot(field), assumed.schema())
   require inside.slot(field).origins.is_empty()
     or trail.may_take(ArmName { branch: branch.name, arm: branch.arms[at].name })
-  claim follows_entry(start, branch, at, inside, trail)
+  claim follows_entry(start, branch, at, inside, trail, assumed)
 }
 
 proof fn untaken_arm_is_followed(
@@ -237,10 +272,12 @@ proof fn untaken_arm_is_followed(
   field: Text,
   entered: Trail,
   trail: Trail,
+  assumed: Assumption,
 ) {
   require 0 <= at < branch.arms.size, trail.extends(entered), branch.tested_field() == field
-  require follows_entry(start, branch, at, inside, entered), inside.slot(field).origins.is_empty()
-  claim follows_arm(start, branch, at, end, trail)
+  require follows_entry(start, branch, at, inside, entered, assumed),
+    inside.slot(field).origins.is_empty()
+  claim follows_arm(start, branch, at, end, trail, assumed)
 }
 
 proof fn arm_is_followed(
@@ -251,11 +288,12 @@ proof fn arm_is_followed(
   at: Int,
   entered: Trail,
   trail: Trail,
+  assumed: Assumption,
 ) {
   require 0 <= at < branch.arms.size, trail.extends(entered)
-  require follows_entry(start, branch, at, inside, entered)
-  require follows_stages(inside, branch.arms[at].stages, end, trail)
-  claim follows_arm(start, branch, at, end, trail)
+  require follows_entry(start, branch, at, inside, entered, assumed)
+  require follows_stages(inside, branch.arms[at].stages, end, trail, assumed)
+  claim follows_arm(start, branch, at, end, trail, assumed)
 }
 
 proof fn arms_are_joined(
@@ -266,17 +304,18 @@ proof fn arms_are_joined(
   branch: Branch,
   fields: Set<Text>,
   trail: Trail,
+  assumed: Assumption,
 ) {
   require ends.size == branch.arms.size
   require every field: Text { fields.has(field) == branch_mentions(branch, field) }
   require every field in fields { identical(start.slot(field), before.slot(field)) }
-  require every i in 0..ends.size { follows_arm(start, branch, i, ends[i], trail) }
+  require every i in 0..ends.size { follows_arm(start, branch, i, ends[i], trail, assumed) }
   require before.has_noted(branch.needs, trail.uses), is_joined(before, ends, branch, fields, after)
-  claim follows_stage(before, :branch(branch), after, trail)
+  claim follows_stage(before, :branch(branch), after, trail, assumed)
 
   prove every scene: Scene {
     every state: State {
-      if scene.spans_stage(:branch(branch)) and before.has_reached(trail, scene, state) {
+      if scene.spans_stage(:branch(branch)) and before.has_reached(assumed, scene, state) {
         after.keeps_up(trail, scene, state, run_stage(:branch(branch), scene.choices, state))
       }
     }
@@ -299,7 +338,7 @@ proof fn arms_are_joined(
     if taken_arm(branch, scene.choices, state.record) is some(at) {
       arm = branch.arms[at]
       left = run_stages(arm.stages, inner.choices, enter(branch, arm, inner.choices, looked))
-      prove inner.takes(branch, at, looked) and start.has_reached(trail, inner, looked)
+      prove inner.takes(branch, at, looked) and start.has_reached(assumed, inner, looked)
       prove ends[at].keeps_up(trail, inner, looked, left)
       prove identical(next, meaning.leave(arm, left))
       prove arm.stops or every field in fields { after.slot(field).covers(ends[at].slot(field)) }
@@ -317,12 +356,13 @@ pub spec fn is_traced(
   trail: Trail,
   fields: Set<Text>,
   input: Schema,
+  assumed: Assumption,
 ) -> Bool {
-  follows_stages(Flow(), stages, end, trail)
+  follows_stages(Flow(), stages, end, trail, assumed)
     and (if has_test(stages) {
-      identical(trail.input.schema, input)
+      identical(assumed.schema(), input)
     } else {
-      trail.input.schema.fields.is_empty()
+      assumed.schema().fields.is_empty()
     })
     and end.has_noted(request.needs(), trail.uses)
     and (every field: Text {
@@ -340,8 +380,9 @@ proof fn whole_run_is_followed(
   input: Schema,
   record: Record,
   choices: Choices,
+  assumed: Assumption,
 ) {
-  require is_traced(stages, request, end, trail, fields, input)
+  require is_traced(stages, request, end, trail, fields, input, assumed)
   require choices.drops.is_empty(), fits(record, input) or not has_test(stages)
 
   spec last = run(stages, request, record, choices)
@@ -354,7 +395,7 @@ proof fn whole_run_is_followed(
 
   scene = Scene { input: record, choices, scope: SpecSet.of(fields.keys()) }
   state = State { record, sights: [] }
-  prove scene.spans(stages) and Flow().has_reached(trail, scene, state)
+  prove scene.spans(stages) and Flow().has_reached(assumed, scene, state)
   prove end.keeps_up(trail, scene, state, run_stages(stages, choices, state))
 }
 
@@ -366,8 +407,9 @@ pub proof fn output_is_sound(
   fields: Set<Text>,
   input: Schema,
   output: Schema,
+  assumed: Assumption,
 ) {
-  require is_traced(stages, request, end, trail, fields, input)
+  require is_traced(stages, request, end, trail, fields, input, assumed)
   require every field: Text { output.fields.has(field) == fields.has(field) }
   require every field in fields { end.slot(field).is_within(output.shape(field), input) }
   claim delivers(stages, request, input, output)
@@ -380,7 +422,7 @@ pub proof fn output_is_sound(
       }
     }
   } by {
-    whole_run_is_followed(stages, request, end, trail, fields, input, record, choices)
+    whole_run_is_followed(stages, request, end, trail, fields, input, record, choices, assumed)
   }
 }
 
@@ -391,8 +433,9 @@ pub proof fn met_uses_are_enough(
   trail: Trail,
   fields: Set<Text>,
   input: Schema,
+  assumed: Assumption,
 ) {
-  require is_traced(stages, request, end, trail, fields, input)
+  require is_traced(stages, request, end, trail, fields, input, assumed)
   claim if (every use in trail.uses { use.is_met(input) }) {
     meets_every_need(stages, request, input)
   }
@@ -406,7 +449,7 @@ pub proof fn met_uses_are_enough(
       }
     }
   } by {
-    whole_run_is_followed(stages, request, end, trail, fields, input, record, choices)
+    whole_run_is_followed(stages, request, end, trail, fields, input, record, choices, assumed)
   }
 }
 
@@ -418,8 +461,9 @@ pub proof fn untaken_arms_are_avoided(
   fields: Set<Text>,
   input: Schema,
   arms: [ArmName],
+  assumed: Assumption,
 ) {
-  require is_traced(stages, request, end, trail, fields, input)
+  require is_traced(stages, request, end, trail, fields, input, assumed)
   require every arm in arms { not trail.may_take(arm) }
   claim avoids(stages, request, input, arms)
 
@@ -430,6 +474,6 @@ pub proof fn untaken_arms_are_avoided(
       }
     }
   } by {
-    whole_run_is_followed(stages, request, end, trail, fields, input, record, choices)
+    whole_run_is_followed(stages, request, end, trail, fields, input, record, choices, assumed)
   }
 }

@@ -1,4 +1,9 @@
 // Why the forward pass finds exactly the fields that presence.stet calls indispensable.
+//
+// That's only so of the first pass, which is the one that the input's schema comes from. It
+// supposes that any route may take any arm, as presence.stet does, but a second pass empties the
+// tested field of an arm that's never taken. So the terms about stages and arms ask nothing of a
+// second pass.
 
 part of flow
 
@@ -60,9 +65,10 @@ pub spec fn tracks_stages(
   after: Flow,
   earlier: [Use],
   uses: [Use],
+  assumed: Assumption,
 ) -> Bool {
   opaque
-  every probe: Probe {
+  assumed.is_inferred() or every probe: Probe {
     every gaps: Gaps {
       if probe.spans(stages) and before.has_gaps(probe, gaps) {
         after.has_gaps(probe, gaps.after(stages))
@@ -73,9 +79,16 @@ pub spec fn tracks_stages(
   }
 }
 
-spec fn tracks_stage(before: Flow, stage: Stage, after: Flow, earlier: [Use], uses: [Use]) -> Bool {
+spec fn tracks_stage(
+  before: Flow,
+  stage: Stage,
+  after: Flow,
+  earlier: [Use],
+  uses: [Use],
+  assumed: Assumption,
+) -> Bool {
   opaque
-  every probe: Probe {
+  assumed.is_inferred() or every probe: Probe {
     every gaps: Gaps {
       if probe.spans_stage(stage) and before.has_gaps(probe, gaps) {
         after.has_gaps(probe, gaps.after_stage(stage))
@@ -138,13 +151,14 @@ spec fn tracks_arm(
   end: Flow,
   earlier: [Use],
   uses: [Use],
+  assumed: Assumption,
 ) -> Bool {
   opaque
 
   require 0 <= at < branch.arms.size
 
   stages = branch.arms[at].stages
-  every probe: Probe {
+  assumed.is_inferred() or every probe: Probe {
     every gaps: Gaps {
       if probe.spans_stage(:branch(branch)) and start.has_gaps(probe, gaps) {
         end.has_gaps(probe, gaps.inside(branch).after(stages))
@@ -162,8 +176,10 @@ spec fn tracks_arms(
   ends: [Flow],
   earlier: [Use],
   uses: [Use],
+  assumed: Assumption,
 ) -> Bool {
   opaque
+  if assumed.is_inferred() { return true }
   ends.size <= branch.arms.size and every probe: Probe {
     every gaps: Gaps {
       if probe.spans_stage(:branch(branch)) and start.has_gaps(probe, gaps) {
@@ -207,12 +223,14 @@ proof fn track_stage(
   first: [Use],
   earlier: [Use],
   uses: [Use],
+  assumed: Assumption,
 ) {
   require stages.size > 0
-  require tracks_stages(before, stages[..stages.size - 1], middle, first, earlier)
-  require tracks_stage(middle, stages[stages.size - 1], after, earlier, uses)
-  claim tracks_stages(before, stages, after, first, uses)
+  require tracks_stages(before, stages[..stages.size - 1], middle, first, earlier, assumed)
+  require tracks_stage(middle, stages[stages.size - 1], after, earlier, uses, assumed)
+  claim tracks_stages(before, stages, after, first, uses, assumed)
 
+  if assumed.is_inferred() { return }
   prove every probe: Probe {
     every gaps: Gaps {
       if probe.spans(stages) and before.has_gaps(probe, gaps) {
@@ -231,10 +249,11 @@ proof fn track_through_arm(
   at: Int,
   earlier: [Use],
   uses: [Use],
+  assumed: Assumption,
 ) {
   require 0 <= at < branch.arms.size, tracks_entry(start, branch, inside)
-  claim if tracks_stages(inside, branch.arms[at].stages, end, earlier, uses) {
-    tracks_arm(start, branch, at, end, earlier, uses)
+  claim if tracks_stages(inside, branch.arms[at].stages, end, earlier, uses, assumed) {
+    tracks_arm(start, branch, at, end, earlier, uses, assumed)
   }
 }
 
@@ -248,19 +267,21 @@ proof fn track_branch(
   first: [Use],
   noted: [Use],
   uses: [Use],
+  assumed: Assumption,
 ) {
   require ends.size == branch.arms.size, has_way_on(branch)
   require every field: Text { fields.has(field) == branch_mentions(branch, field) }
   require every field in fields { identical(start.slot(field), before.slot(field)) }
   require before.adds_reliance(branch.needs, first, noted),
-    tracks_arms(start, branch, ends, noted, uses)
+    tracks_arms(start, branch, ends, noted, uses, assumed)
   require every field: Text {
     fields.has(field) or identical(after.slot(field), before.slot(field))
   }
 
   require every field in fields { has_common_gaps(after.slot(field), ends, branch, field) }
-  claim tracks_stage(before, :branch(branch), after, first, uses)
+  claim tracks_stage(before, :branch(branch), after, first, uses, assumed)
 
+  if assumed.is_inferred() { return }
   prove every probe: Probe {
     every gaps: Gaps {
       if probe.spans_stage(:branch(branch)) and before.has_gaps(probe, gaps) {
@@ -342,13 +363,15 @@ pub proof fn reliance_is_exact(
   end: Flow,
   earlier: [Use],
   uses: [Use],
+  assumed: Assumption,
 ) {
-  require tracks_stages(Flow(), stages, end, [], earlier),
+  require tracks_stages(Flow(), stages, end, [], earlier, assumed),
     end.adds_reliance(request.needs(), earlier, uses)
-  claim every field: Text {
+  claim assumed.is_inferred() or every field: Text {
     rely_on(uses, field) == is_indispensable(stages, request, field)
   }
 
+  if assumed.is_inferred() { return }
   prove every field: Text {
     rely_on(uses, field) == is_indispensable(stages, request, field)
   } by {
@@ -366,8 +389,9 @@ pub proof fn guarantees_are_earned(
   fields: Set<Text>,
   input: Schema,
   output: Schema,
+  assumed: Assumption,
 ) {
-  require is_traced(stages, request, end, trail, fields, input)
+  require is_traced(stages, request, end, trail, fields, input, assumed)
   require every field: Text {
     input.guarantees(field) == is_indispensable(stages, request, field)
   }
@@ -388,6 +412,6 @@ pub proof fn guarantees_are_earned(
       }
     }
   } by {
-    whole_run_is_followed(stages, request, end, trail, fields, input, record, choices)
+    whole_run_is_followed(stages, request, end, trail, fields, input, record, choices, assumed)
   }
 }

@@ -50,7 +50,7 @@ pub fn intakes_of(arms: [Arm]) -> List<Intake> {
 
 // What a tested field holds at the start of the arm, for an input that fits the schema.
 pub fn Intake.part_of(self, tested: Slot, branch: Str, input: Assumption) -> Slot {
-  claim @is_covered_by(result, tested, input.schema)
+  claim @is_covered_by(result, tested, input.schema())
   claim every citation: Citation {
     if result.cites(citation) { tested.cites(citation) or is_about_test(citation, branch) }
   }
@@ -60,7 +60,7 @@ pub fn Intake.part_of(self, tested: Slot, branch: Str, input: Assumption) -> Slo
     result.is_gone_without(field) == tested.is_gone_without(field)
   }
 
-  parts = tested.origins.filter_map(origin => @missing_part(origin, branch, input.schema))
+  parts = tested.origins.filter_map(origin => @missing_part(origin, branch, input.schema()))
     + tested.origins.filter_map(origin => @present_part(origin, branch, input))
   tested.left_with(parts)
 }
@@ -105,7 +105,7 @@ fn Intake.present_part(self, origin: Origin, branch: Str, input: Assumption) -> 
   claim result is none or result is some(:tested(_, _))
   claim every record: Record {
     every value: Value {
-      if fits(record, input.schema) and origin.explains(record, value) and @has(value) {
+      if fits(record, input.schema()) and origin.explains(record, value) and @has(value) {
         result is some(part) and part.explains(record, value)
       }
     }
@@ -116,7 +116,7 @@ fn Intake.present_part(self, origin: Origin, branch: Str, input: Assumption) -> 
   held = match origin {
     :tested(_, left) => left
     :input(field) => input.kinds_of(field)
-    else => Kinds.in_shape(origin.shape(input.schema))
+    else => Kinds.in_shape(origin.shape(input.schema()))
   }
 
   kinds = held.intersection(@kinds)
