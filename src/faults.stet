@@ -137,7 +137,8 @@ fn mismatch(
     }
     :input(input_field) => {
       asked = requirements.get(input_field) else panic("every input that's used has a requirement")
-      :conflict(need.type, Limit { input_field, type: asked.type, site: asked.narrowed_by })
+      limit = Limit { input_field, type: asked.narrowing.type, site: asked.narrowing.site }
+      :conflict(need.type, limit)
     }
   }
 }

@@ -91,17 +91,6 @@ pub fn Slot.gone_because(self) -> Cause? {
   if @origins.all(origin => origin is :removed(_)) { cause } else { none }
 }
 
-// The kinds of the tested values that no need can rule out, since an arm expects them or a step
-// wrote them.
-pub fn Slot.fixed_kinds(self) -> Kinds {
-  var fixed = Kinds()
-  for origin in @origins {
-    if origin is :tested(:expected(_) | :written(_), kinds) { fixed.add_all(kinds) }
-  }
-
-  fixed
-}
-
 // The first branch that made this field of the input just one of the slot's sources, if any has.
 pub fn Slot.split_by(self, input_field: Str) -> Text? {
   claim if any origin in @origins { origin.input_field() == input_field } {
