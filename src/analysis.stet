@@ -2,19 +2,19 @@
 import ./assumption { Assumption }
 import ./citations { Citation, declares, sets }
 import ./dead_end
-import ./demand { Demands, Drop }
+import ./demand
 import ./faults
 import ./flow { Deletion, Flow, Trail }
 import ./input as inputs
+import ./last_points { lists, start_is_reported, to_drops, to_last_needed }
 import ./liveness { may_drop, needed_at_start }
 import ./meaning {
   avoids, delivers, is_requested, lets_nothing_out, meets_every_need, names, strands_nothing,
 }
-import ./pipeline { Pipeline, Point, Request, Stage, collect_fields, contains_test, position_of }
+import ./pipeline { Pipeline, Request, collect_fields, contains_test, position_of }
 import ./presence { earns_guarantees, is_indispensable }
 import ./report { Report }
 import ./routes { has_dead_end, has_route }
-import ./schema { Schema }
 import ./trimming { Cut, can_be_cut, is_called_wasted }
 import ./waste { Waste, futile_lookups }
 
@@ -149,15 +149,15 @@ pub fn analyze(declared: Pipeline, request: Request, input_fields: [Text]) -> Re
 
   expected = expected_inputs(trail.deletions, input_fields)
   found = demand.find(declared, request, expected)
-  drops = by_point(found.drops)
-  proof start_is_reported(stages, request, expected, found.drops, drops)
+  drops = to_drops(found.last_points)
+  proof start_is_reported(stages, request, expected, found.last_points, drops)
   Report {
     input,
     output,
     faults: all_faults,
     waste: all_waste(trail, found.waste, declared),
     drops,
-    last_needed: last_points(found.drops, request, output),
+    last_needed: to_last_needed(found.last_points, request, output),
     never_taken,
   }
 }
@@ -237,116 +237,4 @@ fn all_waste(trail: Trail, found_backward: [Waste], declared: Pipeline) -> List<
   var items = futile_lookups(trail) + found_backward.reversed()
   items.sort_by(item => (position_of(:after(item.stage), declared), item.action else 0))
   items
-}
-
-spec fn is_indexed(drops: [Drop], index: Map<Point, List<Text>>) -> Bool {
-  (every drop in drops { drop.fields.is_empty() or index.has(drop.point) })
-    and every point, dropped in index {
-      not dropped.is_empty()
-        and any drop in drops { drop.point == point and drop.fields == dropped }
-    }
-}
-
-proof fn start_is_reported(
-  stages: [Stage],
-  request: Request,
-  expected: [Text],
-  drops: [Drop],
-  index: Map<Point, List<Text>>,
-) {
-  require demand.start_is_exact(drops, stages, request, expected), is_indexed(drops, index)
-  claim every field: Text {
-    is_dead_weight = expected.has(field) and not needed_at_start(stages, request, field)
-    (index.get(:start) is some(fields) and fields.has(field)) == is_dead_weight
-      and is_done_with(drops, :start, field) == is_dead_weight
-  }
-}
-
-fn by_point(drops: [Drop]) -> Map<Point, List<Text>> {
-  claim is_indexed(drops, result)
-
-  var fields = Map<Point, List<Text>>()
-  for drop in drops {
-    if not drop.fields.is_empty() { fields[drop.point] = drop.fields }
-  }
-
-  fields
-}
-
-spec fn is_done_with(drops: [Drop], point: Point, field: Text) -> Bool {
-  any drop in drops {
-    drop.point == point and (drop.fields + drop.removed).has(field)
-  }
-}
-
-spec fn is_ever_done_with(drops: [Drop], field: Text) -> Bool {
-  any drop in drops { (drop.fields + drop.removed).has(field) }
-}
-
-spec fn lists(points: Map<Text, List<Point>>, point: Point, field: Text) -> Bool {
-  points.get(field) is some(found) and found.has(point)
-}
-
-fn last_points(drops: [Drop], request: Request, output: Schema) -> Map<Text, List<Point>> {
-  claim every field: Text {
-    result.has(field) == (output.fields.has(field) or is_ever_done_with(drops, field))
-  }
-
-  claim every drop in drops {
-    every field in drop.fields { lists(result, drop.point, field) }
-  }
-
-  claim every field, points in result {
-    every point in points { point == :end or is_done_with(drops, point, field) }
-  }
-
-  claim every field, shape in output.fields {
-    is_done_with(drops, :end, field)
-      or lists(result, :end, field) == (is_requested(field, request) and shape is not :absent)
-  }
-
-  var points = by_field(drops, output.fields.keys())
-  requested = Demands.at_end(request)
-  for field, shape in output.fields {
-    if requested.is_needed(field) and shape is not :absent { points[field].push(:end) }
-  }
-
-  points
-}
-
-fn by_field(drops: [Drop], fields: [Text]) -> Map<Text, List<Point>> {
-  claim every field: Text {
-    result.has(field) == (fields.has(field) or is_ever_done_with(drops, field))
-  }
-
-  claim every drop in drops {
-    every field in drop.fields { lists(result, drop.point, field) }
-  }
-
-  claim every field, points in result {
-    every point in points { is_done_with(drops, point, field) }
-  }
-
-  var points = Map.of(fields, field => (field, List<Point>()))
-  for drop in drops {
-    add_last_point(drop.point, drop.fields + drop.removed, edit points)
-  }
-
-  points
-}
-
-// A listed field that nothing mentions has no entry until it's dropped.
-fn add_last_point(last: Point, fields: [Text], edit points: Map<Text, List<Point>>) {
-  claim every field: Text {
-    points.has(field) == ((old points).has(field) or fields.has(field))
-  }
-
-  claim every field: Text {
-    every point: Point {
-      lists(points, point, field)
-        == (lists(old points, point, field) or (point == last and fields.has(field)))
-    }
-  }
-
-  for field in fields { points.get_or_insert(field, []).push(last) }
 }

@@ -5,36 +5,40 @@ part demand_proofs, waste_proofs
 
 import ./citations { sets, stage_sets, step_sets }
 import ./liveness {
-  arm_places, places, stage_places, may_drop, removes, needed_by_action, needed_by_actions,
-  needed_at_start, needed_by_stage, needed_by_stages, spare_is_harmless, spare_places,
-  stage_ignores, stage_spare_places,
+  arm_places, may_drop, needed_at_start, needed_by_action, needed_by_actions, needed_by_stage,
+  needed_by_stages, places, removes, spare_is_harmless, spare_places, stage_ignores, stage_places,
+  stage_spare_places,
 }
 import ./meaning {
   Record, action_mentions, branch_has_arms, branch_mentions, has_arms, has_way_on, is_requested,
   mentions, stage_mentions, taken_arm,
 }
-import ./pipeline { Action, Arm, Pipeline, Branch, Need, Point, Request, Stage, Step, position_of }
+import ./pipeline { Action, Arm, Branch, Need, Pipeline, Point, Request, Stage, Step, position_of }
 import ./trimming {
   Behavior, Cut, Progress, can_be_cut, decide, go_unnoticed, is_called_wasted, is_check, perform,
   perform_action, perform_actions, perform_stage, stage_skips,
 }
 import ./waste { Reason, Waste }
 
-pub data Drop {
+// A point, and the fields whose values aren't needed past it.
+pub data LastPoint {
   point: Point,
-  // The fields that stop being needed here, and may still be in the record.
-  fields: List<Text>,
-  // Those that the step just before has used and then removed, so there's no need to drop them.
+  // Those that may still be in the record.
+  to_drop: List<Text>,
+  // Those that the step just before has used and then removed itself.
   removed: List<Text> = [],
 }
 
-pub data Findings { drops: List<Drop> = [], waste: List<Waste> = [] }
+pub data Findings { last_points: List<LastPoint> = [], waste: List<Waste> = [] }
 
 // Goes back through a whole pipeline. Of the fields that are unneeded from the start, only those
 // in `expected_inputs` are listed, since most are just fields that haven't been added yet.
 pub fn find(declared: Pipeline, request: Request, expected_inputs: [Text]) -> Findings {
-  claim every drop in result.drops { drop.is_harmless(declared.stages, request, expected_inputs) }
-  claim start_is_exact(result.drops, declared.stages, request, expected_inputs)
+  claim every last in result.last_points {
+    last.is_harmless(declared.stages, request, expected_inputs)
+  }
+
+  claim start_is_exact(result.last_points, declared.stages, request, expected_inputs)
   claim can_be_cut(result.waste, declared.stages, request)
   claim every item in result.waste { sets(declared.stages, item) }
 
@@ -42,19 +46,19 @@ pub fn find(declared: Pipeline, request: Request, expected_inputs: [Text]) -> Fi
   spec end = start
   start.pass(declared.stages, edit found)
   proof guarded_waste_can_be_cut(declared, request, start, end, found.waste)
-  prove every drop in found.drops { drop.leaves_start_alone() }
+  prove every last in found.last_points { last.leaves_start_alone() }
 
   unread = expected_inputs.filter(field => not start.is_needed(field))
-  first = Drop { point: :start, fields: unread }
+  first = LastPoint { point: :start, to_drop: unread }
   prove first.trims_input(declared.stages, request, expected_inputs)
-  found.drops.push(first)
-  prove every drop in found.drops {
-    drop.is_harmless(declared.stages, request, expected_inputs)
+  found.last_points.push(first)
+  prove every last in found.last_points {
+    last.is_harmless(declared.stages, request, expected_inputs)
   } by {
-    safe_drop_is_harmless(declared, request, expected_inputs, end, drop)
+    safe_drop_is_harmless(declared, request, expected_inputs, end, last)
   }
 
-  found.drops.sort_by_int(drop => position_of(drop.point, declared))
+  found.last_points.sort_by_int(last => position_of(last.point, declared))
   found
 }
 
@@ -89,11 +93,11 @@ pub fn Demands.is_needed(self, field: Str) -> Bool { @on(field) != :unneeded }
 
 fn Demands.is_useful(self, field: Str) -> Bool { @on(field) == :useful }
 
-// Moves back to before the stages, and adds their drops and waste to the findings.
+// Moves back to before the stages, and adds their last points and waste to the findings.
 fn Demands.pass(edit self, stages: [Stage], edit found: Findings) {
   proved require has_arms(stages)
   claim @precedes(stages, old self)
-  claim adds_safe_drops(old found.drops, found.drops, stages, old self)
+  claim adds_safe_drops(old found.last_points, found.last_points, stages, old self)
   claim @guard(stages, old self, old found.waste, found.waste)
   claim every item in found.waste { (old found.waste).has(item) or sets(stages, item) }
 
@@ -111,7 +115,7 @@ fn Demands.pass(edit self, stages: [Stage], edit found: Findings) {
       :branch(branch) => @pass_branch(branch, edit found)
     }
 
-    proof one_stage_back(self, middle, old self, stages, at, earlier.drops, found.drops)
+    proof one_stage_back(self, middle, old self, stages, at, earlier.last_points, found.last_points)
     proof guard_one_more(
       self,
       middle,
@@ -126,13 +130,13 @@ fn Demands.pass(edit self, stages: [Stage], edit found: Findings) {
 
 fn Demands.pass_step(edit self, step: Step, edit found: Findings) {
   claim @precedes_stage(:step(step), old self)
-  claim stage_adds_safe_drops(old found.drops, found.drops, :step(step), old self)
+  claim stage_adds_safe_drops(old found.last_points, found.last_points, :step(step), old self)
   claim @guard_stage(:step(step), old self, old found.waste, found.waste)
   claim every item in found.waste { (old found.waste).has(item) or stage_sets(:step(step), item) }
 
   (left, removed) = fields_used_by(step)
   spare = left.filter(field => not @is_needed(field))
-  found.drops.push(Drop { point: :after(step.name), fields: spare, removed })
+  found.last_points.push(LastPoint { point: :after(step.name), to_drop: spare, removed })
 
   for_reading: Demand = if @has_use_for(step) { :useful } else { :for_waste }
   spec is_used = for_reading == :useful or step.has_effects
@@ -259,7 +263,7 @@ fn Demands.undo(edit self, action: Action, for_reading: Demand) {
 fn Demands.pass_branch(edit self, branch: Branch, edit found: Findings) {
   proved require branch_has_arms(branch)
   claim @precedes_stage(:branch(branch), old self)
-  claim stage_adds_safe_drops(old found.drops, found.drops, :branch(branch), old self)
+  claim stage_adds_safe_drops(old found.last_points, found.last_points, :branch(branch), old self)
   claim @guard_stage(:branch(branch), old self, old found.waste, found.waste)
   claim every item in found.waste {
     (old found.waste).has(item) or stage_sets(:branch(branch), item)
@@ -293,7 +297,7 @@ fn Demands.pass_branch(edit self, branch: Branch, edit found: Findings) {
       found.waste,
     )
     starts.push(start)
-    proof arm_drops_are_safe(branch, at, arm_end, end, self, earlier.drops, found.drops)
+    proof arm_drops_are_safe(branch, at, arm_end, end, self, earlier.last_points, found.last_points)
   }
 
   @join(starts, fields, branch.needs)
@@ -304,9 +308,9 @@ fn Demands.pass_branch(edit self, branch: Branch, edit found: Findings) {
   needed = fields.keys().filter(field => @is_needed(field))
   for at, arm in branch.arms {
     spare = needed.filter(field => not starts[at].is_needed(field))
-    drop = Drop { point: :entering(branch.name, arm.name), fields: spare }
-    proof entry_drop_is_safe(branch, at, starts[at], end, old self, drop)
-    found.drops.push(drop)
+    last = LastPoint { point: :entering(branch.name, arm.name), to_drop: spare }
+    proof entry_drop_is_safe(branch, at, starts[at], end, old self, last)
+    found.last_points.push(last)
   }
 }
 

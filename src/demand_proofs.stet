@@ -2,41 +2,42 @@
 
 part of demand
 
-pub spec fn Drop.is_harmless(
+pub spec fn LastPoint.is_harmless(
   self,
   stages: [Stage],
   request: Request,
   input_fields: [Text],
 ) -> Bool {
-  every field in @fields + @removed { may_drop(stages, request, input_fields, @point, field) }
+  every field in @to_drop + @removed { may_drop(stages, request, input_fields, @point, field) }
 }
 
 // Whether this drops just those of the input's fields that are unneeded from the start.
-pub spec fn Drop.trims_input(
+pub spec fn LastPoint.trims_input(
   self,
   stages: [Stage],
   request: Request,
   input_fields: [Text],
 ) -> Bool {
   @point == :start and @removed.is_empty() and every field: Text {
-    @fields.has(field) == (input_fields.has(field) and not needed_at_start(stages, request, field))
+    @to_drop.has(field) == (input_fields.has(field) and not needed_at_start(stages, request, field))
   }
 }
 
-spec fn Drop.leaves_start_alone(self) -> Bool {
-  @point != :start or (@fields.is_empty() and @removed.is_empty())
+spec fn LastPoint.leaves_start_alone(self) -> Bool {
+  @point != :start or (@to_drop.is_empty() and @removed.is_empty())
 }
 
-// Whether one of the drops trims the input, and nothing else is dropped at the start.
+// Whether one of the points trims the input, and nothing else is dropped at the start.
 pub spec fn start_is_exact(
-  drops: [Drop],
+  last_points: [LastPoint],
   stages: [Stage],
   request: Request,
   input_fields: [Text],
 ) -> Bool {
-  (any drop in drops { drop.trims_input(stages, request, input_fields) }) and every drop in drops {
-    drop.leaves_start_alone() or drop.trims_input(stages, request, input_fields)
-  }
+  (any last in last_points { last.trims_input(stages, request, input_fields) })
+    and every last in last_points {
+      last.leaves_start_alone() or last.trims_input(stages, request, input_fields)
+    }
 }
 
 // Whether these are the demands before the stages, given those after them.
@@ -66,31 +67,36 @@ spec fn Demands.ends(self, arm: Arm, after: Demands) -> Bool {
   }
 }
 
-// Whether the drop's point is a place inside the stages, where none of its fields is needed.
-spec fn Drop.is_safe(self, stages: [Stage], after: Demands) -> Bool {
-  every field in @fields + @removed {
+// Whether the point is a place inside the stages, where none of its fields is needed.
+spec fn LastPoint.is_safe(self, stages: [Stage], after: Demands) -> Bool {
+  every field in @to_drop + @removed {
     mentions(stages, field) and spare_places(stages, @point, field, after.is_needed(field)) > 0
   }
 }
 
-spec fn Drop.is_safe_in_stage(self, stage: Stage, after: Demands) -> Bool {
-  every field in @fields + @removed {
+spec fn LastPoint.is_safe_in_stage(self, stage: Stage, after: Demands) -> Bool {
+  every field in @to_drop + @removed {
     stage_mentions(stage, field)
       and stage_spare_places(stage, @point, field, after.is_needed(field)) > 0
   }
 }
 
-spec fn adds_safe_drops(earlier: [Drop], drops: [Drop], stages: [Stage], after: Demands) -> Bool {
-  every drop in drops { earlier.has(drop) or drop.is_safe(stages, after) }
+spec fn adds_safe_drops(
+  earlier: [LastPoint],
+  last_points: [LastPoint],
+  stages: [Stage],
+  after: Demands,
+) -> Bool {
+  every last in last_points { earlier.has(last) or last.is_safe(stages, after) }
 }
 
 spec fn stage_adds_safe_drops(
-  earlier: [Drop],
-  drops: [Drop],
+  earlier: [LastPoint],
+  last_points: [LastPoint],
   stage: Stage,
   after: Demands,
 ) -> Bool {
-  every drop in drops { earlier.has(drop) or drop.is_safe_in_stage(stage, after) }
+  every last in last_points { earlier.has(last) or last.is_safe_in_stage(stage, after) }
 }
 
 // Whether these demands sum up the stages from `at` on, so that only the earlier ones are left.
@@ -137,14 +143,14 @@ proof fn one_stage_back(
   after: Demands,
   stages: [Stage],
   at: Int,
-  earlier: [Drop],
-  drops: [Drop],
+  earlier: [LastPoint],
+  last_points: [LastPoint],
 ) {
   require 0 <= at < stages.size
   require middle.is_partway(stages, at + 1, after), before.precedes_stage(stages[at], middle)
-  require stage_adds_safe_drops(earlier, drops, stages[at], middle)
+  require stage_adds_safe_drops(earlier, last_points, stages[at], middle)
   claim before.is_partway(stages, at, after)
-  claim adds_safe_drops(earlier, drops, stages, after)
+  claim adds_safe_drops(earlier, last_points, stages, after)
 }
 
 proof fn arms_are_joined(
@@ -176,13 +182,13 @@ proof fn arm_drops_are_safe(
   arm_end: Demands,
   end: Demands,
   after: Demands,
-  earlier: [Drop],
-  drops: [Drop],
+  earlier: [LastPoint],
+  last_points: [LastPoint],
 ) {
   require 0 <= at < branch.arms.size, end.matches(after, branch)
   require arm_end.ends(branch.arms[at], end)
-  require adds_safe_drops(earlier, drops, branch.arms[at].stages, arm_end)
-  claim stage_adds_safe_drops(earlier, drops, :branch(branch), after)
+  require adds_safe_drops(earlier, last_points, branch.arms[at].stages, arm_end)
+  claim stage_adds_safe_drops(earlier, last_points, :branch(branch), after)
 }
 
 proof fn entry_drop_is_safe(
@@ -191,16 +197,16 @@ proof fn entry_drop_is_safe(
   start: Demands,
   end: Demands,
   after: Demands,
-  drop: Drop,
+  last: LastPoint,
 ) {
   require 0 <= at < branch.arms.size, end.matches(after, branch)
   require start.precedes_arm(branch.arms[at], end)
-  require drop.point == :entering(branch.name, branch.arms[at].name), drop.removed.is_empty()
-  require every field in drop.fields {
+  require last.point == :entering(branch.name, branch.arms[at].name), last.removed.is_empty()
+  require every field in last.to_drop {
     branch_mentions(branch, field) and not start.is_needed(field)
   }
 
-  claim drop.is_safe_in_stage(:branch(branch), after)
+  claim last.is_safe_in_stage(:branch(branch), after)
 }
 
 // A pipeline's points are all different, so being unneeded at one place is enough.
@@ -209,16 +215,16 @@ proof fn safe_drop_is_harmless(
   request: Request,
   input_fields: [Text],
   end: Demands,
-  drop: Drop,
+  last: LastPoint,
 ) {
   require every field: Text { end.is_needed(field) == is_requested(field, request) }
-  require drop.is_safe(declared.stages, end)
-    or drop.trims_input(declared.stages, request, input_fields)
-  claim drop.is_harmless(declared.stages, request, input_fields)
+  require last.is_safe(declared.stages, end)
+    or last.trims_input(declared.stages, request, input_fields)
+  claim last.is_harmless(declared.stages, request, input_fields)
 
-  prove every field in drop.fields + drop.removed {
-    may_drop(declared.stages, request, input_fields, drop.point, field)
+  prove every field in last.to_drop + last.removed {
+    may_drop(declared.stages, request, input_fields, last.point, field)
   } by {
-    spare_is_harmless(declared.stages, request, drop.point, field)
+    spare_is_harmless(declared.stages, request, last.point, field)
   }
 }
