@@ -18,7 +18,11 @@ import ./routes { has_dead_end, has_route }
 import ./trimming { Cut, can_be_cut, is_called_wasted }
 import ./waste { Waste, futile_lookups }
 
+// The claims have the headings and the order of "What's proved" in README.md. proved.stet has the
+// rest of those on unmentioned fields and on a list.
 pub fn analyze(declared: Pipeline, request: Request, input_fields: [Text]) -> Report {
+  // Schemas
+  //
   // Whatever the output schema says is true of every record that comes out, even if there are
   // faults.
   claim delivers(declared.stages, request, result.input, result.output)
@@ -31,6 +35,8 @@ pub fn analyze(declared: Pipeline, request: Request, input_fields: [Text]) -> Re
   // No guarantee depends on the input making up for an arm that doesn't produce the field.
   claim earns_guarantees(declared.stages, request, result.input, result.output)
 
+  // Faults
+  //
   // If there are no faults, no step, branch or request finds a field missing or of the wrong type.
   // That's also so if the only fault is that nothing comes out.
   claim if result.has_no_unmet_need() { meets_every_need(declared.stages, request, result.input) }
@@ -57,9 +63,6 @@ pub fn analyze(declared: Pipeline, request: Request, input_fields: [Text]) -> Re
     }
   }
 
-  // No record enters an arm that's listed as never taken, even if there are faults.
-  claim avoids(declared.stages, request, result.input, result.never_taken)
-
   // A step that's blamed for a delete, a rename or writing a type does have such an action, and a
   // branch that's blamed for letting records through is a test.
   claim every fault in result.faults {
@@ -67,6 +70,13 @@ pub fn analyze(declared: Pipeline, request: Request, input_fields: [Text]) -> Re
       or (fault.problem.citation() is some(cited) and declares(declared.stages, cited))
   }
 
+  // Arms that are never taken
+  //
+  // No record enters an arm that's listed as never taken, even if there are faults.
+  claim avoids(declared.stages, request, result.input, result.never_taken)
+
+  // Drops and last points
+  //
   // No suggested drop alters the requested output, or anything that a step or a branch reads.
   claim every point, dropped in result.drops {
     every field in dropped {
@@ -81,11 +91,6 @@ pub fn analyze(declared: Pipeline, request: Request, input_fields: [Text]) -> Re
     }
   }
 
-  // A listed field is dropped at the start exactly if nothing needs the value that it came in with.
-  claim every field in input_fields {
-    result.drops_at_start(field) == not needed_at_start(declared.stages, request, field)
-  }
-
   // The start is one of a field's last points exactly if it's dropped there.
   claim every field: Text {
     lists(result.last_needed, :start, field) == result.drops_at_start(field)
@@ -97,6 +102,8 @@ pub fn analyze(declared: Pipeline, request: Request, input_fields: [Text]) -> Re
       and points.has(:end) == (is_requested(field, request) and shape is not :absent)
   }
 
+  // Unmentioned fields
+  //
   // The report says nothing of a field unless the pipeline or the request names it, apart from
   // dropping a listed one at the start.
   claim every field: Text {
@@ -106,6 +113,15 @@ pub fn analyze(declared: Pipeline, request: Request, input_fields: [Text]) -> Re
       and (is_named or not result.input.fields.has(field))
   }
 
+  // A list of input fields
+  //
+  // A listed field is dropped at the start exactly if nothing needs the value that it came in with.
+  claim every field in input_fields {
+    result.drops_at_start(field) == not needed_at_start(declared.stages, request, field)
+  }
+
+  // Waste
+  //
   // Wasted values can be left unset, and no requested field, check, effect or branch will notice.
   // A wasted step that reads one may, so its reads have to go first.
   claim can_be_cut(result.waste, declared.stages, request)
