@@ -5,43 +5,53 @@ pub module
 
 import ./src/analysis
 import ./src/blame
+import ./src/citations
 import ./src/faults
 import ./src/pipeline
 import ./src/report
 import ./src/schema
 import ./src/types
 import ./src/waste
-import ./src/citations
 
-pub type Citation = citations.Citation
+// The types that declare a pipeline, and what's wanted of it. The functions below build most.
 
-pub type Branch = pipeline.Branch
-
+pub type Pipeline = pipeline.Pipeline
+pub type InvalidPipeline = pipeline.InvalidPipeline
+pub type Stage = pipeline.Stage
 pub type Step = pipeline.Step
+pub type Action = pipeline.Action
+pub type Branch = pipeline.Branch
+pub type Arm = pipeline.Arm
+pub type Need = pipeline.Need
+pub type Request = pipeline.Request
+
+// The types that describe a field, both in a pipeline and in a report.
 
 pub type Type = types.Type
 pub type Shape = schema.Shape
-pub type Schema = schema.Schema
-pub type Need = pipeline.Need
-pub type Action = pipeline.Action
-pub type Arm = pipeline.Arm
-pub type ArmName = pipeline.ArmName
-pub type Stage = pipeline.Stage
-pub type Point = pipeline.Point
-pub type Pipeline = pipeline.Pipeline
-pub type InvalidPipeline = pipeline.InvalidPipeline
-pub type Request = pipeline.Request
+
+// The types that read a report: its schemas, its wasted work, and the places that it names.
+
 pub type Report = report.Report
+pub type Schema = schema.Schema
+pub type Waste = waste.Waste
+pub type Reason = waste.Reason
+pub type Point = pipeline.Point
+pub type ArmName = pipeline.ArmName
+
+// The types that read a report's faults: where each one is, what's wrong, and what's to blame.
+
 pub type Fault = faults.Fault
 pub type Site = pipeline.Site
 pub type Problem = faults.Problem
 pub type Cause = blame.Cause
-pub type Source = blame.Source
 pub type Write = blame.Write
 pub type Limit = faults.Limit
 pub type Expected = faults.Expected
-pub type Waste = waste.Waste
-pub type Reason = waste.Reason
+pub type Source = blame.Source
+
+// Only the proofs use this, and no report holds one. It's kept for programs that already import it.
+pub type Citation = citations.Citation
 
 // Some common types. Make others with `Type.named("money")`, and combine them with `union`.
 pub const anything: Type = Type.anything()
