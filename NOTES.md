@@ -1,5 +1,5 @@
 # Notes
-A "test" here is a `branch_on`, which tests one field of a record.
+A "test" here is a `branch_on`, which README.md calls a field test.
 
 ## Rules that must always hold
 Those about the output speak of the records that come out.
@@ -36,7 +36,6 @@ Those about the output speak of the records that come out.
 - Wasted work still needs its fields, so they stay in the input schema and aren't dropped until it has run. A rename needs its field too.
 - Looking for a field is futile if it's missing on every route, whether a step removed it or a test found it so. If the request asks for such a field as optional, that's neither waste nor a fault, and the output schema calls it absent.
 - A step that adds and changes nothing is taken for a check, so its reads are useful. If any value that a step computes and leaves is useful, all its reads are. A value that it only renames, or goes on to delete, doesn't count. What a rename moves is only as useful as its new name, unless the step has effects.
-- Whatever a branch reads is useful, even if all the work in its arms is wasted.
 
 ### Drops
 - A drop is about a field's current value, so it may come just before a step that sets the field again. It may also name a field that isn't there, and then does nothing.
