@@ -28,7 +28,7 @@ pub fn Kinds.is_empty(self) -> Bool { not @is_all_but and @listed.is_empty() }
 
 // Whether the type allows any of these.
 pub fn Kinds.meets(self, type: Type) -> Bool {
-  if type.is_anything() { return not @is_empty() }
+  if type.is_anything() or @listed.is_empty() { return not @is_empty() }
   type.kinds.any(kind => @listed.contains(kind) != @is_all_but)
 }
 
